@@ -1,0 +1,19 @@
+// The whole numbers, of any size, as coefficients.
+
+pub module
+
+import big { Integer }
+import ./rings { Ring }
+
+pub data Integers {}
+
+pub Integers is Ring {
+  Element = Integer
+
+  fn zero(self) -> Integer { Integer.from_int(0) }
+  fn one(self) -> Integer { Integer.from_int(1) }
+  fn add(self, a: Integer, b: Integer) -> Integer { a.add(b) }
+  fn neg(self, a: Integer) -> Integer { a.neg() }
+  fn sub(self, a: Integer, b: Integer) -> Integer { a.sub(b) }
+  fn mul(self, a: Integer, b: Integer) -> Integer { a.mul(b) }
+}

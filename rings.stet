@@ -1,0 +1,37 @@
+// What the package needs to know about your coefficients.
+//
+// A ring is a value whose methods do the arithmetic, so it can hold what's only known at run time,
+// such as a modulus. All arithmetic has to be exact: it may never round or overflow. The compiler
+// doesn't check that your ring obeys the laws that are given here.
+
+pub module
+
+// Addition is associative and commutative. Multiplication is associative and distributes over
+// addition, but needn't commute. Two elements are the same exactly when they're `==`, and so are
+// two rings.
+pub trait Ring: Owned + Copy + Equal {
+  type Element: Owned + Copy + Equal
+
+  zero(self) -> Self.Element uses nothing
+  one(self) -> Self.Element uses nothing
+  add(self, a: Self.Element, b: Self.Element) -> Self.Element uses nothing
+  neg(self, a: Self.Element) -> Self.Element uses nothing
+  mul(self, a: Self.Element, b: Self.Element) -> Self.Element uses nothing
+
+  // Replace this only to make it faster.
+  sub(self, a: Self.Element, b: Self.Element) -> Self.Element uses nothing { @add(a, @neg(b)) }
+}
+
+// Returns the sum of n ones, or its negative if n is below 0.
+pub fn Ring.from_int(self, n: Int) -> Self.Element {
+  var total = @zero(), place = if n < 0 { @neg(@one()) } else { @one() }, rest = n
+  while rest != 0 {
+    decreases max(rest, -rest)
+
+    if rest % 2 != 0 { total = @add(total, place) }
+    rest /= 2
+    if rest != 0 { place = @add(place, place) }
+  }
+
+  total
+}
