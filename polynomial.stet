@@ -15,7 +15,7 @@ Polynomial is Equal
 
 // Returns the polynomial with these coefficients, from the constant term up.
 pub fn Polynomial.new(ring: R, coefficients: [R.Element]) -> Polynomial<R> {
-  trimmed(ring, coefficients)
+  trimmed(ring, coefficients.map(c => ring.reduce(c)))
 }
 
 // The same, where each n stands for the sum of n of the ring's ones.
@@ -74,7 +74,8 @@ pub fn Polynomial.neg(self) -> Polynomial<R> {
 
 // Multiplies each coefficient by factor, which goes on the left.
 pub fn Polynomial.scale(self, factor: R.Element) -> Polynomial<R> {
-  trimmed(@ring, @coefficients.map(c => @ring.mul(factor, c)))
+  reduced = @ring.reduce(factor)
+  trimmed(@ring, @coefficients.map(c => @ring.mul(reduced, c)))
 }
 
 // Returns this polynomial times other, in that order.

@@ -7,8 +7,8 @@
 pub module
 
 // Addition is associative and commutative. Multiplication is associative and distributes over
-// addition, but needn't commute. Two elements are the same exactly when they're `==`, and so are
-// two rings.
+// addition, but needn't commute. Two reduced elements are the same exactly when they're `==`, and
+// so are two rings.
 pub trait Ring: Owned + Copy + Equal {
   type Element: Owned + Copy + Equal
 
@@ -20,6 +20,11 @@ pub trait Ring: Owned + Copy + Equal {
 
   // Replace this only to make it faster.
   sub(self, a: Self.Element, b: Self.Element) -> Self.Element uses nothing { @add(a, @neg(b)) }
+
+  // Replace this if several values stand for one element, as 9 and 2 do modulo 7, to return the one
+  // that you prefer. What a caller passes in goes through here first, so the other members are only
+  // given such values, and have to return them too.
+  reduce(self, a: Self.Element) -> Self.Element uses nothing { a }
 }
 
 // Returns the sum of n ones, or its negative if n is below 0.

@@ -1,7 +1,11 @@
+import sim
+import tasks
 import ../integers { Integers }
+import ../modular { Modular }
 import ../polynomial { Polynomial }
 import ../rings { Ring }
-import ./helpers { Smalls, over_integers, whole }
+import ./helpers { SmallModulus, Smalls, modulo, over_integers, whole }
+import ./matrices { Matrix, matrix, over_matrices }
 
 test "zeros at the top are dropped, and those below are kept" {
   p = Polynomial.new(Integers {}, [whole(0), whole(7), whole(0), whole(0)])
@@ -59,4 +63,41 @@ fn expect_ring_laws<R: Ring>(a: Polynomial<R>, b: Polynomial<R>, c: Polynomial<R
 
 test "polynomials over the integers form a ring" (a: Smalls, b: Smalls, c: Smalls) {
   expect_ring_laws(over_integers(a), over_integers(b), over_integers(c))
+}
+
+test "so do those modulo any number" (m: SmallModulus, a: Smalls, b: Smalls, c: Smalls) {
+  expect_ring_laws(modulo(m, a), modulo(m, b), modulo(m, c))
+}
+
+test "so do those over matrices" (a: List<Matrix>, b: List<Matrix>, c: List<Matrix>) {
+  expect_ring_laws(over_matrices(a), over_matrices(b), over_matrices(c))
+}
+
+test "coefficients are reduced as they come in" {
+  expect modulo(7, [9, -1, 14]).coefficients == [2, 6]
+  expect modulo(7, [9, -1, 14]) == Polynomial.from_ints(Modular { modulus: 7 }, [9, -1, 14])
+  expect modulo(7, [1, 2]).scale(-1).coefficients == [6, 5]
+}
+
+test "a product's degree drops when the leading coefficients multiply to zero" {
+  expect modulo(6, [1, 2]).mul(modulo(6, [1, 3])) == modulo(6, [1, 5])
+  expect modulo(6, [2, 2]).mul(modulo(6, [3, 3])).is_zero()
+}
+
+test "modulo 1, one is zero" { expect Polynomial.one(Modular { modulus: 1 }).is_zero() }
+
+test "the order of a product is kept" {
+  up = over_matrices([matrix(0, 1, 0, 0)])
+  down = over_matrices([matrix(0, 0, 1, 0)])
+  expect up.mul(down) == over_matrices([matrix(1, 0, 0, 0)])
+  expect down.mul(up) == over_matrices([matrix(0, 0, 0, 1)])
+}
+
+test "polynomials over different rings aren't equal, and can't be combined" {
+  sim.allow_panics(3)
+  (a, b) = (modulo(5, [1]), modulo(7, [1]))
+  expect a != b
+  expect tasks.isolated(() => a.add(b)) fails
+  expect tasks.isolated(() => a.sub(b)) fails
+  expect tasks.isolated(() => a.mul(b)) fails
 }
