@@ -97,3 +97,43 @@ fn column<R: Ring>(ring: R, a: [R.Element], b: [R.Element], power: Size, first: 
 
   sum
 }
+
+// Anything to the power 0 is one, even the zero polynomial.
+pub fn Polynomial.pow(self, exponent: Size) -> Polynomial<R> {
+  var product = Polynomial.one(@ring), square = self, rest = exponent
+  while rest > 0 {
+    if rest % 2 == 1 { product = product.mul(square) }
+    rest /= 2
+    if rest > 0 { square = square.mul(square) }
+  }
+
+  product
+}
+
+// Returns the sum of each coefficient times its power of x, in that order.
+pub fn Polynomial.evaluate(self, x: R.Element) -> R.Element {
+  point = @ring.reduce(x)
+  var value = @ring.zero()
+  for c in reverse @coefficients { value = @ring.add(@ring.mul(value, point), c) }
+  value
+}
+
+// Puts inner in place of the variable, so p.compose(q) is p(q(x)).
+pub fn Polynomial.compose(self, inner: Polynomial<R>) -> Polynomial<R> {
+  require @ring == inner.ring
+
+  var value = Polynomial.zero(@ring)
+  for c in reverse @coefficients { value = value.mul(inner).add(trimmed(@ring, [c])) }
+  value
+}
+
+// Returns the formal derivative, in which each c x^n becomes n c x^(n - 1).
+pub fn Polynomial.derivative(self) -> Polynomial<R> {
+  var slopes = List<R.Element>(), power = @ring.zero()
+  for k in 1..@coefficients.size {
+    power = @ring.add(power, @ring.one())
+    slopes.push(@ring.mul(power, @coefficients[k]))
+  }
+
+  trimmed(@ring, slopes)
+}
