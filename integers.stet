@@ -3,7 +3,7 @@
 pub module
 
 import big { Integer }
-import ./rings { Ring }
+import ./rings { Ring, RingWithInverses }
 
 pub data Integers {}
 
@@ -16,4 +16,10 @@ pub Integers is Ring {
   fn neg(self, a: Integer) -> Integer { a.neg() }
   fn sub(self, a: Integer, b: Integer) -> Integer { a.sub(b) }
   fn mul(self, a: Integer, b: Integer) -> Integer { a.mul(b) }
+}
+
+pub Integers is RingWithInverses {
+  fn inverse(self, a: Integer) -> Integer? {
+    if a.magnitude.to_u64() == 1 { a } else { none }
+  }
 }

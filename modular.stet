@@ -2,7 +2,7 @@
 
 pub module
 
-import ./rings { Ring }
+import ./rings { Ring, RingWithInverses }
 
 pub type Modulus = Int where it >= 1
 
@@ -19,6 +19,20 @@ pub Modular is Ring {
   fn sub(self, a: Int, b: Int) -> Int { @residue(i128(a) - b) }
   fn mul(self, a: Int, b: Int) -> Int { @residue(i128(a) * b) }
   fn reduce(self, a: Int) -> Int { @residue(a) }
+}
+
+pub Modular is RingWithInverses {
+  // This is Euclid's extended algorithm. Each remainder is its factor times a, modulo the modulus.
+  fn inverse(self, a: Int) -> Int? {
+    var remainder = @modulus, next_remainder = @residue(a), factor = 0, next_factor = @one()
+    while next_remainder > 0 {
+      quotient = remainder / next_remainder
+      (remainder, next_remainder) = (next_remainder, remainder % next_remainder)
+      (factor, next_factor) = (next_factor, @sub(factor, @mul(quotient, next_factor)))
+    }
+
+    if remainder == 1 { factor } else { none }
+  }
 }
 
 fn Modular.residue(self, n: i128) -> Int {

@@ -14,3 +14,14 @@ test "arithmetic agrees with big integers, up to the largest modulus" (a: Int, b
   expect ring.sub(a, b) == plain_residue(x.sub(y), modulus)
   expect ring.mul(a, b) == plain_residue(x.mul(y), modulus)
 }
+
+test "a number has an inverse exactly when it shares no factor with the modulus" (
+  a: Int,
+  m: Modulus,
+) {
+  modulus = each(m, Int.max_value())
+  ring = Modular { modulus }
+  inverse = ring.inverse(a)
+  expect (inverse is not none) == (ring.reduce(a).gcd(modulus) == 1)
+  if inverse is some(b) { expect 0 <= b < modulus and ring.mul(a, b) == ring.one() }
+}

@@ -5,7 +5,9 @@
 
 pub module
 
-import ./rings { Ring }
+part operations/division
+
+import ./rings { Ring, RingWithInverses }
 
 pub type Polynomial<R: Ring> { pub readonly ring: R, pub readonly coefficients: List<R.Element> }
   // The top coefficient is never zero, so a polynomial has just one form, and `==` compares values.

@@ -27,6 +27,12 @@ pub trait Ring: Owned + Copy + Equal {
   reduce(self, a: Self.Element) -> Self.Element uses nothing { a }
 }
 
+// A ring that can tell which of its elements have inverses. Division needs this.
+pub trait RingWithInverses: Ring {
+  // Returns the element that gives one when it's multiplied by a, on either side, if there is one.
+  inverse(self, a: Self.Element) -> Self.Element? uses nothing
+}
+
 // Returns the sum of n ones, or its negative if n is below 0.
 pub fn Ring.from_int(self, n: Int) -> Self.Element {
   var total = @zero(), place = if n < 0 { @neg(@one()) } else { @one() }, rest = n

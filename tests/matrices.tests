@@ -1,6 +1,6 @@
 // A ring that a user might bring, which doesn't commute: 2 by 2 matrices modulo 3.
 import ../polynomial { Polynomial }
-import ../rings { Ring }
+import ../rings { Ring, RingWithInverses }
 
 pub type Entry = Int where 0 <= it < 3
 
@@ -31,6 +31,14 @@ pub Matrices is Ring {
       m.c * n.a + m.d * n.c,
       m.c * n.b + m.d * n.d,
     )
+  }
+}
+
+pub Matrices is RingWithInverses {
+  fn inverse(self, m: Matrix) -> Matrix? {
+    // Modulo 3, a determinant that isn't zero is its own inverse.
+    d = (m.a * m.d - m.b * m.c).floor_mod(3)
+    if d == 0 { none } else { matrix(d * m.d, -d * m.b, -d * m.c, d * m.a) }
   }
 }
 

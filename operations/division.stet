@@ -1,0 +1,67 @@
+// Division with a remainder.
+
+part of polynomial
+
+// quotient * divisor + remainder is the dividend, and the remainder is zero or has a lower degree
+// than the divisor.
+pub data Division<R: Ring> { quotient: Polynomial<R>, remainder: Polynomial<R> }
+
+pub data DivisionByZero {}
+
+DivisionByZero is Shown {
+  fn text(self) -> LogLine { "can't divide by the zero polynomial" }
+}
+
+pub data NotInvertible {}
+
+NotInvertible is Shown {
+  fn text(self) -> LogLine { "the leading coefficient has no inverse" }
+}
+
+// Divides by a polynomial whose leading coefficient has an inverse. If the ring doesn't commute,
+// note that the divisor goes on the right of the quotient.
+pub fn Polynomial.div_rem<R: RingWithInverses>(self, divisor: Polynomial<R>) -> Division<R>
+    fails DivisionByZero | NotInvertible {
+  require @ring == divisor.ring
+
+  if divisor.is_zero() { fail DivisionByZero {} }
+  inverse = @ring.inverse(divisor.leading()) else fail NotInvertible {}
+  quotient = long_quotient(@ring, @coefficients, divisor.coefficients, inverse)
+  Division { quotient: trimmed(@ring, quotient), remainder: @left_over(quotient, divisor) }
+}
+
+// Scales a polynomial so that its leading coefficient is one. Zero stays as it is.
+pub fn Polynomial.monic<R: RingWithInverses>(self) -> Polynomial<R> fails NotInvertible {
+  if @is_zero() { return self }
+  @scale(@ring.inverse(@leading()) else fail NotInvertible {})
+}
+
+// Finds the quotient's coefficients from the top down. Each supplies what those above it leave
+// missing from one coefficient of the dividend. inverse is that of the divisor's top coefficient.
+fn long_quotient<R: Ring>(
+  ring: R,
+  dividend: [R.Element],
+  divisor: [R.Element],
+  inverse: R.Element,
+) -> List<R.Element> {
+  require divisor.size > 0
+
+  degree = divisor.size - 1
+  var quotient = List.filled(max(dividend.size - degree, 0), ring.zero())
+  for i in reverse 0..quotient.size {
+    missing = ring.sub(dividend[i + degree], column(ring, quotient, divisor, i + degree, i + 1))
+    quotient[i] = ring.mul(missing, inverse)
+  }
+
+  quotient
+}
+
+// Returns this polynomial minus quotient * divisor, for a quotient that cancels every power from
+// the divisor's degree up.
+fn Polynomial.left_over(self, quotient: [R.Element], divisor: Polynomial<R>) -> Polynomial<R> {
+  require not divisor.is_zero()
+
+  trimmed(@ring, List.filled_by(divisor.coefficients.size - 1, k => {
+    @ring.sub(@coefficient(k), column(@ring, quotient, divisor.coefficients, k, 0))
+  }))
+}
