@@ -3,11 +3,11 @@
 pub module
 
 import big { Integer }
-import ./rings { Ring, RingWithInverses }
+import ./rings { CommutativeRing, Ring, RingWithInverses }
 
 pub data Integers {}
 
-pub Integers is Ring {
+pub Integers is Ring, CommutativeRing {
   Element = Integer
 
   fn zero(self) -> Integer { Integer.from_int(0) }

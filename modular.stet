@@ -2,14 +2,14 @@
 
 pub module
 
-import ./rings { Ring, RingWithInverses }
+import ./rings { CommutativeRing, Ring, RingWithInverses }
 
 pub type Modulus = Int where it >= 1
 
 // Any Int can be given as a coefficient, and those that come back are in 0..modulus.
 pub data Modular { modulus: Modulus }
 
-pub Modular is Ring {
+pub Modular is Ring, CommutativeRing {
   Element = Int
 
   fn zero(self) -> Int { 0 }

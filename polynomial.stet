@@ -5,9 +5,9 @@
 
 pub module
 
-part operations/division
+part operations/division, operations/pseudo_division
 
-import ./rings { Ring, RingWithInverses }
+import ./rings { CommutativeRing, Ring, RingWithInverses }
 
 pub type Polynomial<R: Ring> { pub readonly ring: R, pub readonly coefficients: List<R.Element> }
   // The top coefficient is never zero, so a polynomial has just one form, and `==` compares values.

@@ -33,6 +33,9 @@ pub trait RingWithInverses: Ring {
   inverse(self, a: Self.Element) -> Self.Element? uses nothing
 }
 
+// A ring in which a * b is always b * a. Pseudo-division needs this.
+pub trait CommutativeRing: Ring {}
+
 // Returns the sum of n ones, or its negative if n is below 0.
 pub fn Ring.from_int(self, n: Int) -> Self.Element {
   var total = @zero(), place = if n < 0 { @neg(@one()) } else { @one() }, rest = n
