@@ -1,6 +1,6 @@
 import ../polynomial { Division, DivisionByZero, NotInvertible, Polynomial }
 import ../rings { RingWithInverses }
-import ./helpers { SmallModulus, Smalls, modulo, over_integers }
+import ./helpers { Fractions, SmallModulus, Smalls, modulo, over_integers, over_rationals }
 import ./matrices { Matrix, over_matrices }
 
 test "a division that was worked by hand" {
@@ -51,4 +51,8 @@ test "and modulo any number" (m: SmallModulus, a: Smalls, b: Smalls) {
 
 test "and over matrices" (a: List<Matrix>, b: List<Matrix>) {
   expect_division(over_matrices(a), over_matrices(b))
+}
+
+test "and over the rationals" (a: Fractions, b: Fractions) {
+  expect_division(over_rationals(a), over_rationals(b))
 }

@@ -3,11 +3,13 @@ import big { Integer }
 import ../integers { Integers }
 import ../modular { Modular }
 import ../polynomial { Polynomial }
+import ../rationals { Rational, Rationals }
 
 // Small numbers make zeros, ties and cancellations common.
 pub type Small = Int where -4 <= it <= 4
 pub type Smalls = List<Small> where it.size <= 8
 pub type SmallModulus = Int where 1 <= it <= 12
+pub type Fractions = List<(Small, SmallModulus)> where it.size <= 6
 
 pub fn whole(n: Int) -> Integer { Integer.from_int(n) }
 
@@ -17,4 +19,8 @@ pub fn over_integers(coefficients: [Int]) -> Polynomial<Integers> {
 
 pub fn modulo(modulus: SmallModulus, coefficients: [Int]) -> Polynomial<Modular> {
   Polynomial.new(Modular { modulus }, coefficients)
+}
+
+pub fn over_rationals(fractions: [(Small, SmallModulus)]) -> Polynomial<Rationals> {
+  Polynomial.new(Rationals {}, fractions.map(((top, bottom)) => Rational(top, bottom)))
 }
