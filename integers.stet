@@ -3,7 +3,7 @@
 pub module
 
 import big { Integer }
-import ./rings { CommutativeRing, Ring, RingWithInverses }
+import ./rings { CommutativeRing, IntegralDomain, Ring, RingWithInverses }
 
 pub data Integers {}
 
@@ -21,5 +21,12 @@ pub Integers is Ring, CommutativeRing {
 pub Integers is RingWithInverses {
   fn inverse(self, a: Integer) -> Integer? {
     if a.magnitude.to_u64() == 1 { a } else { none }
+  }
+}
+
+pub Integers is IntegralDomain {
+  fn exact_quotient(self, a: Integer, b: Integer) -> Integer? {
+    division = try a.div_rem_truncated(b)
+    if division.remainder.is_zero() { division.quotient } else { none }
   }
 }

@@ -7,7 +7,8 @@ pub module
 
 part operations/division, operations/pseudo_division
 
-import ./rings { CommutativeRing, Ring, RingWithInverses }
+import ./operations/subresultants { Subresultants }
+import ./rings { CommutativeRing, IntegralDomain, Ring, RingWithInverses }
 
 pub type Polynomial<R: Ring> { pub readonly ring: R, pub readonly coefficients: List<R.Element> }
   // The top coefficient is never zero, so a polynomial has just one form, and `==` compares values.
@@ -138,4 +139,21 @@ pub fn Polynomial.derivative(self) -> Polynomial<R> {
   }
 
   trimmed(@ring, slopes)
+}
+
+// Returns a greatest common divisor, by the subresultant algorithm. It's a nonzero constant times
+// the one that Euclid's algorithm finds over fractions, and that constant may be large. Over a
+// field, monic() removes it. The result is one if the two have no common factor but constants, and
+// is zero only if they both are.
+pub fn Polynomial.gcd<R: IntegralDomain>(self, other: Polynomial<R>) -> Polynomial<R> {
+  require @ring == other.ring
+
+  var sequence = if @coefficients.size >= other.coefficients.size {
+    Subresultants.new(self, other)
+  } else {
+    Subresultants.new(other, self)
+  }
+
+  while not sequence.current.is_zero() { sequence.advance() }
+  if sequence.previous.degree() == 0 { Polynomial.one(@ring) } else { sequence.previous }
 }

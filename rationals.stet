@@ -3,7 +3,7 @@
 pub module
 
 import big { Integer, Nat }
-import ./rings { CommutativeRing, Ring, RingWithInverses }
+import ./rings { CommutativeRing, IntegralDomain, Ring, RingWithInverses }
 
 // A fraction in its lowest terms, with a positive denominator, so `==` compares values.
 pub type Rational { pub readonly numerator: Integer, pub readonly denominator: Integer }
@@ -102,7 +102,7 @@ fn without_factor(n: Nat, factor: Nat) -> Nat {
 
 pub data Rationals {}
 
-pub Rationals is Ring, CommutativeRing, RingWithInverses {
+pub Rationals is Ring, CommutativeRing, RingWithInverses, IntegralDomain {
   Element = Rational
 
   fn zero(self) -> Rational { Rational.from_integer(Integer.from_int(0)) }
@@ -111,4 +111,5 @@ pub Rationals is Ring, CommutativeRing, RingWithInverses {
   fn neg(self, a: Rational) -> Rational { a.neg() }
   fn mul(self, a: Rational, b: Rational) -> Rational { a.mul(b) }
   fn inverse(self, a: Rational) -> Rational? { @one().div(a) }
+  fn exact_quotient(self, a: Rational, b: Rational) -> Rational? { a.div(b) }
 }

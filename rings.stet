@@ -36,6 +36,13 @@ pub trait RingWithInverses: Ring {
 // A ring in which a * b is always b * a. Pseudo-division needs this.
 pub trait CommutativeRing: Ring {}
 
+// A commutative ring in which one isn't zero, and no two nonzero elements multiply to zero. Every
+// field is one. Greatest common divisors need this.
+pub trait IntegralDomain: CommutativeRing {
+  // Returns the element that gives a when it's multiplied by b, if there is one. b is never zero.
+  exact_quotient(self, a: Self.Element, b: Self.Element) -> Self.Element? uses nothing
+}
+
 // Returns the sum of n ones, or its negative if n is below 0.
 pub fn Ring.from_int(self, n: Int) -> Self.Element {
   var total = @zero(), place = if n < 0 { @neg(@one()) } else { @one() }, rest = n

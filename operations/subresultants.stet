@@ -1,0 +1,61 @@
+// The subresultant remainder sequence of two polynomials, which is due to Collins and Brown.
+//
+// Each member is a constant times the matching remainder in Euclid's algorithm. Pseudo-remainders
+// alone would double in length at each step, but they're known to have a large constant factor, and
+// dividing that out leaves coefficients that grow only linearly. Knuth gives the method as
+// Algorithm 4.6.1 C, where lead and scale are called g and h.
+
+import ../polynomial { Polynomial }
+import ../rings { IntegralDomain }
+
+// The latest two members of the sequence, which has ended when current is zero.
+pub type Subresultants<R: IntegralDomain> {
+  pub readonly previous: Polynomial<R>,
+  pub readonly current: Polynomial<R>,
+  lead: R.Element,
+  scale: R.Element,
+}
+
+pub fn Subresultants.new(
+  take first: Polynomial<R>,
+  take second: Polynomial<R>,
+) -> Subresultants<R> {
+  require first.coefficients.size >= second.coefficients.size
+
+  one = first.ring.one()
+  Subresultants { previous: first, current: second, lead: one, scale: one }
+}
+
+pub fn Subresultants.advance(edit self) {
+  require not @current.is_zero()
+
+  ring = @current.ring
+  gap = @previous.coefficients.size - @current.coefficients.size
+  division = @previous.pseudo_div_rem(@current) catch _ { panic("current isn't zero") }
+  known_factor = ring.mul(@lead, power(ring, @scale, gap))
+  next = without_factor(division.remainder, known_factor)
+
+  @lead = @current.leading()
+  if gap > 0 {
+    @scale = quotient(ring, power(ring, @lead, gap), power(ring, @scale, gap - 1))
+  }
+
+  @previous = replace(edit @current, next)
+}
+
+fn without_factor<R: IntegralDomain>(p: Polynomial<R>, factor: R.Element) -> Polynomial<R> {
+  // In a field, one inverse is much cheaper than a division for each coefficient.
+  if p.ring.exact_quotient(p.ring.one(), factor) is some(inverse) { return p.scale(inverse) }
+  Polynomial.new(p.ring, p.coefficients.map(c => quotient(p.ring, c, factor)))
+}
+
+// The subresultant theorem says that every division in this file is exact.
+fn quotient<R: IntegralDomain>(ring: R, a: R.Element, b: R.Element) -> R.Element {
+  ring.exact_quotient(a, b) else panic("the ring isn't an integral domain with exact division")
+}
+
+fn power<R: IntegralDomain>(ring: R, base: R.Element, exponent: Size) -> R.Element {
+  var product = ring.one()
+  for _ in 0..exponent { product = ring.mul(product, base) }
+  product
+}

@@ -1,0 +1,82 @@
+import ../integers { Integers }
+import ../polynomial { Polynomial }
+import ../rationals { Rational, Rationals }
+import ../rings { IntegralDomain, RingWithInverses }
+import ./helpers { Fractions, Small, Smalls, over_integers, over_rationals }
+import ./quadratic { Quadratic, Surd }
+
+type Surds = List<(Small, Small)> where it.size <= 4
+
+// The ordinary remainder algorithm, for coefficients in a field.
+fn euclid<R: RingWithInverses>(first: Polynomial<R>, second: Polynomial<R>) -> Polynomial<R> {
+  var a = first, b = second
+  while not b.is_zero() { (a, b) = (b, a.div_rem(b).remainder.monic()) }
+  a.monic()
+}
+
+fn as_fractions(p: Polynomial<Integers>) -> Polynomial<Rationals> {
+  Polynomial.new(Rationals {}, p.coefficients.map(c => Rational.from_integer(c)))
+}
+
+test "a common factor is found, whichever polynomial comes first" {
+  (a, b) = (over_integers([-1, 0, 1]), over_integers([1, 3, 3, 1]))
+  expect as_fractions(a.gcd(b)).monic() == as_fractions(over_integers([1, 1]))
+  expect b.gcd(a) == a.gcd(b)
+}
+
+test "zero, constants and polynomials with no common factor" {
+  (zero, one, p) = (over_integers([]), over_integers([1]), over_integers([2, 4]))
+  expect zero.gcd(zero) == zero and zero.gcd(p) == p and p.gcd(zero) == p and p.gcd(p) == p
+  expect p.gcd(over_integers([6])) == one and zero.gcd(over_integers([6])) == one
+  expect p.gcd(over_integers([3, 0, 5])) == one
+}
+
+// Random polynomials seldom share a factor, so these tests give them one. Putting a power of x for
+// x makes the degrees fall by more than one at each step, which is the algorithm's harder case.
+test "over the integers, it agrees with Euclid over fractions" (
+  a: Smalls,
+  b: Smalls,
+  common: Smalls,
+) {
+  spread = over_integers([0, 1]).pow(each(1, 2, 3))
+  factor = each(over_integers([1]), over_integers(common))
+  p = over_integers(a).compose(spread).mul(factor)
+  q = over_integers(b).compose(spread).mul(factor)
+  expect as_fractions(p.gcd(q)).monic() == euclid(as_fractions(p), as_fractions(q))
+}
+
+test "and with large coefficients" (a: [Int; 5], b: [Int; 4], common: [Int; 3]) {
+  (p, q) =
+    (over_integers(a).mul(over_integers(common)), over_integers(b).mul(over_integers(common)))
+  expect as_fractions(p.gcd(q)).monic() == euclid(as_fractions(p), as_fractions(q))
+}
+
+fn expect_euclid<R: IntegralDomain + RingWithInverses>(
+  a: Polynomial<R>,
+  b: Polynomial<R>,
+  common: Polynomial<R>,
+) {
+  (p, q) = (a.mul(common), b.mul(common))
+  expect p.gcd(q).monic() == euclid(p, q)
+}
+
+test "and over the rationals" (a: Fractions, b: Fractions, common: Fractions) {
+  expect_euclid(over_rationals(a), over_rationals(b), over_rationals(common))
+}
+
+fn over_surds(coefficients: Surds) -> Polynomial<Quadratic<Integers>> {
+  ring = Quadratic { base: Integers {}, d: -5 }
+  Polynomial.new(ring, coefficients.map(((a, b)) => ring.surd(a, b)))
+}
+
+fn as_surd_fractions(p: Polynomial<Quadratic<Integers>>) -> Polynomial<Quadratic<Rationals>> {
+  Polynomial.new(Quadratic { base: Rationals {}, d: p.ring.d }, p.coefficients.map(c => {
+    Surd<Rationals> { a: Rational.from_integer(c.a), b: Rational.from_integer(c.b) }
+  }))
+}
+
+// Numbers of the form a + b√-5 don't factor uniquely, and have no gcd of their own.
+test "and over a domain without unique factors" (a: Surds, b: Surds, common: Surds) {
+  (p, q) = (over_surds(a).mul(over_surds(common)), over_surds(b).mul(over_surds(common)))
+  expect as_surd_fractions(p.gcd(q)).monic() == euclid(as_surd_fractions(p), as_surd_fractions(q))
+}
