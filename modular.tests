@@ -25,3 +25,28 @@ test "a number has an inverse exactly when it shares no factor with the modulus"
   expect (inverse is not none) == (ring.reduce(a).gcd(modulus) == 1)
   if inverse is some(b) { expect 0 <= b < modulus and ring.mul(a, b) == ring.one() }
 }
+
+test "a small modulus makes a field exactly when trial division finds no factor" {
+  for n in -3..5000 {
+    if n >= 2 and every d in 2..=n.isqrt() { n % d != 0 } {
+      expect PrimeField.new(n).modulus() == n
+    } else {
+      expect PrimeField.new(n) fails NotPrime { modulus: n }
+    }
+  }
+}
+
+test "large primes are accepted, and composites that fool most bases aren't" {
+  for prime in [998_244_353, (1 << 61) - 1, 9_223_372_036_854_775_783] {
+    expect PrimeField.new(prime).modulus() == prime
+  }
+
+  for composite in [
+    3_215_031_751,
+    341_550_071_728_321,
+    3_825_123_056_546_413_051,
+    Int.max_value(),
+  ] {
+    expect PrimeField.new(composite) fails NotPrime { .. }
+  }
+}

@@ -1,4 +1,5 @@
 import ../integers { Integers }
+import ../modular { PrimeField }
 import ../polynomial { Polynomial }
 import ../rationals { Rational, Rationals }
 import ../rings { IntegralDomain, RingWithInverses }
@@ -62,6 +63,11 @@ fn expect_euclid<R: IntegralDomain + RingWithInverses>(
 
 test "and over the rationals" (a: Fractions, b: Fractions, common: Fractions) {
   expect_euclid(over_rationals(a), over_rationals(b), over_rationals(common))
+}
+
+test "and over a prime field" (a: List<Int>, b: List<Int>, common: Smalls) {
+  field = PrimeField.new(each(2, 3, 101, (1 << 61) - 1))
+  expect_euclid(Polynomial.new(field, a), Polynomial.new(field, b), Polynomial.new(field, common))
 }
 
 fn over_surds(coefficients: Surds) -> Polynomial<Quadratic<Integers>> {
