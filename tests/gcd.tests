@@ -1,4 +1,4 @@
-import ../integers { Integers }
+import ../integers { Integers, primitive_part }
 import ../modular { PrimeField }
 import ../polynomial { Polynomial }
 import ../rationals { Rational, Rationals }
@@ -30,6 +30,14 @@ test "zero, constants and polynomials with no common factor" {
   expect zero.gcd(zero) == zero and zero.gcd(p) == p and p.gcd(zero) == p and p.gcd(p) == p
   expect p.gcd(over_integers([6])) == one and zero.gcd(over_integers([6])) == one
   expect p.gcd(over_integers([3, 0, 5])) == one
+}
+
+test "primitive_part removes a gcd's constant factor" {
+  common = over_integers([-3, 0, 2])
+  (a, b) = (over_integers([5, 7, -6]).mul(common), over_integers([4, 0, 10]).mul(common))
+  expect a.gcd(b) != common and primitive_part(a.gcd(b)) == common
+  expect primitive_part(over_integers([6, 0, -4])) == common
+  expect primitive_part(over_integers([])).is_zero()
 }
 
 // Random polynomials seldom share a factor, so these tests give them one. Putting a power of x for
