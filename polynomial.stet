@@ -154,6 +154,6 @@ pub fn Polynomial.gcd<R: IntegralDomain>(self, other: Polynomial<R>) -> Polynomi
     Subresultants.new(other, self)
   }
 
-  while not sequence.current.is_zero() { sequence.advance() }
+  while not sequence.current.is_zero() { _ = sequence.advance() }
   if sequence.previous.degree() == 0 { Polynomial.one(@ring) } else { sequence.previous }
 }

@@ -3,7 +3,7 @@
 pub module
 
 import big { Integer, Nat }
-import ./rings { CommutativeRing, IntegralDomain, Ring, RingWithInverses }
+import ./rings { CommutativeRing, IntegralDomain, OrderedField, Ring, RingWithInverses }
 
 // A fraction in its lowest terms, with a positive denominator, so `==` compares values.
 pub type Rational { pub readonly numerator: Integer, pub readonly denominator: Integer }
@@ -102,7 +102,7 @@ fn without_factor(n: Nat, factor: Nat) -> Nat {
 
 pub data Rationals {}
 
-pub Rationals is Ring, CommutativeRing, RingWithInverses, IntegralDomain {
+pub Rationals is Ring, CommutativeRing, RingWithInverses, IntegralDomain, OrderedField {
   Element = Rational
 
   fn zero(self) -> Rational { Rational.from_integer(Integer.from_int(0)) }
@@ -112,4 +112,5 @@ pub Rationals is Ring, CommutativeRing, RingWithInverses, IntegralDomain {
   fn mul(self, a: Rational, b: Rational) -> Rational { a.mul(b) }
   fn inverse(self, a: Rational) -> Rational? { @one().div(a) }
   fn exact_quotient(self, a: Rational, b: Rational) -> Rational? { a.div(b) }
+  fn is_negative(self, a: Rational) -> Bool { a.numerator.negative }
 }

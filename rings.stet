@@ -43,6 +43,17 @@ pub trait IntegralDomain: CommutativeRing {
   exact_quotient(self, a: Self.Element, b: Self.Element) -> Self.Element? uses nothing
 }
 
+// A field of real numbers, such as the rationals, in which every element but zero has an inverse.
+// Root isolation needs this. It may never finish in a field that has infinitely large elements.
+pub trait OrderedField: IntegralDomain + RingWithInverses {
+  is_negative(self, a: Self.Element) -> Bool uses nothing
+}
+
+// Returns -1, 0 or 1.
+pub fn OrderedField.sign(self, a: Self.Element) -> Int {
+  if a == @zero() { 0 } else if @is_negative(a) { -1 } else { 1 }
+}
+
 // Returns the sum of n ones, or its negative if n is below 0.
 pub fn Ring.from_int(self, n: Int) -> Self.Element {
   var total = @zero(), place = if n < 0 { @neg(@one()) } else { @one() }, rest = n

@@ -26,7 +26,10 @@ pub fn Subresultants.new(
   Subresultants { previous: first, current: second, lead: one, scale: one }
 }
 
-pub fn Subresultants.advance(edit self) {
+// A step's new member is numerator / denominator times the ordinary remainder of the two before it.
+pub data Step<R: IntegralDomain> { numerator: R.Element, denominator: R.Element }
+
+pub fn Subresultants.advance(edit self) -> Step<R> {
   require not @current.is_zero()
 
   ring = @current.ring
@@ -41,6 +44,7 @@ pub fn Subresultants.advance(edit self) {
   }
 
   @previous = replace(edit @current, next)
+  Step { numerator: division.multiplier, denominator: known_factor }
 }
 
 fn without_factor<R: IntegralDomain>(p: Polynomial<R>, factor: R.Element) -> Polynomial<R> {

@@ -10,7 +10,7 @@ test "the sequence is the one in the textbook" {
 
   members: List<List<Int>> = [[-9, 0, 3, 0, -15], [-245, 125, 65], [12300, -9326], [260708], []]
   for member in members {
-    sequence.advance()
+    _ = sequence.advance()
     expect sequence.current == Polynomial.from_ints(Integers {}, member)
   }
 }

@@ -1,0 +1,52 @@
+// Sturm chains, which count a polynomial's real roots between any two points.
+
+import ../polynomial { Polynomial }
+import ../rings { OrderedField }
+import ./subresultants { Subresultants }
+
+pub type SturmChain<F: OrderedField> { members: List<Polynomial<F>> } where members.size > 0
+
+// Builds the chain of a polynomial that has the same roots as p, but each of them only once.
+// Otherwise the whole chain would be zero at a repeated root, and tell us nothing there.
+pub fn SturmChain.new(p: Polynomial<F>) -> SturmChain<F> {
+  require not p.is_zero()
+
+  members = signed_remainders(p)
+  repeated = members[members.size - 1]
+  if repeated.degree() == 0 { return SturmChain { members } }
+
+  division = p.div_rem(repeated.monic()) catch _ { panic("in a field, only zero has no inverse") }
+  SturmChain { members: signed_remainders(division.quotient) }
+}
+
+// Returns the polynomial without repeated roots that the chain was built for.
+pub fn SturmChain.square_free(self) -> read Polynomial<F> { @members[0] }
+
+// Returns how often the sign changes along the chain at x, leaving out zeros. By Sturm's theorem,
+// the count at a minus the count at b is the number of roots that are above a and at most b.
+pub fn SturmChain.sign_changes(self, x: F.Element) -> Int {
+  var changes = 0, last_sign = 0
+  for member in @members {
+    sign = member.ring.sign(member.evaluate(x))
+    if sign * last_sign < 0 { changes += 1 }
+    if sign != 0 { last_sign = sign }
+  }
+
+  changes
+}
+
+// Returns p, its derivative, and then a positive multiple of minus the remainder of each two, until
+// that's zero. So the last one is a gcd of the first two. They're taken from the subresultants,
+// whose coefficients are far shorter than the remainders' own, and only their signs need mending.
+fn signed_remainders<F: OrderedField>(p: Polynomial<F>) -> List<Polynomial<F>> {
+  var members: List<Polynomial<F>> = [p]
+  var sequence = Subresultants.new(p, p.derivative()), previous_sign = 1, sign = 1
+  while not sequence.current.is_zero() {
+    members.push(if sign > 0 { sequence.current } else { sequence.current.neg() })
+    step = sequence.advance()
+    step_sign = p.ring.sign(step.numerator) * p.ring.sign(step.denominator)
+    (previous_sign, sign) = (sign, -previous_sign * step_sign)
+  }
+
+  members
+}

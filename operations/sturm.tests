@@ -1,0 +1,25 @@
+import ../rationals { Rational, Rationals }
+import ../tests/helpers { Fractions, over_rationals }
+
+test "each member is a positive multiple of the textbook's" (coefficients: Fractions) {
+  spread = Polynomial.from_ints(Rationals {}, [0, 1]).pow(each(1, 2, 3))
+  p = over_rationals(coefficients).compose(spread)
+  if p.is_zero() { return }
+
+  var expected = p, next = p.derivative()
+  for member in signed_remainders(p) {
+    expect member.monic() == expected.monic()
+    expect member.leading().numerator.sign() == expected.leading().numerator.sign()
+    (expected, next) =
+      (next, if next.is_zero() { next } else { expected.div_rem(next).remainder.neg() })
+  }
+
+  expect expected.is_zero()
+}
+
+test "a repeated root counts once, in the interval that ends at it" {
+  // This is (x - 1)^2 (x + 2).
+  chain = SturmChain.new(Polynomial.from_ints(Rationals {}, [2, -3, 0, 1]))
+  expect chain.square_free().monic() == Polynomial.from_ints(Rationals {}, [-2, 1, 1])
+  expect [-3, -2, 0, 1, 2].map(x => chain.sign_changes(Rational(x))) == [2, 1, 1, 0, 0]
+}
