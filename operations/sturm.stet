@@ -20,7 +20,7 @@ pub fn SturmChain.new(p: Polynomial<F>) -> SturmChain<F> {
 }
 
 // Returns the polynomial without repeated roots that the chain was built for.
-pub fn SturmChain.square_free(self) -> read Polynomial<F> { @members[0] }
+pub fn SturmChain.square_free(self) -> Polynomial<F> { @members[0] }
 
 // Returns how often the sign changes along the chain at x, leaving out zeros. By Sturm's theorem,
 // the count at a minus the count at b is the number of roots that are above a and at most b.

@@ -1,5 +1,5 @@
 // Rings that a user might bring: the numbers a + b√d, where a and b come from another ring.
-import ../rings { CommutativeRing, IntegralDomain, Ring, RingWithInverses }
+import ../rings { CommutativeRing, IntegralDomain, OrderedField, Ring, RingWithInverses }
 
 pub data Surd<R: Ring> { a: R.Element, b: R.Element }
 
@@ -38,5 +38,14 @@ pub Quadratic<R: IntegralDomain> is Ring, CommutativeRing, IntegralDomain {
 pub Quadratic<R: IntegralDomain> is RingWithInverses {
   fn inverse(self, x: Surd<R>) -> Surd<R>? {
     if x == @zero() { none } else { @exact_quotient(@one(), x) }
+  }
+}
+
+// This is only right if d is positive.
+pub Quadratic<R: OrderedField> is OrderedField {
+  fn is_negative(self, x: Surd<R>) -> Bool {
+    // Whichever of a and b√d has the larger square decides.
+    norm = @mul(x, Surd { a: x.a, b: @base.neg(x.b) }).a
+    @base.is_negative(if @base.is_negative(norm) { x.b } else { x.a })
   }
 }

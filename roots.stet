@@ -1,0 +1,108 @@
+// Finds every real root of a polynomial over an exact ordered field, such as the rationals.
+
+pub module
+
+import ./operations/sturm { SturmChain }
+import ./polynomial { Polynomial }
+import ./rings { OrderedField }
+
+// An interval from low to high, with both ends included, that holds exactly one distinct real root.
+// Either low and high are both the root, or neither is a root.
+pub type Root<F: OrderedField> {
+  pub readonly low: F.Element,
+  pub readonly high: F.Element,
+  // This has the root only once, so its sign changes there, even where the original only touches 0.
+  square_free: Frozen<Polynomial<F>>,
+  sign_at_high: Int,
+}
+
+pub data ZeroPolynomial {}
+
+ZeroPolynomial is Shown {
+  fn text(self) -> LogLine { "every number is a root of the zero polynomial" }
+}
+
+// The numbers above low.at, up to and including high.at.
+type Span<F: OrderedField> { low: Probe<F>, high: Probe<F> }
+type Probe<F: OrderedField> { at: F.Element, sign_changes: Int }
+
+// Returns an interval for each distinct real root, from lowest to highest. No two share a point.
+pub fn isolate_roots<F: OrderedField>(p: Polynomial<F>) -> List<Root<F>> fails ZeroPolynomial {
+  if p.is_zero() { fail ZeroPolynomial {} }
+  field = p.ring
+  chain = SturmChain.new(p)
+  square_free = Frozen.of(chain.square_free())
+  bound = root_bound(square_free)
+
+  var roots = List<Root<F>>()
+  var pending = List<Span<F>>()
+  pending.push(Span { low: probe(chain, field.neg(bound)), high: probe(chain, bound) })
+  while pending.pop() is some(span) {
+    count = span.low.sign_changes - span.high.sign_changes
+    if count == 1 {
+      var root = only_root(square_free, span)
+
+      // Neighboring spans share an end. This root is above it, so halving soon leaves it behind.
+      if roots.last() is some(previous) {
+        while root.low == previous.high { root.halve() }
+      }
+
+      roots.push(root)
+    } else if count > 1 {
+      // The lower half goes on last, so that the roots come out in order.
+      middle = probe(chain, midpoint(field, span.low.at, span.high.at))
+      pending.push(Span { low: middle, high: span.high })
+      pending.push(Span { low: span.low, high: middle })
+    }
+  }
+
+  roots
+}
+
+// Whether the interval is a single point, which is then the root itself. A root can be in the field
+// without the search ever landing on it, as 1/3 is in the rationals.
+pub fn Root.is_exact(self) -> Bool { @low == @high }
+
+// Keeps the half of the interval that has the root, or just the middle if that's the root.
+pub fn Root.halve(edit self) {
+  if @is_exact() { return }
+  field = @square_free.ring
+  middle = midpoint(field, @low, @high)
+  sign = field.sign(@square_free.evaluate(middle))
+  if sign == 0 {
+    (@low, @high) = (middle, middle)
+  } else if sign == @sign_at_high {
+    @high = middle
+  } else {
+    @low = middle
+  }
+}
+
+fn only_root<F: OrderedField>(square_free: Frozen<Polynomial<F>>, span: Span<F>) -> Root<F> {
+  high = span.high.at
+  sign_at_high = square_free.ring.sign(square_free.evaluate(high))
+  Root { low: if sign_at_high == 0 { high } else { span.low.at }, high, square_free, sign_at_high }
+}
+
+fn probe<F: OrderedField>(chain: SturmChain<F>, at: F.Element) -> Probe<F> {
+  Probe { at, sign_changes: chain.sign_changes(at) }
+}
+
+// Returns a power of two at which the leading term outweighs all the others together. It does so
+// from there on, in both directions, so every root is nearer to zero than that.
+fn root_bound<F: OrderedField>(p: Polynomial<F>) -> F.Element {
+  field = p.ring
+  excess = Polynomial.new(field, List.filled_by(p.coefficients.size, k => {
+    c = p.coefficients[k]
+    size = if field.is_negative(c) { field.neg(c) } else { c }
+    if k == p.degree() { size } else { field.neg(size) }
+  }))
+
+  var bound = field.one()
+  while field.sign(excess.evaluate(bound)) <= 0 { bound = field.add(bound, bound) }
+  bound
+}
+
+fn midpoint<F: OrderedField>(field: F, a: F.Element, b: F.Element) -> F.Element {
+  field.exact_quotient(field.add(a, b), field.from_int(2)) else panic("an ordered field has halves")
+}
