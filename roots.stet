@@ -22,6 +22,12 @@ ZeroPolynomial is Shown {
   fn text(self) -> LogLine { "every number is a root of the zero polynomial" }
 }
 
+pub data WidthNotPositive {}
+
+WidthNotPositive is Shown {
+  fn text(self) -> LogLine { "an interval can only be narrowed to a width above zero" }
+}
+
 // The numbers above low.at, up to and including high.at.
 type Span<F: OrderedField> { low: Probe<F>, high: Probe<F> }
 type Probe<F: OrderedField> { at: F.Element, sign_changes: Int }
@@ -63,9 +69,19 @@ pub fn isolate_roots<F: OrderedField>(p: Polynomial<F>) -> List<Root<F>> fails Z
 // without the search ever landing on it, as 1/3 is in the rationals.
 pub fn Root.is_exact(self) -> Bool { @low == @high }
 
+// Returns a part of the interval that holds the same root, in which high - low is at most width.
+// Each bit of precision costs one evaluation of the polynomial.
+pub fn Root.narrowed(self, width: F.Element) -> Root<F> fails WidthNotPositive {
+  field = @square_free.ring
+  limit = field.reduce(width)
+  if field.sign(limit) <= 0 { fail WidthNotPositive {} }
+  var root = self
+  while field.is_negative(field.sub(limit, field.sub(root.high, root.low))) { root.halve() }
+  root
+}
+
 // Keeps the half of the interval that has the root, or just the middle if that's the root.
-pub fn Root.halve(edit self) {
-  if @is_exact() { return }
+fn Root.halve(edit self) {
   field = @square_free.ring
   middle = midpoint(field, @low, @high)
   sign = field.sign(@square_free.evaluate(middle))

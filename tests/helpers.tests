@@ -24,3 +24,7 @@ pub fn modulo(modulus: SmallModulus, coefficients: [Int]) -> Polynomial<Modular>
 pub fn over_rationals(fractions: [(Small, SmallModulus)]) -> Polynomial<Rationals> {
   Polynomial.new(Rationals {}, fractions.map(((top, bottom)) => Rational(top, bottom)))
 }
+
+pub fn with_ints(coefficients: [Int]) -> Polynomial<Rationals> {
+  Polynomial.from_ints(Rationals {}, coefficients)
+}

@@ -3,12 +3,8 @@ import ../polynomial { Polynomial }
 import ../rationals { Rational, Rationals }
 import ../roots { Root, ZeroPolynomial, isolate_roots }
 import ./descartes { expect_isolated }
-import ./helpers { Fractions, Small, Smalls, over_rationals }
+import ./helpers { Fractions, Small, Smalls, over_rationals, with_ints }
 import ./quadratic { Quadratic }
-
-fn with_ints(coefficients: [Int]) -> Polynomial<Rationals> {
-  Polynomial.from_ints(Rationals {}, coefficients)
-}
 
 fn with_roots(roots: [Rational]) -> Polynomial<Rationals> {
   var p = with_ints([1])
