@@ -85,7 +85,7 @@ pub fn Rational.div(self, divisor: Rational) -> Rational? {
 fn Rational.is_whole(self) -> Bool { @denominator.to_int() == 1 }
 
 fn lowest_terms(numerator: Integer, denominator: Integer) -> Rational {
-  common = numerator.magnitude.gcd(denominator.magnitude)
+  common = common_factor(numerator.magnitude, denominator.magnitude)
   is_negative = numerator.negative != denominator.negative
   Rational {
     numerator: Integer.from_sign_and_magnitude(
@@ -94,6 +94,14 @@ fn lowest_terms(numerator: Integer, denominator: Integer) -> Rational {
     ),
     denominator: without_factor(denominator.magnitude, common).to_integer(),
   }
+}
+
+// Halving an interval makes denominators that are long powers of two. Euclid's algorithm is slow on
+// those, and has nothing left to do once the twos are taken out.
+fn common_factor(a: Nat, b: Nat) -> Nat {
+  a_twos = a.trailing_zeros() else return b
+  b_twos = b.trailing_zeros() else return a
+  a.shr(a_twos).gcd(b.shr(b_twos)).shl(min(a_twos, b_twos))
 }
 
 fn without_factor(n: Nat, factor: Nat) -> Nat {
@@ -113,4 +121,5 @@ pub Rationals is Ring, CommutativeRing, RingWithInverses, IntegralDomain, Ordere
   fn inverse(self, a: Rational) -> Rational? { @one().div(a) }
   fn exact_quotient(self, a: Rational, b: Rational) -> Rational? { a.div(b) }
   fn is_negative(self, a: Rational) -> Bool { a.numerator.negative }
+  fn denominator(self, a: Rational) -> Rational { Rational.from_integer(a.denominator) }
 }

@@ -47,6 +47,10 @@ pub trait IntegralDomain: CommutativeRing {
 // Root isolation needs this. It may never finish in a field that has infinitely large elements.
 pub trait OrderedField: IntegralDomain + RingWithInverses {
   is_negative(self, a: Self.Element) -> Bool uses nothing
+
+  // Replace this only to make isolation faster. It returns any positive element whose product with
+  // a is cheaper to work with, as a whole number is cheaper than a fraction.
+  denominator(self, a: Self.Element) -> Self.Element uses nothing { @one() }
 }
 
 // Returns -1, 0 or 1.

@@ -11,12 +11,12 @@ pub type SturmChain<F: OrderedField> { members: List<Polynomial<F>> } where memb
 pub fn SturmChain.new(p: Polynomial<F>) -> SturmChain<F> {
   require not p.is_zero()
 
-  members = signed_remainders(p)
+  members = signed_remainders(without_denominators(p))
   repeated = members[members.size - 1]
   if repeated.degree() == 0 { return SturmChain { members } }
 
   division = p.div_rem(repeated.monic()) catch _ { panic("in a field, only zero has no inverse") }
-  SturmChain { members: signed_remainders(division.quotient) }
+  SturmChain { members: signed_remainders(without_denominators(division.quotient)) }
 }
 
 // Returns the polynomial without repeated roots that the chain was built for.
@@ -33,6 +33,17 @@ pub fn SturmChain.sign_changes(self, x: F.Element) -> Int {
   }
 
   changes
+}
+
+// The subresultants of whole numbers are whole, so after this no fraction has to be reduced.
+fn without_denominators<F: OrderedField>(p: Polynomial<F>) -> Polynomial<F> {
+  field = p.ring
+  var factor = field.one()
+  for c in p.coefficients {
+    factor = field.mul(factor, field.denominator(field.mul(factor, c)))
+  }
+
+  p.scale(factor)
 }
 
 // Returns p, its derivative, and then a positive multiple of minus the remainder of each two, until

@@ -23,3 +23,13 @@ test "a repeated root counts once, in the interval that ends at it" {
   expect chain.square_free().monic() == Polynomial.from_ints(Rationals {}, [-2, 1, 1])
   expect [-3, -2, 0, 1, 2].map(x => chain.sign_changes(Rational(x))) == [2, 1, 1, 0, 0]
 }
+
+test "the chain of a polynomial with fractions has only whole coefficients" (
+  coefficients: Fractions,
+) {
+  p = over_rationals(coefficients).pow(each(1, 2))
+  if p.is_zero() { return }
+  for member in SturmChain.new(p).members {
+    expect member.coefficients.all(c => c.denominator.to_int() == 1)
+  }
+}
