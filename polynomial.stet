@@ -5,7 +5,7 @@
 
 pub module
 
-part operations/division, operations/pseudo_division
+part operations/division, operations/pseudo_division, operations/printing
 
 import ./operations/subresultants { Subresultants }
 import ./rings { CommutativeRing, IntegralDomain, Ring, RingWithInverses }

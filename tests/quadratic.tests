@@ -3,6 +3,10 @@ import ../rings { CommutativeRing, IntegralDomain, OrderedField, Ring, RingWithI
 
 pub data Surd<R: Ring> { a: R.Element, b: R.Element }
 
+Surd<R: Ring of Shown> is Shown {
+  fn text(self) -> Text { "{@a} + {@b}√d" }
+}
+
 // d mustn't be a square.
 pub data Quadratic<R: IntegralDomain> { base: R, d: Int }
 
