@@ -5,7 +5,7 @@
 
 pub module
 
-part operations/division, operations/pseudo_division, operations/printing
+part operations/division, operations/pseudo_division, operations/printing, operations/meaning
 
 import ./operations/subresultants { Subresultants }
 import ./rings { CommutativeRing, IntegralDomain, Ring, RingWithInverses }
@@ -32,6 +32,9 @@ pub fn Polynomial.one(ring: R) -> Polynomial<R> { trimmed(ring, [ring.one()]) }
 
 // Any operation can leave zeros at the top, even a product, since 2 * 3 is 0 modulo 6.
 fn trimmed<R: Ring>(ring: R, take coefficients: List<R.Element>) -> Polynomial<R> {
+  claim identical(result.ring, ring) and result.coefficients.size <= coefficients.size
+  claim every k, c in coefficients { term(ring, result.coefficients, k) == c }
+
   zero = ring.zero()
   var size = coefficients.size
   while size > 0 and coefficients[size - 1] == zero { size -= 1 }
@@ -60,12 +63,28 @@ pub fn Polynomial.leading(self) -> R.Element {
 pub fn Polynomial.add(self, other: Polynomial<R>) -> Polynomial<R> {
   require @ring == other.ring
 
+  spec terms = max(@coefficients.size, other.coefficients.size)
+
+  claim identical(result.ring, @ring) and result.coefficients.size <= terms
+  claim every k in 0..terms {
+    term(@ring, result.coefficients, k)
+      == @ring.add(term(@ring, @coefficients, k), term(@ring, other.coefficients, k))
+  }
+
   size = max(@coefficients.size, other.coefficients.size)
   trimmed(@ring, List.filled_by(size, k => @ring.add(@coefficient(k), other.coefficient(k))))
 }
 
 pub fn Polynomial.sub(self, other: Polynomial<R>) -> Polynomial<R> {
   require @ring == other.ring
+
+  spec terms = max(@coefficients.size, other.coefficients.size)
+
+  claim identical(result.ring, @ring) and result.coefficients.size <= terms
+  claim every k in 0..terms {
+    term(@ring, result.coefficients, k)
+      == @ring.sub(term(@ring, @coefficients, k), term(@ring, other.coefficients, k))
+  }
 
   size = max(@coefficients.size, other.coefficients.size)
   trimmed(@ring, List.filled_by(size, k => @ring.sub(@coefficient(k), other.coefficient(k))))
@@ -85,6 +104,14 @@ pub fn Polynomial.scale(self, factor: R.Element) -> Polynomial<R> {
 pub fn Polynomial.mul(self, other: Polynomial<R>) -> Polynomial<R> {
   require @ring == other.ring
 
+  spec terms = @coefficients.size + other.coefficients.size
+
+  claim identical(result.ring, @ring) and result.coefficients.size <= terms
+  claim every k in 0..terms {
+    term(@ring, result.coefficients, k)
+      == column_sum(@ring, @coefficients, other.coefficients, k, 0)
+  }
+
   if @is_zero() or other.is_zero() { return Polynomial.zero(@ring) }
   size = @coefficients.size + other.coefficients.size - 1
   trimmed(@ring, List.filled_by(size, k => column(@ring, @coefficients, other.coefficients, k, 0)))
@@ -93,8 +120,12 @@ pub fn Polynomial.mul(self, other: Polynomial<R>) -> Polynomial<R> {
 // Returns the sum of a[i] * b[power - i] over each i from first up, for which both exist. If first
 // is 0, that's the coefficient of x^power in the product of a and b.
 fn column<R: Ring>(ring: R, a: [R.Element], b: [R.Element], power: Size, first: Size) -> R.Element {
+  claim result == column_sum(ring, a, b, power, first)
+
   var sum = ring.zero()
   for i in reverse max(first, power + 1 - b.size)..min(a.size, power + 1) {
+    invariant sum == column_sum(ring, a, b, power, i)
+
     sum = ring.add(sum, ring.mul(a[i], b[power - i]))
   }
 

@@ -1,0 +1,23 @@
+// The definitions that the claims are written in. They're never compiled.
+
+part of polynomial
+
+// The coefficient of x^power in a list that starts with the constant term.
+pub spec fn term<R: Ring>(ring: R, coefficients: [R.Element], power: Int) -> R.Element {
+  if 0 <= power < coefficients.size { coefficients[power] } else { ring.zero() }
+}
+
+// The sum of a[i] * b[power - i] over each i from first up, for which both exist.
+pub spec fn column_sum<R: Ring>(
+  ring: R,
+  a: [R.Element],
+  b: [R.Element],
+  power: Int,
+  first: Int,
+) -> R.Element {
+  decreases max(a.size - first, 0)
+
+  i = max(max(first, 0), power + 1 - b.size)
+  if i >= a.size or i > power { return ring.zero() }
+  ring.add(column_sum(ring, a, b, power, i + 1), ring.mul(a[i], b[power - i]))
+}
