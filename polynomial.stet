@@ -6,7 +6,9 @@
 pub module
 
 part operations/division, operations/pseudo_division, operations/printing, operations/meaning
+part proofs/theorems, proofs/division
 
+import ./laws
 import ./operations/subresultants { Subresultants }
 import ./rings { CommutativeRing, IntegralDomain, Ring, RingWithInverses }
 

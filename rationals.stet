@@ -7,6 +7,7 @@ import ./rings { CommutativeRing, IntegralDomain, OrderedField, Ring, RingWithIn
 
 // A fraction in its lowest terms, with a positive denominator, so `==` compares values.
 pub type Rational { pub readonly numerator: Integer, pub readonly denominator: Integer }
+  where denominator.sign() > 0
 
 Rational is Equal
 

@@ -24,6 +24,14 @@ pub fn Polynomial.div_rem<R: RingWithInverses>(self, divisor: Polynomial<R>) -> 
     fails DivisionByZero | NotInvertible {
   require @ring == divisor.ring
 
+  claim if divisor.is_zero() {
+    fails DivisionByZero {}
+  } else if @ring.inverse(divisor.leading()) is none {
+    fails NotInvertible {}
+  } else {
+    succeeds and result.remainder.coefficients.size < divisor.coefficients.size
+  }
+
   if divisor.is_zero() { fail DivisionByZero {} }
   inverse = @ring.inverse(divisor.leading()) else fail NotInvertible {}
   quotient = long_quotient(@ring, @coefficients, divisor.coefficients, inverse)
@@ -46,11 +54,28 @@ fn long_quotient<R: Ring>(
 ) -> List<R.Element> {
   require divisor.size > 0
 
+  claim result.size == max(dividend.size - divisor.size + 1, 0)
+  claim every i in 0..result.size {
+    result[i] == quotient_term(ring, dividend, divisor, inverse, result, i)
+  }
+
   degree = divisor.size - 1
   var quotient = List.filled(max(dividend.size - degree, 0), ring.zero())
   for i in reverse 0..quotient.size {
+    invariant quotient.size == max(dividend.size - degree, 0)
+    invariant every j in i..quotient.size {
+      quotient[j] == quotient_term(ring, dividend, divisor, inverse, quotient, j)
+    }
+
+    spec before = quotient
     missing = ring.sub(dividend[i + degree], column(ring, quotient, divisor, i + degree, i + 1))
     quotient[i] = ring.mul(missing, inverse)
+    prove every j in i..quotient.size {
+      quotient_term(ring, dividend, divisor, inverse, quotient, j)
+        == quotient_term(ring, dividend, divisor, inverse, before, j)
+    } by {
+      column_ignores_lower(ring, before, quotient, divisor, j + degree, j + 1)
+    }
   }
 
   quotient
@@ -60,6 +85,14 @@ fn long_quotient<R: Ring>(
 // the divisor's degree up.
 fn Polynomial.left_over(self, quotient: [R.Element], divisor: Polynomial<R>) -> Polynomial<R> {
   require not divisor.is_zero()
+
+  claim identical(result.ring, @ring) and result.coefficients.size < divisor.coefficients.size
+  claim every k in 0..divisor.coefficients.size - 1 {
+    term(@ring, result.coefficients, k) == @ring.sub(
+      term(@ring, @coefficients, k),
+      column_sum(@ring, quotient, divisor.coefficients, k, 0),
+    )
+  }
 
   trimmed(@ring, List.filled_by(divisor.coefficients.size - 1, k => {
     @ring.sub(@coefficient(k), column(@ring, quotient, divisor.coefficients, k, 0))

@@ -21,3 +21,19 @@ pub spec fn column_sum<R: Ring>(
   if i >= a.size or i > power { return ring.zero() }
   ring.add(column_sum(ring, a, b, power, i + 1), ring.mul(a[i], b[power - i]))
 }
+
+// What long division takes for the coefficient of x^i in the quotient, given those above it.
+spec fn quotient_term<R: Ring>(
+  ring: R,
+  dividend: [R.Element],
+  divisor: [R.Element],
+  inverse: R.Element,
+  quotient: [R.Element],
+  i: Int,
+) -> R.Element {
+  power = i + divisor.size - 1
+  ring.mul(
+    ring.sub(term(ring, dividend, power), column_sum(ring, quotient, divisor, power, i + 1)),
+    inverse,
+  )
+}

@@ -1,0 +1,116 @@
+// The laws that the theorems assume of a ring. Nothing here is compiled.
+
+pub module
+
+import ./rings { Ring, RingWithInverses }
+
+// The laws only have to hold of reduced values, since a ring is given no others.
+pub spec fn is_element<R: Ring>(ring: R, a: R.Element) -> Bool { ring.reduce(a) == a }
+
+pub spec fn are_elements<R: Ring>(ring: R, values: [R.Element]) -> Bool {
+  every value in values { is_element(ring, value) }
+}
+
+pub spec fn is_ring<R: Ring>(ring: R) -> Bool {
+  opaque
+
+  is_element(ring, ring.zero()) and is_element(ring, ring.one()) and every a: R.Element {
+    is_element(ring, ring.reduce(a)) and every b: R.Element {
+      every c: R.Element {
+        if is_element(ring, a) and is_element(ring, b) and is_element(ring, c) {
+          laws_hold(ring, a, b, c)
+        }
+      }
+    }
+  }
+}
+
+pub spec fn laws_hold<R: Ring>(ring: R, a: R.Element, b: R.Element, c: R.Element) -> Bool {
+  is_element(ring, ring.add(a, b))
+    and is_element(ring, ring.neg(a))
+    and is_element(ring, ring.mul(a, b))
+    and ring.add(a, b) == ring.add(b, a)
+    and ring.add(ring.add(a, b), c) == ring.add(a, ring.add(b, c))
+    and ring.add(a, ring.zero()) == a
+    and ring.add(a, ring.neg(a)) == ring.zero()
+    and ring.sub(a, b) == ring.add(a, ring.neg(b))
+    and ring.mul(ring.mul(a, b), c) == ring.mul(a, ring.mul(b, c))
+    and ring.mul(a, ring.one()) == a
+    and ring.mul(ring.one(), a) == a
+    and ring.mul(a, ring.add(b, c)) == ring.add(ring.mul(a, b), ring.mul(a, c))
+    and ring.mul(ring.add(a, b), c) == ring.add(ring.mul(a, c), ring.mul(b, c))
+}
+
+pub spec fn has_true_inverses<R: RingWithInverses>(ring: R) -> Bool {
+  every a: R.Element {
+    if is_element(ring, a) and ring.inverse(a) is some(b) {
+      is_element(ring, b) and ring.mul(b, a) == ring.one()
+    }
+  }
+}
+
+pub proof fn use_laws<R: Ring>(ring: R, a: R.Element, b: R.Element, c: R.Element) {
+  require is_ring(ring), is_element(ring, a), is_element(ring, b), is_element(ring, c)
+  claim laws_hold(ring, a, b, c)
+
+  unfold is_ring(ring)
+}
+
+pub proof fn constants_are_elements<R: Ring>(ring: R) {
+  require is_ring(ring)
+
+  about is_ring(ring)
+  claim is_element(ring, ring.zero()) and is_element(ring, ring.one())
+  unfold is_ring(ring)
+}
+
+pub proof fn reduced_is_element<R: Ring>(ring: R, a: R.Element) {
+  require is_ring(ring)
+
+  about is_ring(ring), ring.reduce(a)
+  claim is_element(ring, ring.reduce(a))
+  unfold is_ring(ring)
+}
+
+pub proof fn results_are_elements<R: Ring>(ring: R, a: R.Element, b: R.Element) {
+  require is_ring(ring), is_element(ring, a), is_element(ring, b)
+  claim is_element(ring, ring.add(a, b))
+    and is_element(ring, ring.sub(a, b))
+    and is_element(ring, ring.mul(a, b))
+
+  use_laws(ring, a, b, b)
+  use_laws(ring, b, b, b)
+  use_laws(ring, a, ring.neg(b), b)
+}
+
+pub proof fn adding_undoes_subtracting<R: Ring>(ring: R, a: R.Element, b: R.Element) {
+  require is_ring(ring), is_element(ring, a), is_element(ring, b)
+  claim ring.add(b, ring.sub(a, b)) == a
+
+  use_laws(ring, b, b, b)
+  use_laws(ring, a, b, b)
+  use_laws(ring, a, ring.neg(b), b)
+  use_laws(ring, b, ring.neg(b), a)
+  use_laws(ring, a, ring.zero(), a)
+}
+
+pub proof fn zero_laws<R: Ring>(ring: R, a: R.Element) {
+  require is_ring(ring), is_element(ring, a)
+  claim ring.add(a, ring.zero()) == a and ring.add(ring.zero(), a) == a
+  claim ring.mul(a, ring.zero()) == ring.zero() and ring.mul(ring.zero(), a) == ring.zero()
+
+  zero = ring.zero()
+  use_laws(ring, zero, zero, a)
+  use_laws(ring, a, zero, zero)
+  results_are_elements(ring, zero, a)
+  only_zero_is_its_own_double(ring, ring.mul(a, zero))
+  only_zero_is_its_own_double(ring, ring.mul(zero, a))
+}
+
+proof fn only_zero_is_its_own_double<R: Ring>(ring: R, a: R.Element) {
+  require is_ring(ring), is_element(ring, a), ring.add(a, a) == a
+  claim a == ring.zero()
+
+  use_laws(ring, a, a, a)
+  use_laws(ring, a, a, ring.neg(a))
+}

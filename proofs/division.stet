@@ -1,0 +1,164 @@
+// Lemmas about division.
+
+part of polynomial
+
+proof fn column_ignores_lower<R: Ring>(
+  ring: R,
+  a: [R.Element],
+  other: [R.Element],
+  b: [R.Element],
+  power: Int,
+  first: Int,
+) {
+  require a.size == other.size, first >= 0, every i in first..a.size { identical(a[i], other[i]) }
+  decreases max(a.size - first, 0)
+  claim identical(column_sum(ring, a, b, power, first), column_sum(ring, other, b, power, first))
+
+  i = max(first, power + 1 - b.size)
+  if i < a.size and i <= power { column_ignores_lower(ring, a, other, b, power, i + 1) }
+}
+
+proof fn column_is_element<R: Ring>(
+  ring: R,
+  a: [R.Element],
+  b: [R.Element],
+  power: Int,
+  first: Int,
+) {
+  require laws.is_ring(ring), first >= 0, laws.are_elements(ring, b)
+  require every i in first..a.size { laws.is_element(ring, a[i]) }
+  decreases max(a.size - first, 0)
+  claim laws.is_element(ring, column_sum(ring, a, b, power, first))
+
+  i = max(first, power + 1 - b.size)
+  if i < a.size and i <= power {
+    column_is_element(ring, a, b, power, i + 1)
+    laws.results_are_elements(ring, a[i], b[power - i])
+    laws.results_are_elements(
+      ring,
+      column_sum(ring, a, b, power, i + 1),
+      ring.mul(a[i], b[power - i]),
+    )
+  }
+}
+
+proof fn column_ignores_trimming<R: Ring>(
+  ring: R,
+  a: [R.Element],
+  short: [R.Element],
+  b: [R.Element],
+  power: Int,
+  first: Int,
+) {
+  require laws.is_ring(ring), first >= 0, laws.are_elements(ring, b), short.size <= a.size
+  require every i, c in a { term(ring, short, i) == c }
+  decreases max(a.size - first, 0)
+  claim column_sum(ring, short, b, power, first) == column_sum(ring, a, b, power, first)
+
+  i = max(first, power + 1 - b.size)
+  if i < a.size and i <= power {
+    column_ignores_trimming(ring, a, short, b, power, i + 1)
+    laws.zero_laws(ring, b[power - i])
+    laws.zero_laws(ring, ring.zero())
+  }
+}
+
+// Says that a quotient times the divisor has the dividend's coefficient of x^(i + its degree).
+spec fn cancels<R: Ring>(
+  ring: R,
+  dividend: [R.Element],
+  divisor: [R.Element],
+  quotient: [R.Element],
+  i: Int,
+) -> Bool {
+  power = i + divisor.size - 1
+  column_sum(ring, quotient, divisor, power, 0) == term(ring, dividend, power)
+}
+
+proof fn long_quotient_cancels<R: Ring>(
+  ring: R,
+  dividend: [R.Element],
+  divisor: [R.Element],
+  inverse: R.Element,
+  quotient: [R.Element],
+  first: Int,
+) {
+  require laws.is_ring(ring), laws.are_elements(ring, dividend), laws.are_elements(ring, divisor)
+  require divisor.size > 0,
+    laws.is_element(ring, inverse),
+    ring.mul(inverse, divisor[divisor.size - 1]) == ring.one()
+  require first >= 0,
+    every i in 0..quotient.size {
+      quotient[i] == quotient_term(ring, dividend, divisor, inverse, quotient, i)
+    }
+
+  decreases max(quotient.size - first, 0)
+  claim every i in first..quotient.size { laws.is_element(ring, quotient[i]) }
+  claim every i in first..quotient.size { cancels(ring, dividend, divisor, quotient, i) }
+
+  if first < quotient.size {
+    long_quotient_cancels(ring, dividend, divisor, inverse, quotient, first + 1)
+    power = first + divisor.size - 1
+    wanted = term(ring, dividend, power)
+    supplied = column_sum(ring, quotient, divisor, power, first + 1)
+    missing = ring.sub(wanted, supplied)
+    column_is_element(ring, quotient, divisor, power, first + 1)
+    laws.results_are_elements(ring, wanted, supplied)
+    laws.use_laws(ring, missing, inverse, divisor[divisor.size - 1])
+    laws.adding_undoes_subtracting(ring, wanted, supplied)
+    prove cancels(ring, dividend, divisor, quotient, first)
+  }
+}
+
+// Both kinds of division end the same way, once they have a quotient that cancels the top.
+proof fn left_over_completes<R: Ring>(
+  dividend: Polynomial<R>,
+  divisor: Polynomial<R>,
+  quotient: [R.Element],
+  remainder: Polynomial<R>,
+  short: Polynomial<R>,
+  product: Polynomial<R>,
+  total: Polynomial<R>,
+) {
+  spec ring = dividend.ring
+  spec (a, b) = (dividend.coefficients, divisor.coefficients)
+
+  require laws.is_ring(ring), divisor.ring == ring, b.size > 0
+  require laws.are_elements(ring, a), laws.are_elements(ring, b), laws.are_elements(ring, quotient)
+  require a.size < quotient.size + b.size
+  require every i in 0..quotient.size { cancels(ring, a, b, quotient, i) }
+  require remainder == dividend.left_over(quotient, divisor), short == trimmed(ring, quotient)
+  require product == short.mul(divisor), total == product.add(remainder)
+
+  claim total == dividend
+
+  prove every k in 0..quotient.size + b.size {
+    term(ring, total.coefficients, k) == term(ring, a, k)
+  } by {
+    sum = column_sum(ring, quotient, b, k, 0)
+    column_ignores_trimming(ring, quotient, short.coefficients, b, k, 0)
+    column_is_element(ring, quotient, b, k, 0)
+    prove term(ring, product.coefficients, k) == sum
+    laws.zero_laws(ring, sum)
+    laws.adding_undoes_subtracting(ring, term(ring, a, k), sum)
+    prove if k >= b.size - 1 { cancels(ring, a, b, quotient, k - b.size + 1) }
+  }
+
+  same_terms(total, dividend, quotient.size + b.size)
+}
+
+proof fn same_terms<R: Ring>(p: Polynomial<R>, q: Polynomial<R>, size: Int) {
+  require p.ring == q.ring, p.coefficients.size <= size, q.coefficients.size <= size
+  require every k in 0..size {
+    term(p.ring, p.coefficients, k) == term(p.ring, q.coefficients, k)
+  }
+
+  claim p == q
+
+  prove term(p.ring, p.coefficients, p.coefficients.size - 1)
+    == term(p.ring, q.coefficients, p.coefficients.size - 1)
+  prove term(p.ring, p.coefficients, q.coefficients.size - 1)
+    == term(p.ring, q.coefficients, q.coefficients.size - 1)
+  prove p.coefficients.size == q.coefficients.size
+  prove every k, c in p.coefficients { term(p.ring, q.coefficients, k) == c }
+}
