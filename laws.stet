@@ -41,6 +41,16 @@ pub spec fn laws_hold<R: Ring>(ring: R, a: R.Element, b: R.Element, c: R.Element
     and ring.mul(ring.add(a, b), c) == ring.add(ring.mul(a, c), ring.mul(b, c))
 }
 
+pub spec fn commutes<R: Ring>(ring: R) -> Bool {
+  opaque
+
+  every a: R.Element {
+    every b: R.Element {
+      if is_element(ring, a) and is_element(ring, b) { ring.mul(a, b) == ring.mul(b, a) }
+    }
+  }
+}
+
 pub spec fn has_true_inverses<R: RingWithInverses>(ring: R) -> Bool {
   every a: R.Element {
     if is_element(ring, a) and ring.inverse(a) is some(b) {
@@ -113,4 +123,18 @@ proof fn only_zero_is_its_own_double<R: Ring>(ring: R, a: R.Element) {
 
   use_laws(ring, a, a, a)
   use_laws(ring, a, a, ring.neg(a))
+}
+
+pub proof fn swap_last_factors<R: Ring>(ring: R, a: R.Element, b: R.Element, c: R.Element) {
+  require is_ring(ring),
+    commutes(ring),
+    is_element(ring, a),
+    is_element(ring, b),
+    is_element(ring, c)
+  claim ring.mul(ring.mul(a, b), c) == ring.mul(ring.mul(a, c), b)
+  claim ring.mul(b, c) == ring.mul(c, b)
+
+  unfold commutes(ring)
+  use_laws(ring, a, b, c)
+  use_laws(ring, a, c, b)
 }

@@ -6,7 +6,7 @@
 pub module
 
 part operations/division, operations/pseudo_division, operations/printing, operations/meaning
-part proofs/theorems, proofs/division
+part proofs/theorems, proofs/division, proofs/pseudo_division
 
 import ./laws
 import ./operations/subresultants { Subresultants }
@@ -98,6 +98,11 @@ pub fn Polynomial.neg(self) -> Polynomial<R> {
 
 // Multiplies each coefficient by factor, which goes on the left.
 pub fn Polynomial.scale(self, factor: R.Element) -> Polynomial<R> {
+  claim identical(result.ring, @ring) and result.coefficients.size <= @coefficients.size
+  claim every k, c in @coefficients {
+    term(@ring, result.coefficients, k) == @ring.mul(@ring.reduce(factor), c)
+  }
+
   reduced = @ring.reduce(factor)
   trimmed(@ring, @coefficients.map(c => @ring.mul(reduced, c)))
 }

@@ -37,3 +37,37 @@ spec fn quotient_term<R: Ring>(
     inverse,
   )
 }
+
+// base to the power exponent, which is one if exponent isn't positive.
+pub spec fn raised<R: Ring>(ring: R, base: R.Element, exponent: Int) -> R.Element {
+  if exponent <= 0 { ring.one() } else { ring.mul(raised(ring, base, exponent - 1), base) }
+}
+
+// The same terms as in column_sum, each times b's top coefficient to the power i - first.
+spec fn weighted_sum<R: Ring>(
+  ring: R,
+  a: [R.Element],
+  b: [R.Element],
+  power: Int,
+  first: Int,
+) -> R.Element {
+  decreases max(a.size - first, 0)
+
+  if not (0 <= first < a.size and 0 <= power - first < b.size) { return ring.zero() }
+  above = weighted_sum(ring, a, b, power, first + 1)
+  ring.add(ring.mul(above, b[b.size - 1]), ring.mul(a[first], b[power - first]))
+}
+
+// What pseudo-division takes for numerator i, given those above it.
+spec fn numerator_term<R: Ring>(
+  ring: R,
+  dividend: [R.Element],
+  divisor: [R.Element],
+  powers: [R.Element],
+  numerators: [R.Element],
+  i: Int,
+) -> R.Element {
+  power = i + divisor.size - 1
+  wanted = ring.mul(term(ring, powers, numerators.size - 1 - i), term(ring, dividend, power))
+  ring.sub(wanted, weighted_sum(ring, numerators, divisor, power, i + 1))
+}

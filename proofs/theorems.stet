@@ -30,3 +30,40 @@ pub proof fn division_gives_back_the_dividend<R: RingWithInverses>(
     )
   }
 }
+
+// The same holds of pseudo-division, for the dividend times the multiplier.
+pub proof fn pseudo_division_gives_back_the_scaled_dividend<R: CommutativeRing>(
+  dividend: Polynomial<R>,
+  divisor: Polynomial<R>,
+) {
+  spec ring = dividend.ring
+  spec (a, b) = (dividend.coefficients, divisor.coefficients)
+
+  require laws.is_ring(ring), laws.commutes(ring), divisor.ring == ring
+  require laws.are_elements(ring, a), laws.are_elements(ring, b)
+
+  claim if dividend.pseudo_div_rem(divisor) returns division
+      and division.quotient.mul(divisor) returns product
+      and product.add(division.remainder) returns total {
+    total == dividend.scale(division.multiplier)
+  }
+
+  if dividend.pseudo_div_rem(divisor) returns division
+      and division.quotient.mul(divisor) returns product
+      and product.add(division.remainder) returns total {
+    steps = max(a.size - b.size + 1, 0)
+    powers = powers_of(ring, divisor.leading(), steps)
+    numerators = quotient_numerators(ring, a, b, powers)
+    quotient = scaled_quotient(ring, numerators, powers)
+    scaled = dividend.scale(division.multiplier)
+    raised_is_element(ring, divisor.leading(), steps)
+    prove every k, c in scaled.coefficients { laws.is_element(ring, c) } by {
+      laws.results_are_elements(ring, division.multiplier, a[k])
+    }
+
+    pseudo_quotient_cancels(ring, a, b, powers, numerators, quotient, scaled.coefficients, 0)
+    left_over_completes(
+      scaled, divisor, quotient, division.remainder, division.quotient, product, total,
+    )
+  }
+}

@@ -1,0 +1,149 @@
+// Lemmas about pseudo-division.
+
+part of polynomial
+
+proof fn weighted_ignores_lower<R: Ring>(
+  ring: R,
+  a: [R.Element],
+  other: [R.Element],
+  b: [R.Element],
+  power: Int,
+  first: Int,
+) {
+  require a.size == other.size, first >= 0, every i in first..a.size { identical(a[i], other[i]) }
+  decreases max(a.size - first, 0)
+  claim identical(
+    weighted_sum(ring, a, b, power, first),
+    weighted_sum(ring, other, b, power, first),
+  )
+
+  if first < a.size and 0 <= power - first < b.size {
+    weighted_ignores_lower(ring, a, other, b, power, first + 1)
+  }
+}
+
+proof fn raised_is_element<R: Ring>(ring: R, base: R.Element, exponent: Int) {
+  require laws.is_ring(ring), laws.is_element(ring, base)
+  decreases max(exponent, 0)
+  claim laws.is_element(ring, raised(ring, base, exponent))
+
+  if exponent > 0 {
+    raised_is_element(ring, base, exponent - 1)
+    laws.results_are_elements(ring, raised(ring, base, exponent - 1), base)
+  }
+}
+
+proof fn exponents_add<R: Ring>(ring: R, base: R.Element, m: Int, n: Int) {
+  require laws.is_ring(ring), laws.is_element(ring, base), m >= 0, n >= 0
+  decreases n
+  claim ring.mul(raised(ring, base, m), raised(ring, base, n)) == raised(ring, base, m + n)
+
+  raised_is_element(ring, base, m)
+  raised_is_element(ring, base, n - 1)
+  laws.use_laws(ring, raised(ring, base, m), raised(ring, base, n - 1), base)
+  if n > 0 { exponents_add(ring, base, m, n - 1) }
+}
+
+// A weighted sum of the numerators, once it's scaled, is a plain column of the quotient.
+proof fn weighted_is_column<R: Ring>(
+  ring: R,
+  numerators: [R.Element],
+  quotient: [R.Element],
+  b: [R.Element],
+  power: Int,
+  first: Int,
+) {
+  spec lead = term(ring, b, b.size - 1)
+  spec sum = weighted_sum(ring, numerators, b, power, first)
+
+  require laws.is_ring(ring), laws.commutes(ring), laws.are_elements(ring, b)
+  require b.size > 0, first >= 0, power - first < b.size, quotient.size == numerators.size
+  require every i in first..numerators.size { laws.is_element(ring, numerators[i]) }
+  require every i, c in quotient { c == ring.mul(numerators[i], raised(ring, lead, i)) }
+  decreases max(numerators.size - first, 0)
+
+  claim laws.is_element(ring, sum)
+  claim ring.mul(sum, raised(ring, lead, first)) == column_sum(ring, quotient, b, power, first)
+
+  scale = raised(ring, lead, first)
+  raised_is_element(ring, lead, first)
+  laws.zero_laws(ring, scale)
+  if first < numerators.size and first <= power {
+    weighted_is_column(ring, numerators, quotient, b, power, first + 1)
+    above = weighted_sum(ring, numerators, b, power, first + 1)
+    laws.use_laws(ring, above, lead, scale)
+    laws.swap_last_factors(ring, above, lead, scale)
+    laws.results_are_elements(ring, numerators[first], b[power - first])
+    laws.swap_last_factors(ring, numerators[first], b[power - first], scale)
+    laws.use_laws(ring, ring.mul(above, lead), ring.mul(numerators[first], b[power - first]), scale)
+    prove ring.mul(ring.mul(above, lead), scale) == ring.mul(above, raised(ring, lead, first + 1))
+  }
+}
+
+proof fn pseudo_quotient_cancels<R: Ring>(
+  ring: R,
+  a: [R.Element],
+  b: [R.Element],
+  powers: [R.Element],
+  numerators: [R.Element],
+  quotient: [R.Element],
+  scaled: [R.Element],
+  first: Int,
+) {
+  spec lead = term(ring, b, b.size - 1)
+  spec steps = numerators.size
+
+  require laws.is_ring(ring),
+    laws.commutes(ring),
+    laws.are_elements(ring, a),
+    laws.are_elements(ring, b)
+  require b.size > 0,
+    first >= 0,
+    steps == max(a.size - b.size + 1, 0),
+    quotient.size == steps,
+    powers.size == steps + 1
+  require every k, power in powers { power == raised(ring, lead, k) }
+  require every i in 0..steps {
+    numerators[i] == numerator_term(ring, a, b, powers, numerators, i)
+  }
+
+  require every i, c in quotient { c == ring.mul(numerators[i], raised(ring, lead, i)) }
+  require every k, c in a {
+    term(ring, scaled, k) == ring.mul(raised(ring, lead, steps), c)
+  }
+
+  decreases max(steps - first, 0)
+
+  claim every i in first..steps {
+    laws.is_element(ring, numerators[i]) and laws.is_element(ring, quotient[i])
+  }
+
+  claim every i in first..steps { cancels(ring, scaled, b, quotient, i) }
+
+  if first < steps {
+    pseudo_quotient_cancels(ring, a, b, powers, numerators, quotient, scaled, first + 1)
+    power = first + b.size - 1
+    weighted_is_column(ring, numerators, quotient, b, power, first + 1)
+    supplied = weighted_sum(ring, numerators, b, power, first + 1)
+    (early, scale, late) = (
+      raised(ring, lead, steps - 1 - first),
+      raised(ring, lead, first),
+      raised(ring, lead, first + 1),
+    )
+    raised_is_element(ring, lead, steps - 1 - first)
+    raised_is_element(ring, lead, first)
+    raised_is_element(ring, lead, first + 1)
+    wanted = ring.mul(early, a[power])
+    laws.results_are_elements(ring, early, a[power])
+    laws.results_are_elements(ring, wanted, supplied)
+    prove numerators[first] == ring.sub(wanted, supplied)
+    laws.use_laws(ring, numerators[first], scale, lead)
+    prove ring.mul(quotient[first], lead) == ring.mul(numerators[first], late)
+    laws.use_laws(ring, supplied, numerators[first], late)
+    laws.adding_undoes_subtracting(ring, wanted, supplied)
+    prove column_sum(ring, quotient, b, power, 0) == ring.mul(wanted, late)
+    laws.swap_last_factors(ring, early, a[power], late)
+    exponents_add(ring, lead, steps - 1 - first, first + 1)
+    prove cancels(ring, scaled, b, quotient, first)
+  }
+}
