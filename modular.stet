@@ -2,6 +2,7 @@
 
 pub module
 
+import big
 import ./rings { CommutativeRing, IntegralDomain, Ring, RingWithInverses }
 
 pub type Modulus = Int where it >= 1
@@ -24,13 +25,25 @@ pub Modular is Ring, CommutativeRing {
 pub Modular is RingWithInverses {
   // This is Euclid's extended algorithm. Each remainder is its factor times a, modulo the modulus.
   fn inverse(self, a: Int) -> Int? {
+    claim if result is some(b) { 0 <= b < @modulus and @mul(b, @reduce(a)) == @one() }
+
+    spec unit = @residue(a)
     var remainder = @modulus, next_remainder = @residue(a), factor = 0, next_factor = @one()
     while next_remainder > 0 {
+      invariant remainder >= 0
+        and next_remainder >= 0
+        and 0 <= factor < @modulus
+        and 0 <= next_factor < @modulus
+      invariant big.is_congruent(factor * unit, remainder, @modulus)
+      invariant big.is_congruent(next_factor * unit, next_remainder, @modulus)
+
       quotient = remainder / next_remainder
+      proof euclid_step(self, unit, (remainder, factor), (next_remainder, next_factor))
       (remainder, next_remainder) = (next_remainder, remainder % next_remainder)
       (factor, next_factor) = (next_factor, @sub(factor, @mul(quotient, next_factor)))
     }
 
+    proof big.same_remainder(factor * unit, remainder, @modulus)
     if remainder == 1 { factor } else { none }
   }
 }
@@ -102,4 +115,27 @@ fn Modular.power(self, base: Int, exponent: Int) -> Int {
   }
 
   product
+}
+
+// Each row of Euclid's algorithm is a remainder and its factor.
+proof fn euclid_step(ring: Modular, unit: Int, row: (Int, Int), next: (Int, Int)) {
+  spec m = ring.modulus
+
+  require row.0 >= 0, next.0 > 0, 0 <= row.1 < m, 0 <= next.1 < m
+  require big.is_congruent(row.1 * unit, row.0, m), big.is_congruent(next.1 * unit, next.0, m)
+
+  claim big.is_congruent(
+    ring.sub(row.1, ring.mul(row.0 / next.0, next.1)) * unit,
+    row.0 % next.0,
+    m,
+  )
+
+  quotient = row.0 / next.0
+  product = ring.mul(quotient, next.1)
+  factor = ring.sub(row.1, product)
+  wraps = quotient * next.1 / m + if row.1 < product { 1 } else { 0 }
+  prove factor == row.1 - quotient * next.1 + wraps * m
+  (i, j) = ((row.1 * unit - row.0) / m, (next.1 * unit - next.0) / m)
+  prove row.1 * unit == row.0 + i * m and next.1 * unit == next.0 + j * m
+  big.congruent_by_multiple(factor * unit, row.0 % next.0, i - quotient * j + wraps * unit, m)
 }
