@@ -6,7 +6,7 @@
 pub module
 
 part operations/division, operations/pseudo_division, operations/printing, operations/meaning
-part proofs/theorems, proofs/division, proofs/pseudo_division
+part proofs/theorems, proofs/division, proofs/pseudo_division, proofs/powers
 
 import ./laws
 import ./operations/subresultants { Subresultants }
@@ -20,6 +20,9 @@ Polynomial is Equal
 
 // Returns the polynomial with these coefficients, from the constant term up.
 pub fn Polynomial.new(ring: R, coefficients: [R.Element]) -> Polynomial<R> {
+  claim identical(result.ring, ring) and result.coefficients.size <= coefficients.size
+  claim every k, c in coefficients { term(ring, result.coefficients, k) == ring.reduce(c) }
+
   trimmed(ring, coefficients.map(c => ring.reduce(c)))
 }
 
@@ -54,6 +57,8 @@ pub fn Polynomial.degree(self) -> Size? {
 
 // Returns the coefficient of x^power, which is zero above the degree.
 pub fn Polynomial.coefficient(self, power: Size) -> R.Element {
+  claim result == term(@ring, @coefficients, power)
+
   if power < @coefficients.size { @coefficients[power] } else { @ring.zero() }
 }
 
@@ -153,9 +158,16 @@ pub fn Polynomial.pow(self, exponent: Size) -> Polynomial<R> {
 
 // Returns the sum of each coefficient times its power of x, in that order.
 pub fn Polynomial.evaluate(self, x: R.Element) -> R.Element {
+  claim result == horner(@ring, @coefficients, @ring.reduce(x), 0)
+
   point = @ring.reduce(x)
   var value = @ring.zero()
-  for c in reverse @coefficients { value = @ring.add(@ring.mul(value, point), c) }
+  for k, c in reverse @coefficients {
+    invariant value == horner(@ring, @coefficients, point, k)
+
+    value = @ring.add(@ring.mul(value, point), c)
+  }
+
   value
 }
 

@@ -71,3 +71,32 @@ spec fn numerator_term<R: Ring>(
   wanted = ring.mul(term(ring, powers, numerators.size - 1 - i), term(ring, dividend, power))
   ring.sub(wanted, weighted_sum(ring, numerators, divisor, power, i + 1))
 }
+
+// The sum of each coefficient from first up, times its power of x.
+pub spec fn sum_of_terms<R: Ring>(
+  ring: R,
+  coefficients: [R.Element],
+  x: R.Element,
+  first: Int,
+) -> R.Element {
+  decreases max(coefficients.size - first, 0)
+
+  if not 0 <= first < coefficients.size { return ring.zero() }
+  ring.add(
+    sum_of_terms(ring, coefficients, x, first + 1),
+    ring.mul(coefficients[first], raised(ring, x, first)),
+  )
+}
+
+// Horner's rule, for the coefficients from first up.
+pub spec fn horner<R: Ring>(
+  ring: R,
+  coefficients: [R.Element],
+  x: R.Element,
+  first: Int,
+) -> R.Element {
+  decreases max(coefficients.size - first, 0)
+
+  if not 0 <= first < coefficients.size { return ring.zero() }
+  ring.add(ring.mul(horner(ring, coefficients, x, first + 1), x), coefficients[first])
+}

@@ -22,28 +22,6 @@ proof fn weighted_ignores_lower<R: Ring>(
   }
 }
 
-proof fn raised_is_element<R: Ring>(ring: R, base: R.Element, exponent: Int) {
-  require laws.is_ring(ring), laws.is_element(ring, base)
-  decreases max(exponent, 0)
-  claim laws.is_element(ring, raised(ring, base, exponent))
-
-  if exponent > 0 {
-    raised_is_element(ring, base, exponent - 1)
-    laws.results_are_elements(ring, raised(ring, base, exponent - 1), base)
-  }
-}
-
-proof fn exponents_add<R: Ring>(ring: R, base: R.Element, m: Int, n: Int) {
-  require laws.is_ring(ring), laws.is_element(ring, base), m >= 0, n >= 0
-  decreases n
-  claim ring.mul(raised(ring, base, m), raised(ring, base, n)) == raised(ring, base, m + n)
-
-  raised_is_element(ring, base, m)
-  raised_is_element(ring, base, n - 1)
-  laws.use_laws(ring, raised(ring, base, m), raised(ring, base, n - 1), base)
-  if n > 0 { exponents_add(ring, base, m, n - 1) }
-}
-
 // A weighted sum of the numerators, once it's scaled, is a plain column of the quotient.
 proof fn weighted_is_column<R: Ring>(
   ring: R,

@@ -67,3 +67,15 @@ pub proof fn pseudo_division_gives_back_the_scaled_dividend<R: CommutativeRing>(
     )
   }
 }
+
+// A polynomial's value is the sum of each coefficient times its power of x.
+pub proof fn evaluation_adds_up_the_terms<R: Ring>(p: Polynomial<R>, x: R.Element) {
+  spec point = p.ring.reduce(x)
+
+  require laws.is_ring(p.ring), laws.are_elements(p.ring, p.coefficients)
+
+  claim p.evaluate(x) == sum_of_terms(p.ring, p.coefficients, point, 0)
+
+  horner_adds_the_terms(p.ring, p.coefficients, point, 0)
+  laws.use_laws(p.ring, horner(p.ring, p.coefficients, point, 0), point, point)
+}
