@@ -34,6 +34,8 @@ type Probe<F: OrderedField> { at: F.Element, sign_changes: Int }
 
 // Returns an interval for each distinct real root, from lowest to highest. No two share a point.
 pub fn isolate_roots<F: OrderedField>(p: Polynomial<F>) -> List<Root<F>> fails ZeroPolynomial {
+  claim fails == p.is_zero()
+
   if p.is_zero() { fail ZeroPolynomial {} }
   field = p.ring
   chain = SturmChain.new(p)
@@ -72,16 +74,37 @@ pub fn Root.is_exact(self) -> Bool { @low == @high }
 // Returns a part of the interval that holds the same root, in which high - low is at most width.
 // Each bit of precision costs one evaluation of the polynomial.
 pub fn Root.narrowed(self, width: F.Element) -> Root<F> fails WidthNotPositive {
+  spec ring = @square_free.ring
+
+  claim fails == (ring.reduce(width) == ring.zero() or ring.is_negative(ring.reduce(width)))
+  claim if succeeds {
+    result.is_exact()
+      or not ring.is_negative(ring.sub(ring.reduce(width), ring.sub(result.high, result.low)))
+  }
+
+  claim if succeeds { identical(result.square_free, @square_free) }
+  claim if succeeds and @brackets_a_root() { result.brackets_a_root() }
+
   field = @square_free.ring
   limit = field.reduce(width)
   if field.sign(limit) <= 0 { fail WidthNotPositive {} }
   var root = self
-  while field.is_negative(field.sub(limit, field.sub(root.high, root.low))) { root.halve() }
+  while not root.is_exact()
+      and field.is_negative(field.sub(limit, field.sub(root.high, root.low))) {
+    invariant identical(root.square_free, @square_free)
+    invariant if @brackets_a_root() { root.brackets_a_root() }
+
+    root.halve()
+  }
+
   root
 }
 
 // Keeps the half of the interval that has the root, or just the middle if that's the root.
 fn Root.halve(edit self) {
+  claim identical(@square_free, old @square_free)
+  claim if (old self).brackets_a_root() and old @low != old @high { @brackets_a_root() }
+
   field = @square_free.ring
   middle = midpoint(field, @low, @high)
   sign = field.sign(@square_free.evaluate(middle))
@@ -92,6 +115,14 @@ fn Root.halve(edit self) {
   } else {
     @low = middle
   }
+}
+
+// The polynomial is zero at the interval's one point, or has opposite signs at its two ends.
+pub spec fn Root.brackets_a_root(self) -> Bool {
+  field = @square_free.ring
+  (at_low, at_high) =
+    (field.sign(@square_free.evaluate(@low)), field.sign(@square_free.evaluate(@high)))
+  (@low == @high and at_low == 0) or (at_low * at_high == -1 and at_high == @sign_at_high)
 }
 
 fn only_root<F: OrderedField>(square_free: Frozen<Polynomial<F>>, span: Span<F>) -> Root<F> {
