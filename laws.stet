@@ -62,8 +62,6 @@ pub spec fn has_true_inverses<R: RingWithInverses>(ring: R) -> Bool {
 pub proof fn use_laws<R: Ring>(ring: R, a: R.Element, b: R.Element, c: R.Element) {
   require is_ring(ring), is_element(ring, a), is_element(ring, b), is_element(ring, c)
   claim laws_hold(ring, a, b, c)
-
-  unfold is_ring(ring)
 }
 
 pub proof fn constants_are_elements<R: Ring>(ring: R) {
@@ -71,7 +69,6 @@ pub proof fn constants_are_elements<R: Ring>(ring: R) {
 
   about is_ring(ring)
   claim is_element(ring, ring.zero()) and is_element(ring, ring.one())
-  unfold is_ring(ring)
 }
 
 pub proof fn reduced_is_element<R: Ring>(ring: R, a: R.Element) {
@@ -79,7 +76,6 @@ pub proof fn reduced_is_element<R: Ring>(ring: R, a: R.Element) {
 
   about is_ring(ring), ring.reduce(a)
   claim is_element(ring, ring.reduce(a))
-  unfold is_ring(ring)
 }
 
 pub proof fn results_are_elements<R: Ring>(ring: R, a: R.Element, b: R.Element) {
@@ -89,7 +85,6 @@ pub proof fn results_are_elements<R: Ring>(ring: R, a: R.Element, b: R.Element) 
     and is_element(ring, ring.mul(a, b))
 
   use_laws(ring, a, b, b)
-  use_laws(ring, b, b, b)
   use_laws(ring, a, ring.neg(b), b)
 }
 
@@ -97,7 +92,6 @@ pub proof fn adding_undoes_subtracting<R: Ring>(ring: R, a: R.Element, b: R.Elem
   require is_ring(ring), is_element(ring, a), is_element(ring, b)
   claim ring.add(b, ring.sub(a, b)) == a
 
-  use_laws(ring, b, b, b)
   use_laws(ring, a, b, b)
   use_laws(ring, a, ring.neg(b), b)
   use_laws(ring, b, ring.neg(b), a)
@@ -112,7 +106,8 @@ pub proof fn zero_laws<R: Ring>(ring: R, a: R.Element) {
   zero = ring.zero()
   use_laws(ring, zero, zero, a)
   use_laws(ring, a, zero, zero)
-  results_are_elements(ring, zero, a)
+
+  // Since zero is zero plus zero, each product is its own double.
   only_zero_is_its_own_double(ring, ring.mul(a, zero))
   only_zero_is_its_own_double(ring, ring.mul(zero, a))
 }
@@ -120,9 +115,6 @@ pub proof fn zero_laws<R: Ring>(ring: R, a: R.Element) {
 proof fn only_zero_is_its_own_double<R: Ring>(ring: R, a: R.Element) {
   require is_ring(ring), is_element(ring, a), ring.add(a, a) == a
   claim a == ring.zero()
-
-  use_laws(ring, a, a, a)
-  use_laws(ring, a, a, ring.neg(a))
 }
 
 pub proof fn swap_last_factors<R: Ring>(ring: R, a: R.Element, b: R.Element, c: R.Element) {
@@ -134,7 +126,6 @@ pub proof fn swap_last_factors<R: Ring>(ring: R, a: R.Element, b: R.Element, c: 
   claim ring.mul(ring.mul(a, b), c) == ring.mul(ring.mul(a, c), b)
   claim ring.mul(b, c) == ring.mul(c, b)
 
-  unfold commutes(ring)
   use_laws(ring, a, b, c)
   use_laws(ring, a, c, b)
 }

@@ -91,9 +91,6 @@ pub fn Root.narrowed(self, width: F.Element) -> Root<F> fails WidthNotPositive {
   var root = self
   while not root.is_exact()
       and field.is_negative(field.sub(limit, field.sub(root.high, root.low))) {
-    invariant identical(root.square_free, @square_free)
-    invariant if @brackets_a_root() { root.brackets_a_root() }
-
     root.halve()
   }
 

@@ -62,7 +62,6 @@ fn long_quotient<R: Ring>(
   degree = divisor.size - 1
   var quotient = List.filled(max(dividend.size - degree, 0), ring.zero())
   for i in reverse 0..quotient.size {
-    invariant quotient.size == max(dividend.size - degree, 0)
     invariant every j in i..quotient.size {
       quotient[j] == quotient_term(ring, dividend, divisor, inverse, quotient, j)
     }

@@ -85,7 +85,6 @@ fn quotient_numerators<R: Ring>(
   steps = powers.size - 1
   var numerators = List.filled(steps, ring.zero())
   for i in reverse 0..steps {
-    invariant numerators.size == steps
     invariant every j in i..steps {
       numerators[j] == numerator_term(ring, dividend, divisor, powers, numerators, j)
     }

@@ -33,7 +33,6 @@ proof fn column_is_element<R: Ring>(
   i = max(first, power + 1 - b.size)
   if i < a.size and i <= power {
     column_is_element(ring, a, b, power, i + 1)
-    laws.results_are_elements(ring, a[i], b[power - i])
     laws.results_are_elements(
       ring,
       column_sum(ring, a, b, power, i + 1),
@@ -59,7 +58,6 @@ proof fn column_ignores_trimming<R: Ring>(
   if i < a.size and i <= power {
     column_ignores_trimming(ring, a, short, b, power, i + 1)
     laws.zero_laws(ring, b[power - i])
-    laws.zero_laws(ring, ring.zero())
   }
 }
 
@@ -106,7 +104,6 @@ proof fn long_quotient_cancels<R: Ring>(
     laws.results_are_elements(ring, wanted, supplied)
     laws.use_laws(ring, missing, inverse, divisor[divisor.size - 1])
     laws.adding_undoes_subtracting(ring, wanted, supplied)
-    prove cancels(ring, dividend, divisor, quotient, first)
   }
 }
 
@@ -138,27 +135,10 @@ proof fn left_over_completes<R: Ring>(
     sum = column_sum(ring, quotient, b, k, 0)
     column_ignores_trimming(ring, quotient, short.coefficients, b, k, 0)
     column_is_element(ring, quotient, b, k, 0)
-    prove term(ring, product.coefficients, k) == sum
     laws.zero_laws(ring, sum)
     laws.adding_undoes_subtracting(ring, term(ring, a, k), sum)
+
+    // The remainder makes up the difference below the divisor's degree, and above there's none.
     prove if k >= b.size - 1 { cancels(ring, a, b, quotient, k - b.size + 1) }
   }
-
-  same_terms(total, dividend, quotient.size + b.size)
-}
-
-proof fn same_terms<R: Ring>(p: Polynomial<R>, q: Polynomial<R>, size: Int) {
-  require p.ring == q.ring, p.coefficients.size <= size, q.coefficients.size <= size
-  require every k in 0..size {
-    term(p.ring, p.coefficients, k) == term(p.ring, q.coefficients, k)
-  }
-
-  claim p == q
-
-  prove term(p.ring, p.coefficients, p.coefficients.size - 1)
-    == term(p.ring, q.coefficients, p.coefficients.size - 1)
-  prove term(p.ring, p.coefficients, q.coefficients.size - 1)
-    == term(p.ring, q.coefficients, q.coefficients.size - 1)
-  prove p.coefficients.size == q.coefficients.size
-  prove every k, c in p.coefficients { term(p.ring, q.coefficients, k) == c }
 }

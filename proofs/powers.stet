@@ -7,10 +7,7 @@ proof fn raised_is_element<R: Ring>(ring: R, base: R.Element, exponent: Int) {
   decreases max(exponent, 0)
   claim laws.is_element(ring, raised(ring, base, exponent))
 
-  if exponent > 0 {
-    raised_is_element(ring, base, exponent - 1)
-    laws.results_are_elements(ring, raised(ring, base, exponent - 1), base)
-  }
+  if exponent > 0 { raised_is_element(ring, base, exponent - 1) }
 }
 
 proof fn exponents_add<R: Ring>(ring: R, base: R.Element, m: Int, n: Int) {
@@ -19,7 +16,6 @@ proof fn exponents_add<R: Ring>(ring: R, base: R.Element, m: Int, n: Int) {
   claim ring.mul(raised(ring, base, m), raised(ring, base, n)) == raised(ring, base, m + n)
 
   raised_is_element(ring, base, m)
-  raised_is_element(ring, base, n - 1)
   laws.use_laws(ring, raised(ring, base, m), raised(ring, base, n - 1), base)
   if n > 0 { exponents_add(ring, base, m, n - 1) }
 }
@@ -48,7 +44,6 @@ proof fn horner_adds_the_terms<R: Ring>(
     horner_adds_the_terms(ring, coefficients, x, first + 1)
     above = horner(ring, coefficients, x, first + 1)
     laws.use_laws(ring, x, x, x)
-    prove raised(ring, x, 1) == x
     exponents_add(ring, x, 1, first)
     laws.use_laws(ring, above, x, scale)
     laws.use_laws(ring, ring.mul(above, x), coefficients[first], scale)

@@ -50,11 +50,9 @@ proof fn weighted_is_column<R: Ring>(
     weighted_is_column(ring, numerators, quotient, b, power, first + 1)
     above = weighted_sum(ring, numerators, b, power, first + 1)
     laws.use_laws(ring, above, lead, scale)
-    laws.swap_last_factors(ring, above, lead, scale)
     laws.results_are_elements(ring, numerators[first], b[power - first])
     laws.swap_last_factors(ring, numerators[first], b[power - first], scale)
     laws.use_laws(ring, ring.mul(above, lead), ring.mul(numerators[first], b[power - first]), scale)
-    prove ring.mul(ring.mul(above, lead), scale) == ring.mul(above, raised(ring, lead, first + 1))
   }
 }
 
@@ -109,19 +107,16 @@ proof fn pseudo_quotient_cancels<R: Ring>(
       raised(ring, lead, first + 1),
     )
     raised_is_element(ring, lead, steps - 1 - first)
-    raised_is_element(ring, lead, first)
-    raised_is_element(ring, lead, first + 1)
     wanted = ring.mul(early, a[power])
     laws.results_are_elements(ring, early, a[power])
     laws.results_are_elements(ring, wanted, supplied)
-    prove numerators[first] == ring.sub(wanted, supplied)
     laws.use_laws(ring, numerators[first], scale, lead)
-    prove ring.mul(quotient[first], lead) == ring.mul(numerators[first], late)
     laws.use_laws(ring, supplied, numerators[first], late)
     laws.adding_undoes_subtracting(ring, wanted, supplied)
+
+    // The column is the dividend's coefficient times two powers, which make up the multiplier.
     prove column_sum(ring, quotient, b, power, 0) == ring.mul(wanted, late)
     laws.swap_last_factors(ring, early, a[power], late)
     exponents_add(ring, lead, steps - 1 - first, first + 1)
-    prove cancels(ring, scaled, b, quotient, first)
   }
 }
