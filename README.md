@@ -92,10 +92,10 @@ These hold for every call that returns. The first two need nothing of the ring.
   - If it does commute, pseudo-division gives back the dividend times its multiplier.
   - `evaluate` gives the sum of each coefficient times its power of x.
 - `Modular` and `PrimeField` obey those laws for every modulus, and any inverse that they return is right (proved.stet).
-- `isolate_roots` fails only for the zero polynomial, and `narrowed` only for a width that isn't positive. A narrowed interval is a single point or is no wider than you asked. If the polynomial, with repeated roots counted once, had opposite signs at the old interval's ends, then it has at the new one's, or the new one is a single point where it's zero.
+- `isolate_roots` fails only for the zero polynomial, and `narrowed` only for a width that isn't positive. A narrowed interval is a single point or is no wider than you asked. A root records a polynomial and the way that its sign changes across the interval. If that record is true, narrowing keeps it true, or ends on a point where the polynomial is zero.
 
 ## What's only tested
 - Greatest common divisors, against Euclid's algorithm over fractions. That their inner divisions are exact is also checked on every call.
-- That the intervals are disjoint, each hold one root and miss none, and that a narrowed one is inside the old one. They're checked against known roots and by Descartes' rule of signs.
+- That isolation and narrowing finish, that the intervals are disjoint, each hold one root and miss none, that a root's record starts out true, and that a narrowed interval is inside the old one. The intervals are checked against known roots and by Descartes' rule of signs.
 - `compose`, `pow`, `derivative`, `neg`, `monic`, `from_ints`, `primitive_part` and printing.
 - The arithmetic of `Integers` and `Rationals`, the test for primes, and that the modular rings find every inverse that exists.
