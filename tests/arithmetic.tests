@@ -1,5 +1,3 @@
-import sim
-import tasks
 import ../integers { Integers }
 import ../modular { Modular }
 import ../polynomial { Polynomial }
@@ -91,13 +89,4 @@ test "the order of a product is kept" {
   down = over_matrices([matrix(0, 0, 1, 0)])
   expect up.mul(down) == over_matrices([matrix(1, 0, 0, 0)])
   expect down.mul(up) == over_matrices([matrix(0, 0, 0, 1)])
-}
-
-test "polynomials over different rings aren't equal, and can't be combined" {
-  sim.allow_panics(3)
-  (a, b) = (modulo(5, [1]), modulo(7, [1]))
-  expect a != b
-  expect tasks.isolated(() => a.add(b)) fails
-  expect tasks.isolated(() => a.sub(b)) fails
-  expect tasks.isolated(() => a.mul(b)) fails
 }

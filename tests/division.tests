@@ -1,7 +1,7 @@
 import ../polynomial { Division, DivisionByZero, NotInvertible, Polynomial }
 import ../rings { RingWithInverses }
 import ./helpers { Fractions, SmallModulus, Smalls, modulo, over_integers, over_rationals }
-import ./matrices { Matrix, over_matrices }
+import ./matrices { Matrices, Matrix, matrix, over_matrices }
 
 test "a division that was worked by hand" {
   Division { quotient, remainder } = over_integers([-4, 0, -2, 1]).div_rem(over_integers([-3, 1]))
@@ -25,6 +25,22 @@ test "monic divides by the leading coefficient" {
   expect modulo(7, [1, 2, 3]).monic() == modulo(7, [5, 3, 1])
   expect modulo(7, []).monic().is_zero()
   expect over_integers([2, 2]).monic() fails NotInvertible {}
+}
+
+test "monic multiplies on the left, which matters if the ring doesn't commute" {
+  (lead, one) = (matrix(1, 1, 0, 1), Matrices {}.one())
+  expect over_matrices([matrix(0, 0, 1, 0), lead]).monic()
+    == over_matrices([matrix(-1, 0, 1, 0), one])
+}
+
+test "the leading coefficient times the monic form is the polynomial" (coefficients: List<Matrix>) {
+  p = over_matrices(coefficients)
+  if p.is_zero() { return }
+  if p.ring.inverse(p.leading()) is none {
+    expect p.monic() fails NotInvertible {}
+  } else {
+    expect p.monic().leading() == p.ring.one() and p.monic().scale(p.leading()) == p
+  }
 }
 
 fn expect_division<R: RingWithInverses>(dividend: Polynomial<R>, divisor: Polynomial<R>) {
