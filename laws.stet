@@ -2,6 +2,8 @@
 
 pub module
 
+part proofs/elements
+
 import ./rings { Ring, RingWithInverses }
 
 // The laws only have to hold of reduced values, since a ring is given no others.

@@ -1,0 +1,63 @@
+// Everyday facts about a ring's elements. The prover applies those with an `about` by itself.
+
+part of laws
+
+pub proof fn about_a_sum<R: Ring>(ring: R, a: R.Element, b: R.Element) {
+  require is_ring(ring), is_element(ring, a), is_element(ring, b)
+
+  about is_ring(ring), ring.add(a, b)
+  claim is_element(ring, ring.add(a, b)) and ring.add(a, b) == ring.add(b, a)
+  claim if b == ring.zero() { ring.add(a, b) == a }
+
+  use_laws(ring, a, b, b)
+}
+
+pub proof fn about_a_product<R: Ring>(ring: R, a: R.Element, b: R.Element) {
+  require is_ring(ring), is_element(ring, a), is_element(ring, b)
+
+  about is_ring(ring), ring.mul(a, b)
+  claim is_element(ring, ring.mul(a, b))
+  claim if a == ring.zero() or b == ring.zero() { ring.mul(a, b) == ring.zero() }
+  claim if a == ring.one() { ring.mul(a, b) == b }
+  claim if b == ring.one() { ring.mul(a, b) == a }
+
+  use_laws(ring, a, b, b)
+  use_laws(ring, b, a, a)
+  zero_laws(ring, a)
+  zero_laws(ring, b)
+}
+
+pub proof fn about_a_negative<R: Ring>(ring: R, a: R.Element) {
+  require is_ring(ring), is_element(ring, a)
+
+  about is_ring(ring), ring.neg(a)
+  claim is_element(ring, ring.neg(a)) and ring.add(a, ring.neg(a)) == ring.zero()
+
+  use_laws(ring, a, a, a)
+}
+
+pub proof fn about_a_difference<R: Ring>(ring: R, a: R.Element, b: R.Element) {
+  require is_ring(ring), is_element(ring, a), is_element(ring, b)
+
+  about is_ring(ring), ring.sub(a, b)
+  claim ring.sub(a, b) == ring.add(a, ring.neg(b))
+
+  use_laws(ring, a, b, b)
+}
+
+pub proof fn swap_middle_terms<R: Ring>(
+  ring: R,
+  a: R.Element,
+  b: R.Element,
+  c: R.Element,
+  d: R.Element,
+) {
+  require is_ring(ring), is_element(ring, a), is_element(ring, b)
+  require is_element(ring, c), is_element(ring, d)
+  claim ring.add(ring.add(a, b), ring.add(c, d)) == ring.add(ring.add(a, c), ring.add(b, d))
+
+  use_laws(ring, a, b, ring.add(c, d))
+  use_laws(ring, b, c, d)
+  use_laws(ring, c, b, d)
+  use_laws(ring, a, c, ring.add(b, d))
+}

@@ -1,0 +1,296 @@
+// The coefficients of sums and multiples, and the laws that follow from them term by term.
+
+part of textbook
+
+pub proof fn about_a_polynomial<R: Ring>(ring: R, a: [R.Element]) {
+  require is_polynomial(ring, a)
+
+  about is_polynomial(ring, a)
+  claim is_ring(ring) and is_polynomial(ring, [])
+  claim if a.size > 0 { at(ring, a, a.size - 1) != ring.zero() }
+
+  unfold is_polynomial(ring, a)
+  unfold is_polynomial(ring, [])
+  unfold at(ring, a, a.size - 1)
+}
+
+pub proof fn about_a_coefficient<R: Ring>(ring: R, a: [R.Element], k: Int) {
+  require is_polynomial(ring, a)
+
+  about is_polynomial(ring, a), at(ring, a, k)
+  claim is_element(ring, at(ring, a, k))
+  claim if not 0 <= k < a.size { at(ring, a, k) == ring.zero() }
+
+  unfold is_polynomial(ring, a)
+  unfold at(ring, a, k)
+}
+
+pub proof fn trimming_makes_a_polynomial<R: Ring>(ring: R, a: [R.Element]) {
+  require is_ring(ring), are_elements(ring, a)
+  decreases a.size
+  claim is_polynomial(ring, trim(ring, a)) and trim(ring, a).size <= a.size
+
+  unfold trim(ring, a)
+  unfold is_polynomial(ring, a)
+  if a.size > 0 { trimming_makes_a_polynomial(ring, a[..a.size - 1]) }
+}
+
+pub proof fn trimming_keeps_terms<R: Ring>(ring: R, a: [R.Element], k: Int) {
+  decreases a.size
+  claim at(ring, trim(ring, a), k) == if 0 <= k < a.size { a[k] } else { ring.zero() }
+
+  unfold trim(ring, a)
+  unfold at(ring, a, k)
+  if a.size > 0 { trimming_keeps_terms(ring, a[..a.size - 1], k) }
+}
+
+pub proof fn about_a_constant<R: Ring>(ring: R, c: R.Element) {
+  require is_ring(ring), is_element(ring, c)
+
+  about constant(ring, c)
+  claim is_polynomial(ring, constant(ring, c)) and constant(ring, c).size <= 1
+
+  unfold constant(ring, c)
+  trimming_makes_a_polynomial(ring, [c])
+}
+
+pub proof fn constant_term<R: Ring>(ring: R, c: R.Element, k: Int) {
+  about at(ring, constant(ring, c), k)
+  claim at(ring, constant(ring, c), k) == if k == 0 { c } else { ring.zero() }
+
+  unfold constant(ring, c)
+  trimming_keeps_terms(ring, [c], k)
+}
+
+pub proof fn about_plus<R: Ring>(ring: R, a: [R.Element], b: [R.Element]) {
+  require is_polynomial(ring, a), is_polynomial(ring, b)
+
+  about plus(ring, a, b)
+  claim is_polynomial(ring, plus(ring, a, b)) and plus(ring, a, b).size <= max(a.size, b.size)
+
+  unfold plus(ring, a, b)
+  sums = range_list(0, max(a.size, b.size)).map(k => ring.add(at(ring, a, k), at(ring, b, k)))
+  trimming_makes_a_polynomial(ring, sums)
+}
+
+pub proof fn plus_term<R: Ring>(ring: R, a: [R.Element], b: [R.Element], k: Int) {
+  require is_polynomial(ring, a), is_polynomial(ring, b)
+
+  about at(ring, plus(ring, a, b), k)
+  claim at(ring, plus(ring, a, b), k) == ring.add(at(ring, a, k), at(ring, b, k))
+
+  unfold plus(ring, a, b)
+  sums = range_list(0, max(a.size, b.size)).map(j => ring.add(at(ring, a, j), at(ring, b, j)))
+  trimming_keeps_terms(ring, sums, k)
+}
+
+pub proof fn about_scaled<R: Ring>(ring: R, factor: R.Element, a: [R.Element]) {
+  require is_polynomial(ring, a), is_element(ring, factor)
+
+  about scaled(ring, factor, a)
+  claim is_polynomial(ring, scaled(ring, factor, a)) and scaled(ring, factor, a).size <= a.size
+
+  unfold scaled(ring, factor, a)
+  unfold is_polynomial(ring, a)
+  trimming_makes_a_polynomial(ring, a.map(c => ring.mul(factor, c)))
+}
+
+pub proof fn scaled_term<R: Ring>(ring: R, factor: R.Element, a: [R.Element], k: Int) {
+  require is_polynomial(ring, a), is_element(ring, factor)
+
+  about at(ring, scaled(ring, factor, a), k)
+  claim at(ring, scaled(ring, factor, a), k) == ring.mul(factor, at(ring, a, k))
+
+  unfold scaled(ring, factor, a)
+  unfold at(ring, a, k)
+  trimming_keeps_terms(ring, a.map(c => ring.mul(factor, c)), k)
+}
+
+pub proof fn about_shifted<R: Ring>(ring: R, a: [R.Element]) {
+  require is_polynomial(ring, a)
+
+  about shifted(ring, a)
+  claim is_polynomial(ring, shifted(ring, a)) and shifted(ring, a).size <= a.size + 1
+
+  unfold shifted(ring, a)
+  unfold is_polynomial(ring, a)
+  trimming_makes_a_polynomial(ring, [ring.zero()] + a)
+}
+
+pub proof fn shifted_term<R: Ring>(ring: R, a: [R.Element], k: Int) {
+  about at(ring, shifted(ring, a), k)
+  claim at(ring, shifted(ring, a), k) == at(ring, a, k - 1)
+
+  unfold shifted(ring, a)
+  unfold at(ring, a, k - 1)
+  trimming_keeps_terms(ring, [ring.zero()] + a, k)
+}
+
+pub proof fn about_the_rest<R: Ring>(ring: R, a: [R.Element]) {
+  require is_polynomial(ring, a)
+
+  about rest(ring, a)
+  claim is_polynomial(ring, rest(ring, a)) and rest(ring, a).size == max(a.size - 1, 0)
+
+  unfold rest(ring, a)
+  unfold is_polynomial(ring, a)
+  unfold is_polynomial(ring, rest(ring, a))
+}
+
+pub proof fn rest_term<R: Ring>(ring: R, a: [R.Element], k: Int) {
+  about at(ring, rest(ring, a), k)
+  claim at(ring, rest(ring, a), k) == if k < 0 { ring.zero() } else { at(ring, a, k + 1) }
+
+  unfold rest(ring, a)
+  unfold at(ring, rest(ring, a), k)
+  unfold at(ring, a, k + 1)
+}
+
+// Polynomials with the same coefficients are the same list.
+pub proof fn term_by_term<R: Ring>(ring: R, a: [R.Element], b: [R.Element]) {
+  require is_polynomial(ring, a), is_polynomial(ring, b)
+  require every k in 0..max(a.size, b.size) { at(ring, a, k) == at(ring, b, k) }
+  claim a == b
+
+  prove a.size == b.size
+  prove every k in 0..a.size { a[k] == b[k] } by {
+    unfold at(ring, a, k)
+    unfold at(ring, b, k)
+  }
+}
+
+pub proof fn plus_laws<R: Ring>(ring: R, a: [R.Element], b: [R.Element]) {
+  require is_polynomial(ring, a), is_polynomial(ring, b)
+
+  about plus(ring, a, b)
+  claim plus(ring, a, b) == plus(ring, b, a)
+  claim if b.size == 0 { plus(ring, a, b) == a }
+
+  term_by_term(ring, plus(ring, a, b), plus(ring, b, a))
+  if b.size == 0 { term_by_term(ring, plus(ring, a, b), a) }
+}
+
+pub proof fn scaling_by_zero_or_one<R: Ring>(ring: R, factor: R.Element, a: [R.Element]) {
+  require is_polynomial(ring, a), is_element(ring, factor)
+
+  about scaled(ring, factor, a)
+  claim if factor == ring.zero() { scaled(ring, factor, a).size == 0 }
+  claim if factor == ring.one() { scaled(ring, factor, a) == a }
+
+  if factor == ring.one() { term_by_term(ring, scaled(ring, factor, a), a) }
+}
+
+pub proof fn plus_associates<R: Ring>(ring: R, a: [R.Element], b: [R.Element], c: [R.Element]) {
+  spec (left, right) = (plus(ring, plus(ring, a, b), c), plus(ring, a, plus(ring, b, c)))
+
+  require is_polynomial(ring, a), is_polynomial(ring, b), is_polynomial(ring, c)
+
+  claim left == right
+
+  prove every k in 0..max(left.size, right.size) { at(ring, left, k) == at(ring, right, k) } by {
+    use_laws(ring, at(ring, a, k), at(ring, b, k), at(ring, c, k))
+  }
+
+  term_by_term(ring, left, right)
+}
+
+pub proof fn swap_middle_summands<R: Ring>(
+  ring: R,
+  a: [R.Element],
+  b: [R.Element],
+  c: [R.Element],
+  d: [R.Element],
+) {
+  require is_polynomial(ring, a), is_polynomial(ring, b)
+  require is_polynomial(ring, c), is_polynomial(ring, d)
+  claim plus(ring, plus(ring, a, b), plus(ring, c, d))
+    == plus(ring, plus(ring, a, c), plus(ring, b, d))
+
+  plus_associates(ring, a, b, plus(ring, c, d))
+  plus_associates(ring, b, c, d)
+  plus_associates(ring, c, b, d)
+  plus_associates(ring, a, c, plus(ring, b, d))
+}
+
+pub proof fn scaling_a_sum<R: Ring>(ring: R, factor: R.Element, a: [R.Element], b: [R.Element]) {
+  spec left = scaled(ring, factor, plus(ring, a, b))
+  spec right = plus(ring, scaled(ring, factor, a), scaled(ring, factor, b))
+
+  require is_element(ring, factor), is_polynomial(ring, a), is_polynomial(ring, b)
+
+  claim left == right
+
+  prove every k in 0..max(left.size, right.size) { at(ring, left, k) == at(ring, right, k) } by {
+    use_laws(ring, factor, at(ring, a, k), at(ring, b, k))
+  }
+
+  term_by_term(ring, left, right)
+}
+
+pub proof fn scaling_by_a_sum<R: Ring>(ring: R, c: R.Element, d: R.Element, a: [R.Element]) {
+  spec left = scaled(ring, ring.add(c, d), a)
+  spec right = plus(ring, scaled(ring, c, a), scaled(ring, d, a))
+
+  require is_element(ring, c), is_element(ring, d), is_polynomial(ring, a)
+
+  claim left == right
+
+  prove every k in 0..max(left.size, right.size) { at(ring, left, k) == at(ring, right, k) } by {
+    use_laws(ring, c, d, at(ring, a, k))
+  }
+
+  term_by_term(ring, left, right)
+}
+
+pub proof fn scaling_twice<R: Ring>(ring: R, c: R.Element, d: R.Element, a: [R.Element]) {
+  spec (left, right) = (scaled(ring, c, scaled(ring, d, a)), scaled(ring, ring.mul(c, d), a))
+
+  require is_element(ring, c), is_element(ring, d), is_polynomial(ring, a)
+
+  claim left == right
+
+  prove every k in 0..max(left.size, right.size) { at(ring, left, k) == at(ring, right, k) } by {
+    use_laws(ring, c, d, at(ring, a, k))
+  }
+
+  term_by_term(ring, left, right)
+}
+
+pub proof fn shifting_a_sum<R: Ring>(ring: R, a: [R.Element], b: [R.Element]) {
+  spec left = shifted(ring, plus(ring, a, b))
+  spec right = plus(ring, shifted(ring, a), shifted(ring, b))
+
+  require is_polynomial(ring, a), is_polynomial(ring, b)
+
+  claim left == right
+
+  term_by_term(ring, left, right)
+}
+
+pub proof fn shifting_a_multiple<R: Ring>(ring: R, factor: R.Element, a: [R.Element]) {
+  spec left = shifted(ring, scaled(ring, factor, a))
+  spec right = scaled(ring, factor, shifted(ring, a))
+
+  require is_element(ring, factor), is_polynomial(ring, a)
+
+  claim left == right
+
+  term_by_term(ring, left, right)
+}
+
+pub proof fn shifting_zero<R: Ring>(ring: R, a: [R.Element]) {
+  require is_polynomial(ring, a)
+
+  about shifted(ring, a)
+  claim if a.size == 0 { shifted(ring, a).size == 0 }
+}
+
+pub proof fn split_off_the_constant<R: Ring>(ring: R, a: [R.Element]) {
+  spec parts = plus(ring, constant(ring, at(ring, a, 0)), shifted(ring, rest(ring, a)))
+
+  require is_polynomial(ring, a)
+
+  claim a == parts
+
+  term_by_term(ring, a, parts)
+}

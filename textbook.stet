@@ -1,0 +1,64 @@
+// Polynomials as a textbook defines them, which is what the theorems compare the package with.
+// Nothing here is compiled. A polynomial is a list of its coefficients, from the constant term up.
+
+pub module
+
+part proofs/textbook/sums
+
+import ./laws { are_elements, is_element, is_ring, use_laws }
+import ./rings { Ring }
+
+// The coefficients are reduced elements of a ring, and the top one isn't zero.
+pub spec fn is_polynomial<R: Ring>(ring: R, a: [R.Element]) -> Bool {
+  opaque
+
+  is_ring(ring) and are_elements(ring, a) and (a.size == 0 or a[a.size - 1] != ring.zero())
+}
+
+// The coefficient of x^power.
+pub spec fn at<R: Ring>(ring: R, a: [R.Element], power: Int) -> R.Element {
+  opaque
+
+  if 0 <= power < a.size { a[power] } else { ring.zero() }
+}
+
+// Drops the zeros at the top.
+pub spec fn trim<R: Ring>(ring: R, a: [R.Element]) -> [R.Element] {
+  opaque
+
+  if a.size > 0 and a[a.size - 1] == ring.zero() { trim(ring, a[..a.size - 1]) } else { a }
+}
+
+pub spec fn constant<R: Ring>(ring: R, c: R.Element) -> [R.Element] {
+  opaque
+
+  trim(ring, [c])
+}
+
+pub spec fn plus<R: Ring>(ring: R, a: [R.Element], b: [R.Element]) -> [R.Element] {
+  opaque
+
+  trim(ring, range_list(0, max(a.size, b.size)).map(k => ring.add(at(ring, a, k), at(ring, b, k))))
+}
+
+pub spec fn scaled<R: Ring>(ring: R, factor: R.Element, a: [R.Element]) -> [R.Element] {
+  opaque
+
+  trim(ring, a.map(c => ring.mul(factor, c)))
+}
+
+// a times x.
+pub spec fn shifted<R: Ring>(ring: R, a: [R.Element]) -> [R.Element] {
+  opaque
+
+  trim(ring, [ring.zero()] + a)
+}
+
+// a divided by x, without its constant term.
+pub spec fn rest<R: Ring>(_ring: R, a: [R.Element]) -> [R.Element] {
+  opaque
+
+  claim result.size <= max(a.size - 1, 0)
+
+  if a.size == 0 { a } else { a[1..] }
+}
