@@ -3,7 +3,7 @@
 
 pub module
 
-part proofs/textbook/sums
+part proofs/textbook/sums, proofs/textbook/products
 
 import ./laws { are_elements, is_element, is_ring, use_laws }
 import ./rings { Ring }
@@ -61,4 +61,22 @@ pub spec fn rest<R: Ring>(_ring: R, a: [R.Element]) -> [R.Element] {
   claim result.size <= max(a.size - 1, 0)
 
   if a.size == 0 { a } else { a[1..] }
+}
+
+// The sum of each term of a times b, in that order.
+pub spec fn times<R: Ring>(ring: R, a: [R.Element], b: [R.Element]) -> [R.Element] {
+  opaque
+
+  decreases a.size
+
+  if a.size == 0 { return [] }
+  plus(ring, scaled(ring, at(ring, a, 0), b), shifted(ring, times(ring, rest(ring, a), b)))
+}
+
+// a to the power exponent, which is one if exponent isn't positive.
+pub spec fn power<R: Ring>(ring: R, a: [R.Element], exponent: Int) -> [R.Element] {
+  opaque
+
+  if exponent <= 0 { return constant(ring, ring.one()) }
+  times(ring, power(ring, a, exponent - 1), a)
 }

@@ -1,0 +1,175 @@
+// Polynomials form a ring, which commutes if their coefficients do.
+
+part of textbook
+
+pub proof fn about_times<R: Ring>(ring: R, a: [R.Element], b: [R.Element]) {
+  require is_polynomial(ring, a), is_polynomial(ring, b)
+  decreases a.size
+
+  about times(ring, a, b)
+  claim is_polynomial(ring, times(ring, a, b))
+  claim if a.size == 0 or b.size == 0 { times(ring, a, b).size == 0 }
+
+  unfold times(ring, a, b)
+  if a.size > 0 { about_times(ring, rest(ring, a), b) }
+}
+
+// This is the definition, which also holds if a is zero.
+pub proof fn expand_times<R: Ring>(ring: R, a: [R.Element], b: [R.Element]) {
+  require is_polynomial(ring, a), is_polynomial(ring, b)
+  claim times(ring, a, b)
+    == plus(ring, scaled(ring, at(ring, a, 0), b), shifted(ring, times(ring, rest(ring, a), b)))
+
+  unfold times(ring, a, b)
+}
+
+pub proof fn constant_times<R: Ring>(ring: R, c: R.Element, b: [R.Element]) {
+  require is_element(ring, c), is_polynomial(ring, b)
+  claim times(ring, constant(ring, c), b) == scaled(ring, c, b)
+
+  expand_times(ring, constant(ring, c), b)
+}
+
+pub proof fn shifted_times<R: Ring>(ring: R, a: [R.Element], b: [R.Element]) {
+  require is_polynomial(ring, a), is_polynomial(ring, b)
+  claim times(ring, shifted(ring, a), b) == shifted(ring, times(ring, a, b))
+
+  term_by_term(ring, rest(ring, shifted(ring, a)), a)
+  expand_times(ring, shifted(ring, a), b)
+}
+
+pub proof fn scaled_times<R: Ring>(ring: R, c: R.Element, a: [R.Element], b: [R.Element]) {
+  require is_element(ring, c), is_polynomial(ring, a), is_polynomial(ring, b)
+  decreases a.size
+  claim times(ring, scaled(ring, c, a), b) == scaled(ring, c, times(ring, a, b))
+
+  if a.size > 0 {
+    higher = times(ring, rest(ring, a), b)
+    scaled_times(ring, c, rest(ring, a), b)
+    term_by_term(ring, rest(ring, scaled(ring, c, a)), scaled(ring, c, rest(ring, a)))
+    expand_times(ring, scaled(ring, c, a), b)
+    expand_times(ring, a, b)
+    scaling_a_sum(ring, c, scaled(ring, at(ring, a, 0), b), shifted(ring, higher))
+    scaling_twice(ring, c, at(ring, a, 0), b)
+    shifting_a_multiple(ring, c, higher)
+  }
+}
+
+pub proof fn sum_times<R: Ring>(ring: R, a: [R.Element], b: [R.Element], c: [R.Element]) {
+  require is_polynomial(ring, a), is_polynomial(ring, b), is_polynomial(ring, c)
+  decreases a.size
+  claim times(ring, plus(ring, a, b), c) == plus(ring, times(ring, a, c), times(ring, b, c))
+
+  if a.size > 0 {
+    (of_a, of_b) = (times(ring, rest(ring, a), c), times(ring, rest(ring, b), c))
+    sum_times(ring, rest(ring, a), rest(ring, b), c)
+    term_by_term(ring, rest(ring, plus(ring, a, b)), plus(ring, rest(ring, a), rest(ring, b)))
+    expand_times(ring, plus(ring, a, b), c)
+    expand_times(ring, a, c)
+    expand_times(ring, b, c)
+    scaling_by_a_sum(ring, at(ring, a, 0), at(ring, b, 0), c)
+    shifting_a_sum(ring, of_a, of_b)
+    swap_middle_summands(
+      ring,
+      scaled(ring, at(ring, a, 0), c),
+      scaled(ring, at(ring, b, 0), c),
+      shifted(ring, of_a),
+      shifted(ring, of_b),
+    )
+  }
+}
+
+pub proof fn times_associates<R: Ring>(ring: R, a: [R.Element], b: [R.Element], c: [R.Element]) {
+  require is_polynomial(ring, a), is_polynomial(ring, b), is_polynomial(ring, c)
+  decreases a.size
+  claim times(ring, times(ring, a, b), c) == times(ring, a, times(ring, b, c))
+
+  if a.size > 0 {
+    higher = times(ring, rest(ring, a), b)
+    times_associates(ring, rest(ring, a), b, c)
+    expand_times(ring, a, b)
+    expand_times(ring, a, times(ring, b, c))
+    sum_times(ring, scaled(ring, at(ring, a, 0), b), shifted(ring, higher), c)
+    scaled_times(ring, at(ring, a, 0), b, c)
+    shifted_times(ring, higher, c)
+  }
+}
+
+pub proof fn times_one<R: Ring>(ring: R, a: [R.Element]) {
+  spec one = constant(ring, ring.one())
+
+  require is_polynomial(ring, a)
+  decreases a.size
+
+  claim times(ring, a, one) == a and times(ring, one, a) == a
+
+  constant_times(ring, ring.one(), a)
+  if a.size > 0 {
+    times_one(ring, rest(ring, a))
+    expand_times(ring, a, one)
+    term_by_term(ring, scaled(ring, at(ring, a, 0), one), constant(ring, at(ring, a, 0)))
+    split_off_the_constant(ring, a)
+  }
+}
+
+pub proof fn times_commutes<R: Ring>(ring: R, a: [R.Element], b: [R.Element]) {
+  require laws.commutes(ring), is_polynomial(ring, a), is_polynomial(ring, b)
+  decreases a.size + b.size
+  claim times(ring, a, b) == times(ring, b, a)
+
+  if a.size > 0 and b.size > 0 {
+    // With a = a0 + x ra and b = b0 + x rb, both products are a0 b0 + x (a0 rb + b0 ra + x ra rb).
+    (a0, b0, ra, rb) = (at(ring, a, 0), at(ring, b, 0), rest(ring, a), rest(ring, b))
+    (ab, ba, top) = (times(ring, a, b), times(ring, b, a), times(ring, ra, rb))
+    times_commutes(ring, ra, b)
+    times_commutes(ring, a, rb)
+    times_commutes(ring, ra, rb)
+    expand_times(ring, a, b)
+    expand_times(ring, b, a)
+    expand_times(ring, b, ra)
+    expand_times(ring, a, rb)
+    laws.swap_last_factors(ring, a0, a0, b0)
+    prove every k in 0..max(ab.size, ba.size) { at(ring, ab, k) == at(ring, ba, k) } by {
+      (from_b, from_a) = (ring.mul(a0, at(ring, b, k)), ring.mul(b0, at(ring, a, k)))
+      use_laws(ring, from_b, from_a, at(ring, top, k - 2))
+      use_laws(ring, from_a, from_b, at(ring, top, k - 2))
+    }
+
+    term_by_term(ring, ab, ba)
+  }
+}
+
+pub proof fn about_a_power<R: Ring>(ring: R, a: [R.Element], exponent: Int) {
+  require is_polynomial(ring, a)
+  decreases max(exponent, 0)
+
+  about power(ring, a, exponent)
+  claim is_polynomial(ring, power(ring, a, exponent))
+
+  unfold power(ring, a, exponent)
+  if exponent > 0 { about_a_power(ring, a, exponent - 1) }
+}
+
+pub proof fn powers_multiply<R: Ring>(ring: R, a: [R.Element], m: Int, n: Int) {
+  require is_polynomial(ring, a), m >= 0, n >= 0
+  decreases n
+  claim times(ring, power(ring, a, m), power(ring, a, n)) == power(ring, a, m + n)
+
+  unfold power(ring, a, n)
+  if n == 0 {
+    times_one(ring, power(ring, a, m))
+  } else {
+    unfold power(ring, a, m + n)
+    powers_multiply(ring, a, m, n - 1)
+    times_associates(ring, power(ring, a, m), power(ring, a, n - 1), a)
+  }
+}
+
+pub proof fn first_powers<R: Ring>(ring: R, a: [R.Element]) {
+  require is_polynomial(ring, a)
+  claim power(ring, a, 0) == constant(ring, ring.one()) and power(ring, a, 1) == a
+
+  unfold power(ring, a, 0)
+  unfold power(ring, a, 1)
+  times_one(ring, a)
+}
