@@ -6,11 +6,13 @@
 pub module
 
 part operations/division, operations/pseudo_division, operations/printing, operations/meaning
+part proofs/arithmetic, proofs/composition
 part proofs/theorems, proofs/division, proofs/pseudo_division, proofs/powers
 
 import ./laws
 import ./operations/subresultants { Subresultants }
 import ./rings { CommutativeRing, IntegralDomain, Ring, RingWithInverses }
+import ./textbook { at, constant, is_polynomial, plus, scaled, times }
 
 pub type Polynomial<R: Ring> { pub readonly ring: R, pub readonly coefficients: List<R.Element> }
   // The top coefficient is never zero, so a polynomial has just one form, and `==` compares values.
@@ -98,6 +100,9 @@ pub fn Polynomial.sub(self, other: Polynomial<R>) -> Polynomial<R> {
 }
 
 pub fn Polynomial.neg(self) -> Polynomial<R> {
+  claim identical(result.ring, @ring) and result.coefficients.size <= @coefficients.size
+  claim every k, c in @coefficients { term(@ring, result.coefficients, k) == @ring.neg(c) }
+
   trimmed(@ring, @coefficients.map(c => @ring.neg(c)))
 }
 

@@ -80,3 +80,21 @@ pub spec fn power<R: Ring>(ring: R, a: [R.Element], exponent: Int) -> [R.Element
   if exponent <= 0 { return constant(ring, ring.one()) }
   times(ring, power(ring, a, exponent - 1), a)
 }
+
+pub inline spec fn negated<R: Ring>(ring: R, a: [R.Element]) -> [R.Element] {
+  scaled(ring, ring.neg(ring.one()), a)
+}
+
+// p(inner), as the sum of each coefficient of p from first up, times its power of inner.
+pub spec fn composed<R: Ring>(
+  ring: R,
+  p: [R.Element],
+  inner: [R.Element],
+  first: Int,
+) -> [R.Element] {
+  decreases max(p.size - first, 0)
+
+  if first >= p.size { return [] }
+  higher = composed(ring, p, inner, first + 1)
+  plus(ring, higher, scaled(ring, at(ring, p, first), power(ring, inner, first)))
+}

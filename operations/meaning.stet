@@ -7,6 +7,15 @@ pub spec fn term<R: Ring>(ring: R, coefficients: [R.Element], power: Int) -> R.E
   if 0 <= power < coefficients.size { coefficients[power] } else { ring.zero() }
 }
 
+// The ring obeys its laws, and the coefficients are reduced. The theorems require this, and each
+// way to make a polynomial is proved to give it.
+pub inline spec fn Polynomial.is_well_formed(self) -> Bool { is_polynomial(@ring, @coefficients) }
+
+// The polynomial is well formed, is over this ring, and has these coefficients.
+pub inline spec fn Polynomial.is_exactly(self, ring: R, coefficients: [R.Element]) -> Bool {
+  @ring == ring and @coefficients == coefficients and is_polynomial(ring, @coefficients)
+}
+
 // The sum of a[i] * b[power - i] over each i from first up, for which both exist.
 pub spec fn column_sum<R: Ring>(
   ring: R,

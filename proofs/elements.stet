@@ -61,3 +61,21 @@ pub proof fn swap_middle_terms<R: Ring>(
   use_laws(ring, c, b, d)
   use_laws(ring, a, c, ring.add(b, d))
 }
+
+pub proof fn cancel_a_summand<R: Ring>(ring: R, a: R.Element, b: R.Element) {
+  require is_ring(ring), is_element(ring, a), is_element(ring, b)
+  claim ring.add(ring.neg(a), ring.add(a, b)) == b
+
+  use_laws(ring, ring.neg(a), a, b)
+}
+
+pub proof fn negatives_in_products<R: Ring>(ring: R, a: R.Element, b: R.Element) {
+  require is_ring(ring), is_element(ring, a), is_element(ring, b)
+  claim ring.mul(ring.neg(a), b) == ring.neg(ring.mul(a, b))
+  claim ring.mul(a, ring.neg(b)) == ring.neg(ring.mul(a, b))
+
+  use_laws(ring, a, ring.neg(a), b)
+  use_laws(ring, a, b, ring.neg(b))
+  cancel_a_summand(ring, ring.mul(a, b), ring.mul(ring.neg(a), b))
+  cancel_a_summand(ring, ring.mul(a, b), ring.mul(a, ring.neg(b)))
+}

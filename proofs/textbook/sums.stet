@@ -14,6 +14,13 @@ pub proof fn about_a_polynomial<R: Ring>(ring: R, a: [R.Element]) {
   unfold at(ring, a, a.size - 1)
 }
 
+pub proof fn about_a_listed_term<R: Ring>(ring: R, a: [R.Element], k: Int) {
+  about at(ring, a, k)
+  claim if 0 <= k < a.size { at(ring, a, k) == a[k] }
+
+  unfold at(ring, a, k)
+}
+
 pub proof fn about_a_coefficient<R: Ring>(ring: R, a: [R.Element], k: Int) {
   require is_polynomial(ring, a)
 

@@ -1,0 +1,103 @@
+// Powers and compositions are the textbook's, in any ring that obeys the laws.
+
+part of polynomial
+
+pub proof fn pow_is_right<R: Ring>(p: Polynomial<R>, exponent: Size) {
+  require p.is_well_formed()
+
+  claim if p.pow(exponent) returns found {
+    found.is_exactly(p.ring, textbook.power(p.ring, p.coefficients, exponent))
+  }
+
+  if p.pow(exponent) returns _ {
+    squaring_passes(p, exponent, Polynomial.pow<R>.given(p, exponent).passes())
+  }
+}
+
+// What's been multiplied in, and what's still to come, make up the exponent. weight is the power
+// that square holds.
+proof fn squaring_passes<R: Ring>(p: Polynomial<R>, exponent: Size, n: Int) {
+  spec product = Polynomial.pow<R>.given(p, exponent).after(n).product
+  spec square = Polynomial.pow<R>.given(p, exponent).after(n).square
+  spec rest = Polynomial.pow<R>.given(p, exponent).after(n).rest
+  spec (ring, a) = (p.ring, p.coefficients)
+
+  require p.is_well_formed(), n >= 0, Polynomial.pow<R>.given(p, exponent).reaches(n)
+  decreases n
+
+  claim rest >= 0 and rest * weight(n) <= exponent
+  claim product.is_exactly(ring, textbook.power(ring, a, exponent - rest * weight(n)))
+  claim if rest > 0 { square.is_exactly(ring, textbook.power(ring, a, weight(n))) }
+
+  if n == 0 {
+    zero_and_one_are_right(ring)
+    textbook.first_powers(ring, a)
+  } else {
+    squaring_passes(p, exponent, n - 1)
+    old_product = Polynomial.pow<R>.given(p, exponent).after(n - 1).product
+    old_square = Polynomial.pow<R>.given(p, exponent).after(n - 1).square
+    old_rest = Polynomial.pow<R>.given(p, exponent).after(n - 1).rest
+    prove old_rest > 0 and rest == old_rest / 2
+    prove old_rest * weight(n - 1)
+      == rest * weight(n) + if old_rest % 2 == 1 { weight(n - 1) } else { 0 }
+    mul_is_right(old_product, old_square)
+    mul_is_right(old_square, old_square)
+    textbook.powers_multiply(ring, a, exponent - old_rest * weight(n - 1), weight(n - 1))
+    textbook.powers_multiply(ring, a, weight(n - 1), weight(n - 1))
+  }
+}
+
+spec fn weight(doublings: Int) -> Int {
+  claim result > 0
+
+  if doublings <= 0 { 1 } else { 2 * weight(doublings - 1) }
+}
+
+// A composition is the sum of each coefficient times its power of inner, in that order.
+pub proof fn compose_is_right<R: Ring>(p: Polynomial<R>, inner: Polynomial<R>) {
+  require p.is_well_formed(), inner.is_well_formed(), p.ring == inner.ring
+
+  claim if p.compose(inner) returns found {
+    found.is_exactly(p.ring, textbook.composed(p.ring, p.coefficients, inner.coefficients, 0))
+  }
+
+  if p.compose(inner) returns found {
+    composing_passes(p, inner, p.coefficients.size)
+    textbook.first_powers(p.ring, inner.coefficients)
+    textbook.times_one(p.ring, found.coefficients)
+  }
+}
+
+// The value so far only lacks the power of inner that the remaining passes multiply it by.
+proof fn composing_passes<R: Ring>(p: Polynomial<R>, inner: Polynomial<R>, n: Int) {
+  spec value = Polynomial.compose<R>.given(p, inner).after(n).value
+  spec (ring, b, first) = (p.ring, inner.coefficients, p.coefficients.size - n)
+
+  require p.is_well_formed(), inner.is_well_formed(), p.ring == inner.ring
+  require 0 <= n <= p.coefficients.size, Polynomial.compose<R>.given(p, inner).reaches(n)
+  decreases n
+
+  claim value.ring == ring and value.is_well_formed()
+  claim times(ring, value.coefficients, textbook.power(ring, b, first))
+    == textbook.composed(ring, p.coefficients, b, first)
+
+  zero_and_one_are_right(ring)
+  if n > 0 {
+    composing_passes(p, inner, n - 1)
+    before = Polynomial.compose<R>.given(p, inner).after(n - 1).value
+    c = at(ring, p.coefficients, first)
+    (product, lowest) = (before.mul(inner), trimmed(ring, [c]))
+    prove value == product.add(lowest)
+    mul_is_right(before, inner)
+    has_these_terms(lowest, [c])
+    unfold constant(ring, c)
+    add_is_right(product, lowest)
+
+    lacking = textbook.power(ring, b, first)
+    textbook.sum_times(ring, product.coefficients, lowest.coefficients, lacking)
+    textbook.constant_times(ring, c, lacking)
+    textbook.times_associates(ring, before.coefficients, b, lacking)
+    textbook.first_powers(ring, b)
+    textbook.powers_multiply(ring, b, 1, first)
+  }
+}
