@@ -6,7 +6,7 @@
 pub module
 
 part operations/division, operations/pseudo_division, operations/printing, operations/meaning
-part proofs/arithmetic, proofs/composition
+part proofs/arithmetic, proofs/composition, proofs/counting
 part proofs/theorems, proofs/division, proofs/pseudo_division, proofs/powers
 
 import ./laws

@@ -3,7 +3,7 @@
 
 pub module
 
-part proofs/textbook/sums, proofs/textbook/products
+part proofs/textbook/sums, proofs/textbook/products, proofs/textbook/derivatives
 
 import ./laws { are_elements, is_element, is_ring, use_laws }
 import ./rings { Ring }
@@ -97,4 +97,21 @@ pub spec fn composed<R: Ring>(
   if first >= p.size { return [] }
   higher = composed(ring, p, inner, first + 1)
   plus(ring, higher, scaled(ring, at(ring, p, first), power(ring, inner, first)))
+}
+
+// The sum of count copies of an element.
+pub spec fn copies<R: Ring>(ring: R, a: R.Element, count: Int) -> R.Element {
+  if count <= 0 { ring.zero() } else { ring.add(copies(ring, a, count - 1), a) }
+}
+
+// The sum of n ones, or of -n minus ones.
+pub spec fn whole<R: Ring>(ring: R, n: Int) -> R.Element {
+  if n < 0 { copies(ring, ring.neg(ring.one()), -n) } else { copies(ring, ring.one(), n) }
+}
+
+// Each c x^n becomes n c x^(n - 1).
+pub spec fn derivative<R: Ring>(ring: R, a: [R.Element]) -> [R.Element] {
+  opaque
+
+  trim(ring, range_list(1, a.size).map(n => ring.mul(copies(ring, ring.one(), n), a[n])))
 }
