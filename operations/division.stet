@@ -38,8 +38,12 @@ pub fn Polynomial.div_rem<R: RingWithInverses>(self, divisor: Polynomial<R>) -> 
   Division { quotient: trimmed(@ring, quotient), remainder: @left_over(quotient, divisor) }
 }
 
-// Scales a polynomial so that its leading coefficient is one. Zero stays as it is.
+// Scales a polynomial so that its leading coefficient is one. As in scale, the factor goes on the
+// left. Zero stays as it is.
 pub fn Polynomial.monic<R: RingWithInverses>(self) -> Polynomial<R> fails NotInvertible {
+  claim fails == (not @is_zero() and @ring.inverse(@leading()) is none)
+  claim if succeeds and @is_zero() { result.is_zero() }
+
   if @is_zero() { return self }
   @scale(@ring.inverse(@leading()) else fail NotInvertible {})
 }

@@ -16,6 +16,21 @@ pub inline spec fn Polynomial.is_exactly(self, ring: R, coefficients: [R.Element
   @ring == ring and @coefficients == coefficients and is_polynomial(ring, @coefficients)
 }
 
+// quotient * divisor + remainder is the dividend, and both are well formed.
+pub inline spec fn is_division<R: Ring>(
+  ring: R,
+  dividend: [R.Element],
+  divisor: [R.Element],
+  quotient: Polynomial<R>,
+  remainder: Polynomial<R>,
+) -> Bool {
+  quotient.ring == ring
+    and remainder.ring == ring
+    and quotient.is_well_formed()
+    and remainder.is_well_formed()
+    and plus(ring, times(ring, quotient.coefficients, divisor), remainder.coefficients) == dividend
+}
+
 // The sum of a[i] * b[power - i] over each i from first up, for which both exist.
 pub spec fn column_sum<R: Ring>(
   ring: R,

@@ -114,31 +114,35 @@ proof fn left_over_completes<R: Ring>(
   quotient: [R.Element],
   remainder: Polynomial<R>,
   short: Polynomial<R>,
-  product: Polynomial<R>,
-  total: Polynomial<R>,
 ) {
   spec ring = dividend.ring
   spec (a, b) = (dividend.coefficients, divisor.coefficients)
 
-  require laws.is_ring(ring), divisor.ring == ring, b.size > 0
-  require laws.are_elements(ring, a), laws.are_elements(ring, b), laws.are_elements(ring, quotient)
-  require a.size < quotient.size + b.size
+  require dividend.is_well_formed(), divisor.is_well_formed(), divisor.ring == ring, b.size > 0
+  require laws.are_elements(ring, quotient), a.size < quotient.size + b.size
   require every i in 0..quotient.size { cancels(ring, a, b, quotient, i) }
   require remainder == dividend.left_over(quotient, divisor), short == trimmed(ring, quotient)
-  require product == short.mul(divisor), total == product.add(remainder)
 
-  claim total == dividend
+  claim is_division(ring, a, b, short, remainder)
 
-  prove every k in 0..quotient.size + b.size {
-    term(ring, total.coefficients, k) == term(ring, a, k)
-  } by {
+  unfold is_polynomial(ring, b)
+  has_these_terms(short, quotient)
+  prove every k, c in remainder.coefficients { laws.is_element(ring, c) } by {
+    column_is_element(ring, quotient, b, k, 0)
+    laws.results_are_elements(ring, at(ring, a, k), column_sum(ring, quotient, b, k, 0))
+  }
+
+  unfold is_polynomial(ring, remainder.coefficients)
+  total = plus(ring, times(ring, short.coefficients, b), remainder.coefficients)
+  prove every k in 0..quotient.size + b.size { at(ring, total, k) == at(ring, a, k) } by {
     sum = column_sum(ring, quotient, b, k, 0)
     column_ignores_trimming(ring, quotient, short.coefficients, b, k, 0)
-    column_is_element(ring, quotient, b, k, 0)
-    laws.zero_laws(ring, sum)
-    laws.adding_undoes_subtracting(ring, term(ring, a, k), sum)
+    column_is_a_term(ring, short.coefficients, short.coefficients, b, k, 0)
+    laws.adding_undoes_subtracting(ring, at(ring, a, k), sum)
 
     // The remainder makes up the difference below the divisor's degree, and above there's none.
     prove if k >= b.size - 1 { cancels(ring, a, b, quotient, k - b.size + 1) }
   }
+
+  textbook.term_by_term(ring, total, a)
 }

@@ -8,10 +8,14 @@ pub proof fn division_gives_back_the_dividend<R: RingWithInverses>(
   divisor: Polynomial<R>,
 ) {
   spec ring = dividend.ring
+  spec (a, b) = (dividend.coefficients, divisor.coefficients)
 
-  require laws.is_ring(ring), laws.has_true_inverses(ring), divisor.ring == ring
-  require laws.are_elements(ring, dividend.coefficients),
-    laws.are_elements(ring, divisor.coefficients)
+  require dividend.is_well_formed(), divisor.is_well_formed(), divisor.ring == ring
+  require laws.has_true_inverses(ring)
+
+  claim if dividend.div_rem(divisor) returns division {
+    is_division(ring, a, b, division.quotient, division.remainder)
+  }
 
   claim if dividend.div_rem(divisor) returns division
       and division.quotient.mul(divisor) returns product
@@ -19,15 +23,15 @@ pub proof fn division_gives_back_the_dividend<R: RingWithInverses>(
     total == dividend
   }
 
+  unfold is_polynomial(ring, a)
+  unfold is_polynomial(ring, b)
   if dividend.div_rem(divisor) returns division
-      and division.quotient.mul(divisor) returns product
-      and product.add(division.remainder) returns total
       and ring.inverse(divisor.leading()) is some(inverse) {
-    quotient = long_quotient(ring, dividend.coefficients, divisor.coefficients, inverse)
-    long_quotient_cancels(ring, dividend.coefficients, divisor.coefficients, inverse, quotient, 0)
-    left_over_completes(
-      dividend, divisor, quotient, division.remainder, division.quotient, product, total,
-    )
+    quotient = long_quotient(ring, a, b, inverse)
+    long_quotient_cancels(ring, a, b, inverse, quotient, 0)
+    left_over_completes(dividend, divisor, quotient, division.remainder, division.quotient)
+    mul_is_right(division.quotient, divisor)
+    if division.quotient.mul(divisor) returns product { add_is_right(product, division.remainder) }
   }
 }
 
@@ -39,8 +43,19 @@ pub proof fn pseudo_division_gives_back_the_scaled_dividend<R: CommutativeRing>(
   spec ring = dividend.ring
   spec (a, b) = (dividend.coefficients, divisor.coefficients)
 
-  require laws.is_ring(ring), laws.commutes(ring), divisor.ring == ring
-  require laws.are_elements(ring, a), laws.are_elements(ring, b)
+  require dividend.is_well_formed(), divisor.is_well_formed(), divisor.ring == ring
+  require laws.commutes(ring)
+
+  claim if dividend.pseudo_div_rem(divisor) returns division {
+    laws.is_element(ring, division.multiplier)
+      and is_division(
+        ring,
+        scaled(ring, division.multiplier, a),
+        b,
+        division.quotient,
+        division.remainder,
+      )
+  }
 
   claim if dividend.pseudo_div_rem(divisor) returns division
       and division.quotient.mul(divisor) returns product
@@ -48,23 +63,41 @@ pub proof fn pseudo_division_gives_back_the_scaled_dividend<R: CommutativeRing>(
     total == dividend.scale(division.multiplier)
   }
 
-  if dividend.pseudo_div_rem(divisor) returns division
-      and division.quotient.mul(divisor) returns product
-      and product.add(division.remainder) returns total {
+  unfold is_polynomial(ring, a)
+  unfold is_polynomial(ring, b)
+  if dividend.pseudo_div_rem(divisor) returns division {
     steps = max(a.size - b.size + 1, 0)
     powers = powers_of(ring, divisor.leading(), steps)
     numerators = quotient_numerators(ring, a, b, powers)
     quotient = scaled_quotient(ring, numerators, powers)
-    scaled = dividend.scale(division.multiplier)
+    multiple = dividend.scale(division.multiplier)
     raised_is_element(ring, divisor.leading(), steps)
-    prove every k, c in scaled.coefficients { laws.is_element(ring, c) } by {
-      laws.results_are_elements(ring, division.multiplier, a[k])
-    }
+    scale_is_right(dividend, division.multiplier)
+    pseudo_quotient_cancels(ring, a, b, powers, numerators, quotient, multiple.coefficients, 0)
+    left_over_completes(multiple, divisor, quotient, division.remainder, division.quotient)
+    mul_is_right(division.quotient, divisor)
+    if division.quotient.mul(divisor) returns product { add_is_right(product, division.remainder) }
+  }
+}
 
-    pseudo_quotient_cancels(ring, a, b, powers, numerators, quotient, scaled.coefficients, 0)
-    left_over_completes(
-      scaled, divisor, quotient, division.remainder, division.quotient, product, total,
-    )
+// The inverse goes on the left of each coefficient, and makes the leading one one.
+pub proof fn monic_is_right<R: RingWithInverses>(p: Polynomial<R>) {
+  spec ring = p.ring
+
+  require p.is_well_formed(), laws.has_true_inverses(ring)
+
+  claim if p.monic() returns found { found.ring == ring and found.is_well_formed() }
+  claim if p.monic() returns found and not p.is_zero() {
+    ring.inverse(p.leading()) is some(inverse)
+      and found.coefficients == scaled(ring, inverse, p.coefficients)
+      and found.leading() == ring.one()
+  }
+
+  if p.monic() returns found and not p.is_zero() and ring.inverse(p.leading()) is some(inverse) {
+    lead = at(ring, p.coefficients, p.coefficients.size - 1)
+    scale_is_right(p, inverse)
+    prove at(ring, found.coefficients, p.coefficients.size - 1) == ring.one()
+    prove ring.mul(lead, ring.one()) != ring.zero()
   }
 }
 
@@ -72,10 +105,11 @@ pub proof fn pseudo_division_gives_back_the_scaled_dividend<R: CommutativeRing>(
 pub proof fn evaluation_adds_up_the_terms<R: Ring>(p: Polynomial<R>, x: R.Element) {
   spec point = p.ring.reduce(x)
 
-  require laws.is_ring(p.ring), laws.are_elements(p.ring, p.coefficients)
+  require p.is_well_formed()
 
   claim p.evaluate(x) == sum_of_terms(p.ring, p.coefficients, point, 0)
 
+  unfold is_polynomial(p.ring, p.coefficients)
   horner_adds_the_terms(p.ring, p.coefficients, point, 0)
   laws.use_laws(p.ring, horner(p.ring, p.coefficients, point, 0), point, point)
 }
