@@ -61,6 +61,35 @@ pub spec fn has_true_inverses<R: RingWithInverses>(ring: R) -> Bool {
   }
 }
 
+// The ring commutes, one isn't zero, and no two nonzero elements multiply to zero.
+pub spec fn is_domain<R: Ring>(ring: R) -> Bool {
+  opaque
+
+  is_ring(ring) and commutes(ring) and ring.one() != ring.zero() and every a: R.Element {
+    every b: R.Element {
+      if is_nonzero(ring, a) and is_nonzero(ring, b) { ring.mul(a, b) != ring.zero() }
+    }
+  }
+}
+
+pub inline spec fn is_nonzero<R: Ring>(ring: R, a: R.Element) -> Bool {
+  is_element(ring, a) and a != ring.zero()
+}
+
+pub spec fn is_field<F: RingWithInverses>(field: F) -> Bool {
+  opaque
+
+  is_domain(field) and has_true_inverses(field) and every a: F.Element {
+    if is_nonzero(field, a) { field.inverse(a) is not none }
+  }
+}
+
+pub spec fn reciprocal<F: RingWithInverses>(field: F, a: F.Element) -> F.Element {
+  opaque
+
+  field.inverse(a) else field.zero()
+}
+
 pub proof fn use_laws<R: Ring>(ring: R, a: R.Element, b: R.Element, c: R.Element) {
   require is_ring(ring), is_element(ring, a), is_element(ring, b), is_element(ring, c)
   claim laws_hold(ring, a, b, c)

@@ -4,9 +4,10 @@
 pub module
 
 part proofs/textbook/sums, proofs/textbook/products, proofs/textbook/derivatives
+part proofs/textbook/divisors
 
-import ./laws { are_elements, is_element, is_ring, use_laws }
-import ./rings { Ring }
+import ./laws { are_elements, is_domain, is_element, is_field, is_nonzero, is_ring, use_laws }
+import ./rings { Ring, RingWithInverses }
 
 // The coefficients are reduced elements of a ring, and the top one isn't zero.
 pub spec fn is_polynomial<R: Ring>(ring: R, a: [R.Element]) -> Bool {
@@ -85,6 +86,10 @@ pub inline spec fn negated<R: Ring>(ring: R, a: [R.Element]) -> [R.Element] {
   scaled(ring, ring.neg(ring.one()), a)
 }
 
+pub inline spec fn minus<R: Ring>(ring: R, a: [R.Element], b: [R.Element]) -> [R.Element] {
+  plus(ring, a, negated(ring, b))
+}
+
 // p(inner), as the sum of each coefficient of p from first up, times its power of inner.
 pub spec fn composed<R: Ring>(
   ring: R,
@@ -114,4 +119,45 @@ pub spec fn derivative<R: Ring>(ring: R, a: [R.Element]) -> [R.Element] {
   opaque
 
   trim(ring, range_list(1, a.size).map(n => ring.mul(copies(ring, ring.one(), n), a[n])))
+}
+
+// Long division, in which each term of the quotient cancels the top of what's left.
+pub spec fn quotient<F: RingWithInverses>(field: F, a: [F.Element], b: [F.Element]) -> [F.Element] {
+  opaque
+
+  decreases a.size
+
+  if a.size == 0 or b.size == 0 { return [] }
+  higher = shifted(field, quotient(field, rest(field, a), b))
+  top = at(field, minus(field, a, times(field, higher, b)), b.size - 1)
+  plus(field, higher, constant(field, field.mul(top, laws.reciprocal(field, b[b.size - 1]))))
+}
+
+pub inline spec fn remainder<F: RingWithInverses>(
+  field: F,
+  a: [F.Element],
+  b: [F.Element],
+) -> [F.Element] {
+  minus(field, a, times(field, quotient(field, a, b), b))
+}
+
+// a is some polynomial times d. If any polynomial will do, the quotient does.
+pub spec fn divides<F: RingWithInverses>(field: F, d: [F.Element], a: [F.Element]) -> Bool {
+  times(field, quotient(field, a, d), d) == a
+}
+
+// The ordinary remainder algorithm.
+pub spec fn euclid<F: RingWithInverses>(field: F, a: [F.Element], b: [F.Element]) -> [F.Element] {
+  opaque
+
+  require is_field(field), is_polynomial(field, a), is_polynomial(field, b)
+  decreases b.size
+  claim is_polynomial(field, result)
+
+  if b.size == 0 { a } else { euclid(field, b, remainder(field, a, b)) }
+}
+
+// a is a nonzero constant times b.
+pub spec fn is_multiple<F: RingWithInverses>(field: F, a: [F.Element], b: [F.Element]) -> Bool {
+  any factor: F.Element { is_nonzero(field, factor) and a == scaled(field, factor, b) }
 }

@@ -38,7 +38,7 @@ pub proof fn add_is_right<R: Ring>(a: Polynomial<R>, b: Polynomial<R>) {
 
 pub proof fn sub_is_right<R: Ring>(a: Polynomial<R>, b: Polynomial<R>) {
   spec ring = a.ring
-  spec wanted = plus(ring, a.coefficients, textbook.negated(ring, b.coefficients))
+  spec wanted = textbook.minus(ring, a.coefficients, b.coefficients)
   spec size = max(a.coefficients.size, b.coefficients.size)
 
   require a.is_well_formed(), b.is_well_formed(), a.ring == b.ring

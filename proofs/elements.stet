@@ -79,3 +79,43 @@ pub proof fn negatives_in_products<R: Ring>(ring: R, a: R.Element, b: R.Element)
   cancel_a_summand(ring, ring.mul(a, b), ring.mul(ring.neg(a), b))
   cancel_a_summand(ring, ring.mul(a, b), ring.mul(a, ring.neg(b)))
 }
+
+pub proof fn about_a_domain<R: Ring>(ring: R) {
+  require is_domain(ring)
+
+  about is_domain(ring)
+  claim is_ring(ring) and commutes(ring) and ring.one() != ring.zero()
+
+  unfold is_domain(ring)
+}
+
+pub proof fn about_a_product_in_a_domain<R: Ring>(ring: R, a: R.Element, b: R.Element) {
+  require is_domain(ring), is_element(ring, a), is_element(ring, b)
+
+  about is_domain(ring), ring.mul(a, b)
+  claim ring.mul(a, b) == ring.mul(b, a)
+  claim (ring.mul(a, b) == ring.zero()) == (a == ring.zero() or b == ring.zero())
+
+  unfold is_domain(ring)
+  swap_last_factors(ring, a, a, b)
+}
+
+pub proof fn about_a_field<F: RingWithInverses>(field: F) {
+  require is_field(field)
+
+  about is_field(field)
+  claim is_domain(field)
+
+  unfold is_field(field)
+}
+
+pub proof fn about_a_reciprocal<F: RingWithInverses>(field: F, a: F.Element) {
+  require is_field(field), is_nonzero(field, a)
+
+  about reciprocal(field, a)
+  claim is_nonzero(field, reciprocal(field, a))
+    and field.mul(reciprocal(field, a), a) == field.one()
+
+  unfold is_field(field)
+  unfold reciprocal(field, a)
+}

@@ -8,7 +8,7 @@ pub proof fn about_times<R: Ring>(ring: R, a: [R.Element], b: [R.Element]) {
 
   about times(ring, a, b)
   claim is_polynomial(ring, times(ring, a, b))
-  claim times(ring, a, b).size <= a.size + b.size
+  claim times(ring, a, b).size <= max(a.size + b.size - 1, 0)
   claim if a.size == 0 or b.size == 0 { times(ring, a, b).size == 0 }
 
   unfold times(ring, a, b)
