@@ -90,6 +90,39 @@ pub spec fn reciprocal<F: RingWithInverses>(field: F, a: F.Element) -> F.Element
   field.inverse(a) else field.zero()
 }
 
+// A field that has a copy of the ring R in it, as the rationals do of the integers, and the reals
+// do of the rationals. Only the theorems use one, so it needn't be anything that you can compute
+// in.
+pub trait Extension<R: Ring>: RingWithInverses {
+  embed(self, a: R.Element) -> Self.Element uses nothing
+}
+
+// field is a field, and ring's elements add and multiply there as they do in ring.
+pub spec fn extends<R: Ring, K: Extension<R>>(field: K, ring: R) -> Bool {
+  opaque
+
+  is_field(field)
+    and is_ring(ring)
+    and field.embed(ring.one()) == field.one()
+    and every a: R.Element {
+      every b: R.Element {
+        if is_element(ring, a) and is_element(ring, b) { embeds_both(field, ring, a, b) }
+      }
+    }
+}
+
+pub spec fn embeds_both<R: Ring, K: Extension<R>>(
+  field: K,
+  ring: R,
+  a: R.Element,
+  b: R.Element,
+) -> Bool {
+  is_element(field, field.embed(a))
+    and (field.embed(a) == field.zero()) == (a == ring.zero())
+    and field.embed(ring.add(a, b)) == field.add(field.embed(a), field.embed(b))
+    and field.embed(ring.mul(a, b)) == field.mul(field.embed(a), field.embed(b))
+}
+
 pub proof fn use_laws<R: Ring>(ring: R, a: R.Element, b: R.Element, c: R.Element) {
   require is_ring(ring), is_element(ring, a), is_element(ring, b), is_element(ring, c)
   claim laws_hold(ring, a, b, c)

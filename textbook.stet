@@ -4,9 +4,11 @@
 pub module
 
 part proofs/textbook/sums, proofs/textbook/products, proofs/textbook/derivatives
-part proofs/textbook/divisors
+part proofs/textbook/divisors, proofs/textbook/extensions
 
-import ./laws { are_elements, is_domain, is_element, is_field, is_nonzero, is_ring, use_laws }
+import ./laws {
+  Extension, extends, are_elements, is_domain, is_element, is_field, is_nonzero, is_ring, use_laws,
+}
 import ./rings { Ring, RingWithInverses }
 
 // The coefficients are reduced elements of a ring, and the top one isn't zero.
@@ -160,4 +162,11 @@ pub spec fn euclid<F: RingWithInverses>(field: F, a: [F.Element], b: [F.Element]
 // a is a nonzero constant times b.
 pub spec fn is_multiple<F: RingWithInverses>(field: F, a: [F.Element], b: [F.Element]) -> Bool {
   any factor: F.Element { is_nonzero(field, factor) and a == scaled(field, factor, b) }
+}
+
+// The same polynomial, with its coefficients taken as elements of a larger field.
+pub spec fn embedded<R: Ring, K: Extension<R>>(field: K, ring: R, a: [R.Element]) -> [K.Element] {
+  opaque
+
+  range_list(0, a.size).map(k => field.embed(at(ring, a, k)))
 }

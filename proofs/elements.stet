@@ -119,3 +119,41 @@ pub proof fn about_a_reciprocal<F: RingWithInverses>(field: F, a: F.Element) {
   unfold is_field(field)
   unfold reciprocal(field, a)
 }
+
+pub proof fn about_an_extension<R: Ring, K: Extension<R>>(field: K, ring: R) {
+  require extends(field, ring)
+
+  about extends(field, ring)
+  claim is_field(field) and is_ring(ring) and field.embed(ring.one()) == field.one()
+
+  unfold extends(field, ring)
+}
+
+pub proof fn use_the_embedding<R: Ring, K: Extension<R>>(
+  field: K,
+  ring: R,
+  a: R.Element,
+  b: R.Element,
+) {
+  require extends(field, ring), is_element(ring, a), is_element(ring, b)
+  claim embeds_both(field, ring, a, b)
+
+  unfold extends(field, ring)
+}
+
+pub proof fn about_an_image<R: Ring, K: Extension<R>>(field: K, ring: R, a: R.Element) {
+  require extends(field, ring), is_element(ring, a)
+
+  about extends(field, ring), field.embed(a)
+  claim is_element(field, field.embed(a)) and (field.embed(a) == field.zero()) == (a == ring.zero())
+
+  use_the_embedding(field, ring, a, a)
+}
+
+pub proof fn image_of_a_negative<R: Ring, K: Extension<R>>(field: K, ring: R, a: R.Element) {
+  require extends(field, ring), is_element(ring, a)
+  claim field.embed(ring.neg(a)) == field.neg(field.embed(a))
+
+  use_the_embedding(field, ring, a, ring.neg(a))
+  cancel_a_summand(field, field.embed(a), field.embed(ring.neg(a)))
+}

@@ -1,0 +1,95 @@
+// Arithmetic on polynomials gives the same answers in a larger field.
+
+part of textbook
+
+pub proof fn embedded_term<R: Ring, K: Extension<R>>(field: K, ring: R, a: [R.Element], k: Int) {
+  require extends(field, ring)
+
+  about at(field, embedded(field, ring, a), k)
+  claim at(field, embedded(field, ring, a), k) == field.embed(at(ring, a, k))
+
+  unfold embedded(field, ring, a)
+  unfold at(field, embedded(field, ring, a), k)
+  unfold at(ring, a, k)
+}
+
+pub proof fn about_embedded<R: Ring, K: Extension<R>>(field: K, ring: R, a: [R.Element]) {
+  spec image = embedded(field, ring, a)
+
+  require extends(field, ring), is_polynomial(ring, a)
+
+  about embedded(field, ring, a)
+  claim is_polynomial(field, image) and image.size == a.size
+
+  unfold embedded(field, ring, a)
+  unfold is_polynomial(field, image)
+}
+
+pub proof fn embedded_sum<R: Ring, K: Extension<R>>(
+  field: K,
+  ring: R,
+  a: [R.Element],
+  b: [R.Element],
+) {
+  spec left = embedded(field, ring, plus(ring, a, b))
+  spec right = plus(field, embedded(field, ring, a), embedded(field, ring, b))
+
+  require extends(field, ring), is_polynomial(ring, a), is_polynomial(ring, b)
+
+  claim left == right
+
+  prove every k in 0..max(left.size, right.size) { at(field, left, k) == at(field, right, k) } by {
+    laws.use_the_embedding(field, ring, at(ring, a, k), at(ring, b, k))
+  }
+
+  term_by_term(field, left, right)
+}
+
+pub proof fn embedded_multiple<R: Ring, K: Extension<R>>(
+  field: K,
+  ring: R,
+  factor: R.Element,
+  a: [R.Element],
+) {
+  spec left = embedded(field, ring, scaled(ring, factor, a))
+  spec right = scaled(field, field.embed(factor), embedded(field, ring, a))
+
+  require extends(field, ring), is_element(ring, factor), is_polynomial(ring, a)
+
+  claim left == right
+
+  prove every k in 0..max(left.size, right.size) { at(field, left, k) == at(field, right, k) } by {
+    laws.use_the_embedding(field, ring, factor, at(ring, a, k))
+  }
+
+  term_by_term(field, left, right)
+}
+
+pub proof fn embedded_product<R: Ring, K: Extension<R>>(
+  field: K,
+  ring: R,
+  a: [R.Element],
+  b: [R.Element],
+) {
+  spec (image_a, image_b) = (embedded(field, ring, a), embedded(field, ring, b))
+
+  require extends(field, ring), is_polynomial(ring, a), is_polynomial(ring, b)
+  decreases a.size
+
+  claim embedded(field, ring, times(ring, a, b)) == times(field, image_a, image_b)
+
+  if a.size > 0 {
+    higher = times(ring, rest(ring, a), b)
+    embedded_product(field, ring, rest(ring, a), b)
+    expand_times(ring, a, b)
+    expand_times(field, image_a, image_b)
+    term_by_term(field, embedded(field, ring, rest(ring, a)), rest(field, image_a))
+    term_by_term(
+      field,
+      embedded(field, ring, shifted(ring, higher)),
+      shifted(field, embedded(field, ring, higher)),
+    )
+    embedded_multiple(field, ring, at(ring, a, 0), b)
+    embedded_sum(field, ring, scaled(ring, at(ring, a, 0), b), shifted(ring, higher))
+  }
+}
