@@ -4,7 +4,7 @@ pub module
 
 part proofs/elements
 
-import ./rings { Ring, RingWithInverses }
+import ./rings { IntegralDomain, Ring, RingWithInverses }
 
 // The laws only have to hold of reduced values, since a ring is given no others.
 pub spec fn is_element<R: Ring>(ring: R, a: R.Element) -> Bool { ring.reduce(a) == a }
@@ -74,6 +74,18 @@ pub spec fn is_domain<R: Ring>(ring: R) -> Bool {
 
 pub inline spec fn is_nonzero<R: Ring>(ring: R, a: R.Element) -> Bool {
   is_element(ring, a) and a != ring.zero()
+}
+
+pub spec fn has_true_quotients<R: IntegralDomain>(ring: R) -> Bool {
+  opaque
+
+  every a: R.Element {
+    every b: R.Element {
+      if is_element(ring, a) and is_nonzero(ring, b) and ring.exact_quotient(a, b) is some(q) {
+        is_element(ring, q) and ring.mul(q, b) == a
+      }
+    }
+  }
 }
 
 pub spec fn is_field<F: RingWithInverses>(field: F) -> Bool {

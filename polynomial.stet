@@ -6,13 +6,13 @@
 pub module
 
 part operations/division, operations/pseudo_division, operations/printing, operations/meaning
-part proofs/arithmetic, proofs/composition, proofs/counting
+part proofs/arithmetic, proofs/composition, proofs/counting, proofs/gcd
 part proofs/theorems, proofs/division, proofs/pseudo_division, proofs/powers
 
-import ./laws
+import ./laws { Extension }
 import ./operations/subresultants { Subresultants }
 import ./rings { CommutativeRing, IntegralDomain, Ring, RingWithInverses }
-import ./textbook { at, constant, is_polynomial, plus, scaled, times }
+import ./textbook { at, constant, divides, embedded, is_polynomial, plus, scaled, times }
 
 pub type Polynomial<R: Ring> { pub readonly ring: R, pub readonly coefficients: List<R.Element> }
   // The top coefficient is never zero, so a polynomial has just one form, and `==` compares values.

@@ -16,6 +16,20 @@ pub inline spec fn Polynomial.is_exactly(self, ring: R, coefficients: [R.Element
   @ring == ring and @coefficients == coefficients and is_polynomial(ring, @coefficients)
 }
 
+// The coefficients, as elements of a field that contains the ring.
+pub inline spec fn Polynomial.over<R: Ring, K: Extension<R>>(self, field: K) -> [K.Element] {
+  embedded(field, @ring, @coefficients)
+}
+
+pub inline spec fn divides_both<R: Ring, K: Extension<R>>(
+  field: K,
+  d: [K.Element],
+  a: Polynomial<R>,
+  b: Polynomial<R>,
+) -> Bool {
+  divides(field, d, a.over(field)) and divides(field, d, b.over(field))
+}
+
 // quotient * divisor + remainder is the dividend, and both are well formed.
 pub inline spec fn is_division<R: Ring>(
   ring: R,

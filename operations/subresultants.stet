@@ -5,8 +5,12 @@
 // dividing that out leaves coefficients that grow only linearly. Knuth gives the method as
 // Algorithm 4.6.1 C, where lead and scale are called g and h.
 
+part proofs/subresultants
+
+import ../laws { Extension, is_nonzero }
 import ../polynomial { Polynomial }
 import ../rings { IntegralDomain }
+import ../textbook { at, divides, embedded, plus, scaled, times }
 
 // The latest two members of the sequence, which has ended when current is zero.
 pub type Subresultants<R: IntegralDomain> {
@@ -59,7 +63,14 @@ fn quotient<R: IntegralDomain>(ring: R, a: R.Element, b: R.Element) -> R.Element
 }
 
 fn power<R: IntegralDomain>(ring: R, base: R.Element, exponent: Size) -> R.Element {
+  claim result == polynomial.raised(ring, base, exponent)
+
   var product = ring.one()
-  for _ in 0..exponent { product = ring.mul(product, base) }
+  for done in 0..exponent {
+    invariant product == polynomial.raised(ring, base, done)
+
+    product = ring.mul(product, base)
+  }
+
   product
 }

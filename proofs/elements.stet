@@ -157,3 +157,12 @@ pub proof fn image_of_a_negative<R: Ring, K: Extension<R>>(field: K, ring: R, a:
   use_the_embedding(field, ring, a, ring.neg(a))
   cancel_a_summand(field, field.embed(a), field.embed(ring.neg(a)))
 }
+
+pub proof fn about_an_exact_quotient<R: IntegralDomain>(ring: R, a: R.Element, b: R.Element) {
+  require has_true_quotients(ring), is_element(ring, a), is_nonzero(ring, b)
+
+  about has_true_quotients(ring), ring.exact_quotient(a, b)
+  claim if ring.exact_quotient(a, b) is some(q) { is_element(ring, q) and ring.mul(q, b) == a }
+
+  unfold has_true_quotients(ring)
+}

@@ -1,0 +1,157 @@
+// Each step of the subresultant sequence is a step of Euclid's algorithm, up to nonzero constants.
+// This doesn't show that its divisions are exact, since a call panics if one isn't.
+
+part of subresultants
+
+// A proof can't make a call that edits, so it calls this instead of advance.
+pub fn Subresultants.advanced(self) -> (Subresultants<R>, Step<R>) {
+  var next = self
+  step = next.advance()
+  (next, step)
+}
+
+pub spec fn Subresultants.is_sound(self, ring: R) -> Bool {
+  laws.is_domain(ring)
+    and laws.has_true_quotients(ring)
+    and @previous.ring == ring
+    and @current.ring == ring
+    and @previous.is_well_formed()
+    and @current.is_well_formed()
+    and is_nonzero(ring, @lead)
+    and is_nonzero(ring, @scale)
+}
+
+proof fn powers_are_nonzero<R: IntegralDomain>(ring: R, base: R.Element, exponent: Int) {
+  require laws.is_domain(ring), is_nonzero(ring, base)
+  decreases max(exponent, 0)
+  claim is_nonzero(ring, polynomial.raised(ring, base, exponent))
+
+  if exponent > 0 { powers_are_nonzero(ring, base, exponent - 1) }
+}
+
+proof fn without_factor_divides<R: IntegralDomain>(p: Polynomial<R>, factor: R.Element) {
+  spec ring = p.ring
+
+  require laws.is_domain(ring), laws.has_true_quotients(ring)
+  require p.is_well_formed(), is_nonzero(ring, factor)
+
+  claim if without_factor(p, factor) returns smaller {
+    smaller.ring == ring
+      and smaller.is_well_formed()
+      and scaled(ring, factor, smaller.coefficients) == p.coefficients
+  }
+
+  if without_factor(p, factor) returns smaller {
+    if ring.exact_quotient(ring.one(), factor) is some(inverse) {
+      polynomial.scale_is_right(p, inverse)
+      textbook.scaling_twice(ring, factor, inverse, p.coefficients)
+    } else {
+      prove every k in 0..p.coefficients.size {
+        ring.exact_quotient(at(ring, p.coefficients, k), factor)
+          == at(ring, smaller.coefficients, k)
+      }
+
+      unfold textbook.is_polynomial(ring, smaller.coefficients)
+      prove every k, c in smaller.coefficients { laws.is_element(ring, c) } by {
+        prove c == at(ring, smaller.coefficients, k)
+      }
+
+      textbook.term_by_term(ring, scaled(ring, factor, smaller.coefficients), p.coefficients)
+    }
+  }
+}
+
+// numerator * previous is a multiple of current, plus denominator * the new member.
+pub proof fn advance_takes_a_remainder<R: IntegralDomain>(ring: R, sequence: Subresultants<R>) {
+  spec (a, b) = (sequence.previous, sequence.current)
+
+  require sequence.is_sound(ring), not b.is_zero()
+
+  claim if sequence.advanced() returns (next, step) {
+    next.is_sound(ring)
+      and next.previous == b
+      and is_nonzero(ring, step.numerator)
+      and is_nonzero(ring, step.denominator)
+      and a.pseudo_div_rem(b) returns _
+  }
+
+  claim if sequence.advanced() returns (next, step) and a.pseudo_div_rem(b) returns division {
+    textbook.is_polynomial(ring, division.quotient.coefficients)
+      and scaled(ring, step.numerator, a.coefficients) == plus(
+        ring,
+        times(ring, division.quotient.coefficients, b.coefficients),
+        scaled(ring, step.denominator, next.current.coefficients),
+      )
+  }
+
+  if sequence.advanced() returns (_, step) and a.pseudo_div_rem(b) returns division {
+    gap = a.coefficients.size - b.coefficients.size
+    prove b.leading() == at(ring, b.coefficients, b.coefficients.size - 1)
+    powers_are_nonzero(ring, b.leading(), gap)
+    powers_are_nonzero(ring, b.leading(), gap + 1)
+    powers_are_nonzero(ring, sequence.scale, gap)
+    powers_are_nonzero(ring, sequence.scale, gap - 1)
+    polynomial.pseudo_division_gives_back_the_scaled_dividend(a, b)
+    without_factor_divides(division.remainder, step.denominator)
+  }
+}
+
+// d divides both members, in the larger field.
+pub spec fn Subresultants.has_divisor<R: IntegralDomain, K: Extension<R>>(
+  self,
+  field: K,
+  ring: R,
+  d: [K.Element],
+) -> Bool {
+  divides(field, d, embedded(field, ring, @previous.coefficients))
+    and divides(field, d, embedded(field, ring, @current.coefficients))
+}
+
+pub proof fn advance_keeps_the_divisors<R: IntegralDomain, K: Extension<R>>(
+  field: K,
+  ring: R,
+  sequence: Subresultants<R>,
+  d: [K.Element],
+) {
+  spec (a, b) = (sequence.previous, sequence.current)
+
+  require laws.extends(field, ring), sequence.is_sound(ring), not b.is_zero()
+  require textbook.is_polynomial(field, d)
+
+  claim if sequence.advanced() returns (next, _) {
+    next.has_divisor(field, ring, d) == sequence.has_divisor(field, ring, d)
+  }
+
+  advance_takes_a_remainder(ring, sequence)
+  if sequence.advanced() returns (next, step) and a.pseudo_div_rem(b) returns division {
+    (q, r) = (division.quotient.coefficients, next.current.coefficients)
+    textbook.embedded_multiple(field, ring, step.numerator, a.coefficients)
+    textbook.embedded_multiple(field, ring, step.denominator, r)
+    textbook.embedded_product(field, ring, q, b.coefficients)
+    textbook.embedded_sum(
+      field,
+      ring,
+      times(ring, q, b.coefficients),
+      scaled(ring, step.denominator, r),
+    )
+    textbook.constants_dont_affect_divisors(
+      field,
+      d,
+      field.embed(step.numerator),
+      embedded(field, ring, a.coefficients),
+    )
+    textbook.constants_dont_affect_divisors(
+      field,
+      d,
+      field.embed(step.denominator),
+      embedded(field, ring, r),
+    )
+    textbook.divides_a_remainder(
+      field,
+      d,
+      embedded(field, ring, q),
+      embedded(field, ring, b.coefficients),
+      embedded(field, ring, scaled(ring, step.denominator, r)),
+    )
+  }
+}
