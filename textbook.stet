@@ -4,7 +4,7 @@
 pub module
 
 part proofs/textbook/sums, proofs/textbook/products, proofs/textbook/derivatives
-part proofs/textbook/divisors, proofs/textbook/extensions
+part proofs/textbook/divisors, proofs/textbook/extensions, proofs/textbook/values
 
 import ./laws {
   Extension, extends, are_elements, is_domain, is_element, is_field, is_nonzero, is_ring, use_laws,
@@ -104,6 +104,23 @@ pub spec fn composed<R: Ring>(
   if first >= p.size { return [] }
   higher = composed(ring, p, inner, first + 1)
   plus(ring, higher, scaled(ring, at(ring, p, first), power(ring, inner, first)))
+}
+
+// a's value at x, by Horner's rule.
+pub spec fn value<R: Ring>(ring: R, a: [R.Element], x: R.Element) -> R.Element {
+  opaque
+
+  decreases a.size
+
+  if a.size == 0 { return ring.zero() }
+  ring.add(ring.mul(value(ring, rest(ring, a), x), x), at(ring, a, 0))
+}
+
+// The polynomial x - root.
+pub spec fn linear<R: Ring>(ring: R, root: R.Element) -> [R.Element] {
+  opaque
+
+  plus(ring, constant(ring, ring.neg(root)), shifted(ring, constant(ring, ring.one())))
 }
 
 // The sum of count copies of an element.

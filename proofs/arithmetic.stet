@@ -148,3 +148,28 @@ proof fn has_these_terms<R: Ring>(p: Polynomial<R>, terms: [R.Element]) {
 
   agrees_below(p, wanted, terms.size)
 }
+
+pub proof fn evaluate_is_right<R: Ring>(p: Polynomial<R>, x: R.Element) {
+  require p.is_well_formed()
+  claim p.evaluate(x) == textbook.value(p.ring, p.coefficients, p.ring.reduce(x))
+
+  horner_is_the_value(p.ring, p.coefficients, p.coefficients, p.ring.reduce(x), 0)
+}
+
+proof fn horner_is_the_value<R: Ring>(
+  ring: R,
+  a: [R.Element],
+  higher: [R.Element],
+  x: R.Element,
+  first: Int,
+) {
+  require 0 <= first <= a.size, higher == a[first..]
+  decreases higher.size
+  claim horner(ring, a, x, first) == textbook.value(ring, higher, x)
+
+  unfold textbook.value(ring, higher, x)
+  unfold textbook.rest(ring, higher)
+  if higher.size > 0 {
+    horner_is_the_value(ring, a, textbook.rest(ring, higher), x, first + 1)
+  }
+}

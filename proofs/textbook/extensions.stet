@@ -93,3 +93,54 @@ pub proof fn embedded_product<R: Ring, K: Extension<R>>(
     embedded_sum(field, ring, scaled(ring, at(ring, a, 0), b), shifted(ring, higher))
   }
 }
+
+pub proof fn embedded_value<R: Ring, K: Extension<R>>(
+  field: K,
+  ring: R,
+  a: [R.Element],
+  x: R.Element,
+) {
+  spec image = embedded(field, ring, a)
+
+  require extends(field, ring), is_polynomial(ring, a), is_element(ring, x)
+  decreases a.size
+
+  claim field.embed(value(ring, a, x)) == value(field, image, field.embed(x))
+
+  if a.size > 0 {
+    higher = value(ring, rest(ring, a), x)
+    embedded_value(field, ring, rest(ring, a), x)
+    expand_value(ring, a, x)
+    expand_value(field, image, field.embed(x))
+    term_by_term(field, embedded(field, ring, rest(ring, a)), rest(field, image))
+    laws.use_the_embedding(field, ring, higher, x)
+    laws.use_the_embedding(field, ring, ring.mul(higher, x), at(ring, a, 0))
+  }
+}
+
+proof fn embedded_ones<R: Ring, K: Extension<R>>(field: K, ring: R, count: Int) {
+  require extends(field, ring)
+  decreases max(count, 0)
+  claim field.embed(copies(ring, ring.one(), count)) == copies(field, field.one(), count)
+
+  if count > 0 {
+    embedded_ones(field, ring, count - 1)
+    laws.use_the_embedding(field, ring, copies(ring, ring.one(), count - 1), ring.one())
+  }
+}
+
+pub proof fn embedded_derivative<R: Ring, K: Extension<R>>(field: K, ring: R, a: [R.Element]) {
+  spec left = embedded(field, ring, derivative(ring, a))
+  spec right = derivative(field, embedded(field, ring, a))
+
+  require extends(field, ring), is_polynomial(ring, a)
+
+  claim left == right
+
+  prove every k in 0..max(left.size, right.size) { at(field, left, k) == at(field, right, k) } by {
+    embedded_ones(field, ring, k + 1)
+    laws.use_the_embedding(field, ring, copies(ring, ring.one(), k + 1), at(ring, a, k + 1))
+  }
+
+  term_by_term(field, left, right)
+}
