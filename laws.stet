@@ -2,9 +2,9 @@
 
 pub module
 
-part proofs/elements
+part proofs/elements, proofs/order
 
-import ./rings { IntegralDomain, Ring, RingWithInverses }
+import ./rings { IntegralDomain, OrderedField, Ring, RingWithInverses }
 
 // The laws only have to hold of reduced values, since a ring is given no others.
 pub spec fn is_element<R: Ring>(ring: R, a: R.Element) -> Bool { ring.reduce(a) == a }
@@ -100,6 +100,49 @@ pub spec fn reciprocal<F: RingWithInverses>(field: F, a: F.Element) -> F.Element
   opaque
 
   field.inverse(a) else field.zero()
+}
+
+pub spec fn is_ordered_field<F: OrderedField>(field: F) -> Bool {
+  opaque
+
+  is_field(field)
+    and has_true_quotients(field)
+    and not field.is_negative(field.zero())
+    and every a: F.Element {
+      every b: F.Element {
+        if is_element(field, a) and is_element(field, b) { order_holds(field, a, b) }
+      }
+    }
+}
+
+pub spec fn order_holds<F: OrderedField>(field: F, a: F.Element, b: F.Element) -> Bool {
+  field.sign(field.neg(a)) == -field.sign(a)
+    and is_element(field, field.denominator(a))
+    and field.sign(field.denominator(a)) == 1
+    and if field.sign(a) == 1 and field.sign(b) == 1 {
+      field.sign(field.add(a, b)) == 1 and field.sign(field.mul(a, b)) == 1
+    }
+}
+
+// -1, 0 or 1, as a is below, equal to or above b.
+pub spec fn compare<F: OrderedField>(field: F, a: F.Element, b: F.Element) -> Int {
+  opaque
+
+  claim -1 <= result <= 1
+
+  field.sign(field.sub(a, b))
+}
+
+pub inline spec fn is_below<F: OrderedField>(field: F, a: F.Element, b: F.Element) -> Bool {
+  compare(field, a, b) < 0
+}
+
+pub inline spec fn is_at_most<F: OrderedField>(field: F, a: F.Element, b: F.Element) -> Bool {
+  compare(field, a, b) <= 0
+}
+
+pub spec fn magnitude<F: OrderedField>(field: F, a: F.Element) -> F.Element {
+  if field.is_negative(a) { field.neg(a) } else { a }
 }
 
 // A field that has a copy of the ring R in it, as the rationals do of the integers, and the reals

@@ -166,3 +166,13 @@ pub proof fn about_an_exact_quotient<R: IntegralDomain>(ring: R, a: R.Element, b
 
   unfold has_true_quotients(ring)
 }
+
+pub proof fn negative_of_a_sum<R: Ring>(ring: R, a: R.Element, b: R.Element) {
+  require is_ring(ring), is_element(ring, a), is_element(ring, b)
+  claim ring.neg(ring.add(a, b)) == ring.add(ring.neg(a), ring.neg(b))
+  claim ring.neg(ring.neg(a)) == a
+
+  swap_middle_terms(ring, a, b, ring.neg(a), ring.neg(b))
+  cancel_a_summand(ring, ring.add(a, b), ring.add(ring.neg(a), ring.neg(b)))
+  cancel_a_summand(ring, ring.neg(a), a)
+}
