@@ -5,11 +5,13 @@ pub module
 
 part proofs/textbook/sums, proofs/textbook/products, proofs/textbook/derivatives
 part proofs/textbook/divisors, proofs/textbook/extensions, proofs/textbook/values
+part proofs/textbook/repeated_roots
 
 import ./laws {
-  Extension, extends, are_elements, is_domain, is_element, is_field, is_nonzero, is_ring, use_laws,
+  Extension, extends, are_elements, compare, is_at_most, is_below, is_ordered_field, is_domain,
+  is_element, is_field, is_nonzero, is_ring, use_laws,
 }
-import ./rings { Ring, RingWithInverses }
+import ./rings { OrderedField, Ring, RingWithInverses }
 
 // The coefficients are reduced elements of a ring, and the top one isn't zero.
 pub spec fn is_polynomial<R: Ring>(ring: R, a: [R.Element]) -> Bool {
@@ -186,4 +188,12 @@ pub spec fn embedded<R: Ring, K: Extension<R>>(field: K, ring: R, a: [R.Element]
   opaque
 
   range_list(0, a.size).map(k => field.embed(at(ring, a, k)))
+}
+
+pub inline spec fn is_root<R: Ring>(ring: R, a: [R.Element], x: R.Element) -> Bool {
+  value(ring, a, x) == ring.zero()
+}
+
+pub inline spec fn sign_at<F: OrderedField>(field: F, a: [F.Element], x: F.Element) -> Int {
+  field.sign(value(field, a, x))
 }
