@@ -5,7 +5,7 @@ pub module
 
 part proofs/textbook/sums, proofs/textbook/products, proofs/textbook/derivatives
 part proofs/textbook/divisors, proofs/textbook/extensions, proofs/textbook/values
-part proofs/textbook/repeated_roots
+part proofs/textbook/repeated_roots, proofs/textbook/sign_changes, proofs/textbook/sturm
 
 import ./laws {
   Extension, extends, are_elements, compare, is_at_most, is_below, is_ordered_field, is_domain,
@@ -196,4 +196,45 @@ pub inline spec fn is_root<R: Ring>(ring: R, a: [R.Element], x: R.Element) -> Bo
 
 pub inline spec fn sign_at<F: OrderedField>(field: F, a: [F.Element], x: F.Element) -> Int {
   field.sign(value(field, a, x))
+}
+
+// x is strictly between a and b, whichever of those is the lower.
+pub inline spec fn is_between<F: OrderedField>(
+  field: F,
+  a: F.Element,
+  x: F.Element,
+  b: F.Element,
+) -> Bool {
+  is_element(field, x)
+    and compare(field, a, x) != 0
+    and compare(field, a, x) == compare(field, x, b)
+}
+
+// This lets `every` go over lists of any length.
+pub spec data AnyPolynomial<R: Ring> { coefficients: List<R.Element> }
+
+// An ordered field in which a polynomial can't change its sign without passing through zero. That's
+// all that the theorems know of the real numbers.
+pub spec fn is_real_closed<F: OrderedField>(field: F) -> Bool {
+  opaque
+
+  is_ordered_field(field) and every p: AnyPolynomial<F> {
+    every a: F.Element {
+      every b: F.Element { has_intermediate_root(field, p.coefficients, a, b) }
+    }
+  }
+}
+
+pub spec fn has_intermediate_root<F: OrderedField>(
+  field: F,
+  p: [F.Element],
+  a: F.Element,
+  b: F.Element,
+) -> Bool {
+  if is_polynomial(field, p)
+      and is_element(field, a)
+      and is_element(field, b)
+      and sign_at(field, p, a) * sign_at(field, p, b) < 0 {
+    any x: F.Element { is_between(field, a, x, b) and is_root(field, p, x) }
+  }
 }
