@@ -11,7 +11,7 @@ part proofs/theorems, proofs/division, proofs/pseudo_division, proofs/powers
 
 import ./laws { Extension }
 import ./operations/subresultants { Subresultants }
-import ./rings { CommutativeRing, IntegralDomain, Ring, RingWithInverses }
+import ./rings { CommutativeRing, IntegralDomain, OrderedField, Ring, RingWithInverses }
 import ./textbook { at, constant, divides, embedded, is_polynomial, plus, scaled, times }
 
 pub type Polynomial<R: Ring> { pub readonly ring: R, pub readonly coefficients: List<R.Element> }

@@ -238,3 +238,18 @@ pub spec fn has_intermediate_root<F: OrderedField>(
     any x: F.Element { is_between(field, a, x, b) and is_root(field, p, x) }
   }
 }
+
+// reals is real closed, and has the ordered field in it, in the same order.
+pub spec fn are_reals_for<F: OrderedField, K: Extension<F> + OrderedField>(
+  reals: K,
+  field: F,
+) -> Bool {
+  opaque
+
+  is_real_closed(reals)
+    and is_ordered_field(field)
+    and extends(reals, field)
+    and every a: F.Element {
+      if is_element(field, a) { reals.sign(reals.embed(a)) == field.sign(a) }
+    }
+}

@@ -1,7 +1,11 @@
 // Sturm chains, which count a polynomial's real roots between any two points.
 
+part proofs/signed_remainders
+
+import ../laws { Extension, is_element, is_nonzero }
 import ../polynomial { Polynomial }
 import ../rings { OrderedField }
+import ../textbook { are_reals_for, derivative, divides, is_root, scaled, sign_at }
 import ./subresultants { Subresultants }
 
 pub type SturmChain<F: OrderedField> { members: List<Polynomial<F>> } where members.size > 0

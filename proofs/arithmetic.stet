@@ -173,3 +173,16 @@ proof fn horner_is_the_value<R: Ring>(
     horner_is_the_value(ring, a, textbook.rest(ring, higher), x, first + 1)
   }
 }
+
+// The sign that the code finds at a point is the one that the polynomial has there in the reals.
+pub proof fn sign_is_right<F: OrderedField, K: Extension<F> + OrderedField>(
+  reals: K,
+  p: Polynomial<F>,
+  x: F.Element,
+) {
+  require textbook.are_reals_for(reals, p.ring), p.is_well_formed(), laws.is_element(p.ring, x)
+  claim p.ring.sign(p.evaluate(x)) == textbook.sign_at(reals, p.over(reals), reals.embed(x))
+
+  evaluate_is_right(p, x)
+  textbook.embedded_value(reals, p.ring, p.coefficients, x)
+}

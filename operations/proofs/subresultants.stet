@@ -107,6 +107,38 @@ pub spec fn Subresultants.has_divisor<R: IntegralDomain, K: Extension<R>>(
     and divides(field, d, embedded(field, ring, @current.coefficients))
 }
 
+proof fn advance_in_a_field<R: IntegralDomain, K: Extension<R>>(
+  field: K,
+  ring: R,
+  sequence: Subresultants<R>,
+) {
+  spec (a, b) = (sequence.previous, sequence.current)
+
+  require laws.extends(field, ring), sequence.is_sound(ring), not b.is_zero()
+
+  claim if sequence.advanced() returns (next, step) and a.pseudo_div_rem(b) returns division {
+    scaled(field, field.embed(step.numerator), a.over(field)) == plus(
+      field,
+      times(field, embedded(field, ring, division.quotient.coefficients), b.over(field)),
+      scaled(field, field.embed(step.denominator), next.current.over(field)),
+    )
+  }
+
+  advance_takes_a_remainder(ring, sequence)
+  if sequence.advanced() returns (next, step) and a.pseudo_div_rem(b) returns division {
+    (q, r) = (division.quotient.coefficients, next.current.coefficients)
+    textbook.embedded_multiple(field, ring, step.numerator, a.coefficients)
+    textbook.embedded_multiple(field, ring, step.denominator, r)
+    textbook.embedded_product(field, ring, q, b.coefficients)
+    textbook.embedded_sum(
+      field,
+      ring,
+      times(ring, q, b.coefficients),
+      scaled(ring, step.denominator, r),
+    )
+  }
+}
+
 pub proof fn advance_keeps_the_divisors<R: IntegralDomain, K: Extension<R>>(
   field: K,
   ring: R,
@@ -123,35 +155,45 @@ pub proof fn advance_keeps_the_divisors<R: IntegralDomain, K: Extension<R>>(
   }
 
   advance_takes_a_remainder(ring, sequence)
+  advance_in_a_field(field, ring, sequence)
   if sequence.advanced() returns (next, step) and a.pseudo_div_rem(b) returns division {
-    (q, r) = (division.quotient.coefficients, next.current.coefficients)
-    textbook.embedded_multiple(field, ring, step.numerator, a.coefficients)
-    textbook.embedded_multiple(field, ring, step.denominator, r)
-    textbook.embedded_product(field, ring, q, b.coefficients)
-    textbook.embedded_sum(
-      field,
-      ring,
-      times(ring, q, b.coefficients),
-      scaled(ring, step.denominator, r),
-    )
-    textbook.constants_dont_affect_divisors(
-      field,
-      d,
-      field.embed(step.numerator),
-      embedded(field, ring, a.coefficients),
-    )
-    textbook.constants_dont_affect_divisors(
-      field,
-      d,
+    (q, r) = (embedded(field, ring, division.quotient.coefficients), next.current.over(field))
+    denominator = field.embed(step.denominator)
+    textbook.constants_dont_affect_divisors(field, d, field.embed(step.numerator), a.over(field))
+    textbook.constants_dont_affect_divisors(field, d, denominator, r)
+    textbook.divides_a_remainder(field, d, q, b.over(field), scaled(field, denominator, r))
+  }
+}
+
+// Where a member is zero, those on each side of it differ only by the step's constants.
+pub proof fn advance_at_a_root<R: IntegralDomain, K: Extension<R>>(
+  field: K,
+  ring: R,
+  sequence: Subresultants<R>,
+  x: K.Element,
+) {
+  spec (a, b) = (sequence.previous, sequence.current)
+
+  require laws.extends(field, ring),
+    sequence.is_sound(ring),
+    not b.is_zero(),
+    laws.is_element(field, x)
+
+  claim if sequence.advanced() returns (next, step) and textbook.is_root(field, b.over(field), x) {
+    field.mul(field.embed(step.numerator), textbook.value(field, a.over(field), x)) == field.mul(
       field.embed(step.denominator),
-      embedded(field, ring, r),
+      textbook.value(field, next.current.over(field), x),
     )
-    textbook.divides_a_remainder(
-      field,
-      d,
-      embedded(field, ring, q),
-      embedded(field, ring, b.coefficients),
-      embedded(field, ring, scaled(ring, step.denominator, r)),
-    )
+  }
+
+  advance_takes_a_remainder(ring, sequence)
+  advance_in_a_field(field, ring, sequence)
+  if sequence.advanced() returns (next, step) and a.pseudo_div_rem(b) returns division {
+    (q, r) = (embedded(field, ring, division.quotient.coefficients), next.current.over(field))
+    denominator = field.embed(step.denominator)
+    textbook.value_of_a_multiple(field, field.embed(step.numerator), a.over(field), x)
+    textbook.value_of_a_multiple(field, denominator, r, x)
+    textbook.value_of_a_product(field, q, b.over(field), x)
+    textbook.value_of_a_sum(field, times(field, q, b.over(field)), scaled(field, denominator, r), x)
   }
 }

@@ -144,3 +144,46 @@ pub proof fn embedded_derivative<R: Ring, K: Extension<R>>(field: K, ring: R, a:
 
   term_by_term(field, left, right)
 }
+
+pub proof fn about_the_reals_for_a_field<F: OrderedField, K: Extension<F> + OrderedField>(
+  reals: K,
+  field: F,
+) {
+  require are_reals_for(reals, field)
+
+  about are_reals_for(reals, field)
+  claim is_real_closed(reals) and is_ordered_field(field) and extends(reals, field)
+
+  unfold are_reals_for(reals, field)
+}
+
+pub proof fn sign_of_an_image<F: OrderedField, K: Extension<F> + OrderedField>(
+  reals: K,
+  field: F,
+  a: F.Element,
+) {
+  require are_reals_for(reals, field), is_element(field, a)
+
+  about are_reals_for(reals, field), reals.embed(a)
+  claim reals.sign(reals.embed(a)) == field.sign(a)
+
+  unfold are_reals_for(reals, field)
+}
+
+pub proof fn order_of_images<F: OrderedField, K: Extension<F> + OrderedField>(
+  reals: K,
+  field: F,
+  a: F.Element,
+  b: F.Element,
+) {
+  require are_reals_for(reals, field), is_element(field, a), is_element(field, b)
+
+  about are_reals_for(reals, field), compare(reals, reals.embed(a), reals.embed(b))
+  about are_reals_for(reals, field), compare(field, a, b)
+  claim compare(reals, reals.embed(a), reals.embed(b)) == compare(field, a, b)
+
+  unfold compare(field, a, b)
+  unfold compare(reals, reals.embed(a), reals.embed(b))
+  laws.use_the_embedding(reals, field, a, field.neg(b))
+  laws.image_of_a_negative(reals, field, b)
+}

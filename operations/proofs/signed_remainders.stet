@@ -1,0 +1,242 @@
+// signed_remainders ends on a gcd, and makes a Sturm chain of a polynomial with no repeated roots.
+
+part of sturm
+
+spec fn are_members<F: OrderedField>(field: F, members: [Polynomial<F>]) -> Bool {
+  members.size > 0 and every member in members {
+    member.ring == field and member.is_well_formed() and not member.is_zero()
+  }
+}
+
+spec fn in_the_reals<F: OrderedField, K: Extension<F>>(
+  reals: K,
+  members: [Polynomial<F>],
+) -> [List<K.Element>] {
+  opaque
+
+  claim result.size == members.size
+    and every i, member in result { member == members[i].over(reals) }
+
+  members.map(member => member.over(reals))
+}
+
+inline spec fn with_sign<F: OrderedField>(sign: Int, p: Polynomial<F>) -> [F.Element] {
+  if sign > 0 { p.coefficients } else { textbook.negated(p.ring, p.coefficients) }
+}
+
+proof fn negating_a_member<F: OrderedField, K: Extension<F> + OrderedField>(
+  reals: K,
+  p: Polynomial<F>,
+  x: K.Element,
+) {
+  spec (field, minus_one) = (p.ring, reals.neg(reals.one()))
+  spec negative = textbook.embedded(reals, field, textbook.negated(field, p.coefficients))
+
+  require are_reals_for(reals, field), p.is_well_formed(), is_element(reals, x)
+
+  claim negative == scaled(reals, minus_one, p.over(reals))
+  claim sign_at(reals, negative, x) == -sign_at(reals, p.over(reals), x)
+
+  laws.image_of_a_negative(reals, field, field.one())
+  textbook.embedded_multiple(reals, field, field.neg(field.one()), p.coefficients)
+  textbook.value_of_a_multiple(reals, minus_one, p.over(reals), x)
+}
+
+proof fn member_passes<F: OrderedField>(p: Polynomial<F>, n: Int) {
+  spec members = signed_remainders<F>.given(p).after(n).members
+  spec sequence = signed_remainders<F>.given(p).after(n).sequence
+  spec previous_sign = signed_remainders<F>.given(p).after(n).previous_sign
+  spec sign = signed_remainders<F>.given(p).after(n).sign
+  spec slope = derivative(p.ring, p.coefficients)
+
+  require laws.is_ordered_field(p.ring), p.is_well_formed(), not p.is_zero()
+  require n >= 0, signed_remainders<F>.given(p).reaches(n)
+  decreases n
+
+  claim sequence.is_sound(p.ring)
+    and (sign == 1 or sign == -1)
+    and (previous_sign == 1 or previous_sign == -1)
+  claim members.size == n + 1 and are_members(p.ring, members) and members[0] == p
+  claim members[n].coefficients == with_sign(previous_sign, sequence.previous)
+  claim if n == 0 {
+    sequence.current.coefficients == slope
+  } else {
+    members[1].coefficients == slope
+  }
+
+  if n == 0 {
+    polynomial.derivative_is_right(p)
+  } else {
+    member_passes(p, n - 1)
+    before = signed_remainders<F>.given(p).after(n - 1).sequence
+    subresultants.advance_takes_a_remainder(p.ring, before)
+    prove before.advanced() returns _
+    polynomial.neg_is_right(before.current)
+    prove textbook.at(p.ring, members[n].coefficients, before.current.coefficients.size - 1)
+      != p.ring.zero()
+  }
+}
+
+proof fn divisor_passes<F: OrderedField, K: Extension<F> + OrderedField>(
+  reals: K,
+  p: Polynomial<F>,
+  d: [K.Element],
+  n: Int,
+) {
+  spec sequence = signed_remainders<F>.given(p).after(n).sequence
+
+  require are_reals_for(reals, p.ring),
+    p.is_well_formed(),
+    not p.is_zero(),
+    textbook.is_polynomial(reals, d)
+  require n >= 0, signed_remainders<F>.given(p).reaches(n)
+  decreases n
+
+  claim sequence.has_divisor(reals, p.ring, d)
+    == (divides(reals, d, p.over(reals)) and divides(reals, d, derivative(reals, p.over(reals))))
+
+  if n == 0 {
+    member_passes(p, 0)
+    textbook.embedded_derivative(reals, p.ring, p.coefficients)
+  } else {
+    member_passes(p, n - 1)
+    divisor_passes(reals, p, d, n - 1)
+    before = signed_remainders<F>.given(p).after(n - 1).sequence
+    subresultants.advance_keeps_the_divisors(reals, p.ring, before, d)
+    prove before.advanced() returns _
+  }
+}
+
+pub proof fn the_last_member_is_a_gcd<F: OrderedField, K: Extension<F> + OrderedField>(
+  reals: K,
+  p: Polynomial<F>,
+) {
+  spec (a, slope) = (p.over(reals), derivative(reals, p.over(reals)))
+
+  require are_reals_for(reals, p.ring), p.is_well_formed(), not p.is_zero()
+
+  claim if signed_remainders(p) returns members {
+    are_members(p.ring, members)
+      and members[0] == p
+      and textbook.is_gcd(reals, members[members.size - 1].over(reals), a, slope)
+  }
+
+  if signed_remainders(p) returns members {
+    n = signed_remainders<F>.given(p).passes()
+    member_passes(p, n)
+    unsigned = signed_remainders<F>.given(p).after(n).sequence.previous
+    (last, ordinary) = (members[n].over(reals), textbook.euclid(reals, a, slope))
+    negating_a_member(reals, unsigned, reals.zero())
+    divisor_passes(reals, p, last, n)
+    divisor_passes(reals, p, ordinary, n)
+    textbook.constants_dont_affect_divisors(
+      reals,
+      last,
+      reals.neg(reals.one()),
+      unsigned.over(reals),
+    )
+    textbook.constants_dont_affect_divisors(
+      reals,
+      ordinary,
+      reals.neg(reals.one()),
+      unsigned.over(reals),
+    )
+    textbook.divides_itself_and_zero(reals, last)
+    textbook.divides_itself_and_zero(reals, ordinary)
+    textbook.euclid_has_the_common_divisors(reals, ordinary, a, slope)
+  }
+}
+
+// The signs at x of the members so far, and of the one that comes next, are a Sturm chain's.
+proof fn sign_passes<F: OrderedField, K: Extension<F> + OrderedField>(
+  reals: K,
+  p: Polynomial<F>,
+  x: K.Element,
+  n: Int,
+) {
+  spec members = signed_remainders<F>.given(p).after(n).members
+  spec current = signed_remainders<F>.given(p).after(n).sequence.current
+  spec next = signed_remainders<F>.given(p).after(n).sign * sign_at(reals, current.over(reals), x)
+  spec signs = textbook.signs_at(reals, in_the_reals(reals, members), x)
+
+  require are_reals_for(reals, p.ring), p.is_well_formed(), not p.is_zero(), is_element(reals, x)
+  require textbook.has_root_once(reals, p.over(reals), p.over(reals), x)
+  require n >= 0, signed_remainders<F>.given(p).reaches(n)
+  decreases n
+
+  claim members.size == n + 1 and (signs[n] != 0 or next != 0)
+  claim if n > 0 and signs[n] == 0 { next == -signs[n - 1] }
+  claim every i in 1..n {
+    if signs[i] == 0 { signs[i - 1] != 0 and signs[i + 1] == -signs[i - 1] }
+  }
+
+  member_passes(p, n)
+  if n == 0 {
+    textbook.embedded_derivative(reals, p.ring, p.coefficients)
+  } else {
+    member_passes(p, n - 1)
+    sign_passes(reals, p, x, n - 1)
+    before = signed_remainders<F>.given(p).after(n - 1).sequence
+    prove before.advanced() returns _
+    subresultants.advance_takes_a_remainder(p.ring, before)
+    subresultants.advance_at_a_root(reals, p.ring, before, x)
+    negating_a_member(reals, before.previous, x)
+    negating_a_member(reals, before.current, x)
+    earlier = signed_remainders<F>.given(p).after(n - 1).members
+    prove every i in 0..n {
+      signs[i] == textbook.signs_at(reals, in_the_reals(reals, earlier), x)[i]
+    }
+
+    previous_sign = signed_remainders<F>.given(p).after(n - 1).previous_sign
+    (at_previous, at_current, at_next) = (
+      sign_at(reals, before.previous.over(reals), x),
+      sign_at(reals, before.current.over(reals), x),
+      sign_at(reals, current.over(reals), x),
+    )
+    prove signs[n - 1] == previous_sign * at_previous
+    prove signs[n] == signed_remainders<F>.given(p).after(n - 1).sign * at_current
+    if at_current == 0 and before.advanced() returns (_, step) {
+      (top, bottom) = (p.ring.sign(step.numerator), p.ring.sign(step.denominator))
+      prove top * at_previous == bottom * at_next
+      prove signed_remainders<F>.given(p).after(n).sign == -previous_sign * (top * bottom)
+      signs_cancel(previous_sign, top, bottom, at_previous, at_next)
+      prove signs[n - 1] != 0 and next == -signs[n - 1]
+    }
+  }
+}
+
+proof fn signs_cancel(sign: Int, top: Int, bottom: Int, before: Int, after: Int) {
+  require bottom == 1 or bottom == -1, top == 1 or top == -1, top * before == bottom * after
+  claim (-sign * (top * bottom)) * after == -(sign * before)
+}
+
+pub proof fn simple_roots_give_a_sturm_chain<F: OrderedField, K: Extension<F> + OrderedField>(
+  reals: K,
+  p: Polynomial<F>,
+) {
+  require are_reals_for(reals, p.ring), p.is_well_formed(), not p.is_zero()
+  require every x: K.Element {
+    if is_element(reals, x) {
+      textbook.has_root_once(reals, p.over(reals), p.over(reals), x)
+    }
+  }
+
+  claim if signed_remainders(p) returns members {
+    are_members(p.ring, members)
+      and members[0] == p
+      and textbook.is_sturm_chain(reals, in_the_reals(reals, members))
+  }
+
+  if signed_remainders(p) returns members {
+    (n, chain) = (signed_remainders<F>.given(p).passes(), in_the_reals(reals, members))
+    member_passes(p, n)
+    textbook.embedded_derivative(reals, p.ring, p.coefficients)
+    prove every x: K.Element {
+      if is_element(reals, x) { textbook.is_sturm_at(reals, chain, x) }
+    } by {
+      sign_passes(reals, p, x, n)
+    }
+
+    unfold textbook.is_sturm_chain(reals, chain)
+  }
+}
