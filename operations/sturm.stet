@@ -1,6 +1,6 @@
 // Sturm chains, which count a polynomial's real roots between any two points.
 
-part proofs/signed_remainders
+part proofs/signed_remainders, proofs/chains
 
 import ../laws { Extension, is_element, is_nonzero }
 import ../polynomial { Polynomial }

@@ -107,7 +107,7 @@ proof fn divisor_passes<F: OrderedField, K: Extension<F> + OrderedField>(
   }
 }
 
-pub proof fn the_last_member_is_a_gcd<F: OrderedField, K: Extension<F> + OrderedField>(
+proof fn the_last_member_is_a_gcd<F: OrderedField, K: Extension<F> + OrderedField>(
   reals: K,
   p: Polynomial<F>,
 ) {
@@ -210,7 +210,7 @@ proof fn signs_cancel(sign: Int, top: Int, bottom: Int, before: Int, after: Int)
   claim (-sign * (top * bottom)) * after == -(sign * before)
 }
 
-pub proof fn simple_roots_give_a_sturm_chain<F: OrderedField, K: Extension<F> + OrderedField>(
+proof fn simple_roots_give_a_sturm_chain<F: OrderedField, K: Extension<F> + OrderedField>(
   reals: K,
   p: Polynomial<F>,
 ) {

@@ -195,3 +195,27 @@ pub proof fn mutual_divisors_are_multiples<F: RingWithInverses>(
     constant_times(field, at(field, ratio, 0), b)
   }
 }
+
+pub proof fn no_remainder_from_a_divisor<F: RingWithInverses>(
+  field: F,
+  q: [F.Element],
+  c: F.Element,
+  d: [F.Element],
+  r: [F.Element],
+) {
+  spec divisor = scaled(field, c, d)
+
+  require is_field(field),
+    is_polynomial(field, q),
+    is_nonzero(field, c),
+    is_polynomial(field, d),
+    is_polynomial(field, r)
+  require r.size < divisor.size, divides(field, d, plus(field, times(field, q, divisor), r))
+
+  claim r.size == 0
+
+  divides_itself_and_zero(field, d)
+  constants_dont_affect_divisors(field, d, c, d)
+  divides_a_remainder(field, d, q, divisor, r)
+  if quotient(field, r, d).size > 0 { degrees_add(field, quotient(field, r, d), d) }
+}

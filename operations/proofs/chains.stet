@@ -1,0 +1,298 @@
+// A SturmChain has just the roots of the polynomial that it was made for, and counts as it should.
+
+part of sturm
+
+pub spec fn SturmChain.over<F: OrderedField, K: Extension<F>>(self, reals: K) -> [List<K.Element>] {
+  in_the_reals(reals, @members)
+}
+
+pub spec fn SturmChain.is_for<F: OrderedField, K: Extension<F> + OrderedField>(
+  self,
+  reals: K,
+  p: Polynomial<F>,
+) -> Bool {
+  opaque
+
+  are_reals_for(reals, p.ring)
+    and are_members(p.ring, @members)
+    and textbook.is_sturm_chain(reals, @over(reals))
+    and has_each_root_once(reals, @members[0], p)
+}
+
+spec fn has_each_root_once<F: OrderedField, K: Extension<F> + OrderedField>(
+  reals: K,
+  simple: Polynomial<F>,
+  p: Polynomial<F>,
+) -> Bool {
+  every x: K.Element {
+    if is_element(reals, x) {
+      textbook.has_root_once(reals, simple.over(reals), p.over(reals), x)
+    }
+  }
+}
+
+// The factor that without_denominators scales by.
+proof fn denominator_passes<F: OrderedField>(p: Polynomial<F>, n: Int) {
+  require laws.is_ordered_field(p.ring), p.is_well_formed()
+  require n >= 0, without_denominators<F>.given(p).reaches(n)
+  decreases n
+  claim is_nonzero(p.ring, without_denominators<F>.given(p).after(n).factor)
+
+  if n > 0 {
+    denominator_passes(p, n - 1)
+    factor = without_denominators<F>.given(p).after(n - 1).factor
+    laws.use_the_order(
+      p.ring,
+      p.ring.mul(factor, textbook.at(p.ring, p.coefficients, n - 1)),
+      factor,
+    )
+  }
+}
+
+proof fn clearing_denominators<F: OrderedField, K: Extension<F> + OrderedField>(
+  reals: K,
+  p: Polynomial<F>,
+) {
+  spec factor = without_denominators<F>.given(p).after(p.coefficients.size).factor
+  spec cleared = without_denominators(p)
+
+  require are_reals_for(reals, p.ring), p.is_well_formed(), not p.is_zero()
+  require without_denominators(p) returns _
+
+  claim is_nonzero(p.ring, factor)
+    and cleared.ring == p.ring
+    and cleared.is_well_formed()
+    and not cleared.is_zero()
+  claim cleared.over(reals) == scaled(reals, reals.embed(factor), p.over(reals))
+
+  denominator_passes(p, p.coefficients.size)
+  polynomial.scale_is_right(p, factor)
+  textbook.embedded_multiple(reals, p.ring, factor, p.coefficients)
+  prove textbook.at(p.ring, cleared.coefficients, p.coefficients.size - 1) != p.ring.zero()
+}
+
+proof fn clearing_keeps_roots<F: OrderedField, K: Extension<F> + OrderedField>(
+  reals: K,
+  p: Polynomial<F>,
+  x: K.Element,
+) {
+  spec (a, cleared) = (p.over(reals), without_denominators(p).over(reals))
+
+  require are_reals_for(reals, p.ring), p.is_well_formed(), not p.is_zero(), is_element(reals, x)
+  require without_denominators(p) returns _
+
+  claim is_root(reals, cleared, x) == is_root(reals, a, x)
+  claim is_root(reals, derivative(reals, cleared), x) == is_root(reals, derivative(reals, a), x)
+
+  clearing_denominators(reals, p)
+  factor = without_denominators<F>.given(p).after(p.coefficients.size).factor
+  textbook.constants_dont_affect_roots(reals, reals.embed(factor), a, x)
+}
+
+// The gcd divides p, so the division that takes it out leaves no remainder.
+proof fn the_quotient_has_each_root_once<F: OrderedField, K: Extension<F> + OrderedField>(
+  reals: K,
+  p: Polynomial<F>,
+  repeated: Polynomial<F>,
+) {
+  spec (field, cleared) = (p.ring, without_denominators(p).over(reals))
+
+  require are_reals_for(reals, field), p.is_well_formed(), not p.is_zero()
+  require repeated.ring == field, repeated.is_well_formed(), not repeated.is_zero()
+  require without_denominators(p) returns _
+  require textbook.is_gcd(reals, repeated.over(reals), cleared, derivative(reals, cleared))
+
+  claim if repeated.monic() returns divisor {
+    divisor.ring == field
+      and if p.div_rem(divisor) returns division {
+        division.quotient.ring == field
+          and division.quotient.is_well_formed()
+          and not division.quotient.is_zero()
+          and has_each_root_once(reals, division.quotient, p)
+      }
+  }
+
+  unfold laws.is_field(field)
+  polynomial.monic_is_right(repeated)
+  if repeated.monic() returns divisor
+      and p.div_rem(divisor) returns division
+      and field.inverse(repeated.leading()) is some(inverse) {
+    clearing_denominators(reals, p)
+    factor = reals.embed(without_denominators<F>.given(p).after(p.coefficients.size).factor)
+    (g, q, r) =
+      (repeated.over(reals), division.quotient.over(reals), division.remainder.over(reals))
+    prove repeated.leading()
+      == textbook.at(field, repeated.coefficients, repeated.coefficients.size - 1)
+    prove is_nonzero(field, inverse)
+    polynomial.division_gives_back_the_dividend(p, divisor)
+    textbook.embedded_multiple(reals, field, inverse, repeated.coefficients)
+    textbook.embedded_product(reals, field, division.quotient.coefficients, divisor.coefficients)
+    product = textbook.times(field, division.quotient.coefficients, divisor.coefficients)
+    textbook.embedded_sum(reals, field, product, division.remainder.coefficients)
+    textbook.constants_dont_affect_divisors(reals, g, factor, p.over(reals))
+    textbook.no_remainder_from_a_divisor(reals, q, reals.embed(inverse), g, r)
+    prove p.over(reals) == textbook.times(reals, q, divisor.over(reals))
+
+    textbook.scaled_times(reals, factor, q, divisor.over(reals))
+    prove every x: K.Element {
+      if is_element(reals, x) { textbook.has_root_once(reals, q, p.over(reals), x) }
+    } by {
+      textbook.dividing_by_the_gcd_removes_repeats(
+        reals,
+        cleared,
+        scaled(reals, factor, q),
+        reals.embed(inverse),
+        g,
+        x,
+      )
+      textbook.constants_dont_affect_roots(reals, factor, q, x)
+      clearing_keeps_roots(reals, p, x)
+    }
+  }
+}
+
+proof fn a_constant_gcd_means_no_repeats<F: OrderedField, K: Extension<F> + OrderedField>(
+  reals: K,
+  p: Polynomial<F>,
+  g: [K.Element],
+) {
+  spec cleared = without_denominators(p).over(reals)
+
+  require are_reals_for(reals, p.ring), p.is_well_formed(), not p.is_zero()
+  require without_denominators(p) returns _
+  require g.size == 1, textbook.is_gcd(reals, g, cleared, derivative(reals, cleared))
+
+  claim has_each_root_once(reals, p, p)
+
+  clearing_denominators(reals, p)
+  undo = laws.reciprocal(reals, textbook.at(reals, g, 0))
+  textbook.term_by_term(reals, scaled(reals, undo, g), textbook.constant(reals, reals.one()))
+  textbook.times_one(reals, cleared)
+  prove every x: K.Element {
+    if is_element(reals, x) {
+      textbook.has_root_once(reals, p.over(reals), p.over(reals), x)
+    }
+  } by {
+    textbook.dividing_by_the_gcd_removes_repeats(reals, cleared, cleared, undo, g, x)
+    clearing_keeps_roots(reals, p, x)
+  }
+}
+
+proof fn the_chain_of_a_simple_polynomial<F: OrderedField, K: Extension<F> + OrderedField>(
+  reals: K,
+  simple: Polynomial<F>,
+  p: Polynomial<F>,
+  chain: SturmChain<F>,
+) {
+  spec cleared = without_denominators(simple)
+
+  require are_reals_for(reals, p.ring),
+    simple.ring == p.ring,
+    simple.is_well_formed(),
+    not simple.is_zero()
+  require has_each_root_once(reals, simple, p), without_denominators(simple) returns _
+  require signed_remainders(cleared) returns _, chain.members == signed_remainders(cleared)
+
+  claim chain.is_for(reals, p)
+
+  clearing_denominators(reals, simple)
+  prove every x: K.Element {
+    if is_element(reals, x) {
+      textbook.has_root_once(reals, cleared.over(reals), p.over(reals), x)
+        and textbook.has_root_once(reals, cleared.over(reals), cleared.over(reals), x)
+    }
+  } by {
+    clearing_keeps_roots(reals, simple, x)
+    prove textbook.has_root_once(reals, simple.over(reals), p.over(reals), x)
+  }
+
+  simple_roots_give_a_sturm_chain(reals, cleared)
+  unfold chain.is_for(reals, p)
+}
+
+pub proof fn a_new_chain_is_right<F: OrderedField, K: Extension<F> + OrderedField>(
+  reals: K,
+  p: Polynomial<F>,
+) {
+  require are_reals_for(reals, p.ring), p.is_well_formed(), not p.is_zero()
+  claim if SturmChain.new(p) returns chain { chain.is_for(reals, p) }
+
+  if SturmChain.new(p) returns chain {
+    clearing_denominators(reals, p)
+    the_last_member_is_a_gcd(reals, without_denominators(p))
+    members = signed_remainders(without_denominators(p))
+    repeated = members[members.size - 1]
+    if repeated.degree() == 0 {
+      a_constant_gcd_means_no_repeats(reals, p, repeated.over(reals))
+      the_chain_of_a_simple_polynomial(reals, p, p, chain)
+    } else {
+      the_quotient_has_each_root_once(reals, p, repeated)
+      the_chain_of_a_simple_polynomial(reals, p.div_rem(repeated.monic()).quotient, p, chain)
+    }
+  }
+}
+
+// What a caller needs to know of a chain.
+pub proof fn open_the_chain<F: OrderedField, K: Extension<F> + OrderedField>(
+  reals: K,
+  p: Polynomial<F>,
+  chain: SturmChain<F>,
+  x: K.Element,
+) {
+  spec simple = chain.square_free()
+
+  require chain.is_for(reals, p)
+
+  claim are_reals_for(reals, p.ring)
+    and simple.ring == p.ring
+    and simple.is_well_formed()
+    and not simple.is_zero()
+  claim textbook.is_sturm_chain(reals, chain.over(reals))
+    and chain.over(reals)[0] == simple.over(reals)
+  claim if is_element(reals, x) {
+    textbook.has_root_once(reals, simple.over(reals), p.over(reals), x)
+  }
+
+  unfold chain.is_for(reals, p)
+}
+
+pub proof fn sign_changes_is_right<F: OrderedField, K: Extension<F> + OrderedField>(
+  reals: K,
+  p: Polynomial<F>,
+  chain: SturmChain<F>,
+  x: F.Element,
+) {
+  require chain.is_for(reals, p), is_element(p.ring, x)
+
+  claim if chain.sign_changes(x) returns count {
+    count == textbook.changes_at(reals, chain.over(reals), reals.embed(x))
+  }
+
+  unfold chain.is_for(reals, p)
+  if chain.sign_changes(x) returns _ {
+    counting_passes(reals, p.ring, chain, x, chain.members.size)
+  }
+}
+
+proof fn counting_passes<F: OrderedField, K: Extension<F> + OrderedField>(
+  reals: K,
+  field: F,
+  chain: SturmChain<F>,
+  x: F.Element,
+  n: Int,
+) {
+  spec signs = textbook.signs_at(reals, chain.over(reals), reals.embed(x))
+
+  require are_reals_for(reals, field), are_members(field, chain.members), is_element(field, x)
+  require 0 <= n <= chain.members.size, SturmChain.sign_changes<F>.given(chain, x).reaches(n)
+  decreases n
+
+  claim SturmChain.sign_changes<F>.given(chain, x).after(n).changes == textbook.changes(signs, n)
+  claim SturmChain.sign_changes<F>.given(chain, x).after(n).last_sign
+    == textbook.last_sign(signs, n)
+
+  if n > 0 {
+    counting_passes(reals, field, chain, x, n - 1)
+    polynomial.sign_is_right(reals, chain.members[n - 1], x)
+  }
+}
