@@ -6,6 +6,7 @@ pub module
 part proofs/textbook/sums, proofs/textbook/products, proofs/textbook/derivatives
 part proofs/textbook/divisors, proofs/textbook/extensions, proofs/textbook/values
 part proofs/textbook/repeated_roots, proofs/textbook/sign_changes, proofs/textbook/sturm
+part proofs/textbook/locating_roots
 
 import ./laws {
   Extension, extends, are_elements, compare, is_at_most, is_below, is_ordered_field, is_domain,
