@@ -117,6 +117,7 @@ pub spec fn is_ordered_field<F: OrderedField>(field: F) -> Bool {
 
 pub spec fn order_holds<F: OrderedField>(field: F, a: F.Element, b: F.Element) -> Bool {
   field.sign(field.neg(a)) == -field.sign(a)
+    and (b == field.zero() or field.exact_quotient(a, b) is not none)
     and is_element(field, field.denominator(a))
     and field.sign(field.denominator(a)) == 1
     and if field.sign(a) == 1 and field.sign(b) == 1 {

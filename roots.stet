@@ -2,9 +2,13 @@
 
 pub module
 
+part proofs/narrowing
+
+import ./laws { Extension, is_at_most, is_below, is_element }
 import ./operations/sturm { SturmChain }
 import ./polynomial { Polynomial }
 import ./rings { OrderedField }
+import ./textbook { are_reals_for, is_root }
 
 // An interval from low to high, with both ends included, that holds exactly one distinct real root.
 // Either low and high are both the root, or neither is a root.
