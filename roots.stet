@@ -2,7 +2,7 @@
 
 pub module
 
-part proofs/narrowing
+part proofs/isolation, proofs/narrowing, proofs/root_bound
 
 import ./laws { Extension, is_at_most, is_below, is_element }
 import ./operations/sturm { SturmChain }
@@ -139,16 +139,20 @@ fn probe<F: OrderedField>(chain: SturmChain<F>, at: F.Element) -> Probe<F> {
 // Returns a power of two at which the leading term outweighs all the others together. It does so
 // from there on, in both directions, so every root is nearer to zero than that.
 fn root_bound<F: OrderedField>(p: Polynomial<F>) -> F.Element {
+  (field, excess) = (p.ring, leading_excess(p))
+  var bound = field.one()
+  while field.sign(excess.evaluate(bound)) <= 0 { bound = field.add(bound, bound) }
+  bound
+}
+
+// At a positive point, this gives the size of p's leading term, less the sizes of all the others.
+fn leading_excess<F: OrderedField>(p: Polynomial<F>) -> Polynomial<F> {
   field = p.ring
-  excess = Polynomial.new(field, List.filled_by(p.coefficients.size, k => {
+  Polynomial.new(field, List.filled_by(p.coefficients.size, k => {
     c = p.coefficients[k]
     size = if field.is_negative(c) { field.neg(c) } else { c }
     if k == p.degree() { size } else { field.neg(size) }
   }))
-
-  var bound = field.one()
-  while field.sign(excess.evaluate(bound)) <= 0 { bound = field.add(bound, bound) }
-  bound
 }
 
 fn midpoint<F: OrderedField>(field: F, a: F.Element, b: F.Element) -> F.Element {

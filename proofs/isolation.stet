@@ -1,0 +1,350 @@
+// Isolation finds every real root, each in an interval of its own. In each theorem, reals stands
+// for the real numbers, so it covers roots that aren't in the field.
+
+part of roots
+
+// The intervals are in order and don't touch, each isolates a root, and each root is in one. What
+// it means to isolate a root is spelled out by an_interval_holds_one_root.
+pub proof fn isolation_finds_each_root_once<F: OrderedField, K: Extension<F> + OrderedField>(
+  reals: K,
+  p: Polynomial<F>,
+) {
+  require are_reals_for(reals, p.ring), p.is_well_formed()
+
+  claim if isolate_roots(p) returns intervals { are_apart(p.ring, intervals) }
+
+  claim if isolate_roots(p) returns intervals {
+    every interval in intervals {
+      any root: K.Element { interval.isolates(reals, p, root) }
+    }
+  }
+
+  claim if isolate_roots(p) returns intervals {
+    every x: K.Element {
+      if is_element(reals, x) and is_root(reals, p.over(reals), x) {
+        any interval in intervals { interval.holds(reals, x) }
+      }
+    }
+  }
+
+  if isolate_roots(p) returns intervals {
+    chain = SturmChain.new(p)
+    bound = root_bound(chain.square_free())
+    sturm.a_new_chain_is_right(reals, p)
+    searching_passes(reals, p, chain, bound, isolate_roots<F>.given(p).loop(1).passes())
+    the_bound_covers_every_root(reals, p, chain, bound)
+    unfold are_found_up_to(reals, p, intervals, bound)
+  }
+}
+
+// Each interval has its ends in order, and is wholly below all those after it.
+pub spec fn are_apart<F: OrderedField>(field: F, intervals: [Root<F>]) -> Bool {
+  every j, later in intervals {
+    is_element(field, later.low)
+      and is_element(field, later.high)
+      and is_at_most(field, later.low, later.high)
+      and every i in 0..j { is_below(field, intervals[i].high, later.low) }
+  }
+}
+
+// The search works upward, and has finished with every number up to reached.
+spec fn are_found_up_to<F: OrderedField, K: Extension<F> + OrderedField>(
+  reals: K,
+  p: Polynomial<F>,
+  intervals: [Root<F>],
+  reached: F.Element,
+) -> Bool {
+  opaque
+
+  are_apart(p.ring, intervals)
+    and (every interval in intervals { is_at_most(p.ring, interval.high, reached) })
+    and (every interval in intervals {
+      any root: K.Element { interval.isolates(reals, p, root) }
+    })
+    and every x: K.Element {
+      if is_element(reals, x)
+          and is_root(reals, p.over(reals), x)
+          and is_at_most(reals, x, reals.embed(reached)) {
+        any interval in intervals { interval.holds(reals, x) }
+      }
+    }
+}
+
+// The ends are in order, and have the chain's true counts.
+spec fn Span.is_true<F: OrderedField, K: Extension<F> + OrderedField>(
+  self,
+  reals: K,
+  field: F,
+  chain: SturmChain<F>,
+) -> Bool {
+  is_element(field, @low.at)
+    and is_element(field, @high.at)
+    and is_below(field, @low.at, @high.at)
+    and @low.sign_changes == textbook.changes_at(reals, chain.over(reals), reals.embed(@low.at))
+    and @high.sign_changes == textbook.changes_at(reals, chain.over(reals), reals.embed(@high.at))
+}
+
+inline spec fn Span.holds<F: OrderedField, K: Extension<F> + OrderedField>(
+  self,
+  reals: K,
+  x: K.Element,
+) -> Bool {
+  textbook.is_in_span(reals, reals.embed(@low.at), x, reals.embed(@high.at))
+}
+
+// The spans meet end to end, from bound downward, and this is where the first n of them stop.
+inline spec fn lowest_end<F: OrderedField>(
+  pending: [Span<F>],
+  n: Int,
+  bound: F.Element,
+) -> F.Element {
+  if 0 < n <= pending.size { pending[n - 1].low.at } else { bound }
+}
+
+spec fn are_end_to_end<F: OrderedField, K: Extension<F> + OrderedField>(
+  reals: K,
+  field: F,
+  chain: SturmChain<F>,
+  pending: [Span<F>],
+  bound: F.Element,
+) -> Bool {
+  every i, span in pending {
+    span.is_true(reals, field, chain) and span.high.at == lowest_end(pending, i, bound)
+  }
+}
+
+proof fn the_bound_covers_every_root<F: OrderedField, K: Extension<F> + OrderedField>(
+  reals: K,
+  p: Polynomial<F>,
+  chain: SturmChain<F>,
+  bound: F.Element,
+) {
+  spec field = p.ring
+
+  require chain.is_for(reals, p), p.is_well_formed()
+  require root_bound(chain.square_free()) returns _, bound == root_bound(chain.square_free())
+
+  claim is_element(field, bound) and is_below(field, field.neg(bound), bound)
+  claim every x: K.Element {
+    if is_element(reals, x) and is_root(reals, p.over(reals), x) {
+      is_below(reals, reals.embed(field.neg(bound)), x) and is_below(reals, x, reals.embed(bound))
+    }
+  } by {
+    sturm.open_the_chain(reals, p, chain, x)
+    roots_are_inside_the_bound(reals, chain.square_free(), x)
+  }
+
+  sturm.open_the_chain(reals, p, chain, reals.zero())
+  roots_are_inside_the_bound(reals, chain.square_free(), reals.zero())
+}
+
+proof fn skipping_an_empty_span<F: OrderedField, K: Extension<F> + OrderedField>(
+  reals: K,
+  p: Polynomial<F>,
+  chain: SturmChain<F>,
+  intervals: [Root<F>],
+  span: Span<F>,
+) {
+  require chain.is_for(reals, p), p.is_well_formed(), span.is_true(reals, p.ring, chain)
+  require span.low.sign_changes <= span.high.sign_changes,
+    are_found_up_to(reals, p, intervals, span.low.at)
+
+  claim are_found_up_to(reals, p, intervals, span.high.at)
+
+  sturm.open_the_chain(reals, p, chain, reals.zero())
+  prove every x: K.Element {
+    not (span.holds(reals, x) and is_root(reals, p.over(reals), x))
+  } by {
+    sturm.open_the_chain(reals, p, chain, x)
+    textbook.roots_are_counted(
+      reals,
+      chain.over(reals),
+      reals.embed(span.low.at),
+      x,
+      x,
+      reals.embed(span.high.at),
+    )
+  }
+
+  unfold are_found_up_to(reals, p, intervals, span.low.at)
+  unfold are_found_up_to(reals, p, intervals, span.high.at)
+}
+
+spec fn Span.has_just<F: OrderedField, K: Extension<F> + OrderedField>(
+  self,
+  reals: K,
+  p: Polynomial<F>,
+  root: K.Element,
+) -> Bool {
+  every x: K.Element {
+    if @holds(reals, x) and is_root(reals, p.over(reals), x) { x == root }
+  }
+}
+
+inline spec fn Root.is_in<F: OrderedField>(self, field: F, span: Span<F>) -> Bool {
+  is_at_most(field, span.low.at, @low) and is_at_most(field, @high, span.high.at)
+}
+
+// A root's record starts out true.
+proof fn one_fall_gives_a_true_record<F: OrderedField, K: Extension<F> + OrderedField>(
+  reals: K,
+  p: Polynomial<F>,
+  chain: SturmChain<F>,
+  span: Span<F>,
+  interval: Root<F>,
+) {
+  spec (field, simple) = (p.ring, chain.square_free())
+
+  require chain.is_for(reals, p), p.is_well_formed(), span.is_true(reals, field, chain)
+  require span.low.sign_changes - span.high.sign_changes == 1
+  require interval == only_root(Frozen.of(simple), span)
+
+  claim interval.is_in(field, span)
+  claim any root: K.Element {
+    span.holds(reals, root)
+      and span.has_just(reals, p, root)
+      and interval.closes_in_on(reals, p, root)
+  }
+
+  (low, high) = (reals.embed(span.low.at), reals.embed(span.high.at))
+  sturm.open_the_chain(reals, p, chain, low)
+  polynomial.sign_is_right(reals, simple, span.high.at)
+  prove every x: K.Element {
+    if is_element(reals, x) {
+      is_root(reals, simple.over(reals), x) == is_root(reals, p.over(reals), x)
+    }
+  } by {
+    sturm.open_the_chain(reals, p, chain, x)
+  }
+
+  textbook.sturms_theorem(reals, chain.over(reals), low, high)
+  prove every root: K.Element {
+    if span.holds(reals, root) and is_root(reals, simple.over(reals), root) {
+      span.has_just(reals, p, root) and interval.closes_in_on(reals, p, root)
+    }
+  } by {
+    textbook.the_only_root_is_a_crossing(reals, chain.over(reals), low, root, high)
+    unfold interval.closes_in_on(reals, p, root)
+  }
+}
+
+proof fn adding_an_interval<F: OrderedField, K: Extension<F> + OrderedField>(
+  reals: K,
+  p: Polynomial<F>,
+  intervals: [Root<F>],
+  span: Span<F>,
+  interval: Root<F>,
+  root: K.Element,
+) {
+  spec (field, longer) = (p.ring, intervals + [interval])
+
+  require interval.closes_in_on(reals, p, root), span.has_just(reals, p, root)
+  require is_element(field, span.low.at),
+    is_element(field, span.high.at),
+    interval.is_in(field, span)
+  require are_found_up_to(reals, p, intervals, span.low.at)
+  require intervals.size == 0 or intervals[intervals.size - 1].high != interval.low
+  require span.holds(reals, root)
+
+  claim are_found_up_to(reals, p, longer, span.high.at)
+
+  unfold are_found_up_to(reals, p, intervals, span.low.at)
+  prove every earlier in intervals { is_below(field, earlier.high, interval.low) } by {
+    prove is_at_most(field, earlier.high, intervals[intervals.size - 1].high)
+  }
+
+  // A root at the low end would be in this span, or in an earlier interval.
+  prove interval.isolates(reals, p, root)
+  prove are_apart(field, longer)
+  prove every each in longer {
+    any found: K.Element { each.isolates(reals, p, found) }
+  }
+
+  prove longer[intervals.size].holds(reals, root)
+  prove every i, earlier in intervals { longer[i] == earlier }
+  unfold are_found_up_to(reals, p, longer, span.high.at)
+}
+
+// This is the inner loop, which moves an interval away from the one before it.
+proof fn separating_passes<F: OrderedField, K: Extension<F> + OrderedField>(
+  reals: K,
+  p: Polynomial<F>,
+  root: K.Element,
+  pass: Int,
+  n: Int,
+) {
+  spec start = isolate_roots<F>.given(p).after(pass, 0).root
+  spec interval = isolate_roots<F>.given(p).after(pass, n).root
+
+  require n >= 0, isolate_roots<F>.given(p).reaches(pass, n), start.closes_in_on(reals, p, root)
+  decreases n
+
+  claim interval.closes_in_on(reals, p, root) and interval.is_inside(p.ring, start)
+
+  if n > 0 {
+    separating_passes(reals, p, root, pass, n - 1)
+    before = isolate_roots<F>.given(p).after(pass, n - 1).root
+    halving_keeps_the_root(reals, p, before, root)
+    prove before.halved() returns _
+  }
+}
+
+proof fn searching_passes<F: OrderedField, K: Extension<F> + OrderedField>(
+  reals: K,
+  p: Polynomial<F>,
+  chain: SturmChain<F>,
+  bound: F.Element,
+  n: Int,
+) {
+  spec field = p.ring
+  spec intervals = isolate_roots<F>.given(p).after(n).roots
+  spec pending = isolate_roots<F>.given(p).after(n).pending
+
+  require p.is_well_formed(), not p.is_zero(), n >= 0, isolate_roots<F>.given(p).reaches(n)
+  require chain == SturmChain.new(p),
+    chain.is_for(reals, p),
+    bound == root_bound(chain.square_free())
+  decreases n
+
+  claim are_end_to_end(reals, field, chain, pending, bound)
+  claim are_found_up_to(reals, p, intervals, lowest_end(pending, pending.size, bound))
+
+  sturm.open_the_chain(reals, p, chain, reals.zero())
+  if n == 0 {
+    the_bound_covers_every_root(reals, p, chain, bound)
+    sturm.sign_changes_is_right(reals, p, chain, field.neg(bound))
+    sturm.sign_changes_is_right(reals, p, chain, bound)
+    unfold are_found_up_to(reals, p, intervals, field.neg(bound))
+  } else {
+    searching_passes(reals, p, chain, bound, n - 1)
+    earlier = isolate_roots<F>.given(p).after(n - 1).roots
+    stack = isolate_roots<F>.given(p).after(n - 1).pending
+    span = stack[stack.size - 1]
+    count = span.low.sign_changes - span.high.sign_changes
+    prove span.is_true(reals, field, chain)
+    if count == 1 {
+      first = only_root(Frozen.of(chain.square_free()), span)
+      added = intervals[earlier.size]
+      prove intervals == earlier + [added] and pending == stack[..stack.size - 1]
+      one_fall_gives_a_true_record(reals, p, chain, span, first)
+      prove every root: K.Element {
+        if span.holds(reals, root)
+            and span.has_just(reals, p, root)
+            and first.closes_in_on(reals, p, root) {
+          are_found_up_to(reals, p, intervals, span.high.at)
+        }
+      } by {
+        if earlier.size > 0 {
+          separating_passes(reals, p, root, n - 1, isolate_roots<F>.given(p).passes(n - 1))
+        }
+
+        adding_an_interval(reals, p, earlier, span, added, root)
+      }
+    } else if count > 1 {
+      the_midpoint_is_between(field, span.low.at, span.high.at)
+      sturm.sign_changes_is_right(reals, p, chain, midpoint(field, span.low.at, span.high.at))
+    } else {
+      skipping_an_empty_span(reals, p, chain, earlier, span)
+    }
+  }
+}
