@@ -2,7 +2,10 @@
 
 pub module
 
+part proofs/integers
+
 import big { Integer, Nat }
+import ./laws
 import ./polynomial { Polynomial }
 import ./rings { CommutativeRing, IntegralDomain, Ring, RingWithInverses }
 

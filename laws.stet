@@ -179,6 +179,19 @@ pub spec fn embeds_both<R: Ring, K: Extension<R>>(
     and field.embed(ring.mul(a, b)) == field.mul(field.embed(a), field.embed(b))
 }
 
+// Every sum, difference and product can be worked out. The theorems assume this of any ring, as the
+// spec does. For big numbers it's an ideal, since a large enough one would fill the memory.
+pub spec fn never_overflows<R: Ring>(ring: R) -> Bool {
+  ring.zero() returns _ and ring.one() returns _ and every a: R.Element {
+    every b: R.Element {
+      ring.add(a, b) returns _
+        and ring.sub(a, b) returns _
+        and ring.mul(a, b) returns _
+        and ring.neg(a) returns _
+    }
+  }
+}
+
 pub proof fn use_laws<R: Ring>(ring: R, a: R.Element, b: R.Element, c: R.Element) {
   require is_ring(ring), is_element(ring, a), is_element(ring, b), is_element(ring, c)
   claim laws_hold(ring, a, b, c)
