@@ -3,11 +3,13 @@
 pub module
 
 import big { Integer, Nat }
+import ./operations/factors { are_coprime, big_finds_factors }
 import ./rings { CommutativeRing, IntegralDomain, OrderedField, Ring, RingWithInverses }
 
 // A fraction in its lowest terms, with a positive denominator, so `==` compares values.
 pub type Rational { pub readonly numerator: Integer, pub readonly denominator: Integer }
   where denominator.sign() > 0
+  claim if big_finds_factors() { are_coprime(@numerator.value(), @denominator.value()) }
 
 Rational is Equal
 
@@ -17,19 +19,43 @@ pub Rational is Shown {
   }
 }
 
+// The number is top / bottom. Claims say that only if big_finds_factors(), as its tests say it
+// does.
+pub spec fn Rational.is_fraction(self, top: Int, bottom: Int) -> Bool {
+  bottom != 0 and @top() * bottom == top * @bottom()
+}
+
+pub spec fn Rational.top(self) -> Int { @numerator.value() }
+
+pub spec fn Rational.bottom(self) -> Int {
+  claim result > 0
+
+  @denominator.value()
+}
+
 // Returns numerator / denominator. For a denominator that might be zero, use from_integers.
 pub fn Rational.new(numerator: Int, denominator: Int = 1) -> Rational {
   require denominator != 0
+
+  claim if big_finds_factors() { result.is_fraction(numerator, denominator) }
 
   lowest_terms(Integer.from_int(numerator), Integer.from_int(denominator))
 }
 
 // Returns numerator / denominator, or none if the denominator is zero.
 pub fn Rational.from_integers(numerator: Integer, denominator: Integer) -> Rational? {
+  claim (result is none) == (denominator.value() == 0)
+  claim if big_finds_factors() and result is some(found) {
+    found.is_fraction(numerator.value(), denominator.value())
+  }
+
   if denominator.is_zero() { none } else { lowest_terms(numerator, denominator) }
 }
 
 pub fn Rational.from_integer(take n: Integer) -> Rational {
+  claim result.top() == n.value() and result.bottom() == 1
+
+  proof factors.numbers_that_make_one_are_coprime(n.value(), 1, 0, 1)
   Rational { numerator: n, denominator: Integer.from_int(1) }
 }
 
@@ -52,14 +78,26 @@ pub fn Rational.to_float(self) -> F64? { @numerator.divide_to_float(@denominator
 
 // Returns -1, 0 or 1, as this number is less than, equal to or greater than other.
 pub fn Rational.compare(self, other: Rational) -> Int {
+  claim result == (@top() * other.bottom() - other.top() * @bottom()).sign()
+
   @numerator.mul(other.denominator).compare(other.numerator.mul(@denominator))
 }
 
 pub fn Rational.neg(self) -> Rational {
+  claim result.top() == -@top() and result.bottom() == @bottom()
+
+  proof factors.signs_dont_affect_factors(@top(), @bottom())
   Rational { numerator: @numerator.neg(), denominator: @denominator }
 }
 
 pub fn Rational.add(self, other: Rational) -> Rational {
+  claim if big_finds_factors() {
+    result.is_fraction(
+      @top() * other.bottom() + other.top() * @bottom(),
+      @bottom() * other.bottom(),
+    )
+  }
+
   if @is_whole() and other.is_whole() {
     return Rational.from_integer(@numerator.add(other.numerator))
   }
@@ -68,9 +106,22 @@ pub fn Rational.add(self, other: Rational) -> Rational {
   lowest_terms(numerator, @denominator.mul(other.denominator))
 }
 
-pub fn Rational.sub(self, other: Rational) -> Rational { @add(other.neg()) }
+pub fn Rational.sub(self, other: Rational) -> Rational {
+  claim if big_finds_factors() {
+    result.is_fraction(
+      @top() * other.bottom() - other.top() * @bottom(),
+      @bottom() * other.bottom(),
+    )
+  }
+
+  @add(other.neg())
+}
 
 pub fn Rational.mul(self, other: Rational) -> Rational {
+  claim if big_finds_factors() {
+    result.is_fraction(@top() * other.top(), @bottom() * other.bottom())
+  }
+
   if @is_whole() and other.is_whole() {
     return Rational.from_integer(@numerator.mul(other.numerator))
   }
@@ -80,13 +131,27 @@ pub fn Rational.mul(self, other: Rational) -> Rational {
 
 // Returns the quotient, or none if divisor is zero.
 pub fn Rational.div(self, divisor: Rational) -> Rational? {
+  claim (result is none) == (divisor.top() == 0)
+  claim if big_finds_factors() and result is some(found) {
+    found.is_fraction(@top() * divisor.bottom(), @bottom() * divisor.top())
+  }
+
   Rational.from_integers(@numerator.mul(divisor.denominator), @denominator.mul(divisor.numerator))
 }
 
 fn Rational.is_whole(self) -> Bool { @denominator.to_int() == 1 }
 
 fn lowest_terms(numerator: Integer, denominator: Integer) -> Rational {
+  claim if big_finds_factors() and denominator.value() != 0 {
+    result.is_fraction(numerator.value(), denominator.value())
+  }
+
   common = common_factor(numerator.magnitude, denominator.magnitude)
+  proof factors.cancelling_the_greatest_factor(
+    common.value(),
+    numerator.magnitude.value(),
+    denominator.magnitude.value(),
+  )
   is_negative = numerator.negative != denominator.negative
   Rational {
     numerator: Integer.from_sign_and_magnitude(
@@ -100,8 +165,19 @@ fn lowest_terms(numerator: Integer, denominator: Integer) -> Rational {
 // Halving an interval makes denominators that are long powers of two. Euclid's algorithm is slow on
 // those, and has nothing left to do once the twos are taken out.
 fn common_factor(a: Nat, b: Nat) -> Nat {
+  claim if big_finds_factors() and (a.value() > 0 or b.value() > 0) {
+    factors.is_greatest_factor(result.value(), a.value(), b.value())
+  }
+
+  proof factors.the_factor_of_zero(a.value())
+  proof factors.the_factor_of_zero(b.value())
+  proof unfold big_finds_factors()
   a_twos = a.trailing_zeros() else return b
   b_twos = b.trailing_zeros() else return a
+  proof if big_finds_factors() {
+    factors.taking_out_the_twos(a.value(), a_twos, b.value(), b_twos)
+  }
+
   a.shr(a_twos).gcd(b.shr(b_twos)).shl(min(a_twos, b_twos))
 }
 

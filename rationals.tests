@@ -35,3 +35,19 @@ test "any finite float comes back the same" (bits: u64) {
   x = F64.from_bits(bits)
   if x.is_finite() { expect Rational.from_float(x)?.to_float() == x }
 }
+
+// The claims take these two on trust, so this compares them with plain loops, on numbers of several
+// words that share a factor.
+test "big finds common factors and counts twos" (words: [[u64; 3]; 3], twos: (u8, u8)) {
+  shared = Nat.from_limbs(words[0])
+  a = Nat.from_limbs(words[1]).mul(shared).shl(Int(twos.0))
+  b = Nat.from_limbs(words[2]).mul(shared).shl(Int(twos.1))
+
+  var common = a, rest = b
+  while common.div_rem(rest) is some(division) { (common, rest) = (rest, division.remainder) }
+  expect a.gcd(b) == common and common_factor(a, b) == common
+
+  var count = 0
+  while count < a.bit_length() and not a.has_bit(count) { count += 1 }
+  expect a.trailing_zeros() == if a.is_zero() { none } else { count }
+}

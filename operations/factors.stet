@@ -205,3 +205,37 @@ proof fn regrouping_the_twos(n: Int, twos: Int, shared: Int, own: Int, common: I
   big.exponents_add(2, twos - shared, shared)
   prove n == own * common * big.power(2, twos)
 }
+
+pub proof fn signs_dont_affect_factors(a: Int, b: Int) {
+  claim are_coprime(-a, b) == are_coprime(a, b)
+
+  unfold are_coprime(-a, b)
+  unfold are_coprime(a, b)
+}
+
+pub proof fn the_factor_of_zero(n: Int) {
+  claim if n > 0 { is_greatest_factor(n, 0, n) and is_greatest_factor(n, n, 0) }
+
+  if n > 0 {
+    numbers_that_make_one_are_coprime(0, 1, 0, 1)
+    numbers_that_make_one_are_coprime(1, 0, 1, 0)
+    coprime_cofactors(n, 0, n, 0, 1)
+    coprime_cofactors(n, n, 0, 1, 0)
+  }
+}
+
+pub proof fn cancelling_the_greatest_factor(common: Int, a: Int, b: Int) {
+  claim if is_greatest_factor(common, a, b) {
+    common > 0
+      and a / common * b == a * (b / common)
+      and are_coprime(a / common, b / common)
+      and are_coprime(-(a / common), b / common)
+  }
+
+  unfold is_greatest_factor(common, a, b)
+  if is_greatest_factor(common, a, b) {
+    signs_dont_affect_factors(a / common, b / common)
+    big.multiply_both_sides(a / common, b / common * common, b)
+    big.multiply_both_sides(b / common, a / common * common, a)
+  }
+}
