@@ -13,7 +13,16 @@ pub spec fn are_elements<R: Ring>(ring: R, values: [R.Element]) -> Bool {
   every value in values { is_element(ring, value) }
 }
 
+// A proof that names is_ring, is_domain, is_field, is_ordered_field or extends is given the lemmas
+// about them, which the prover can't prove again for big numbers. So for those rings, the theorems
+// list the parts that these five are made of.
 pub spec fn is_ring<R: Ring>(ring: R) -> Bool {
+  opaque
+
+  has_ring_laws(ring)
+}
+
+pub spec fn has_ring_laws<R: Ring>(ring: R) -> Bool {
   opaque
 
   is_element(ring, ring.zero()) and is_element(ring, ring.one()) and every a: R.Element {
@@ -54,6 +63,8 @@ pub spec fn commutes<R: Ring>(ring: R) -> Bool {
 }
 
 pub spec fn has_true_inverses<R: RingWithInverses>(ring: R) -> Bool {
+  opaque
+
   every a: R.Element {
     if is_element(ring, a) and ring.inverse(a) is some(b) {
       is_element(ring, b) and ring.mul(b, a) == ring.one()
@@ -61,11 +72,17 @@ pub spec fn has_true_inverses<R: RingWithInverses>(ring: R) -> Bool {
   }
 }
 
-// The ring commutes, one isn't zero, and no two nonzero elements multiply to zero.
 pub spec fn is_domain<R: Ring>(ring: R) -> Bool {
   opaque
 
-  is_ring(ring) and commutes(ring) and ring.one() != ring.zero() and every a: R.Element {
+  is_ring(ring) and commutes(ring) and has_no_zero_divisors(ring)
+}
+
+// One isn't zero, and no two nonzero elements multiply to zero.
+pub spec fn has_no_zero_divisors<R: Ring>(ring: R) -> Bool {
+  opaque
+
+  ring.one() != ring.zero() and every a: R.Element {
     every b: R.Element {
       if is_nonzero(ring, a) and is_nonzero(ring, b) { ring.mul(a, b) != ring.zero() }
     }
@@ -91,7 +108,13 @@ pub spec fn has_true_quotients<R: IntegralDomain>(ring: R) -> Bool {
 pub spec fn is_field<F: RingWithInverses>(field: F) -> Bool {
   opaque
 
-  is_domain(field) and has_true_inverses(field) and every a: F.Element {
+  is_domain(field) and has_true_inverses(field) and has_every_inverse(field)
+}
+
+pub spec fn has_every_inverse<F: RingWithInverses>(field: F) -> Bool {
+  opaque
+
+  every a: F.Element {
     if is_nonzero(field, a) { field.inverse(a) is not none }
   }
 }
@@ -105,14 +128,17 @@ pub spec fn reciprocal<F: RingWithInverses>(field: F, a: F.Element) -> F.Element
 pub spec fn is_ordered_field<F: OrderedField>(field: F) -> Bool {
   opaque
 
-  is_field(field)
-    and has_true_quotients(field)
-    and not field.is_negative(field.zero())
-    and every a: F.Element {
-      every b: F.Element {
-        if is_element(field, a) and is_element(field, b) { order_holds(field, a, b) }
-      }
+  is_field(field) and has_true_quotients(field) and has_an_order(field)
+}
+
+pub spec fn has_an_order<F: OrderedField>(field: F) -> Bool {
+  opaque
+
+  not field.is_negative(field.zero()) and every a: F.Element {
+    every b: F.Element {
+      if is_element(field, a) and is_element(field, b) { order_holds(field, a, b) }
     }
+  }
 }
 
 pub spec fn order_holds<F: OrderedField>(field: F, a: F.Element, b: F.Element) -> Bool {
@@ -157,14 +183,17 @@ pub trait Extension<R: Ring>: RingWithInverses {
 pub spec fn extends<R: Ring, K: Extension<R>>(field: K, ring: R) -> Bool {
   opaque
 
-  is_field(field)
-    and is_ring(ring)
-    and field.embed(ring.one()) == field.one()
-    and every a: R.Element {
-      every b: R.Element {
-        if is_element(ring, a) and is_element(ring, b) { embeds_both(field, ring, a, b) }
-      }
+  is_field(field) and is_ring(ring) and embeds(field, ring)
+}
+
+pub spec fn embeds<R: Ring, K: Extension<R>>(field: K, ring: R) -> Bool {
+  opaque
+
+  field.embed(ring.one()) == field.one() and every a: R.Element {
+    every b: R.Element {
+      if is_element(ring, a) and is_element(ring, b) { embeds_both(field, ring, a, b) }
     }
+  }
 }
 
 pub spec fn embeds_both<R: Ring, K: Extension<R>>(

@@ -2,7 +2,11 @@
 
 pub module
 
+part proofs/rationals
+
 import big { Integer, Nat }
+import ./integers { Integers }
+import ./laws { Extension }
 import ./operations/factors { are_coprime, big_finds_factors }
 import ./rings { CommutativeRing, IntegralDomain, OrderedField, Ring, RingWithInverses }
 

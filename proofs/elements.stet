@@ -87,6 +87,7 @@ pub proof fn about_a_domain<R: Ring>(ring: R) {
   claim is_ring(ring) and commutes(ring) and ring.one() != ring.zero()
 
   unfold is_domain(ring)
+  unfold has_no_zero_divisors(ring)
 }
 
 pub proof fn about_a_product_in_a_domain<R: Ring>(ring: R, a: R.Element, b: R.Element) {
@@ -97,6 +98,7 @@ pub proof fn about_a_product_in_a_domain<R: Ring>(ring: R, a: R.Element, b: R.El
   claim (ring.mul(a, b) == ring.zero()) == (a == ring.zero() or b == ring.zero())
 
   unfold is_domain(ring)
+  unfold has_no_zero_divisors(ring)
   swap_last_factors(ring, a, a, b)
 }
 
@@ -117,6 +119,8 @@ pub proof fn about_a_reciprocal<F: RingWithInverses>(field: F, a: F.Element) {
     and field.mul(reciprocal(field, a), a) == field.one()
 
   unfold is_field(field)
+  unfold has_true_inverses(field)
+  unfold has_every_inverse(field)
   unfold reciprocal(field, a)
 }
 
@@ -127,6 +131,7 @@ pub proof fn about_an_extension<R: Ring, K: Extension<R>>(field: K, ring: R) {
   claim is_field(field) and is_ring(ring) and field.embed(ring.one()) == field.one()
 
   unfold extends(field, ring)
+  unfold embeds(field, ring)
 }
 
 pub proof fn use_the_embedding<R: Ring, K: Extension<R>>(
@@ -139,6 +144,7 @@ pub proof fn use_the_embedding<R: Ring, K: Extension<R>>(
   claim embeds_both(field, ring, a, b)
 
   unfold extends(field, ring)
+  unfold embeds(field, ring)
 }
 
 pub proof fn about_an_image<R: Ring, K: Extension<R>>(field: K, ring: R, a: R.Element) {

@@ -26,9 +26,21 @@ pub proof fn division_is_exact(ring: Integers, a: Integer, b: Integer) {
   }
 }
 
+// The first three laws are what is_domain means.
 pub proof fn integers_obey_the_laws(ring: Integers) {
   require laws.never_overflows(ring)
-  claim laws.is_domain(ring) and laws.has_true_inverses(ring) and laws.has_true_quotients(ring)
+
+  claim laws.has_ring_laws(ring) and laws.commutes(ring) and laws.has_no_zero_divisors(ring)
+  claim laws.has_true_inverses(ring) and laws.has_true_quotients(ring)
+
+  integers_are_a_ring(ring)
+  products_behave(ring)
+  quotients_are_true(ring)
+}
+
+proof fn integers_are_a_ring(ring: Integers) {
+  require laws.never_overflows(ring)
+  claim laws.has_ring_laws(ring)
 
   prove every a: Integer {
     every b: Integer {
@@ -37,6 +49,11 @@ pub proof fn integers_obey_the_laws(ring: Integers) {
   } by {
     the_laws_hold(ring, a, b, c)
   }
+}
+
+proof fn products_behave(ring: Integers) {
+  require laws.never_overflows(ring)
+  claim laws.commutes(ring) and laws.has_no_zero_divisors(ring)
 
   prove every a: Integer {
     every b: Integer {
@@ -46,11 +63,12 @@ pub proof fn integers_obey_the_laws(ring: Integers) {
   } by {
     the_laws_hold(ring, a, b, b)
   }
+}
 
-  prove laws.is_ring(ring)
-  prove laws.commutes(ring)
-  prove ring.one() != ring.zero()
-  prove laws.is_domain(ring)
+proof fn quotients_are_true(ring: Integers) {
+  require laws.never_overflows(ring)
+  claim laws.has_true_inverses(ring) and laws.has_true_quotients(ring)
+
   prove every a: Integer {
     if ring.inverse(a) is some(b) { ring.mul(b, a) == ring.one() }
   } by {

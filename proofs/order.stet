@@ -9,6 +9,7 @@ pub proof fn about_an_ordered_field<F: OrderedField>(field: F) {
   claim is_field(field) and has_true_quotients(field) and not field.is_negative(field.zero())
 
   unfold is_ordered_field(field)
+  unfold has_an_order(field)
 }
 
 pub proof fn use_the_order<F: OrderedField>(field: F, a: F.Element, b: F.Element) {
@@ -16,6 +17,7 @@ pub proof fn use_the_order<F: OrderedField>(field: F, a: F.Element, b: F.Element
   claim order_holds(field, a, b)
 
   unfold is_ordered_field(field)
+  unfold has_an_order(field)
 }
 
 pub proof fn sign_of_a_negative<F: OrderedField>(field: F, a: F.Element) {
