@@ -3,6 +3,7 @@
 pub module
 
 import big
+import ./operations/factors { greatest_factor }
 import ./rings { CommutativeRing, IntegralDomain, Ring, RingWithInverses }
 
 pub type Modulus = Int where it >= 1
@@ -26,6 +27,7 @@ pub Modular is RingWithInverses {
   // This is Euclid's extended algorithm. Each remainder is its factor times a, modulo the modulus.
   fn inverse(self, a: Int) -> Int? {
     claim if result is some(b) { 0 <= b < @modulus and @mul(b, @reduce(a)) == @one() }
+    claim (result is not none) == (greatest_factor(@modulus, @reduce(a)) == 1)
 
     spec unit = @residue(a)
     var remainder = @modulus, next_remainder = @residue(a), factor = 0, next_factor = @one()
@@ -34,6 +36,7 @@ pub Modular is RingWithInverses {
         and next_remainder >= 0
         and 0 <= factor < @modulus
         and 0 <= next_factor < @modulus
+      invariant greatest_factor(remainder, next_remainder) == greatest_factor(@modulus, unit)
       invariant big.is_congruent(factor * unit, remainder, @modulus)
       invariant big.is_congruent(next_factor * unit, next_remainder, @modulus)
 

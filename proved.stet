@@ -2,6 +2,7 @@
 // its proofs, and can't be imported.
 import ./laws
 import ./modular { Modular, PrimeField }
+import ./operations/factors
 
 pub proof fn modular_obeys_the_laws(ring: Modular) {
   claim laws.is_ring(ring) and laws.commutes(ring) and laws.has_true_inverses(ring)
@@ -32,6 +33,30 @@ pub proof fn a_prime_field_obeys_the_laws(ring: PrimeField) {
     }
   } by {
     products_of_residues(a, b, c, ring.modulus())
+  }
+}
+
+// That PrimeField.new accepts only primes is left to the tests.
+pub proof fn a_prime_field_is_a_field(field: PrimeField) {
+  require factors.is_prime(field.modulus())
+  claim laws.has_no_zero_divisors(field)
+    and laws.has_every_inverse(field)
+    and laws.has_true_quotients(field)
+
+  prove every a: Int {
+    every b: Int {
+      if laws.is_element(field, a) and laws.is_nonzero(field, b) {
+        field.inverse(b) is some(inverse)
+          and field.mul(field.mul(a, inverse), b) == a
+          and (a == 0 or field.mul(a, b) != 0)
+      }
+    }
+  } by {
+    factors.a_prime_shares_no_factor(field.modulus(), b)
+    if field.inverse(b) is some(inverse) {
+      products_of_residues(a, inverse, b, field.modulus())
+      products_of_residues(a, b, inverse, field.modulus())
+    }
   }
 }
 

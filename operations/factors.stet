@@ -239,3 +239,16 @@ pub proof fn cancelling_the_greatest_factor(common: Int, a: Int, b: Int) {
     big.multiply_both_sides(b / common, a / common * common, a)
   }
 }
+
+pub spec fn is_prime(n: Int) -> Bool {
+  n >= 2 and every d in 2..n { n % d != 0 }
+}
+
+pub proof fn a_prime_shares_no_factor(prime: Int, a: Int) {
+  require is_prime(prime), 0 < a < prime
+  claim greatest_factor(prime, a) == 1
+
+  (common, (of_prime, of_a)) = (greatest_factor(prime, a), cofactors(prime, a))
+  a_factor_is_at_most_its_multiple(of_a, common, a)
+  big.division_is_unique(prime, common, of_prime, 0)
+}
