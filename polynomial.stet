@@ -20,6 +20,24 @@ pub type Polynomial<R: Ring> { pub readonly ring: R, pub readonly coefficients: 
 
 Polynomial is Equal
 
+// Each of these has a theorem that it gives a well-formed polynomial, with reduced coefficients,
+// and a new one needs one too. As a claim on the type, that would have to be proved again for each
+// importer's ring, which can fail and stop their release.
+claim never uses trimmed except [
+  Polynomial.new,
+  Polynomial.from_ints,
+  Polynomial.one,
+  Polynomial.add,
+  Polynomial.sub,
+  Polynomial.neg,
+  Polynomial.scale,
+  Polynomial.mul,
+  Polynomial.compose,
+  Polynomial.derivative,
+  Polynomial.div_rem,
+  Polynomial.pseudo_div_rem,
+]
+
 // Returns the polynomial with these coefficients, from the constant term up.
 pub fn Polynomial.new(ring: R, coefficients: [R.Element]) -> Polynomial<R> {
   claim identical(result.ring, ring) and result.coefficients.size <= coefficients.size

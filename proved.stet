@@ -1,8 +1,15 @@
 // Shows that the modular rings obey the laws that the theorems assume. This file is only here for
-// its proofs, and can't be imported.
+// its proofs, and can't be imported. It imports every public module, so that they're all checked
+// against the claim in polynomial.stet that lists the ways to make a polynomial.
+import ./integers
 import ./laws
 import ./modular { Modular, PrimeField }
 import ./operations/factors
+import ./polynomial
+import ./rationals
+import ./rings
+import ./roots
+import ./textbook
 
 pub proof fn modular_obeys_the_laws(ring: Modular) {
   claim laws.is_ring(ring) and laws.commutes(ring) and laws.has_true_inverses(ring)

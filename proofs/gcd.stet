@@ -17,6 +17,7 @@ pub proof fn gcd_agrees_with_euclid<R: IntegralDomain, K: Extension<R>>(
 
   claim if a.gcd(b) returns found { textbook.is_multiple(field, found.over(field), ordinary) }
 
+  gcd_is_well_formed(a, b)
   gcd_has_just_the_common_divisors(field, a, b, ordinary)
   if a.gcd(b) returns found {
     gcd_has_just_the_common_divisors(field, a, b, found.over(field))
@@ -40,17 +41,50 @@ pub proof fn gcd_has_just_the_common_divisors<R: IntegralDomain, K: Extension<R>
   require a.is_well_formed(), b.is_well_formed(), b.ring == ring, is_polynomial(field, d)
 
   claim if a.gcd(b) returns found {
-    found.ring == ring
-      and found.is_well_formed()
-      and (found.degree() != 0 or found.leading() == ring.one())
-      and divides_both(field, found.over(field), a, b)
+    divides_both(field, found.over(field), a, b)
       and divides(field, d, found.over(field)) == divides_both(field, d, a, b)
   }
 
+  gcd_is_well_formed(a, b)
   if a.gcd(b) returns found {
     divisors_of_the_answer(field, a, b, found, d)
     divisors_of_the_answer(field, a, b, found, found.over(field))
     textbook.divides_itself_and_zero(field, found.over(field))
+  }
+}
+
+// A gcd that's a nonzero constant is one.
+pub proof fn gcd_is_well_formed<R: IntegralDomain>(a: Polynomial<R>, b: Polynomial<R>) {
+  spec ring = a.ring
+
+  require laws.is_domain(ring), laws.has_true_quotients(ring)
+  require a.is_well_formed(), b.is_well_formed(), b.ring == ring
+
+  claim if a.gcd(b) returns found {
+    found.ring == ring
+      and found.is_well_formed()
+      and (found.degree() != 0 or found.leading() == ring.one())
+  }
+
+  zero_and_one_are_right(ring)
+  if a.gcd(b) returns _ { sound_passes(a, b, Polynomial.gcd<R>.given(a, b).passes()) }
+}
+
+proof fn sound_passes<R: IntegralDomain>(a: Polynomial<R>, b: Polynomial<R>, n: Int) {
+  spec ring = a.ring
+
+  require laws.is_domain(ring), laws.has_true_quotients(ring)
+  require a.is_well_formed(), b.is_well_formed(), b.ring == ring
+  require n >= 0, Polynomial.gcd<R>.given(a, b).reaches(n)
+  decreases n
+
+  claim Polynomial.gcd<R>.given(a, b).after(n).sequence.is_sound(ring)
+
+  if n > 0 {
+    sound_passes(a, b, n - 1)
+    before = Polynomial.gcd<R>.given(a, b).after(n - 1).sequence
+    subresultants.advance_takes_a_remainder(ring, before)
+    prove before.advanced() returns _
   }
 }
 
@@ -67,11 +101,11 @@ proof fn divisors_of_the_answer<R: IntegralDomain, K: Extension<R>>(
   require a.is_well_formed(), b.is_well_formed(), b.ring == ring, is_polynomial(field, d)
   require a.gcd(b) returns _, found == a.gcd(b)
 
-  claim found.ring == ring and found.is_well_formed()
-  claim found.degree() != 0 or found.leading() == ring.one()
   claim divides(field, d, found.over(field)) == divides_both(field, d, a, b)
 
   passes = Polynomial.gcd<R>.given(a, b).passes()
+  gcd_is_well_formed(a, b)
+  sound_passes(a, b, passes)
   remainder_passes(field, a, b, d, passes)
   textbook.divides_itself_and_zero(field, d)
   last = Polynomial.gcd<R>.given(a, b).after(passes).sequence.previous
@@ -98,13 +132,12 @@ proof fn remainder_passes<R: IntegralDomain, K: Extension<R>>(
   require n >= 0, Polynomial.gcd<R>.given(a, b).reaches(n)
   decreases n
 
-  claim sequence.is_sound(ring)
   claim sequence.has_divisor(field, ring, d) == divides_both(field, d, a, b)
 
   if n > 0 {
     remainder_passes(field, a, b, d, n - 1)
     before = Polynomial.gcd<R>.given(a, b).after(n - 1).sequence
-    subresultants.advance_takes_a_remainder(ring, before)
+    sound_passes(a, b, n - 1)
     subresultants.advance_keeps_the_divisors(field, ring, before, d)
     prove before.advanced() returns _
   }
