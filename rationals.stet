@@ -13,6 +13,7 @@ import ./rings { CommutativeRing, IntegralDomain, OrderedField, Ring, RingWithIn
 // A fraction in its lowest terms, with a positive denominator, so `==` compares values.
 pub type Rational { pub readonly numerator: Integer, pub readonly denominator: Integer }
   where denominator.sign() > 0
+  // This and the claims below depend on two functions that the big package only tests.
   claim if big_finds_factors() { are_coprime(@numerator.value(), @denominator.value()) }
 
 Rational is Equal
@@ -23,8 +24,7 @@ pub Rational is Shown {
   }
 }
 
-// The number is top / bottom. Claims say that only if big_finds_factors(), as its tests say it
-// does.
+// The number is top / bottom, which needn't be in their lowest terms.
 pub spec fn Rational.is_fraction(self, top: Int, bottom: Int) -> Bool {
   bottom != 0 and @top() * bottom == top * @bottom()
 }

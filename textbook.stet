@@ -9,8 +9,8 @@ part proofs/textbook/repeated_roots, proofs/textbook/sign_changes, proofs/textbo
 part proofs/textbook/locating_roots
 
 import ./laws {
-  Extension, extends, are_elements, compare, is_at_most, is_below, is_ordered_field, is_domain,
-  is_element, is_field, is_nonzero, is_ring, use_laws,
+  Extension, are_elements, compare, extends, is_at_most, is_below, is_domain, is_element, is_field,
+  is_nonzero, is_ordered_field, is_ring, use_laws,
 }
 import ./rings { OrderedField, Ring, RingWithInverses }
 

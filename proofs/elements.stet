@@ -2,7 +2,7 @@
 
 part of laws
 
-pub proof fn about_a_sum<R: Ring>(ring: R, a: R.Element, b: R.Element) {
+internal proof fn about_a_sum<R: Ring>(ring: R, a: R.Element, b: R.Element) {
   require is_ring(ring), is_element(ring, a), is_element(ring, b)
 
   about is_ring(ring), ring.add(a, b)
@@ -12,7 +12,7 @@ pub proof fn about_a_sum<R: Ring>(ring: R, a: R.Element, b: R.Element) {
   use_laws(ring, a, b, b)
 }
 
-pub proof fn about_a_product<R: Ring>(ring: R, a: R.Element, b: R.Element) {
+internal proof fn about_a_product<R: Ring>(ring: R, a: R.Element, b: R.Element) {
   require is_ring(ring), is_element(ring, a), is_element(ring, b)
 
   about is_ring(ring), ring.mul(a, b)
@@ -27,7 +27,7 @@ pub proof fn about_a_product<R: Ring>(ring: R, a: R.Element, b: R.Element) {
   zero_laws(ring, b)
 }
 
-pub proof fn about_a_negative<R: Ring>(ring: R, a: R.Element) {
+internal proof fn about_a_negative<R: Ring>(ring: R, a: R.Element) {
   require is_ring(ring), is_element(ring, a)
 
   about is_ring(ring), ring.neg(a)
@@ -36,7 +36,7 @@ pub proof fn about_a_negative<R: Ring>(ring: R, a: R.Element) {
   use_laws(ring, a, a, a)
 }
 
-pub proof fn about_a_difference<R: Ring>(ring: R, a: R.Element, b: R.Element) {
+internal proof fn about_a_difference<R: Ring>(ring: R, a: R.Element, b: R.Element) {
   require is_ring(ring), is_element(ring, a), is_element(ring, b)
 
   about is_ring(ring), ring.sub(a, b)
@@ -45,7 +45,7 @@ pub proof fn about_a_difference<R: Ring>(ring: R, a: R.Element, b: R.Element) {
   use_laws(ring, a, b, b)
 }
 
-pub proof fn swap_middle_terms<R: Ring>(
+internal proof fn swap_middle_terms<R: Ring>(
   ring: R,
   a: R.Element,
   b: R.Element,
@@ -62,14 +62,14 @@ pub proof fn swap_middle_terms<R: Ring>(
   use_laws(ring, a, c, ring.add(b, d))
 }
 
-pub proof fn cancel_a_summand<R: Ring>(ring: R, a: R.Element, b: R.Element) {
+internal proof fn cancel_a_summand<R: Ring>(ring: R, a: R.Element, b: R.Element) {
   require is_ring(ring), is_element(ring, a), is_element(ring, b)
   claim ring.add(ring.neg(a), ring.add(a, b)) == b
 
   use_laws(ring, ring.neg(a), a, b)
 }
 
-pub proof fn negatives_in_products<R: Ring>(ring: R, a: R.Element, b: R.Element) {
+internal proof fn negatives_in_products<R: Ring>(ring: R, a: R.Element, b: R.Element) {
   require is_ring(ring), is_element(ring, a), is_element(ring, b)
   claim ring.mul(ring.neg(a), b) == ring.neg(ring.mul(a, b))
   claim ring.mul(a, ring.neg(b)) == ring.neg(ring.mul(a, b))
@@ -80,7 +80,7 @@ pub proof fn negatives_in_products<R: Ring>(ring: R, a: R.Element, b: R.Element)
   cancel_a_summand(ring, ring.mul(a, b), ring.mul(a, ring.neg(b)))
 }
 
-pub proof fn about_a_domain<R: Ring>(ring: R) {
+internal proof fn about_a_domain<R: Ring>(ring: R) {
   require is_domain(ring)
 
   about is_domain(ring)
@@ -90,7 +90,7 @@ pub proof fn about_a_domain<R: Ring>(ring: R) {
   unfold has_no_zero_divisors(ring)
 }
 
-pub proof fn about_a_product_in_a_domain<R: Ring>(ring: R, a: R.Element, b: R.Element) {
+internal proof fn about_a_product_in_a_domain<R: Ring>(ring: R, a: R.Element, b: R.Element) {
   require is_domain(ring), is_element(ring, a), is_element(ring, b)
 
   about is_domain(ring), ring.mul(a, b)
@@ -102,7 +102,7 @@ pub proof fn about_a_product_in_a_domain<R: Ring>(ring: R, a: R.Element, b: R.El
   swap_last_factors(ring, a, a, b)
 }
 
-pub proof fn about_a_field<F: RingWithInverses>(field: F) {
+internal proof fn about_a_field<F: RingWithInverses>(field: F) {
   require is_field(field)
 
   about is_field(field)
@@ -111,7 +111,7 @@ pub proof fn about_a_field<F: RingWithInverses>(field: F) {
   unfold is_field(field)
 }
 
-pub proof fn about_a_reciprocal<F: RingWithInverses>(field: F, a: F.Element) {
+internal proof fn about_a_reciprocal<F: RingWithInverses>(field: F, a: F.Element) {
   require is_field(field), is_nonzero(field, a)
 
   about reciprocal(field, a)
@@ -124,7 +124,7 @@ pub proof fn about_a_reciprocal<F: RingWithInverses>(field: F, a: F.Element) {
   unfold reciprocal(field, a)
 }
 
-pub proof fn about_an_extension<R: Ring, K: Extension<R>>(field: K, ring: R) {
+internal proof fn about_an_extension<R: Ring, K: Extension<R>>(field: K, ring: R) {
   require extends(field, ring)
 
   about extends(field, ring)
@@ -134,7 +134,7 @@ pub proof fn about_an_extension<R: Ring, K: Extension<R>>(field: K, ring: R) {
   unfold embeds(field, ring)
 }
 
-pub proof fn use_the_embedding<R: Ring, K: Extension<R>>(
+internal proof fn use_the_embedding<R: Ring, K: Extension<R>>(
   field: K,
   ring: R,
   a: R.Element,
@@ -147,7 +147,7 @@ pub proof fn use_the_embedding<R: Ring, K: Extension<R>>(
   unfold embeds(field, ring)
 }
 
-pub proof fn about_an_image<R: Ring, K: Extension<R>>(field: K, ring: R, a: R.Element) {
+internal proof fn about_an_image<R: Ring, K: Extension<R>>(field: K, ring: R, a: R.Element) {
   require extends(field, ring), is_element(ring, a)
 
   about extends(field, ring), field.embed(a)
@@ -156,7 +156,7 @@ pub proof fn about_an_image<R: Ring, K: Extension<R>>(field: K, ring: R, a: R.El
   use_the_embedding(field, ring, a, a)
 }
 
-pub proof fn image_of_a_negative<R: Ring, K: Extension<R>>(field: K, ring: R, a: R.Element) {
+internal proof fn image_of_a_negative<R: Ring, K: Extension<R>>(field: K, ring: R, a: R.Element) {
   require extends(field, ring), is_element(ring, a)
   claim field.embed(ring.neg(a)) == field.neg(field.embed(a))
 
@@ -164,7 +164,7 @@ pub proof fn image_of_a_negative<R: Ring, K: Extension<R>>(field: K, ring: R, a:
   cancel_a_summand(field, field.embed(a), field.embed(ring.neg(a)))
 }
 
-pub proof fn about_an_exact_quotient<R: IntegralDomain>(ring: R, a: R.Element, b: R.Element) {
+internal proof fn about_an_exact_quotient<R: IntegralDomain>(ring: R, a: R.Element, b: R.Element) {
   require has_true_quotients(ring), is_element(ring, a), is_nonzero(ring, b)
 
   about has_true_quotients(ring), ring.exact_quotient(a, b)
@@ -173,7 +173,7 @@ pub proof fn about_an_exact_quotient<R: IntegralDomain>(ring: R, a: R.Element, b
   unfold has_true_quotients(ring)
 }
 
-pub proof fn negative_of_a_sum<R: Ring>(ring: R, a: R.Element, b: R.Element) {
+internal proof fn negative_of_a_sum<R: Ring>(ring: R, a: R.Element, b: R.Element) {
   require is_ring(ring), is_element(ring, a), is_element(ring, b)
   claim ring.neg(ring.add(a, b)) == ring.add(ring.neg(a), ring.neg(b))
   claim ring.neg(ring.neg(a)) == a

@@ -2,7 +2,7 @@
 
 part of laws
 
-pub proof fn about_an_ordered_field<F: OrderedField>(field: F) {
+internal proof fn about_an_ordered_field<F: OrderedField>(field: F) {
   require is_ordered_field(field)
 
   about is_ordered_field(field)
@@ -12,7 +12,7 @@ pub proof fn about_an_ordered_field<F: OrderedField>(field: F) {
   unfold has_an_order(field)
 }
 
-pub proof fn use_the_order<F: OrderedField>(field: F, a: F.Element, b: F.Element) {
+internal proof fn use_the_order<F: OrderedField>(field: F, a: F.Element, b: F.Element) {
   require is_ordered_field(field), is_element(field, a), is_element(field, b)
   claim order_holds(field, a, b)
 
@@ -20,7 +20,7 @@ pub proof fn use_the_order<F: OrderedField>(field: F, a: F.Element, b: F.Element
   unfold has_an_order(field)
 }
 
-pub proof fn sign_of_a_negative<F: OrderedField>(field: F, a: F.Element) {
+internal proof fn sign_of_a_negative<F: OrderedField>(field: F, a: F.Element) {
   require is_ordered_field(field), is_element(field, a)
 
   about is_ordered_field(field), field.neg(a)
@@ -29,7 +29,7 @@ pub proof fn sign_of_a_negative<F: OrderedField>(field: F, a: F.Element) {
   use_the_order(field, a, a)
 }
 
-pub proof fn sign_of_a_product<F: OrderedField>(field: F, a: F.Element, b: F.Element) {
+internal proof fn sign_of_a_product<F: OrderedField>(field: F, a: F.Element, b: F.Element) {
   require is_ordered_field(field), is_element(field, a), is_element(field, b)
 
   about is_ordered_field(field), field.mul(a, b)
@@ -40,7 +40,7 @@ pub proof fn sign_of_a_product<F: OrderedField>(field: F, a: F.Element, b: F.Ele
   negatives_in_products(field, a, field.neg(b))
 }
 
-pub proof fn sign_of_a_sum<F: OrderedField>(field: F, a: F.Element, b: F.Element) {
+internal proof fn sign_of_a_sum<F: OrderedField>(field: F, a: F.Element, b: F.Element) {
   require is_ordered_field(field), is_element(field, a), is_element(field, b)
 
   about is_ordered_field(field), field.add(a, b)
@@ -51,7 +51,7 @@ pub proof fn sign_of_a_sum<F: OrderedField>(field: F, a: F.Element, b: F.Element
   negative_of_a_sum(field, a, b)
 }
 
-pub proof fn one_is_positive<F: OrderedField>(field: F) {
+internal proof fn one_is_positive<F: OrderedField>(field: F) {
   require is_ordered_field(field)
 
   about is_ordered_field(field)
@@ -60,7 +60,7 @@ pub proof fn one_is_positive<F: OrderedField>(field: F) {
   sign_of_a_product(field, field.one(), field.one())
 }
 
-pub proof fn about_a_comparison<F: OrderedField>(field: F, a: F.Element, b: F.Element) {
+internal proof fn about_a_comparison<F: OrderedField>(field: F, a: F.Element, b: F.Element) {
   require is_ordered_field(field), is_element(field, a), is_element(field, b)
 
   about compare(field, a, b)
@@ -74,7 +74,7 @@ pub proof fn about_a_comparison<F: OrderedField>(field: F, a: F.Element, b: F.El
   adding_undoes_subtracting(field, a, b)
 }
 
-pub proof fn comparisons_chain<F: OrderedField>(
+internal proof fn comparisons_chain<F: OrderedField>(
   field: F,
   a: F.Element,
   b: F.Element,
@@ -92,7 +92,7 @@ pub proof fn comparisons_chain<F: OrderedField>(
   cancel_a_summand(field, b, field.neg(c))
 }
 
-pub proof fn adding_keeps_order<F: OrderedField>(
+internal proof fn adding_keeps_order<F: OrderedField>(
   field: F,
   a: F.Element,
   b: F.Element,
@@ -107,7 +107,7 @@ pub proof fn adding_keeps_order<F: OrderedField>(
   swap_middle_terms(field, a, c, field.neg(b), field.neg(c))
 }
 
-pub proof fn multiplying_keeps_order<F: OrderedField>(
+internal proof fn multiplying_keeps_order<F: OrderedField>(
   field: F,
   a: F.Element,
   b: F.Element,
@@ -122,7 +122,7 @@ pub proof fn multiplying_keeps_order<F: OrderedField>(
   negatives_in_products(field, b, c)
 }
 
-pub proof fn negating_reverses_order<F: OrderedField>(field: F, a: F.Element, b: F.Element) {
+internal proof fn negating_reverses_order<F: OrderedField>(field: F, a: F.Element, b: F.Element) {
   require is_ordered_field(field), is_element(field, a), is_element(field, b)
   claim compare(field, field.neg(a), field.neg(b)) == compare(field, b, a)
 
@@ -131,7 +131,7 @@ pub proof fn negating_reverses_order<F: OrderedField>(field: F, a: F.Element, b:
   negative_of_a_sum(field, b, b)
 }
 
-pub proof fn half_the_sum_is_between<F: OrderedField>(
+internal proof fn half_the_sum_is_between<F: OrderedField>(
   field: F,
   a: F.Element,
   middle: F.Element,
@@ -150,7 +150,7 @@ pub proof fn half_the_sum_is_between<F: OrderedField>(
   adding_keeps_order(field, middle, b, middle)
 }
 
-pub proof fn magnitude_of_a_product<F: OrderedField>(field: F, a: F.Element, b: F.Element) {
+internal proof fn magnitude_of_a_product<F: OrderedField>(field: F, a: F.Element, b: F.Element) {
   require is_ordered_field(field), is_element(field, a), is_element(field, b)
   claim magnitude(field, field.mul(a, b)) == field.mul(magnitude(field, a), magnitude(field, b))
 
@@ -159,7 +159,7 @@ pub proof fn magnitude_of_a_product<F: OrderedField>(field: F, a: F.Element, b: 
   negative_of_a_sum(field, field.mul(a, b), a)
 }
 
-pub proof fn magnitude_bounds<F: OrderedField>(field: F, a: F.Element) {
+internal proof fn magnitude_bounds<F: OrderedField>(field: F, a: F.Element) {
   spec size = magnitude(field, a)
 
   require is_ordered_field(field), is_element(field, a)
@@ -173,7 +173,7 @@ pub proof fn magnitude_bounds<F: OrderedField>(field: F, a: F.Element) {
 }
 
 // This is the triangle inequality.
-pub proof fn magnitude_of_a_sum<F: OrderedField>(field: F, a: F.Element, b: F.Element) {
+internal proof fn magnitude_of_a_sum<F: OrderedField>(field: F, a: F.Element, b: F.Element) {
   spec less = field.neg(magnitude(field, b))
 
   require is_ordered_field(field), is_element(field, a), is_element(field, b)

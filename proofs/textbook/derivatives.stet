@@ -2,7 +2,7 @@
 
 part of textbook
 
-pub proof fn about_copies<R: Ring>(ring: R, a: R.Element, count: Int) {
+internal proof fn about_copies<R: Ring>(ring: R, a: R.Element, count: Int) {
   require is_ring(ring), is_element(ring, a)
   decreases max(count, 0)
 
@@ -12,7 +12,7 @@ pub proof fn about_copies<R: Ring>(ring: R, a: R.Element, count: Int) {
   if count > 0 { about_copies(ring, a, count - 1) }
 }
 
-pub proof fn copies_add_up<R: Ring>(ring: R, a: R.Element, m: Int, n: Int) {
+internal proof fn copies_add_up<R: Ring>(ring: R, a: R.Element, m: Int, n: Int) {
   require is_ring(ring), is_element(ring, a), m >= 0, n >= 0
   decreases n
   claim ring.add(copies(ring, a, m), copies(ring, a, n)) == copies(ring, a, m + n)
@@ -38,7 +38,7 @@ proof fn derivative_slopes<R: Ring>(ring: R, a: [R.Element], k: Int) {
   trimming_keeps_terms(ring, terms, k)
 }
 
-pub proof fn about_a_derivative<R: Ring>(ring: R, a: [R.Element]) {
+internal proof fn about_a_derivative<R: Ring>(ring: R, a: [R.Element]) {
   require is_polynomial(ring, a)
 
   about derivative(ring, a)
@@ -47,7 +47,7 @@ pub proof fn about_a_derivative<R: Ring>(ring: R, a: [R.Element]) {
   derivative_slopes(ring, a, 0)
 }
 
-pub proof fn derivative_term<R: Ring>(ring: R, a: [R.Element], k: Int) {
+internal proof fn derivative_term<R: Ring>(ring: R, a: [R.Element], k: Int) {
   require is_polynomial(ring, a)
 
   about at(ring, derivative(ring, a), k)

@@ -2,7 +2,7 @@
 
 part of textbook
 
-pub proof fn adding_undoes_minus<R: Ring>(ring: R, a: [R.Element], b: [R.Element]) {
+internal proof fn adding_undoes_minus<R: Ring>(ring: R, a: [R.Element], b: [R.Element]) {
   require is_polynomial(ring, a), is_polynomial(ring, b)
   claim plus(ring, minus(ring, a, b), b) == a and minus(ring, plus(ring, a, b), b) == a
 
@@ -11,7 +11,12 @@ pub proof fn adding_undoes_minus<R: Ring>(ring: R, a: [R.Element], b: [R.Element
   plus_associates(ring, a, b, negated(ring, b))
 }
 
-pub proof fn difference_times<R: Ring>(ring: R, a: [R.Element], b: [R.Element], c: [R.Element]) {
+internal proof fn difference_times<R: Ring>(
+  ring: R,
+  a: [R.Element],
+  b: [R.Element],
+  c: [R.Element],
+) {
   require is_polynomial(ring, a), is_polynomial(ring, b), is_polynomial(ring, c)
   claim times(ring, minus(ring, a, b), c) == minus(ring, times(ring, a, c), times(ring, b, c))
 
@@ -19,7 +24,7 @@ pub proof fn difference_times<R: Ring>(ring: R, a: [R.Element], b: [R.Element], 
   scaled_times(ring, ring.neg(ring.one()), b, c)
 }
 
-pub proof fn degrees_add<R: Ring>(ring: R, a: [R.Element], b: [R.Element]) {
+internal proof fn degrees_add<R: Ring>(ring: R, a: [R.Element], b: [R.Element]) {
   require is_domain(ring), is_polynomial(ring, a), is_polynomial(ring, b), a.size > 0, b.size > 0
   decreases a.size
   claim times(ring, a, b).size == a.size + b.size - 1
@@ -29,7 +34,12 @@ pub proof fn degrees_add<R: Ring>(ring: R, a: [R.Element], b: [R.Element]) {
   prove at(ring, times(ring, a, b), a.size + b.size - 2) != ring.zero()
 }
 
-pub proof fn cancel_a_factor<R: Ring>(ring: R, a: [R.Element], b: [R.Element], d: [R.Element]) {
+internal proof fn cancel_a_factor<R: Ring>(
+  ring: R,
+  a: [R.Element],
+  b: [R.Element],
+  d: [R.Element],
+) {
   require is_domain(ring), is_polynomial(ring, a), is_polynomial(ring, b), is_polynomial(ring, d)
   require d.size > 0, times(ring, a, d) == times(ring, b, d)
   claim a == b
@@ -40,7 +50,7 @@ pub proof fn cancel_a_factor<R: Ring>(ring: R, a: [R.Element], b: [R.Element], d
   adding_undoes_minus(ring, a, b)
 }
 
-pub proof fn about_a_quotient<F: RingWithInverses>(field: F, a: [F.Element], b: [F.Element]) {
+internal proof fn about_a_quotient<F: RingWithInverses>(field: F, a: [F.Element], b: [F.Element]) {
   require is_field(field), is_polynomial(field, a), is_polynomial(field, b)
   decreases a.size
 
@@ -80,7 +90,11 @@ pub proof fn about_a_quotient<F: RingWithInverses>(field: F, a: [F.Element], b: 
   }
 }
 
-pub proof fn divides_its_multiple<F: RingWithInverses>(field: F, q: [F.Element], d: [F.Element]) {
+internal proof fn divides_its_multiple<F: RingWithInverses>(
+  field: F,
+  q: [F.Element],
+  d: [F.Element],
+) {
   spec a = times(field, q, d)
 
   require is_field(field), is_polynomial(field, q), is_polynomial(field, d)
@@ -93,7 +107,7 @@ pub proof fn divides_its_multiple<F: RingWithInverses>(field: F, q: [F.Element],
   adding_undoes_minus(field, q, quotient(field, a, d))
 }
 
-pub proof fn divides_itself_and_zero<F: RingWithInverses>(field: F, d: [F.Element]) {
+internal proof fn divides_itself_and_zero<F: RingWithInverses>(field: F, d: [F.Element]) {
   require is_field(field), is_polynomial(field, d)
   claim divides(field, d, d) and divides(field, d, [])
 
@@ -102,7 +116,7 @@ pub proof fn divides_itself_and_zero<F: RingWithInverses>(field: F, d: [F.Elemen
   divides_its_multiple(field, [], d)
 }
 
-pub proof fn divides_a_product<F: RingWithInverses>(
+internal proof fn divides_a_product<F: RingWithInverses>(
   field: F,
   d: [F.Element],
   q: [F.Element],
@@ -115,7 +129,7 @@ pub proof fn divides_a_product<F: RingWithInverses>(
   divides_its_multiple(field, times(field, q, quotient(field, a, d)), d)
 }
 
-pub proof fn constants_dont_affect_divisors<F: RingWithInverses>(
+internal proof fn constants_dont_affect_divisors<F: RingWithInverses>(
   field: F,
   d: [F.Element],
   c: F.Element,
@@ -133,7 +147,7 @@ pub proof fn constants_dont_affect_divisors<F: RingWithInverses>(
 }
 
 // This is why each step of Euclid's algorithm keeps the common divisors.
-pub proof fn divides_a_remainder<F: RingWithInverses>(
+internal proof fn divides_a_remainder<F: RingWithInverses>(
   field: F,
   d: [F.Element],
   q: [F.Element],
@@ -157,7 +171,7 @@ pub proof fn divides_a_remainder<F: RingWithInverses>(
   divides_its_multiple(field, minus(field, in_a, in_qb), d)
 }
 
-pub proof fn euclid_has_the_common_divisors<F: RingWithInverses>(
+internal proof fn euclid_has_the_common_divisors<F: RingWithInverses>(
   field: F,
   d: [F.Element],
   a: [F.Element],
@@ -176,7 +190,7 @@ pub proof fn euclid_has_the_common_divisors<F: RingWithInverses>(
   }
 }
 
-pub proof fn mutual_divisors_are_multiples<F: RingWithInverses>(
+internal proof fn mutual_divisors_are_multiples<F: RingWithInverses>(
   field: F,
   a: [F.Element],
   b: [F.Element],
@@ -196,7 +210,7 @@ pub proof fn mutual_divisors_are_multiples<F: RingWithInverses>(
   }
 }
 
-pub proof fn no_remainder_from_a_divisor<F: RingWithInverses>(
+internal proof fn no_remainder_from_a_divisor<F: RingWithInverses>(
   field: F,
   q: [F.Element],
   c: F.Element,

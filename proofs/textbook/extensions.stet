@@ -2,7 +2,12 @@
 
 part of textbook
 
-pub proof fn embedded_term<R: Ring, K: Extension<R>>(field: K, ring: R, a: [R.Element], k: Int) {
+internal proof fn embedded_term<R: Ring, K: Extension<R>>(
+  field: K,
+  ring: R,
+  a: [R.Element],
+  k: Int,
+) {
   require extends(field, ring)
 
   about at(field, embedded(field, ring, a), k)
@@ -13,7 +18,7 @@ pub proof fn embedded_term<R: Ring, K: Extension<R>>(field: K, ring: R, a: [R.El
   unfold at(ring, a, k)
 }
 
-pub proof fn about_embedded<R: Ring, K: Extension<R>>(field: K, ring: R, a: [R.Element]) {
+internal proof fn about_embedded<R: Ring, K: Extension<R>>(field: K, ring: R, a: [R.Element]) {
   spec image = embedded(field, ring, a)
 
   require extends(field, ring), is_polynomial(ring, a)
@@ -25,7 +30,7 @@ pub proof fn about_embedded<R: Ring, K: Extension<R>>(field: K, ring: R, a: [R.E
   unfold is_polynomial(field, image)
 }
 
-pub proof fn embedded_sum<R: Ring, K: Extension<R>>(
+internal proof fn embedded_sum<R: Ring, K: Extension<R>>(
   field: K,
   ring: R,
   a: [R.Element],
@@ -45,7 +50,7 @@ pub proof fn embedded_sum<R: Ring, K: Extension<R>>(
   term_by_term(field, left, right)
 }
 
-pub proof fn embedded_multiple<R: Ring, K: Extension<R>>(
+internal proof fn embedded_multiple<R: Ring, K: Extension<R>>(
   field: K,
   ring: R,
   factor: R.Element,
@@ -65,7 +70,7 @@ pub proof fn embedded_multiple<R: Ring, K: Extension<R>>(
   term_by_term(field, left, right)
 }
 
-pub proof fn embedded_product<R: Ring, K: Extension<R>>(
+internal proof fn embedded_product<R: Ring, K: Extension<R>>(
   field: K,
   ring: R,
   a: [R.Element],
@@ -94,7 +99,7 @@ pub proof fn embedded_product<R: Ring, K: Extension<R>>(
   }
 }
 
-pub proof fn embedded_value<R: Ring, K: Extension<R>>(
+internal proof fn embedded_value<R: Ring, K: Extension<R>>(
   field: K,
   ring: R,
   a: [R.Element],
@@ -129,7 +134,7 @@ proof fn embedded_ones<R: Ring, K: Extension<R>>(field: K, ring: R, count: Int) 
   }
 }
 
-pub proof fn embedded_derivative<R: Ring, K: Extension<R>>(field: K, ring: R, a: [R.Element]) {
+internal proof fn embedded_derivative<R: Ring, K: Extension<R>>(field: K, ring: R, a: [R.Element]) {
   spec left = embedded(field, ring, derivative(ring, a))
   spec right = derivative(field, embedded(field, ring, a))
 
@@ -145,7 +150,7 @@ pub proof fn embedded_derivative<R: Ring, K: Extension<R>>(field: K, ring: R, a:
   term_by_term(field, left, right)
 }
 
-pub proof fn about_the_reals_for_a_field<F: OrderedField, K: Extension<F> + OrderedField>(
+internal proof fn about_the_reals_for_a_field<F: OrderedField, K: Extension<F> + OrderedField>(
   reals: K,
   field: F,
 ) {
@@ -157,7 +162,7 @@ pub proof fn about_the_reals_for_a_field<F: OrderedField, K: Extension<F> + Orde
   unfold are_reals_for(reals, field)
 }
 
-pub proof fn sign_of_an_image<F: OrderedField, K: Extension<F> + OrderedField>(
+internal proof fn sign_of_an_image<F: OrderedField, K: Extension<F> + OrderedField>(
   reals: K,
   field: F,
   a: F.Element,
@@ -170,7 +175,7 @@ pub proof fn sign_of_an_image<F: OrderedField, K: Extension<F> + OrderedField>(
   unfold are_reals_for(reals, field)
 }
 
-pub proof fn order_of_images<F: OrderedField, K: Extension<F> + OrderedField>(
+internal proof fn order_of_images<F: OrderedField, K: Extension<F> + OrderedField>(
   reals: K,
   field: F,
   a: F.Element,

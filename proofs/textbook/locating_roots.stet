@@ -4,7 +4,7 @@ part of textbook
 
 // The interval is just the root, or else has it inside, with one sign above it and the other below.
 // The low end may still be another root.
-pub spec fn crosses_at<F: OrderedField>(
+internal spec fn crosses_at<F: OrderedField>(
   field: F,
   p: [F.Element],
   low: F.Element,
@@ -35,7 +35,7 @@ pub spec fn crosses_at<F: OrderedField>(
 }
 
 // Each root in a span makes the count fall.
-pub proof fn roots_are_counted<F: OrderedField>(
+internal proof fn roots_are_counted<F: OrderedField>(
   field: F,
   chain: [List<F.Element>],
   a: F.Element,
@@ -55,7 +55,7 @@ pub proof fn roots_are_counted<F: OrderedField>(
   if higher != b { sturms_theorem(field, chain, higher, b) }
 }
 
-pub proof fn the_only_root_is_a_crossing<F: OrderedField>(
+internal proof fn the_only_root_is_a_crossing<F: OrderedField>(
   field: F,
   chain: [List<F.Element>],
   a: F.Element,
@@ -101,7 +101,7 @@ pub proof fn the_only_root_is_a_crossing<F: OrderedField>(
 }
 
 // At a positive point, excess is the size of p's top term, less the sizes of the others.
-pub spec fn is_excess<F: OrderedField>(field: F, excess: [F.Element], p: [F.Element]) -> Bool {
+internal spec fn is_excess<F: OrderedField>(field: F, excess: [F.Element], p: [F.Element]) -> Bool {
   excess.size == p.size and every k in 0..p.size {
     size = laws.magnitude(field, at(field, p, k))
     at(field, excess, k) == if k == p.size - 1 { size } else { field.neg(size) }
@@ -109,7 +109,7 @@ pub spec fn is_excess<F: OrderedField>(field: F, excess: [F.Element], p: [F.Elem
 }
 
 // If the top term outweighs the others at bound, it does from there on, in both directions.
-pub proof fn the_excess_is_a_floor<F: OrderedField>(
+internal proof fn the_excess_is_a_floor<F: OrderedField>(
   field: F,
   excess: [F.Element],
   p: [F.Element],

@@ -2,7 +2,7 @@
 
 part of textbook
 
-pub proof fn about_times<R: Ring>(ring: R, a: [R.Element], b: [R.Element]) {
+internal proof fn about_times<R: Ring>(ring: R, a: [R.Element], b: [R.Element]) {
   require is_polynomial(ring, a), is_polynomial(ring, b)
   decreases a.size
 
@@ -16,7 +16,7 @@ pub proof fn about_times<R: Ring>(ring: R, a: [R.Element], b: [R.Element]) {
 }
 
 // This is the definition, which also holds if a is zero.
-pub proof fn expand_times<R: Ring>(ring: R, a: [R.Element], b: [R.Element]) {
+internal proof fn expand_times<R: Ring>(ring: R, a: [R.Element], b: [R.Element]) {
   require is_polynomial(ring, a), is_polynomial(ring, b)
   claim times(ring, a, b)
     == plus(ring, scaled(ring, at(ring, a, 0), b), shifted(ring, times(ring, rest(ring, a), b)))
@@ -24,14 +24,14 @@ pub proof fn expand_times<R: Ring>(ring: R, a: [R.Element], b: [R.Element]) {
   unfold times(ring, a, b)
 }
 
-pub proof fn constant_times<R: Ring>(ring: R, c: R.Element, b: [R.Element]) {
+internal proof fn constant_times<R: Ring>(ring: R, c: R.Element, b: [R.Element]) {
   require is_element(ring, c), is_polynomial(ring, b)
   claim times(ring, constant(ring, c), b) == scaled(ring, c, b)
 
   expand_times(ring, constant(ring, c), b)
 }
 
-pub proof fn shifted_times<R: Ring>(ring: R, a: [R.Element], b: [R.Element]) {
+internal proof fn shifted_times<R: Ring>(ring: R, a: [R.Element], b: [R.Element]) {
   require is_polynomial(ring, a), is_polynomial(ring, b)
   claim times(ring, shifted(ring, a), b) == shifted(ring, times(ring, a, b))
 
@@ -39,7 +39,7 @@ pub proof fn shifted_times<R: Ring>(ring: R, a: [R.Element], b: [R.Element]) {
   expand_times(ring, shifted(ring, a), b)
 }
 
-pub proof fn scaled_times<R: Ring>(ring: R, c: R.Element, a: [R.Element], b: [R.Element]) {
+internal proof fn scaled_times<R: Ring>(ring: R, c: R.Element, a: [R.Element], b: [R.Element]) {
   require is_element(ring, c), is_polynomial(ring, a), is_polynomial(ring, b)
   decreases a.size
   claim times(ring, scaled(ring, c, a), b) == scaled(ring, c, times(ring, a, b))
@@ -56,7 +56,7 @@ pub proof fn scaled_times<R: Ring>(ring: R, c: R.Element, a: [R.Element], b: [R.
   }
 }
 
-pub proof fn sum_times<R: Ring>(ring: R, a: [R.Element], b: [R.Element], c: [R.Element]) {
+internal proof fn sum_times<R: Ring>(ring: R, a: [R.Element], b: [R.Element], c: [R.Element]) {
   require is_polynomial(ring, a), is_polynomial(ring, b), is_polynomial(ring, c)
   decreases a.size
   claim times(ring, plus(ring, a, b), c) == plus(ring, times(ring, a, c), times(ring, b, c))
@@ -80,7 +80,12 @@ pub proof fn sum_times<R: Ring>(ring: R, a: [R.Element], b: [R.Element], c: [R.E
   }
 }
 
-pub proof fn times_associates<R: Ring>(ring: R, a: [R.Element], b: [R.Element], c: [R.Element]) {
+internal proof fn times_associates<R: Ring>(
+  ring: R,
+  a: [R.Element],
+  b: [R.Element],
+  c: [R.Element],
+) {
   require is_polynomial(ring, a), is_polynomial(ring, b), is_polynomial(ring, c)
   decreases a.size
   claim times(ring, times(ring, a, b), c) == times(ring, a, times(ring, b, c))
@@ -96,7 +101,7 @@ pub proof fn times_associates<R: Ring>(ring: R, a: [R.Element], b: [R.Element], 
   }
 }
 
-pub proof fn times_one<R: Ring>(ring: R, a: [R.Element]) {
+internal proof fn times_one<R: Ring>(ring: R, a: [R.Element]) {
   spec one = constant(ring, ring.one())
 
   require is_polynomial(ring, a)
@@ -113,7 +118,7 @@ pub proof fn times_one<R: Ring>(ring: R, a: [R.Element]) {
   }
 }
 
-pub proof fn times_commutes<R: Ring>(ring: R, a: [R.Element], b: [R.Element]) {
+internal proof fn times_commutes<R: Ring>(ring: R, a: [R.Element], b: [R.Element]) {
   require laws.commutes(ring), is_polynomial(ring, a), is_polynomial(ring, b)
   decreases a.size + b.size
   claim times(ring, a, b) == times(ring, b, a)
@@ -140,7 +145,7 @@ pub proof fn times_commutes<R: Ring>(ring: R, a: [R.Element], b: [R.Element]) {
   }
 }
 
-pub proof fn about_a_power<R: Ring>(ring: R, a: [R.Element], exponent: Int) {
+internal proof fn about_a_power<R: Ring>(ring: R, a: [R.Element], exponent: Int) {
   require is_polynomial(ring, a)
   decreases max(exponent, 0)
 
@@ -151,7 +156,7 @@ pub proof fn about_a_power<R: Ring>(ring: R, a: [R.Element], exponent: Int) {
   if exponent > 0 { about_a_power(ring, a, exponent - 1) }
 }
 
-pub proof fn powers_multiply<R: Ring>(ring: R, a: [R.Element], m: Int, n: Int) {
+internal proof fn powers_multiply<R: Ring>(ring: R, a: [R.Element], m: Int, n: Int) {
   require is_polynomial(ring, a), m >= 0, n >= 0
   decreases n
   claim times(ring, power(ring, a, m), power(ring, a, n)) == power(ring, a, m + n)
@@ -166,7 +171,7 @@ pub proof fn powers_multiply<R: Ring>(ring: R, a: [R.Element], m: Int, n: Int) {
   }
 }
 
-pub proof fn first_powers<R: Ring>(ring: R, a: [R.Element]) {
+internal proof fn first_powers<R: Ring>(ring: R, a: [R.Element]) {
   require is_polynomial(ring, a)
   claim power(ring, a, 0) == constant(ring, ring.one()) and power(ring, a, 1) == a
 

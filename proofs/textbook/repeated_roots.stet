@@ -2,7 +2,7 @@
 
 part of textbook
 
-pub spec fn is_gcd<F: RingWithInverses>(
+internal spec fn is_gcd<F: RingWithInverses>(
   field: F,
   g: [F.Element],
   a: [F.Element],
@@ -18,7 +18,7 @@ pub spec fn is_gcd<F: RingWithInverses>(
 }
 
 // x is a root of simple just if it's one of p, and then it isn't a repeated one.
-pub spec fn has_root_once<F: OrderedField>(
+internal spec fn has_root_once<F: OrderedField>(
   field: F,
   simple: [F.Element],
   p: [F.Element],
@@ -75,7 +75,7 @@ spec fn root_parts<F: OrderedField>(field: F, p: [F.Element], root: F.Element) -
   RootParts { repeats, of_p: parts.of_p, of_slope: plus(field, parts.of_slope, parts.of_p) }
 }
 
-pub proof fn dividing_by_the_gcd_removes_repeats<F: OrderedField>(
+internal proof fn dividing_by_the_gcd_removes_repeats<F: OrderedField>(
   field: F,
   p: [F.Element],
   simple: [F.Element],
@@ -133,7 +133,7 @@ proof fn cancel_the_repeats<R: Ring>(
   cancel_a_factor(ring, a, times(ring, b, c), d)
 }
 
-pub proof fn constants_dont_affect_roots<F: OrderedField>(
+internal proof fn constants_dont_affect_roots<F: OrderedField>(
   field: F,
   c: F.Element,
   a: [F.Element],

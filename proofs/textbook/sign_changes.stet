@@ -3,19 +3,19 @@
 part of textbook
 
 // The last of the first n signs that isn't zero, if any is.
-pub spec fn last_sign(signs: [Int], n: Int) -> Int {
+internal spec fn last_sign(signs: [Int], n: Int) -> Int {
   if not 0 < n <= signs.size { return 0 }
   if signs[n - 1] != 0 { signs[n - 1] } else { last_sign(signs, n - 1) }
 }
 
 // How often the first n signs change, leaving out zeros.
-pub spec fn changes(signs: [Int], n: Int) -> Int {
+internal spec fn changes(signs: [Int], n: Int) -> Int {
   if not 0 < n <= signs.size { return 0 }
   changes(signs, n - 1) + if signs[n - 1] * last_sign(signs, n - 1) < 0 { 1 } else { 0 }
 }
 
 // The signs along a Sturm chain at any point. A zero after the first sign is between opposite ones.
-pub spec fn are_sturm_signs(signs: [Int]) -> Bool {
+internal spec fn are_sturm_signs(signs: [Int]) -> Bool {
   signs.size > 0 and (signs[0] != 0 or signs.size > 1) and every i in 1..signs.size {
     if signs[i] == 0 {
       i + 1 < signs.size and signs[i - 1] != 0 and signs[i + 1] == -signs[i - 1]

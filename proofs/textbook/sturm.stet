@@ -2,7 +2,11 @@
 
 part of textbook
 
-pub spec fn signs_at<F: OrderedField>(field: F, chain: [List<F.Element>], x: F.Element) -> [Int] {
+internal spec fn signs_at<F: OrderedField>(
+  field: F,
+  chain: [List<F.Element>],
+  x: F.Element,
+) -> [Int] {
   opaque
 
   claim result.size == chain.size
@@ -11,7 +15,7 @@ pub spec fn signs_at<F: OrderedField>(field: F, chain: [List<F.Element>], x: F.E
   chain.map(member => sign_at(field, member, x))
 }
 
-pub inline spec fn changes_at<F: OrderedField>(
+internal inline spec fn changes_at<F: OrderedField>(
   field: F,
   chain: [List<F.Element>],
   x: F.Element,
@@ -20,14 +24,18 @@ pub inline spec fn changes_at<F: OrderedField>(
 }
 
 // Where the first member is zero, the second has the sign of its slope.
-pub spec fn is_sturm_at<F: OrderedField>(field: F, chain: [List<F.Element>], x: F.Element) -> Bool {
+internal spec fn is_sturm_at<F: OrderedField>(
+  field: F,
+  chain: [List<F.Element>],
+  x: F.Element,
+) -> Bool {
   are_sturm_signs(signs_at(field, chain, x))
     and if is_root(field, chain[0], x) {
       sign_at(field, chain[1], x) == sign_at(field, derivative(field, chain[0]), x)
     }
 }
 
-pub spec fn is_sturm_chain<F: OrderedField>(field: F, chain: [List<F.Element>]) -> Bool {
+internal spec fn is_sturm_chain<F: OrderedField>(field: F, chain: [List<F.Element>]) -> Bool {
   opaque
 
   is_real_closed(field)
@@ -38,7 +46,7 @@ pub spec fn is_sturm_chain<F: OrderedField>(field: F, chain: [List<F.Element>]) 
     }
 }
 
-pub proof fn about_the_reals<F: OrderedField>(field: F) {
+internal proof fn about_the_reals<F: OrderedField>(field: F) {
   require is_real_closed(field)
 
   about is_real_closed(field)
@@ -47,7 +55,7 @@ pub proof fn about_the_reals<F: OrderedField>(field: F) {
   unfold is_real_closed(field)
 }
 
-pub proof fn about_a_chain<F: OrderedField>(field: F, chain: [List<F.Element>]) {
+internal proof fn about_a_chain<F: OrderedField>(field: F, chain: [List<F.Element>]) {
   require is_sturm_chain(field, chain)
 
   about is_sturm_chain(field, chain)
@@ -151,7 +159,7 @@ proof fn changes_near<F: OrderedField>(
 }
 
 // x is above a, and at most b.
-pub inline spec fn is_in_span<F: OrderedField>(
+internal inline spec fn is_in_span<F: OrderedField>(
   field: F,
   a: F.Element,
   x: F.Element,
@@ -161,7 +169,7 @@ pub inline spec fn is_in_span<F: OrderedField>(
 }
 
 // From a up to b the count never rises. It falls if b is a root, and only falls if there's a root.
-pub spec fn counts_roots<F: OrderedField>(
+internal spec fn counts_roots<F: OrderedField>(
   field: F,
   chain: [List<F.Element>],
   a: F.Element,
@@ -287,7 +295,7 @@ proof fn the_product_has_every_root<F: OrderedField>(
   }
 }
 
-pub proof fn sturms_theorem<F: OrderedField>(
+internal proof fn sturms_theorem<F: OrderedField>(
   field: F,
   chain: [List<F.Element>],
   a: F.Element,

@@ -2,7 +2,7 @@
 
 part of textbook
 
-pub proof fn about_a_polynomial<R: Ring>(ring: R, a: [R.Element]) {
+internal proof fn about_a_polynomial<R: Ring>(ring: R, a: [R.Element]) {
   require is_polynomial(ring, a)
 
   about is_polynomial(ring, a)
@@ -14,14 +14,14 @@ pub proof fn about_a_polynomial<R: Ring>(ring: R, a: [R.Element]) {
   unfold at(ring, a, a.size - 1)
 }
 
-pub proof fn about_a_listed_term<R: Ring>(ring: R, a: [R.Element], k: Int) {
+internal proof fn about_a_listed_term<R: Ring>(ring: R, a: [R.Element], k: Int) {
   about at(ring, a, k)
   claim if 0 <= k < a.size { at(ring, a, k) == a[k] }
 
   unfold at(ring, a, k)
 }
 
-pub proof fn about_a_coefficient<R: Ring>(ring: R, a: [R.Element], k: Int) {
+internal proof fn about_a_coefficient<R: Ring>(ring: R, a: [R.Element], k: Int) {
   require is_polynomial(ring, a)
 
   about is_polynomial(ring, a), at(ring, a, k)
@@ -32,7 +32,7 @@ pub proof fn about_a_coefficient<R: Ring>(ring: R, a: [R.Element], k: Int) {
   unfold at(ring, a, k)
 }
 
-pub proof fn trimming_makes_a_polynomial<R: Ring>(ring: R, a: [R.Element]) {
+internal proof fn trimming_makes_a_polynomial<R: Ring>(ring: R, a: [R.Element]) {
   require is_ring(ring), are_elements(ring, a)
   decreases a.size
   claim is_polynomial(ring, trim(ring, a)) and trim(ring, a).size <= a.size
@@ -42,7 +42,7 @@ pub proof fn trimming_makes_a_polynomial<R: Ring>(ring: R, a: [R.Element]) {
   if a.size > 0 { trimming_makes_a_polynomial(ring, a[..a.size - 1]) }
 }
 
-pub proof fn trimming_keeps_terms<R: Ring>(ring: R, a: [R.Element], k: Int) {
+internal proof fn trimming_keeps_terms<R: Ring>(ring: R, a: [R.Element], k: Int) {
   decreases a.size
   claim at(ring, trim(ring, a), k) == if 0 <= k < a.size { a[k] } else { ring.zero() }
 
@@ -51,7 +51,7 @@ pub proof fn trimming_keeps_terms<R: Ring>(ring: R, a: [R.Element], k: Int) {
   if a.size > 0 { trimming_keeps_terms(ring, a[..a.size - 1], k) }
 }
 
-pub proof fn about_a_constant<R: Ring>(ring: R, c: R.Element) {
+internal proof fn about_a_constant<R: Ring>(ring: R, c: R.Element) {
   require is_ring(ring), is_element(ring, c)
 
   about constant(ring, c)
@@ -61,7 +61,7 @@ pub proof fn about_a_constant<R: Ring>(ring: R, c: R.Element) {
   trimming_makes_a_polynomial(ring, [c])
 }
 
-pub proof fn constant_term<R: Ring>(ring: R, c: R.Element, k: Int) {
+internal proof fn constant_term<R: Ring>(ring: R, c: R.Element, k: Int) {
   about at(ring, constant(ring, c), k)
   claim at(ring, constant(ring, c), k) == if k == 0 { c } else { ring.zero() }
 
@@ -69,7 +69,7 @@ pub proof fn constant_term<R: Ring>(ring: R, c: R.Element, k: Int) {
   trimming_keeps_terms(ring, [c], k)
 }
 
-pub proof fn about_plus<R: Ring>(ring: R, a: [R.Element], b: [R.Element]) {
+internal proof fn about_plus<R: Ring>(ring: R, a: [R.Element], b: [R.Element]) {
   require is_polynomial(ring, a), is_polynomial(ring, b)
 
   about plus(ring, a, b)
@@ -80,7 +80,7 @@ pub proof fn about_plus<R: Ring>(ring: R, a: [R.Element], b: [R.Element]) {
   trimming_makes_a_polynomial(ring, sums)
 }
 
-pub proof fn plus_term<R: Ring>(ring: R, a: [R.Element], b: [R.Element], k: Int) {
+internal proof fn plus_term<R: Ring>(ring: R, a: [R.Element], b: [R.Element], k: Int) {
   require is_polynomial(ring, a), is_polynomial(ring, b)
 
   about at(ring, plus(ring, a, b), k)
@@ -91,7 +91,7 @@ pub proof fn plus_term<R: Ring>(ring: R, a: [R.Element], b: [R.Element], k: Int)
   trimming_keeps_terms(ring, sums, k)
 }
 
-pub proof fn about_scaled<R: Ring>(ring: R, factor: R.Element, a: [R.Element]) {
+internal proof fn about_scaled<R: Ring>(ring: R, factor: R.Element, a: [R.Element]) {
   require is_polynomial(ring, a), is_element(ring, factor)
 
   about scaled(ring, factor, a)
@@ -102,7 +102,7 @@ pub proof fn about_scaled<R: Ring>(ring: R, factor: R.Element, a: [R.Element]) {
   trimming_makes_a_polynomial(ring, a.map(c => ring.mul(factor, c)))
 }
 
-pub proof fn scaled_term<R: Ring>(ring: R, factor: R.Element, a: [R.Element], k: Int) {
+internal proof fn scaled_term<R: Ring>(ring: R, factor: R.Element, a: [R.Element], k: Int) {
   require is_polynomial(ring, a), is_element(ring, factor)
 
   about at(ring, scaled(ring, factor, a), k)
@@ -113,7 +113,7 @@ pub proof fn scaled_term<R: Ring>(ring: R, factor: R.Element, a: [R.Element], k:
   trimming_keeps_terms(ring, a.map(c => ring.mul(factor, c)), k)
 }
 
-pub proof fn about_shifted<R: Ring>(ring: R, a: [R.Element]) {
+internal proof fn about_shifted<R: Ring>(ring: R, a: [R.Element]) {
   require is_polynomial(ring, a)
 
   about shifted(ring, a)
@@ -124,7 +124,7 @@ pub proof fn about_shifted<R: Ring>(ring: R, a: [R.Element]) {
   trimming_makes_a_polynomial(ring, [ring.zero()] + a)
 }
 
-pub proof fn shifted_term<R: Ring>(ring: R, a: [R.Element], k: Int) {
+internal proof fn shifted_term<R: Ring>(ring: R, a: [R.Element], k: Int) {
   about at(ring, shifted(ring, a), k)
   claim at(ring, shifted(ring, a), k) == at(ring, a, k - 1)
 
@@ -133,7 +133,7 @@ pub proof fn shifted_term<R: Ring>(ring: R, a: [R.Element], k: Int) {
   trimming_keeps_terms(ring, [ring.zero()] + a, k)
 }
 
-pub proof fn about_the_rest<R: Ring>(ring: R, a: [R.Element]) {
+internal proof fn about_the_rest<R: Ring>(ring: R, a: [R.Element]) {
   require is_polynomial(ring, a)
 
   about rest(ring, a)
@@ -144,7 +144,7 @@ pub proof fn about_the_rest<R: Ring>(ring: R, a: [R.Element]) {
   unfold is_polynomial(ring, rest(ring, a))
 }
 
-pub proof fn rest_term<R: Ring>(ring: R, a: [R.Element], k: Int) {
+internal proof fn rest_term<R: Ring>(ring: R, a: [R.Element], k: Int) {
   about at(ring, rest(ring, a), k)
   claim at(ring, rest(ring, a), k) == if k < 0 { ring.zero() } else { at(ring, a, k + 1) }
 
@@ -154,7 +154,7 @@ pub proof fn rest_term<R: Ring>(ring: R, a: [R.Element], k: Int) {
 }
 
 // Polynomials with the same coefficients are the same list.
-pub proof fn term_by_term<R: Ring>(ring: R, a: [R.Element], b: [R.Element]) {
+internal proof fn term_by_term<R: Ring>(ring: R, a: [R.Element], b: [R.Element]) {
   require is_polynomial(ring, a), is_polynomial(ring, b)
   require every k in 0..max(a.size, b.size) { at(ring, a, k) == at(ring, b, k) }
   claim a == b
@@ -166,7 +166,7 @@ pub proof fn term_by_term<R: Ring>(ring: R, a: [R.Element], b: [R.Element]) {
   }
 }
 
-pub proof fn plus_laws<R: Ring>(ring: R, a: [R.Element], b: [R.Element]) {
+internal proof fn plus_laws<R: Ring>(ring: R, a: [R.Element], b: [R.Element]) {
   require is_polynomial(ring, a), is_polynomial(ring, b)
 
   about plus(ring, a, b)
@@ -177,7 +177,7 @@ pub proof fn plus_laws<R: Ring>(ring: R, a: [R.Element], b: [R.Element]) {
   if b.size == 0 { term_by_term(ring, plus(ring, a, b), a) }
 }
 
-pub proof fn scaling_by_zero_or_one<R: Ring>(ring: R, factor: R.Element, a: [R.Element]) {
+internal proof fn scaling_by_zero_or_one<R: Ring>(ring: R, factor: R.Element, a: [R.Element]) {
   require is_polynomial(ring, a), is_element(ring, factor)
 
   about scaled(ring, factor, a)
@@ -187,7 +187,12 @@ pub proof fn scaling_by_zero_or_one<R: Ring>(ring: R, factor: R.Element, a: [R.E
   if factor == ring.one() { term_by_term(ring, scaled(ring, factor, a), a) }
 }
 
-pub proof fn plus_associates<R: Ring>(ring: R, a: [R.Element], b: [R.Element], c: [R.Element]) {
+internal proof fn plus_associates<R: Ring>(
+  ring: R,
+  a: [R.Element],
+  b: [R.Element],
+  c: [R.Element],
+) {
   spec (left, right) = (plus(ring, plus(ring, a, b), c), plus(ring, a, plus(ring, b, c)))
 
   require is_polynomial(ring, a), is_polynomial(ring, b), is_polynomial(ring, c)
@@ -201,7 +206,7 @@ pub proof fn plus_associates<R: Ring>(ring: R, a: [R.Element], b: [R.Element], c
   term_by_term(ring, left, right)
 }
 
-pub proof fn swap_middle_summands<R: Ring>(
+internal proof fn swap_middle_summands<R: Ring>(
   ring: R,
   a: [R.Element],
   b: [R.Element],
@@ -219,7 +224,12 @@ pub proof fn swap_middle_summands<R: Ring>(
   plus_associates(ring, a, c, plus(ring, b, d))
 }
 
-pub proof fn scaling_a_sum<R: Ring>(ring: R, factor: R.Element, a: [R.Element], b: [R.Element]) {
+internal proof fn scaling_a_sum<R: Ring>(
+  ring: R,
+  factor: R.Element,
+  a: [R.Element],
+  b: [R.Element],
+) {
   spec left = scaled(ring, factor, plus(ring, a, b))
   spec right = plus(ring, scaled(ring, factor, a), scaled(ring, factor, b))
 
@@ -234,7 +244,7 @@ pub proof fn scaling_a_sum<R: Ring>(ring: R, factor: R.Element, a: [R.Element], 
   term_by_term(ring, left, right)
 }
 
-pub proof fn scaling_by_a_sum<R: Ring>(ring: R, c: R.Element, d: R.Element, a: [R.Element]) {
+internal proof fn scaling_by_a_sum<R: Ring>(ring: R, c: R.Element, d: R.Element, a: [R.Element]) {
   spec left = scaled(ring, ring.add(c, d), a)
   spec right = plus(ring, scaled(ring, c, a), scaled(ring, d, a))
 
@@ -249,7 +259,7 @@ pub proof fn scaling_by_a_sum<R: Ring>(ring: R, c: R.Element, d: R.Element, a: [
   term_by_term(ring, left, right)
 }
 
-pub proof fn scaling_twice<R: Ring>(ring: R, c: R.Element, d: R.Element, a: [R.Element]) {
+internal proof fn scaling_twice<R: Ring>(ring: R, c: R.Element, d: R.Element, a: [R.Element]) {
   spec (left, right) = (scaled(ring, c, scaled(ring, d, a)), scaled(ring, ring.mul(c, d), a))
 
   require is_element(ring, c), is_element(ring, d), is_polynomial(ring, a)
@@ -263,7 +273,7 @@ pub proof fn scaling_twice<R: Ring>(ring: R, c: R.Element, d: R.Element, a: [R.E
   term_by_term(ring, left, right)
 }
 
-pub proof fn shifting_a_sum<R: Ring>(ring: R, a: [R.Element], b: [R.Element]) {
+internal proof fn shifting_a_sum<R: Ring>(ring: R, a: [R.Element], b: [R.Element]) {
   spec left = shifted(ring, plus(ring, a, b))
   spec right = plus(ring, shifted(ring, a), shifted(ring, b))
 
@@ -274,7 +284,7 @@ pub proof fn shifting_a_sum<R: Ring>(ring: R, a: [R.Element], b: [R.Element]) {
   term_by_term(ring, left, right)
 }
 
-pub proof fn shifting_a_multiple<R: Ring>(ring: R, factor: R.Element, a: [R.Element]) {
+internal proof fn shifting_a_multiple<R: Ring>(ring: R, factor: R.Element, a: [R.Element]) {
   spec left = shifted(ring, scaled(ring, factor, a))
   spec right = scaled(ring, factor, shifted(ring, a))
 
@@ -285,14 +295,14 @@ pub proof fn shifting_a_multiple<R: Ring>(ring: R, factor: R.Element, a: [R.Elem
   term_by_term(ring, left, right)
 }
 
-pub proof fn shifting_zero<R: Ring>(ring: R, a: [R.Element]) {
+internal proof fn shifting_zero<R: Ring>(ring: R, a: [R.Element]) {
   require is_polynomial(ring, a)
 
   about shifted(ring, a)
   claim if a.size == 0 { shifted(ring, a).size == 0 }
 }
 
-pub proof fn split_off_the_constant<R: Ring>(ring: R, a: [R.Element]) {
+internal proof fn split_off_the_constant<R: Ring>(ring: R, a: [R.Element]) {
   spec parts = plus(ring, constant(ring, at(ring, a, 0)), shifted(ring, rest(ring, a)))
 
   require is_polynomial(ring, a)

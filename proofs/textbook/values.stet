@@ -2,7 +2,7 @@
 
 part of textbook
 
-pub proof fn about_a_value<R: Ring>(ring: R, a: [R.Element], x: R.Element) {
+internal proof fn about_a_value<R: Ring>(ring: R, a: [R.Element], x: R.Element) {
   require is_polynomial(ring, a), is_element(ring, x)
   decreases a.size
 
@@ -15,14 +15,14 @@ pub proof fn about_a_value<R: Ring>(ring: R, a: [R.Element], x: R.Element) {
 }
 
 // This is the definition, which also holds if a is zero.
-pub proof fn expand_value<R: Ring>(ring: R, a: [R.Element], x: R.Element) {
+internal proof fn expand_value<R: Ring>(ring: R, a: [R.Element], x: R.Element) {
   require is_polynomial(ring, a), is_element(ring, x)
   claim value(ring, a, x) == ring.add(ring.mul(value(ring, rest(ring, a), x), x), at(ring, a, 0))
 
   unfold value(ring, a, x)
 }
 
-pub proof fn value_of_a_sum<R: Ring>(ring: R, a: [R.Element], b: [R.Element], x: R.Element) {
+internal proof fn value_of_a_sum<R: Ring>(ring: R, a: [R.Element], b: [R.Element], x: R.Element) {
   require is_polynomial(ring, a), is_polynomial(ring, b), is_element(ring, x)
   decreases a.size
   claim value(ring, plus(ring, a, b), x) == ring.add(value(ring, a, x), value(ring, b, x))
@@ -45,7 +45,12 @@ pub proof fn value_of_a_sum<R: Ring>(ring: R, a: [R.Element], b: [R.Element], x:
   }
 }
 
-pub proof fn value_of_a_multiple<R: Ring>(ring: R, c: R.Element, a: [R.Element], x: R.Element) {
+internal proof fn value_of_a_multiple<R: Ring>(
+  ring: R,
+  c: R.Element,
+  a: [R.Element],
+  x: R.Element,
+) {
   require is_element(ring, c), is_polynomial(ring, a), is_element(ring, x)
   decreases a.size
   claim value(ring, scaled(ring, c, a), x) == ring.mul(c, value(ring, a, x))
@@ -61,7 +66,12 @@ pub proof fn value_of_a_multiple<R: Ring>(ring: R, c: R.Element, a: [R.Element],
   }
 }
 
-pub proof fn value_of_a_product<R: Ring>(ring: R, a: [R.Element], b: [R.Element], x: R.Element) {
+internal proof fn value_of_a_product<R: Ring>(
+  ring: R,
+  a: [R.Element],
+  b: [R.Element],
+  x: R.Element,
+) {
   require is_domain(ring), is_polynomial(ring, a), is_polynomial(ring, b), is_element(ring, x)
   decreases a.size
   claim value(ring, times(ring, a, b), x) == ring.mul(value(ring, a, x), value(ring, b, x))
@@ -80,7 +90,7 @@ pub proof fn value_of_a_product<R: Ring>(ring: R, a: [R.Element], b: [R.Element]
   }
 }
 
-pub proof fn about_a_line<R: Ring>(ring: R, root: R.Element) {
+internal proof fn about_a_line<R: Ring>(ring: R, root: R.Element) {
   spec line = linear(ring, root)
 
   require is_domain(ring), is_element(ring, root)
@@ -93,7 +103,12 @@ pub proof fn about_a_line<R: Ring>(ring: R, root: R.Element) {
   prove at(ring, line, 1) == ring.one()
 }
 
-pub proof fn value_with_a_line<R: Ring>(ring: R, a: [R.Element], root: R.Element, x: R.Element) {
+internal proof fn value_with_a_line<R: Ring>(
+  ring: R,
+  a: [R.Element],
+  root: R.Element,
+  x: R.Element,
+) {
   spec line = linear(ring, root)
 
   require is_domain(ring), is_polynomial(ring, a), is_element(ring, root), is_element(ring, x)
@@ -105,7 +120,7 @@ pub proof fn value_with_a_line<R: Ring>(ring: R, a: [R.Element], root: R.Element
 }
 
 // This is the product rule, for a factor x - root.
-pub proof fn derivative_with_a_line<R: Ring>(ring: R, a: [R.Element], root: R.Element) {
+internal proof fn derivative_with_a_line<R: Ring>(ring: R, a: [R.Element], root: R.Element) {
   spec (line, slopes) = (linear(ring, root), derivative(ring, a))
   spec left = derivative(ring, times(ring, a, line))
   spec right = plus(ring, times(ring, slopes, line), a)
@@ -143,7 +158,7 @@ proof fn times_a_line<R: Ring>(ring: R, a: [R.Element], root: R.Element) {
 }
 
 // a divided by x - root.
-pub inline spec fn deflated<F: RingWithInverses>(
+internal inline spec fn deflated<F: RingWithInverses>(
   field: F,
   a: [F.Element],
   root: F.Element,
@@ -151,7 +166,11 @@ pub inline spec fn deflated<F: RingWithInverses>(
   quotient(field, a, linear(field, root))
 }
 
-pub proof fn a_root_gives_a_factor<F: RingWithInverses>(field: F, a: [F.Element], root: F.Element) {
+internal proof fn a_root_gives_a_factor<F: RingWithInverses>(
+  field: F,
+  a: [F.Element],
+  root: F.Element,
+) {
   spec (line, other) = (linear(field, root), deflated(field, a, root))
 
   require is_field(field), is_polynomial(field, a), is_element(field, root)
