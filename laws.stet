@@ -245,19 +245,13 @@ pub proof fn results_are_elements<R: Ring>(ring: R, a: R.Element, b: R.Element) 
   claim is_element(ring, ring.add(a, b))
     and is_element(ring, ring.sub(a, b))
     and is_element(ring, ring.mul(a, b))
-
-  use_laws(ring, a, b, b)
-  use_laws(ring, a, ring.neg(b), b)
 }
 
 pub proof fn adding_undoes_subtracting<R: Ring>(ring: R, a: R.Element, b: R.Element) {
   require is_ring(ring), is_element(ring, a), is_element(ring, b)
   claim ring.add(b, ring.sub(a, b)) == a
 
-  use_laws(ring, a, b, b)
   use_laws(ring, a, ring.neg(b), b)
-  use_laws(ring, b, ring.neg(b), a)
-  use_laws(ring, a, ring.zero(), a)
 }
 
 pub proof fn zero_laws<R: Ring>(ring: R, a: R.Element) {
@@ -267,7 +261,6 @@ pub proof fn zero_laws<R: Ring>(ring: R, a: R.Element) {
 
   zero = ring.zero()
   use_laws(ring, zero, zero, a)
-  use_laws(ring, a, zero, zero)
 
   // Since zero is zero plus zero, each product is its own double.
   only_zero_is_its_own_double(ring, ring.mul(a, zero))

@@ -59,7 +59,6 @@ pub fn Rational.from_integers(numerator: Integer, denominator: Integer) -> Ratio
 pub fn Rational.from_integer(take n: Integer) -> Rational {
   claim result.top() == n.value() and result.bottom() == 1
 
-  proof factors.numbers_that_make_one_are_coprime(n.value(), 1, 0, 1)
   Rational { numerator: n, denominator: Integer.from_int(1) }
 }
 
@@ -90,7 +89,6 @@ pub fn Rational.compare(self, other: Rational) -> Int {
 pub fn Rational.neg(self) -> Rational {
   claim result.top() == -@top() and result.bottom() == @bottom()
 
-  proof factors.signs_dont_affect_factors(@top(), @bottom())
   Rational { numerator: @numerator.neg(), denominator: @denominator }
 }
 
@@ -173,9 +171,6 @@ fn common_factor(a: Nat, b: Nat) -> Nat {
     factors.is_greatest_factor(result.value(), a.value(), b.value())
   }
 
-  proof factors.the_factor_of_zero(a.value())
-  proof factors.the_factor_of_zero(b.value())
-  proof unfold big_finds_factors()
   a_twos = a.trailing_zeros() else return b
   b_twos = b.trailing_zeros() else return a
   proof if big_finds_factors() {

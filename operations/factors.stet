@@ -79,17 +79,9 @@ pub proof fn numbers_that_make_one_are_coprime(a: Int, b: Int, u: Int, v: Int) {
   require u * a + v * b == 1
   claim are_coprime(a, b)
 
-  unfold are_coprime(a, b)
   (common, left) = (greatest_factor(max(a, -a), max(b, -b)), cofactors(max(a, -a), max(b, -b)))
   (of_a, of_b) = (if a < 0 { -left.0 } else { left.0 }, if b < 0 { -left.1 } else { left.1 })
-  prove of_a * common == a and of_b * common == b
   prove (u * of_a + v * of_b) * common == 1
-  a_factor_is_at_most_its_multiple(u * of_a + v * of_b, common, 1)
-}
-
-proof fn a_factor_is_at_most_its_multiple(times: Int, factor: Int, n: Int) {
-  require times * factor == n, n > 0, factor >= 0
-  claim 0 < factor <= n
 }
 
 // A number has just one form as a fraction in its lowest terms.
@@ -107,8 +99,6 @@ proof fn lowest_terms_are_lowest(a: Int, b: Int, c: Int, d: Int) {
 
   (u, v) = making_one(a, b)
   big.multiply_both_sides(d, u * a + v * b, 1)
-  big.multiply_both_sides(u, a * d, c * b)
-  a_factor_is_at_most_its_multiple(u * c + v * d, b, d)
 }
 
 // Dividing a and b by common leaves nothing over, and nothing else that they share.
@@ -129,10 +119,6 @@ pub proof fn coprime_cofactors(common: Int, a: Int, b: Int, of_a: Int, of_b: Int
     of_b * common == b,
     are_coprime(of_a, of_b)
   claim is_greatest_factor(common, a, b)
-
-  unfold is_greatest_factor(common, a, b)
-  big.division_is_unique(a, common, of_a, 0)
-  big.division_is_unique(b, common, of_b, 0)
 }
 
 proof fn twos_add_no_common_factor(a: Int, odd: Int, count: Int) {
@@ -144,13 +130,7 @@ proof fn twos_add_no_common_factor(a: Int, odd: Int, count: Int) {
     twos_add_no_common_factor(a, odd, count - 1)
     (half, x) = (odd / 2, big.power(2, count - 1) * a)
     (u, v) = making_one(x, odd)
-    prove odd == 2 * half + 1 and big.power(2, count) * a == 2 * x
-    big.multiply_both_sides(u * x, odd, 2 * half + 1)
     numbers_that_make_one_are_coprime(2 * x, odd, -u * half, v + u * x)
-    numbers_that_make_one_are_coprime(odd, 2 * x, v + u * x, -u * half)
-  } else {
-    (u, v) = making_one(a, odd)
-    numbers_that_make_one_are_coprime(odd, a, v, u)
   }
 }
 
@@ -166,10 +146,11 @@ pub proof fn taking_out_the_twos(a: Int, a_twos: Int, b: Int, b_twos: Int) {
 
   (of_a, of_b) = cofactors(odd_a, odd_b)
   cofactors_are_coprime(odd_a, odd_b)
-  factors_of_an_odd_number(of_a, odd_common, odd_a)
-  factors_of_an_odd_number(of_b, odd_common, odd_b)
+
+  // Only one of the two has any twos left, and the other is odd.
   twos_add_no_common_factor(of_a, of_b, a_twos - shared)
-  twos_add_no_common_factor(of_a, of_b, 0)
+
+  // It may be either of them.
   twos_add_no_common_factor(of_b, of_a, b_twos - shared)
   regrouping_the_twos(a, a_twos, shared, of_a, odd_common)
   regrouping_the_twos(b, b_twos, shared, of_b, odd_common)
@@ -187,15 +168,7 @@ proof fn cofactors_are_coprime(a: Int, b: Int) {
   claim are_coprime(cofactors(a, b).0, cofactors(a, b).1)
 
   ((of_a, of_b), (u, v), common) = (cofactors(a, b), bezout(a, b), greatest_factor(a, b))
-  prove (u * of_a + v * of_b) * common == common and common != 0
   numbers_that_make_one_are_coprime(of_a, of_b, u, v)
-}
-
-proof fn factors_of_an_odd_number(a: Int, b: Int, odd: Int) {
-  require a >= 0, b >= 0, a * b == odd, odd % 2 == 1
-  claim a % 2 == 1 and b > 0
-
-  prove if a % 2 == 0 { odd == 2 * (a / 2 * b) }
 }
 
 proof fn regrouping_the_twos(n: Int, twos: Int, shared: Int, own: Int, common: Int) {
@@ -203,25 +176,14 @@ proof fn regrouping_the_twos(n: Int, twos: Int, shared: Int, own: Int, common: I
   claim (big.power(2, twos - shared) * own) * (common * big.power(2, shared)) == n
 
   big.exponents_add(2, twos - shared, shared)
-  prove n == own * common * big.power(2, twos)
 }
 
 pub proof fn signs_dont_affect_factors(a: Int, b: Int) {
   claim are_coprime(-a, b) == are_coprime(a, b)
-
-  unfold are_coprime(-a, b)
-  unfold are_coprime(a, b)
 }
 
 pub proof fn the_factor_of_zero(n: Int) {
   claim if n > 0 { is_greatest_factor(n, 0, n) and is_greatest_factor(n, n, 0) }
-
-  if n > 0 {
-    numbers_that_make_one_are_coprime(0, 1, 0, 1)
-    numbers_that_make_one_are_coprime(1, 0, 1, 0)
-    coprime_cofactors(n, 0, n, 0, 1)
-    coprime_cofactors(n, n, 0, 1, 0)
-  }
 }
 
 pub proof fn cancelling_the_greatest_factor(common: Int, a: Int, b: Int) {
@@ -230,13 +192,6 @@ pub proof fn cancelling_the_greatest_factor(common: Int, a: Int, b: Int) {
       and a / common * b == a * (b / common)
       and are_coprime(a / common, b / common)
       and are_coprime(-(a / common), b / common)
-  }
-
-  unfold is_greatest_factor(common, a, b)
-  if is_greatest_factor(common, a, b) {
-    signs_dont_affect_factors(a / common, b / common)
-    big.multiply_both_sides(a / common, b / common * common, b)
-    big.multiply_both_sides(b / common, a / common * common, a)
   }
 }
 
@@ -249,6 +204,5 @@ pub proof fn a_prime_shares_no_factor(prime: Int, a: Int) {
   claim greatest_factor(prime, a) == 1
 
   (common, (of_prime, of_a)) = (greatest_factor(prime, a), cofactors(prime, a))
-  a_factor_is_at_most_its_multiple(of_a, common, a)
   big.division_is_unique(prime, common, of_prime, 0)
 }

@@ -18,10 +18,6 @@ pub proof fn zero_and_one_are_right<R: Ring>(ring: R) {
 
   claim Polynomial.zero(ring).is_exactly(ring, [])
   claim if Polynomial.one(ring) returns one { one.is_exactly(ring, constant(ring, ring.one())) }
-
-  unfold constant(ring, ring.one())
-  unfold is_polynomial(ring, [])
-  if Polynomial.one(ring) returns one { has_these_terms(one, [ring.one()]) }
 }
 
 pub proof fn add_is_right<R: Ring>(a: Polynomial<R>, b: Polynomial<R>) {
@@ -69,8 +65,6 @@ pub proof fn neg_is_right<R: Ring>(a: Polynomial<R>) {
     } by {
       laws.negatives_in_products(ring, ring.one(), at(ring, a.coefficients, k))
     }
-
-    agrees_below(negative, wanted, a.coefficients.size)
   }
 }
 
@@ -96,8 +90,6 @@ pub proof fn mul_is_right<R: Ring>(a: Polynomial<R>, b: Polynomial<R>) {
     prove every k in 0..size { term(ring, product.coefficients, k) == at(ring, wanted, k) } by {
       column_is_a_term(ring, a.coefficients, a.coefficients, b.coefficients, k, 0)
     }
-
-    agrees_below(product, wanted, size)
   }
 }
 
@@ -116,9 +108,7 @@ proof fn column_is_a_term<R: Ring>(
   claim column_sum(ring, a, b, power, first) == at(ring, times(ring, higher, b), power - first)
 
   if higher.size > 0 {
-    unfold textbook.rest(ring, higher)
     column_is_a_term(ring, a, textbook.rest(ring, higher), b, power, first + 1)
-    textbook.expand_times(ring, higher, b)
   }
 }
 
@@ -126,11 +116,6 @@ proof fn agrees_below<R: Ring>(p: Polynomial<R>, wanted: [R.Element], size: Int)
   require is_polynomial(p.ring, wanted), p.coefficients.size <= size, wanted.size <= size
   require every k in 0..size { term(p.ring, p.coefficients, k) == at(p.ring, wanted, k) }
   claim p.is_exactly(p.ring, wanted)
-
-  prove every k, c in p.coefficients { c == at(p.ring, wanted, k) }
-
-  unfold is_polynomial(p.ring, p.coefficients)
-  textbook.term_by_term(p.ring, p.coefficients, wanted)
 }
 
 proof fn has_these_terms<R: Ring>(p: Polynomial<R>, terms: [R.Element]) {
@@ -140,13 +125,6 @@ proof fn has_these_terms<R: Ring>(p: Polynomial<R>, terms: [R.Element]) {
   require every k, c in terms { term(p.ring, p.coefficients, k) == c }
 
   claim p.is_exactly(p.ring, wanted)
-
-  textbook.trimming_makes_a_polynomial(p.ring, terms)
-  prove every k in 0..terms.size { term(p.ring, p.coefficients, k) == at(p.ring, wanted, k) } by {
-    textbook.trimming_keeps_terms(p.ring, terms, k)
-  }
-
-  agrees_below(p, wanted, terms.size)
 }
 
 pub proof fn evaluate_is_right<R: Ring>(p: Polynomial<R>, x: R.Element) {
@@ -167,8 +145,6 @@ proof fn horner_is_the_value<R: Ring>(
   decreases higher.size
   claim horner(ring, a, x, first) == textbook.value(ring, higher, x)
 
-  unfold textbook.value(ring, higher, x)
-  unfold textbook.rest(ring, higher)
   if higher.size > 0 {
     horner_is_the_value(ring, a, textbook.rest(ring, higher), x, first + 1)
   }

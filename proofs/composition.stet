@@ -29,17 +29,11 @@ proof fn squaring_passes<R: Ring>(p: Polynomial<R>, exponent: Size, n: Int) {
   claim product.is_exactly(ring, textbook.power(ring, a, exponent - rest * weight(n)))
   claim if rest > 0 { square.is_exactly(ring, textbook.power(ring, a, weight(n))) }
 
-  if n == 0 {
-    zero_and_one_are_right(ring)
-    textbook.first_powers(ring, a)
-  } else {
+  if n > 0 {
     squaring_passes(p, exponent, n - 1)
     old_product = Polynomial.pow<R>.given(p, exponent).after(n - 1).product
     old_square = Polynomial.pow<R>.given(p, exponent).after(n - 1).square
     old_rest = Polynomial.pow<R>.given(p, exponent).after(n - 1).rest
-    prove old_rest > 0 and rest == old_rest / 2
-    prove old_rest * weight(n - 1)
-      == rest * weight(n) + if old_rest % 2 == 1 { weight(n - 1) } else { 0 }
     mul_is_right(old_product, old_square)
     mul_is_right(old_square, old_square)
     textbook.powers_multiply(ring, a, exponent - old_rest * weight(n - 1), weight(n - 1))
@@ -63,7 +57,6 @@ pub proof fn compose_is_right<R: Ring>(p: Polynomial<R>, inner: Polynomial<R>) {
 
   if p.compose(inner) returns found {
     composing_passes(p, inner, p.coefficients.size)
-    textbook.first_powers(p.ring, inner.coefficients)
     textbook.times_one(p.ring, found.coefficients)
   }
 }

@@ -28,9 +28,6 @@ proof fn doubling_passes<R: Ring>(ring: R, n: Int, passes: Int) {
     doubling_passes(ring, n, passes - 1)
     old_rest = Ring.from_int<R>.given(ring, n).after(passes - 1).rest
     (left, step) = (max(old_rest, -old_rest), weight(passes - 1))
-    prove left > 0 and max(rest, -rest) == left / 2
-    prove left * step
-      == max(rest, -rest) * weight(passes) + if old_rest % 2 != 0 { step } else { 0 }
     textbook.copies_add_up(ring, unit, max(n, -n) - left * step, step)
     textbook.copies_add_up(ring, unit, step, step)
   }

@@ -31,14 +31,7 @@ proof fn column_is_element<R: Ring>(
   claim laws.is_element(ring, column_sum(ring, a, b, power, first))
 
   i = max(first, power + 1 - b.size)
-  if i < a.size and i <= power {
-    column_is_element(ring, a, b, power, i + 1)
-    laws.results_are_elements(
-      ring,
-      column_sum(ring, a, b, power, i + 1),
-      ring.mul(a[i], b[power - i]),
-    )
-  }
+  if i < a.size and i <= power { column_is_element(ring, a, b, power, i + 1) }
 }
 
 proof fn column_ignores_trimming<R: Ring>(
@@ -55,10 +48,7 @@ proof fn column_ignores_trimming<R: Ring>(
   claim column_sum(ring, short, b, power, first) == column_sum(ring, a, b, power, first)
 
   i = max(first, power + 1 - b.size)
-  if i < a.size and i <= power {
-    column_ignores_trimming(ring, a, short, b, power, i + 1)
-    laws.zero_laws(ring, b[power - i])
-  }
+  if i < a.size and i <= power { column_ignores_trimming(ring, a, short, b, power, i + 1) }
 }
 
 // Says that a quotient times the divisor has the dividend's coefficient of x^(i + its degree).
@@ -101,7 +91,6 @@ proof fn long_quotient_cancels<R: Ring>(
     supplied = column_sum(ring, quotient, divisor, power, first + 1)
     missing = ring.sub(wanted, supplied)
     column_is_element(ring, quotient, divisor, power, first + 1)
-    laws.results_are_elements(ring, wanted, supplied)
     laws.use_laws(ring, missing, inverse, divisor[divisor.size - 1])
     laws.adding_undoes_subtracting(ring, wanted, supplied)
   }
@@ -125,11 +114,9 @@ proof fn left_over_completes<R: Ring>(
 
   claim is_division(ring, a, b, short, remainder)
 
-  unfold is_polynomial(ring, b)
   has_these_terms(short, quotient)
   prove every k, c in remainder.coefficients { laws.is_element(ring, c) } by {
     column_is_element(ring, quotient, b, k, 0)
-    laws.results_are_elements(ring, at(ring, a, k), column_sum(ring, quotient, b, k, 0))
   }
 
   unfold is_polynomial(ring, remainder.coefficients)

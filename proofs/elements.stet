@@ -8,8 +8,6 @@ internal proof fn about_a_sum<R: Ring>(ring: R, a: R.Element, b: R.Element) {
   about is_ring(ring), ring.add(a, b)
   claim is_element(ring, ring.add(a, b)) and ring.add(a, b) == ring.add(b, a)
   claim if b == ring.zero() { ring.add(a, b) == a }
-
-  use_laws(ring, a, b, b)
 }
 
 internal proof fn about_a_product<R: Ring>(ring: R, a: R.Element, b: R.Element) {
@@ -24,7 +22,6 @@ internal proof fn about_a_product<R: Ring>(ring: R, a: R.Element, b: R.Element) 
   use_laws(ring, a, b, b)
   use_laws(ring, b, a, a)
   zero_laws(ring, a)
-  zero_laws(ring, b)
 }
 
 internal proof fn about_a_negative<R: Ring>(ring: R, a: R.Element) {
@@ -32,8 +29,6 @@ internal proof fn about_a_negative<R: Ring>(ring: R, a: R.Element) {
 
   about is_ring(ring), ring.neg(a)
   claim is_element(ring, ring.neg(a)) and ring.add(a, ring.neg(a)) == ring.zero()
-
-  use_laws(ring, a, a, a)
 }
 
 internal proof fn about_a_difference<R: Ring>(ring: R, a: R.Element, b: R.Element) {
@@ -77,7 +72,6 @@ internal proof fn negatives_in_products<R: Ring>(ring: R, a: R.Element, b: R.Ele
   use_laws(ring, a, ring.neg(a), b)
   use_laws(ring, a, b, ring.neg(b))
   cancel_a_summand(ring, ring.mul(a, b), ring.mul(ring.neg(a), b))
-  cancel_a_summand(ring, ring.mul(a, b), ring.mul(a, ring.neg(b)))
 }
 
 internal proof fn about_a_domain<R: Ring>(ring: R) {
@@ -85,9 +79,6 @@ internal proof fn about_a_domain<R: Ring>(ring: R) {
 
   about is_domain(ring)
   claim is_ring(ring) and commutes(ring) and ring.one() != ring.zero()
-
-  unfold is_domain(ring)
-  unfold has_no_zero_divisors(ring)
 }
 
 internal proof fn about_a_product_in_a_domain<R: Ring>(ring: R, a: R.Element, b: R.Element) {
@@ -96,10 +87,6 @@ internal proof fn about_a_product_in_a_domain<R: Ring>(ring: R, a: R.Element, b:
   about is_domain(ring), ring.mul(a, b)
   claim ring.mul(a, b) == ring.mul(b, a)
   claim (ring.mul(a, b) == ring.zero()) == (a == ring.zero() or b == ring.zero())
-
-  unfold is_domain(ring)
-  unfold has_no_zero_divisors(ring)
-  swap_last_factors(ring, a, a, b)
 }
 
 internal proof fn about_a_field<F: RingWithInverses>(field: F) {
@@ -107,8 +94,6 @@ internal proof fn about_a_field<F: RingWithInverses>(field: F) {
 
   about is_field(field)
   claim is_domain(field)
-
-  unfold is_field(field)
 }
 
 internal proof fn about_a_reciprocal<F: RingWithInverses>(field: F, a: F.Element) {
@@ -117,11 +102,6 @@ internal proof fn about_a_reciprocal<F: RingWithInverses>(field: F, a: F.Element
   about reciprocal(field, a)
   claim is_nonzero(field, reciprocal(field, a))
     and field.mul(reciprocal(field, a), a) == field.one()
-
-  unfold is_field(field)
-  unfold has_true_inverses(field)
-  unfold has_every_inverse(field)
-  unfold reciprocal(field, a)
 }
 
 internal proof fn about_an_extension<R: Ring, K: Extension<R>>(field: K, ring: R) {
@@ -129,9 +109,6 @@ internal proof fn about_an_extension<R: Ring, K: Extension<R>>(field: K, ring: R
 
   about extends(field, ring)
   claim is_field(field) and is_ring(ring) and field.embed(ring.one()) == field.one()
-
-  unfold extends(field, ring)
-  unfold embeds(field, ring)
 }
 
 internal proof fn use_the_embedding<R: Ring, K: Extension<R>>(
@@ -142,9 +119,6 @@ internal proof fn use_the_embedding<R: Ring, K: Extension<R>>(
 ) {
   require extends(field, ring), is_element(ring, a), is_element(ring, b)
   claim embeds_both(field, ring, a, b)
-
-  unfold extends(field, ring)
-  unfold embeds(field, ring)
 }
 
 internal proof fn about_an_image<R: Ring, K: Extension<R>>(field: K, ring: R, a: R.Element) {
@@ -152,8 +126,6 @@ internal proof fn about_an_image<R: Ring, K: Extension<R>>(field: K, ring: R, a:
 
   about extends(field, ring), field.embed(a)
   claim is_element(field, field.embed(a)) and (field.embed(a) == field.zero()) == (a == ring.zero())
-
-  use_the_embedding(field, ring, a, a)
 }
 
 internal proof fn image_of_a_negative<R: Ring, K: Extension<R>>(field: K, ring: R, a: R.Element) {
@@ -178,7 +150,5 @@ internal proof fn negative_of_a_sum<R: Ring>(ring: R, a: R.Element, b: R.Element
   claim ring.neg(ring.add(a, b)) == ring.add(ring.neg(a), ring.neg(b))
   claim ring.neg(ring.neg(a)) == a
 
-  swap_middle_terms(ring, a, b, ring.neg(a), ring.neg(b))
   cancel_a_summand(ring, ring.add(a, b), ring.add(ring.neg(a), ring.neg(b)))
-  cancel_a_summand(ring, ring.neg(a), a)
 }

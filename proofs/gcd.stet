@@ -20,9 +20,7 @@ pub proof fn gcd_agrees_with_euclid<R: IntegralDomain, K: Extension<R>>(
   gcd_is_well_formed(a, b)
   gcd_has_just_the_common_divisors(field, a, b, ordinary)
   if a.gcd(b) returns found {
-    gcd_has_just_the_common_divisors(field, a, b, found.over(field))
     textbook.divides_itself_and_zero(field, ordinary)
-    textbook.euclid_has_the_common_divisors(field, ordinary, a.over(field), b.over(field))
     textbook.euclid_has_the_common_divisors(field, found.over(field), a.over(field), b.over(field))
     textbook.mutual_divisors_are_multiples(field, found.over(field), ordinary)
   }
@@ -84,7 +82,6 @@ proof fn sound_passes<R: IntegralDomain>(a: Polynomial<R>, b: Polynomial<R>, n: 
     sound_passes(a, b, n - 1)
     before = Polynomial.gcd<R>.given(a, b).after(n - 1).sequence
     subresultants.advance_takes_a_remainder(ring, before)
-    prove before.advanced() returns _
   }
 }
 
@@ -109,9 +106,15 @@ proof fn divisors_of_the_answer<R: IntegralDomain, K: Extension<R>>(
   remainder_passes(field, a, b, d, passes)
   textbook.divides_itself_and_zero(field, d)
   last = Polynomial.gcd<R>.given(a, b).after(passes).sequence.previous
+
+  // The sequence ends on zero, which everything divides.
+  prove divides(field, d, last.over(field)) == divides_both(field, d, a, b)
   if last.degree() == 0 {
     zero_and_one_are_right(ring)
     c = at(field, last.over(field), 0)
+
+    // The last member is a constant, which the answer replaces with one.
+    prove laws.is_nonzero(field, c) and found.coefficients == constant(ring, ring.one())
     textbook.term_by_term(field, last.over(field), scaled(field, c, found.over(field)))
     textbook.constants_dont_affect_divisors(field, d, c, found.over(field))
   }
@@ -139,6 +142,5 @@ proof fn remainder_passes<R: IntegralDomain, K: Extension<R>>(
     before = Polynomial.gcd<R>.given(a, b).after(n - 1).sequence
     sound_passes(a, b, n - 1)
     subresultants.advance_keeps_the_divisors(field, ring, before, d)
-    prove before.advanced() returns _
   }
 }

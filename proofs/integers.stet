@@ -70,18 +70,10 @@ proof fn quotients_are_true(ring: Integers) {
   claim laws.has_true_inverses(ring) and laws.has_true_quotients(ring)
 
   prove every a: Integer {
-    if ring.inverse(a) is some(b) { ring.mul(b, a) == ring.one() }
-  } by {
-    division_is_exact(ring, a, a)
-    ring.mul(a, a).equals_by_value(ring.one())
-  }
-
-  prove every a: Integer {
     every b: Integer {
       if ring.exact_quotient(a, b) is some(q) { ring.mul(q, b) == a }
     }
   } by {
-    division_is_exact(ring, a, b)
     if ring.exact_quotient(a, b) is some(q) { ring.mul(q, b).equals_by_value(a) }
   }
 }

@@ -130,7 +130,6 @@ proof fn the_bound_covers_every_root<F: OrderedField, K: Extension<F> + OrderedF
       is_below(reals, reals.embed(field.neg(bound)), x) and is_below(reals, x, reals.embed(bound))
     }
   } by {
-    sturm.open_the_chain(reals, p, chain, x)
     roots_are_inside_the_bound(reals, chain.square_free(), x)
   }
 
@@ -151,7 +150,6 @@ proof fn skipping_an_empty_span<F: OrderedField, K: Extension<F> + OrderedField>
 
   claim are_found_up_to(reals, p, intervals, span.high.at)
 
-  sturm.open_the_chain(reals, p, chain, reals.zero())
   prove every x: K.Element {
     not (span.holds(reals, x) and is_root(reals, p.over(reals), x))
   } by {
@@ -165,9 +163,6 @@ proof fn skipping_an_empty_span<F: OrderedField, K: Extension<F> + OrderedField>
       reals.embed(span.high.at),
     )
   }
-
-  unfold are_found_up_to(reals, p, intervals, span.low.at)
-  unfold are_found_up_to(reals, p, intervals, span.high.at)
 }
 
 spec fn Span.has_just<F: OrderedField, K: Extension<F> + OrderedField>(
@@ -213,8 +208,6 @@ proof fn one_fall_gives_a_true_record<F: OrderedField, K: Extension<F> + Ordered
     if is_element(reals, x) {
       is_root(reals, simple.over(reals), x) == is_root(reals, p.over(reals), x)
     }
-  } by {
-    sturm.open_the_chain(reals, p, chain, x)
   }
 
   textbook.sturms_theorem(reals, chain.over(reals), low, high)
@@ -255,14 +248,9 @@ proof fn adding_an_interval<F: OrderedField, K: Extension<F> + OrderedField>(
 
   // A root at the low end would be in this span, or in an earlier interval.
   prove interval.isolates(reals, p, root)
-  prove are_apart(field, longer)
   prove every each in longer {
     any found: K.Element { each.isolates(reals, p, found) }
   }
-
-  prove longer[intervals.size].holds(reals, root)
-  prove every i, earlier in intervals { longer[i] == earlier }
-  unfold are_found_up_to(reals, p, longer, span.high.at)
 }
 
 // This is the inner loop, which moves an interval away from the one before it.

@@ -135,8 +135,6 @@ proof fn about_closing_in<F: OrderedField, K: Extension<F> + OrderedField>(
     and is_element(field, interval.high)
     and is_at_most(field, interval.low, interval.high)
   claim interval.holds(reals, root) and (interval.is_exact() or root != reals.embed(interval.low))
-
-  unfold interval.closes_in_on(reals, p, root)
 }
 
 proof fn the_midpoint_is_between<F: OrderedField>(field: F, a: F.Element, b: F.Element) {
@@ -194,7 +192,6 @@ proof fn halving_keeps_the_root<F: OrderedField, K: Extension<F> + OrderedField>
       reals.embed(half.high),
       half.sign_at_high,
     )
-    unfold half.closes_in_on(reals, p, root)
   }
 }
 
@@ -219,6 +216,5 @@ proof fn narrowing_passes<F: OrderedField, K: Extension<F> + OrderedField>(
     narrowing_passes(reals, p, interval, root, width, n - 1)
     before = Root.narrowed<F>.given(interval, width).after(n - 1).root
     halving_keeps_the_root(reals, p, before, root)
-    prove before.halved() returns _
   }
 }

@@ -7,17 +7,11 @@ internal proof fn about_an_ordered_field<F: OrderedField>(field: F) {
 
   about is_ordered_field(field)
   claim is_field(field) and has_true_quotients(field) and not field.is_negative(field.zero())
-
-  unfold is_ordered_field(field)
-  unfold has_an_order(field)
 }
 
 internal proof fn use_the_order<F: OrderedField>(field: F, a: F.Element, b: F.Element) {
   require is_ordered_field(field), is_element(field, a), is_element(field, b)
   claim order_holds(field, a, b)
-
-  unfold is_ordered_field(field)
-  unfold has_an_order(field)
 }
 
 internal proof fn sign_of_a_negative<F: OrderedField>(field: F, a: F.Element) {
@@ -25,8 +19,6 @@ internal proof fn sign_of_a_negative<F: OrderedField>(field: F, a: F.Element) {
 
   about is_ordered_field(field), field.neg(a)
   claim field.sign(field.neg(a)) == -field.sign(a)
-
-  use_the_order(field, a, a)
 }
 
 internal proof fn sign_of_a_product<F: OrderedField>(field: F, a: F.Element, b: F.Element) {
@@ -56,8 +48,6 @@ internal proof fn one_is_positive<F: OrderedField>(field: F) {
 
   about is_ordered_field(field)
   claim field.sign(field.one()) == 1
-
-  sign_of_a_product(field, field.one(), field.one())
 }
 
 internal proof fn about_a_comparison<F: OrderedField>(field: F, a: F.Element, b: F.Element) {
@@ -67,10 +57,7 @@ internal proof fn about_a_comparison<F: OrderedField>(field: F, a: F.Element, b:
   claim compare(field, b, a) == -compare(field, a, b) and (compare(field, a, b) == 0) == (a == b)
   claim if b == field.zero() { compare(field, a, b) == field.sign(a) }
 
-  unfold compare(field, a, b)
-  unfold compare(field, b, a)
   negative_of_a_sum(field, b, field.neg(a))
-  negative_of_a_sum(field, a, a)
   adding_undoes_subtracting(field, a, b)
 }
 
@@ -85,9 +72,6 @@ internal proof fn comparisons_chain<F: OrderedField>(
   about compare(field, a, b), compare(field, b, c)
   claim if is_below(field, a, b) and is_below(field, b, c) { is_below(field, a, c) }
 
-  unfold compare(field, a, b)
-  unfold compare(field, b, c)
-  unfold compare(field, a, c)
   use_laws(field, a, field.neg(b), field.sub(b, c))
   cancel_a_summand(field, b, field.neg(c))
 }
@@ -101,8 +85,6 @@ internal proof fn adding_keeps_order<F: OrderedField>(
   require is_ordered_field(field), is_element(field, a), is_element(field, b), is_element(field, c)
   claim compare(field, field.add(a, c), field.add(b, c)) == compare(field, a, b)
 
-  unfold compare(field, a, b)
-  unfold compare(field, field.add(a, c), field.add(b, c))
   negative_of_a_sum(field, b, c)
   swap_middle_terms(field, a, c, field.neg(b), field.neg(c))
 }
@@ -116,8 +98,6 @@ internal proof fn multiplying_keeps_order<F: OrderedField>(
   require is_ordered_field(field), is_element(field, a), is_element(field, b), is_element(field, c)
   claim compare(field, field.mul(a, c), field.mul(b, c)) == compare(field, a, b) * field.sign(c)
 
-  unfold compare(field, a, b)
-  unfold compare(field, field.mul(a, c), field.mul(b, c))
   use_laws(field, a, field.neg(b), c)
   negatives_in_products(field, b, c)
 }
@@ -126,8 +106,6 @@ internal proof fn negating_reverses_order<F: OrderedField>(field: F, a: F.Elemen
   require is_ordered_field(field), is_element(field, a), is_element(field, b)
   claim compare(field, field.neg(a), field.neg(b)) == compare(field, b, a)
 
-  unfold compare(field, b, a)
-  unfold compare(field, field.neg(a), field.neg(b))
   negative_of_a_sum(field, b, b)
 }
 
@@ -167,9 +145,6 @@ internal proof fn magnitude_bounds<F: OrderedField>(field: F, a: F.Element) {
   claim is_element(field, size) and field.sign(size) >= 0
   claim is_at_most(field, a, size) and is_at_most(field, field.neg(a), size)
   claim is_at_most(field, field.neg(size), a) and is_at_most(field, field.neg(size), field.neg(a))
-
-  prove compare(field, a, field.zero()) == -compare(field, field.neg(a), field.zero())
-  negative_of_a_sum(field, a, a)
 }
 
 // This is the triangle inequality.

@@ -39,11 +39,9 @@ proof fn horner_adds_the_terms<R: Ring>(
 
   scale = raised(ring, x, first)
   raised_is_element(ring, x, first)
-  laws.zero_laws(ring, scale)
   if first < coefficients.size {
     horner_adds_the_terms(ring, coefficients, x, first + 1)
     above = horner(ring, coefficients, x, first + 1)
-    laws.use_laws(ring, x, x, x)
     exponents_add(ring, x, 1, first)
     laws.use_laws(ring, above, x, scale)
     laws.use_laws(ring, ring.mul(above, x), coefficients[first], scale)

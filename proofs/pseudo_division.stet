@@ -45,12 +45,10 @@ proof fn weighted_is_column<R: Ring>(
 
   scale = raised(ring, lead, first)
   raised_is_element(ring, lead, first)
-  laws.zero_laws(ring, scale)
   if first < numerators.size and first <= power {
     weighted_is_column(ring, numerators, quotient, b, power, first + 1)
     above = weighted_sum(ring, numerators, b, power, first + 1)
     laws.use_laws(ring, above, lead, scale)
-    laws.results_are_elements(ring, numerators[first], b[power - first])
     laws.swap_last_factors(ring, numerators[first], b[power - first], scale)
     laws.use_laws(ring, ring.mul(above, lead), ring.mul(numerators[first], b[power - first]), scale)
   }
@@ -108,7 +106,6 @@ proof fn pseudo_quotient_cancels<R: Ring>(
     )
     raised_is_element(ring, lead, steps - 1 - first)
     wanted = ring.mul(early, a[power])
-    laws.results_are_elements(ring, early, a[power])
     laws.results_are_elements(ring, wanted, supplied)
     laws.use_laws(ring, numerators[first], scale, lead)
     laws.use_laws(ring, supplied, numerators[first], late)

@@ -23,13 +23,9 @@ proof fn the_excess_is_right<F: OrderedField, K: Extension<F> + OrderedField>(
         == if k == size - 1 { magnitude } else { field.neg(magnitude) }
     }
 
-    prove textbook.at(field, p.coefficients, size - 1) != field.zero()
     prove excess.coefficients.size == size
-    prove every k, c in excess.coefficients { is_element(field, c) } by {
-      laws.magnitude_bounds(field, textbook.at(field, p.coefficients, k))
-    }
+    prove every k, c in excess.coefficients { is_element(field, c) }
 
-    unfold textbook.is_polynomial(field, excess.coefficients)
     prove every k in 0..size {
       magnitude = laws.magnitude(reals, textbook.at(reals, p.over(reals), k))
       textbook.at(reals, excess.over(reals), k)

@@ -23,8 +23,6 @@ pub proof fn division_gives_back_the_dividend<R: RingWithInverses>(
     total == dividend
   }
 
-  unfold is_polynomial(ring, a)
-  unfold is_polynomial(ring, b)
   if dividend.div_rem(divisor) returns division
       and ring.inverse(divisor.leading()) is some(inverse) {
     quotient = long_quotient(ring, a, b, inverse)
@@ -63,8 +61,6 @@ pub proof fn pseudo_division_gives_back_the_scaled_dividend<R: CommutativeRing>(
     total == dividend.scale(division.multiplier)
   }
 
-  unfold is_polynomial(ring, a)
-  unfold is_polynomial(ring, b)
   if dividend.pseudo_div_rem(divisor) returns division {
     steps = max(a.size - b.size + 1, 0)
     powers = powers_of(ring, divisor.leading(), steps)
@@ -109,7 +105,5 @@ pub proof fn evaluation_adds_up_the_terms<R: Ring>(p: Polynomial<R>, x: R.Elemen
 
   claim p.evaluate(x) == sum_of_terms(p.ring, p.coefficients, point, 0)
 
-  unfold is_polynomial(p.ring, p.coefficients)
   horner_adds_the_terms(p.ring, p.coefficients, point, 0)
-  laws.use_laws(p.ring, horner(p.ring, p.coefficients, point, 0), point, point)
 }

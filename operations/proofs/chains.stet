@@ -68,7 +68,6 @@ proof fn clearing_denominators<F: OrderedField, K: Extension<F> + OrderedField>(
   denominator_passes(p, p.coefficients.size)
   polynomial.scale_is_right(p, factor)
   textbook.embedded_multiple(reals, p.ring, factor, p.coefficients)
-  prove textbook.at(p.ring, cleared.coefficients, p.coefficients.size - 1) != p.ring.zero()
 }
 
 proof fn clearing_keeps_roots<F: OrderedField, K: Extension<F> + OrderedField>(
@@ -112,7 +111,6 @@ proof fn the_quotient_has_each_root_once<F: OrderedField, K: Extension<F> + Orde
       }
   }
 
-  unfold laws.is_field(field)
   polynomial.monic_is_right(repeated)
   if repeated.monic() returns divisor
       and p.div_rem(divisor) returns division
@@ -121,9 +119,6 @@ proof fn the_quotient_has_each_root_once<F: OrderedField, K: Extension<F> + Orde
     factor = reals.embed(without_denominators<F>.given(p).after(p.coefficients.size).factor)
     (g, q, r) =
       (repeated.over(reals), division.quotient.over(reals), division.remainder.over(reals))
-    prove repeated.leading()
-      == textbook.at(field, repeated.coefficients, repeated.coefficients.size - 1)
-    prove is_nonzero(field, inverse)
     polynomial.division_gives_back_the_dividend(p, divisor)
     textbook.embedded_multiple(reals, field, inverse, repeated.coefficients)
     textbook.embedded_product(reals, field, division.quotient.coefficients, divisor.coefficients)
@@ -164,7 +159,6 @@ proof fn a_constant_gcd_means_no_repeats<F: OrderedField, K: Extension<F> + Orde
 
   claim has_each_root_once(reals, p, p)
 
-  clearing_denominators(reals, p)
   undo = laws.reciprocal(reals, textbook.at(reals, g, 0))
   textbook.term_by_term(reals, scaled(reals, undo, g), textbook.constant(reals, reals.one()))
   textbook.times_one(reals, cleared)
@@ -203,11 +197,9 @@ proof fn the_chain_of_a_simple_polynomial<F: OrderedField, K: Extension<F> + Ord
     }
   } by {
     clearing_keeps_roots(reals, simple, x)
-    prove textbook.has_root_once(reals, simple.over(reals), p.over(reals), x)
   }
 
   simple_roots_give_a_sturm_chain(reals, cleared)
-  unfold chain.is_for(reals, p)
 }
 
 pub proof fn a_new_chain_is_right<F: OrderedField, K: Extension<F> + OrderedField>(
@@ -227,6 +219,8 @@ pub proof fn a_new_chain_is_right<F: OrderedField, K: Extension<F> + OrderedFiel
       the_chain_of_a_simple_polynomial(reals, p, p, chain)
     } else {
       the_quotient_has_each_root_once(reals, p, repeated)
+
+      // The chain is then built again, for the quotient.
       the_chain_of_a_simple_polynomial(reals, p.div_rem(repeated.monic()).quotient, p, chain)
     }
   }
@@ -252,8 +246,6 @@ pub proof fn open_the_chain<F: OrderedField, K: Extension<F> + OrderedField>(
   claim if is_element(reals, x) {
     textbook.has_root_once(reals, simple.over(reals), p.over(reals), x)
   }
-
-  unfold chain.is_for(reals, p)
 }
 
 pub proof fn sign_changes_is_right<F: OrderedField, K: Extension<F> + OrderedField>(
@@ -268,7 +260,6 @@ pub proof fn sign_changes_is_right<F: OrderedField, K: Extension<F> + OrderedFie
     count == textbook.changes_at(reals, chain.over(reals), reals.embed(x))
   }
 
-  unfold chain.is_for(reals, p)
   if chain.sign_changes(x) returns _ {
     counting_passes(reals, p.ring, chain, x, chain.members.size)
   }

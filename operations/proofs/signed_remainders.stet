@@ -103,7 +103,6 @@ proof fn divisor_passes<F: OrderedField, K: Extension<F> + OrderedField>(
     divisor_passes(reals, p, d, n - 1)
     before = signed_remainders<F>.given(p).after(n - 1).sequence
     subresultants.advance_keeps_the_divisors(reals, p.ring, before, d)
-    prove before.advanced() returns _
   }
 }
 

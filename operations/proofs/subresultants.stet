@@ -52,9 +52,6 @@ proof fn without_factor_divides<R: IntegralDomain>(p: Polynomial<R>, factor: R.E
       }
 
       unfold textbook.is_polynomial(ring, smaller.coefficients)
-      prove every k, c in smaller.coefficients { laws.is_element(ring, c) } by {
-        prove c == at(ring, smaller.coefficients, k)
-      }
 
       textbook.term_by_term(ring, scaled(ring, factor, smaller.coefficients), p.coefficients)
     }
@@ -86,10 +83,7 @@ pub proof fn advance_takes_a_remainder<R: IntegralDomain>(ring: R, sequence: Sub
 
   if sequence.advanced() returns (_, step) and a.pseudo_div_rem(b) returns division {
     gap = a.coefficients.size - b.coefficients.size
-    prove b.leading() == at(ring, b.coefficients, b.coefficients.size - 1)
     powers_are_nonzero(ring, b.leading(), gap)
-    powers_are_nonzero(ring, b.leading(), gap + 1)
-    powers_are_nonzero(ring, sequence.scale, gap)
     powers_are_nonzero(ring, sequence.scale, gap - 1)
     polynomial.pseudo_division_gives_back_the_scaled_dividend(a, b)
     without_factor_divides(division.remainder, step.denominator)

@@ -31,8 +31,6 @@ proof fn derivative_slopes<R: Ring>(ring: R, a: [R.Element], k: Int) {
   claim is_polynomial(ring, slopes) and slopes.size <= max(a.size - 1, 0)
   claim at(ring, slopes, k) == ring.mul(copies(ring, ring.one(), k + 1), at(ring, a, k + 1))
 
-  unfold derivative(ring, a)
-  unfold is_polynomial(ring, a)
   terms = range_list(1, a.size).map(n => ring.mul(copies(ring, ring.one(), n), a[n]))
   trimming_makes_a_polynomial(ring, terms)
   trimming_keeps_terms(ring, terms, k)

@@ -31,7 +31,6 @@ internal proof fn degrees_add<R: Ring>(ring: R, a: [R.Element], b: [R.Element]) 
 
   expand_times(ring, a, b)
   if a.size > 1 { degrees_add(ring, rest(ring, a), b) }
-  prove at(ring, times(ring, a, b), a.size + b.size - 2) != ring.zero()
 }
 
 internal proof fn cancel_a_factor<R: Ring>(
@@ -111,9 +110,7 @@ internal proof fn divides_itself_and_zero<F: RingWithInverses>(field: F, d: [F.E
   require is_field(field), is_polynomial(field, d)
   claim divides(field, d, d) and divides(field, d, [])
 
-  times_one(field, d)
   divides_its_multiple(field, constant(field, field.one()), d)
-  divides_its_multiple(field, [], d)
 }
 
 internal proof fn divides_a_product<F: RingWithInverses>(
@@ -139,7 +136,6 @@ internal proof fn constants_dont_affect_divisors<F: RingWithInverses>(
   claim divides(field, d, scaled(field, c, a)) == divides(field, d, a)
 
   undo = laws.reciprocal(field, c)
-  constant_times(field, c, a)
   divides_a_product(field, d, constant(field, c), a)
   scaling_twice(field, undo, c, a)
   constant_times(field, undo, scaled(field, c, a))
@@ -181,8 +177,6 @@ internal proof fn euclid_has_the_common_divisors<F: RingWithInverses>(
   decreases b.size
   claim divides(field, d, euclid(field, a, b)) == (divides(field, d, a) and divides(field, d, b))
 
-  unfold euclid(field, a, b)
-  divides_itself_and_zero(field, d)
   if b.size > 0 {
     euclid_has_the_common_divisors(field, d, b, remainder(field, a, b))
     adding_undoes_minus(field, a, times(field, quotient(field, a, b), b))
@@ -199,9 +193,7 @@ internal proof fn mutual_divisors_are_multiples<F: RingWithInverses>(
   require divides(field, a, b), divides(field, b, a)
   claim is_multiple(field, a, b)
 
-  if a.size == 0 {
-    prove a == scaled(field, field.one(), b)
-  } else {
+  if a.size > 0 {
     ratio = quotient(field, a, b)
     degrees_add(field, ratio, b)
     degrees_add(field, quotient(field, b, a), a)

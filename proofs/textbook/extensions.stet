@@ -12,10 +12,6 @@ internal proof fn embedded_term<R: Ring, K: Extension<R>>(
 
   about at(field, embedded(field, ring, a), k)
   claim at(field, embedded(field, ring, a), k) == field.embed(at(ring, a, k))
-
-  unfold embedded(field, ring, a)
-  unfold at(field, embedded(field, ring, a), k)
-  unfold at(ring, a, k)
 }
 
 internal proof fn about_embedded<R: Ring, K: Extension<R>>(field: K, ring: R, a: [R.Element]) {
@@ -25,9 +21,6 @@ internal proof fn about_embedded<R: Ring, K: Extension<R>>(field: K, ring: R, a:
 
   about embedded(field, ring, a)
   claim is_polynomial(field, image) and image.size == a.size
-
-  unfold embedded(field, ring, a)
-  unfold is_polynomial(field, image)
 }
 
 internal proof fn embedded_sum<R: Ring, K: Extension<R>>(
@@ -66,8 +59,6 @@ internal proof fn embedded_multiple<R: Ring, K: Extension<R>>(
   prove every k in 0..max(left.size, right.size) { at(field, left, k) == at(field, right, k) } by {
     laws.use_the_embedding(field, ring, factor, at(ring, a, k))
   }
-
-  term_by_term(field, left, right)
 }
 
 internal proof fn embedded_product<R: Ring, K: Extension<R>>(
@@ -86,8 +77,6 @@ internal proof fn embedded_product<R: Ring, K: Extension<R>>(
   if a.size > 0 {
     higher = times(ring, rest(ring, a), b)
     embedded_product(field, ring, rest(ring, a), b)
-    expand_times(ring, a, b)
-    expand_times(field, image_a, image_b)
     term_by_term(field, embedded(field, ring, rest(ring, a)), rest(field, image_a))
     term_by_term(
       field,
@@ -115,8 +104,6 @@ internal proof fn embedded_value<R: Ring, K: Extension<R>>(
   if a.size > 0 {
     higher = value(ring, rest(ring, a), x)
     embedded_value(field, ring, rest(ring, a), x)
-    expand_value(ring, a, x)
-    expand_value(field, image, field.embed(x))
     term_by_term(field, embedded(field, ring, rest(ring, a)), rest(field, image))
     laws.use_the_embedding(field, ring, higher, x)
     laws.use_the_embedding(field, ring, ring.mul(higher, x), at(ring, a, 0))
@@ -128,10 +115,7 @@ proof fn embedded_ones<R: Ring, K: Extension<R>>(field: K, ring: R, count: Int) 
   decreases max(count, 0)
   claim field.embed(copies(ring, ring.one(), count)) == copies(field, field.one(), count)
 
-  if count > 0 {
-    embedded_ones(field, ring, count - 1)
-    laws.use_the_embedding(field, ring, copies(ring, ring.one(), count - 1), ring.one())
-  }
+  if count > 0 { embedded_ones(field, ring, count - 1) }
 }
 
 internal proof fn embedded_derivative<R: Ring, K: Extension<R>>(field: K, ring: R, a: [R.Element]) {
@@ -158,8 +142,6 @@ internal proof fn about_the_reals_for_a_field<F: OrderedField, K: Extension<F> +
 
   about are_reals_for(reals, field)
   claim is_real_closed(reals) and is_ordered_field(field) and extends(reals, field)
-
-  unfold are_reals_for(reals, field)
 }
 
 internal proof fn sign_of_an_image<F: OrderedField, K: Extension<F> + OrderedField>(
@@ -171,8 +153,6 @@ internal proof fn sign_of_an_image<F: OrderedField, K: Extension<F> + OrderedFie
 
   about are_reals_for(reals, field), reals.embed(a)
   claim reals.sign(reals.embed(a)) == field.sign(a)
-
-  unfold are_reals_for(reals, field)
 }
 
 internal proof fn order_of_images<F: OrderedField, K: Extension<F> + OrderedField>(
@@ -187,8 +167,6 @@ internal proof fn order_of_images<F: OrderedField, K: Extension<F> + OrderedFiel
   about are_reals_for(reals, field), compare(field, a, b)
   claim compare(reals, reals.embed(a), reals.embed(b)) == compare(field, a, b)
 
-  unfold compare(field, a, b)
-  unfold compare(reals, reals.embed(a), reals.embed(b))
   laws.use_the_embedding(reals, field, a, field.neg(b))
   laws.image_of_a_negative(reals, field, b)
 }

@@ -85,7 +85,6 @@ internal proof fn the_only_root_is_a_crossing<F: OrderedField>(
     slope = sign_at(field, derivative(field, p), root)
     use_the_chain(field, chain, root)
     prove signs_at(field, chain, root)[0] == 0
-    prove signs_at(field, chain, root)[1] != 0
     sign_beside_a_root(field, p, root, b)
     prove slope == sign
     prove every x: F.Element {
@@ -131,8 +130,6 @@ internal proof fn the_excess_is_a_floor<F: OrderedField>(
     (floor, higher) = (value(field, rest(field, excess), bound), value(field, rest(field, p), x))
     (size, distance) = (laws.magnitude(field, higher), laws.magnitude(field, x))
     less = field.neg(laws.magnitude(field, at(field, p, 0)))
-    expand_value(field, excess, bound)
-    expand_value(field, p, x)
     prove at(field, excess, 0) == less and field.sign(less) <= 0
     prove field.sign(field.mul(floor, bound)) == 1
     the_excess_is_a_floor(field, rest(field, excess), rest(field, p), bound, x)

@@ -11,7 +11,6 @@ internal proof fn about_times<R: Ring>(ring: R, a: [R.Element], b: [R.Element]) 
   claim times(ring, a, b).size <= max(a.size + b.size - 1, 0)
   claim if a.size == 0 or b.size == 0 { times(ring, a, b).size == 0 }
 
-  unfold times(ring, a, b)
   if a.size > 0 { about_times(ring, rest(ring, a), b) }
 }
 
@@ -20,23 +19,16 @@ internal proof fn expand_times<R: Ring>(ring: R, a: [R.Element], b: [R.Element])
   require is_polynomial(ring, a), is_polynomial(ring, b)
   claim times(ring, a, b)
     == plus(ring, scaled(ring, at(ring, a, 0), b), shifted(ring, times(ring, rest(ring, a), b)))
-
-  unfold times(ring, a, b)
 }
 
 internal proof fn constant_times<R: Ring>(ring: R, c: R.Element, b: [R.Element]) {
   require is_element(ring, c), is_polynomial(ring, b)
   claim times(ring, constant(ring, c), b) == scaled(ring, c, b)
-
-  expand_times(ring, constant(ring, c), b)
 }
 
 internal proof fn shifted_times<R: Ring>(ring: R, a: [R.Element], b: [R.Element]) {
   require is_polynomial(ring, a), is_polynomial(ring, b)
   claim times(ring, shifted(ring, a), b) == shifted(ring, times(ring, a, b))
-
-  term_by_term(ring, rest(ring, shifted(ring, a)), a)
-  expand_times(ring, shifted(ring, a), b)
 }
 
 internal proof fn scaled_times<R: Ring>(ring: R, c: R.Element, a: [R.Element], b: [R.Element]) {
@@ -48,8 +40,6 @@ internal proof fn scaled_times<R: Ring>(ring: R, c: R.Element, a: [R.Element], b
     higher = times(ring, rest(ring, a), b)
     scaled_times(ring, c, rest(ring, a), b)
     term_by_term(ring, rest(ring, scaled(ring, c, a)), scaled(ring, c, rest(ring, a)))
-    expand_times(ring, scaled(ring, c, a), b)
-    expand_times(ring, a, b)
     scaling_a_sum(ring, c, scaled(ring, at(ring, a, 0), b), shifted(ring, higher))
     scaling_twice(ring, c, at(ring, a, 0), b)
     shifting_a_multiple(ring, c, higher)
@@ -65,9 +55,6 @@ internal proof fn sum_times<R: Ring>(ring: R, a: [R.Element], b: [R.Element], c:
     (of_a, of_b) = (times(ring, rest(ring, a), c), times(ring, rest(ring, b), c))
     sum_times(ring, rest(ring, a), rest(ring, b), c)
     term_by_term(ring, rest(ring, plus(ring, a, b)), plus(ring, rest(ring, a), rest(ring, b)))
-    expand_times(ring, plus(ring, a, b), c)
-    expand_times(ring, a, c)
-    expand_times(ring, b, c)
     scaling_by_a_sum(ring, at(ring, a, 0), at(ring, b, 0), c)
     shifting_a_sum(ring, of_a, of_b)
     swap_middle_summands(
@@ -93,8 +80,6 @@ internal proof fn times_associates<R: Ring>(
   if a.size > 0 {
     higher = times(ring, rest(ring, a), b)
     times_associates(ring, rest(ring, a), b, c)
-    expand_times(ring, a, b)
-    expand_times(ring, a, times(ring, b, c))
     sum_times(ring, scaled(ring, at(ring, a, 0), b), shifted(ring, higher), c)
     scaled_times(ring, at(ring, a, 0), b, c)
     shifted_times(ring, higher, c)
@@ -109,11 +94,9 @@ internal proof fn times_one<R: Ring>(ring: R, a: [R.Element]) {
 
   claim times(ring, a, one) == a and times(ring, one, a) == a
 
-  constant_times(ring, ring.one(), a)
   if a.size > 0 {
     times_one(ring, rest(ring, a))
     expand_times(ring, a, one)
-    term_by_term(ring, scaled(ring, at(ring, a, 0), one), constant(ring, at(ring, a, 0)))
     split_off_the_constant(ring, a)
   }
 }
@@ -152,7 +135,6 @@ internal proof fn about_a_power<R: Ring>(ring: R, a: [R.Element], exponent: Int)
   about power(ring, a, exponent)
   claim is_polynomial(ring, power(ring, a, exponent))
 
-  unfold power(ring, a, exponent)
   if exponent > 0 { about_a_power(ring, a, exponent - 1) }
 }
 
@@ -161,11 +143,9 @@ internal proof fn powers_multiply<R: Ring>(ring: R, a: [R.Element], m: Int, n: I
   decreases n
   claim times(ring, power(ring, a, m), power(ring, a, n)) == power(ring, a, m + n)
 
-  unfold power(ring, a, n)
   if n == 0 {
     times_one(ring, power(ring, a, m))
   } else {
-    unfold power(ring, a, m + n)
     powers_multiply(ring, a, m, n - 1)
     times_associates(ring, power(ring, a, m), power(ring, a, n - 1), a)
   }
@@ -174,8 +154,4 @@ internal proof fn powers_multiply<R: Ring>(ring: R, a: [R.Element], m: Int, n: I
 internal proof fn first_powers<R: Ring>(ring: R, a: [R.Element]) {
   require is_polynomial(ring, a)
   claim power(ring, a, 0) == constant(ring, ring.one()) and power(ring, a, 1) == a
-
-  unfold power(ring, a, 0)
-  unfold power(ring, a, 1)
-  times_one(ring, a)
 }

@@ -156,6 +156,5 @@ internal proof fn constants_dont_affect_roots<F: OrderedField>(
   }
 
   term_by_term(field, left, right)
-  value_of_a_multiple(field, c, a, x)
   value_of_a_multiple(field, c, derivative(field, a), x)
 }

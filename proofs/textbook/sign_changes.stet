@@ -39,6 +39,5 @@ proof fn filling_in_zeros(signs: [Int], filled: [Int], n: Int) {
     filling_in_zeros(signs, filled, n - 1)
   } else if n > 2 {
     filling_in_zeros(signs, filled, n - 2)
-    prove last_sign(signs, n - 1) == signs[n - 3] and changes(signs, n - 1) == changes(signs, n - 2)
   }
 }

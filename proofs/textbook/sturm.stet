@@ -51,8 +51,6 @@ internal proof fn about_the_reals<F: OrderedField>(field: F) {
 
   about is_real_closed(field)
   claim is_ordered_field(field)
-
-  unfold is_real_closed(field)
 }
 
 internal proof fn about_a_chain<F: OrderedField>(field: F, chain: [List<F.Element>]) {
@@ -61,15 +59,11 @@ internal proof fn about_a_chain<F: OrderedField>(field: F, chain: [List<F.Elemen
   about is_sturm_chain(field, chain)
   claim is_real_closed(field) and chain.size > 0
   claim every member in chain { is_polynomial(field, member) and member.size > 0 }
-
-  unfold is_sturm_chain(field, chain)
 }
 
 proof fn use_the_chain<F: OrderedField>(field: F, chain: [List<F.Element>], x: F.Element) {
   require is_sturm_chain(field, chain), is_element(field, x)
   claim is_sturm_at(field, chain, x)
-
-  unfold is_sturm_chain(field, chain)
 }
 
 spec fn has_no_root_between<F: OrderedField>(
@@ -94,8 +88,6 @@ proof fn signs_agree_without_a_root<F: OrderedField>(
   claim sign_at(field, p, a) * sign_at(field, p, b) >= 0
 
   unfold is_real_closed(field)
-  wrapped = AnyPolynomial<F> { coefficients: p }
-  prove has_intermediate_root(field, wrapped.coefficients, a, b)
 }
 
 // Up to the next root on either side, a polynomial has the sign of its tangent at a simple root.
@@ -125,7 +117,6 @@ proof fn sign_beside_a_root<F: OrderedField>(
 
   signs_agree_without_a_root(field, other, root, x)
   value_with_a_line(field, other, root, x)
-  unfold compare(field, x, root)
 }
 
 // The count only changes on the way to a point if that's a root, which is approached from below.
@@ -150,6 +141,7 @@ proof fn changes_near<F: OrderedField>(
     signs_agree_without_a_root(field, chain[i], end, near)
   }
 
+  // A zero has a sign after it, so the last sign isn't one.
   prove signs[chain.size - 1] != 0
   filling_in_zeros(signs, filled, chain.size)
   if signs[0] == 0 {
@@ -257,8 +249,6 @@ proof fn count_one_piece<F: OrderedField>(
     every x: F.Element {
       if is_between(field, a, x, b) { not is_root(field, chain[i], x) }
     }
-  } by {
-    prove signs_at(field, chain, x)[i] != 0
   }
 
   changes_near(field, chain, a, middle)
@@ -290,8 +280,6 @@ proof fn the_product_has_every_root<F: OrderedField>(
     the_product_has_every_root(field, chain, n - 1, x)
     degrees_add(field, product_of(field, chain, n - 1), chain[n - 1])
     value_of_a_product(field, product_of(field, chain, n - 1), chain[n - 1], x)
-  } else {
-    prove at(field, product, 0) == field.one()
   }
 }
 

@@ -8,17 +8,11 @@ internal proof fn about_a_polynomial<R: Ring>(ring: R, a: [R.Element]) {
   about is_polynomial(ring, a)
   claim is_ring(ring) and is_polynomial(ring, [])
   claim if a.size > 0 { at(ring, a, a.size - 1) != ring.zero() }
-
-  unfold is_polynomial(ring, a)
-  unfold is_polynomial(ring, [])
-  unfold at(ring, a, a.size - 1)
 }
 
 internal proof fn about_a_listed_term<R: Ring>(ring: R, a: [R.Element], k: Int) {
   about at(ring, a, k)
   claim if 0 <= k < a.size { at(ring, a, k) == a[k] }
-
-  unfold at(ring, a, k)
 }
 
 internal proof fn about_a_coefficient<R: Ring>(ring: R, a: [R.Element], k: Int) {
@@ -27,9 +21,6 @@ internal proof fn about_a_coefficient<R: Ring>(ring: R, a: [R.Element], k: Int) 
   about is_polynomial(ring, a), at(ring, a, k)
   claim is_element(ring, at(ring, a, k))
   claim if not 0 <= k < a.size { at(ring, a, k) == ring.zero() }
-
-  unfold is_polynomial(ring, a)
-  unfold at(ring, a, k)
 }
 
 internal proof fn trimming_makes_a_polynomial<R: Ring>(ring: R, a: [R.Element]) {
@@ -37,8 +28,6 @@ internal proof fn trimming_makes_a_polynomial<R: Ring>(ring: R, a: [R.Element]) 
   decreases a.size
   claim is_polynomial(ring, trim(ring, a)) and trim(ring, a).size <= a.size
 
-  unfold trim(ring, a)
-  unfold is_polynomial(ring, a)
   if a.size > 0 { trimming_makes_a_polynomial(ring, a[..a.size - 1]) }
 }
 
@@ -46,8 +35,6 @@ internal proof fn trimming_keeps_terms<R: Ring>(ring: R, a: [R.Element], k: Int)
   decreases a.size
   claim at(ring, trim(ring, a), k) == if 0 <= k < a.size { a[k] } else { ring.zero() }
 
-  unfold trim(ring, a)
-  unfold at(ring, a, k)
   if a.size > 0 { trimming_keeps_terms(ring, a[..a.size - 1], k) }
 }
 
@@ -56,17 +43,11 @@ internal proof fn about_a_constant<R: Ring>(ring: R, c: R.Element) {
 
   about constant(ring, c)
   claim is_polynomial(ring, constant(ring, c)) and constant(ring, c).size <= 1
-
-  unfold constant(ring, c)
-  trimming_makes_a_polynomial(ring, [c])
 }
 
 internal proof fn constant_term<R: Ring>(ring: R, c: R.Element, k: Int) {
   about at(ring, constant(ring, c), k)
   claim at(ring, constant(ring, c), k) == if k == 0 { c } else { ring.zero() }
-
-  unfold constant(ring, c)
-  trimming_keeps_terms(ring, [c], k)
 }
 
 internal proof fn about_plus<R: Ring>(ring: R, a: [R.Element], b: [R.Element]) {
@@ -75,7 +56,6 @@ internal proof fn about_plus<R: Ring>(ring: R, a: [R.Element], b: [R.Element]) {
   about plus(ring, a, b)
   claim is_polynomial(ring, plus(ring, a, b)) and plus(ring, a, b).size <= max(a.size, b.size)
 
-  unfold plus(ring, a, b)
   sums = range_list(0, max(a.size, b.size)).map(k => ring.add(at(ring, a, k), at(ring, b, k)))
   trimming_makes_a_polynomial(ring, sums)
 }
@@ -86,7 +66,6 @@ internal proof fn plus_term<R: Ring>(ring: R, a: [R.Element], b: [R.Element], k:
   about at(ring, plus(ring, a, b), k)
   claim at(ring, plus(ring, a, b), k) == ring.add(at(ring, a, k), at(ring, b, k))
 
-  unfold plus(ring, a, b)
   sums = range_list(0, max(a.size, b.size)).map(j => ring.add(at(ring, a, j), at(ring, b, j)))
   trimming_keeps_terms(ring, sums, k)
 }
@@ -97,8 +76,6 @@ internal proof fn about_scaled<R: Ring>(ring: R, factor: R.Element, a: [R.Elemen
   about scaled(ring, factor, a)
   claim is_polynomial(ring, scaled(ring, factor, a)) and scaled(ring, factor, a).size <= a.size
 
-  unfold scaled(ring, factor, a)
-  unfold is_polynomial(ring, a)
   trimming_makes_a_polynomial(ring, a.map(c => ring.mul(factor, c)))
 }
 
@@ -108,8 +85,6 @@ internal proof fn scaled_term<R: Ring>(ring: R, factor: R.Element, a: [R.Element
   about at(ring, scaled(ring, factor, a), k)
   claim at(ring, scaled(ring, factor, a), k) == ring.mul(factor, at(ring, a, k))
 
-  unfold scaled(ring, factor, a)
-  unfold at(ring, a, k)
   trimming_keeps_terms(ring, a.map(c => ring.mul(factor, c)), k)
 }
 
@@ -118,19 +93,11 @@ internal proof fn about_shifted<R: Ring>(ring: R, a: [R.Element]) {
 
   about shifted(ring, a)
   claim is_polynomial(ring, shifted(ring, a)) and shifted(ring, a).size <= a.size + 1
-
-  unfold shifted(ring, a)
-  unfold is_polynomial(ring, a)
-  trimming_makes_a_polynomial(ring, [ring.zero()] + a)
 }
 
 internal proof fn shifted_term<R: Ring>(ring: R, a: [R.Element], k: Int) {
   about at(ring, shifted(ring, a), k)
   claim at(ring, shifted(ring, a), k) == at(ring, a, k - 1)
-
-  unfold shifted(ring, a)
-  unfold at(ring, a, k - 1)
-  trimming_keeps_terms(ring, [ring.zero()] + a, k)
 }
 
 internal proof fn about_the_rest<R: Ring>(ring: R, a: [R.Element]) {
@@ -138,19 +105,11 @@ internal proof fn about_the_rest<R: Ring>(ring: R, a: [R.Element]) {
 
   about rest(ring, a)
   claim is_polynomial(ring, rest(ring, a)) and rest(ring, a).size == max(a.size - 1, 0)
-
-  unfold rest(ring, a)
-  unfold is_polynomial(ring, a)
-  unfold is_polynomial(ring, rest(ring, a))
 }
 
 internal proof fn rest_term<R: Ring>(ring: R, a: [R.Element], k: Int) {
   about at(ring, rest(ring, a), k)
   claim at(ring, rest(ring, a), k) == if k < 0 { ring.zero() } else { at(ring, a, k + 1) }
-
-  unfold rest(ring, a)
-  unfold at(ring, rest(ring, a), k)
-  unfold at(ring, a, k + 1)
 }
 
 // Polynomials with the same coefficients are the same list.
@@ -158,12 +117,6 @@ internal proof fn term_by_term<R: Ring>(ring: R, a: [R.Element], b: [R.Element])
   require is_polynomial(ring, a), is_polynomial(ring, b)
   require every k in 0..max(a.size, b.size) { at(ring, a, k) == at(ring, b, k) }
   claim a == b
-
-  prove a.size == b.size
-  prove every k in 0..a.size { a[k] == b[k] } by {
-    unfold at(ring, a, k)
-    unfold at(ring, b, k)
-  }
 }
 
 internal proof fn plus_laws<R: Ring>(ring: R, a: [R.Element], b: [R.Element]) {
@@ -172,9 +125,6 @@ internal proof fn plus_laws<R: Ring>(ring: R, a: [R.Element], b: [R.Element]) {
   about plus(ring, a, b)
   claim plus(ring, a, b) == plus(ring, b, a)
   claim if b.size == 0 { plus(ring, a, b) == a }
-
-  term_by_term(ring, plus(ring, a, b), plus(ring, b, a))
-  if b.size == 0 { term_by_term(ring, plus(ring, a, b), a) }
 }
 
 internal proof fn scaling_by_zero_or_one<R: Ring>(ring: R, factor: R.Element, a: [R.Element]) {
@@ -183,8 +133,6 @@ internal proof fn scaling_by_zero_or_one<R: Ring>(ring: R, factor: R.Element, a:
   about scaled(ring, factor, a)
   claim if factor == ring.zero() { scaled(ring, factor, a).size == 0 }
   claim if factor == ring.one() { scaled(ring, factor, a) == a }
-
-  if factor == ring.one() { term_by_term(ring, scaled(ring, factor, a), a) }
 }
 
 internal proof fn plus_associates<R: Ring>(
@@ -255,8 +203,6 @@ internal proof fn scaling_by_a_sum<R: Ring>(ring: R, c: R.Element, d: R.Element,
   prove every k in 0..max(left.size, right.size) { at(ring, left, k) == at(ring, right, k) } by {
     use_laws(ring, c, d, at(ring, a, k))
   }
-
-  term_by_term(ring, left, right)
 }
 
 internal proof fn scaling_twice<R: Ring>(ring: R, c: R.Element, d: R.Element, a: [R.Element]) {
@@ -269,8 +215,6 @@ internal proof fn scaling_twice<R: Ring>(ring: R, c: R.Element, d: R.Element, a:
   prove every k in 0..max(left.size, right.size) { at(ring, left, k) == at(ring, right, k) } by {
     use_laws(ring, c, d, at(ring, a, k))
   }
-
-  term_by_term(ring, left, right)
 }
 
 internal proof fn shifting_a_sum<R: Ring>(ring: R, a: [R.Element], b: [R.Element]) {

@@ -10,7 +10,6 @@ internal proof fn about_a_value<R: Ring>(ring: R, a: [R.Element], x: R.Element) 
   claim is_element(ring, value(ring, a, x))
   claim if a.size <= 1 { value(ring, a, x) == at(ring, a, 0) }
 
-  unfold value(ring, a, x)
   if a.size > 0 { about_a_value(ring, rest(ring, a), x) }
 }
 
@@ -18,8 +17,6 @@ internal proof fn about_a_value<R: Ring>(ring: R, a: [R.Element], x: R.Element) 
 internal proof fn expand_value<R: Ring>(ring: R, a: [R.Element], x: R.Element) {
   require is_polynomial(ring, a), is_element(ring, x)
   claim value(ring, a, x) == ring.add(ring.mul(value(ring, rest(ring, a), x), x), at(ring, a, 0))
-
-  unfold value(ring, a, x)
 }
 
 internal proof fn value_of_a_sum<R: Ring>(ring: R, a: [R.Element], b: [R.Element], x: R.Element) {
@@ -32,8 +29,6 @@ internal proof fn value_of_a_sum<R: Ring>(ring: R, a: [R.Element], b: [R.Element
     value_of_a_sum(ring, rest(ring, a), rest(ring, b), x)
     term_by_term(ring, rest(ring, plus(ring, a, b)), plus(ring, rest(ring, a), rest(ring, b)))
     expand_value(ring, plus(ring, a, b), x)
-    expand_value(ring, a, x)
-    expand_value(ring, b, x)
     use_laws(ring, of_a, of_b, x)
     laws.swap_middle_terms(
       ring,
@@ -59,8 +54,6 @@ internal proof fn value_of_a_multiple<R: Ring>(
     higher = value(ring, rest(ring, a), x)
     value_of_a_multiple(ring, c, rest(ring, a), x)
     term_by_term(ring, rest(ring, scaled(ring, c, a)), scaled(ring, c, rest(ring, a)))
-    expand_value(ring, scaled(ring, c, a), x)
-    expand_value(ring, a, x)
     use_laws(ring, c, higher, x)
     use_laws(ring, c, ring.mul(higher, x), at(ring, a, 0))
   }
@@ -98,9 +91,6 @@ internal proof fn about_a_line<R: Ring>(ring: R, root: R.Element) {
   about linear(ring, root)
   claim is_polynomial(ring, line) and line.size == 2
   claim at(ring, line, 0) == ring.neg(root) and at(ring, line, 1) == ring.one()
-
-  unfold linear(ring, root)
-  prove at(ring, line, 1) == ring.one()
 }
 
 internal proof fn value_with_a_line<R: Ring>(
@@ -115,7 +105,6 @@ internal proof fn value_with_a_line<R: Ring>(
 
   claim value(ring, times(ring, a, line), x) == ring.mul(value(ring, a, x), ring.sub(x, root))
 
-  expand_value(ring, line, x)
   value_of_a_product(ring, a, line, x)
 }
 
@@ -153,7 +142,6 @@ proof fn times_a_line<R: Ring>(ring: R, a: [R.Element], root: R.Element) {
 
   times_commutes(ring, a, line)
   expand_times(ring, line, a)
-  term_by_term(ring, rest(ring, line), constant(ring, ring.one()))
   times_one(ring, a)
 }
 
@@ -183,7 +171,6 @@ internal proof fn a_root_gives_a_factor<F: RingWithInverses>(
   adding_undoes_minus(field, a, times(field, other, line))
   value_of_a_sum(field, left, times(field, other, line), root)
   value_with_a_line(field, other, root, root)
-  prove left.size == 0
   if other.size > 0 { degrees_add(field, other, line) }
   derivative_with_a_line(field, other, root)
   value_of_a_sum(field, times(field, derivative(field, other), line), other, root)
