@@ -1,7 +1,7 @@
 # Notes
 
 ## Open questions
-- The spec doesn't say on which side things multiply when the coefficients don't commute. We follow its wording, "quotient times divisor", so the divisor is on the right, and so is the variable when a polynomial is evaluated or composed.
+- The spec doesn't say on which side things multiply when the coefficients don't commute. We follow its wording, "quotient times divisor", so the divisor is on the right, and so is the variable when a polynomial is evaluated or composed. `scale` and `monic` put their factor on the left.
 - The spec doesn't say whether an isolating interval includes its ends. We give closed intervals that don't even touch, which are right under either reading.
 
 ## Rules that must always hold
@@ -11,7 +11,8 @@
 4. A division that can't be done is refused, and one that can be done never is.
 5. The greatest common divisor is the one that the ordinary remainder algorithm finds over fractions, up to a constant factor.
 6. For any nonzero polynomial I get disjoint intervals, each holding exactly one distinct real root, and no root is missed.
-7. Narrowing an interval makes it as small as I ask, and never loses its root.
+7. Narrowing an interval makes it as small as I ask, keeps it inside the old one, and never loses its root.
+8. Polynomials over different rings are never combined, even if one of them is zero.
 
 ## Other rules
 - The zero polynomial has no degree, its leading coefficient is zero, and its power 0 is one.

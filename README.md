@@ -84,18 +84,45 @@ Your ring's arithmetic must never round or overflow, so floats won't do, and a p
 Multiplying and dividing take time in proportion to the product of the degrees, and there's no fast multiplication. In test/large.stet, each of these takes about a second or less: a product of degree 10,000 modulo a prime, a gcd of degree 200 over the integers, isolating 100 roots, and narrowing √2 to 10,000 bits.
 
 ## What's proved
-These hold for every call that returns. The first two need nothing of the ring.
-- No polynomial has a zero for its top coefficient. Each coefficient from `new`, `add`, `sub`, `scale` and `mul` is the one that the textbook formula gives.
-- `div_rem` fails exactly when the divisor is zero or the ring finds no inverse for its leading coefficient, and `pseudo_div_rem` exactly when it's zero. A remainder is zero or has a lower degree than the divisor.
-- In any ring that obeys the laws in laws.stet, and whose operations always return, for polynomials whose coefficients are reduced (proofs/theorems.stet):
-  - Quotient times divisor plus remainder is the dividend, even if the ring doesn't commute.
-  - If it does commute, pseudo-division gives back the dividend times its multiplier.
-  - `evaluate` gives the sum of each coefficient times its power of x.
-- `Modular` and `PrimeField` obey those laws for every modulus, and any inverse that they return is right (proved.stet).
-- `isolate_roots` fails only for the zero polynomial, and `narrowed` only for a width that isn't positive. A narrowed interval is a single point or is no wider than you asked. A root records a polynomial and the way that its sign changes across the interval. If that record is true, narrowing keeps it true, or ends on a point where the polynomial is zero.
+Each proof is about the calls that return. None says that a call finishes.
+
+**In any ring, whether or not it obeys its laws**
+- No polynomial has a zero for its top coefficient. Each coefficient from `new`, `add`, `sub`, `neg`, `scale` and `mul` is the one that the textbook formula gives.
+- `div_rem` fails exactly when the divisor is zero or the ring finds no inverse for its leading coefficient, and `pseudo_div_rem` exactly when it's zero. A remainder is zero or has a lower degree than the divisor. `monic` fails exactly when the polynomial isn't zero and the ring finds no such inverse.
+- `isolate_roots` fails exactly for the zero polynomial, and `narrowed` exactly for a width that isn't positive.
+
+**In a ring that obeys the laws in laws.stet.** These compare the code with the definitions in textbook.stet.
+
+| What | Where, in proofs/ |
+|-|-|
+| Sums, differences, negatives, multiples, products, powers, values, compositions, derivatives and `from_ints` are the textbook's, even if the ring doesn't commute. | arithmetic, composition, counting |
+| Quotient times divisor plus remainder is the dividend, even if the ring doesn't commute. If it does, pseudo-division gives back the dividend times its multiplier. | theorems |
+| `monic` multiplies by the inverse on the left, and leaves a leading one. | theorems |
+| The gcd is a nonzero constant times the one that Euclid's algorithm finds over fractions. There it divides both polynomials, and whatever divides both divides it. | gcd |
+| Isolation's intervals are in order and don't touch. Each holds exactly one distinct real root, and every real root is in one, irrational or not. An interval is just its root, or has no root at either end. | isolation, narrowing |
+| A narrowed interval is inside the old one, holds the same root and no other, and is no wider than you asked. That stays true however often you narrow it. | narrowing |
+
+Those theorems need polynomials whose coefficients are reduced. Every constructor is proved to make such a polynomial, and every operation to keep it so.
+
+**Of the rings that come with the package**
+- `Modular` and `PrimeField` obey the laws of a commutative ring for every modulus. They find an inverse exactly when the number shares no factor with the modulus, and it's right. If its modulus is prime, a `PrimeField` obeys the laws of a field (proved.stet).
+- The arithmetic of `Integers` is exact, and obeys the laws of an integral domain (proofs/integers.stet).
+- A `Rational` is always in its lowest terms, and its arithmetic and `compare` are exact. `Rationals` obeys the laws of an ordered field, and has the integers in it (rationals.stet, proofs/rationals.stet).
+
+**Where the proofs stop**
+- The theorems take it that a ring's operations always return, as the spec does, and so do the laws of `Integers` and `Rationals`. For those that's an ideal, since a large enough number would fill the memory. That each of their answers is exact doesn't depend on it.
+- The theorems are proved once, for a ring of which only its laws are known. That a ring of ours obeys them is a separate proof, and the prover doesn't join the two.
+- What's proved of `Rational` assumes that `gcd` and `trailing_zeros` in Stet's big package are right. Stet only tests them, and so do we.
+- "Over fractions" means in any field that contains your ring. A "real root" is one in any ordered field that contains yours, and in which a polynomial can't change sign without passing through zero. That the real numbers are such a field is taken as known.
+
+## What's checked on every call
+- That two polynomials are over the same ring before they're combined.
+- That the divisions inside a gcd, an isolation or `primitive_part` are exact. If one weren't, the call would panic, and not give a wrong answer.
 
 ## What's only tested
-- Greatest common divisors, against Euclid's algorithm over fractions. That their inner divisions are exact is also checked on every call.
-- That isolation and narrowing finish, that the intervals are disjoint, each hold one root and miss none, that a root's record starts out true, and that a narrowed interval is inside the old one. The intervals are checked against known roots and by Descartes' rule of signs.
-- `compose`, `pow`, `derivative`, `neg`, `monic`, `from_ints`, `primitive_part` and printing.
-- The arithmetic of `Integers` and `Rationals`, the test for primes, and that the modular rings find every inverse that exists.
+- That gcds, isolation and narrowing finish, without such a panic. A gcd's steps are compared with the minors of Sylvester's matrix, which also shows that their coefficients are as small as they should be.
+- That the check for different rings is there in each operation.
+- `degree`, `primitive_part`, printing, and converting a `Rational` to or from a float.
+- That `PrimeField.new` accepts just the primes.
+
+The tests also check the proved rules on real rings, and without the proofs' definitions: gcds against Euclid's algorithm, and intervals against known roots and by Descartes' rule of signs.
