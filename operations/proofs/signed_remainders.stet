@@ -179,12 +179,8 @@ proof fn sign_passes<F: OrderedField, K: Extension<F> + OrderedField>(
     prove before.advanced() returns _
     subresultants.advance_takes_a_remainder(p.ring, before)
     subresultants.advance_at_a_root(reals, p.ring, before, x)
-    negating_a_member(reals, before.previous, x)
-    negating_a_member(reals, before.current, x)
     earlier = signed_remainders<F>.given(p).after(n - 1).members
-    prove every i in 0..n {
-      signs[i] == textbook.signs_at(reals, in_the_reals(reals, earlier), x)[i]
-    }
+    a_new_member_keeps_the_signs(reals, earlier, members, x)
 
     previous_sign = signed_remainders<F>.given(p).after(n - 1).previous_sign
     (at_previous, at_current, at_next) = (
@@ -192,8 +188,15 @@ proof fn sign_passes<F: OrderedField, K: Extension<F> + OrderedField>(
       sign_at(reals, before.current.over(reals), x),
       sign_at(reals, current.over(reals), x),
     )
-    prove signs[n - 1] == previous_sign * at_previous
-    prove signs[n] == signed_remainders<F>.given(p).after(n - 1).sign * at_current
+    sign_of_a_member(reals, members, n - 1, previous_sign, before.previous, x)
+    sign_of_a_member(
+      reals,
+      members,
+      n,
+      signed_remainders<F>.given(p).after(n - 1).sign,
+      before.current,
+      x,
+    )
     if at_current == 0 and before.advanced() returns (_, step) {
       (top, bottom) = (p.ring.sign(step.numerator), p.ring.sign(step.denominator))
       prove top * at_previous == bottom * at_next
@@ -202,6 +205,40 @@ proof fn sign_passes<F: OrderedField, K: Extension<F> + OrderedField>(
       prove signs[n - 1] != 0 and next == -signs[n - 1]
     }
   }
+}
+
+proof fn a_new_member_keeps_the_signs<F: OrderedField, K: Extension<F> + OrderedField>(
+  reals: K,
+  earlier: [Polynomial<F>],
+  members: [Polynomial<F>],
+  x: K.Element,
+) {
+  spec before = textbook.signs_at(reals, in_the_reals(reals, earlier), x)
+  spec signs = textbook.signs_at(reals, in_the_reals(reals, members), x)
+
+  require earlier.is_prefix_of(members)
+
+  claim every i in 0..earlier.size { signs[i] == before[i] }
+}
+
+proof fn sign_of_a_member<F: OrderedField, K: Extension<F> + OrderedField>(
+  reals: K,
+  members: [Polynomial<F>],
+  i: Int,
+  sign: Int,
+  unsigned: Polynomial<F>,
+  x: K.Element,
+) {
+  spec found = textbook.signs_at(reals, in_the_reals(reals, members), x)[i]
+  spec plain = sign_at(reals, unsigned.over(reals), x)
+
+  require are_reals_for(reals, unsigned.ring), unsigned.is_well_formed(), is_element(reals, x)
+  require 0 <= i < members.size, sign == 1 or sign == -1
+  require members[i].ring == unsigned.ring, members[i].coefficients == with_sign(sign, unsigned)
+
+  claim found == sign * plain and (found == 0) == (plain == 0)
+
+  negating_a_member(reals, unsigned, x)
 }
 
 proof fn signs_cancel(sign: Int, top: Int, bottom: Int, before: Int, after: Int) {
