@@ -122,7 +122,7 @@ Those theorems need polynomials whose coefficients are reduced. Every constructo
 ## What's only tested
 - That gcds, isolation and narrowing finish, without such a panic. A gcd's steps are compared with the minors of Sylvester's matrix, which also shows that their coefficients are as small as they should be.
 - That the check for different rings is there in each operation.
-- `degree`, `primitive_part`, printing, and converting a `Rational` to or from a float.
+- `degree`, `leading`, `is_zero`, `primitive_part`, printing, and converting a `Rational` to or from a float.
 - That `PrimeField.new` accepts just the primes.
 
 The tests also check the proved rules on real rings, and without the proofs' definitions: gcds against Euclid's algorithm, and intervals against known roots and by Descartes' rule of signs.
