@@ -1,6 +1,8 @@
-// Runs each operation on a large input, checks its answer and prints how long it took.
+// Runs each operation on a large input, checks its answer and its cost, and prints how long it
+// took.
 import big { Integer }
 import random
+import tasks
 import ../integers { Integers, primitive_part }
 import ../modular { PrimeField }
 import ../polynomial { Polynomial }
@@ -10,9 +12,19 @@ import ../roots { isolate_roots }
 
 data WrongAnswer { job: Text }
 
-fn timed<E>(job: Str, is_right: fn() -> Bool fails E) fails E | WrongAnswer {
+data TooCostly { job: Text }
+
+// No job should take a tenth of this.
+const limits = tasks.Limits { cpu: :total(30s) }
+
+fn timed<E: Copy>(job: Str, is_right: fn() -> Bool fails E) fails E | WrongAnswer | TooCostly {
   start = Clock.monotonic()
-  if not is_right() { fail WrongAnswer { job } }
+  was_right = tasks.isolated(limits: limits, () => is_right()) catch tasks.StopReport(report) {
+    Log.line("{report}")
+    fail TooCostly { job }
+  }
+
+  if not was_right { fail WrongAnswer { job } }
   Console.print("{(Clock.monotonic() - start).ms()} ms\t{job}")
 }
 
@@ -22,6 +34,15 @@ fn sample<R: Ring>(ring: R, degree: Size, seed: Int) -> Polynomial<R> {
   Polynomial.from_ints(
     ring,
     List.filled_by(degree + 1, _ => 2 * rng.between(-(1 << 30), 1 << 30) + 1),
+  )
+}
+
+// Returns a polynomial whose coefficients are random fractions, of up to three digits over three.
+fn fractions(degree: Size, seed: Int) -> Polynomial<Rationals> {
+  var rng = random.new(seed)
+  Polynomial.new(
+    Rationals {},
+    List.filled_by(degree + 1, _ => Rational(rng.between(-1000, 1000), rng.between(1, 1000))),
   )
 }
 
@@ -72,14 +93,33 @@ fn main() {
     primitive_part(found) == primitive_part(common)
   })
 
+  timed("gcd, degree 80, random fractions", () => {
+    common = fractions(5, 3)
+    fractions(75, 1).mul(common).gcd(fractions(75, 2).mul(common)).monic() == common.monic()
+  })
+
+  timed("gcd of three, degree 150, over the integers", () => {
+    common = sample(Integers {}, 10, 4)
+    shared_by_two = sample(Integers {}, 40, 5).mul(common)
+    (a, b) = (
+      sample(Integers {}, 100, 1).mul(shared_by_two),
+      sample(Integers {}, 100, 2).mul(shared_by_two),
+    )
+    primitive_part(a.gcd(b).gcd(sample(Integers {}, 140, 3).mul(common))) == primitive_part(common)
+  })
+
+  timed("isolate a gcd of degree 80, without making it monic", () => {
+    common = sample(Rationals {}, 80, 3)
+    found = sample(Rationals {}, 90, 1).mul(common).gcd(sample(Rationals {}, 90, 2).mul(common))
+    isolate_roots(found).map(root => root.high) == isolate_roots(common).map(root => root.high)
+  })
+
   timed("isolate, degree 150, random whole coefficients", () => {
     changes_sign_at_each_root(sample(Rationals {}, 150, 1))
   })
 
   timed("isolate, degree 60, random fractions", () => {
-    var rng = random.new(1)
-    fractions = List.filled_by(61, _ => Rational(rng.between(-1000, 1000), rng.between(1, 1000)))
-    changes_sign_at_each_root(Polynomial.new(Rationals {}, fractions))
+    changes_sign_at_each_root(fractions(60, 1))
   })
 
   timed("isolate, Wilkinson's polynomial of degree 100", () => {
