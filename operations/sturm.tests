@@ -1,5 +1,5 @@
 import ../rationals { Rational, Rationals }
-import ../tests/helpers { Fractions, over_rationals }
+import ../tests/helpers { Fractions, Positive, over_rationals }
 
 test "each member is a positive multiple of the textbook's" (coefficients: Fractions) {
   spread = Polynomial.from_ints(Rationals {}, [0, 1]).pow(each(1, 2, 3))
@@ -32,4 +32,14 @@ test "the chain of a polynomial with fractions has only whole coefficients" (
   for member in SturmChain.new(p).members {
     expect member.coefficients.all(c => c.denominator.to_int() == 1)
   }
+}
+
+test "a constant factor leaves no trace in the chain" (
+  coefficients: Fractions,
+  top: Positive,
+  bottom: Positive,
+) {
+  p = over_rationals(coefficients).pow(each(1, 2))
+  if p.is_zero() { return }
+  expect SturmChain.new(p.scale(Rational(top, bottom))).members == SturmChain.new(p).members
 }

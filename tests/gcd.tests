@@ -3,7 +3,7 @@ import ../modular { PrimeField }
 import ../polynomial { Polynomial }
 import ../rationals { Rational, Rationals }
 import ../rings { IntegralDomain, RingWithInverses }
-import ./helpers { Fractions, Small, Smalls, over_integers, over_rationals }
+import ./helpers { Fractions, Positive, Small, Smalls, over_integers, over_rationals, whole }
 import ./quadratic { Quadratic, Surd }
 
 type Surds = List<(Small, Small)> where it.size <= 4
@@ -76,6 +76,50 @@ test "and over the rationals" (a: Fractions, b: Fractions, common: Fractions) {
 test "and over a prime field" (a: List<Int>, b: List<Int>, common: Smalls) {
   field = PrimeField.new(each(2, 3, 101, (1 << 61) - 1))
   expect_euclid(Polynomial.new(field, a), Polynomial.new(field, b), Polynomial.new(field, common))
+}
+
+// A constant factor that got into the sequence would be raised to a higher power at each step, and
+// make every step slower. It would then show in the answer.
+fn expect_no_trace_of_constants<R: IntegralDomain>(
+  a: Polynomial<R>,
+  b: Polynomial<R>,
+  constants: (R.Element, R.Element),
+) {
+  (a_scaled, b_scaled) = (a.scale(constants.0), b.scale(constants.1))
+  (plain, found) = (a.gcd(b), a_scaled.gcd(b_scaled))
+
+  // If one of the two is itself the gcd, it comes back as it was given.
+  expect found
+    == if plain.degree() == 0 {
+      plain
+    } else if plain.degree() == b.degree() {
+      b_scaled
+    } else if plain.degree() == a.degree() {
+      a_scaled
+    } else {
+      plain
+    }
+}
+
+test "whole constant factors leave no trace in a gcd" (
+  a: Smalls,
+  b: Smalls,
+  common: Smalls,
+  constants: (Positive, Positive),
+) {
+  expect_no_trace_of_constants(
+    over_integers(a).mul(over_integers(common)),
+    over_integers(b).mul(over_integers(common)),
+    (whole(constants.0), whole(constants.1)),
+  )
+}
+
+test "nor do fractions" (a: Fractions, b: Fractions, common: Fractions, parts: [Positive; 4]) {
+  expect_no_trace_of_constants(
+    over_rationals(a).mul(over_rationals(common)),
+    over_rationals(b).mul(over_rationals(common)),
+    (Rational(parts[0], parts[1]), Rational(parts[2], parts[3])),
+  )
 }
 
 fn over_surds(coefficients: Surds) -> Polynomial<Quadratic<Integers>> {

@@ -11,6 +11,8 @@ pub type Smalls = List<Small> where it.size <= 8
 pub type SmallModulus = Int where 1 <= it <= 12
 pub type Fractions = List<(Small, SmallModulus)> where it.size <= 6
 
+pub type Positive = Int where it >= 1
+
 pub fn whole(n: Int) -> Integer { Integer.from_int(n) }
 
 pub fn over_integers(coefficients: [Int]) -> Polynomial<Integers> {
