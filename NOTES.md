@@ -18,7 +18,7 @@
 - The zero polynomial has no degree, its leading coefficient is zero, and its power 0 is one.
 - `div_rem` refuses a divisor whose leading coefficient has no inverse, even if the division would have come out evenly.
 - Pseudo-division's multiplier is the divisor's leading coefficient to the power m - n + 1, for degrees m and n, or one if m is below n. It can be zero in a ring such as the integers modulo 4.
-- A gcd that's a nonzero constant is returned as one, so over the integers the gcd of 4x and 6 is 1. The gcd of two zeros is zero.
+- A gcd that's a nonzero constant is returned as one, so over the integers the gcd of 4x and 6 is 1. Otherwise, if one polynomial divides the other over fractions, the gcd is that one as it was given. The gcd of two zeros is zero.
 - `from_ints` reads n as the sum of n ones, so in a field of bytes 2 means zero. `new` takes the elements themselves.
 - Roots come back from lowest to highest, and a repeated root comes back once, without its multiplicity.
 - An interval is either a single point, which is the root, or has no root at either end. A rational root isn't always found as a single point.

@@ -78,6 +78,8 @@ test "x^3 leaves x + 1 when it's divided by x^3 + x + 1" {
 }
 ```
 
+If your elements can grow long, as whole numbers and fractions do, give `IntegralDomain`'s optional `content` too. It changes an answer by no more than a constant factor, but can save a gcd or an isolation minutes.
+
 Your ring's arithmetic must never round or overflow, so floats won't do, and a plain Int only will while it stays small. Nothing checks that your ring obeys its laws. Combining polynomials over two different rings, such as modulo 5 and modulo 7, panics.
 
 ## Speed
@@ -117,10 +119,11 @@ Those theorems need polynomials whose coefficients are reduced. Every constructo
 
 ## What's checked on every call
 - That two polynomials are over the same ring before they're combined.
-- That the divisions inside a gcd, an isolation or `primitive_part` are exact. If one weren't, the call would panic, and not give a wrong answer.
+- That the divisions inside a gcd, an isolation or `primitive_part` are exact, and that a ring's `content` isn't zero. Otherwise the call panics, and doesn't give a wrong answer.
 
 ## What's only tested
 - That gcds, isolation and narrowing finish, without such a panic. A gcd's steps are compared with the minors of Sylvester's matrix, which also shows that their coefficients are as small as they should be.
+- That `content` takes out every constant factor and fraction, over `Integers` and `Rationals`. Only speed and `primitive_part` depend on that.
 - That the check for different rings is there in each operation.
 - `degree`, `leading`, `is_zero`, `primitive_part`, printing, and converting a `Rational` to or from a float.
 - That `PrimeField.new` accepts just the primes.

@@ -6,6 +6,7 @@ part proofs/integers
 
 import big { Integer, Nat }
 import ./laws
+import ./operations/subresultants { without_content }
 import ./polynomial { Polynomial }
 import ./rings { CommutativeRing, IntegralDomain, Ring, RingWithInverses }
 
@@ -33,15 +34,17 @@ pub Integers is IntegralDomain {
     division = try a.div_rem_truncated(b)
     if division.remainder.is_zero() { division.quotient } else { none }
   }
+
+  fn content(self, coefficients: [Integer]) -> Integer {
+    var common = Nat.zero()
+    for c in coefficients { common = common.gcd(c.magnitude) }
+    common.to_integer()
+  }
 }
 
 // Divides out the coefficients' common factor, and makes the leading one positive. This gives the
 // smallest form of a gcd, which divides both polynomials without needing fractions.
 pub fn primitive_part(p: Polynomial<Integers>) -> Polynomial<Integers> {
-  var common = Nat.zero()
-  for c in p.coefficients { common = common.gcd(c.magnitude) }
-  content = Integer.from_sign_and_magnitude(p.leading().negative, common)
-  Polynomial.new(p.ring, p.coefficients.map(c => {
-    p.ring.exact_quotient(c, content) else panic("the content divides every coefficient")
-  }))
+  smallest = without_content(p)
+  if smallest.leading().negative { smallest.neg() } else { smallest }
 }

@@ -144,8 +144,6 @@ pub spec fn has_an_order<F: OrderedField>(field: F) -> Bool {
 pub spec fn order_holds<F: OrderedField>(field: F, a: F.Element, b: F.Element) -> Bool {
   field.sign(field.neg(a)) == -field.sign(a)
     and (b == field.zero() or field.exact_quotient(a, b) is not none)
-    and is_element(field, field.denominator(a))
-    and field.sign(field.denominator(a)) == 1
     and if field.sign(a) == 1 and field.sign(b) == 1 {
       field.sign(field.add(a, b)) == 1 and field.sign(field.mul(a, b)) == 1
     }

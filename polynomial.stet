@@ -10,7 +10,7 @@ part proofs/arithmetic, proofs/composition, proofs/counting, proofs/gcd
 part proofs/theorems, proofs/division, proofs/pseudo_division, proofs/powers
 
 import ./laws { Extension }
-import ./operations/subresultants { Subresultants }
+import ./operations/subresultants { Subresultants, without_content }
 import ./rings { CommutativeRing, IntegralDomain, OrderedField, Ring, RingWithInverses }
 import ./textbook { at, constant, divides, embedded, is_polynomial, plus, scaled, times }
 
@@ -221,12 +221,17 @@ pub fn Polynomial.derivative(self) -> Polynomial<R> {
 pub fn Polynomial.gcd<R: IntegralDomain>(self, other: Polynomial<R>) -> Polynomial<R> {
   require @ring == other.ring
 
-  var sequence = if @coefficients.size >= other.coefficients.size {
-    Subresultants.new(self, other)
+  (a, b) = (without_content(self), without_content(other))
+  var sequence = if a.coefficients.size >= b.coefficients.size {
+    Subresultants.new(a, b)
   } else {
-    Subresultants.new(other, self)
+    Subresultants.new(b, a)
   }
 
   while not sequence.current.is_zero() { _ = sequence.advance() }
-  if sequence.previous.degree() == 0 { Polynomial.one(@ring) } else { sequence.previous }
+  last = sequence.previous
+  if last.degree() == 0 { return Polynomial.one(@ring) }
+
+  // If one of the two is itself the gcd, it comes back as it was given.
+  if last == b { other } else if last == a { self } else { last }
 }

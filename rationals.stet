@@ -197,5 +197,16 @@ pub Rationals is Ring, CommutativeRing, RingWithInverses, IntegralDomain, Ordere
   fn inverse(self, a: Rational) -> Rational? { @one().div(a) }
   fn exact_quotient(self, a: Rational, b: Rational) -> Rational? { a.div(b) }
   fn is_negative(self, a: Rational) -> Bool { a.numerator.negative }
-  fn denominator(self, a: Rational) -> Rational { Rational.from_integer(a.denominator) }
+
+  // This is the numerators' greatest common factor, over the denominators' least common multiple.
+  fn content(self, coefficients: [Rational]) -> Rational {
+    var top = Nat.zero(), bottom = Nat.from_u64(1)
+    for c in coefficients {
+      denominator = c.denominator.magnitude
+      top = common_factor(top, c.numerator.magnitude)
+      bottom = bottom.mul(without_factor(denominator, common_factor(bottom, denominator)))
+    }
+
+    lowest_terms(top.to_integer(), bottom.to_integer())
+  }
 }

@@ -51,3 +51,19 @@ test "big finds common factors and counts twos" (words: [[u64; 3]; 3], twos: (u8
   while count < a.bit_length() and not a.has_bit(count) { count += 1 }
   expect a.trailing_zeros() == if a.is_zero() { none } else { count }
 }
+
+test "the content leaves whole numbers with no common factor" (
+  tops: List<i16>,
+  bottoms: [Nonzero; 3],
+) {
+  fractions = (tops + [12]).map(top => Rational(top, bottoms[Int(top).floor_mod(3)]))
+  content = Rationals {}.content(fractions)
+  var common = Nat.zero()
+  for fraction in fractions {
+    left = fraction.div(content) else panic("the content isn't zero")
+    expect left.is_whole()
+    common = common.gcd(left.numerator.magnitude)
+  }
+
+  expect common.to_u64() == 1
+}

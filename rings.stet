@@ -41,16 +41,17 @@ pub trait CommutativeRing: Ring {}
 pub trait IntegralDomain: CommutativeRing {
   // Returns the element that gives a when it's multiplied by b, if there is one. b is never zero.
   exact_quotient(self, a: Self.Element, b: Self.Element) -> Self.Element? uses nothing
+
+  // Replace this only to make gcds and isolation faster, which matters if elements can grow long.
+  // It's given a nonzero polynomial's coefficients. It returns any nonzero element that divides
+  // them all and leaves them cheaper to work with, as dividing 4/3 and 2/5 by 2/15 leaves 10 and 3.
+  content(self, coefficients: [Self.Element]) -> Self.Element uses nothing { @one() }
 }
 
 // A field of real numbers, such as the rationals, in which every element but zero has an inverse.
 // Root isolation needs this. It may never finish in a field that has infinitely large elements.
 pub trait OrderedField: IntegralDomain + RingWithInverses {
   is_negative(self, a: Self.Element) -> Bool uses nothing
-
-  // Replace this only to make isolation faster. It returns any positive element whose product with
-  // a is cheaper to work with, as a whole number is cheaper than a fraction.
-  denominator(self, a: Self.Element) -> Self.Element uses nothing { @one() }
 }
 
 // Returns -1, 0 or 1.

@@ -6,7 +6,7 @@ import ../laws { Extension, is_element, is_nonzero }
 import ../polynomial { Polynomial }
 import ../rings { OrderedField }
 import ../textbook { are_reals_for, derivative, divides, is_root, scaled, sign_at }
-import ./subresultants { Subresultants }
+import ./subresultants { Subresultants, without_content }
 
 pub type SturmChain<F: OrderedField> { members: List<Polynomial<F>> } where members.size > 0
 
@@ -15,12 +15,12 @@ pub type SturmChain<F: OrderedField> { members: List<Polynomial<F>> } where memb
 pub fn SturmChain.new(p: Polynomial<F>) -> SturmChain<F> {
   require not p.is_zero()
 
-  members = signed_remainders(without_denominators(p))
+  members = signed_remainders(without_content(p))
   repeated = members[members.size - 1]
   if repeated.degree() == 0 { return SturmChain { members } }
 
   division = p.div_rem(repeated.monic()) catch _ { panic("in a field, only zero has no inverse") }
-  SturmChain { members: signed_remainders(without_denominators(division.quotient)) }
+  SturmChain { members: signed_remainders(without_content(division.quotient)) }
 }
 
 // Returns the polynomial without repeated roots that the chain was built for.
@@ -37,17 +37,6 @@ pub fn SturmChain.sign_changes(self, x: F.Element) -> Int {
   }
 
   changes
-}
-
-// The subresultants of whole numbers are whole, so after this no fraction has to be reduced.
-fn without_denominators<F: OrderedField>(p: Polynomial<F>) -> Polynomial<F> {
-  field = p.ring
-  var factor = field.one()
-  for c in p.coefficients {
-    factor = field.mul(factor, field.denominator(field.mul(factor, c)))
-  }
-
-  p.scale(factor)
 }
 
 // Returns p, its derivative, and then a positive multiple of minus the remainder of each two, until

@@ -51,15 +51,26 @@ pub fn Subresultants.advance(edit self) -> Step<R> {
   Step { numerator: division.multiplier, denominator: known_factor }
 }
 
+// Returns the multiple of p that the ring finds cheapest to work with. A sequence should start from
+// these, since its last members hold a high power of any constant factor in its first two. And the
+// subresultants of whole numbers are whole, so after this no fraction has to be reduced.
+pub fn without_content<R: IntegralDomain>(p: Polynomial<R>) -> Polynomial<R> {
+  if p.is_zero() { return p }
+  content = p.ring.reduce(p.ring.content(p.coefficients))
+  if content == p.ring.zero() { panic("a nonzero polynomial's content isn't zero") }
+  without_factor(p, content)
+}
+
 fn without_factor<R: IntegralDomain>(p: Polynomial<R>, factor: R.Element) -> Polynomial<R> {
   // In a field, one inverse is much cheaper than a division for each coefficient.
   if p.ring.exact_quotient(p.ring.one(), factor) is some(inverse) { return p.scale(inverse) }
   Polynomial.new(p.ring, p.coefficients.map(c => quotient(p.ring, c, factor)))
 }
 
-// The subresultant theorem says that every division in this file is exact.
+// A content divides each coefficient, and the subresultant theorem makes the other divisions exact.
 fn quotient<R: IntegralDomain>(ring: R, a: R.Element, b: R.Element) -> R.Element {
-  ring.exact_quotient(a, b) else panic("the ring isn't an integral domain with exact division")
+  ring.exact_quotient(a, b)
+    else panic("the ring isn't an integral domain with exact division, or its content is wrong")
 }
 
 fn power<R: IntegralDomain>(ring: R, base: R.Element, exponent: Size) -> R.Element {

@@ -65,6 +65,8 @@ pub proof fn gcd_is_well_formed<R: IntegralDomain>(a: Polynomial<R>, b: Polynomi
   }
 
   zero_and_one_are_right(ring)
+  subresultants.clearing_divides(a)
+  subresultants.clearing_divides(b)
   if a.gcd(b) returns _ { sound_passes(a, b, Polynomial.gcd<R>.given(a, b).passes()) }
 }
 
@@ -82,6 +84,9 @@ proof fn sound_passes<R: IntegralDomain>(a: Polynomial<R>, b: Polynomial<R>, n: 
     sound_passes(a, b, n - 1)
     before = Polynomial.gcd<R>.given(a, b).after(n - 1).sequence
     subresultants.advance_takes_a_remainder(ring, before)
+  } else {
+    subresultants.clearing_divides(a)
+    subresultants.clearing_divides(b)
   }
 }
 
@@ -117,6 +122,9 @@ proof fn divisors_of_the_answer<R: IntegralDomain, K: Extension<R>>(
     prove laws.is_nonzero(field, c) and found.coefficients == constant(ring, ring.one())
     textbook.term_by_term(field, last.over(field), scaled(field, c, found.over(field)))
     textbook.constants_dont_affect_divisors(field, d, c, found.over(field))
+  } else {
+    subresultants.clearing_keeps_the_divisors(field, a, d)
+    subresultants.clearing_keeps_the_divisors(field, b, d)
   }
 }
 
@@ -142,5 +150,8 @@ proof fn remainder_passes<R: IntegralDomain, K: Extension<R>>(
     before = Polynomial.gcd<R>.given(a, b).after(n - 1).sequence
     sound_passes(a, b, n - 1)
     subresultants.advance_keeps_the_divisors(field, ring, before, d)
+  } else {
+    subresultants.clearing_keeps_the_divisors(field, a, d)
+    subresultants.clearing_keeps_the_divisors(field, b, d)
   }
 }

@@ -1,8 +1,10 @@
+import sim
+import tasks
 import ../integers { Integers, primitive_part }
 import ../modular { PrimeField }
 import ../polynomial { Polynomial }
 import ../rationals { Rational, Rationals }
-import ../rings { IntegralDomain, RingWithInverses }
+import ../rings { CommutativeRing, IntegralDomain, Ring, RingWithInverses }
 import ./helpers { Fractions, Positive, Small, Smalls, over_integers, over_rationals, whole }
 import ./quadratic { Quadratic, Surd }
 
@@ -120,6 +122,37 @@ test "nor do fractions" (a: Fractions, b: Fractions, common: Fractions, parts: [
     over_rationals(b).mul(over_rationals(common)),
     (Rational(parts[0], parts[1]), Rational(parts[2], parts[3])),
   )
+}
+
+// Small whole numbers, with the same guess at every polynomial's content.
+data Guessing { guess: Int }
+
+Guessing is Ring, CommutativeRing, IntegralDomain {
+  Element = Int
+
+  fn zero(self) -> Int { 0 }
+  fn one(self) -> Int { 1 }
+  fn add(self, a: Int, b: Int) -> Int { a + b }
+  fn neg(self, a: Int) -> Int { -a }
+  fn mul(self, a: Int, b: Int) -> Int { a * b }
+
+  fn exact_quotient(self, a: Int, b: Int) -> Int? {
+    if a % b == 0 { a / b } else { none }
+  }
+
+  fn content(self, _coefficients: [Int]) -> Int { @guess }
+}
+
+test "any factor will do for a content, and anything else panics" {
+  sim.allow_panics(1)
+  ring = Guessing { guess: each(-7..=7) }
+  (a, b) = (Polynomial.new(ring, [-6, 0, 6]), Polynomial.new(ring, [6, 12, 6]))
+  if ring.guess != 0 and 6 % ring.guess == 0 {
+    found = a.gcd(b)
+    expect found.coefficients == [found.leading(), found.leading()]
+  } else {
+    expect tasks.isolated(() => a.gcd(b)) fails
+  }
 }
 
 fn over_surds(coefficients: Surds) -> Polynomial<Quadratic<Integers>> {

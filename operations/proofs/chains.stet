@@ -31,61 +31,22 @@ spec fn has_each_root_once<F: OrderedField, K: Extension<F> + OrderedField>(
   }
 }
 
-// The factor that without_denominators scales by.
-proof fn denominator_passes<F: OrderedField>(p: Polynomial<F>, n: Int) {
-  require laws.is_ordered_field(p.ring), p.is_well_formed()
-  require n >= 0, without_denominators<F>.given(p).reaches(n)
-  decreases n
-  claim is_nonzero(p.ring, without_denominators<F>.given(p).after(n).factor)
-
-  if n > 0 {
-    denominator_passes(p, n - 1)
-    factor = without_denominators<F>.given(p).after(n - 1).factor
-    laws.use_the_order(
-      p.ring,
-      p.ring.mul(factor, textbook.at(p.ring, p.coefficients, n - 1)),
-      factor,
-    )
-  }
-}
-
-proof fn clearing_denominators<F: OrderedField, K: Extension<F> + OrderedField>(
-  reals: K,
-  p: Polynomial<F>,
-) {
-  spec factor = without_denominators<F>.given(p).after(p.coefficients.size).factor
-  spec cleared = without_denominators(p)
-
-  require are_reals_for(reals, p.ring), p.is_well_formed(), not p.is_zero()
-  require without_denominators(p) returns _
-
-  claim is_nonzero(p.ring, factor)
-    and cleared.ring == p.ring
-    and cleared.is_well_formed()
-    and not cleared.is_zero()
-  claim cleared.over(reals) == scaled(reals, reals.embed(factor), p.over(reals))
-
-  denominator_passes(p, p.coefficients.size)
-  polynomial.scale_is_right(p, factor)
-  textbook.embedded_multiple(reals, p.ring, factor, p.coefficients)
-}
-
 proof fn clearing_keeps_roots<F: OrderedField, K: Extension<F> + OrderedField>(
   reals: K,
   p: Polynomial<F>,
   x: K.Element,
 ) {
-  spec (a, cleared) = (p.over(reals), without_denominators(p).over(reals))
+  spec (a, cleared) = (p.over(reals), without_content(p).over(reals))
 
   require are_reals_for(reals, p.ring), p.is_well_formed(), not p.is_zero(), is_element(reals, x)
-  require without_denominators(p) returns _
+  require without_content(p) returns _
 
   claim is_root(reals, cleared, x) == is_root(reals, a, x)
   claim is_root(reals, derivative(reals, cleared), x) == is_root(reals, derivative(reals, a), x)
 
-  clearing_denominators(reals, p)
-  factor = without_denominators<F>.given(p).after(p.coefficients.size).factor
-  textbook.constants_dont_affect_roots(reals, reals.embed(factor), a, x)
+  subresultants.clearing_scales(reals, p)
+  factor = subresultants.clearing_factor(reals, p)
+  textbook.constants_dont_affect_roots(reals, factor, a, x)
 }
 
 // The gcd divides p, so the division that takes it out leaves no remainder.
@@ -94,11 +55,11 @@ proof fn the_quotient_has_each_root_once<F: OrderedField, K: Extension<F> + Orde
   p: Polynomial<F>,
   repeated: Polynomial<F>,
 ) {
-  spec (field, cleared) = (p.ring, without_denominators(p).over(reals))
+  spec (field, cleared) = (p.ring, without_content(p).over(reals))
 
   require are_reals_for(reals, field), p.is_well_formed(), not p.is_zero()
   require repeated.ring == field, repeated.is_well_formed(), not repeated.is_zero()
-  require without_denominators(p) returns _
+  require without_content(p) returns _
   require textbook.is_gcd(reals, repeated.over(reals), cleared, derivative(reals, cleared))
 
   claim if repeated.monic() returns divisor {
@@ -115,8 +76,8 @@ proof fn the_quotient_has_each_root_once<F: OrderedField, K: Extension<F> + Orde
   if repeated.monic() returns divisor
       and p.div_rem(divisor) returns division
       and field.inverse(repeated.leading()) is some(inverse) {
-    clearing_denominators(reals, p)
-    factor = reals.embed(without_denominators<F>.given(p).after(p.coefficients.size).factor)
+    subresultants.clearing_scales(reals, p)
+    factor = subresultants.clearing_factor(reals, p)
     (g, q, r) =
       (repeated.over(reals), division.quotient.over(reals), division.remainder.over(reals))
     polynomial.division_gives_back_the_dividend(p, divisor)
@@ -151,10 +112,10 @@ proof fn a_constant_gcd_means_no_repeats<F: OrderedField, K: Extension<F> + Orde
   p: Polynomial<F>,
   g: [K.Element],
 ) {
-  spec cleared = without_denominators(p).over(reals)
+  spec cleared = without_content(p).over(reals)
 
   require are_reals_for(reals, p.ring), p.is_well_formed(), not p.is_zero()
-  require without_denominators(p) returns _
+  require without_content(p) returns _
   require g.size == 1, textbook.is_gcd(reals, g, cleared, derivative(reals, cleared))
 
   claim has_each_root_once(reals, p, p)
@@ -178,18 +139,18 @@ proof fn the_chain_of_a_simple_polynomial<F: OrderedField, K: Extension<F> + Ord
   p: Polynomial<F>,
   chain: SturmChain<F>,
 ) {
-  spec cleared = without_denominators(simple)
+  spec cleared = without_content(simple)
 
   require are_reals_for(reals, p.ring),
     simple.ring == p.ring,
     simple.is_well_formed(),
     not simple.is_zero()
-  require has_each_root_once(reals, simple, p), without_denominators(simple) returns _
+  require has_each_root_once(reals, simple, p), without_content(simple) returns _
   require signed_remainders(cleared) returns _, chain.members == signed_remainders(cleared)
 
   claim chain.is_for(reals, p)
 
-  clearing_denominators(reals, simple)
+  subresultants.clearing_scales(reals, simple)
   prove every x: K.Element {
     if is_element(reals, x) {
       textbook.has_root_once(reals, cleared.over(reals), p.over(reals), x)
@@ -210,9 +171,9 @@ pub proof fn a_new_chain_is_right<F: OrderedField, K: Extension<F> + OrderedFiel
   claim if SturmChain.new(p) returns chain { chain.is_for(reals, p) }
 
   if SturmChain.new(p) returns chain {
-    clearing_denominators(reals, p)
-    the_last_member_is_a_gcd(reals, without_denominators(p))
-    members = signed_remainders(without_denominators(p))
+    subresultants.clearing_scales(reals, p)
+    the_last_member_is_a_gcd(reals, without_content(p))
+    members = signed_remainders(without_content(p))
     repeated = members[members.size - 1]
     if repeated.degree() == 0 {
       a_constant_gcd_means_no_repeats(reals, p, repeated.over(reals))

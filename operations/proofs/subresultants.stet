@@ -58,6 +58,79 @@ proof fn without_factor_divides<R: IntegralDomain>(p: Polynomial<R>, factor: R.E
   }
 }
 
+// What without_content divides by.
+spec fn content_of<R: IntegralDomain>(p: Polynomial<R>) -> R.Element {
+  if p.is_zero() { p.ring.one() } else { p.ring.reduce(p.ring.content(p.coefficients)) }
+}
+
+// Whatever a ring gives for the content, a call that returns has just divided by a nonzero
+// constant.
+pub proof fn clearing_divides<R: IntegralDomain>(p: Polynomial<R>) {
+  spec ring = p.ring
+
+  require laws.is_domain(ring), laws.has_true_quotients(ring), p.is_well_formed()
+
+  claim if without_content(p) returns cleared {
+    cleared.ring == ring
+      and cleared.is_well_formed()
+      and cleared.coefficients.size == p.coefficients.size
+      and is_nonzero(ring, content_of(p))
+      and scaled(ring, content_of(p), cleared.coefficients) == p.coefficients
+  }
+
+  if without_content(p) returns cleared and not p.is_zero() {
+    prove cleared == without_factor(p, content_of(p))
+    without_factor_divides(p, content_of(p))
+  }
+}
+
+// What without_content multiplies by, in a field that contains the ring.
+pub spec fn clearing_factor<R: IntegralDomain, K: Extension<R>>(
+  field: K,
+  p: Polynomial<R>,
+) -> K.Element {
+  laws.reciprocal(field, field.embed(content_of(p)))
+}
+
+pub proof fn clearing_scales<R: IntegralDomain, K: Extension<R>>(field: K, p: Polynomial<R>) {
+  spec (ring, factor) = (p.ring, clearing_factor(field, p))
+
+  require laws.is_domain(ring), laws.has_true_quotients(ring), laws.extends(field, ring)
+  require p.is_well_formed()
+
+  claim if without_content(p) returns cleared {
+    cleared.ring == ring
+      and cleared.is_well_formed()
+      and cleared.is_zero() == p.is_zero()
+      and is_nonzero(field, factor)
+      and cleared.over(field) == scaled(field, factor, p.over(field))
+  }
+
+  clearing_divides(p)
+  if without_content(p) returns cleared {
+    textbook.embedded_multiple(field, ring, content_of(p), cleared.coefficients)
+    textbook.scaling_twice(field, factor, field.embed(content_of(p)), cleared.over(field))
+  }
+}
+
+pub proof fn clearing_keeps_the_divisors<R: IntegralDomain, K: Extension<R>>(
+  field: K,
+  p: Polynomial<R>,
+  d: [K.Element],
+) {
+  require laws.is_domain(p.ring), laws.has_true_quotients(p.ring), laws.extends(field, p.ring)
+  require p.is_well_formed(), textbook.is_polynomial(field, d)
+
+  claim if without_content(p) returns cleared {
+    divides(field, d, cleared.over(field)) == divides(field, d, p.over(field))
+  }
+
+  clearing_scales(field, p)
+  if without_content(p) returns _ {
+    textbook.constants_dont_affect_divisors(field, d, clearing_factor(field, p), p.over(field))
+  }
+}
+
 // numerator * previous is a multiple of current, plus denominator * the new member.
 pub proof fn advance_takes_a_remainder<R: IntegralDomain>(ring: R, sequence: Subresultants<R>) {
   spec (a, b) = (sequence.previous, sequence.current)
