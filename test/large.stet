@@ -14,8 +14,8 @@ data WrongAnswer { job: Text }
 
 data TooCostly { job: Text }
 
-// No job should take a tenth of this.
-const limits = tasks.Limits { cpu: :total(30s) }
+// No job should take much over a tenth of either, even as a script, which isn't optimized.
+const limits = tasks.Limits { cpu: :total(75s), memory: 256 << 20 }
 
 fn timed<E: Copy>(job: Str, is_right: fn() -> Bool fails E) fails E | WrongAnswer | TooCostly {
   start = Clock.monotonic()
@@ -108,6 +108,11 @@ fn main() {
     primitive_part(a.gcd(b).gcd(sample(Integers {}, 140, 3).mul(common))) == primitive_part(common)
   })
 
+  timed("gcd of a line and degree 10,000, over the integers", () => {
+    line = sample(Integers {}, 1, 2)
+    primitive_part(sample(Integers {}, 9999, 1).mul(line).gcd(line)) == primitive_part(line)
+  })
+
   timed("isolate a gcd of degree 80, without making it monic", () => {
     common = sample(Rationals {}, 80, 3)
     found = sample(Rationals {}, 90, 1).mul(common).gcd(sample(Rationals {}, 90, 2).mul(common))
@@ -120,6 +125,15 @@ fn main() {
 
   timed("isolate, degree 60, random fractions", () => {
     changes_sign_at_each_root(fractions(60, 1))
+  })
+
+  timed("isolate the daily rate that multiplies a sum by 2.37 in 10,950 days", () => {
+    growth = Rational.from_float(2.37) else panic("it's finite")
+    p = Polynomial.new(
+      Rationals {},
+      [growth.neg()] + List.filled(10_949, Rational(0)) + [Rational(1)],
+    )
+    isolate_roots(p).size == 2
   })
 
   timed("isolate, Wilkinson's polynomial of degree 100", () => {
