@@ -1,11 +1,12 @@
 // Generated polynomials are short, so these tests give each operation hundreds of terms, and an
 // answer that's known from a formula.
 import big { Integer }
+import tasks
 import ../integers { Integers, primitive_part }
 import ../polynomial { Polynomial }
 import ../rationals { Rational }
 import ../roots { isolate_roots }
-import ./helpers { over_integers, whole, with_ints }
+import ./helpers { Positive, over_integers, whole, with_ints }
 
 const degree = 300
 
@@ -73,4 +74,23 @@ test "x^n - 2 has two real roots if n is even, and one if it's odd" {
   for root in roots {
     expect p.evaluate(root.low).mul(p.evaluate(root.high)).compare(Rational(0)) < 0
   }
+}
+
+// The remainders here come to some tens of kilobytes. Anything that kept a number of their length
+// for each power of x, as a quotient does, would need tens of megabytes.
+test "a gcd's memory grows in step with the gap between the degrees" (
+  long_ends: (Positive, Positive),
+  short: [Positive; 3],
+) {
+  a = over_integers([long_ends.0] + List.filled(1500, 0) + [long_ends.1])
+  b = over_integers(short[..each(1..=3)])
+  common = over_integers([1, 1])
+  found =
+    tasks.isolated(limits: tasks.Limits { memory: 4 << 20 }, () => a.mul(common).gcd(b.mul(common)))
+  expect found.evaluate(whole(-1)).is_zero() and not found.is_zero()
+}
+
+test "so does an isolation's" (constant: Positive, slope: u16, top: Positive) {
+  p = with_ints([-constant, Int(slope) * each(0, 1)] + List.filled(998, 0) + [top])
+  expect tasks.isolated(limits: tasks.Limits { memory: 4 << 20 }, () => isolate_roots(p).size) == 2
 }
