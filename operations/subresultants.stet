@@ -5,12 +5,14 @@
 // dividing that out leaves coefficients that grow only linearly. Knuth gives the method as
 // Algorithm 4.6.1 C, where lead and scale are called g and h.
 
-part proofs/subresultants
+part proofs/subresultants, proofs/pseudo_remainders
 
-import ../laws { Extension, is_nonzero }
+import ../laws { Extension, are_elements, is_element, is_nonzero }
 import ../polynomial { Polynomial }
 import ../rings { IntegralDomain }
-import ../textbook { at, divides, embedded, plus, scaled, times }
+import ../textbook {
+  at, constant, divides, embedded, is_polynomial, plus, scaled, shifted, times, trim,
+}
 
 // The latest two members of the sequence, which has ended when current is zero.
 pub type Subresultants<R: IntegralDomain> {
@@ -36,11 +38,20 @@ pub data Step<R: IntegralDomain> { numerator: R.Element, denominator: R.Element 
 pub fn Subresultants.advance(edit self) -> Step<R> {
   require not @current.is_zero()
 
+  claim @current.coefficients.size < old @current.coefficients.size
+
   ring = @current.ring
+
+  // A constant leaves no remainder, so there's no need to work out its powers.
+  if @current.degree() == 0 {
+    @previous = replace(edit @current, Polynomial.zero(ring))
+    return Step { numerator: @previous.leading(), denominator: ring.one() }
+  }
+
   gap = @previous.coefficients.size - @current.coefficients.size
-  division = @previous.pseudo_div_rem(@current) catch _ { panic("current isn't zero") }
+  (multiplier, remainder) = pseudo_remainder(@previous, @current)
   known_factor = ring.mul(@lead, power(ring, @scale, gap))
-  next = without_factor(division.remainder, known_factor)
+  next = without_factor(remainder, known_factor)
 
   @lead = @current.leading()
   if gap > 0 {
@@ -48,7 +59,46 @@ pub fn Subresultants.advance(edit self) -> Step<R> {
   }
 
   @previous = replace(edit @current, next)
-  Step { numerator: division.multiplier, denominator: known_factor }
+  Step { numerator: multiplier, denominator: known_factor }
+}
+
+// Returns the multiplier and the remainder that pseudo_div_rem would. It keeps no quotient, whose
+// length in bits grows with the square of the gap between the degrees.
+fn pseudo_remainder<R: IntegralDomain>(
+  dividend: Polynomial<R>,
+  divisor: Polynomial<R>,
+) -> (R.Element, Polynomial<R>) {
+  require 1 < divisor.coefficients.size <= dividend.coefficients.size
+
+  claim result.1.coefficients.size < divisor.coefficients.size
+
+  ring = dividend.ring
+  steps = dividend.coefficients.size - divisor.coefficients.size + 1
+  var multiplier = ring.one(), remainder = copy dividend.coefficients[steps..]
+  for power in reverse 0..steps {
+    next = ring.mul(multiplier, dividend.coefficients[power])
+    remainder = brought_down(ring, remainder, next, divisor.coefficients)
+    multiplier = ring.mul(multiplier, divisor.leading())
+  }
+
+  (multiplier, Polynomial.new(ring, remainder))
+}
+
+// Takes x * remainder + next, times the divisor's leading coefficient, and cancels its top term
+// with a multiple of the divisor.
+fn brought_down<R: IntegralDomain>(
+  ring: R,
+  remainder: [R.Element],
+  next: R.Element,
+  divisor: [R.Element],
+) -> List<R.Element> {
+  require remainder.size > 0, divisor.size == remainder.size + 1
+
+  (lead, top) = (divisor[remainder.size], remainder[remainder.size - 1])
+  List.filled_by(remainder.size, k => {
+    kept = if k == 0 { ring.mul(lead, next) } else { ring.mul(lead, remainder[k - 1]) }
+    ring.sub(kept, ring.mul(top, divisor[k]))
+  })
 }
 
 // Returns the multiple of p that the ring finds cheapest to work with. A sequence should start from
@@ -62,6 +112,8 @@ pub fn without_content<R: IntegralDomain>(p: Polynomial<R>) -> Polynomial<R> {
 }
 
 fn without_factor<R: IntegralDomain>(p: Polynomial<R>, factor: R.Element) -> Polynomial<R> {
+  claim result.coefficients.size <= p.coefficients.size
+
   // In a field, one inverse is much cheaper than a division for each coefficient.
   if p.ring.exact_quotient(p.ring.one(), factor) is some(inverse) { return p.scale(inverse) }
   Polynomial.new(p.ring, p.coefficients.map(c => quotient(p.ring, c, factor)))

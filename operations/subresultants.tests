@@ -1,7 +1,7 @@
 import big { Integer }
 import ../integers { Integers }
 import ../rationals { Rational }
-import ../tests/helpers { Small, over_integers }
+import ../tests/helpers { Small, Smalls, over_integers }
 
 // Any constant multiple would give a right gcd, so this is what shows that the coefficients are as
 // small as they should be. The example is Knuth's.
@@ -68,4 +68,15 @@ test "each member is a subresultant, up to its sign, however far the degree fall
       expect sequence.current.coefficient(power).abs() == sylvester_minor(a, b, degree - 1, power)
     }
   }
+}
+
+test "a remainder that's found alone is the one that pseudo-division gives" (
+  first: Smalls,
+  second: Smalls,
+) {
+  (a, b) =
+    (over_integers(first).compose(over_integers([0, 1]).pow(each(1, 3))), over_integers(second))
+  if not 1 < b.coefficients.size <= a.coefficients.size { return }
+  division = a.pseudo_div_rem(b)
+  expect pseudo_remainder(a, b) == (division.multiplier, division.remainder)
 }

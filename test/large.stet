@@ -76,6 +76,12 @@ fn main() {
     a.mul(b).div_rem(b).quotient == a
   })
 
+  timed("pseudo-divide, degree 300 by 150, over the integers", () => {
+    (a, b) = (sample(Integers {}, 300, 1), sample(Integers {}, 150, 2))
+    division = a.pseudo_div_rem(b)
+    division.quotient.mul(b).add(division.remainder) == a.scale(division.multiplier)
+  })
+
   timed("gcd, degree 3,000, modulo a 61-bit prime", () => {
     common = sample(field, 1000, 3)
     sample(field, 2000, 1).mul(common).gcd(sample(field, 2000, 2).mul(common)).monic()

@@ -17,6 +17,7 @@ pub spec fn Subresultants.is_sound(self, ring: R) -> Bool {
     and @current.ring == ring
     and @previous.is_well_formed()
     and @current.is_well_formed()
+    and @previous.coefficients.size >= @current.coefficients.size
     and is_nonzero(ring, @lead)
     and is_nonzero(ring, @scale)
 }
@@ -131,9 +132,15 @@ pub proof fn clearing_keeps_the_divisors<R: IntegralDomain, K: Extension<R>>(
   }
 }
 
+// What the next step takes away, as a multiple of current.
+spec fn Subresultants.next_quotient(self) -> [R.Element] {
+  if @current.degree() == 0 { return @previous.coefficients }
+  quotient_after(@previous, @current, @previous.coefficients.size - @current.coefficients.size + 1)
+}
+
 // numerator * previous is a multiple of current, plus denominator * the new member.
 pub proof fn advance_takes_a_remainder<R: IntegralDomain>(ring: R, sequence: Subresultants<R>) {
-  spec (a, b) = (sequence.previous, sequence.current)
+  spec (a, b, q) = (sequence.previous, sequence.current, sequence.next_quotient())
 
   require sequence.is_sound(ring), not b.is_zero()
 
@@ -142,24 +149,28 @@ pub proof fn advance_takes_a_remainder<R: IntegralDomain>(ring: R, sequence: Sub
       and next.previous == b
       and is_nonzero(ring, step.numerator)
       and is_nonzero(ring, step.denominator)
-      and a.pseudo_div_rem(b) returns _
   }
 
-  claim if sequence.advanced() returns (next, step) and a.pseudo_div_rem(b) returns division {
-    textbook.is_polynomial(ring, division.quotient.coefficients)
+  claim if sequence.advanced() returns (next, step) {
+    is_polynomial(ring, q)
       and scaled(ring, step.numerator, a.coefficients) == plus(
         ring,
-        times(ring, division.quotient.coefficients, b.coefficients),
+        times(ring, q, b.coefficients),
         scaled(ring, step.denominator, next.current.coefficients),
       )
   }
 
-  if sequence.advanced() returns (_, step) and a.pseudo_div_rem(b) returns division {
+  if b.degree() == 0 {
+    textbook.term_by_term(ring, b.coefficients, constant(ring, b.leading()))
+    textbook.times_commutes(ring, a.coefficients, b.coefficients)
+    textbook.constant_times(ring, b.leading(), a.coefficients)
+  } else if sequence.advanced() returns (_, step) {
     gap = a.coefficients.size - b.coefficients.size
     powers_are_nonzero(ring, b.leading(), gap)
     powers_are_nonzero(ring, sequence.scale, gap - 1)
-    polynomial.pseudo_division_gives_back_the_scaled_dividend(a, b)
-    without_factor_divides(division.remainder, step.denominator)
+    powers_are_nonzero(ring, sequence.scale, gap)
+    pseudo_remainder_is_right(a, b)
+    without_factor_divides(pseudo_remainder(a, b).1, step.denominator)
   }
 }
 
@@ -183,17 +194,17 @@ proof fn advance_in_a_field<R: IntegralDomain, K: Extension<R>>(
 
   require laws.extends(field, ring), sequence.is_sound(ring), not b.is_zero()
 
-  claim if sequence.advanced() returns (next, step) and a.pseudo_div_rem(b) returns division {
+  claim if sequence.advanced() returns (next, step) {
     scaled(field, field.embed(step.numerator), a.over(field)) == plus(
       field,
-      times(field, embedded(field, ring, division.quotient.coefficients), b.over(field)),
+      times(field, embedded(field, ring, sequence.next_quotient()), b.over(field)),
       scaled(field, field.embed(step.denominator), next.current.over(field)),
     )
   }
 
   advance_takes_a_remainder(ring, sequence)
-  if sequence.advanced() returns (next, step) and a.pseudo_div_rem(b) returns division {
-    (q, r) = (division.quotient.coefficients, next.current.coefficients)
+  if sequence.advanced() returns (next, step) {
+    (q, r) = (sequence.next_quotient(), next.current.coefficients)
     textbook.embedded_multiple(field, ring, step.numerator, a.coefficients)
     textbook.embedded_multiple(field, ring, step.denominator, r)
     textbook.embedded_product(field, ring, q, b.coefficients)
@@ -223,8 +234,8 @@ pub proof fn advance_keeps_the_divisors<R: IntegralDomain, K: Extension<R>>(
 
   advance_takes_a_remainder(ring, sequence)
   advance_in_a_field(field, ring, sequence)
-  if sequence.advanced() returns (next, step) and a.pseudo_div_rem(b) returns division {
-    (q, r) = (embedded(field, ring, division.quotient.coefficients), next.current.over(field))
+  if sequence.advanced() returns (next, step) {
+    (q, r) = (embedded(field, ring, sequence.next_quotient()), next.current.over(field))
     denominator = field.embed(step.denominator)
     textbook.constants_dont_affect_divisors(field, d, field.embed(step.numerator), a.over(field))
     textbook.constants_dont_affect_divisors(field, d, denominator, r)
@@ -255,8 +266,8 @@ pub proof fn advance_at_a_root<R: IntegralDomain, K: Extension<R>>(
 
   advance_takes_a_remainder(ring, sequence)
   advance_in_a_field(field, ring, sequence)
-  if sequence.advanced() returns (next, step) and a.pseudo_div_rem(b) returns division {
-    (q, r) = (embedded(field, ring, division.quotient.coefficients), next.current.over(field))
+  if sequence.advanced() returns (next, step) {
+    (q, r) = (embedded(field, ring, sequence.next_quotient()), next.current.over(field))
     denominator = field.embed(step.denominator)
     textbook.value_of_a_multiple(field, field.embed(step.numerator), a.over(field), x)
     textbook.value_of_a_multiple(field, denominator, r, x)
