@@ -89,7 +89,7 @@ Multiplying and dividing take time in proportion to the product of the degrees, 
 Each proof is about the calls that return. None says that a call finishes.
 
 **In any ring, whether or not it obeys its laws**
-- No polynomial has a zero for its top coefficient. Each coefficient from `new`, `add`, `sub`, `neg`, `scale` and `mul` is the one that the textbook formula gives.
+- No polynomial has a zero for its top coefficient, and `degree`, `leading` and `is_zero` are right. Each coefficient from `new`, `add`, `sub`, `neg`, `scale` and `mul` is the one that the textbook formula gives.
 - `div_rem` fails exactly when the divisor is zero or the ring finds no inverse for its leading coefficient, and `pseudo_div_rem` exactly when it's zero. A remainder is zero or has a lower degree than the divisor. `monic` fails exactly when the polynomial isn't zero and the ring finds no such inverse.
 - `isolate_roots` fails exactly for the zero polynomial, and `narrowed` exactly for a width that isn't positive.
 
@@ -125,7 +125,7 @@ Those theorems need polynomials whose coefficients are reduced. Every constructo
 - That gcds, isolation and narrowing finish, without such a panic. A gcd's steps are compared with the minors of Sylvester's matrix, which also shows that their coefficients are as small as they should be.
 - That `content` takes out every constant factor and fraction, over `Integers` and `Rationals`. Only speed and `primitive_part` depend on that.
 - That the check for different rings is there in each operation.
-- `degree`, `leading`, `is_zero`, `primitive_part`, printing, and converting a `Rational` to or from a float.
+- `primitive_part`, printing, and converting a `Rational` to or from a float.
 - That `PrimeField.new` accepts just the primes.
 
 The tests also check the proved rules on real rings, and without the proofs' definitions: gcds against Euclid's algorithm, and intervals against known roots and by Descartes' rule of signs.

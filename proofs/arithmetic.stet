@@ -20,6 +20,21 @@ pub proof fn zero_and_one_are_right<R: Ring>(ring: R) {
   claim if Polynomial.one(ring) returns one { one.is_exactly(ring, constant(ring, ring.one())) }
 }
 
+// The degree is the highest power whose coefficient isn't zero, and that's the leading one. Other
+// claims are written in these words, and this holds whether or not the ring obeys its laws.
+pub proof fn degree_and_leading_are_right<R: Ring>(p: Polynomial<R>) {
+  spec zero = p.ring.zero()
+
+  claim p.is_zero() == every c in p.coefficients { c == zero }
+  claim if p.degree() is some(degree) {
+    p.leading() == p.coefficient(degree)
+      and p.leading() != zero
+      and every power, c in p.coefficients { power <= degree or c == zero }
+  } else {
+    p.is_zero() and p.leading() == zero
+  }
+}
+
 pub proof fn add_is_right<R: Ring>(a: Polynomial<R>, b: Polynomial<R>) {
   spec (ring, wanted) = (a.ring, plus(a.ring, a.coefficients, b.coefficients))
 
