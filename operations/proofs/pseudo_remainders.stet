@@ -117,13 +117,8 @@ proof fn dividing_passes<R: IntegralDomain>(a: Polynomial<R>, b: Polynomial<R>, 
 
   done = a.coefficients[steps - n..]
   unfold is_polynomial(ring, a.coefficients)
-  unfold is_polynomial(ring, done)
   prove is_polynomial(ring, done)
-  unfold quotient_after(a, b, n)
-  unfold remainder_after(a, b, n)
-  if n == 0 {
-    unfold trim(ring, done)
-  } else {
+  if n > 0 {
     dividing_passes(a, b, n - 1)
     prove textbook.rest(ring, done) == a.coefficients[steps - (n - 1)..]
     bringing_down(
@@ -173,8 +168,6 @@ proof fn bringing_down<R: IntegralDomain>(
   claim is_left_over(ring, ring.mul(multiplier, lead), a, b, new_q, new_r)
 
   textbook.trimming_makes_a_polynomial(ring, r)
-  prove is_element(ring, top) and is_nonzero(ring, lead)
-  prove are_elements(ring, new_r)
   textbook.trimming_makes_a_polynomial(ring, new_r)
   textbook.sum_times(ring, scaled(ring, lead, shifted(ring, q)), constant(ring, top), b)
   textbook.scaled_times(ring, lead, shifted(ring, q), b)
