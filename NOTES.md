@@ -3,12 +3,13 @@
 ## Open questions
 - The spec doesn't say on which side things multiply when the coefficients don't commute. We follow its wording, "quotient times divisor", so the divisor is on the right, and so is the variable when a polynomial is evaluated or composed. `scale` and `monic` put their factor on the left.
 - The spec doesn't say whether an isolating interval includes its ends. We give closed intervals that don't even touch, which are right under either reading.
+- The spec rules out arithmetic that rounds, but doesn't say whether to detect it. We don't, so a ring of floats gets wrong answers with no warning, such as one root for (x - 0.1)^2 (x - 0.7).
 
 ## Rules that must always hold
 1. Sums, products, values and compositions are the ones that I'd get by hand, in my ring, even if it doesn't commute or two nonzero elements can multiply to zero.
 2. Equal polynomials compare equal, and have the same degree, however I came by them.
 3. Quotient times divisor plus remainder gives back my dividend, and the remainder's degree is below the divisor's. Pseudo-division gives back the dividend times the multiplier that it reports.
-4. A division that can't be done is refused, and one that can be done never is.
+4. A division is refused only if the divisor is zero or, for `div_rem`, its leading coefficient has no inverse, and then it always is.
 5. The greatest common divisor is the one that the ordinary remainder algorithm finds over fractions, up to a constant factor.
 6. For any nonzero polynomial I get disjoint intervals, each holding exactly one distinct real root, and no root is missed.
 7. Narrowing an interval makes it as small as I ask, keeps it inside the old one, and never loses its root.

@@ -83,7 +83,11 @@ If your elements can grow long, as whole numbers and fractions do, give `Integra
 Your ring's arithmetic must never round or overflow, so floats won't do, and a plain Int only will while it stays small. Nothing checks that your ring obeys its laws. Combining polynomials over two different rings, such as modulo 5 and modulo 7, panics.
 
 ## Speed
-Multiplying and dividing take time in proportion to the product of the degrees, and there's no fast multiplication. In test/large.stet, each of these takes about a second or less: a product of degree 10,000 modulo a prime, a gcd of degree 200 over the integers, isolating 100 roots, and narrowing √2 to 10,000 bits.
+Multiplying and dividing take time in proportion to the product of the degrees, and there's no fast multiplication. In test/large.stet, each of these takes two seconds or less once it's optimized: a product of degree 10,000 modulo a prime, a gcd of degree 200 over the integers or 80 with fractions, isolating 100 roots, and narrowing √2 to 10,000 bits.
+
+These are slow:
+- Zero coefficients cost as much as others, so make a high power of x with `new`. With `pow`, x^100,000 takes minutes.
+- Isolation and narrowing gain one bit at a time. At degree 60, a leading coefficient of 10^-300 takes 40 seconds, and at degree 100, narrowing the roots to 1,000 digits takes over a minute.
 
 ## What's proved
 Each proof is about the calls that return. None says that a call finishes.
@@ -115,6 +119,7 @@ Those theorems need polynomials whose coefficients are reduced. Every constructo
 - The theorems take it that a ring's operations always return, as the spec does, and so do the laws of `Integers` and `Rationals`. For those that's an ideal, since a large enough number would fill the memory. That each of their answers is exact doesn't depend on it.
 - The theorems are proved once, for a ring of which only its laws are known. That a ring of ours obeys them is a separate proof, and the prover doesn't join the two.
 - What's proved of `Rational` assumes that `gcd` and `trailing_zeros` in Stet's big package are right. Stet only tests them, and so do we.
+- The constructors and operations are covered one by one, so one that's added later needs a theorem of its own. The compiler notices a new caller of `trimmed`, but not a new `Polynomial { … }`.
 - "Over fractions" means in any field that contains your ring. A "real root" is one in any ordered field that contains yours, and in which a polynomial can't change sign without passing through zero. That the real numbers are such a field is taken as known.
 
 ## What's checked on every call
@@ -123,7 +128,8 @@ Those theorems need polynomials whose coefficients are reduced. Every constructo
 
 ## What's only tested
 - That gcds, isolation and narrowing finish, without such a panic. A gcd's steps are compared with the minors of Sylvester's matrix, which also shows that their coefficients are as small as they should be.
-- That `content` takes out every constant factor and fraction, over `Integers` and `Rationals`. Only speed and `primitive_part` depend on that.
+- That `content` leaves whole numbers with no common factor, over `Integers` and `Rationals`. Only speed and `primitive_part` depend on that.
+- How much time and memory a call takes.
 - That the check for different rings is there in each operation.
 - `primitive_part`, printing, and converting a `Rational` to or from a float.
 - That `PrimeField.new` accepts just the primes.
