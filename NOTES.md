@@ -1,9 +1,7 @@
 # Notes
 
 ## Open questions
-- The spec doesn't say on which side things multiply when the coefficients don't commute. We follow its wording, "quotient times divisor", so the divisor is on the right, and so is the variable when a polynomial is evaluated or composed. `scale` and `monic` put their factor on the left.
-- The spec doesn't say whether an isolating interval includes its ends. We give closed intervals that don't even touch, which are right under either reading.
-- The spec rules out arithmetic that rounds, but doesn't say whether to detect it. We don't, so a ring of floats gets wrong answers with no warning, such as one root for (x - 0.1)^2 (x - 0.7).
+None.
 
 ## Rules that must always hold
 1. Sums, products, values and compositions are the ones that I'd get by hand, in my ring, even if it doesn't commute or two nonzero elements can multiply to zero.
@@ -13,13 +11,22 @@
 5. The greatest common divisor is the one that the ordinary remainder algorithm finds over fractions, up to a constant factor.
 6. For any nonzero polynomial I get disjoint intervals, each holding exactly one distinct real root, and no root is missed.
 7. Narrowing an interval makes it as small as I ask, keeps it inside the old one, and never loses its root.
-8. Polynomials over different rings are never combined, even if one of them is zero.
+8. Polynomials and roots over different rings are never combined, even if a polynomial is zero.
+9. A multiplicity, a sign or a comparison is the true one for the real root itself, irrational or not, however near the tie, and however wide or narrow its interval. Every such question finishes, and leaves my root as it was.
+10. A range gives me every root that's in it and no other. So if I cut a range in two, and give the cut to just one side, each root is found exactly once.
+11. An interval from a range lies wholly within it, so it never reaches an excluded end. A root at an included end is that single point.
 
 ## Other rules
+- When the coefficients don't commute, the divisor is on the right, and so is the variable when a polynomial is evaluated or composed. `scale` and `monic` put their factor on the left.
+- Intervals include their ends, and no two from one call touch.
+- Arithmetic that rounds isn't detected, so a ring of floats gets wrong answers with no warning, such as one root for (x - 0.1)^2 (x - 0.7).
 - The zero polynomial has no degree, its leading coefficient is zero, and its power 0 is one.
 - `div_rem` refuses a divisor whose leading coefficient has no inverse, even if the division would have come out evenly.
 - Pseudo-division's multiplier is the divisor's leading coefficient to the power m - n + 1, for degrees m and n, or one if m is below n. It can be zero in a ring such as the integers modulo 4.
 - A gcd that's a nonzero constant is returned as one, so over the integers the gcd of 4x and 6 is 1. Otherwise, if one polynomial divides the other over fractions, the gcd is that one as it was given. The gcd of two zeros is zero.
 - `from_ints` reads n as the sum of n ones, so in a field of bytes 2 means zero. `new` takes the elements themselves.
-- Roots come back from lowest to highest, and a repeated root comes back once, without its multiplicity.
+- Roots come back from lowest to highest, and a repeated root comes back once. Its multiplicity is in the polynomial that was given.
 - An interval is either a single point, which is the root, or has no root at either end. A rational root isn't always found as a single point.
+- A range whose ends are equal holds that one number if both are included, and otherwise nothing.
+- A lower end above the upper end is refused, and so is the zero polynomial, whatever the range. If both apply, it's the zero polynomial that's reported.
+- Two roots are equal if they're the same real number, whatever their intervals and polynomials are.
