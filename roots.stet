@@ -2,6 +2,7 @@
 
 pub module
 
+part operations/questions
 part proofs/isolation, proofs/narrowing, proofs/root_bound
 
 import ./laws { Extension, is_at_most, is_below, is_element }

@@ -30,3 +30,28 @@ pub fn over_rationals(fractions: [(Small, SmallModulus)]) -> Polynomial<Rational
 pub fn with_ints(coefficients: [Int]) -> Polynomial<Rationals> {
   Polynomial.from_ints(Rationals {}, coefficients)
 }
+
+pub fn with_roots(roots: [Rational]) -> Polynomial<Rationals> {
+  var p = with_ints([1])
+  for root in roots {
+    p = p.mul(Polynomial.new(Rationals {}, [root.neg(), Rational(1)]))
+  }
+
+  p
+}
+
+pub fn tenth_to_the(power: Size) -> Rational {
+  Rational.from_integers(whole(1), whole(10).pow(power)) else panic("no power of ten is zero")
+}
+
+// Returns the distinct numbers, from lowest to highest.
+pub fn in_order(numbers: [Rational]) -> List<Rational> {
+  var distinct = copy numbers
+  distinct.sort_with((a, b) => a.compare(b) < 0)
+  distinct.dedup()
+  distinct
+}
+
+pub fn as_rationals(fractions: [(Small, SmallModulus)]) -> List<Rational> {
+  fractions.map(((top, bottom)) => Rational(top, bottom))
+}

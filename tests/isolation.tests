@@ -3,17 +3,8 @@ import ../polynomial { Polynomial }
 import ../rationals { Rational, Rationals }
 import ../roots { Root, ZeroPolynomial, isolate_roots }
 import ./descartes { expect_isolated }
-import ./helpers { Fractions, Small, Smalls, over_rationals, with_ints }
+import ./helpers { Fractions, Small, Smalls, over_rationals, with_ints, with_roots }
 import ./quadratic { Quadratic }
-
-fn with_roots(roots: [Rational]) -> Polynomial<Rationals> {
-  var p = with_ints([1])
-  for root in roots {
-    p = p.mul(Polynomial.new(Rationals {}, [root.neg(), Rational(1)]))
-  }
-
-  p
-}
 
 fn expect_roots(found: [Root<Rationals>], rising: [Rational]) {
   expect found.size == rising.size

@@ -1,0 +1,21 @@
+// Exact questions about a root. Each is about the real number itself, so the answer doesn't depend
+// on how wide its interval is.
+
+part of roots
+
+// Returns -1, 0 or 1, as the root is below, equal to or above the number.
+pub fn Root.compare_to(self, number: F.Element) -> Int {
+  field = @square_free.ring
+  x = field.reduce(number)
+  if @is_exact() { return order(field, @low, x) }
+  if order(field, x, @low) <= 0 { return 1 }
+  if order(field, x, @high) >= 0 { return -1 }
+
+  // Inside the interval, the polynomial has one sign above the root, and the other below it.
+  -field.sign(@square_free.evaluate(x)) * @sign_at_high
+}
+
+// Returns -1, 0 or 1, as a is below, equal to or above b.
+fn order<F: OrderedField>(field: F, a: F.Element, b: F.Element) -> Int {
+  field.sign(field.sub(a, b))
+}
