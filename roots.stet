@@ -2,7 +2,7 @@
 
 pub module
 
-part operations/questions
+part operations/ranges, operations/questions
 part proofs/isolation, proofs/narrowing, proofs/root_bound
 
 import ./laws { Extension, is_at_most, is_below, is_element }
@@ -42,18 +42,27 @@ pub fn isolate_roots<F: OrderedField>(p: Polynomial<F>) -> List<Root<F>> fails Z
   claim fails == p.is_zero()
 
   if p.is_zero() { fail ZeroPolynomial {} }
+  search(p, Range { low: :absent, high: :absent })
+}
+
+// This only splits at multiples of powers of two, wherever the range's ends are. Splitting between
+// ends such as 1/3 would make every value along the chain a long fraction that has to be reduced.
+fn search<F: OrderedField>(p: Polynomial<F>, range: Range<F>) -> List<Root<F>> {
+  require not p.is_zero()
+
   field = p.ring
   chain = SturmChain.new(p)
   square_free = Frozen.of(chain.square_free())
-  bound = root_bound(square_free)
+  bound = root_bound(square_free, range)
 
   var roots = List<Root<F>>()
   var pending = List<Span<F>>()
   pending.push(Span { low: probe(chain, field.neg(bound)), high: probe(chain, bound) })
   while pending.pop() is some(span) {
+    if range.starts_after(field, span.high.at) or range.ends_before(field, span.low.at) { continue }
     count = span.low.sign_changes - span.high.sign_changes
     if count == 1 {
-      var root = only_root(square_free, span)
+      var root = only_root(square_free, span).within(range) else continue
 
       // Neighboring spans share an end. This root is above it, so halving soon leaves it behind.
       if roots.last() is some(previous) {
@@ -137,12 +146,16 @@ fn probe<F: OrderedField>(chain: SturmChain<F>, at: F.Element) -> Probe<F> {
   Probe { at, sign_changes: chain.sign_changes(at) }
 }
 
-// Returns a power of two at which the leading term outweighs all the others together. It does so
-// from there on, in both directions, so every root is nearer to zero than that.
-fn root_bound<F: OrderedField>(p: Polynomial<F>) -> F.Element {
+// Returns a power of two that's farther from zero than every root in the range. Either it's farther
+// than the whole range, or the leading term outweighs all the others together there, as it then
+// does from there on, in both directions.
+fn root_bound<F: OrderedField>(p: Polynomial<F>, range: Range<F>) -> F.Element {
   (field, excess) = (p.ring, leading_excess(p))
   var bound = field.one()
-  while field.sign(excess.evaluate(bound)) <= 0 { bound = field.add(bound, bound) }
+  while not range.is_nearer_than(field, bound) and field.sign(excess.evaluate(bound)) <= 0 {
+    bound = field.add(bound, bound)
+  }
+
   bound
 }
 

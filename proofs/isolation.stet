@@ -29,9 +29,9 @@ pub proof fn isolation_finds_each_root_once<F: OrderedField, K: Extension<F> + O
 
   if isolate_roots(p) returns intervals {
     chain = SturmChain.new(p)
-    bound = root_bound(chain.square_free())
+    bound = root_bound(chain.square_free(), everywhere<F>())
     sturm.a_new_chain_is_right(reals, p)
-    searching_passes(reals, p, chain, bound, isolate_roots<F>.given(p).loop(1).passes())
+    searching_passes(reals, p, chain, bound, search<F>.given(p, everywhere<F>()).loop(1).passes())
     the_bound_covers_every_root(reals, p, chain, bound)
     unfold are_found_up_to(reals, p, intervals, bound)
   }
@@ -122,7 +122,8 @@ proof fn the_bound_covers_every_root<F: OrderedField, K: Extension<F> + OrderedF
   spec field = p.ring
 
   require chain.is_for(reals, p), p.is_well_formed()
-  require root_bound(chain.square_free()) returns _, bound == root_bound(chain.square_free())
+  require root_bound(chain.square_free(), everywhere<F>()) returns _,
+    bound == root_bound(chain.square_free(), everywhere<F>())
 
   claim is_element(field, bound) and is_below(field, field.neg(bound), bound)
   claim every x: K.Element {
@@ -261,17 +262,19 @@ proof fn separating_passes<F: OrderedField, K: Extension<F> + OrderedField>(
   pass: Int,
   n: Int,
 ) {
-  spec start = isolate_roots<F>.given(p).after(pass, 0).root
-  spec interval = isolate_roots<F>.given(p).after(pass, n).root
+  spec start = search<F>.given(p, everywhere<F>()).after(pass, 0).root
+  spec interval = search<F>.given(p, everywhere<F>()).after(pass, n).root
 
-  require n >= 0, isolate_roots<F>.given(p).reaches(pass, n), start.closes_in_on(reals, p, root)
+  require n >= 0,
+    search<F>.given(p, everywhere<F>()).reaches(pass, n),
+    start.closes_in_on(reals, p, root)
   decreases n
 
   claim interval.closes_in_on(reals, p, root) and interval.is_inside(p.ring, start)
 
   if n > 0 {
     separating_passes(reals, p, root, pass, n - 1)
-    before = isolate_roots<F>.given(p).after(pass, n - 1).root
+    before = search<F>.given(p, everywhere<F>()).after(pass, n - 1).root
     halving_keeps_the_root(reals, p, before, root)
     prove before.halved() returns _
   }
@@ -285,13 +288,16 @@ proof fn searching_passes<F: OrderedField, K: Extension<F> + OrderedField>(
   n: Int,
 ) {
   spec field = p.ring
-  spec intervals = isolate_roots<F>.given(p).after(n).roots
-  spec pending = isolate_roots<F>.given(p).after(n).pending
+  spec intervals = search<F>.given(p, everywhere<F>()).after(n).roots
+  spec pending = search<F>.given(p, everywhere<F>()).after(n).pending
 
-  require p.is_well_formed(), not p.is_zero(), n >= 0, isolate_roots<F>.given(p).reaches(n)
+  require p.is_well_formed(),
+    not p.is_zero(),
+    n >= 0,
+    search<F>.given(p, everywhere<F>()).reaches(n)
   require chain == SturmChain.new(p),
     chain.is_for(reals, p),
-    bound == root_bound(chain.square_free())
+    bound == root_bound(chain.square_free(), everywhere<F>())
   decreases n
 
   claim are_end_to_end(reals, field, chain, pending, bound)
@@ -305,8 +311,8 @@ proof fn searching_passes<F: OrderedField, K: Extension<F> + OrderedField>(
     unfold are_found_up_to(reals, p, intervals, field.neg(bound))
   } else {
     searching_passes(reals, p, chain, bound, n - 1)
-    earlier = isolate_roots<F>.given(p).after(n - 1).roots
-    stack = isolate_roots<F>.given(p).after(n - 1).pending
+    earlier = search<F>.given(p, everywhere<F>()).after(n - 1).roots
+    stack = search<F>.given(p, everywhere<F>()).after(n - 1).pending
     span = stack[stack.size - 1]
     count = span.low.sign_changes - span.high.sign_changes
     prove span.is_true(reals, field, chain)
@@ -323,7 +329,13 @@ proof fn searching_passes<F: OrderedField, K: Extension<F> + OrderedField>(
         }
       } by {
         if earlier.size > 0 {
-          separating_passes(reals, p, root, n - 1, isolate_roots<F>.given(p).passes(n - 1))
+          separating_passes(
+            reals,
+            p,
+            root,
+            n - 1,
+            search<F>.given(p, everywhere<F>()).passes(n - 1),
+          )
         }
 
         adding_an_interval(reals, p, earlier, span, added, root)
@@ -336,3 +348,5 @@ proof fn searching_passes<F: OrderedField, K: Extension<F> + OrderedField>(
     }
   }
 }
+
+inline spec fn everywhere<F: OrderedField>() -> Range<F> { Range { low: :absent, high: :absent } }

@@ -39,9 +39,9 @@ proof fn the_excess_is_right<F: OrderedField, K: Extension<F> + OrderedField>(
 }
 
 proof fn doubling_passes<F: OrderedField>(p: Polynomial<F>, n: Int) {
-  spec bound = root_bound<F>.given(p).after(n).bound
+  spec bound = root_bound<F>.given(p, everywhere<F>()).after(n).bound
 
-  require laws.is_ordered_field(p.ring), n >= 0, root_bound<F>.given(p).reaches(n)
+  require laws.is_ordered_field(p.ring), n >= 0, root_bound<F>.given(p, everywhere<F>()).reaches(n)
   decreases n
 
   claim is_element(p.ring, bound) and p.ring.sign(bound) == 1
@@ -58,19 +58,19 @@ proof fn roots_are_inside_the_bound<F: OrderedField, K: Extension<F> + OrderedFi
 
   require are_reals_for(reals, field), p.is_well_formed(), not p.is_zero()
 
-  claim if root_bound(p) returns bound {
+  claim if root_bound(p, everywhere<F>()) returns bound {
     is_element(field, bound) and is_below(field, field.neg(bound), bound)
   }
 
-  claim if root_bound(p) returns bound
+  claim if root_bound(p, everywhere<F>()) returns bound
       and is_element(reals, x)
       and is_root(reals, p.over(reals), x) {
     is_below(reals, reals.embed(field.neg(bound)), x) and is_below(reals, x, reals.embed(bound))
   }
 
-  if root_bound(p) returns bound {
+  if root_bound(p, everywhere<F>()) returns bound {
     (excess, far) = (leading_excess(p), reals.embed(bound))
-    doubling_passes(p, root_bound<F>.given(p).passes())
+    doubling_passes(p, root_bound<F>.given(p, everywhere<F>()).passes())
     prove is_below(field, field.neg(bound), field.zero()) and is_below(field, field.zero(), bound)
     the_excess_is_right(reals, p)
     polynomial.sign_is_right(reals, excess, bound)

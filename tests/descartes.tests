@@ -7,8 +7,8 @@ pub fn is_less<F: OrderedField>(field: F, a: F.Element, b: F.Element) -> Bool {
   field.is_negative(field.sub(a, b))
 }
 
-// Expects the intervals to be in order and apart, with one root in each and none anywhere else.
-pub fn expect_isolated<F: OrderedField>(p: Polynomial<F>, roots: [Root<F>]) {
+// Expects the intervals to be in order and apart, with one root in each.
+pub fn expect_one_root_each<F: OrderedField>(p: Polynomial<F>, roots: [Root<F>]) {
   field = p.ring
   simple = without_repeats(p)
   for i, root in roots {
@@ -20,6 +20,13 @@ pub fn expect_isolated<F: OrderedField>(p: Polynomial<F>, roots: [Root<F>]) {
       expect count_between(simple, root.low, root.high) == 1
     }
   }
+}
+
+// The same, and that there's no root anywhere else.
+pub fn expect_isolated<F: OrderedField>(p: Polynomial<F>, roots: [Root<F>]) {
+  field = p.ring
+  simple = without_repeats(p)
+  expect_one_root_each(p, roots)
 
   // This is Cauchy's bound, loosened.
   var bound = field.one()
