@@ -3,6 +3,15 @@
 
 part of roots
 
+// Returns -1, 0 or 1, as q is negative, zero or positive at the root. It costs about as much as a
+// gcd of the two polynomials.
+pub fn Root.sign_of(self, q: Polynomial<F>) -> Int {
+  require q.ring == @square_free.ring
+
+  if @is_exact() or q.coefficients.size <= 1 { return q.ring.sign(q.evaluate(@low)) }
+  sturm.relative_sign(@square_free, q, @low, @high) * @sign_at_high
+}
+
 // Returns -1, 0 or 1, as the root is below, equal to or above the number.
 pub fn Root.compare_to(self, number: F.Element) -> Int {
   field = @square_free.ring

@@ -1,4 +1,5 @@
-// Sturm chains, which count a polynomial's real roots between any two points.
+// Sturm chains, which count a polynomial's real roots between any two points, and find another
+// polynomial's sign at one of them.
 
 part proofs/signed_remainders, proofs/chains
 
@@ -15,12 +16,12 @@ pub type SturmChain<F: OrderedField> { members: List<Polynomial<F>> } where memb
 pub fn SturmChain.new(p: Polynomial<F>) -> SturmChain<F> {
   require not p.is_zero()
 
-  members = signed_remainders(without_content(p))
+  members = chain_with_slope(without_content(p))
   repeated = members[members.size - 1]
   if repeated.degree() == 0 { return SturmChain { members } }
 
   division = p.div_rem(repeated.monic()) catch _ { panic("in a field, only zero has no inverse") }
-  SturmChain { members: signed_remainders(without_content(division.quotient)) }
+  SturmChain { members: chain_with_slope(without_content(division.quotient)) }
 }
 
 // Returns the polynomial without repeated roots that the chain was built for.
@@ -39,12 +40,50 @@ pub fn SturmChain.sign_changes(self, x: F.Element) -> Int {
   changes
 }
 
-// Returns p, its derivative, and then a positive multiple of minus the remainder of each two, until
-// that's zero. So the last one is a gcd of the first two. They're taken from the subresultants,
-// whose coefficients are far shorter than the remainders' own, and only their signs need mending.
-fn signed_remainders<F: OrderedField>(p: Polynomial<F>) -> List<Polynomial<F>> {
+// Returns q's sign at p's root, times p's sign at high. p has to have just one root from low to
+// high, which is neither repeated nor at an end. This is Sturm's count with q in place of the
+// derivative, so it never has to get near the root, and a near tie costs no more than any other.
+pub fn relative_sign<F: OrderedField>(
+  p: Polynomial<F>,
+  q: Polynomial<F>,
+  low: F.Element,
+  high: F.Element,
+) -> Int {
+  (field, cleared) = (p.ring, without_content(q))
+  chain = SturmChain { members: chain_with(p, cleared) }
+
+  // The gcd has the root just if q does, and then it changes sign there.
+  common = chain.members[chain.members.size - 1]
+  if field.sign(common.evaluate(low)) != field.sign(common.evaluate(high)) { return 0 }
+
+  // A content may be negative.
+  fall = chain.sign_changes(low) - chain.sign_changes(high)
+  if field.sign(cleared.leading()) == field.sign(q.leading()) { fall } else { -fall }
+}
+
+fn chain_with_slope<F: OrderedField>(p: Polynomial<F>) -> List<Polynomial<F>> {
+  signed_remainders(p, p.derivative())
+}
+
+// Returns a chain that starts with p, and whose next member has q's sign at each root of p.
+fn chain_with<F: OrderedField>(p: Polynomial<F>, q: Polynomial<F>) -> List<Polynomial<F>> {
+  if q.coefficients.size <= p.coefficients.size { return signed_remainders(p, q) }
+
+  // Here the member after p is q's remainder. Starting afresh from that would lose the factors that
+  // the subresultants divide out.
+  var members = signed_remainders(q.neg(), p)
+  members.split_off(1)
+}
+
+// Returns p, q, and then a positive multiple of minus the remainder of each two, until that's zero.
+// So the last one is a gcd of the first two. They're taken from the subresultants, whose
+// coefficients are far shorter than the remainders' own, and only their signs need mending.
+fn signed_remainders<F: OrderedField>(
+  p: Polynomial<F>,
+  take q: Polynomial<F>,
+) -> List<Polynomial<F>> {
   var members: List<Polynomial<F>> = [p]
-  var sequence = Subresultants.new(p, p.derivative()), previous_sign = 1, sign = 1
+  var sequence = Subresultants.new(p, q), previous_sign = 1, sign = 1
   while not sequence.current.is_zero() {
     members.push(if sign > 0 { sequence.current } else { sequence.current.neg() })
     step = sequence.advance()

@@ -7,7 +7,7 @@ test "each member is a positive multiple of the textbook's" (coefficients: Fract
   if p.is_zero() { return }
 
   var expected = p, next = p.derivative()
-  for member in signed_remainders(p) {
+  for member in chain_with_slope(p) {
     expect member.monic() == expected.monic()
     expect member.leading().numerator.sign() == expected.leading().numerator.sign()
     (expected, next) =

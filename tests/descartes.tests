@@ -37,6 +37,13 @@ pub fn expect_isolated<F: OrderedField>(p: Polynomial<F>, roots: [Root<F>]) {
   expect count_between(simple, field.neg(bound), bound) == roots.size
 }
 
+// Whether a nonzero polynomial has a root anywhere in the interval.
+pub fn has_root_in<F: OrderedField>(p: Polynomial<F>, interval: Root<F>) -> Bool {
+  [interval.low, interval.high].any(end => p.evaluate(end) == p.ring.zero())
+    or (not interval.is_exact()
+      and count_between(without_repeats(p), interval.low, interval.high) > 0)
+}
+
 fn without_repeats<F: OrderedField>(p: Polynomial<F>) -> Polynomial<F> {
   var a = p, b = p.derivative()
   while not b.is_zero() { (a, b) = (b, a.div_rem(b).remainder.monic()) }

@@ -2,6 +2,8 @@ import sim
 import tasks
 import ../modular { PrimeField }
 import ../polynomial { Polynomial }
+import ../roots { Root, isolate_roots }
+import ./awkward { Awkward }
 
 type Operation = add | sub | mul | compose | div_rem | pseudo_div_rem | gcd
 
@@ -33,4 +35,20 @@ test "polynomials over different rings aren't equal, and can't be combined" {
 test "those over equal rings can, even if the rings were made separately" {
   (a, b, operation) = (zero_constant_or_line(5), zero_constant_or_line(5), each(Operation.all))
   expect tasks.isolated(() => combine(operation, a, b)) succeeds
+}
+
+// The middle root is a single point, and the others aren't.
+fn any_root(field: Awkward) -> Root<Awkward> {
+  isolate_roots(Polynomial.from_ints(field, [0, -2, 0, 1]))[each(0..3)]
+}
+
+test "a root can only be asked about a polynomial over its own field" {
+  sim.allow_panics(1)
+  (root, label) = (any_root(Awkward { label: 0 }), each(0, 1))
+  q = Polynomial.from_ints(Awkward { label }, List.filled(each(0..3), 1))
+  if label == 0 {
+    expect tasks.isolated(() => root.sign_of(q)) succeeds
+  } else {
+    expect tasks.isolated(() => root.sign_of(q)) fails
+  }
 }

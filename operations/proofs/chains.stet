@@ -146,7 +146,7 @@ proof fn the_chain_of_a_simple_polynomial<F: OrderedField, K: Extension<F> + Ord
     simple.is_well_formed(),
     not simple.is_zero()
   require has_each_root_once(reals, simple, p), without_content(simple) returns _
-  require signed_remainders(cleared) returns _, chain.members == signed_remainders(cleared)
+  require chain_with_slope(cleared) returns _, chain.members == chain_with_slope(cleared)
 
   claim chain.is_for(reals, p)
 
@@ -173,7 +173,7 @@ pub proof fn a_new_chain_is_right<F: OrderedField, K: Extension<F> + OrderedFiel
   if SturmChain.new(p) returns chain {
     subresultants.clearing_scales(reals, p)
     the_last_member_is_a_gcd(reals, without_content(p))
-    members = signed_remainders(without_content(p))
+    members = chain_with_slope(without_content(p))
     repeated = members[members.size - 1]
     if repeated.degree() == 0 {
       a_constant_gcd_means_no_repeats(reals, p, repeated.over(reals))

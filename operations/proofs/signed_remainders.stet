@@ -43,14 +43,14 @@ proof fn negating_a_member<F: OrderedField, K: Extension<F> + OrderedField>(
 }
 
 proof fn member_passes<F: OrderedField>(p: Polynomial<F>, n: Int) {
-  spec members = signed_remainders<F>.given(p).after(n).members
-  spec sequence = signed_remainders<F>.given(p).after(n).sequence
-  spec previous_sign = signed_remainders<F>.given(p).after(n).previous_sign
-  spec sign = signed_remainders<F>.given(p).after(n).sign
+  spec members = signed_remainders<F>.given(p, p.derivative()).after(n).members
+  spec sequence = signed_remainders<F>.given(p, p.derivative()).after(n).sequence
+  spec previous_sign = signed_remainders<F>.given(p, p.derivative()).after(n).previous_sign
+  spec sign = signed_remainders<F>.given(p, p.derivative()).after(n).sign
   spec slope = derivative(p.ring, p.coefficients)
 
   require laws.is_ordered_field(p.ring), p.is_well_formed(), not p.is_zero()
-  require n >= 0, signed_remainders<F>.given(p).reaches(n)
+  require n >= 0, signed_remainders<F>.given(p, p.derivative()).reaches(n)
   decreases n
 
   claim sequence.is_sound(p.ring)
@@ -68,7 +68,7 @@ proof fn member_passes<F: OrderedField>(p: Polynomial<F>, n: Int) {
     polynomial.derivative_is_right(p)
   } else {
     member_passes(p, n - 1)
-    before = signed_remainders<F>.given(p).after(n - 1).sequence
+    before = signed_remainders<F>.given(p, p.derivative()).after(n - 1).sequence
     subresultants.advance_takes_a_remainder(p.ring, before)
     prove before.advanced() returns _
     polynomial.neg_is_right(before.current)
@@ -83,13 +83,13 @@ proof fn divisor_passes<F: OrderedField, K: Extension<F> + OrderedField>(
   d: [K.Element],
   n: Int,
 ) {
-  spec sequence = signed_remainders<F>.given(p).after(n).sequence
+  spec sequence = signed_remainders<F>.given(p, p.derivative()).after(n).sequence
 
   require are_reals_for(reals, p.ring),
     p.is_well_formed(),
     not p.is_zero(),
     textbook.is_polynomial(reals, d)
-  require n >= 0, signed_remainders<F>.given(p).reaches(n)
+  require n >= 0, signed_remainders<F>.given(p, p.derivative()).reaches(n)
   decreases n
 
   claim sequence.has_divisor(reals, p.ring, d)
@@ -101,7 +101,7 @@ proof fn divisor_passes<F: OrderedField, K: Extension<F> + OrderedField>(
   } else {
     member_passes(p, n - 1)
     divisor_passes(reals, p, d, n - 1)
-    before = signed_remainders<F>.given(p).after(n - 1).sequence
+    before = signed_remainders<F>.given(p, p.derivative()).after(n - 1).sequence
     subresultants.advance_keeps_the_divisors(reals, p.ring, before, d)
   }
 }
@@ -114,16 +114,16 @@ proof fn the_last_member_is_a_gcd<F: OrderedField, K: Extension<F> + OrderedFiel
 
   require are_reals_for(reals, p.ring), p.is_well_formed(), not p.is_zero()
 
-  claim if signed_remainders(p) returns members {
+  claim if chain_with_slope(p) returns members {
     are_members(p.ring, members)
       and members[0] == p
       and textbook.is_gcd(reals, members[members.size - 1].over(reals), a, slope)
   }
 
-  if signed_remainders(p) returns members {
-    n = signed_remainders<F>.given(p).passes()
+  if chain_with_slope(p) returns members {
+    n = signed_remainders<F>.given(p, p.derivative()).passes()
     member_passes(p, n)
-    unsigned = signed_remainders<F>.given(p).after(n).sequence.previous
+    unsigned = signed_remainders<F>.given(p, p.derivative()).after(n).sequence.previous
     (last, ordinary) = (members[n].over(reals), textbook.euclid(reals, a, slope))
     negating_a_member(reals, unsigned, reals.zero())
     divisor_passes(reals, p, last, n)
@@ -153,14 +153,15 @@ proof fn sign_passes<F: OrderedField, K: Extension<F> + OrderedField>(
   x: K.Element,
   n: Int,
 ) {
-  spec members = signed_remainders<F>.given(p).after(n).members
-  spec current = signed_remainders<F>.given(p).after(n).sequence.current
-  spec next = signed_remainders<F>.given(p).after(n).sign * sign_at(reals, current.over(reals), x)
+  spec members = signed_remainders<F>.given(p, p.derivative()).after(n).members
+  spec current = signed_remainders<F>.given(p, p.derivative()).after(n).sequence.current
+  spec next = signed_remainders<F>.given(p, p.derivative()).after(n).sign
+    * sign_at(reals, current.over(reals), x)
   spec signs = textbook.signs_at(reals, in_the_reals(reals, members), x)
 
   require are_reals_for(reals, p.ring), p.is_well_formed(), not p.is_zero(), is_element(reals, x)
   require textbook.has_root_once(reals, p.over(reals), p.over(reals), x)
-  require n >= 0, signed_remainders<F>.given(p).reaches(n)
+  require n >= 0, signed_remainders<F>.given(p, p.derivative()).reaches(n)
   decreases n
 
   claim members.size == n + 1 and (signs[n] != 0 or next != 0)
@@ -175,14 +176,14 @@ proof fn sign_passes<F: OrderedField, K: Extension<F> + OrderedField>(
   } else {
     member_passes(p, n - 1)
     sign_passes(reals, p, x, n - 1)
-    before = signed_remainders<F>.given(p).after(n - 1).sequence
+    before = signed_remainders<F>.given(p, p.derivative()).after(n - 1).sequence
     prove before.advanced() returns _
     subresultants.advance_takes_a_remainder(p.ring, before)
     subresultants.advance_at_a_root(reals, p.ring, before, x)
-    earlier = signed_remainders<F>.given(p).after(n - 1).members
+    earlier = signed_remainders<F>.given(p, p.derivative()).after(n - 1).members
     a_new_member_keeps_the_signs(reals, earlier, members, x)
 
-    previous_sign = signed_remainders<F>.given(p).after(n - 1).previous_sign
+    previous_sign = signed_remainders<F>.given(p, p.derivative()).after(n - 1).previous_sign
     (at_previous, at_current, at_next) = (
       sign_at(reals, before.previous.over(reals), x),
       sign_at(reals, before.current.over(reals), x),
@@ -193,14 +194,15 @@ proof fn sign_passes<F: OrderedField, K: Extension<F> + OrderedField>(
       reals,
       members,
       n,
-      signed_remainders<F>.given(p).after(n - 1).sign,
+      signed_remainders<F>.given(p, p.derivative()).after(n - 1).sign,
       before.current,
       x,
     )
     if at_current == 0 and before.advanced() returns (_, step) {
       (top, bottom) = (p.ring.sign(step.numerator), p.ring.sign(step.denominator))
       prove top * at_previous == bottom * at_next
-      prove signed_remainders<F>.given(p).after(n).sign == -previous_sign * (top * bottom)
+      prove signed_remainders<F>.given(p, p.derivative()).after(n).sign
+        == -previous_sign * (top * bottom)
       signs_cancel(previous_sign, top, bottom, at_previous, at_next)
       prove signs[n - 1] != 0 and next == -signs[n - 1]
     }
@@ -257,14 +259,15 @@ proof fn simple_roots_give_a_sturm_chain<F: OrderedField, K: Extension<F> + Orde
     }
   }
 
-  claim if signed_remainders(p) returns members {
+  claim if chain_with_slope(p) returns members {
     are_members(p.ring, members)
       and members[0] == p
       and textbook.is_sturm_chain(reals, in_the_reals(reals, members))
   }
 
-  if signed_remainders(p) returns members {
-    (n, chain) = (signed_remainders<F>.given(p).passes(), in_the_reals(reals, members))
+  if chain_with_slope(p) returns members {
+    (n, chain) =
+      (signed_remainders<F>.given(p, p.derivative()).passes(), in_the_reals(reals, members))
     member_passes(p, n)
     textbook.embedded_derivative(reals, p.ring, p.coefficients)
     prove every x: K.Element {
