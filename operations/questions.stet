@@ -24,6 +24,19 @@ pub fn Root.compare_to(self, number: F.Element) -> Int {
   -field.sign(@square_free.evaluate(x)) * @sign_at_high
 }
 
+// Returns -1, 0 or 1, as this root is below, equal to or above other, which may be a root of a
+// different polynomial. To sort roots, use roots.sort_with((a, b) => a.compare(b) < 0).
+pub fn Root.compare(self, other: Root<F>) -> Int {
+  require @square_free.ring == other.square_free.ring
+
+  if other.is_exact() { return @compare_to(other.low) }
+  if @compare_to(other.low) <= 0 { return -1 }
+  if @compare_to(other.high) >= 0 { return 1 }
+
+  // This root is inside the other's interval, where a sign says which side it's on.
+  @sign_of(other.square_free) * other.sign_at_high
+}
+
 // Returns -1, 0 or 1, as a is below, equal to or above b.
 fn order<F: OrderedField>(field: F, a: F.Element, b: F.Element) -> Int {
   field.sign(field.sub(a, b))

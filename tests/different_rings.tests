@@ -52,3 +52,14 @@ test "a root can only be asked about a polynomial over its own field" {
     expect tasks.isolated(() => root.sign_of(q)) fails
   }
 }
+
+test "and only compared with a root over its own field" {
+  sim.allow_panics(1)
+  label = each(0, 1)
+  (a, b) = (any_root(Awkward { label: 0 }), any_root(Awkward { label }))
+  if label == 0 {
+    expect tasks.isolated(() => a.compare(b)) succeeds
+  } else {
+    expect tasks.isolated(() => a.compare(b)) fails
+  }
+}
