@@ -19,6 +19,8 @@ pub type Root<F: OrderedField> {
   // This has the root only once, so its sign changes there, even where the original only touches 0.
   square_free: Frozen<Polynomial<F>>,
   sign_at_high: Int,
+  // This has the root one time fewer than the original does.
+  repeats: Frozen<Polynomial<F>>,
 }
 
 pub data ZeroPolynomial {}
@@ -52,7 +54,7 @@ fn search<F: OrderedField>(p: Polynomial<F>, range: Range<F>) -> List<Root<F>> {
 
   field = p.ring
   chain = SturmChain.new(p)
-  square_free = Frozen.of(chain.square_free())
+  (square_free, repeats) = (Frozen.of(chain.square_free()), Frozen.of(chain.repeats))
   bound = root_bound(square_free, range)
 
   var roots = List<Root<F>>()
@@ -62,7 +64,7 @@ fn search<F: OrderedField>(p: Polynomial<F>, range: Range<F>) -> List<Root<F>> {
     if range.starts_after(field, span.high.at) or range.ends_before(field, span.low.at) { continue }
     count = span.low.sign_changes - span.high.sign_changes
     if count == 1 {
-      var root = only_root(square_free, span).within(range) else continue
+      var root = only_root(square_free, repeats, span).within(range) else continue
 
       // Neighboring spans share an end. This root is above it, so halving soon leaves it behind.
       if roots.last() is some(previous) {
@@ -136,10 +138,15 @@ pub spec fn Root.brackets_a_root(self) -> Bool {
   (@low == @high and at_low == 0) or (at_low * at_high == -1 and at_high == @sign_at_high)
 }
 
-fn only_root<F: OrderedField>(square_free: Frozen<Polynomial<F>>, span: Span<F>) -> Root<F> {
+fn only_root<F: OrderedField>(
+  square_free: Frozen<Polynomial<F>>,
+  repeats: Frozen<Polynomial<F>>,
+  span: Span<F>,
+) -> Root<F> {
   high = span.high.at
   sign_at_high = square_free.ring.sign(square_free.evaluate(high))
-  Root { low: if sign_at_high == 0 { high } else { span.low.at }, high, square_free, sign_at_high }
+  low = if sign_at_high == 0 { high } else { span.low.at }
+  Root { low, high, square_free, sign_at_high, repeats }
 }
 
 fn probe<F: OrderedField>(chain: SturmChain<F>, at: F.Element) -> Probe<F> {

@@ -3,6 +3,19 @@
 
 part of roots
 
+// Returns how many times this is a root of the polynomial that was given. That changes sign here if
+// the number is odd, and only touches zero if it's even.
+pub fn Root.multiplicity(self) -> Int {
+  // Each derivative has the root one time fewer, until one doesn't have it at all.
+  var count = 1, rest: Polynomial<F> = @repeats
+  while rest.coefficients.size > 1 and @sign_of(rest) == 0 {
+    count += 1
+    rest = rest.derivative()
+  }
+
+  count
+}
+
 // Returns -1, 0 or 1, as q is negative, zero or positive at the root. It costs about as much as a
 // gcd of the two polynomials.
 pub fn Root.sign_of(self, q: Polynomial<F>) -> Int {

@@ -9,7 +9,11 @@ import ../rings { OrderedField }
 import ../textbook { are_reals_for, derivative, divides, is_root, scaled, sign_at }
 import ./subresultants { Subresultants, without_content }
 
-pub type SturmChain<F: OrderedField> { members: List<Polynomial<F>> } where members.size > 0
+pub type SturmChain<F: OrderedField> {
+  members: List<Polynomial<F>>,
+  // What was divided out of the polynomial. It has each root one time fewer than that did.
+  pub readonly repeats: Polynomial<F>,
+} where members.size > 0
 
 // Builds the chain of a polynomial that has the same roots as p, but each of them only once.
 // Otherwise the whole chain would be zero at a repeated root, and tell us nothing there.
@@ -18,10 +22,10 @@ pub fn SturmChain.new(p: Polynomial<F>) -> SturmChain<F> {
 
   members = chain_with_slope(without_content(p))
   repeated = members[members.size - 1]
-  if repeated.degree() == 0 { return SturmChain { members } }
+  if repeated.degree() == 0 { return SturmChain { members, repeats: repeated } }
 
   division = p.div_rem(repeated.monic()) catch _ { panic("in a field, only zero has no inverse") }
-  SturmChain { members: chain_with_slope(without_content(division.quotient)) }
+  SturmChain { members: chain_with_slope(without_content(division.quotient)), repeats: repeated }
 }
 
 // Returns the polynomial without repeated roots that the chain was built for.
@@ -29,9 +33,11 @@ pub fn SturmChain.square_free(self) -> Polynomial<F> { @members[0] }
 
 // Returns how often the sign changes along the chain at x, leaving out zeros. By Sturm's theorem,
 // the count at a minus the count at b is the number of roots that are above a and at most b.
-pub fn SturmChain.sign_changes(self, x: F.Element) -> Int {
+pub fn SturmChain.sign_changes(self, x: F.Element) -> Int { changes_along(@members, x) }
+
+fn changes_along<F: OrderedField>(members: [Polynomial<F>], x: F.Element) -> Int {
   var changes = 0, last_sign = 0
-  for member in @members {
+  for member in members {
     sign = member.ring.sign(member.evaluate(x))
     if sign * last_sign < 0 { changes += 1 }
     if sign != 0 { last_sign = sign }
@@ -50,14 +56,14 @@ pub fn relative_sign<F: OrderedField>(
   high: F.Element,
 ) -> Int {
   (field, cleared) = (p.ring, without_content(q))
-  chain = SturmChain { members: chain_with(p, cleared) }
+  members = chain_with(p, cleared)
 
   // The gcd has the root just if q does, and then it changes sign there.
-  common = chain.members[chain.members.size - 1]
+  common = members[members.size - 1]
   if field.sign(common.evaluate(low)) != field.sign(common.evaluate(high)) { return 0 }
 
   // A content may be negative.
-  fall = chain.sign_changes(low) - chain.sign_changes(high)
+  fall = changes_along(members, low) - changes_along(members, high)
   if field.sign(cleared.leading()) == field.sign(q.leading()) { fall } else { -fall }
 }
 

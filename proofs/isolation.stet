@@ -193,7 +193,7 @@ proof fn one_fall_gives_a_true_record<F: OrderedField, K: Extension<F> + Ordered
 
   require chain.is_for(reals, p), p.is_well_formed(), span.is_true(reals, field, chain)
   require span.low.sign_changes - span.high.sign_changes == 1
-  require interval == only_root(Frozen.of(simple), span)
+  require interval == only_root(Frozen.of(simple), Frozen.of(chain.repeats), span)
 
   claim interval.is_in(field, span)
   claim any root: K.Element {
@@ -317,7 +317,7 @@ proof fn searching_passes<F: OrderedField, K: Extension<F> + OrderedField>(
     count = span.low.sign_changes - span.high.sign_changes
     prove span.is_true(reals, field, chain)
     if count == 1 {
-      first = only_root(Frozen.of(chain.square_free()), span)
+      first = only_root(Frozen.of(chain.square_free()), Frozen.of(chain.repeats), span)
       added = intervals[earlier.size]
       prove intervals == earlier + [added] and pending == stack[..stack.size - 1]
       one_fall_gives_a_true_record(reals, p, chain, span, first)

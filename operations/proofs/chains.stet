@@ -236,12 +236,11 @@ proof fn counting_passes<F: OrderedField, K: Extension<F> + OrderedField>(
   spec signs = textbook.signs_at(reals, chain.over(reals), reals.embed(x))
 
   require are_reals_for(reals, field), are_members(field, chain.members), is_element(field, x)
-  require 0 <= n <= chain.members.size, SturmChain.sign_changes<F>.given(chain, x).reaches(n)
+  require 0 <= n <= chain.members.size, changes_along<F>.given(chain.members, x).reaches(n)
   decreases n
 
-  claim SturmChain.sign_changes<F>.given(chain, x).after(n).changes == textbook.changes(signs, n)
-  claim SturmChain.sign_changes<F>.given(chain, x).after(n).last_sign
-    == textbook.last_sign(signs, n)
+  claim changes_along<F>.given(chain.members, x).after(n).changes == textbook.changes(signs, n)
+  claim changes_along<F>.given(chain.members, x).after(n).last_sign == textbook.last_sign(signs, n)
 
   if n > 0 {
     counting_passes(reals, field, chain, x, n - 1)
