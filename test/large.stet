@@ -8,7 +8,7 @@ import ../modular { PrimeField }
 import ../polynomial { Polynomial }
 import ../rationals { Rational, Rationals }
 import ../rings { Ring }
-import ../roots { isolate_roots }
+import ../roots { isolate_roots, isolate_roots_in }
 
 data WrongAnswer { job: Text }
 
@@ -67,6 +67,39 @@ fn changes_sign_at_each_root(p: Polynomial<Rationals>) -> Bool {
   roots = isolate_roots(p)
   roots.size % 2 == (p.coefficients.size - 1) % 2
     and roots.all(root => p.evaluate(root.low).mul(p.evaluate(root.high)).numerator.sign() <= 0)
+}
+
+fn from_floats(coefficients: [F64]) -> Polynomial<Rationals> {
+  Polynomial.new(
+    Rationals {},
+    coefficients.map(c => Rational.from_float(c) else panic("it's finite")),
+  )
+}
+
+// Returns a cubic with a root near each of the three numbers.
+fn cubic_through(a: F64, b: F64, c: F64) -> Polynomial<Rationals> {
+  from_floats([-a * b * c, a * b + b * c + a * c, -(a + b + c), 1.0].map(term => 0.3 * term))
+}
+
+// Each of a cubic's three roots is in its own third of the range. The other cubic's are in between.
+fn answers_about_a_cubic(edit rng: random.Rng) -> Bool {
+  [a, b, c] = [0.0, 0.35, 0.7].map(start => start + 0.2 * rng.float()) else panic("there are three")
+  (p, q) = (cubic_through(a, b, c), cubic_through(a + 0.1, b + 0.1, c + 0.1))
+  roots = isolate_roots_in(p, :included(Rational(0)), :included(Rational(1)))
+  roots.map(root => (root.multiplicity(), root.sign_of(q))) == [(1, -1), (1, 1), (1, -1)]
+}
+
+fn answers_about_chebyshev_roots() -> Bool {
+  (p, q) = (chebyshev(100), chebyshev(20))
+  var roots = isolate_roots(p)
+  signs = roots.map(root => root.sign_of(q))
+  roots += isolate_roots(q)
+  roots.sort_with((a, b) => a.compare(b) < 0)
+  steps = List.filled_by(119, i => roots[i].compare(roots[i + 1]))
+  isolate_roots_in(p, :included(Rational(0)), :included(Rational(1))).size == 50
+    and [-1, 0, 1].map(sign => signs.count(found => found == sign)) == [40, 20, 40]
+    and roots.size == 120
+    and [-1, 0].map(step => steps.count(found => found == step)) == [99, 20]
 }
 
 fn main() {
@@ -157,5 +190,45 @@ fn main() {
       else panic("it isn't 0")
     root = isolate_roots(p)[1].narrowed(width)
     root.high.sub(root.low) == width and p.evaluate(root.low).numerator.negative
+  })
+
+  timed("roots from 0 to 1, multiplicities and signs, for 2,000 cubics from floats", () => {
+    var rng = random.new(1), right = 0
+    for _ in 0..2000 {
+      if answers_about_a_cubic(edit rng) { right += 1 }
+    }
+
+    right == 2000
+  })
+
+  timed("a range, signs and sorting, for Chebyshev's polynomials of degree 100 and 20", () => {
+    answers_about_chebyshev_roots()
+  })
+
+  timed("isolate from 0 to 1, degree 40, with a leading coefficient of 10^-300", () => {
+    p = chebyshev(39).add(from_floats(List.filled(40, 0.0) + [1e-300]))
+    isolate_roots_in(p, :included(Rational(0)), :included(Rational(1))).size == 20
+  })
+
+  timed("isolate from 1/3 to 10^300, Chebyshev's polynomial of degree 100", () => {
+    far = Rational.from_integer(Integer.from_int(10).pow(300))
+    isolate_roots_in(chebyshev(100), :excluded(Rational(1, 3)), :excluded(far)).size == 39
+  })
+
+  timed("compare two roots that agree to 100,000 digits", () => {
+    huge = Rational.from_integer(Integer.from_int(10).pow(100_000))
+    p = Polynomial.from_ints(Rationals {}, [-2, 0, 1])
+    nudged = p.scale(huge).sub(Polynomial.one(Rationals {}))
+    isolate_roots(p)[1].compare(isolate_roots(nudged)[1]) == -1
+  })
+
+  timed("the sign of x^10000 - 2^5000 at the square root of 2", () => {
+    power = Rational.from_integer(Integer.from_int(1).shl(5000))
+    q = Polynomial.new(Rationals {}, [power.neg()] + List.filled(9999, Rational(0)) + [Rational(1)])
+    isolate_roots(Polynomial.from_ints(Rationals {}, [-2, 0, 1]))[1].sign_of(q) == 0
+  })
+
+  timed("multiplicities of Chebyshev's polynomial of degree 20, to the tenth power", () => {
+    isolate_roots(chebyshev(20).pow(10)).map(root => root.multiplicity()) == List.filled(20, 10)
   })
 }
