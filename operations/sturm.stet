@@ -67,8 +67,9 @@ pub fn relative_sign<F: OrderedField>(
   if field.sign(cleared.leading()) == field.sign(q.leading()) { fall } else { -fall }
 }
 
-fn chain_with_slope<F: OrderedField>(p: Polynomial<F>) -> List<Polynomial<F>> {
-  signed_remainders(p, p.derivative())
+fn chain_with_slope<F: OrderedField>(take p: Polynomial<F>) -> List<Polynomial<F>> {
+  slope = p.derivative()
+  signed_remainders(p, slope)
 }
 
 // Returns a chain that starts with p, and whose next member has q's sign at each root of p.
@@ -85,15 +86,16 @@ fn chain_with<F: OrderedField>(p: Polynomial<F>, q: Polynomial<F>) -> List<Polyn
 // So the last one is a gcd of the first two. They're taken from the subresultants, whose
 // coefficients are far shorter than the remainders' own, and only their signs need mending.
 fn signed_remainders<F: OrderedField>(
-  p: Polynomial<F>,
+  take p: Polynomial<F>,
   take q: Polynomial<F>,
 ) -> List<Polynomial<F>> {
+  field = p.ring
   var members: List<Polynomial<F>> = [p]
   var sequence = Subresultants.new(p, q), previous_sign = 1, sign = 1
   while not sequence.current.is_zero() {
     members.push(if sign > 0 { sequence.current } else { sequence.current.neg() })
     step = sequence.advance()
-    step_sign = p.ring.sign(step.numerator) * p.ring.sign(step.denominator)
+    step_sign = field.sign(step.numerator) * field.sign(step.denominator)
     (previous_sign, sign) = (sign, -previous_sign * step_sign)
   }
 
