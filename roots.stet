@@ -3,7 +3,7 @@
 pub module
 
 part operations/ranges, operations/questions
-part proofs/isolation, proofs/narrowing, proofs/root_bound
+part proofs/isolation, proofs/narrowing, proofs/root_bound, proofs/ranges, proofs/questions
 
 import ./laws { Extension, is_at_most, is_below, is_element }
 import ./operations/sturm { SturmChain }
@@ -61,10 +61,10 @@ fn search<F: OrderedField>(p: Polynomial<F>, range: Range<F>) -> List<Root<F>> {
   var pending = List<Span<F>>()
   pending.push(Span { low: probe(chain, field.neg(bound)), high: probe(chain, bound) })
   while pending.pop() is some(span) {
-    if range.starts_after(field, span.high.at) or range.ends_before(field, span.low.at) { continue }
-    count = span.low.sign_changes - span.high.sign_changes
-    if count == 1 {
-      var root = only_root(square_free, repeats, span).within(range) else continue
+    is_outside = range.starts_after(field, span.high.at) or range.ends_before(field, span.low.at)
+    count = if is_outside { 0 } else { span.low.sign_changes - span.high.sign_changes }
+    if count == 1 and only_root(square_free, repeats, span).within(range) is some(found) {
+      var root = found
 
       // Neighboring spans share an end. This root is above it, so halving soon leaves it behind.
       if roots.last() is some(previous) {

@@ -172,7 +172,7 @@ pub proof fn a_new_chain_is_right<F: OrderedField, K: Extension<F> + OrderedFiel
 
   if SturmChain.new(p) returns chain {
     subresultants.clearing_scales(reals, p)
-    the_last_member_is_a_gcd(reals, without_content(p))
+    the_slope_gives_a_gcd(reals, without_content(p))
     members = chain_with_slope(without_content(p))
     repeated = members[members.size - 1]
     if repeated.degree() == 0 {
@@ -221,29 +221,42 @@ pub proof fn sign_changes_is_right<F: OrderedField, K: Extension<F> + OrderedFie
     count == textbook.changes_at(reals, chain.over(reals), reals.embed(x))
   }
 
-  if chain.sign_changes(x) returns _ {
-    counting_passes(reals, p.ring, chain, x, chain.members.size)
+  if chain.sign_changes(x) returns _ { changes_along_is_right(reals, p.ring, chain.members, x) }
+}
+
+proof fn changes_along_is_right<F: OrderedField, K: Extension<F> + OrderedField>(
+  reals: K,
+  field: F,
+  members: [Polynomial<F>],
+  x: F.Element,
+) {
+  require are_reals_for(reals, field), are_members(field, members), is_element(field, x)
+
+  claim if changes_along(members, x) returns count {
+    count == textbook.changes_at(reals, in_the_reals(reals, members), reals.embed(x))
   }
+
+  if changes_along(members, x) returns _ { counting_passes(reals, field, members, x, members.size) }
 }
 
 proof fn counting_passes<F: OrderedField, K: Extension<F> + OrderedField>(
   reals: K,
   field: F,
-  chain: SturmChain<F>,
+  members: [Polynomial<F>],
   x: F.Element,
   n: Int,
 ) {
-  spec signs = textbook.signs_at(reals, chain.over(reals), reals.embed(x))
+  spec signs = textbook.signs_at(reals, in_the_reals(reals, members), reals.embed(x))
 
-  require are_reals_for(reals, field), are_members(field, chain.members), is_element(field, x)
-  require 0 <= n <= chain.members.size, changes_along<F>.given(chain.members, x).reaches(n)
+  require are_reals_for(reals, field), are_members(field, members), is_element(field, x)
+  require 0 <= n <= members.size, changes_along<F>.given(members, x).reaches(n)
   decreases n
 
-  claim changes_along<F>.given(chain.members, x).after(n).changes == textbook.changes(signs, n)
-  claim changes_along<F>.given(chain.members, x).after(n).last_sign == textbook.last_sign(signs, n)
+  claim changes_along<F>.given(members, x).after(n).changes == textbook.changes(signs, n)
+  claim changes_along<F>.given(members, x).after(n).last_sign == textbook.last_sign(signs, n)
 
   if n > 0 {
-    counting_passes(reals, field, chain, x, n - 1)
-    polynomial.sign_is_right(reals, chain.members[n - 1], x)
+    counting_passes(reals, field, members, x, n - 1)
+    polynomial.sign_is_right(reals, members[n - 1], x)
   }
 }

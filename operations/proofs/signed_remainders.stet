@@ -1,4 +1,4 @@
-// signed_remainders ends on a gcd, and makes a Sturm chain of a polynomial with no repeated roots.
+// signed_remainders ends on a gcd, and has a Sturm chain's signs wherever that isn't zero.
 
 part of sturm
 
@@ -42,15 +42,23 @@ proof fn negating_a_member<F: OrderedField, K: Extension<F> + OrderedField>(
   textbook.value_of_a_multiple(reals, minus_one, p.over(reals), x)
 }
 
-proof fn member_passes<F: OrderedField>(p: Polynomial<F>, n: Int) {
-  spec members = signed_remainders<F>.given(p, p.derivative()).after(n).members
-  spec sequence = signed_remainders<F>.given(p, p.derivative()).after(n).sequence
-  spec previous_sign = signed_remainders<F>.given(p, p.derivative()).after(n).previous_sign
-  spec sign = signed_remainders<F>.given(p, p.derivative()).after(n).sign
-  spec slope = derivative(p.ring, p.coefficients)
+// These can be the first two members of a chain.
+inline spec fn can_start<F: OrderedField>(p: Polynomial<F>, q: Polynomial<F>) -> Bool {
+  p.is_well_formed()
+    and not p.is_zero()
+    and q.ring == p.ring
+    and q.is_well_formed()
+    and q.coefficients.size <= p.coefficients.size
+}
 
-  require laws.is_ordered_field(p.ring), p.is_well_formed(), not p.is_zero()
-  require n >= 0, signed_remainders<F>.given(p, p.derivative()).reaches(n)
+proof fn member_passes<F: OrderedField>(p: Polynomial<F>, q: Polynomial<F>, n: Int) {
+  spec members = signed_remainders<F>.given(p, q).after(n).members
+  spec sequence = signed_remainders<F>.given(p, q).after(n).sequence
+  spec previous_sign = signed_remainders<F>.given(p, q).after(n).previous_sign
+  spec sign = signed_remainders<F>.given(p, q).after(n).sign
+
+  require laws.is_ordered_field(p.ring), can_start(p, q)
+  require n >= 0, signed_remainders<F>.given(p, q).reaches(n)
   decreases n
 
   claim sequence.is_sound(p.ring)
@@ -58,17 +66,11 @@ proof fn member_passes<F: OrderedField>(p: Polynomial<F>, n: Int) {
     and (previous_sign == 1 or previous_sign == -1)
   claim members.size == n + 1 and are_members(p.ring, members) and members[0] == p
   claim members[n].coefficients == with_sign(previous_sign, sequence.previous)
-  claim if n == 0 {
-    sequence.current.coefficients == slope
-  } else {
-    members[1].coefficients == slope
-  }
+  claim if n == 0 { sequence.current == q } else { members[1] == q }
 
-  if n == 0 {
-    polynomial.derivative_is_right(p)
-  } else {
-    member_passes(p, n - 1)
-    before = signed_remainders<F>.given(p, p.derivative()).after(n - 1).sequence
+  if n > 0 {
+    member_passes(p, q, n - 1)
+    before = signed_remainders<F>.given(p, q).after(n - 1).sequence
     subresultants.advance_takes_a_remainder(p.ring, before)
     prove before.advanced() returns _
     polynomial.neg_is_right(before.current)
@@ -80,28 +82,25 @@ proof fn member_passes<F: OrderedField>(p: Polynomial<F>, n: Int) {
 proof fn divisor_passes<F: OrderedField, K: Extension<F> + OrderedField>(
   reals: K,
   p: Polynomial<F>,
+  q: Polynomial<F>,
   d: [K.Element],
   n: Int,
 ) {
-  spec sequence = signed_remainders<F>.given(p, p.derivative()).after(n).sequence
+  spec sequence = signed_remainders<F>.given(p, q).after(n).sequence
 
-  require are_reals_for(reals, p.ring),
-    p.is_well_formed(),
-    not p.is_zero(),
-    textbook.is_polynomial(reals, d)
-  require n >= 0, signed_remainders<F>.given(p, p.derivative()).reaches(n)
+  require are_reals_for(reals, p.ring), can_start(p, q), textbook.is_polynomial(reals, d)
+  require n >= 0, signed_remainders<F>.given(p, q).reaches(n)
   decreases n
 
   claim sequence.has_divisor(reals, p.ring, d)
-    == (divides(reals, d, p.over(reals)) and divides(reals, d, derivative(reals, p.over(reals))))
+    == (divides(reals, d, p.over(reals)) and divides(reals, d, q.over(reals)))
 
   if n == 0 {
-    member_passes(p, 0)
-    textbook.embedded_derivative(reals, p.ring, p.coefficients)
+    member_passes(p, q, 0)
   } else {
-    member_passes(p, n - 1)
-    divisor_passes(reals, p, d, n - 1)
-    before = signed_remainders<F>.given(p, p.derivative()).after(n - 1).sequence
+    member_passes(p, q, n - 1)
+    divisor_passes(reals, p, q, d, n - 1)
+    before = signed_remainders<F>.given(p, q).after(n - 1).sequence
     subresultants.advance_keeps_the_divisors(reals, p.ring, before, d)
   }
 }
@@ -109,25 +108,27 @@ proof fn divisor_passes<F: OrderedField, K: Extension<F> + OrderedField>(
 proof fn the_last_member_is_a_gcd<F: OrderedField, K: Extension<F> + OrderedField>(
   reals: K,
   p: Polynomial<F>,
+  q: Polynomial<F>,
 ) {
-  spec (a, slope) = (p.over(reals), derivative(reals, p.over(reals)))
+  spec (a, b) = (p.over(reals), q.over(reals))
 
-  require are_reals_for(reals, p.ring), p.is_well_formed(), not p.is_zero()
+  require are_reals_for(reals, p.ring), can_start(p, q)
 
-  claim if chain_with_slope(p) returns members {
+  claim if signed_remainders(p, q) returns members {
     are_members(p.ring, members)
       and members[0] == p
-      and textbook.is_gcd(reals, members[members.size - 1].over(reals), a, slope)
+      and (if q.is_zero() { members.size == 1 } else { members.size > 1 and members[1] == q })
+      and textbook.is_gcd(reals, members[members.size - 1].over(reals), a, b)
   }
 
-  if chain_with_slope(p) returns members {
-    n = signed_remainders<F>.given(p, p.derivative()).passes()
-    member_passes(p, n)
-    unsigned = signed_remainders<F>.given(p, p.derivative()).after(n).sequence.previous
-    (last, ordinary) = (members[n].over(reals), textbook.euclid(reals, a, slope))
+  if signed_remainders(p, q) returns members {
+    n = signed_remainders<F>.given(p, q).passes()
+    member_passes(p, q, n)
+    unsigned = signed_remainders<F>.given(p, q).after(n).sequence.previous
+    (last, ordinary) = (members[n].over(reals), textbook.euclid(reals, a, b))
     negating_a_member(reals, unsigned, reals.zero())
-    divisor_passes(reals, p, last, n)
-    divisor_passes(reals, p, ordinary, n)
+    divisor_passes(reals, p, q, last, n)
+    divisor_passes(reals, p, q, ordinary, n)
     textbook.constants_dont_affect_divisors(
       reals,
       last,
@@ -142,7 +143,7 @@ proof fn the_last_member_is_a_gcd<F: OrderedField, K: Extension<F> + OrderedFiel
     )
     textbook.divides_itself_and_zero(reals, last)
     textbook.divides_itself_and_zero(reals, ordinary)
-    textbook.euclid_has_the_common_divisors(reals, ordinary, a, slope)
+    textbook.euclid_has_the_common_divisors(reals, ordinary, a, b)
   }
 }
 
@@ -150,18 +151,19 @@ proof fn the_last_member_is_a_gcd<F: OrderedField, K: Extension<F> + OrderedFiel
 proof fn sign_passes<F: OrderedField, K: Extension<F> + OrderedField>(
   reals: K,
   p: Polynomial<F>,
+  q: Polynomial<F>,
   x: K.Element,
   n: Int,
 ) {
-  spec members = signed_remainders<F>.given(p, p.derivative()).after(n).members
-  spec current = signed_remainders<F>.given(p, p.derivative()).after(n).sequence.current
-  spec next = signed_remainders<F>.given(p, p.derivative()).after(n).sign
-    * sign_at(reals, current.over(reals), x)
+  spec members = signed_remainders<F>.given(p, q).after(n).members
+  spec current = signed_remainders<F>.given(p, q).after(n).sequence.current
+  spec next =
+    signed_remainders<F>.given(p, q).after(n).sign * sign_at(reals, current.over(reals), x)
   spec signs = textbook.signs_at(reals, in_the_reals(reals, members), x)
 
-  require are_reals_for(reals, p.ring), p.is_well_formed(), not p.is_zero(), is_element(reals, x)
-  require textbook.has_root_once(reals, p.over(reals), p.over(reals), x)
-  require n >= 0, signed_remainders<F>.given(p, p.derivative()).reaches(n)
+  require are_reals_for(reals, p.ring), can_start(p, q), is_element(reals, x)
+  require not (is_root(reals, p.over(reals), x) and is_root(reals, q.over(reals), x))
+  require n >= 0, signed_remainders<F>.given(p, q).reaches(n)
   decreases n
 
   claim members.size == n + 1 and (signs[n] != 0 or next != 0)
@@ -170,20 +172,18 @@ proof fn sign_passes<F: OrderedField, K: Extension<F> + OrderedField>(
     if signs[i] == 0 { signs[i - 1] != 0 and signs[i + 1] == -signs[i - 1] }
   }
 
-  member_passes(p, n)
-  if n == 0 {
-    textbook.embedded_derivative(reals, p.ring, p.coefficients)
-  } else {
-    member_passes(p, n - 1)
-    sign_passes(reals, p, x, n - 1)
-    before = signed_remainders<F>.given(p, p.derivative()).after(n - 1).sequence
+  member_passes(p, q, n)
+  if n > 0 {
+    member_passes(p, q, n - 1)
+    sign_passes(reals, p, q, x, n - 1)
+    before = signed_remainders<F>.given(p, q).after(n - 1).sequence
     prove before.advanced() returns _
     subresultants.advance_takes_a_remainder(p.ring, before)
     subresultants.advance_at_a_root(reals, p.ring, before, x)
-    earlier = signed_remainders<F>.given(p, p.derivative()).after(n - 1).members
+    earlier = signed_remainders<F>.given(p, q).after(n - 1).members
     a_new_member_keeps_the_signs(reals, earlier, members, x)
 
-    previous_sign = signed_remainders<F>.given(p, p.derivative()).after(n - 1).previous_sign
+    previous_sign = signed_remainders<F>.given(p, q).after(n - 1).previous_sign
     (at_previous, at_current, at_next) = (
       sign_at(reals, before.previous.over(reals), x),
       sign_at(reals, before.current.over(reals), x),
@@ -194,15 +194,14 @@ proof fn sign_passes<F: OrderedField, K: Extension<F> + OrderedField>(
       reals,
       members,
       n,
-      signed_remainders<F>.given(p, p.derivative()).after(n - 1).sign,
+      signed_remainders<F>.given(p, q).after(n - 1).sign,
       before.current,
       x,
     )
     if at_current == 0 and before.advanced() returns (_, step) {
       (top, bottom) = (p.ring.sign(step.numerator), p.ring.sign(step.denominator))
       prove top * at_previous == bottom * at_next
-      prove signed_remainders<F>.given(p, p.derivative()).after(n).sign
-        == -previous_sign * (top * bottom)
+      prove signed_remainders<F>.given(p, q).after(n).sign == -previous_sign * (top * bottom)
       signs_cancel(previous_sign, top, bottom, at_previous, at_next)
       prove signs[n - 1] != 0 and next == -signs[n - 1]
     }
@@ -248,6 +247,46 @@ proof fn signs_cancel(sign: Int, top: Int, bottom: Int, before: Int, after: Int)
   claim (-sign * (top * bottom)) * after == -(sign * before)
 }
 
+proof fn the_signs_are_a_sturm_chains<F: OrderedField, K: Extension<F> + OrderedField>(
+  reals: K,
+  p: Polynomial<F>,
+  q: Polynomial<F>,
+  x: K.Element,
+) {
+  require are_reals_for(reals, p.ring), can_start(p, q), is_element(reals, x)
+  require not (is_root(reals, p.over(reals), x) and is_root(reals, q.over(reals), x))
+
+  claim if signed_remainders(p, q) returns members {
+    textbook.are_sturm_signs(textbook.signs_at(reals, in_the_reals(reals, members), x))
+  }
+
+  if signed_remainders(p, q) returns _ {
+    n = signed_remainders<F>.given(p, q).passes()
+    member_passes(p, q, n)
+    sign_passes(reals, p, q, x, n)
+  }
+}
+
+proof fn the_slope_gives_a_gcd<F: OrderedField, K: Extension<F> + OrderedField>(
+  reals: K,
+  p: Polynomial<F>,
+) {
+  spec (a, slope) = (p.over(reals), derivative(reals, p.over(reals)))
+
+  require are_reals_for(reals, p.ring), p.is_well_formed(), not p.is_zero()
+
+  claim if chain_with_slope(p) returns members {
+    are_members(p.ring, members)
+      and textbook.is_gcd(reals, members[members.size - 1].over(reals), a, slope)
+  }
+
+  if chain_with_slope(p) returns _ {
+    polynomial.derivative_is_right(p)
+    textbook.embedded_derivative(reals, p.ring, p.coefficients)
+    the_last_member_is_a_gcd(reals, p, p.derivative())
+  }
+}
+
 proof fn simple_roots_give_a_sturm_chain<F: OrderedField, K: Extension<F> + OrderedField>(
   reals: K,
   p: Polynomial<F>,
@@ -266,14 +305,14 @@ proof fn simple_roots_give_a_sturm_chain<F: OrderedField, K: Extension<F> + Orde
   }
 
   if chain_with_slope(p) returns members {
-    (n, chain) =
-      (signed_remainders<F>.given(p, p.derivative()).passes(), in_the_reals(reals, members))
-    member_passes(p, n)
+    (slope, chain) = (p.derivative(), in_the_reals(reals, members))
+    polynomial.derivative_is_right(p)
+    the_last_member_is_a_gcd(reals, p, slope)
     textbook.embedded_derivative(reals, p.ring, p.coefficients)
     prove every x: K.Element {
       if is_element(reals, x) { textbook.is_sturm_at(reals, chain, x) }
     } by {
-      sign_passes(reals, p, x, n)
+      the_signs_are_a_sturm_chains(reals, p, slope, x)
     }
 
     unfold textbook.is_sturm_chain(reals, chain)
