@@ -6,7 +6,7 @@ pub module
 part proofs/textbook/sums, proofs/textbook/products, proofs/textbook/derivatives
 part proofs/textbook/divisors, proofs/textbook/extensions, proofs/textbook/values
 part proofs/textbook/repeated_roots, proofs/textbook/sign_changes, proofs/textbook/sturm
-part proofs/textbook/locating_roots
+part proofs/textbook/locating_roots, proofs/textbook/multiplicities, proofs/textbook/other_signs
 
 import ./laws {
   Extension, are_elements, compare, extends, is_at_most, is_below, is_domain, is_element, is_field,
@@ -193,6 +193,21 @@ pub spec fn embedded<R: Ring, K: Extension<R>>(field: K, ring: R, a: [R.Element]
 
 pub inline spec fn is_root<R: Ring>(ring: R, a: [R.Element], x: R.Element) -> Bool {
   value(ring, a, x) == ring.zero()
+}
+
+// How many times x - root can be divided out of a nonzero polynomial.
+pub spec fn multiplicity<F: RingWithInverses>(field: F, a: [F.Element], root: F.Element) -> Int {
+  opaque
+
+  decreases a.size
+  claim result >= 0
+
+  lower = quotient(field, a, linear(field, root))
+  if is_root(field, a, root) and lower.size < a.size {
+    multiplicity(field, lower, root) + 1
+  } else {
+    0
+  }
 }
 
 pub inline spec fn sign_at<F: OrderedField>(field: F, a: [F.Element], x: F.Element) -> Int {

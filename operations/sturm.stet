@@ -1,7 +1,7 @@
 // Sturm chains, which count a polynomial's real roots between any two points, and find another
 // polynomial's sign at one of them.
 
-part proofs/signed_remainders, proofs/chains
+part proofs/signed_remainders, proofs/chains, proofs/relative_signs
 
 import ../laws { Extension, is_element, is_nonzero }
 import ../polynomial { Polynomial }

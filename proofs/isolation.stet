@@ -278,6 +278,7 @@ proof fn one_fall_gives_a_true_record<F: OrderedField, K: Extension<F> + Ordered
     }
   } by {
     textbook.the_only_root_is_a_crossing(reals, chain.over(reals), low, root, high)
+    sturm.open_the_chain(reals, p, chain, root)
     unfold interval.closes_in_on(reals, p, root)
   }
 }

@@ -109,6 +109,8 @@ spec fn Root.closes_in_on<F: OrderedField, K: Extension<F> + OrderedField>(
         is_root(reals, simple, x) == is_root(reals, p.over(reals), x)
       }
     })
+    and not is_root(reals, textbook.derivative(reals, simple), root)
+    and sturm.has_each_root_once_less(reals, @repeats, p)
     and textbook.crosses_at(
       reals,
       simple,

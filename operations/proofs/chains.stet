@@ -17,6 +17,25 @@ pub spec fn SturmChain.is_for<F: OrderedField, K: Extension<F> + OrderedField>(
     and are_members(p.ring, @members)
     and textbook.is_sturm_chain(reals, @over(reals))
     and has_each_root_once(reals, @members[0], p)
+    and has_each_root_once_less(reals, @repeats, p)
+}
+
+pub spec fn has_each_root_once_less<F: OrderedField, K: Extension<F> + OrderedField>(
+  reals: K,
+  repeats: Polynomial<F>,
+  p: Polynomial<F>,
+) -> Bool {
+  opaque
+
+  repeats.ring == p.ring
+    and repeats.is_well_formed()
+    and not repeats.is_zero()
+    and every x: K.Element {
+      if is_element(reals, x) and is_root(reals, p.over(reals), x) {
+        textbook.multiplicity(reals, repeats.over(reals), x)
+          == textbook.multiplicity(reals, p.over(reals), x) - 1
+      }
+    }
 }
 
 spec fn has_each_root_once<F: OrderedField, K: Extension<F> + OrderedField>(
@@ -107,6 +126,40 @@ proof fn the_quotient_has_each_root_once<F: OrderedField, K: Extension<F> + Orde
   }
 }
 
+proof fn the_gcd_has_each_root_once_less<F: OrderedField, K: Extension<F> + OrderedField>(
+  reals: K,
+  p: Polynomial<F>,
+  repeated: Polynomial<F>,
+) {
+  spec cleared = without_content(p).over(reals)
+
+  require are_reals_for(reals, p.ring), p.is_well_formed(), not p.is_zero()
+  require repeated.ring == p.ring, repeated.is_well_formed(), not repeated.is_zero()
+  require without_content(p) returns _
+  require textbook.is_gcd(reals, repeated.over(reals), cleared, derivative(reals, cleared))
+
+  claim has_each_root_once_less(reals, repeated, p)
+
+  subresultants.clearing_scales(reals, p)
+  prove every x: K.Element {
+    if is_element(reals, x) and is_root(reals, p.over(reals), x) {
+      textbook.multiplicity(reals, repeated.over(reals), x)
+        == textbook.multiplicity(reals, p.over(reals), x) - 1
+    }
+  } by {
+    clearing_keeps_roots(reals, p, x)
+    textbook.the_gcd_has_the_root_once_less(reals, cleared, repeated.over(reals), x)
+    textbook.constants_dont_affect_multiplicity(
+      reals,
+      subresultants.clearing_factor(reals, p),
+      p.over(reals),
+      x,
+    )
+  }
+
+  unfold has_each_root_once_less(reals, repeated, p)
+}
+
 proof fn a_constant_gcd_means_no_repeats<F: OrderedField, K: Extension<F> + OrderedField>(
   reals: K,
   p: Polynomial<F>,
@@ -147,6 +200,7 @@ proof fn the_chain_of_a_simple_polynomial<F: OrderedField, K: Extension<F> + Ord
     not simple.is_zero()
   require has_each_root_once(reals, simple, p), without_content(simple) returns _
   require chain_with_slope(cleared) returns _, chain.members == chain_with_slope(cleared)
+  require has_each_root_once_less(reals, chain.repeats, p)
 
   claim chain.is_for(reals, p)
 
@@ -175,6 +229,7 @@ pub proof fn a_new_chain_is_right<F: OrderedField, K: Extension<F> + OrderedFiel
     the_slope_gives_a_gcd(reals, without_content(p))
     members = chain_with_slope(without_content(p))
     repeated = members[members.size - 1]
+    the_gcd_has_each_root_once_less(reals, p, repeated)
     if repeated.degree() == 0 {
       a_constant_gcd_means_no_repeats(reals, p, repeated.over(reals))
       the_chain_of_a_simple_polynomial(reals, p, p, chain)
@@ -202,6 +257,7 @@ pub proof fn open_the_chain<F: OrderedField, K: Extension<F> + OrderedField>(
     and simple.ring == p.ring
     and simple.is_well_formed()
     and not simple.is_zero()
+  claim has_each_root_once_less(reals, chain.repeats, p)
   claim textbook.is_sturm_chain(reals, chain.over(reals))
     and chain.over(reals)[0] == simple.over(reals)
   claim if is_element(reals, x) {

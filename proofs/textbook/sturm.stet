@@ -35,15 +35,19 @@ internal spec fn is_sturm_at<F: OrderedField>(
     }
 }
 
+// The members are nonzero polynomials over a field that's real closed.
+internal inline spec fn is_chain<F: OrderedField>(field: F, chain: [List<F.Element>]) -> Bool {
+  is_real_closed(field)
+    and chain.size > 0
+    and every member in chain { is_polynomial(field, member) and member.size > 0 }
+}
+
 internal spec fn is_sturm_chain<F: OrderedField>(field: F, chain: [List<F.Element>]) -> Bool {
   opaque
 
-  is_real_closed(field)
-    and chain.size > 0
-    and (every member in chain { is_polynomial(field, member) and member.size > 0 })
-    and every x: F.Element {
-      if is_element(field, x) { is_sturm_at(field, chain, x) }
-    }
+  is_chain(field, chain) and every x: F.Element {
+    if is_element(field, x) { is_sturm_at(field, chain, x) }
+  }
 }
 
 internal proof fn about_the_reals<F: OrderedField>(field: F) {
@@ -57,8 +61,7 @@ internal proof fn about_a_chain<F: OrderedField>(field: F, chain: [List<F.Elemen
   require is_sturm_chain(field, chain)
 
   about is_sturm_chain(field, chain)
-  claim is_real_closed(field) and chain.size > 0
-  claim every member in chain { is_polynomial(field, member) and member.size > 0 }
+  claim is_chain(field, chain)
 }
 
 proof fn use_the_chain<F: OrderedField>(field: F, chain: [List<F.Element>], x: F.Element) {
@@ -268,7 +271,7 @@ proof fn the_product_has_every_root<F: OrderedField>(
 ) {
   spec product = product_of(field, chain, n)
 
-  require is_sturm_chain(field, chain), 0 <= n <= chain.size, is_element(field, x)
+  require is_chain(field, chain), 0 <= n <= chain.size, is_element(field, x)
   decreases n
 
   claim is_polynomial(field, product) and product.size > 0
