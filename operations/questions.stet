@@ -6,9 +6,13 @@ part of roots
 // Returns how many times this is a root of the polynomial that was given. That changes sign here if
 // the number is odd, and only touches zero if it's even.
 pub fn Root.multiplicity(self) -> Int {
+  claim terminates
+
   // Each derivative has the root one time fewer, until one doesn't have it at all.
   var count = 1, rest: Polynomial<F> = @repeats
   while rest.coefficients.size > 1 and @sign_of(rest) == 0 {
+    decreases rest.coefficients.size
+
     count += 1
     rest = rest.derivative()
   }
@@ -21,12 +25,16 @@ pub fn Root.multiplicity(self) -> Int {
 pub fn Root.sign_of(self, q: Polynomial<F>) -> Int {
   require q.ring == @square_free.ring
 
+  claim terminates
+
   if @is_exact() or q.coefficients.size <= 1 { return q.ring.sign(q.evaluate(@low)) }
   sturm.relative_sign(@square_free, q, @low, @high) * @sign_at_high
 }
 
 // Returns -1, 0 or 1, as the root is below, equal to or above the number.
 pub fn Root.compare_to(self, number: F.Element) -> Int {
+  claim terminates
+
   field = @square_free.ring
   x = field.reduce(number)
   if @is_exact() { return order(field, @low, x) }
@@ -41,6 +49,8 @@ pub fn Root.compare_to(self, number: F.Element) -> Int {
 // different polynomial. To sort roots, use roots.sort_with((a, b) => a.compare(b) < 0).
 pub fn Root.compare(self, other: Root<F>) -> Int {
   require @square_free.ring == other.square_free.ring
+
+  claim terminates
 
   if other.is_exact() { return @compare_to(other.low) }
   if @compare_to(other.low) <= 0 { return -1 }

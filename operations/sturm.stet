@@ -93,6 +93,8 @@ fn signed_remainders<F: OrderedField>(
   var members: List<Polynomial<F>> = [p]
   var sequence = Subresultants.new(p, q), previous_sign = 1, sign = 1
   while not sequence.current.is_zero() {
+    decreases sequence.current.coefficients.size
+
     members.push(if sign > 0 { sequence.current } else { sequence.current.neg() })
     step = sequence.advance()
     step_sign = field.sign(step.numerator) * field.sign(step.denominator)
