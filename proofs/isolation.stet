@@ -189,9 +189,6 @@ proof fn skipping_a_span<F: OrderedField, K: Extension<F> + OrderedField>(
   }
 
   claim are_found_up_to(reals, p, range, intervals, span.high.at)
-
-  unfold are_found_up_to(reals, p, range, intervals, span.low.at)
-  unfold are_found_up_to(reals, p, range, intervals, span.high.at)
 }
 
 proof fn skipping_an_empty_span<F: OrderedField, K: Extension<F> + OrderedField>(
@@ -221,9 +218,6 @@ proof fn skipping_an_empty_span<F: OrderedField, K: Extension<F> + OrderedField>
       reals.embed(span.high.at),
     )
   }
-
-  sturm.open_the_chain(reals, p, chain, reals.zero())
-  skipping_a_span(reals, p, range, intervals, span)
 }
 
 spec fn Span.has_just<F: OrderedField, K: Extension<F> + OrderedField>(
@@ -312,9 +306,6 @@ proof fn adding_an_interval<F: OrderedField, K: Extension<F> + OrderedField>(
   // A root at the low end would be in this span, or in an earlier interval.
   a_number_in_the_range(reals, field, range, interval.low)
   prove interval.isolates(reals, p, root)
-  prove every each in longer {
-    any found: K.Element { each.isolates(reals, p, found) }
-  }
 }
 
 // This is the inner loop, which moves an interval away from the one before it.
@@ -423,7 +414,6 @@ proof fn searching_passes<F: OrderedField, K: Extension<F> + OrderedField>(
     the_bound_covers_every_root(reals, p, range, chain, bound)
     sturm.sign_changes_is_right(reals, p, chain, field.neg(bound))
     sturm.sign_changes_is_right(reals, p, chain, bound)
-    unfold are_found_up_to(reals, p, range, intervals, field.neg(bound))
   } else {
     searching_passes(reals, p, range, chain, bound, n - 1)
     earlier = search<F>.given(p, range).after(n - 1).roots

@@ -20,7 +20,6 @@ pub proof fn a_multiplicity_is_true<F: OrderedField, K: Extension<F> + OrderedFi
     deriving_passes(reals, p, interval, root, passes)
     last = Root.multiplicity<F>.given(interval).after(passes).rest
     a_sign_is_true(reals, p, interval, root, last)
-    prove not is_root(reals, last.over(reals), root)
   }
 }
 
@@ -48,7 +47,6 @@ proof fn deriving_passes<F: OrderedField, K: Extension<F> + OrderedField>(
     deriving_passes(reals, p, interval, root, n - 1)
     before = Root.multiplicity<F>.given(interval).after(n - 1).rest
     a_sign_is_true(reals, p, interval, root, before)
-    prove is_root(reals, before.over(reals), root)
     polynomial.derivative_is_right(before)
     textbook.embedded_derivative(reals, p.ring, before.coefficients)
     textbook.a_derivative_has_the_root_once_less(reals, before.over(reals), root)

@@ -103,6 +103,9 @@ pub proof fn a_root_at_an_end_is_a_point<F: OrderedField, K: Extension<F> + Orde
     } by {
       an_interval_holds_one_root(reals, p, interval, root, root)
       prove interval.is_within(field, range)
+
+      // An end of the range can only be an end of the interval, where no root is unless it's a
+      // point.
       prove interval.low == at or interval.high == at
     }
   }
@@ -187,6 +190,8 @@ proof fn a_number_in_the_range<F: OrderedField, K: Extension<F> + OrderedField>(
   claim range.has(field, number) == range.holds(reals, reals.embed(number))
 
   if range.low.number() is some(low) { order_is_right(field, number, low) }
+
+  // The other end goes the same way.
   if range.high.number() is some(high) { order_is_right(field, number, high) }
 }
 
@@ -212,6 +217,7 @@ proof fn a_number_outside_the_range<F: OrderedField, K: Extension<F> + OrderedFi
     textbook.order_of_images(reals, field, number, low)
   }
 
+  // The other end goes the same way.
   if range.high.number() is some(high) {
     order_is_right(field, number, high)
     textbook.order_of_images(reals, field, number, high)
@@ -310,6 +316,5 @@ proof fn fitting_passes<F: OrderedField, K: Extension<F> + OrderedField>(
     fitting_passes(reals, p, interval, root, range, n - 1)
     before = Root.within<F>.given(interval, range).after(n - 1).root
     halving_keeps_the_root(reals, p, before, root)
-    prove before.halved() returns _
   }
 }

@@ -156,8 +156,6 @@ proof fn the_gcd_has_each_root_once_less<F: OrderedField, K: Extension<F> + Orde
       x,
     )
   }
-
-  unfold has_each_root_once_less(reals, repeated, p)
 }
 
 proof fn a_constant_gcd_means_no_repeats<F: OrderedField, K: Extension<F> + OrderedField>(
@@ -225,7 +223,6 @@ pub proof fn a_new_chain_is_right<F: OrderedField, K: Extension<F> + OrderedFiel
   claim if SturmChain.new(p) returns chain { chain.is_for(reals, p) }
 
   if SturmChain.new(p) returns chain {
-    subresultants.clearing_scales(reals, p)
     the_slope_gives_a_gcd(reals, without_content(p))
     members = chain_with_slope(without_content(p))
     repeated = members[members.size - 1]

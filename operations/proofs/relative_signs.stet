@@ -38,11 +38,7 @@ proof fn the_chain_with_a_shorter_polynomial<F: OrderedField, K: Extension<F> + 
     last = members[members.size - 1].over(reals)
     the_last_member_is_a_gcd(reals, p, q)
     textbook.a_gcd_has_the_common_roots(reals, last, p.over(reals), q.over(reals), x)
-    if not is_root(reals, last, x) {
-      signs = textbook.signs_at(reals, in_the_reals(reals, members), x)
-      the_signs_are_a_sturm_chains(reals, p, q, x)
-      unfold textbook.has_second_sign_at(signs, sign_at(reals, q.over(reals), x))
-    }
+    if not is_root(reals, last, x) { the_signs_are_a_sturm_chains(reals, p, q, x) }
   }
 }
 
@@ -61,8 +57,6 @@ proof fn the_chain_with_a_longer_polynomial<F: OrderedField, K: Extension<F> + O
     negative = q.neg()
     polynomial.neg_is_right(q)
     negating_a_member(reals, q, x)
-    prove textbook.at(p.ring, negative.coefficients, q.coefficients.size - 1) != p.ring.zero()
-    prove can_start(negative, p)
     all = signed_remainders(negative, p)
     the_last_member_is_a_gcd(reals, negative, p)
     prove members == all[1..]
@@ -88,9 +82,6 @@ proof fn dropping_the_first_member<F: OrderedField, K: Extension<F> + OrderedFie
   require all.size > 1, members == all[1..], textbook.are_sturm_signs(all_signs)
 
   claim textbook.has_second_sign_at(signs, -sign_at(reals, all[0].over(reals), x))
-
-  prove every i, sign in signs { sign == all_signs[i + 1] }
-  unfold textbook.has_second_sign_at(signs, -sign_at(reals, all[0].over(reals), x))
 }
 
 proof fn chain_with_is_right<F: OrderedField, K: Extension<F> + OrderedField>(
@@ -142,10 +133,7 @@ proof fn the_count_gives_the_sign<F: OrderedField, K: Extension<F> + OrderedFiel
       textbook.has_second_sign_at(textbook.signs_at(reals, chain, x), sign)
     }
   } by {
-    signs = textbook.signs_at(reals, chain, x)
     chain_with_is_right(reals, p, q, members, x)
-    unfold textbook.has_second_sign_at(signs, sign_at(reals, q.over(reals), x))
-    unfold textbook.has_second_sign_at(signs, sign)
   }
 
   textbook.the_level_is_constant(reals, chain, sign, low, high)
@@ -204,7 +192,6 @@ pub proof fn the_relative_sign_is_right<F: OrderedField, K: Extension<F> + Order
     members = chain_with(p, cleared)
     subresultants.clearing_divides(q)
     clearing_keeps_or_turns_signs(reals, q, root)
-    prove not p.is_zero()
     chain_with_is_right(reals, p, cleared, members, root)
     common = members[members.size - 1]
     polynomial.sign_is_right(reals, common, low)

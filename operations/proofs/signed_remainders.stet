@@ -95,9 +95,7 @@ proof fn divisor_passes<F: OrderedField, K: Extension<F> + OrderedField>(
   claim sequence.has_divisor(reals, p.ring, d)
     == (divides(reals, d, p.over(reals)) and divides(reals, d, q.over(reals)))
 
-  if n == 0 {
-    member_passes(p, q, 0)
-  } else {
+  if n > 0 {
     member_passes(p, q, n - 1)
     divisor_passes(reals, p, q, d, n - 1)
     before = signed_remainders<F>.given(p, q).after(n - 1).sequence
@@ -262,7 +260,6 @@ proof fn the_signs_are_a_sturm_chains<F: OrderedField, K: Extension<F> + Ordered
 
   if signed_remainders(p, q) returns _ {
     n = signed_remainders<F>.given(p, q).passes()
-    member_passes(p, q, n)
     sign_passes(reals, p, q, x, n)
   }
 }
@@ -314,7 +311,5 @@ proof fn simple_roots_give_a_sturm_chain<F: OrderedField, K: Extension<F> + Orde
     } by {
       the_signs_are_a_sturm_chains(reals, p, slope, x)
     }
-
-    unfold textbook.is_sturm_chain(reals, chain)
   }
 }

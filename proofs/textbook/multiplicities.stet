@@ -12,7 +12,6 @@ internal proof fn about_a_multiplicity<F: RingWithInverses>(
   about multiplicity(field, p, x)
   claim (multiplicity(field, p, x) > 0) == is_root(field, p, x)
 
-  unfold multiplicity(field, p, x)
   if is_root(field, p, x) { a_root_gives_a_factor(field, p, x) }
 }
 
@@ -24,10 +23,8 @@ proof fn a_line_adds_one<F: RingWithInverses>(field: F, a: [F.Element], x: F.Ele
   claim multiplicity(field, product, x) == multiplicity(field, a, x) + 1
 
   value_with_a_line(field, a, x, x)
-  degrees_add(field, a, line)
   a_root_gives_a_factor(field, product, x)
   cancel_a_factor(field, a, deflated(field, product, x), line)
-  unfold multiplicity(field, product, x)
 }
 
 internal proof fn multiplicities_add<F: RingWithInverses>(
@@ -50,11 +47,12 @@ internal proof fn multiplicities_add<F: RingWithInverses>(
     lower = deflated(field, rooted, x)
     times_commutes(field, a, b)
     a_root_gives_a_factor(field, rooted, x)
-    prove lower.size > 0
     multiplicities_add(field, other, lower, x)
     times_associates(field, other, lower, line)
-    degrees_add(field, other, lower)
     a_line_adds_one(field, lower, x)
+
+    // The product gains the same line.
+    degrees_add(field, other, lower)
     a_line_adds_one(field, times(field, other, lower), x)
   } else {
     value_of_a_product(field, a, b, x)
@@ -72,8 +70,8 @@ internal proof fn constants_dont_affect_multiplicity<F: RingWithInverses>(
 
   claim multiplicity(field, scaled(field, c, a), x) == multiplicity(field, a, x)
 
+  // A multiple is a product with a constant, which has no root.
   constant_times(field, c, a)
-  prove at(field, constant(field, c), 0) == c
   multiplicities_add(field, constant(field, c), a, x)
 }
 
@@ -90,8 +88,6 @@ internal proof fn a_derivative_has_the_root_once_less<F: OrderedField>(
   claim slope.size > 0 and multiplicity(field, slope, x) == multiplicity(field, p, x) - 1
 
   (parts, line) = (root_parts(field, p, x), linear(field, x))
-  prove parts.of_p.size > 0 and parts.of_slope.size > 0
-  degrees_add(field, parts.of_p, line)
   degrees_add(field, parts.of_slope, parts.repeats)
   a_line_adds_one(field, parts.of_p, x)
   multiplicities_add(field, times(field, parts.of_p, line), parts.repeats, x)
@@ -112,7 +108,6 @@ internal proof fn the_gcd_has_the_root_once_less<F: OrderedField>(
 
   simple = quotient(field, p, g)
   prove scaled(field, field.one(), g) == g
-  prove simple.size > 0 and g.size > 0
   dividing_by_the_gcd_removes_repeats(field, p, simple, field.one(), g, x)
   a_derivative_has_the_root_once_less(field, simple, x)
   multiplicities_add(field, simple, g, x)

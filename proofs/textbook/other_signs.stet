@@ -73,7 +73,6 @@ internal proof fn a_divisor_crosses_at_its_root<F: OrderedField>(
 
   // Only one of the two factors has the root, so the other keeps its sign.
   other = quotient(field, p, d)
-  prove p.size > 0 and other.size > 0 and d.size > 0
   a_derivative_has_the_root_once_less(field, p, root)
   multiplicities_add(field, other, d, root)
   steady = if is_root(field, d, root) { other } else { d }
@@ -137,7 +136,6 @@ proof fn level_near<F: OrderedField>(
   claim level_at(field, chain, sign, near) == level_at(field, chain, sign, end)
 
   (signs, filled) = (signs_at(field, chain, end), signs_at(field, chain, near))
-  unfold has_second_sign_at(signs, sign)
   prove every i in 0..chain.size { signs[i] == 0 or signs[i] == filled[i] } by {
     signs_agree_without_a_root(field, chain[i], end, near)
   }
@@ -145,7 +143,6 @@ proof fn level_near<F: OrderedField>(
   // A zero has a sign after it, so the last sign isn't one.
   prove signs[chain.size - 1] != 0
   filling_in_zeros(signs, filled, chain.size)
-  prove if signs[0] == 0 { filled[1] == sign }
 }
 
 proof fn level_across_one_piece<F: OrderedField>(
@@ -173,7 +170,6 @@ proof fn level_across_one_piece<F: OrderedField>(
     }
   }
 
-  prove is_from_to(field, a, a, b) and is_from_to(field, a, b, b)
   level_near(field, chain, sign, a, middle)
   level_near(field, chain, sign, b, middle)
 }
