@@ -1,6 +1,6 @@
 # polynomial
 
-Polynomials in one variable over any ring that you supply: arithmetic, evaluation, composition, division and greatest common divisors. Over an exact ordered field, such as the rationals, it also puts every real root in an interval of its own.
+Polynomials in one variable over any ring that you supply: arithmetic, evaluation, composition, division and greatest common divisors. Over an exact ordered field, such as the rationals, it also puts every real root in an interval of its own, and answers exact questions about it.
 
 To use it, run `stet add DIR local/polynomial`, where DIR is this folder.
 
@@ -30,6 +30,41 @@ a root from 181/128 to 91/64
 
 demo/main.stet is a longer program. It works out a QR code's Reed-Solomon bytes over a field of its own, and finds where a curve crosses a line.
 
+## Questions about a root
+An interval only says roughly where its root is, but these answers are about the root itself. They have no tolerances, and ties are found.
+
+| To ask | Write | You get |
+|-|-|-|
+| Which roots are in a range | `isolate_roots_in(p, low, high)`, where each end is `:included(x)`, `:excluded(x)` or `:absent` | Intervals that lie within the range, lowest first. A root at an included end is a single point. It fails with `ZeroPolynomial`, or else with `ReversedRange` if low is above high |
+| How many times it's a root | `root.multiplicity()` | An odd number where p crosses zero, and an even one where it only touches |
+| Another polynomial's sign there | `root.sign_of(q)` | -1, 0 or 1 |
+| Where it is against a number | `root.compare_to(x)` | -1, 0 or 1, for below, equal or above |
+| Where it is against a root of any polynomial | `root.compare(other)` | The same, so you can sort with `roots.sort_with((a, b) => a.compare(b) < 0)` |
+
+```stet
+import local/polynomial { Polynomial }
+import local/polynomial/rationals { Rational, Rationals }
+import local/polynomial/roots { isolate_roots_in }
+
+// Does the curve (t^2 - 1, t^3 - t), for t from -2 to 2, meet the segment from (1, 0) to (1, 2)?
+fn main() {
+  x = Polynomial.from_ints(Rationals {}, [-1, 0, 1])
+  y = Polynomial.from_ints(Rationals {}, [0, -1, 0, 1])
+  (one, two) = (Polynomial.one(Rationals {}), Polynomial.from_ints(Rationals {}, [2]))
+  for t in isolate_roots_in(x.sub(one), :included(Rational(-2)), :included(Rational(2))) {
+    verb = if t.multiplicity() % 2 == 1 { "crosses" } else { "touches" }
+    place = if t.sign_of(y) >= 0 and t.sign_of(y.sub(two)) <= 0 { "on" } else { "off" }
+    Console.print("for a t from {t.low} to {t.high}, it {verb} the line, {place} the segment")
+  }
+}
+```
+```
+for a t from -2 to 0, it crosses the line, off the segment
+for a t from 1 to 2, it crosses the line, on the segment
+```
+
+demo/segment.stet does the whole job for any segment, and sorts the meetings with several. Run it with `stet run demo/segment.stet`.
+
 ## What you can do
 A ring is a value whose methods do the arithmetic, so it can hold a modulus that's only known at run time. Each trait in rings.stet that it has allows more.
 
@@ -39,7 +74,7 @@ A ring is a value whose methods do the arithmetic, so it can hold a modulus that
 | `RingWithInverses` | `inverse` | `div_rem` and `monic`, which fail if the leading coefficient has no inverse |
 | `CommutativeRing` | your word for it | `pseudo_div_rem`, by any nonzero polynomial |
 | `IntegralDomain` | `exact_quotient` | `gcd`, by subresultants, up to a constant factor |
-| `OrderedField` | `is_negative` | `roots.isolate_roots`, by Sturm's theorem, and `narrowed` on each root |
+| `OrderedField` | `is_negative` | `roots.isolate_roots` and `isolate_roots_in`, by Sturm's theorem, and `narrowed` and the questions above on each root |
 
 These rings come with the package.
 
@@ -80,22 +115,26 @@ test "x^3 leaves x + 1 when it's divided by x^3 + x + 1" {
 
 If your elements can grow long, as whole numbers and fractions do, give `IntegralDomain`'s optional `content` too. It changes an answer by no more than a constant factor, but can save a gcd or an isolation minutes.
 
-Your ring's arithmetic must never round or overflow, so floats won't do, and a plain Int only will while it stays small. Nothing checks that your ring obeys its laws. Combining polynomials over two different rings, such as modulo 5 and modulo 7, panics.
+Your ring's arithmetic must never round or overflow, so floats won't do, and a plain Int only will while it stays small. Nothing checks that your ring obeys its laws. Combining polynomials over two different rings, such as modulo 5 and modulo 7, panics, and so does asking a root about a polynomial or a root over a different field.
 
 ## Speed
-Multiplying and dividing take time in proportion to the product of the degrees, and there's no fast multiplication. In test/large.stet, each of these takes two seconds or less once it's optimized: a product of degree 10,000 modulo a prime, a gcd of degree 200 over the integers or 80 with fractions, isolating 100 roots, and narrowing √2 to 10,000 bits.
+Multiplying and dividing take time in proportion to the product of the degrees, and there's no fast multiplication. In test/large.stet, each of these takes two seconds or less once it's optimized: a product of degree 10,000 modulo a prime, a gcd of degree 200 over the integers or 80 with fractions, isolating 100 roots, and narrowing √2 to 10,000 bits. Finding the roots from 0 to 1 of 2,000 cubics from floats, with a multiplicity and a sign at each, takes about a quarter of a second.
+
+A sign costs about as much as a gcd of the two polynomials, however near the tie, and so does comparing two roots if one is inside the other's interval. At degree 100 that's a tenth of a second or so. Narrowing first doesn't help a sign.
 
 These are slow:
 - Zero coefficients cost as much as others, so make a high power of x with `new`. With `pow`, x^100,000 takes minutes.
-- Isolation and narrowing gain one bit at a time. At degree 60, a leading coefficient of 10^-300 takes 40 seconds, and at degree 100, narrowing the roots to 1,000 digits takes over a minute.
+- Isolation and narrowing gain one bit at a time. At degree 60, a leading coefficient of 10^-300 takes 40 seconds, and at degree 100, narrowing the roots to 1,000 digits takes over a minute. Moving an interval into a range is the same, so a root that's 10^-3000 from an end takes a second.
+- A multiplicity takes a derivative for each repeat, so that of x^3000 takes 6 seconds.
 
 ## What's proved
-Each proof is about the calls that return. None says that a call finishes.
+Each proof is about the calls that return, except for the one that says that questions finish.
 
 **In any ring, whether or not it obeys its laws**
 - No polynomial has a zero for its top coefficient, and `degree`, `leading` and `is_zero` are right. Each coefficient from `new`, `add`, `sub`, `neg`, `scale` and `mul` is the one that the textbook formula gives.
 - `div_rem` fails exactly when the divisor is zero or the ring finds no inverse for its leading coefficient, and `pseudo_div_rem` exactly when it's zero. A remainder is zero or has a lower degree than the divisor. `monic` fails exactly when the polynomial isn't zero and the ring finds no such inverse.
-- `isolate_roots` fails exactly for the zero polynomial, and `narrowed` exactly for a width that isn't positive.
+- `isolate_roots` fails exactly for the zero polynomial, and `narrowed` exactly for a width that isn't positive. `isolate_roots_in` fails with `ZeroPolynomial` for the zero polynomial, and otherwise exactly when the lower end is above the upper, with `ReversedRange`.
+- `multiplicity`, `sign_of`, `compare_to` and `compare` never run forever, so long as the ring's own operations don't. That they don't panic is only tested.
 
 **In a ring that obeys the laws in laws.stet.** These compare the code with the definitions in textbook.stet.
 
@@ -107,6 +146,8 @@ Each proof is about the calls that return. None says that a call finishes.
 | The gcd is a nonzero constant times the one that Euclid's algorithm finds over fractions. There it divides both polynomials, and whatever divides both divides it. | gcd |
 | Isolation's intervals are in order and don't touch. Each holds exactly one distinct real root, and every real root is in one, irrational or not. An interval is just its root, or has no root at either end. | isolation, narrowing |
 | A narrowed interval is inside the old one, holds the same root and no other, and is no wider than you asked. That stays true however often you narrow it. | narrowing |
+| A range's intervals keep those rules and lie wholly within it, and every root in the range is in one. A root at an included end is a single point. If you cut a range in two and give the cut to one side, just one side finds each root. | ranges |
+| A multiplicity is the number of times that x minus the root divides your polynomial. A sign, and a comparison with a number or a root, is the one that the real root has. That holds for any root from isolation or a range, however it's been narrowed. | questions |
 
 Those theorems need polynomials whose coefficients are reduced. Every constructor is proved to make such a polynomial, and every operation to keep it so.
 
@@ -123,15 +164,15 @@ Those theorems need polynomials whose coefficients are reduced. Every constructo
 - "Over fractions" means in any field that contains your ring. A "real root" is one in any ordered field that contains yours, and in which a polynomial can't change sign without passing through zero. That the real numbers are such a field is taken as known.
 
 ## What's checked on every call
-- That two polynomials are over the same ring before they're combined.
-- That the divisions inside a gcd, an isolation or `primitive_part` are exact, and that a ring's `content` isn't zero. Otherwise the call panics, and doesn't give a wrong answer.
+- That two polynomials or roots are over the same ring before they're combined.
+- That the divisions inside a gcd, an isolation, a question about a root or `primitive_part` are exact, and that a ring's `content` isn't zero. Otherwise the call panics, and doesn't give a wrong answer.
 
 ## What's only tested
-- That gcds, isolation and narrowing finish, without such a panic. A gcd's steps are compared with the minors of Sylvester's matrix, which also shows that their coefficients are as small as they should be.
+- That gcds, isolation with or without a range, and narrowing finish, and that neither they nor the questions meet such a panic. A gcd's steps are compared with the minors of Sylvester's matrix, which also shows that their coefficients are as small as they should be.
 - That `content` leaves whole numbers with no common factor, over `Integers` and `Rationals`. Only speed and `primitive_part` depend on that.
 - How much time and memory a call takes.
 - That the check for different rings is there in each operation.
 - `primitive_part`, printing, and converting a `Rational` to or from a float.
 - That `PrimeField.new` accepts just the primes.
 
-The tests also check the proved rules on real rings, and without the proofs' definitions: gcds against Euclid's algorithm, and intervals against known roots and by Descartes' rule of signs.
+The tests also check the proved rules on real rings, and without the proofs' definitions: gcds against Euclid's algorithm, and intervals, signs, comparisons and multiplicities against known roots and by Descartes' rule of signs.
