@@ -1,7 +1,7 @@
 # Notes
 
 ## Open questions
-None.
+- **Is it all right that narrowing to a grid sometimes gives only part of a cell?** The ticket asks for the root's whole cell, but that can reach outside the interval that I hold, which rule 7 forbids. It could then take in a second root, as 0 to 1 does for (3x - 1)(3x - 2), or pass the end of a range (rule 11). In just those cases I get the part of the cell that's inside my interval, so an end may be off the grid. If both grid lines are always wanted, they'd have to come from another call, as two numbers and not as a root.
 
 ## Rules that must always hold
 1. Sums, products, values and compositions are the ones that I'd get by hand, in my ring, even if it doesn't commute or two nonzero elements can multiply to zero.
@@ -10,11 +10,13 @@ None.
 4. A division is refused only if the divisor is zero or, for `div_rem`, its leading coefficient has no inverse, and then it always is.
 5. The greatest common divisor is the one that the ordinary remainder algorithm finds over fractions, up to a constant factor.
 6. For any nonzero polynomial I get disjoint intervals, each holding exactly one distinct real root, and no root is missed.
-7. Narrowing an interval makes it as small as I ask, keeps it inside the old one, and never loses its root.
+7. Narrowing an interval, to a width or to a grid, makes it as small as I ask, keeps it inside the old one, and never loses its root.
 8. Polynomials and roots over different rings are never combined, even if a polynomial is zero.
 9. A multiplicity, a sign or a comparison is the true one for the real root itself, irrational or not, however near the tie, and however wide or narrow its interval. Every such question finishes, and leaves my root as it was.
 10. A range gives me every root that's in it and no other. So if I cut a range in two, and give the cut to just one side, each root is found exactly once.
 11. An interval from a range lies wholly within it, so it never reaches an excluded end. A root at an included end is that single point.
+12. When I narrow a root to a grid, no grid line is ever strictly between the two ends that I get, so I always know which cell the root is in.
+13. A root that's on a grid line comes back as that single point, and one that's off it, however slightly, is never moved onto it.
 
 ## Other rules
 - When the coefficients don't commute, the divisor is on the right, and so is the variable when a polynomial is evaluated or composed. `scale` and `monic` put their factor on the left.
@@ -30,3 +32,5 @@ None.
 - A range whose ends are equal holds that one number if both are included, and otherwise nothing.
 - A lower end above the upper end is refused, and so is the zero polynomial, whatever the range. If both apply, it's the zero polynomial that's reported.
 - Two roots are equal if they're the same real number, whatever their intervals and polynomials are.
+- A root that's off the grid comes back as its cell, less any part that's outside the interval that I held. So a single point stays as it is, and so does an interval that's already within one cell.
+- A grid's step that's zero or negative is refused with the same failure as such a width, even for a root that's a single point.
