@@ -2,7 +2,7 @@
 
 pub module
 
-part operations/ranges, operations/questions
+part operations/ranges, operations/questions, operations/grid
 part proofs/isolation, proofs/narrowing, proofs/root_bound, proofs/ranges, proofs/questions
 
 import ./laws { Extension, is_at_most, is_below, is_element }
