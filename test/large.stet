@@ -102,6 +102,16 @@ fn answers_about_chebyshev_roots() -> Bool {
     and [-1, 0].map(step => steps.count(found => found == step)) == [99, 20]
 }
 
+fn is_square_root_of_2_placed(places: Size) -> Bool {
+  scale = Rational.from_integer(Integer.from_int(10).pow(places))
+  step = Rational(1).div(scale) else panic("it isn't 0")
+  p = Polynomial.from_ints(Rationals {}, [-2, 0, 1])
+  cell = isolate_roots(p)[1].narrowed_to_grid(step)
+  cell.low.mul(scale).denominator.to_int() == 1
+    and cell.high.sub(cell.low) == step
+    and [cell.low, cell.high].map(end => p.evaluate(end).numerator.sign()) == [-1, 1]
+}
+
 fn main() {
   field = PrimeField.new((1 << 61) - 1)
   timed("multiply and divide, degree 5,000, modulo a 61-bit prime", () => {
@@ -190,6 +200,22 @@ fn main() {
       else panic("it isn't 0")
     root = isolate_roots(p)[1].narrowed(width)
     root.high.sub(root.low) == width and p.evaluate(root.low).numerator.negative
+  })
+
+  for places in [300, 1000] {
+    timed("narrow the square root of 2 to a grid of 10^-{places}", () => {
+      is_square_root_of_2_placed(places)
+    })
+  }
+
+  timed("narrow to a grid of 10^-12, Chebyshev's polynomial of degree 50", () => {
+    (p, step) = (chebyshev(50), Rational(1, 1_000_000_000_000))
+    cells = isolate_roots(p).map(root => root.narrowed_to_grid(step))
+    cells.size == 50 and cells.all(cell => {
+      cell.high.sub(cell.low) == step
+        and cell.low.div(step)?.denominator.to_int() == 1
+        and p.evaluate(cell.low).mul(p.evaluate(cell.high)).numerator.negative
+    })
   })
 
   timed("roots from 0 to 1, multiplicities and signs, for 2,000 cubics from floats", () => {
