@@ -7,6 +7,7 @@ part proofs/textbook/sums, proofs/textbook/products, proofs/textbook/derivatives
 part proofs/textbook/divisors, proofs/textbook/extensions, proofs/textbook/values
 part proofs/textbook/repeated_roots, proofs/textbook/sign_changes, proofs/textbook/sturm
 part proofs/textbook/locating_roots, proofs/textbook/multiplicities, proofs/textbook/other_signs
+part proofs/textbook/whole_numbers
 
 import ./laws {
   Extension, are_elements, compare, extends, is_at_most, is_below, is_domain, is_element, is_field,
@@ -134,6 +135,16 @@ pub spec fn copies<R: Ring>(ring: R, a: R.Element, count: Int) -> R.Element {
 // The sum of n ones, or of -n minus ones.
 pub spec fn whole<R: Ring>(ring: R, n: Int) -> R.Element {
   if n < 0 { copies(ring, ring.neg(ring.one()), -n) } else { copies(ring, ring.one(), n) }
+}
+
+// This lets `any` go over integers of any size.
+pub spec data AnyInteger { value: Int }
+
+// a is zero, or a sum of ones or of minus ones.
+pub spec fn is_whole<R: Ring>(ring: R, a: R.Element) -> Bool {
+  opaque
+
+  any n: AnyInteger { a == whole(ring, n.value) }
 }
 
 // Each c x^n becomes n c x^(n - 1).
