@@ -4,12 +4,13 @@ pub module
 
 part operations/ranges, operations/questions, operations/grid
 part proofs/isolation, proofs/narrowing, proofs/root_bound, proofs/ranges, proofs/questions
+part proofs/floor, proofs/grid
 
 import ./laws { Extension, is_at_most, is_below, is_element }
 import ./operations/sturm { SturmChain }
 import ./polynomial { Polynomial }
 import ./rings { OrderedField }
-import ./textbook { are_reals_for, is_root }
+import ./textbook { are_reals_for, is_root, is_whole }
 
 // An interval from low to high, with both ends included, that holds exactly one distinct real root.
 // Either low and high are both the root, or neither is a root.

@@ -10,17 +10,23 @@ pub fn Root.narrowed_to_grid(self, step: F.Element) -> Root<F> fails WidthNotPos
 
   claim fails == (ring.reduce(step) == ring.zero() or ring.is_negative(ring.reduce(step)))
 
-  // Halving is much cheaper than a search among the lines, which are usually long fractions. It
-  // leaves just two cells that the root can be in.
+  // Halving is much cheaper than a search among the lines, which are usually long fractions.
   close = @narrowed(step)
   field = @square_free.ring
   spacing = field.reduce(step)
-  steps = field.exact_quotient(close.low, spacing) else panic("the step isn't zero")
-  first = field.mul(floor(field, steps), spacing)
-  second = field.add(first, spacing)
-  below = if close.compare_to(second) < 0 { first } else { second }
+  below = close.last_line(spacing)
   above = if close.compare_to(below) == 0 { below } else { field.add(below, spacing) }
   @cut_to(below, above)
+}
+
+// Returns the highest grid line that's at most the root. The interval can't be wider than the step,
+// so there are just two that it can be.
+fn Root.last_line(self, step: F.Element) -> F.Element {
+  field = @square_free.ring
+  steps = field.exact_quotient(@low, step) else panic("the step isn't zero")
+  first = field.mul(floor(field, steps), step)
+  second = field.add(first, step)
+  if @compare_to(second) < 0 { first } else { second }
 }
 
 // Returns the part of the interval that's from low to high. The root has to be in that part.
