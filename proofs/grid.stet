@@ -221,7 +221,6 @@ proof fn cutting_keeps_the_root<F: OrderedField, K: Extension<F> + OrderedField>
       and cut.high == if is_below(field, interval.high, high) { interval.high } else { high }
   }
 
-  unfold interval.closes_in_on(reals, p, root)
   if interval.cut_to(low, high) returns cut {
     order_is_right(field, low, interval.low)
     order_is_right(field, high, interval.high)
@@ -233,6 +232,5 @@ proof fn cutting_keeps_the_root<F: OrderedField, K: Extension<F> + OrderedField>
       reals.embed(cut.high),
       cut.sign_at_high,
     )
-    unfold cut.closes_in_on(reals, p, root)
   }
 }

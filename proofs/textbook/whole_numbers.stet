@@ -19,12 +19,9 @@ proof fn whole_numbers_add_up<R: Ring>(ring: R, m: Int, n: Int) {
   if n > 0 {
     whole_numbers_add_up(ring, m, n - 1)
     the_next_whole_number(ring, n - 1)
-    the_next_whole_number(ring, m + n - 1)
     use_laws(ring, whole(ring, m), whole(ring, n - 1), ring.one())
   } else if n < 0 {
     whole_numbers_add_up(ring, m - 1, n + 1)
-    the_next_whole_number(ring, n)
-    the_next_whole_number(ring, m - 1)
     use_laws(ring, whole(ring, m - 1), ring.one(), whole(ring, n))
   }
 }
@@ -71,7 +68,6 @@ internal proof fn sums_stay_whole<R: Ring>(ring: R, a: R.Element, b: R.Element) 
     }
   } by {
     whole_numbers_add_up(ring, m.value, n.value)
-    this_is_whole(ring, AnyInteger { value: m.value + n.value })
   }
 }
 
@@ -84,7 +80,6 @@ internal proof fn negatives_stay_whole<R: Ring>(ring: R, a: R.Element) {
   } by {
     whole_numbers_add_up(ring, n.value, -n.value)
     laws.cancel_a_summand(ring, a, whole(ring, -n.value))
-    this_is_whole(ring, AnyInteger { value: -n.value })
   }
 }
 
