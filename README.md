@@ -30,6 +30,30 @@ a root from 181/128 to 91/64
 
 demo/main.stet is a longer program. It works out a QR code's Reed-Solomon bytes over a field of its own, and finds where a curve crosses a line.
 
+## Narrowing to a grid
+`root.narrowed_to_grid(step)` puts a root on the grid whose lines are the whole multiples of the step. A root that's on a line comes back as that single point, and any other as its cell. A step that isn't positive fails with `WidthNotPositive`.
+
+```stet
+import local/polynomial { Polynomial }
+import local/polynomial/rationals { Rational, Rationals }
+import local/polynomial/roots { isolate_roots }
+
+// This is (10x - 1)(x^2 - 2), on a grid of hundredths.
+fn main() {
+  for root in isolate_roots(Polynomial.from_ints(Rationals {}, [2, -20, -1, 10])) {
+    cell = root.narrowed_to_grid(Rational(1, 100))
+    Console.print(if cell.is_exact() { "at {cell.low}" } else { "from {cell.low} to {cell.high}" })
+  }
+}
+```
+```
+from -71/50 to -141/100
+at 1/10
+from 141/100 to 71/50
+```
+
+What you get is a root like any other, so it stays inside the interval that you held. **If the cell reaches outside that, you get just the part that's inside, and an end may be off the grid.** That keeps out other roots, and whatever is past a range's end. With a step of 1, the lower root of (3x - 1)(3x - 2) gives 0 to 1/2, since 0 to 1 holds both. A single point stays as it is, even off the grid, so `is_exact` alone doesn't say that a root is on a line. No line is ever strictly between the ends, so rounding the lower one down to the grid always finds the right cell.
+
 ## Questions about a root
 An interval only says roughly where its root is, but these answers are about the root itself. They have no tolerances, and ties are found.
 
@@ -74,7 +98,7 @@ A ring is a value whose methods do the arithmetic, so it can hold a modulus that
 | `RingWithInverses` | `inverse` | `div_rem` and `monic`, which fail if the leading coefficient has no inverse |
 | `CommutativeRing` | your word for it | `pseudo_div_rem`, by any nonzero polynomial |
 | `IntegralDomain` | `exact_quotient` | `gcd`, by subresultants, up to a constant factor |
-| `OrderedField` | `is_negative` | `roots.isolate_roots` and `isolate_roots_in`, by Sturm's theorem, and `narrowed` and the questions above on each root |
+| `OrderedField` | `is_negative` | `roots.isolate_roots` and `isolate_roots_in`, by Sturm's theorem, and `narrowed`, `narrowed_to_grid` and the questions above on each root |
 
 These rings come with the package.
 
@@ -120,11 +144,14 @@ Your ring's arithmetic must never round or overflow, so floats won't do, and a p
 ## Speed
 Multiplying and dividing take time in proportion to the product of the degrees, and there's no fast multiplication. In test/large.stet, each of these takes two seconds or less once it's optimized: a product of degree 10,000 modulo a prime, a gcd of degree 200 over the integers or 80 with fractions, isolating 100 roots, and narrowing √2 to 10,000 bits. Finding the roots from 0 to 1 of 2,000 cubics from floats, with a multiplicity and a sign at each, takes about a quarter of a second.
 
+A grid usually costs little more than a width of the same size. For √2, a step of 10^-300 takes a hundredth of a second, and 10^-3000 a second or so.
+
 A sign costs about as much as a gcd of the two polynomials, however near the tie, and so does comparing two roots if one is inside the other's interval. At degree 100 that's a tenth of a second or so. Narrowing first doesn't help a sign.
 
 These are slow:
 - Zero coefficients cost as much as others, so make a high power of x with `new`. With `pow`, x^100,000 takes minutes.
 - Isolation and narrowing gain one bit at a time. At degree 60, a leading coefficient of 10^-300 takes 40 seconds, and at degree 100, narrowing the roots to 1,000 digits takes over a minute. Moving an interval into a range is the same, so a root that's 10^-3000 from an end takes a second.
+- Long fractions have to be reduced at each bit. So it's a few times slower to narrow a cell again than to start from the root that isolation gave, and up to ten times slower if a step's numerator is as long as its denominator.
 - A multiplicity takes a derivative for each repeat, so that of x^3000 takes 6 seconds.
 
 ## What's proved
@@ -133,7 +160,7 @@ Each proof is about the calls that return, except for the one that says that que
 **In any ring, whether or not it obeys its laws**
 - No polynomial has a zero for its top coefficient, and `degree`, `leading` and `is_zero` are right. Each coefficient from `new`, `add`, `sub`, `neg`, `scale` and `mul` is the one that the textbook formula gives.
 - `div_rem` fails exactly when the divisor is zero or the ring finds no inverse for its leading coefficient, and `pseudo_div_rem` exactly when it's zero. A remainder is zero or has a lower degree than the divisor. `monic` fails exactly when the polynomial isn't zero and the ring finds no such inverse.
-- `isolate_roots` fails exactly for the zero polynomial, and `narrowed` exactly for a width that isn't positive. `isolate_roots_in` fails with `ZeroPolynomial` for the zero polynomial, and otherwise exactly when the lower end is above the upper, with `ReversedRange`.
+- `isolate_roots` fails exactly for the zero polynomial, and `narrowed` and `narrowed_to_grid` exactly for a width or a step that isn't positive. `isolate_roots_in` fails with `ZeroPolynomial` for the zero polynomial, and otherwise exactly when the lower end is above the upper, with `ReversedRange`.
 - `multiplicity`, `sign_of`, `compare_to` and `compare` never run forever, so long as the ring's own operations don't. That they don't panic is only tested.
 
 **In a ring that obeys the laws in laws.stet.** These compare the code with the definitions in textbook.stet.
@@ -146,6 +173,7 @@ Each proof is about the calls that return, except for the one that says that que
 | The gcd is a nonzero constant times the one that Euclid's algorithm finds over fractions. There it divides both polynomials, and whatever divides both divides it. | gcd |
 | Isolation's intervals are in order and don't touch. Each holds exactly one distinct real root, and every real root is in one, irrational or not. An interval is just its root, or has no root at either end. | isolation, narrowing |
 | A narrowed interval is inside the old one, holds the same root and no other, and is no wider than you asked. That stays true however often you narrow it. | narrowing |
+| On a grid, no line is strictly between the two ends. You get a line as a single point exactly when the root is on it. Otherwise you get just the part of the root's cell that's in the old interval. Either way it holds the same root and no other, and is no wider than the step. | grid |
 | A range's intervals keep those rules and lie wholly within it, and every root in the range is in one. A root at an included end is a single point. If you cut a range in two and give the cut to one side, just one side finds each root. | ranges |
 | A multiplicity is the number of times that x minus the root divides your polynomial. A sign, and a comparison with a number or a root, is the one that the real root has. That holds for any root from isolation or a range, however it's been narrowed. | questions |
 
@@ -165,14 +193,14 @@ Those theorems need polynomials whose coefficients are reduced. Every constructo
 
 ## What's checked on every call
 - That two polynomials or roots are over the same ring before they're combined.
-- That the divisions inside a gcd, an isolation, a question about a root or `primitive_part` are exact, and that a ring's `content` isn't zero. Otherwise the call panics, and doesn't give a wrong answer.
+- That the divisions inside a gcd, an isolation, a narrowing, a question about a root or `primitive_part` are exact, and that a ring's `content` isn't zero. Otherwise the call panics, and doesn't give a wrong answer.
 
 ## What's only tested
-- That gcds, isolation with or without a range, and narrowing finish, and that neither they nor the questions meet such a panic. A gcd's steps are compared with the minors of Sylvester's matrix, which also shows that their coefficients are as small as they should be.
+- That gcds, isolation with or without a range, and narrowing to a width or a grid finish, and that neither they nor the questions meet such a panic. A gcd's steps are compared with the minors of Sylvester's matrix, which also shows that their coefficients are as small as they should be.
 - That `content` leaves whole numbers with no common factor, over `Integers` and `Rationals`. Only speed and `primitive_part` depend on that.
 - How much time and memory a call takes.
 - That the check for different rings is there in each operation.
 - `primitive_part`, printing, and converting a `Rational` to or from a float.
 - That `PrimeField.new` accepts just the primes.
 
-The tests also check the proved rules on real rings, and without the proofs' definitions: gcds against Euclid's algorithm, and intervals, signs, comparisons and multiplicities against known roots and by Descartes' rule of signs.
+The tests also check the proved rules on real rings, and without the proofs' definitions: gcds against Euclid's algorithm, grid cells against the division of whole numbers, and intervals, signs, comparisons and multiplicities against known roots and by Descartes' rule of signs.
