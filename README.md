@@ -155,13 +155,13 @@ These are slow:
 - A multiplicity takes a derivative for each repeat, so that of x^3000 takes 6 seconds.
 
 ## What's proved
-Each proof is about the calls that return, except for the one that says that questions finish.
+The proofs say that a call's answer is right if it gives one. They don't rule out a panic, and only the four questions about a root are proved to finish.
 
 **In any ring, whether or not it obeys its laws**
 - No polynomial has a zero for its top coefficient, and `degree`, `leading` and `is_zero` are right. Each coefficient from `new`, `add`, `sub`, `neg`, `scale` and `mul` is the one that the textbook formula gives.
 - `div_rem` fails exactly when the divisor is zero or the ring finds no inverse for its leading coefficient, and `pseudo_div_rem` exactly when it's zero. A remainder is zero or has a lower degree than the divisor. `monic` fails exactly when the polynomial isn't zero and the ring finds no such inverse.
 - `isolate_roots` fails exactly for the zero polynomial, and `narrowed` and `narrowed_to_grid` exactly for a width or a step that isn't positive. `isolate_roots_in` fails with `ZeroPolynomial` for the zero polynomial, and otherwise exactly when the lower end is above the upper, with `ReversedRange`.
-- `multiplicity`, `sign_of`, `compare_to` and `compare` never run forever, so long as the ring's own operations don't. That they don't panic is only tested.
+- `multiplicity`, `sign_of`, `compare_to` and `compare` never run forever, so long as the ring's own operations don't.
 
 **In a ring that obeys the laws in laws.stet.** These compare the code with the definitions in textbook.stet.
 
@@ -174,13 +174,13 @@ Each proof is about the calls that return, except for the one that says that que
 | Isolation's intervals are in order and don't touch. Each holds exactly one distinct real root, and every real root is in one, irrational or not. An interval is just its root, or has no root at either end. | isolation, narrowing |
 | A narrowed interval is inside the old one, holds the same root and no other, and is no wider than you asked. That stays true however often you narrow it. | narrowing |
 | On a grid, no line is strictly between the two ends. You get a line as a single point exactly when the root is on it. Otherwise you get just the part of the root's cell that's in the old interval. Either way it holds the same root and no other, and is no wider than the step. | grid |
-| A range's intervals keep those rules and lie wholly within it, and every root in the range is in one. A root at an included end is a single point. If you cut a range in two and give the cut to one side, just one side finds each root. | ranges |
+| A range's intervals keep isolation's rules and lie wholly within the range, and every root in it is in one of them. A root at an included end is a single point. If you cut a range in two and give the cut to one side, just one side finds each root. | ranges |
 | A multiplicity is the number of times that x minus the root divides your polynomial. A sign, and a comparison with a number or a root, is the one that the real root has. That holds for any root from isolation or a range, however it's been narrowed. | questions |
 
-Those theorems need polynomials whose coefficients are reduced. Every constructor is proved to make such a polynomial, and every operation to keep it so.
+Those theorems need each coefficient to be in the ring's standard form, such as 2 and not 9 modulo 7. Every constructor of `Polynomial` is proved to give that form, and every method to keep it.
 
 **Of the rings that come with the package**
-- `Modular` and `PrimeField` obey the laws of a commutative ring for every modulus. They find an inverse exactly when the number shares no factor with the modulus, and it's right. If its modulus is prime, a `PrimeField` obeys the laws of a field (proved.stet).
+- `Modular` and `PrimeField` obey the laws of a commutative ring for every modulus. They find an inverse exactly when the number shares no factor with the modulus, and it's right. If its modulus is prime, a `PrimeField` obeys the laws of a field (proved.stet). It isn't proved that they give the right remainders, such as 6 for -1 modulo 7. That's tested for `Modular`, which `PrimeField` calls.
 - The arithmetic of `Integers` is exact, and obeys the laws of an integral domain (proofs/integers.stet).
 - A `Rational` is always in its lowest terms, and its arithmetic and `compare` are exact. `Rationals` obeys the laws of an ordered field, and has the integers in it (rationals.stet, proofs/rationals.stet).
 
@@ -188,15 +188,15 @@ Those theorems need polynomials whose coefficients are reduced. Every constructo
 - The theorems take it that a ring's operations always return, as the spec does, and so do the laws of `Integers` and `Rationals`. For those that's an ideal, since a large enough number would fill the memory. That each of their answers is exact doesn't depend on it.
 - The theorems are proved once, for a ring of which only its laws are known. That a ring of ours obeys them is a separate proof, and the prover doesn't join the two.
 - What's proved of `Rational` assumes that `gcd` and `trailing_zeros` in Stet's big package are right. Stet only tests them, and so do we.
-- The constructors and operations are covered one by one, so one that's added later needs a theorem of its own. The compiler notices a new caller of `trimmed`, but not a new `Polynomial { … }`.
+- The constructors and operations are covered one by one, so one that's added later needs a theorem of its own, and the compiler won't always notice that it's missing.
 - "Over fractions" means in any field that contains your ring. A "real root" is one in any ordered field that contains yours, and in which a polynomial can't change sign without passing through zero. That the real numbers are such a field is taken as known.
 
 ## What's checked on every call
 - That two polynomials or roots are over the same ring before they're combined.
-- That the divisions inside a gcd, an isolation, a narrowing, a question about a root or `primitive_part` are exact, and that a ring's `content` isn't zero. Otherwise the call panics, and doesn't give a wrong answer.
+- That the ring finds a quotient for each division inside a gcd, an isolation, a narrowing, a question about a root or `primitive_part`, and that its `content` isn't zero. Otherwise the call panics. The quotient itself isn't checked, so your `exact_quotient` has to return none if there's a remainder. If it rounds, as `a / b` does for Ints, you get wrong answers with no warning.
 
 ## What's only tested
-- That gcds, isolation with or without a range, and narrowing to a width or a grid finish, and that neither they nor the questions meet such a panic. A gcd's steps are compared with the minors of Sylvester's matrix, which also shows that their coefficients are as small as they should be.
+- That gcds, isolation with or without a range, and narrowing to a width or a grid finish, and that no call panics when it's used as described here. A gcd's steps are compared with the minors of Sylvester's matrix, which also shows that their coefficients are as small as they should be.
 - That `content` leaves whole numbers with no common factor, over `Integers` and `Rationals`. Only speed and `primitive_part` depend on that.
 - How much time and memory a call takes.
 - That the check for different rings is there in each operation.
