@@ -1,7 +1,7 @@
 # Notes
 
 ## Open questions
-- **Is it all right that narrowing to a grid sometimes gives only part of a cell?** The ticket asks for the root's whole cell, but that can reach outside the interval that I hold, which rule 7 forbids. It could then take in a second root, as 0 to 1 does for (3x - 1)(3x - 2), or pass the end of a range (rule 11). In just those cases I get the part of the cell that's inside my interval, so an end may be off the grid. If both grid lines are always wanted, they'd have to come from another call, as two numbers and not as a root.
+None.
 
 ## Rules that must always hold
 1. Sums, products, values and compositions are the ones that I'd get by hand, in my ring, even if it doesn't commute or two nonzero elements can multiply to zero.
@@ -32,5 +32,5 @@
 - A range whose ends are equal holds that one number if both are included, and otherwise nothing.
 - A lower end above the upper end is refused, and so is the zero polynomial, whatever the range. If both apply, it's the zero polynomial that's reported.
 - Two roots are equal if they're the same real number, whatever their intervals and polynomials are.
-- A root that's off the grid comes back as its cell, less any part that's outside the interval that I held. So a single point stays as it is, and so does an interval that's already within one cell.
+- A root that's off the grid comes back as its cell, less any part that's outside the interval that I held. So a single point stays as it is, and so does an interval that's already within one cell. No call gives both grid lines regardless.
 - A grid's step that's zero or negative is refused with the same failure as such a width, even for a root that's a single point.
