@@ -1,6 +1,7 @@
 import ../integers { Integers }
 import ../polynomial { Polynomial }
-import ./helpers { modulo, over_integers, over_rationals }
+import ../rings { Ring }
+import ./helpers { Small, Smalls, modulo, over_integers, over_rationals }
 import ./logarithms { FourLogarithms }
 import ./quadratic { Quadratic }
 
@@ -24,4 +25,48 @@ test "a coefficient that only prints as 1 is kept" {
   expect "{Polynomial.new(field, [2, 0, 1])}" == "1x^2 + 0x + 2"
   expect "{Polynomial.new(field, [1, 0])}" == "0x + 1"
   expect "{over_integers([-1, 1, -1])}" == "-x^2 + x - 1"
+}
+
+// The integers under other names: n is kept and printed as n + offset.
+data Renamed { offset: Small }
+
+Renamed is Ring {
+  Element = Int
+
+  fn zero(self) -> Int { @offset }
+  fn one(self) -> Int { @offset + 1 }
+  fn add(self, a: Int, b: Int) -> Int { a + b - @offset }
+  fn neg(self, a: Int) -> Int { 2 * @offset - a }
+  fn mul(self, a: Int, b: Int) -> Int { (a - @offset) * (b - @offset) + @offset }
+}
+
+// Reads a polynomial as a person would, for whom x means one times x, and -x minus one times x.
+fn read_back(ring: Renamed, text: Str) -> Polynomial<Renamed>? {
+  var sum = Polynomial.zero(ring)
+  for term in text.replace(" + ", " ").replace(" - ", " -").words() {
+    (written, variable) = term.cut('x')
+    coefficient = match written {
+      "" => ring.one()
+      "-" => ring.neg(ring.one())
+      else => try written.to_int()
+    }
+
+    power = match variable {
+      none => 0
+      some("") => 1
+      some(exponent) => try exponent.trim_prefix("^").to_int()
+    }
+
+    sum = sum.add(Polynomial.new(ring, List.filled(power, ring.zero()) + [coefficient]))
+  }
+
+  sum
+}
+
+test "what's printed reads back as the same polynomial, whatever the elements print as" (
+  coefficients: Smalls,
+) {
+  ring = Renamed { offset: each(-4..=4) }
+  p = Polynomial.new(ring, coefficients)
+  if not p.is_zero() { expect read_back(ring, "{p}") == p }
 }
