@@ -17,6 +17,7 @@ None.
 11. An interval from a range lies wholly within it, so it never reaches an excluded end. A root at an included end is that single point.
 12. When I narrow a root to a grid, no grid line is ever strictly between the two ends that I get, so I always know which cell the root is in.
 13. A root that's on a grid line comes back as that single point, and one that's off it, however slightly, is never moved onto it.
+14. Printing never leaves out a nonzero coefficient, unless it's the ring's one or minus one.
 
 ## Other rules
 - When the coefficients don't commute, the divisor is on the right, and so is the variable when a polynomial is evaluated or composed. `scale` and `monic` put their factor on the left.
@@ -34,3 +35,4 @@ None.
 - Two roots are equal if they're the same real number, whatever their intervals and polynomials are.
 - A root that's off the grid comes back as its cell, less any part that's outside the interval that I held. So a single point stays as it is, and so does an interval that's already within one cell. No call gives both grid lines regardless.
 - A grid's step that's zero or negative is refused with the same failure as such a width, even for a root that's a single point.
+- Before an x, a coefficient is left out only if it prints as 1 and is the ring's one, or prints as -1 and is its minus one. So a minus one that prints as 1 is kept.

@@ -10,14 +10,19 @@ pub Polynomial<R: Ring of Shown> is Shown {
     if @is_zero() { return "0" }
     var out = ""
     for power, c in reverse @coefficients {
-      if c != @ring.zero() { add_term(edit out, "{c}", power) }
+      if c == @ring.zero() { continue }
+      written = "{c}"
+      is_implied =
+        (written == "1" and c == @ring.one()) or (written == "-1" and c == @ring.neg(@ring.one()))
+      add_term(edit out, written, power, is_implied)
     }
 
     out
   }
 }
 
-fn add_term(edit out: Text, coefficient: Str, power: Size) {
+// Before an x, an implied coefficient leaves just its sign.
+fn add_term(edit out: Text, coefficient: Str, power: Size, is_implied: Bool) {
   // The minus of a coefficient such as -1 + i isn't the whole term's, so it has to stay inside.
   unsigned = coefficient.trim_prefix("-")
   is_number = unsigned.bytes.all(b => fraction_bytes.has(b))
@@ -32,7 +37,7 @@ fn add_term(edit out: Text, coefficient: Str, power: Size) {
     out.add("({coefficient})")
   } else if power > 0 and not unsigned.bytes.all(b => digits.has(b)) {
     out.add("({unsigned})")
-  } else if power == 0 or unsigned != "1" {
+  } else if power == 0 or not is_implied {
     out.add(unsigned)
   }
 
