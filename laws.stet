@@ -105,6 +105,17 @@ pub spec fn has_true_quotients<R: IntegralDomain>(ring: R) -> Bool {
   }
 }
 
+// A division that comes out even is right. Any other may return anything.
+pub spec fn has_true_even_quotients<R: IntegralDomain>(ring: R) -> Bool {
+  opaque
+
+  every q: R.Element {
+    every b: R.Element {
+      if is_element(ring, q) and is_nonzero(ring, b) { ring.exact_quotient(ring.mul(b, q), b) == q }
+    }
+  }
+}
+
 pub spec fn is_field<F: RingWithInverses>(field: F) -> Bool {
   opaque
 

@@ -59,6 +59,22 @@ proof fn without_factor_divides<R: IntegralDomain>(p: Polynomial<R>, factor: R.E
   }
 }
 
+// Dividing out a factor that's really there gives what it was multiplied by, whatever the ring
+// returns for a division that isn't even.
+proof fn an_even_division_is_right<R: IntegralDomain>(
+  p: Polynomial<R>,
+  factor: R.Element,
+  wanted: [R.Element],
+) {
+  spec ring = p.ring
+
+  require laws.is_domain(ring), laws.has_true_even_quotients(ring)
+  require is_polynomial(ring, wanted), is_nonzero(ring, factor)
+  require p.coefficients == scaled(ring, factor, wanted)
+
+  claim if without_factor(p, factor) returns smaller { smaller.is_exactly(ring, wanted) }
+}
+
 // What without_content divides by.
 spec fn content_of<R: IntegralDomain>(p: Polynomial<R>) -> R.Element {
   if p.is_zero() { p.ring.one() } else { p.ring.reduce(p.ring.content(p.coefficients)) }
