@@ -8,7 +8,7 @@ None.
 2. Equal polynomials compare equal, and have the same degree, however I came by them.
 3. Quotient times divisor plus remainder gives back my dividend, and the remainder's degree is below the divisor's. Pseudo-division gives back the dividend times the multiplier that it reports.
 4. A division is refused only if the divisor is zero or, for `div_rem`, its leading coefficient has no inverse, and then it always is.
-5. The greatest common divisor is the one that the ordinary remainder algorithm finds over fractions, up to a constant factor.
+5. The greatest common divisor is the one that the ordinary remainder algorithm finds over fractions, up to a constant factor. That's so in any integral domain whose division is right when it comes out even, whatever it returns otherwise.
 6. For any nonzero polynomial I get disjoint intervals, each holding exactly one distinct real root, and no root is missed.
 7. Narrowing an interval, to a width or to a grid, makes it as small as I ask, keeps it inside the old one, and never loses its root.
 8. Polynomials and roots over different rings are never combined, even if a polynomial is zero.
@@ -22,7 +22,7 @@ None.
 ## Other rules
 - When the coefficients don't commute, the divisor is on the right, and so is the variable when a polynomial is evaluated or composed. `scale` and `monic` put their factor on the left.
 - Intervals include their ends, and no two from one call touch.
-- Arithmetic that rounds isn't detected, so a ring of floats gets wrong answers with no warning, such as one root for (x - 0.1)^2 (x - 0.7).
+- Other arithmetic that rounds isn't detected, so a ring of floats gets wrong answers with no warning, such as one root for (x - 0.1)^2 (x - 0.7).
 - The zero polynomial has no degree, its leading coefficient is zero, and its power 0 is one.
 - `div_rem` refuses a divisor whose leading coefficient has no inverse, even if the division would have come out evenly.
 - Pseudo-division's multiplier is the divisor's leading coefficient to the power m - n + 1, for degrees m and n, or one if m is below n. It can be zero in a ring such as the integers modulo 4.

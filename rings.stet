@@ -40,6 +40,7 @@ pub trait CommutativeRing: Ring {}
 // field is one. Greatest common divisors need this.
 pub trait IntegralDomain: CommutativeRing {
   // Returns the element that gives a when it's multiplied by b, if there is one. b is never zero.
+  // If there isn't, return none or any value, so a division that drops its remainder will do.
   exact_quotient(self, a: Self.Element, b: Self.Element) -> Self.Element? uses nothing
 
   // Replace this only to make gcds and isolation faster, which matters if elements can grow long.

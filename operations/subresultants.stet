@@ -115,8 +115,18 @@ fn without_factor<R: IntegralDomain>(p: Polynomial<R>, factor: R.Element) -> Pol
   claim result.coefficients.size <= p.coefficients.size
 
   // In a field, one inverse is much cheaper than a division for each coefficient.
-  if p.ring.exact_quotient(p.ring.one(), factor) is some(inverse) { return p.scale(inverse) }
+  if inverse_of(p.ring, factor) is some(inverse) { return p.scale(inverse) }
   Polynomial.new(p.ring, p.coefficients.map(c => quotient(p.ring, c, factor)))
+}
+
+// These are the only divisions that may not come out even, so their answers can be anything.
+fn inverse_of<R: IntegralDomain>(ring: R, a: R.Element) -> R.Element? {
+  if a == ring.one() { return a }
+  guess = ring.reduce(try ring.exact_quotient(ring.one(), a))
+
+  // Dividing back first keeps a wild guess from overflowing a product of small numbers.
+  if guess == ring.zero() or ring.exact_quotient(ring.one(), guess) != a { return none }
+  if ring.mul(a, guess) == ring.one() { guess } else { none }
 }
 
 // A content divides each coefficient, and the subresultant theorem makes the other divisions exact.

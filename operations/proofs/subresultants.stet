@@ -43,7 +43,7 @@ proof fn without_factor_divides<R: IntegralDomain>(p: Polynomial<R>, factor: R.E
   }
 
   if without_factor(p, factor) returns smaller {
-    if ring.exact_quotient(ring.one(), factor) is some(inverse) {
+    if inverse_of(ring, factor) is some(inverse) {
       polynomial.scale_is_right(p, inverse)
       textbook.scaling_twice(ring, factor, inverse, p.coefficients)
     } else {
@@ -73,6 +73,27 @@ proof fn an_even_division_is_right<R: IntegralDomain>(
   require p.coefficients == scaled(ring, factor, wanted)
 
   claim if without_factor(p, factor) returns smaller { smaller.is_exactly(ring, wanted) }
+
+  if without_factor(p, factor) returns smaller {
+    if inverse_of(ring, factor) is some(inverse) {
+      polynomial.scale_is_right(p, inverse)
+      textbook.scaling_twice(ring, inverse, factor, wanted)
+    } else {
+      prove every k in 0..max(wanted.size, p.coefficients.size) {
+        ring.exact_quotient(at(ring, p.coefficients, k), factor) == at(ring, wanted, k)
+      } by {
+        unfold laws.has_true_even_quotients(ring)
+      }
+
+      prove p.coefficients.size == wanted.size by {
+        prove wanted.size == 0 or at(ring, p.coefficients, wanted.size - 1) != ring.zero()
+      }
+
+      prove every k in 0..wanted.size { at(ring, smaller.coefficients, k) == at(ring, wanted, k) }
+      unfold is_polynomial(ring, smaller.coefficients)
+      textbook.term_by_term(ring, smaller.coefficients, wanted)
+    }
+  }
 }
 
 // What without_content divides by.
