@@ -61,7 +61,7 @@ proof fn without_factor_divides<R: IntegralDomain>(p: Polynomial<R>, factor: R.E
 
 // Dividing out a factor that's really there gives what it was multiplied by, whatever the ring
 // returns for a division that isn't even.
-proof fn an_even_division_is_right<R: IntegralDomain>(
+pub proof fn an_even_division_is_right<R: IntegralDomain>(
   p: Polynomial<R>,
   factor: R.Element,
   wanted: [R.Element],
