@@ -2,31 +2,13 @@
 // took.
 import big { Integer }
 import random
-import tasks
 import ../integers { Integers, primitive_part }
 import ../modular { PrimeField }
 import ../polynomial { Polynomial }
 import ../rationals { Rational, Rationals }
 import ../rings { Ring }
 import ../roots { isolate_roots, isolate_roots_in }
-
-data WrongAnswer { job: Text }
-
-data TooCostly { job: Text }
-
-// No job should take much over a tenth of either, even as a script, which isn't optimized.
-const limits = tasks.Limits { cpu: :total(75s), memory: 256 << 20 }
-
-fn timed<E: Copy>(job: Str, is_right: fn() -> Bool fails E) fails E | WrongAnswer | TooCostly {
-  start = Clock.monotonic()
-  was_right = tasks.isolated(limits: limits, () => is_right()) catch tasks.StopReport(report) {
-    Log.line("{report}")
-    fail TooCostly { job }
-  }
-
-  if not was_right { fail WrongAnswer { job } }
-  Console.print("{(Clock.monotonic() - start).ms()} ms\t{job}")
-}
+import ./timing { timed }
 
 // Returns a polynomial with random 32-bit coefficients, none of which is zero.
 fn sample<R: Ring>(ring: R, degree: Size, seed: Int) -> Polynomial<R> {
