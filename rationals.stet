@@ -104,8 +104,11 @@ pub fn Rational.add(self, other: Rational) -> Rational {
     return Rational.from_integer(@numerator.add(other.numerator))
   }
 
-  numerator = @numerator.mul(other.denominator).add(other.numerator.mul(@denominator))
-  lowest_terms(numerator, @denominator.mul(other.denominator))
+  // All that can cancel from the sum is a factor that the two denominators share.
+  below = cancelled(@denominator, other.denominator)
+  sum = cancelled(@numerator.mul(below.second).add(other.numerator.mul(below.first)), below.common)
+  proof if big_finds_factors() { a_sum_is_in_its_lowest_terms(self, other, below, sum) }
+  Rational { numerator: sum.first, denominator: below.first.mul(below.second).mul(sum.second) }
 }
 
 pub fn Rational.sub(self, other: Rational) -> Rational {
@@ -128,7 +131,11 @@ pub fn Rational.mul(self, other: Rational) -> Rational {
     return Rational.from_integer(@numerator.mul(other.numerator))
   }
 
-  lowest_terms(@numerator.mul(other.numerator), @denominator.mul(other.denominator))
+  // Each numerator can only cancel against the other's denominator.
+  (ours, theirs) =
+    (cancelled(@numerator, other.denominator), cancelled(other.numerator, @denominator))
+  proof if big_finds_factors() { a_product_is_in_its_lowest_terms(self, other, ours, theirs) }
+  Rational { numerator: ours.first.mul(theirs.first), denominator: ours.second.mul(theirs.second) }
 }
 
 // Returns the quotient, or none if divisor is zero.
@@ -138,7 +145,16 @@ pub fn Rational.div(self, divisor: Rational) -> Rational? {
     found.is_fraction(@top() * divisor.bottom(), @bottom() * divisor.top())
   }
 
-  Rational.from_integers(@numerator.mul(divisor.denominator), @denominator.mul(divisor.numerator))
+  if divisor.numerator.is_zero() { return none }
+  proof factors.order_doesnt_affect_factors(divisor.top(), divisor.bottom())
+  @mul(Rational {
+    numerator: if divisor.numerator.negative {
+      divisor.denominator.neg()
+    } else {
+      divisor.denominator
+    },
+    denominator: divisor.numerator.abs(),
+  })
 }
 
 fn Rational.is_whole(self) -> Bool { @denominator.to_int() == 1 }
@@ -148,19 +164,34 @@ fn lowest_terms(numerator: Integer, denominator: Integer) -> Rational {
     result.is_fraction(numerator.value(), denominator.value())
   }
 
-  common = common_factor(numerator.magnitude, denominator.magnitude)
+  parts = cancelled(numerator, denominator.abs())
+  proof factors.signs_dont_affect_factors(parts.first.value(), parts.second.value())
+  Rational {
+    numerator: if denominator.negative { parts.first.neg() } else { parts.first },
+    denominator: parts.second,
+  }
+}
+
+// Two numbers' greatest common factor, and what's left of each without it.
+data Cancelled { common: Integer, first: Integer, second: Integer }
+
+// second is positive. This takes one pass if either number is short, but if both are long it costs
+// many multiplications. So the arithmetic cancels before it multiplies, while one may be short.
+fn cancelled(first: Integer, second: Integer) -> Cancelled {
+  claim if big_finds_factors() and second.value() > 0 {
+    result.is_of(first.value(), second.value())
+  }
+
+  common = common_factor(first.magnitude, second.magnitude)
   proof factors.cancelling_the_greatest_factor(
     common.value(),
-    numerator.magnitude.value(),
-    denominator.magnitude.value(),
+    first.magnitude.value(),
+    second.magnitude.value(),
   )
-  is_negative = numerator.negative != denominator.negative
-  Rational {
-    numerator: Integer.from_sign_and_magnitude(
-      is_negative,
-      without_factor(numerator.magnitude, common),
-    ),
-    denominator: without_factor(denominator.magnitude, common).to_integer(),
+  Cancelled {
+    first: Integer.from_sign_and_magnitude(first.negative, without_factor(first.magnitude, common)),
+    second: without_factor(second.magnitude, common).to_integer(),
+    common: common.to_integer(),
   }
 }
 
@@ -170,6 +201,9 @@ fn common_factor(a: Nat, b: Nat) -> Nat {
   claim if big_finds_factors() and (a.value() > 0 or b.value() > 0) {
     factors.is_greatest_factor(result.value(), a.value(), b.value())
   }
+
+  proof factors.the_factor_of_one(a.value(), b.value())
+  if a.to_u64() == 1 or b.to_u64() == 1 { return Nat.from_u64(1) }
 
   a_twos = a.trailing_zeros() else return b
   b_twos = b.trailing_zeros() else return a
@@ -181,6 +215,7 @@ fn common_factor(a: Nat, b: Nat) -> Nat {
 }
 
 fn without_factor(n: Nat, factor: Nat) -> Nat {
+  if factor.to_u64() == 1 { return n }
   (n.div_rem(factor) else panic("a denominator is never zero, so nor is its factor")).quotient
 }
 

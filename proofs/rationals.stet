@@ -294,3 +294,50 @@ proof fn equal_fractions_share_a_sign(a: Int, b: Int, c: Int, d: Int) {
   require b > 0, d > 0, a * d == c * b
   claim a.sign() == c.sign()
 }
+
+spec fn Cancelled.is_of(self, first: Int, second: Int) -> Bool {
+  @common.value() > 0
+    and @second.value() > 0
+    and @first.value() * @common.value() == first
+    and @second.value() * @common.value() == second
+    and are_coprime(@first.value(), @second.value())
+}
+
+proof fn a_product_is_in_its_lowest_terms(
+  a: Rational,
+  b: Rational,
+  ours: Cancelled,
+  theirs: Cancelled,
+) {
+  spec (p, q) = (ours.first.value(), theirs.second.value())
+  spec (r, s) = (theirs.first.value(), ours.second.value())
+
+  require big_finds_factors(), ours.is_of(a.top(), b.bottom()), theirs.is_of(b.top(), a.bottom())
+
+  claim are_coprime(p * r, s * q) and s * q > 0
+  claim (p * r) * (a.bottom() * b.bottom()) == (a.top() * b.top()) * (s * q)
+
+  factors.factors_stay_coprime(p, ours.common.value(), q, theirs.common.value())
+  factors.factors_stay_coprime(r, theirs.common.value(), s, ours.common.value())
+  factors.products_stay_coprime(p, s, q)
+  factors.products_stay_coprime(r, s, q)
+  factors.products_stay_coprime(s * q, p, r)
+}
+
+proof fn a_sum_is_in_its_lowest_terms(a: Rational, b: Rational, below: Cancelled, sum: Cancelled) {
+  spec (q, s, shared) = (below.first.value(), below.second.value(), below.common.value())
+  spec (top, left) = (sum.first.value(), sum.second.value())
+
+  require big_finds_factors(), below.is_of(a.bottom(), b.bottom())
+  require sum.is_of(a.top() * s + b.top() * q, shared)
+
+  claim are_coprime(top, q * s * left) and q * s * left > 0
+  claim top * (a.bottom() * b.bottom())
+    == (a.top() * b.bottom() + b.top() * a.bottom()) * (q * s * left)
+
+  factors.a_cross_sum_stays_coprime(a.top(), q, shared, b.top(), s, top, sum.common.value())
+  factors.order_doesnt_affect_factors(q, s)
+  factors.a_cross_sum_stays_coprime(b.top(), s, shared, a.top(), q, top, sum.common.value())
+  factors.products_stay_coprime(top, q, s)
+  factors.products_stay_coprime(top, q * s, left)
+}
