@@ -1,5 +1,6 @@
 // Decimal coefficients cost about what whole ones do, in a power, a composition or a division.
 import big { Integer }
+import random
 import ../polynomial { Polynomial }
 import ../rationals { Rational, Rationals }
 import ./timing { timed, timed_alike }
@@ -12,7 +13,50 @@ fn to_the(base: Int, exponent: Size) -> Rational {
   Rational.from_integer(Integer.from_int(base).pow(exponent))
 }
 
+fn drawn(edit rng: random.Rng, degree: Size) -> Polynomial<Rationals> {
+  Polynomial.from_ints(Rationals {}, List.filled_by(degree + 1, _ => rng.between(1, 100)))
+}
+
+// Tries each operation on whole numbers, and then on the same ones over a denominator. An answer is
+// checked at one point.
+fn try_a_drawn_denominator(seed: Int) {
+  var rng = random.new(seed)
+  (one, part) = (Rational(1), Rational(1, rng.between(100, 1000)))
+  (short, middling, long) = (drawn(edit rng, 2), drawn(edit rng, 300), drawn(edit rng, 700))
+  timed_alike("a power, in units of {part}", one, part, unit => {
+    p = short.scale(unit)
+    p.pow(400).evaluate(one) == Polynomial.new(Rationals {}, [p.evaluate(one)]).pow(400).leading()
+  })
+
+  timed_alike("a composition, in units of {part}", one, part, unit => {
+    (p, q) = (long.scale(unit), short.scale(unit))
+    p.compose(q).evaluate(one) == p.evaluate(q.evaluate(one))
+  })
+
+  timed_alike("a pseudo-division, in units of {part}", one, part, unit => {
+    (a, b) = (long.scale(unit), middling.scale(unit))
+    division = a.pseudo_div_rem(b)
+    division.quotient.evaluate(one).mul(b.evaluate(one)).add(division.remainder.evaluate(one))
+      == division.multiplier.mul(a.evaluate(one))
+  })
+
+  timed_alike("a division of one power by another, in units of {part}", one, part, unit => {
+    p = short.scale(unit)
+    division = p.pow(400).div_rem(p.pow(200))
+    division.quotient == p.pow(200) and division.remainder.is_zero()
+  })
+
+  // A quotient that's short shouldn't be worked out from powers of the leading coefficient.
+  (longest, lower) = (drawn(edit rng, 10_000), drawn(edit rng, 20).coefficients)
+  timed_alike("a division that comes out even", one, to_the(97, 20), lead => {
+    divisor = Polynomial.new(Rationals {}, lower + [lead])
+    longest.mul(divisor).div_rem(divisor).quotient == longest
+  })
+}
+
 fn main() {
+  for seed in 0..2 { try_a_drawn_denominator(seed) }
+
   (one, tenth) = (Rational(1), Rational(1, 10))
   p = Polynomial.from_ints(Rationals {}, List.filled_by(1001, k => k * k % 201 - 100))
   low_terms = List.filled_by(500, k => k * k * k % 201 - 100)
