@@ -25,15 +25,18 @@ pub spec fn is_ring<R: Ring>(ring: R) -> Bool {
 pub spec fn has_ring_laws<R: Ring>(ring: R) -> Bool {
   opaque
 
-  is_element(ring, ring.zero()) and is_element(ring, ring.one()) and every a: R.Element {
-    is_element(ring, ring.reduce(a)) and every b: R.Element {
-      every c: R.Element {
-        if is_element(ring, a) and is_element(ring, b) and is_element(ring, c) {
-          laws_hold(ring, a, b, c)
+  has_true_fraction_inverses(ring)
+    and is_element(ring, ring.zero())
+    and is_element(ring, ring.one())
+    and every a: R.Element {
+      is_element(ring, ring.reduce(a)) and every b: R.Element {
+        every c: R.Element {
+          if is_element(ring, a) and is_element(ring, b) and is_element(ring, c) {
+            laws_hold(ring, a, b, c)
+          }
         }
       }
     }
-  }
 }
 
 pub spec fn laws_hold<R: Ring>(ring: R, a: R.Element, b: R.Element, c: R.Element) -> Bool {
@@ -58,6 +61,17 @@ pub spec fn commutes<R: Ring>(ring: R) -> Bool {
   every a: R.Element {
     every b: R.Element {
       if is_element(ring, a) and is_element(ring, b) { ring.mul(a, b) == ring.mul(b, a) }
+    }
+  }
+}
+
+// This asks nothing of a ring that leaves fraction_inverse out.
+pub spec fn has_true_fraction_inverses<R: Ring>(ring: R) -> Bool {
+  opaque
+
+  every a: R.Element {
+    if is_element(ring, a) and ring.fraction_inverse(a) is some(b) {
+      commutes(ring) and is_element(ring, b) and ring.mul(b, a) == ring.one()
     }
   }
 }

@@ -5,9 +5,10 @@
 
 pub module
 
-part operations/division, operations/pseudo_division, operations/printing, operations/meaning
+part operations/division, operations/pseudo_division, operations/fractions, operations/printing
+part operations/meaning
 part proofs/arithmetic, proofs/composition, proofs/counting, proofs/gcd
-part proofs/theorems, proofs/division, proofs/pseudo_division, proofs/powers
+part proofs/theorems, proofs/division, proofs/pseudo_division, proofs/powers, proofs/fractions
 
 import ./laws { Extension }
 import ./operations/subresultants { Subresultants, without_content }
@@ -169,6 +170,11 @@ fn column<R: Ring>(ring: R, a: [R.Element], b: [R.Element], power: Size, first: 
 
 // Anything to the power 0 is one, even the zero polynomial.
 pub fn Polynomial.pow(self, exponent: Size) -> Polynomial<R> {
+  if exponent > 1 and @has_fractions() { return @pow_in_whole_numbers(exponent) }
+  @pow_by_squaring(exponent)
+}
+
+fn Polynomial.pow_by_squaring(self, exponent: Size) -> Polynomial<R> {
   var product = Polynomial.one(@ring), square = self, rest = exponent
   while rest > 0 {
     if rest % 2 == 1 { product = product.mul(square) }
@@ -198,6 +204,7 @@ pub fn Polynomial.evaluate(self, x: R.Element) -> R.Element {
 pub fn Polynomial.compose(self, inner: Polynomial<R>) -> Polynomial<R> {
   require @ring == inner.ring
 
+  if @is_composition_of_fractions(inner) { return @compose_in_whole_numbers(inner) }
   var value = Polynomial.zero(@ring)
   for c in reverse @coefficients { value = value.mul(inner).add(trimmed(@ring, [c])) }
   value

@@ -232,6 +232,11 @@ pub Rationals is Ring, CommutativeRing, RingWithInverses, IntegralDomain, Ordere
   fn inverse(self, a: Rational) -> Rational? { @one().div(a) }
   fn exact_quotient(self, a: Rational, b: Rational) -> Rational? { a.div(b) }
   fn is_negative(self, a: Rational) -> Bool { a.numerator.negative }
+  fn fraction_inverse(self, a: Rational) -> Rational? { @inverse(a) }
+
+  fn fraction_denominator(self, a: Rational) -> Rational? {
+    if a.is_whole() { none } else { Rational.from_integer(a.denominator) }
+  }
 
   // This is the numerators' greatest common factor, over the denominators' least common multiple.
   fn content(self, coefficients: [Rational]) -> Rational {

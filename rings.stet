@@ -25,6 +25,12 @@ pub trait Ring: Owned + Copy + Equal {
   // that you prefer. What a caller passes in goes through here first, so the other members are only
   // given such values, and have to return them too.
   reduce(self, a: Self.Element) -> Self.Element uses nothing { a }
+
+  // Replace these two only if your ring commutes and its elements are fractions, to make powers,
+  // compositions and division faster. The first returns a nonzero number that makes a whole when
+  // it multiplies it, or none if a is whole already. The second returns any nonzero a's inverse.
+  fraction_denominator(self, a: Self.Element) -> Self.Element? uses nothing { none }
+  fraction_inverse(self, a: Self.Element) -> Self.Element? uses nothing { none }
 }
 
 // A ring that can tell which of its elements have inverses. Division needs this.

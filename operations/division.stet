@@ -34,6 +34,11 @@ pub fn Polynomial.div_rem<R: RingWithInverses>(self, divisor: Polynomial<R>) -> 
 
   if divisor.is_zero() { fail DivisionByZero {} }
   inverse = @ring.inverse(divisor.leading()) else fail NotInvertible {}
+  if @is_long_division(divisor)
+      and (@has_fractions() or divisor.has_fractions() or is_fraction(@ring, inverse)) {
+    return @div_rem_in_whole_numbers(divisor, inverse)
+  }
+
   quotient = long_quotient(@ring, @coefficients, divisor.coefficients, inverse)
   Division { quotient: trimmed(@ring, quotient), remainder: @left_over(quotient, divisor) }
 }

@@ -32,9 +32,15 @@ pub fn Polynomial.pseudo_div_rem<R: CommutativeRing>(
   if divisor.is_zero() { fail DivisionByZero {} }
   steps = max(@coefficients.size - divisor.coefficients.size + 1, 0)
   powers = powers_of(@ring, divisor.leading(), steps)
+  multiplier = powers[steps]
+  if @is_long_division(divisor) and (@has_fractions() or divisor.has_fractions()) {
+    inverse = inverse_of_a_fraction(@ring, divisor.leading())
+    division = @scale(multiplier).div_rem_in_whole_numbers(divisor, inverse)
+    return PseudoDivision { multiplier, quotient: division.quotient, remainder: division.remainder }
+  }
+
   numerators = quotient_numerators(@ring, @coefficients, divisor.coefficients, powers)
   quotient = scaled_quotient(@ring, numerators, powers)
-  multiplier = powers[steps]
   PseudoDivision {
     multiplier,
     quotient: trimmed(@ring, quotient),

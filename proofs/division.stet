@@ -96,7 +96,7 @@ proof fn long_quotient_cancels<R: Ring>(
   }
 }
 
-// Both kinds of division end the same way, once they have a quotient that cancels the top.
+// Each kind of division ends the same way, once it has a quotient that cancels the top.
 proof fn left_over_completes<R: Ring>(
   dividend: Polynomial<R>,
   divisor: Polynomial<R>,
@@ -110,7 +110,13 @@ proof fn left_over_completes<R: Ring>(
   require dividend.is_well_formed(), divisor.is_well_formed(), divisor.ring == ring, b.size > 0
   require laws.are_elements(ring, quotient), a.size < quotient.size + b.size
   require every i in 0..quotient.size { cancels(ring, a, b, quotient, i) }
-  require remainder == dividend.left_over(quotient, divisor), short == trimmed(ring, quotient)
+  require short.ring == ring, short.coefficients.size <= quotient.size
+  require every k, c in quotient { term(ring, short.coefficients, k) == c }
+  require remainder.ring == ring, remainder.coefficients.size < b.size
+  require every k in 0..b.size - 1 {
+    term(ring, remainder.coefficients, k)
+      == ring.sub(term(ring, a, k), column_sum(ring, quotient, b, k, 0))
+  }
 
   claim is_division(ring, a, b, short, remainder)
 

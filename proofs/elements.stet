@@ -152,3 +152,30 @@ internal proof fn negative_of_a_sum<R: Ring>(ring: R, a: R.Element, b: R.Element
 
   cancel_a_summand(ring, ring.add(a, b), ring.add(ring.neg(a), ring.neg(b)))
 }
+
+internal proof fn use_a_fraction_inverse<R: Ring>(ring: R, a: R.Element) {
+  require is_ring(ring), is_element(ring, a)
+  claim if ring.fraction_inverse(a) is some(b) {
+    commutes(ring) and is_element(ring, b) and ring.mul(b, a) == ring.one()
+  }
+
+  prove has_true_fraction_inverses(ring)
+
+  unfold has_true_fraction_inverses(ring)
+}
+
+internal proof fn swap_middle_factors<R: Ring>(
+  ring: R,
+  a: R.Element,
+  b: R.Element,
+  c: R.Element,
+  d: R.Element,
+) {
+  require is_ring(ring), commutes(ring), is_element(ring, a), is_element(ring, b)
+  require is_element(ring, c), is_element(ring, d)
+  claim ring.mul(ring.mul(a, b), ring.mul(c, d)) == ring.mul(ring.mul(a, c), ring.mul(b, d))
+
+  use_laws(ring, ring.mul(a, b), c, d)
+  swap_last_factors(ring, a, b, c)
+  use_laws(ring, ring.mul(a, c), b, d)
+}

@@ -31,6 +31,9 @@ proof fn rationals_are_a_ring(field: Rationals) {
   require field.is_exact()
   claim laws.has_ring_laws(field)
 
+  products_and_signs_behave(field)
+  quotients_are_true(field)
+  prove laws.has_true_fraction_inverses(field)
   prove every a: Rational {
     every b: Rational {
       every c: Rational { laws.laws_hold(field, a, b, c) }

@@ -25,9 +25,16 @@ pub proof fn division_gives_back_the_dividend<R: RingWithInverses>(
 
   if dividend.div_rem(divisor) returns division
       and ring.inverse(divisor.leading()) is some(inverse) {
-    quotient = long_quotient(ring, a, b, inverse)
-    long_quotient_cancels(ring, a, b, inverse, quotient, 0)
-    left_over_completes(dividend, divisor, quotient, division.remainder, division.quotient)
+    if dividend.is_long_division(divisor)
+        and (dividend.has_fractions() or divisor.has_fractions() or is_fraction(ring, inverse)) {
+      div_rem_in_whole_numbers_is_right(dividend, divisor, inverse)
+    } else {
+      quotient = long_quotient(ring, a, b, inverse)
+      long_quotient_cancels(ring, a, b, inverse, quotient, 0)
+      left_over_completes(dividend, divisor, quotient, division.remainder, division.quotient)
+    }
+
+    prove is_division(ring, a, b, division.quotient, division.remainder)
     mul_is_right(division.quotient, divisor)
     if division.quotient.mul(divisor) returns product { add_is_right(product, division.remainder) }
   }
@@ -63,14 +70,23 @@ pub proof fn pseudo_division_gives_back_the_scaled_dividend<R: CommutativeRing>(
 
   if dividend.pseudo_div_rem(divisor) returns division {
     steps = max(a.size - b.size + 1, 0)
-    powers = powers_of(ring, divisor.leading(), steps)
-    numerators = quotient_numerators(ring, a, b, powers)
-    quotient = scaled_quotient(ring, numerators, powers)
     multiple = dividend.scale(division.multiplier)
     raised_is_element(ring, divisor.leading(), steps)
     scale_is_right(dividend, division.multiplier)
-    pseudo_quotient_cancels(ring, a, b, powers, numerators, quotient, multiple.coefficients, 0)
-    left_over_completes(multiple, divisor, quotient, division.remainder, division.quotient)
+    if dividend.is_long_division(divisor)
+        and (dividend.has_fractions() or divisor.has_fractions()) {
+      laws.use_a_fraction_inverse(ring, at(ring, b, b.size - 1))
+      inverse = inverse_of_a_fraction(ring, divisor.leading())
+      div_rem_in_whole_numbers_is_right(multiple, divisor, inverse)
+    } else {
+      powers = powers_of(ring, divisor.leading(), steps)
+      numerators = quotient_numerators(ring, a, b, powers)
+      quotient = scaled_quotient(ring, numerators, powers)
+      pseudo_quotient_cancels(ring, a, b, powers, numerators, quotient, multiple.coefficients, 0)
+      left_over_completes(multiple, divisor, quotient, division.remainder, division.quotient)
+    }
+
+    prove is_division(ring, multiple.coefficients, b, division.quotient, division.remainder)
     mul_is_right(division.quotient, divisor)
     if division.quotient.mul(divisor) returns product { add_is_right(product, division.remainder) }
   }

@@ -155,3 +155,21 @@ internal proof fn first_powers<R: Ring>(ring: R, a: [R.Element]) {
   require is_polynomial(ring, a)
   claim power(ring, a, 0) == constant(ring, ring.one()) and power(ring, a, 1) == a
 }
+
+internal proof fn power_of_a_product<R: Ring>(ring: R, a: [R.Element], b: [R.Element], n: Int) {
+  require laws.commutes(ring), is_polynomial(ring, a), is_polynomial(ring, b), n >= 0
+  decreases n
+  claim power(ring, times(ring, a, b), n) == times(ring, power(ring, a, n), power(ring, b, n))
+
+  if n == 0 {
+    times_one(ring, constant(ring, ring.one()))
+  } else {
+    (of_a, of_b) = (power(ring, a, n - 1), power(ring, b, n - 1))
+    power_of_a_product(ring, a, b, n - 1)
+    times_associates(ring, of_a, of_b, times(ring, a, b))
+    times_associates(ring, of_b, a, b)
+    times_commutes(ring, of_b, a)
+    times_associates(ring, a, of_b, b)
+    times_associates(ring, of_a, a, times(ring, of_b, b))
+  }
+}

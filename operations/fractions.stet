@@ -1,0 +1,126 @@
+// Powers, compositions and division, for a ring that says what its denominators are. Reducing a
+// long fraction costs as much as dozens of multiplications. So these work in whole numbers, and
+// only reduce each coefficient of the answer.
+
+part of polynomial
+
+// A number that makes some fractions whole, and its inverse, which turns them back.
+data Denominator<R: Ring> { value: R.Element, inverse: R.Element }
+
+fn Denominator.new(ring: R, number: R.Element) -> Denominator<R> {
+  value = ring.reduce(number)
+  Denominator { value, inverse: inverse_of_a_fraction(ring, value) }
+}
+
+fn inverse_of_a_fraction<R: Ring>(ring: R, a: R.Element) -> R.Element {
+  ring.fraction_inverse(a) else panic("a ring that gives denominators has to give inverses too")
+}
+
+fn is_fraction<R: Ring>(ring: R, a: R.Element) -> Bool { ring.fraction_denominator(a) is not none }
+
+fn Polynomial.has_fractions(self) -> Bool { @coefficients.any(c => is_fraction(@ring, c)) }
+
+// Returns the coefficients' least common denominator.
+fn Polynomial.denominator(self) -> Denominator<R> {
+  var common = @ring.one()
+  for c in @coefficients {
+    if @ring.fraction_denominator(@ring.mul(common, c)) is some(more) {
+      common = @ring.mul(@ring.reduce(more), common)
+    }
+  }
+
+  Denominator.new(@ring, common)
+}
+
+fn Polynomial.pow_in_whole_numbers(self, exponent: Size) -> Polynomial<R> {
+  below = @denominator()
+  unit = Polynomial.new(@ring, [below.inverse]).pow_by_squaring(exponent)
+  unit.mul(@scale(below.value).pow_by_squaring(exponent))
+}
+
+// If the outer polynomial is a line, or the inner one a constant, clearing them doesn't pay.
+fn Polynomial.is_composition_of_fractions(self, inner: Polynomial<R>) -> Bool {
+  @coefficients.size > 2
+    and inner.coefficients.size > 1
+    and (@has_fractions() or inner.has_fractions())
+}
+
+fn Polynomial.compose_in_whole_numbers(self, inner: Polynomial<R>) -> Polynomial<R> {
+  below = inner.denominator()
+  whole_inner = inner.scale(below.value)
+
+  // This is Horner's rule, with each value multiplied by weight.
+  var value = Polynomial.zero(@ring), weight = @denominator().value
+  for c in reverse @coefficients {
+    weight = @ring.mul(below.value, weight)
+    value = value.mul(whole_inner).add(Polynomial.new(@ring, [@ring.mul(weight, c)]))
+  }
+
+  value.scale(inverse_of_a_fraction(@ring, weight))
+}
+
+// Whether a division adds up enough products for each coefficient to make clearing them pay.
+fn Polynomial.is_long_division(self, divisor: Polynomial<R>) -> Bool {
+  min(@coefficients.size - divisor.coefficients.size, divisor.coefficients.size) >= 16
+}
+
+// inverse is that of the divisor's leading coefficient.
+fn Polynomial.div_rem_in_whole_numbers(
+  self,
+  divisor: Polynomial<R>,
+  inverse: R.Element,
+) -> Division<R> {
+  require divisor.coefficients.size > 1
+
+  claim result.remainder.coefficients.size < divisor.coefficients.size
+
+  (ring, degree) = (@ring, divisor.coefficients.size - 1)
+  var products = Products.new(divisor)
+  var quotient = List.filled(max(@coefficients.size - degree, 0), ring.zero())
+  for i in reverse 0..quotient.size {
+    missing = ring.sub(@coefficients[i + degree], products.coefficient(ring, degree - 1))
+    quotient[i] = ring.mul(missing, inverse)
+    products.bring_down(ring, quotient[i])
+  }
+
+  left = List.filled_by(degree, k => ring.sub(@coefficient(k), products.coefficient(ring, k)))
+  Division { quotient: Polynomial.new(ring, quotient), remainder: Polynomial.new(ring, left) }
+}
+
+// The part of a quotient that's been found, times the divisor, in the powers below the divisor's
+// degree. Both are kept as whole numbers over a denominator. The quotient's only grows when it has
+// to, so unlike in pseudo-division, a quotient of short numbers stays cheap.
+type Products<R: Ring> {
+  divisor: List<R.Element>,
+  divisor_unit: R.Element,
+  // Just the lowest terms, since no others reach those powers.
+  quotient: List<R.Element>,
+  quotient_denominator: Denominator<R>,
+}
+
+fn Products.new(divisor: Polynomial<R>) -> Products<R> {
+  (ring, below) = (divisor.ring, divisor.denominator())
+  Products {
+    divisor: divisor.coefficients.map(c => ring.mul(below.value, c)),
+    divisor_unit: below.inverse,
+    quotient: [],
+    quotient_denominator: Denominator.new(ring, ring.one()),
+  }
+}
+
+fn Products.coefficient(self, ring: R, power: Size) -> R.Element {
+  unit = ring.mul(@quotient_denominator.inverse, @divisor_unit)
+  ring.mul(unit, column(ring, @quotient, @divisor, power, 0))
+}
+
+// Multiplies the quotient by x, and adds next.
+fn Products.bring_down(edit self, ring: R, next: R.Element) {
+  if ring.fraction_denominator(ring.mul(@quotient_denominator.value, next)) is some(found) {
+    more = ring.reduce(found)
+    @quotient = @quotient.map(c => ring.mul(more, c))
+    @quotient_denominator = Denominator.new(ring, ring.mul(more, @quotient_denominator.value))
+  }
+
+  @quotient.insert(0, ring.mul(@quotient_denominator.value, next))
+  if @quotient.size >= @divisor.size { _ = @quotient.pop() }
+}

@@ -1,0 +1,330 @@
+// Working in whole numbers gives the textbook's answers, whatever a ring gives for denominators.
+
+part of polynomial
+
+spec fn Denominator.is_true(self, ring: R) -> Bool {
+  laws.commutes(ring)
+    and laws.is_element(ring, @value)
+    and laws.is_element(ring, @inverse)
+    and ring.mul(@inverse, @value) == ring.one()
+}
+
+proof fn a_new_denominator_is_true<R: Ring>(ring: R, number: R.Element) {
+  require laws.is_ring(ring)
+  claim if Denominator<R>.new(ring, number) returns below {
+    below.is_true(ring) and below.value == ring.reduce(number)
+  }
+
+  laws.use_a_fraction_inverse(ring, ring.reduce(number))
+}
+
+proof fn the_denominator_is_true<R: Ring>(p: Polynomial<R>) {
+  require p.is_well_formed()
+  claim if p.denominator() returns below { below.is_true(p.ring) }
+
+  if p.denominator() returns below { laws.use_a_fraction_inverse(p.ring, below.value) }
+}
+
+proof fn a_new_constant<R: Ring>(ring: R, c: R.Element) {
+  require laws.is_ring(ring), laws.is_element(ring, c)
+  claim if Polynomial.new(ring, [c]) returns p { p.is_exactly(ring, constant(ring, c)) }
+
+  if Polynomial.new(ring, [c]) returns p { has_these_terms(p, [c]) }
+  unfold constant(ring, c)
+}
+
+proof fn pow_in_whole_numbers_is_right<R: Ring>(p: Polynomial<R>, exponent: Size) {
+  spec (ring, a) = (p.ring, p.coefficients)
+
+  require p.is_well_formed()
+
+  claim if p.pow_in_whole_numbers(exponent) returns found {
+    found.is_exactly(ring, textbook.power(ring, a, exponent))
+  }
+
+  if p.pow_in_whole_numbers(exponent) returns _ {
+    below = p.denominator()
+    the_denominator_is_true(p)
+    (unit, whole) = (Polynomial.new(ring, [below.inverse]), p.scale(below.value))
+    a_new_constant(ring, below.inverse)
+    scale_is_right(p, below.value)
+    squaring_is_right(unit, exponent)
+    squaring_is_right(whole, exponent)
+    mul_is_right(unit.pow_by_squaring(exponent), whole.pow_by_squaring(exponent))
+    textbook.constant_times(ring, below.inverse, whole.coefficients)
+    textbook.scaling_twice(ring, below.inverse, below.value, a)
+    textbook.power_of_a_product(ring, unit.coefficients, whole.coefficients, exponent)
+  }
+}
+
+proof fn compose_in_whole_numbers_is_right<R: Ring>(p: Polynomial<R>, inner: Polynomial<R>) {
+  spec (ring, size) = (p.ring, p.coefficients.size)
+  spec wanted = textbook.composed(ring, p.coefficients, inner.coefficients, 0)
+
+  require p.is_well_formed(), inner.is_well_formed(), ring == inner.ring
+
+  claim if p.compose_in_whole_numbers(inner) returns found { found.is_exactly(ring, wanted) }
+
+  if p.compose_in_whole_numbers(inner) returns _ {
+    value = Polynomial.compose_in_whole_numbers<R>.given(p, inner).after(size).value
+    factor = Polynomial.compose_in_whole_numbers<R>.given(p, inner).after(size).weight
+    weighted_passes(p, inner, size)
+    textbook.times_one(ring, value.coefficients)
+    laws.use_a_fraction_inverse(ring, factor)
+    inverse = inverse_of_a_fraction(ring, factor)
+    scale_is_right(value, inverse)
+    textbook.scaling_twice(ring, inverse, factor, wanted)
+  }
+}
+
+// This is composing_passes again, with a factor on one side.
+proof fn weighted_passes<R: Ring>(p: Polynomial<R>, inner: Polynomial<R>, n: Int) {
+  spec value = Polynomial.compose_in_whole_numbers<R>.given(p, inner).after(n).value
+  spec factor = Polynomial.compose_in_whole_numbers<R>.given(p, inner).after(n).weight
+  spec (ring, b, first) = (p.ring, inner.coefficients, p.coefficients.size - n)
+  spec wanted = textbook.composed(ring, p.coefficients, b, first)
+
+  require p.is_well_formed(), inner.is_well_formed(), ring == inner.ring
+  require 0 <= n <= p.coefficients.size,
+    Polynomial.compose_in_whole_numbers<R>.given(p, inner).reaches(n)
+  decreases n
+
+  claim value.ring == ring and value.is_well_formed() and laws.is_element(ring, factor)
+  claim is_polynomial(ring, wanted)
+  claim times(ring, value.coefficients, textbook.power(ring, b, first))
+    == scaled(ring, factor, wanted)
+
+  zero_and_one_are_right(ring)
+  the_denominator_is_true(p)
+  the_denominator_is_true(inner)
+  if n > 0 {
+    weighted_passes(p, inner, n - 1)
+    before = Polynomial.compose_in_whole_numbers<R>.given(p, inner).after(n - 1).value
+    old_factor = Polynomial.compose_in_whole_numbers<R>.given(p, inner).after(n - 1).weight
+    (c, more) = (at(ring, p.coefficients, first), inner.denominator().value)
+    scale_is_right(inner, more)
+    (product, lowest) = (before.mul(inner.scale(more)), Polynomial.new(ring, [ring.mul(factor, c)]))
+    prove factor == ring.mul(more, old_factor) and value == product.add(lowest)
+    mul_is_right(before, inner.scale(more))
+    a_new_constant(ring, ring.mul(factor, c))
+    add_is_right(product, lowest)
+    higher = textbook.composed(ring, p.coefficients, b, first + 1)
+    a_weighted_step(ring, before.coefficients, b, higher, old_factor, more, c, first)
+  }
+}
+
+proof fn a_weighted_step<R: Ring>(
+  ring: R,
+  value: [R.Element],
+  b: [R.Element],
+  higher: [R.Element],
+  factor: R.Element,
+  more: R.Element,
+  c: R.Element,
+  first: Int,
+) {
+  spec (both, lacking) = (ring.mul(more, factor), textbook.power(ring, b, first))
+  spec (product, lowest) =
+    (times(ring, value, scaled(ring, more, b)), constant(ring, ring.mul(both, c)))
+
+  require laws.commutes(ring), is_polynomial(ring, value), is_polynomial(ring, b)
+  require is_polynomial(ring, higher), first >= 0
+  require laws.is_element(ring, factor), laws.is_element(ring, more), laws.is_element(ring, c)
+  require times(ring, value, textbook.power(ring, b, first + 1)) == scaled(ring, factor, higher)
+
+  claim times(ring, plus(ring, product, lowest), lacking)
+    == scaled(ring, both, plus(ring, higher, scaled(ring, c, lacking)))
+
+  textbook.times_commutes(ring, value, scaled(ring, more, b))
+  textbook.scaled_times(ring, more, b, value)
+  textbook.times_commutes(ring, b, value)
+  textbook.scaled_times(ring, more, times(ring, value, b), lacking)
+  textbook.times_associates(ring, value, b, lacking)
+  textbook.first_powers(ring, b)
+  textbook.powers_multiply(ring, b, 1, first)
+  textbook.scaling_twice(ring, more, factor, higher)
+  prove times(ring, product, lacking) == scaled(ring, both, higher)
+
+  textbook.sum_times(ring, product, lowest, lacking)
+  textbook.constant_times(ring, ring.mul(both, c), lacking)
+  textbook.scaling_twice(ring, both, c, lacking)
+  textbook.scaling_a_sum(ring, both, higher, scaled(ring, c, lacking))
+}
+
+// The record is true of this divisor, and of this quotient's terms from first up.
+spec fn Products.is_of(self, ring: R, q: [R.Element], first: Int, b: [R.Element]) -> Bool {
+  laws.is_ring(ring)
+    and @quotient_denominator.is_true(ring)
+    and laws.is_element(ring, @divisor_unit)
+    and b.size > 1
+    and @divisor.size == b.size
+    and 0 <= first <= q.size
+    and @quotient.size == min(b.size - 1, q.size - first)
+    and (every k, c in @divisor {
+      laws.is_element(ring, c) and ring.mul(@divisor_unit, c) == b[k]
+    })
+    and every j, c in @quotient {
+      laws.is_element(ring, q[first + j])
+        and c == ring.mul(@quotient_denominator.value, q[first + j])
+    }
+}
+
+proof fn new_products_are_true<R: Ring>(divisor: Polynomial<R>, q: [R.Element]) {
+  spec (ring, b) = (divisor.ring, divisor.coefficients)
+
+  require divisor.is_well_formed(), b.size > 1
+
+  claim if Products.new(divisor) returns products { products.is_of(ring, q, q.size, b) }
+
+  the_denominator_is_true(divisor)
+  a_new_denominator_is_true(ring, ring.one())
+  if Products.new(divisor) returns products {
+    below = divisor.denominator()
+    prove every k, c in products.divisor {
+      laws.is_element(ring, c) and ring.mul(below.inverse, c) == b[k]
+    } by {
+      laws.use_laws(ring, below.inverse, below.value, at(ring, b, k))
+    }
+  }
+}
+
+proof fn a_whole_column_is_right<R: Ring>(
+  ring: R,
+  products: Products<R>,
+  q: [R.Element],
+  first: Int,
+  b: [R.Element],
+  power: Int,
+  j: Int,
+) {
+  spec below = products.quotient_denominator
+  spec unit = ring.mul(below.inverse, products.divisor_unit)
+  spec sum = column_sum(ring, products.quotient, products.divisor, power, j)
+
+  require products.is_of(ring, q, first, b), 0 <= power < b.size - 1, j >= 0
+  decreases max(b.size - j, 0)
+
+  claim laws.is_element(ring, sum)
+  claim ring.mul(unit, sum) == column_sum(ring, q, b, first + power, first + j)
+
+  if j < products.quotient.size and j <= power {
+    a_whole_column_is_right(ring, products, q, first, b, power, j + 1)
+    (left, right) = (products.quotient[j], products.divisor[power - j])
+    higher = column_sum(ring, products.quotient, products.divisor, power, j + 1)
+    laws.use_laws(ring, below.inverse, below.value, q[first + j])
+    laws.swap_middle_factors(ring, below.inverse, products.divisor_unit, left, right)
+    laws.use_laws(ring, unit, higher, ring.mul(left, right))
+  }
+}
+
+// A proof can't make a call that edits, so it calls this instead of bring_down.
+fn Products.brought_down(self, ring: R, next: R.Element) -> Products<R> {
+  var products = self
+  products.bring_down(ring, next)
+  products
+}
+
+proof fn bringing_down_keeps_it_true<R: Ring>(
+  ring: R,
+  products: Products<R>,
+  q: [R.Element],
+  i: Int,
+  b: [R.Element],
+) {
+  require 0 <= i < q.size, products.is_of(ring, q, i + 1, b), laws.is_element(ring, q[i])
+  claim if products.brought_down(ring, q[i]) returns next { next.is_of(ring, q, i, b) }
+
+  below = products.quotient_denominator.value
+  if products.brought_down(ring, q[i]) returns next
+      and ring.fraction_denominator(ring.mul(below, q[i])) is some(found) {
+    more = ring.reduce(found)
+    a_new_denominator_is_true(ring, ring.mul(more, below))
+    prove every j in 1..next.quotient.size {
+      next.quotient[j] == ring.mul(ring.mul(more, below), q[i + j])
+    } by {
+      prove next.quotient[j] == ring.mul(more, products.quotient[j - 1])
+      laws.use_laws(ring, more, below, q[i + j])
+    }
+  }
+}
+
+// Each pass finds the term that long division would.
+proof fn whole_division_passes<R: Ring>(
+  dividend: Polynomial<R>,
+  divisor: Polynomial<R>,
+  inverse: R.Element,
+  n: Int,
+) {
+  spec (ring, a, b) = (dividend.ring, dividend.coefficients, divisor.coefficients)
+  spec size = max(a.size - b.size + 1, 0)
+  spec q =
+    Polynomial.div_rem_in_whole_numbers<R>.given(dividend, divisor, inverse).after(n).quotient
+  spec products =
+    Polynomial.div_rem_in_whole_numbers<R>.given(dividend, divisor, inverse).after(n).products
+
+  require dividend.is_well_formed(), divisor.is_well_formed(), divisor.ring == ring, b.size > 1
+  require laws.is_element(ring, inverse), 0 <= n <= size
+  require Polynomial.div_rem_in_whole_numbers<R>.given(dividend, divisor, inverse).reaches(n)
+  decreases n
+
+  claim q.size == size and products.is_of(ring, q, size - n, b)
+  claim every j in size - n..size { q[j] == quotient_term(ring, a, b, inverse, q, j) }
+
+  if n == 0 {
+    new_products_are_true(divisor, q)
+  } else {
+    whole_division_passes(dividend, divisor, inverse, n - 1)
+    old_q =
+      Polynomial.div_rem_in_whole_numbers<R>.given(dividend, divisor, inverse).after(n - 1).quotient
+    before =
+      Polynomial.div_rem_in_whole_numbers<R>.given(dividend, divisor, inverse).after(n - 1).products
+    (i, degree) = (size - n, b.size - 1)
+    a_whole_column_is_right(ring, before, old_q, i + 1, b, degree - 1, 0)
+    prove q[i] == quotient_term(ring, a, b, inverse, old_q, i) and laws.is_element(ring, q[i])
+    prove every j in i..size {
+      quotient_term(ring, a, b, inverse, q, j) == quotient_term(ring, a, b, inverse, old_q, j)
+    } by {
+      column_ignores_lower(ring, old_q, q, b, j + degree, j + 1)
+    }
+
+    prove before.is_of(ring, q, i + 1, b)
+    bringing_down_keeps_it_true(ring, before, q, i, b)
+    prove before.brought_down(ring, q[i]) returns _
+  }
+}
+
+proof fn div_rem_in_whole_numbers_is_right<R: Ring>(
+  dividend: Polynomial<R>,
+  divisor: Polynomial<R>,
+  inverse: R.Element,
+) {
+  spec (ring, a, b) = (dividend.ring, dividend.coefficients, divisor.coefficients)
+  spec size = max(a.size - b.size + 1, 0)
+
+  require dividend.is_well_formed(), divisor.is_well_formed(), divisor.ring == ring, b.size > 1
+  require laws.is_element(ring, inverse), ring.mul(inverse, divisor.leading()) == ring.one()
+
+  claim if dividend.div_rem_in_whole_numbers(divisor, inverse) returns division {
+    is_division(ring, a, b, division.quotient, division.remainder)
+  }
+
+  if dividend.div_rem_in_whole_numbers(divisor, inverse) returns division {
+    q = Polynomial.div_rem_in_whole_numbers<R>.given(dividend, divisor, inverse)
+      .after(size).quotient
+    products =
+      Polynomial.div_rem_in_whole_numbers<R>.given(dividend, divisor, inverse).after(size).products
+    whole_division_passes(dividend, divisor, inverse, size)
+    unfold is_polynomial(ring, a)
+    unfold is_polynomial(ring, b)
+    long_quotient_cancels(ring, a, b, inverse, q, 0)
+    prove every k in 0..b.size - 1 {
+      term(ring, division.remainder.coefficients, k)
+        == ring.sub(term(ring, a, k), column_sum(ring, q, b, k, 0))
+    } by {
+      a_whole_column_is_right(ring, products, q, 0, b, k, 0)
+      prove laws.is_element(ring, at(ring, a, k))
+    }
+
+    left_over_completes(dividend, divisor, q, division.remainder, division.quotient)
+  }
+}

@@ -1,0 +1,42 @@
+// The rationals give their denominators, and the awkward field doesn't, so it goes the plain way.
+import ../polynomial { Polynomial }
+import ../rationals { Rational, Rationals }
+import ./awkward { awkward }
+import ./helpers { Fractions, Small, SmallModulus, as_rationals, over_rationals }
+
+test "a power in whole numbers is the plain one" (coefficients: Fractions) {
+  (p, exponent) = (over_rationals(coefficients), each(0, 1, 2, 7))
+  expect awkward(p.pow(exponent)) == awkward(p).pow(exponent)
+}
+
+test "so is a composition" (outer: Fractions, inner: Fractions) {
+  (p, q) = (over_rationals(outer), over_rationals(inner))
+  expect awkward(p.compose(q)) == awkward(p).compose(awkward(q))
+}
+
+// Returns a polynomial of this degree, in which the terms come round again and again.
+fn repeating(
+  terms: [(Small, SmallModulus)],
+  degree: Size,
+  lead: Rational,
+) -> Polynomial<Rationals> {
+  numbers = as_rationals(terms) + [Rational(0)]
+  Polynomial.new(Rationals {}, List.filled_by(degree, k => numbers[k % numbers.size]) + [lead])
+}
+
+test "and each kind of division, whether the quotient is longer or shorter than the divisor" (
+  dividend: Fractions,
+  divisor: Fractions,
+) {
+  (high, low) = each((31, 15), (45, 16), (42, 25))
+  a = repeating(dividend, high, Rational(5))
+  b = repeating(divisor, low, each(Rational(1), Rational(-6), Rational(7, 10)))
+
+  (found, plain) = (a.div_rem(b), awkward(a).div_rem(awkward(b)))
+  expect awkward(found.quotient) == plain.quotient and awkward(found.remainder) == plain.remainder
+
+  (pseudo, plain_pseudo) = (a.pseudo_div_rem(b), awkward(a).pseudo_div_rem(awkward(b)))
+  expect pseudo.multiplier == plain_pseudo.multiplier.value
+  expect awkward(pseudo.quotient) == plain_pseudo.quotient
+  expect awkward(pseudo.remainder) == plain_pseudo.remainder
+}
