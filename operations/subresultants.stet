@@ -4,6 +4,10 @@
 // alone would double in length at each step, but they're known to have a large constant factor, and
 // dividing that out leaves coefficients that grow only linearly. Knuth gives the method as
 // Algorithm 4.6.1 C, where lead and scale are called g and h.
+//
+// That factor is a power as high as the gap between the degrees, which is wide for polynomials of
+// very few terms. So for those, a step takes the ordinary remainder if the ring allows it, and the
+// sequence starts afresh from there.
 
 part proofs/subresultants, proofs/pseudo_remainders
 
@@ -48,6 +52,13 @@ pub fn Subresultants.advance(edit self) -> Step<R> {
     return Step { numerator: @previous.leading(), denominator: ring.one() }
   }
 
+  if @inverse_for_few_terms() is some(inverse) {
+    (multiplier, remainder) = pseudo_remainder(@previous, @current.scale(inverse))
+    content = nonzero_content(remainder)
+    self = Subresultants.new(@current, without_factor(remainder, content))
+    return Step { numerator: multiplier, denominator: content }
+  }
+
   gap = @previous.coefficients.size - @current.coefficients.size
   (multiplier, remainder) = pseudo_remainder(@previous, @current)
   known_factor = ring.mul(@lead, power(ring, @scale, gap))
@@ -60,6 +71,23 @@ pub fn Subresultants.advance(edit self) -> Step<R> {
 
   @previous = replace(edit @current, next)
   Step { numerator: multiplier, denominator: known_factor }
+}
+
+// Returns the inverse of current's leading coefficient, if the next step should divide by that.
+// Dividing by two terms leaves no more terms than the dividend has, so few fractions are reduced.
+fn Subresultants.inverse_for_few_terms(self) -> R.Element? {
+  (ring, lead) = (@current.ring, @current.leading())
+  if @previous.coefficients.size - @current.coefficients.size <= 1 { return none }
+  if term_count(@previous) > 3 or term_count(@current) > 2 { return none }
+
+  // The powers of these don't grow.
+  if lead == ring.one() or lead == ring.neg(ring.one()) { return none }
+  inverse_of(ring, lead)
+}
+
+pub fn term_count<R: IntegralDomain>(p: Polynomial<R>) -> Int {
+  zero = p.ring.zero()
+  p.coefficients.count(c => c != zero)
 }
 
 // Returns the multiplier and the remainder that pseudo_div_rem would. It keeps no quotient, whose
@@ -106,9 +134,14 @@ fn brought_down<R: IntegralDomain>(
 // subresultants of whole numbers are whole, so after this no fraction has to be reduced.
 pub fn without_content<R: IntegralDomain>(p: Polynomial<R>) -> Polynomial<R> {
   if p.is_zero() { return p }
+  without_factor(p, nonzero_content(p))
+}
+
+fn nonzero_content<R: IntegralDomain>(p: Polynomial<R>) -> R.Element {
+  if p.is_zero() { return p.ring.one() }
   content = p.ring.reduce(p.ring.content(p.coefficients))
   if content == p.ring.zero() { panic("a nonzero polynomial's content isn't zero") }
-  without_factor(p, content)
+  content
 }
 
 fn without_factor<R: IntegralDomain>(p: Polynomial<R>, factor: R.Element) -> Polynomial<R> {

@@ -172,7 +172,12 @@ pub proof fn clearing_keeps_the_divisors<R: IntegralDomain, K: Extension<R>>(
 // What the next step takes away, as a multiple of current.
 spec fn Subresultants.next_quotient(self) -> [R.Element] {
   if @current.degree() == 0 { return @previous.coefficients }
-  quotient_after(@previous, @current, @previous.coefficients.size - @current.coefficients.size + 1)
+  steps = @previous.coefficients.size - @current.coefficients.size + 1
+  if @inverse_for_few_terms() is some(inverse) {
+    return scaled(@current.ring, inverse, quotient_after(@previous, @current.scale(inverse), steps))
+  }
+
+  quotient_after(@previous, @current, steps)
 }
 
 // numerator * previous is a multiple of current, plus denominator * the new member.
@@ -202,12 +207,27 @@ pub proof fn advance_takes_a_remainder<R: IntegralDomain>(ring: R, sequence: Sub
     textbook.times_commutes(ring, a.coefficients, b.coefficients)
     textbook.constant_times(ring, b.leading(), a.coefficients)
   } else if sequence.advanced() returns (_, step) {
-    gap = a.coefficients.size - b.coefficients.size
-    powers_are_nonzero(ring, b.leading(), gap)
-    powers_are_nonzero(ring, sequence.scale, gap - 1)
-    powers_are_nonzero(ring, sequence.scale, gap)
-    pseudo_remainder_is_right(a, b)
-    without_factor_divides(pseudo_remainder(a, b).1, step.denominator)
+    if sequence.inverse_for_few_terms() is some(inverse) {
+      monic = b.scale(inverse)
+      polynomial.scale_is_right(b, inverse)
+      prove at(ring, monic.coefficients, b.coefficients.size - 1) == ring.one()
+      pseudo_remainder_is_right(a, monic)
+      without_factor_divides(pseudo_remainder(a, monic).1, step.denominator)
+
+      // The inverse moves from the divisor to the quotient.
+      of_monic = quotient_after(a, monic, a.coefficients.size - b.coefficients.size + 1)
+      textbook.times_commutes(ring, of_monic, monic.coefficients)
+      textbook.scaled_times(ring, inverse, b.coefficients, of_monic)
+      textbook.times_commutes(ring, b.coefficients, of_monic)
+      textbook.scaled_times(ring, inverse, of_monic, b.coefficients)
+    } else {
+      gap = a.coefficients.size - b.coefficients.size
+      powers_are_nonzero(ring, b.leading(), gap)
+      powers_are_nonzero(ring, sequence.scale, gap - 1)
+      powers_are_nonzero(ring, sequence.scale, gap)
+      pseudo_remainder_is_right(a, b)
+      without_factor_divides(pseudo_remainder(a, b).1, step.denominator)
+    }
   }
 }
 
