@@ -2,12 +2,13 @@
 
 pub module
 
-part operations/ranges, operations/questions, operations/grid
+part operations/ranges, operations/descartes, operations/questions, operations/grid
 part proofs/isolation, proofs/narrowing, proofs/root_bound, proofs/ranges, proofs/questions
 part proofs/floor, proofs/grid
 
 import ./laws { Extension, is_at_most, is_below, is_element }
 import ./operations/sturm { SturmChain }
+import ./operations/subresultants { term_count, without_content }
 import ./polynomial { Polynomial }
 import ./rings { OrderedField }
 import ./textbook { are_reals_for, is_root, is_whole }
@@ -64,7 +65,9 @@ fn search<F: OrderedField>(p: Polynomial<F>, range: Range<F>) -> List<Root<F>> {
   while pending.pop() is some(span) {
     is_outside = range.starts_after(field, span.high.at) or range.ends_before(field, span.low.at)
     count = if is_outside { 0 } else { span.low.sign_changes - span.high.sign_changes }
-    if count == 1 and only_root(square_free, repeats, span).within(range) is some(found) {
+    if count == 1
+        and only_root(square_free, repeats, span.low.at, span.high.at).within(range)
+          is some(found) {
       var root = found
 
       // Neighboring spans share an end. This root is above it, so halving soon leaves it behind.
@@ -139,14 +142,15 @@ pub spec fn Root.brackets_a_root(self) -> Bool {
   (@low == @high and at_low == 0) or (at_low * at_high == -1 and at_high == @sign_at_high)
 }
 
+// There has to be just one root that's above start and at most high.
 fn only_root<F: OrderedField>(
   square_free: Frozen<Polynomial<F>>,
   repeats: Frozen<Polynomial<F>>,
-  span: Span<F>,
+  start: F.Element,
+  high: F.Element,
 ) -> Root<F> {
-  high = span.high.at
   sign_at_high = square_free.ring.sign(square_free.evaluate(high))
-  low = if sign_at_high == 0 { high } else { span.low.at }
+  low = if sign_at_high == 0 { high } else { start }
   Root { low, high, square_free, sign_at_high, repeats }
 }
 

@@ -31,7 +31,14 @@ pub fn isolate_roots_in<F: OrderedField>(
   if p.is_zero() { fail ZeroPolynomial {} }
   range = Range { low: low.reduced(p.ring), high: high.reduced(p.ring) }
   if range.is_reversed(p.ring) { fail ReversedRange {} }
-  search(p, range)
+  roots_in(p, range)
+}
+
+fn roots_in<F: OrderedField>(p: Polynomial<F>, range: Range<F>) -> List<Root<F>> {
+  require not p.is_zero()
+
+  lowered = for_descartes_rule(p, range) else return search(p, range)
+  if root_above_zero(lowered, range) is some(root) { [root] } else { [] }
 }
 
 // Returns where the end is, whether or not it's included.

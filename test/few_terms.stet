@@ -81,4 +81,14 @@ fn main() {
     roots = isolate_roots_in(p, :included(Rational(1)), :included(Rational(2)))
     roots.size == 1 and roots[0].multiplicity() == 1 and is_in_cell(roots[0], 1_000_280)
   })
+
+  // The signs change just once here too, but narrowing shouldn't pay for the repeated factor.
+  for factor in [with_terms([(1, 1)]), with_terms([(1, 1), (1, 0)])] {
+    timed_alike("narrow a root above zero, beside ({factor})^1000", 8, 600, bits => {
+      p = factor.pow(1000).mul(with_terms([(1, 2), (-2, 0)]))
+      width = Rational.from_float(0.5.powi(bits)) else panic("it's finite")
+      root = isolate_roots_in(p, :excluded(Rational(0)), :absent)[0].narrowed(width)
+      root.high.sub(root.low) == width
+    })
+  }
 }

@@ -1,10 +1,10 @@
 // Polynomials of a few terms take paths of their own.
 import ../polynomial { Polynomial }
 import ../rationals { Rational, Rationals }
-import ../roots { isolate_roots }
-import ./awkward { awkward }
-import ./descartes { expect_isolated }
-import ./helpers { Small, with_ints }
+import ../roots { End, isolate_roots, isolate_roots_in }
+import ./awkward { awkward, unreduced }
+import ./descartes { expect_isolated, expect_one_root_each }
+import ./helpers { Small, SmallModulus, with_ints }
 import ./quadratic { Quadratic }
 
 type Gap = Int where 0 <= it <= 9
@@ -50,4 +50,53 @@ test "a gcd of a few terms agrees with Euclid's" (
   found = a.gcd(b)
   while not b.is_zero() { (a, b) = (b, a.div_rem(b).remainder) }
   expect found.monic() == a.monic()
+}
+
+// Expects a range to have the same roots as that part of the whole line, which Sturm's count finds.
+fn expect_part_of_the_line(p: Polynomial<Rationals>, low: End<Rationals>, high: End<Rationals>) {
+  wanted = isolate_roots(p).filter(root => {
+    not (low is :included(a) and root.compare_to(a) < 0)
+      and not (low is :excluded(b) and root.compare_to(b) <= 0)
+      and not (high is :included(c) and root.compare_to(c) > 0)
+      and not (high is :excluded(d) and root.compare_to(d) >= 0)
+  })
+
+  found = isolate_roots_in(p, low, high)
+  expect found.size == wanted.size
+  expect_one_root_each(p, found)
+  for i, root in found {
+    expect root.compare(wanted[i]) == 0 and root.multiplicity() == wanted[i].multiplicity()
+    expect root.sign_of(p.derivative()) == wanted[i].sign_of(p.derivative())
+  }
+}
+
+fn either_end(at: Rational) -> End<Rationals> {
+  each(End<Rationals>.included(at), End<Rationals>.excluded(at))
+}
+
+test "a range of a few terms has the roots that the whole line has there" (
+  terms: [(Small, Gap); 4],
+  start: (Small, SmallModulus),
+  width: SmallModulus,
+) {
+  p = spaced(terms).compose(with_ints([0, 0, 0, 1]))
+  if p.is_zero() { return }
+  low = Rational(start.0, start.1)
+  high = each(End<Rationals>.included(low.add(Rational(width, 6))), End<Rationals>.absent)
+  expect_part_of_the_line(p, either_end(low), high)
+}
+
+test "and so it does if a root is at an end, at zero or repeated" {
+  // In y, these are y - 1, y(y - 1), (y + 1)^2 (y - 1), (y - 1)^2, (y - 1)(y - 2) and y + 1.
+  in_y: List<List<Int>> = [[-1, 1], [0, -1, 1], [-1, -1, 1, 1], [1, -2, 1], [2, -3, 1], [1, 1]]
+  p = with_ints(in_y[each(0..6)]).compose(with_ints([0, 1]).pow(15)).scale(Rational(each(1, -1), 3))
+  (low, high) = each((0, 0), (0, 1), (0, 2), (0, 4), (2, 2), (2, 3), (3, 4), (-2, 2))
+  expect_part_of_the_line(p, either_end(Rational(low, 2)), either_end(Rational(high, 2)))
+}
+
+test "an outlay and its returns have one root above zero, in a field of my own" {
+  p = awkward(spaced([(4, 2), (1, 9), (2, 7), (3, 8), (-4, 9)]).compose(with_ints([0, 0, 1])))
+  roots = isolate_roots_in(p, :excluded(unreduced(Rational(0))), :absent)
+  expect roots.size == 1 and roots[0].multiplicity() == 1 and roots[0].sign_of(p) == 0
+  expect roots[0].sign_of(p.derivative()) == -1
 }
