@@ -4,7 +4,7 @@ pub module
 
 part operations/ranges, operations/descartes, operations/questions, operations/grid
 part proofs/isolation, proofs/narrowing, proofs/root_bound, proofs/ranges, proofs/questions
-part proofs/floor, proofs/grid
+part proofs/floor, proofs/grid, proofs/descartes
 
 import ./laws { Extension, is_at_most, is_below, is_element }
 import ./operations/sturm { SturmChain }

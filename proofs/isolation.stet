@@ -32,6 +32,24 @@ pub proof fn isolation_finds_each_root_once<F: OrderedField, K: Extension<F> + O
   }
 }
 
+inline spec fn are_the_roots_in<F: OrderedField, K: Extension<F> + OrderedField>(
+  reals: K,
+  p: Polynomial<F>,
+  range: Range<F>,
+  intervals: [Root<F>],
+) -> Bool {
+  are_apart(p.ring, intervals)
+    and (every interval in intervals { interval.is_within(p.ring, range) })
+    and (every interval in intervals {
+      any root: K.Element { interval.isolates(reals, p, root) }
+    })
+    and every x: K.Element {
+      if range.holds(reals, x) and is_root(reals, p.over(reals), x) {
+        any interval in intervals { interval.holds(reals, x) }
+      }
+    }
+}
+
 proof fn the_search_is_right<F: OrderedField, K: Extension<F> + OrderedField>(
   reals: K,
   p: Polynomial<F>,
@@ -42,18 +60,7 @@ proof fn the_search_is_right<F: OrderedField, K: Extension<F> + OrderedField>(
     not p.is_zero(),
     range.is_reduced(p.ring)
 
-  claim if search(p, range) returns intervals {
-    are_apart(p.ring, intervals)
-      and (every interval in intervals { interval.is_within(p.ring, range) })
-      and (every interval in intervals {
-        any root: K.Element { interval.isolates(reals, p, root) }
-      })
-      and every x: K.Element {
-        if range.holds(reals, x) and is_root(reals, p.over(reals), x) {
-          any interval in intervals { interval.holds(reals, x) }
-        }
-      }
-  }
+  claim if search(p, range) returns intervals { are_the_roots_in(reals, p, range, intervals) }
 
   if search(p, range) returns intervals {
     chain = SturmChain.new(p)
@@ -274,6 +281,10 @@ proof fn one_fall_gives_a_true_record<F: OrderedField, K: Extension<F> + Ordered
   } by {
     textbook.the_only_root_is_a_crossing(reals, chain.over(reals), low, root, high)
     sturm.open_the_chain(reals, p, chain, root)
+    prove has_root_once_less(reals, chain.repeats, p, root) by {
+      unfold sturm.has_each_root_once_less(reals, chain.repeats, p)
+    }
+
     unfold interval.closes_in_on(reals, p, root)
   }
 }

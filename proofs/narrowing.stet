@@ -107,10 +107,11 @@ spec fn Root.closes_in_on<F: OrderedField, K: Extension<F> + OrderedField>(
     and (every x: K.Element {
       if is_element(reals, x) {
         is_root(reals, simple, x) == is_root(reals, p.over(reals), x)
+          or (is_root(reals, p.over(reals), x) and is_at_most(reals, x, reals.embed(@low)))
       }
     })
     and not is_root(reals, textbook.derivative(reals, simple), root)
-    and sturm.has_each_root_once_less(reals, @repeats, p)
+    and has_root_once_less(reals, @repeats, p, root)
     and textbook.crosses_at(
       reals,
       simple,
@@ -119,6 +120,21 @@ spec fn Root.closes_in_on<F: OrderedField, K: Extension<F> + OrderedField>(
       reals.embed(@high),
       @sign_at_high,
     )
+}
+
+spec fn has_root_once_less<F: OrderedField, K: Extension<F> + OrderedField>(
+  reals: K,
+  repeats: Polynomial<F>,
+  p: Polynomial<F>,
+  root: K.Element,
+) -> Bool {
+  opaque
+
+  repeats.ring == p.ring
+    and repeats.is_well_formed()
+    and not repeats.is_zero()
+    and textbook.multiplicity(reals, repeats.over(reals), root)
+      == textbook.multiplicity(reals, p.over(reals), root) - 1
 }
 
 proof fn about_closing_in<F: OrderedField, K: Extension<F> + OrderedField>(

@@ -42,7 +42,7 @@ proof fn deriving_passes<F: OrderedField, K: Extension<F> + OrderedField>(
 
   if n == 0 {
     unfold interval.closes_in_on(reals, p, root)
-    unfold sturm.has_each_root_once_less(reals, interval.repeats, p)
+    unfold has_root_once_less(reals, interval.repeats, p, root)
   } else {
     deriving_passes(reals, p, interval, root, n - 1)
     before = Root.multiplicity<F>.given(interval).after(n - 1).rest

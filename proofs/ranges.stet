@@ -63,7 +63,7 @@ pub proof fn a_range_gives_just_its_roots<F: OrderedField, K: Extension<F> + Ord
   if isolate_roots_in(p, low, high) returns _ {
     range = Range { low: low.reduced(field), high: high.reduced(field) }
     prove range.is_reduced(field)
-    the_search_is_right(reals, p, range)
+    the_roots_in_a_range_are_right(reals, p, range)
     prove every x: K.Element {
       range.holds(reals, x) == is_in_range(reals, field, low, high, x)
     }
@@ -92,7 +92,7 @@ pub proof fn a_root_at_an_end_is_a_point<F: OrderedField, K: Extension<F> + Orde
 
   if isolate_roots_in(p, low, high) returns intervals {
     range = Range { low: low.reduced(field), high: high.reduced(field) }
-    the_search_is_right(reals, p, range)
+    the_roots_in_a_range_are_right(reals, p, range)
     polynomial.sign_is_right(reals, p, at)
     prove every interval in intervals {
       every root: K.Element {
