@@ -76,6 +76,14 @@ fn main() {
     })
   }
 
+  for middle in [1219, 2257] {
+    timed("isolate three terms that touch zero at -1, with x^{middle} in the middle", () => {
+      p = with_terms([(-middle, 3651), (3651, middle), (3651 - middle, 0)])
+      isolate_roots(p).map(root => (root.compare_to(Rational(-1)), root.multiplicity()))
+        == [(0, 2), (1, 1)]
+    })
+  }
+
   timed("isolate from 1 to 2, five payments in 1,095 days", () => {
     p = with_terms([(-1000, 1095), (300, 821), (150, 550), (100, 220), (700, 0)])
     roots = isolate_roots_in(p, :included(Rational(1)), :included(Rational(2)))
