@@ -7,7 +7,7 @@ import ../laws { Extension, is_element, is_nonzero }
 import ../polynomial { Polynomial }
 import ../rings { OrderedField }
 import ../textbook { are_reals_for, derivative, divides, is_root, scaled, sign_at }
-import ./subresultants { Subresultants, without_content }
+import ./subresultants { Subresultants, term_count, without_content }
 
 pub type SturmChain<F: OrderedField> {
   members: List<Polynomial<F>>,
@@ -24,8 +24,26 @@ pub fn SturmChain.new(p: Polynomial<F>) -> SturmChain<F> {
   repeated = members[members.size - 1]
   if repeated.degree() == 0 { return SturmChain { members, repeats: repeated } }
 
+  // The quotient's own chain usually has shorter coefficients. But if dividing has filled in the
+  // gaps between a few terms, it has far more members, so it's better to divide those of p's.
+  simple = without_repeats(p, repeated)
+  if term_count(simple) > term_count(p) {
+    return SturmChain { members: each_without_repeats(members, repeated), repeats: repeated }
+  }
+
+  SturmChain { members: chain_with_slope(without_content(simple)), repeats: repeated }
+}
+
+fn without_repeats<F: OrderedField>(p: Polynomial<F>, repeated: Polynomial<F>) -> Polynomial<F> {
   division = p.div_rem(repeated.monic()) catch _ { panic("in a field, only zero has no inverse") }
-  SturmChain { members: chain_with_slope(without_content(division.quotient)), repeats: repeated }
+  division.quotient
+}
+
+fn each_without_repeats<F: OrderedField>(
+  members: [Polynomial<F>],
+  repeated: Polynomial<F>,
+) -> List<Polynomial<F>> {
+  members.map(member => without_repeats(member, repeated))
 }
 
 // Returns the polynomial without repeated roots that the chain was built for.

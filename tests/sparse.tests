@@ -41,6 +41,21 @@ test "three terms can have a double root" {
   expect root.compare_to(Rational(1)) == 0 and root.multiplicity() == 2
 }
 
+test "Descartes' rule confirms the intervals of a few terms with any double root" (
+  terms: [(Small, Gap); 2],
+  at: (Small, SmallModulus),
+) {
+  // Taking away a tangent leaves a polynomial that touches zero there.
+  (curve, x) = (spaced(terms), Rational(at.0, at.1))
+  slope = curve.derivative().evaluate(x)
+  tangent = Polynomial.new(Rationals {}, [curve.evaluate(x).sub(slope.mul(x)), slope])
+  p = curve.sub(tangent).mul(with_ints([0, 1]).pow(each(0, 3)))
+  if p.is_zero() { return }
+  roots = isolate_roots(p)
+  expect_isolated(p, roots)
+  expect roots.any(root => root.compare_to(x) == 0 and root.multiplicity() >= 2)
+}
+
 test "a gcd of a few terms agrees with Euclid's" (
   first: [(Small, Gap); 3],
   second: [(Small, Gap); 2],
