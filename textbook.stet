@@ -7,7 +7,7 @@ part proofs/textbook/sums, proofs/textbook/products, proofs/textbook/derivatives
 part proofs/textbook/divisors, proofs/textbook/extensions, proofs/textbook/values
 part proofs/textbook/repeated_roots, proofs/textbook/sign_changes, proofs/textbook/sturm
 part proofs/textbook/locating_roots, proofs/textbook/multiplicities, proofs/textbook/other_signs
-part proofs/textbook/whole_numbers, proofs/textbook/descartes
+part proofs/textbook/whole_numbers, proofs/textbook/descartes, proofs/textbook/common_factors
 
 import ./laws {
   Extension, are_elements, compare, extends, is_at_most, is_below, is_domain, is_element, is_field,

@@ -1,12 +1,14 @@
 // Sturm chains, which count a polynomial's real roots between any two points, and find another
 // polynomial's sign at one of them.
 
-part proofs/signed_remainders, proofs/chains, proofs/relative_signs
+part proofs/signed_remainders, proofs/chains, proofs/divided_chains, proofs/relative_signs
 
 import ../laws { Extension, is_element, is_nonzero }
 import ../polynomial { Polynomial }
 import ../rings { OrderedField }
-import ../textbook { are_reals_for, derivative, divides, is_root, scaled, sign_at }
+import ../textbook {
+  are_reals_for, derivative, divides, is_factor, is_root, scaled, sign_at, sign_without,
+}
 import ./subresultants { Subresultants, term_count, without_content }
 
 pub type SturmChain<F: OrderedField> {

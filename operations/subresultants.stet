@@ -13,7 +13,7 @@ part proofs/subresultants, proofs/pseudo_remainders
 
 import ../laws { Extension, are_elements, is_element, is_nonzero }
 import ../polynomial { Polynomial }
-import ../rings { IntegralDomain }
+import ../rings { IntegralDomain, OrderedField }
 import ../textbook {
   at, constant, divides, embedded, is_polynomial, plus, scaled, shifted, times, trim,
 }

@@ -68,47 +68,79 @@ proof fn clearing_keeps_roots<F: OrderedField, K: Extension<F> + OrderedField>(
   textbook.constants_dont_affect_roots(reals, factor, a, x)
 }
 
+// What monic multiplies by.
+inline spec fn monic_factor<F: OrderedField, K: Extension<F>>(
+  reals: K,
+  p: Polynomial<F>,
+) -> K.Element {
+  reals.embed(laws.reciprocal(p.ring, p.leading()))
+}
+
 // The gcd divides p, so the division that takes it out leaves no remainder.
-proof fn the_quotient_has_each_root_once<F: OrderedField, K: Extension<F> + OrderedField>(
+proof fn without_repeats_is_exact<F: OrderedField, K: Extension<F> + OrderedField>(
   reals: K,
   p: Polynomial<F>,
   repeated: Polynomial<F>,
 ) {
-  spec (field, cleared) = (p.ring, without_content(p).over(reals))
+  spec (field, g) = (p.ring, repeated.over(reals))
 
   require are_reals_for(reals, field), p.is_well_formed(), not p.is_zero()
   require repeated.ring == field, repeated.is_well_formed(), not repeated.is_zero()
-  require without_content(p) returns _
-  require textbook.is_gcd(reals, repeated.over(reals), cleared, derivative(reals, cleared))
+  require divides(reals, g, p.over(reals))
 
-  claim if repeated.monic() returns divisor {
-    divisor.ring == field
-      and if p.div_rem(divisor) returns division {
-        division.quotient.ring == field
-          and division.quotient.is_well_formed()
-          and not division.quotient.is_zero()
-          and has_each_root_once(reals, division.quotient, p)
-      }
+  claim if without_repeats(p, repeated) returns quotient {
+    quotient.ring == field
+      and quotient.is_well_formed()
+      and not quotient.is_zero()
+      and p.over(reals) == textbook.times(
+        reals,
+        quotient.over(reals),
+        scaled(reals, monic_factor(reals, repeated), g),
+      )
   }
 
   polynomial.monic_is_right(repeated)
   if repeated.monic() returns divisor
       and p.div_rem(divisor) returns division
       and field.inverse(repeated.leading()) is some(inverse) {
-    subresultants.clearing_scales(reals, p)
-    factor = subresultants.clearing_factor(reals, p)
-    (g, q, r) =
-      (repeated.over(reals), division.quotient.over(reals), division.remainder.over(reals))
+    unfold laws.reciprocal(field, repeated.leading())
+    (q, r) = (division.quotient.over(reals), division.remainder.over(reals))
     polynomial.division_gives_back_the_dividend(p, divisor)
     textbook.embedded_multiple(reals, field, inverse, repeated.coefficients)
     textbook.embedded_product(reals, field, division.quotient.coefficients, divisor.coefficients)
     product = textbook.times(field, division.quotient.coefficients, divisor.coefficients)
     textbook.embedded_sum(reals, field, product, division.remainder.coefficients)
-    textbook.constants_dont_affect_divisors(reals, g, factor, p.over(reals))
     textbook.no_remainder_from_a_divisor(reals, q, reals.embed(inverse), g, r)
     prove p.over(reals) == textbook.times(reals, q, divisor.over(reals))
+  }
+}
 
-    textbook.scaled_times(reals, factor, q, divisor.over(reals))
+proof fn the_quotient_has_each_root_once<F: OrderedField, K: Extension<F> + OrderedField>(
+  reals: K,
+  p: Polynomial<F>,
+  repeated: Polynomial<F>,
+) {
+  spec (field, cleared, g) = (p.ring, without_content(p).over(reals), repeated.over(reals))
+
+  require are_reals_for(reals, field), p.is_well_formed(), not p.is_zero()
+  require repeated.ring == field, repeated.is_well_formed(), not repeated.is_zero()
+  require without_content(p) returns _
+  require textbook.is_gcd(reals, g, cleared, derivative(reals, cleared))
+
+  claim if without_repeats(p, repeated) returns simple {
+    simple.ring == field
+      and simple.is_well_formed()
+      and not simple.is_zero()
+      and has_each_root_once(reals, simple, p)
+  }
+
+  if without_repeats(p, repeated) returns simple {
+    subresultants.clearing_scales(reals, p)
+    (factor, undo) = (subresultants.clearing_factor(reals, p), monic_factor(reals, repeated))
+    q = simple.over(reals)
+    textbook.constants_dont_affect_divisors(reals, g, factor, p.over(reals))
+    without_repeats_is_exact(reals, p, repeated)
+    textbook.scaled_times(reals, factor, q, scaled(reals, undo, g))
     prove every x: K.Element {
       if is_element(reals, x) { textbook.has_root_once(reals, q, p.over(reals), x) }
     } by {
@@ -116,7 +148,7 @@ proof fn the_quotient_has_each_root_once<F: OrderedField, K: Extension<F> + Orde
         reals,
         cleared,
         scaled(reals, factor, q),
-        reals.embed(inverse),
+        undo,
         g,
         x,
       )
@@ -230,11 +262,13 @@ pub proof fn a_new_chain_is_right<F: OrderedField, K: Extension<F> + OrderedFiel
     if repeated.degree() == 0 {
       a_constant_gcd_means_no_repeats(reals, p, repeated.over(reals))
       the_chain_of_a_simple_polynomial(reals, p, p, chain)
+    } else if term_count(without_repeats(p, repeated)) > term_count(p) {
+      a_divided_chain_is_right(reals, p, members, chain)
     } else {
       the_quotient_has_each_root_once(reals, p, repeated)
 
       // The chain is then built again, for the quotient.
-      the_chain_of_a_simple_polynomial(reals, p.div_rem(repeated.monic()).quotient, p, chain)
+      the_chain_of_a_simple_polynomial(reals, without_repeats(p, repeated), p, chain)
     }
   }
 }

@@ -1,4 +1,5 @@
-// signed_remainders ends on a gcd, and has a Sturm chain's signs wherever that isn't zero.
+// signed_remainders ends on a gcd, and has a Sturm chain's signs wherever that isn't zero. That
+// stays true if a common factor is divided out of each member.
 
 part of sturm
 
@@ -145,104 +146,183 @@ proof fn the_last_member_is_a_gcd<F: OrderedField, K: Extension<F> + OrderedFiel
   }
 }
 
+// The members' signs at x, once d has been divided out of each.
+spec fn signs_without<F: OrderedField, K: Extension<F> + OrderedField>(
+  reals: K,
+  members: [Polynomial<F>],
+  d: [K.Element],
+  x: K.Element,
+) -> [Int] {
+  opaque
+
+  claim result.size == members.size
+    and every i, sign in result { sign == sign_without(reals, members[i].over(reals), d, x) }
+
+  members.map(member => sign_without(reals, member.over(reals), d, x))
+}
+
+// p and q can start a chain, and d is a factor of both.
+inline spec fn share_a_factor<F: OrderedField, K: Extension<F> + OrderedField>(
+  reals: K,
+  p: Polynomial<F>,
+  q: Polynomial<F>,
+  d: [K.Element],
+) -> Bool {
+  are_reals_for(reals, p.ring)
+    and can_start(p, q)
+    and is_factor(reals, d, p.over(reals))
+    and is_factor(reals, d, q.over(reals))
+}
+
+proof fn about_the_latest_member<F: OrderedField, K: Extension<F> + OrderedField>(
+  reals: K,
+  p: Polynomial<F>,
+  q: Polynomial<F>,
+  d: [K.Element],
+  x: K.Element,
+  n: Int,
+) {
+  spec members = signed_remainders<F>.given(p, q).after(n).members
+  spec unsigned = signed_remainders<F>.given(p, q).after(n).sequence.previous
+  spec sign = signed_remainders<F>.given(p, q).after(n).previous_sign
+
+  require share_a_factor(reals, p, q, d), is_element(reals, x)
+  require n >= 0, signed_remainders<F>.given(p, q).reaches(n)
+
+  claim members.size == n + 1 and divides(reals, d, members[n].over(reals))
+  claim signs_without(reals, members, d, x)[n]
+    == sign * sign_without(reals, unsigned.over(reals), d, x)
+
+  member_passes(p, q, n)
+  divisor_passes(reals, p, q, d, n)
+  negating_a_member(reals, unsigned, x)
+  textbook.a_multiple_without_a_factor(reals, reals.neg(reals.one()), unsigned.over(reals), d, x)
+}
+
+proof fn factor_passes<F: OrderedField, K: Extension<F> + OrderedField>(
+  reals: K,
+  p: Polynomial<F>,
+  q: Polynomial<F>,
+  d: [K.Element],
+  n: Int,
+) {
+  spec members = signed_remainders<F>.given(p, q).after(n).members
+
+  require share_a_factor(reals, p, q, d), n >= 0, signed_remainders<F>.given(p, q).reaches(n)
+  decreases n
+
+  claim members.size == n + 1 and every member in members { divides(reals, d, member.over(reals)) }
+
+  about_the_latest_member(reals, p, q, d, reals.zero(), n)
+  if n > 0 { factor_passes(reals, p, q, d, n - 1) }
+}
+
+proof fn the_signs_in_one_pass<F: OrderedField, K: Extension<F> + OrderedField>(
+  reals: K,
+  p: Polynomial<F>,
+  q: Polynomial<F>,
+  d: [K.Element],
+  x: K.Element,
+  n: Int,
+) {
+  spec before = signed_remainders<F>.given(p, q).after(n - 1).sequence
+  spec added = signed_remainders<F>.given(p, q).after(n - 1).sign
+    * sign_without(reals, before.current.over(reals), d, x)
+  spec current = signed_remainders<F>.given(p, q).after(n).sequence.current
+  spec next =
+    signed_remainders<F>.given(p, q).after(n).sign * sign_without(reals, current.over(reals), d, x)
+  spec earlier = signs_without(reals, signed_remainders<F>.given(p, q).after(n - 1).members, d, x)
+  spec signs = signs_without(reals, signed_remainders<F>.given(p, q).after(n).members, d, x)
+
+  require share_a_factor(reals, p, q, d), is_element(reals, x)
+  require n > 0, signed_remainders<F>.given(p, q).reaches(n)
+
+  claim earlier.size == n and signs.size == n + 1 and every i in 0..n { signs[i] == earlier[i] }
+  claim signs[n] == added
+  claim if signs[n] == 0 { next == -earlier[n - 1] }
+
+  member_passes(p, q, n - 1)
+  about_the_latest_member(reals, p, q, d, x, n - 1)
+  about_the_latest_member(reals, p, q, d, x, n)
+  prove before.advanced() returns _
+  subresultants.advance_takes_a_remainder(p.ring, before)
+  prove signs[n] == added
+  if signs[n] == 0 and before.advanced() returns (after, step) {
+    divisor_passes(reals, p, q, d, n - 1)
+    subresultants.advance_at_a_root(reals, p.ring, before, d, x)
+    previous_sign = signed_remainders<F>.given(p, q).after(n - 1).previous_sign
+    (top, bottom) = (p.ring.sign(step.numerator), p.ring.sign(step.denominator))
+    at_previous = sign_without(reals, before.previous.over(reals), d, x)
+    at_next = sign_without(reals, after.current.over(reals), d, x)
+    prove top * at_previous == bottom * at_next
+    prove signed_remainders<F>.given(p, q).after(n).sign == -previous_sign * (top * bottom)
+    signs_cancel(previous_sign, top, bottom, at_previous, at_next)
+  }
+}
+
 // The signs at x of the members so far, and of the one that comes next, are a Sturm chain's.
 proof fn sign_passes<F: OrderedField, K: Extension<F> + OrderedField>(
   reals: K,
   p: Polynomial<F>,
   q: Polynomial<F>,
+  d: [K.Element],
   x: K.Element,
   n: Int,
 ) {
-  spec members = signed_remainders<F>.given(p, q).after(n).members
+  spec signs = signs_without(reals, signed_remainders<F>.given(p, q).after(n).members, d, x)
   spec current = signed_remainders<F>.given(p, q).after(n).sequence.current
   spec next =
-    signed_remainders<F>.given(p, q).after(n).sign * sign_at(reals, current.over(reals), x)
-  spec signs = textbook.signs_at(reals, in_the_reals(reals, members), x)
+    signed_remainders<F>.given(p, q).after(n).sign * sign_without(reals, current.over(reals), d, x)
 
-  require are_reals_for(reals, p.ring), can_start(p, q), is_element(reals, x)
-  require not (is_root(reals, p.over(reals), x) and is_root(reals, q.over(reals), x))
+  require share_a_factor(reals, p, q, d), is_element(reals, x)
+  require sign_without(reals, p.over(reals), d, x) != 0
+    or sign_without(reals, q.over(reals), d, x) != 0
   require n >= 0, signed_remainders<F>.given(p, q).reaches(n)
   decreases n
 
-  claim members.size == n + 1 and (signs[n] != 0 or next != 0)
+  claim signs.size == n + 1 and (signs[n] != 0 or next != 0)
   claim if n > 0 and signs[n] == 0 { next == -signs[n - 1] }
   claim every i in 1..n {
     if signs[i] == 0 { signs[i - 1] != 0 and signs[i + 1] == -signs[i - 1] }
   }
 
-  member_passes(p, q, n)
   if n > 0 {
-    member_passes(p, q, n - 1)
-    sign_passes(reals, p, q, x, n - 1)
-    before = signed_remainders<F>.given(p, q).after(n - 1).sequence
-    prove before.advanced() returns _
-    subresultants.advance_takes_a_remainder(p.ring, before)
-    subresultants.advance_at_a_root(reals, p.ring, before, x)
-    earlier = signed_remainders<F>.given(p, q).after(n - 1).members
-    a_new_member_keeps_the_signs(reals, earlier, members, x)
-
-    previous_sign = signed_remainders<F>.given(p, q).after(n - 1).previous_sign
-    (at_previous, at_current, at_next) = (
-      sign_at(reals, before.previous.over(reals), x),
-      sign_at(reals, before.current.over(reals), x),
-      sign_at(reals, current.over(reals), x),
-    )
-    sign_of_a_member(reals, members, n - 1, previous_sign, before.previous, x)
-    sign_of_a_member(
-      reals,
-      members,
-      n,
-      signed_remainders<F>.given(p, q).after(n - 1).sign,
-      before.current,
-      x,
-    )
-    if at_current == 0 and before.advanced() returns (_, step) {
-      (top, bottom) = (p.ring.sign(step.numerator), p.ring.sign(step.denominator))
-      prove top * at_previous == bottom * at_next
-      prove signed_remainders<F>.given(p, q).after(n).sign == -previous_sign * (top * bottom)
-      signs_cancel(previous_sign, top, bottom, at_previous, at_next)
-      prove signs[n - 1] != 0 and next == -signs[n - 1]
-    }
+    sign_passes(reals, p, q, d, x, n - 1)
+    the_signs_in_one_pass(reals, p, q, d, x, n)
   }
-}
-
-proof fn a_new_member_keeps_the_signs<F: OrderedField, K: Extension<F> + OrderedField>(
-  reals: K,
-  earlier: [Polynomial<F>],
-  members: [Polynomial<F>],
-  x: K.Element,
-) {
-  spec before = textbook.signs_at(reals, in_the_reals(reals, earlier), x)
-  spec signs = textbook.signs_at(reals, in_the_reals(reals, members), x)
-
-  require earlier.is_prefix_of(members)
-
-  claim every i in 0..earlier.size { signs[i] == before[i] }
-}
-
-proof fn sign_of_a_member<F: OrderedField, K: Extension<F> + OrderedField>(
-  reals: K,
-  members: [Polynomial<F>],
-  i: Int,
-  sign: Int,
-  unsigned: Polynomial<F>,
-  x: K.Element,
-) {
-  spec found = textbook.signs_at(reals, in_the_reals(reals, members), x)[i]
-  spec plain = sign_at(reals, unsigned.over(reals), x)
-
-  require are_reals_for(reals, unsigned.ring), unsigned.is_well_formed(), is_element(reals, x)
-  require 0 <= i < members.size, sign == 1 or sign == -1
-  require members[i].ring == unsigned.ring, members[i].coefficients == with_sign(sign, unsigned)
-
-  claim found == sign * plain and (found == 0) == (plain == 0)
-
-  negating_a_member(reals, unsigned, x)
 }
 
 proof fn signs_cancel(sign: Int, top: Int, bottom: Int, before: Int, after: Int) {
   require bottom == 1 or bottom == -1, top == 1 or top == -1, top * before == bottom * after
   claim (-sign * (top * bottom)) * after == -(sign * before)
+}
+
+proof fn the_signs_without_a_factor<F: OrderedField, K: Extension<F> + OrderedField>(
+  reals: K,
+  p: Polynomial<F>,
+  q: Polynomial<F>,
+  d: [K.Element],
+  x: K.Element,
+) {
+  require share_a_factor(reals, p, q, d), is_element(reals, x)
+  require sign_without(reals, p.over(reals), d, x) != 0
+    or sign_without(reals, q.over(reals), d, x) != 0
+
+  claim if signed_remainders(p, q) returns members {
+    textbook.are_sturm_signs(signs_without(reals, members, d, x))
+  }
+
+  if signed_remainders(p, q) returns _ {
+    n = signed_remainders<F>.given(p, q).passes()
+    member_passes(p, q, n)
+    sign_passes(reals, p, q, d, x, n)
+
+    // What would come next is zero, so the last sign isn't.
+    zero = signed_remainders<F>.given(p, q).after(n).sequence.current.over(reals)
+    prove zero == textbook.times(reals, zero, d)
+    textbook.a_product_without_its_factor(reals, zero, d, x)
+    prove sign_without(reals, zero, d, x) == 0
+  }
 }
 
 proof fn the_signs_are_a_sturm_chains<F: OrderedField, K: Extension<F> + OrderedField>(
@@ -258,9 +338,19 @@ proof fn the_signs_are_a_sturm_chains<F: OrderedField, K: Extension<F> + Ordered
     textbook.are_sturm_signs(textbook.signs_at(reals, in_the_reals(reals, members), x))
   }
 
-  if signed_remainders(p, q) returns _ {
-    n = signed_remainders<F>.given(p, q).passes()
-    sign_passes(reals, p, q, x, n)
+  if signed_remainders(p, q) returns members {
+    (one, chain) = (textbook.constant(reals, reals.one()), in_the_reals(reals, members))
+    member_passes(p, q, signed_remainders<F>.given(p, q).passes())
+    textbook.one_is_a_factor(reals, p.over(reals), x)
+    textbook.one_is_a_factor(reals, q.over(reals), x)
+    the_signs_without_a_factor(reals, p, q, one, x)
+    prove every i in 0..members.size {
+      signs_without(reals, members, one, x)[i] == textbook.signs_at(reals, chain, x)[i]
+    } by {
+      textbook.one_is_a_factor(reals, members[i].over(reals), x)
+    }
+
+    prove signs_without(reals, members, one, x) == textbook.signs_at(reals, chain, x)
   }
 }
 
@@ -274,6 +364,7 @@ proof fn the_slope_gives_a_gcd<F: OrderedField, K: Extension<F> + OrderedField>(
 
   claim if chain_with_slope(p) returns members {
     are_members(p.ring, members)
+      and members[0] == p
       and textbook.is_gcd(reals, members[members.size - 1].over(reals), a, slope)
   }
 

@@ -300,35 +300,36 @@ pub proof fn advance_keeps_the_divisors<R: IntegralDomain, K: Extension<R>>(
   }
 }
 
-// Where a member is zero, those on each side of it differ only by the step's constants.
-pub proof fn advance_at_a_root<R: IntegralDomain, K: Extension<R>>(
+// Where a member is zero, the signs on each side of it differ only by the step's constants. That's
+// so once any common factor d has been divided out.
+pub proof fn advance_at_a_root<R: IntegralDomain, K: Extension<R> + OrderedField>(
   field: K,
   ring: R,
   sequence: Subresultants<R>,
+  d: [K.Element],
   x: K.Element,
 ) {
-  spec (a, b) = (sequence.previous, sequence.current)
+  spec (a, b) = (sequence.previous.over(field), sequence.current.over(field))
 
-  require laws.extends(field, ring),
-    sequence.is_sound(ring),
-    not b.is_zero(),
-    laws.is_element(field, x)
+  require laws.extends(field, ring), laws.is_ordered_field(field), is_element(field, x)
+  require sequence.is_sound(ring), not sequence.current.is_zero()
+  require textbook.is_factor(field, d, a), textbook.is_factor(field, d, b)
+  require textbook.sign_without(field, b, d, x) == 0
 
-  claim if sequence.advanced() returns (next, step) and textbook.is_root(field, b.over(field), x) {
-    field.mul(field.embed(step.numerator), textbook.value(field, a.over(field), x)) == field.mul(
-      field.embed(step.denominator),
-      textbook.value(field, next.current.over(field), x),
-    )
+  claim if sequence.advanced() returns (next, step) {
+    field.sign(field.embed(step.numerator)) * textbook.sign_without(field, a, d, x)
+      == field.sign(field.embed(step.denominator))
+        * textbook.sign_without(field, next.current.over(field), d, x)
   }
 
   advance_takes_a_remainder(ring, sequence)
   advance_in_a_field(field, ring, sequence)
+  advance_keeps_the_divisors(field, ring, sequence, d)
   if sequence.advanced() returns (next, step) {
     (q, r) = (embedded(field, ring, sequence.next_quotient()), next.current.over(field))
     denominator = field.embed(step.denominator)
-    textbook.value_of_a_multiple(field, field.embed(step.numerator), a.over(field), x)
-    textbook.value_of_a_multiple(field, denominator, r, x)
-    textbook.value_of_a_product(field, q, b.over(field), x)
-    textbook.value_of_a_sum(field, times(field, q, b.over(field)), scaled(field, denominator, r), x)
+    textbook.a_multiple_without_a_factor(field, field.embed(step.numerator), a, d, x)
+    textbook.a_multiple_without_a_factor(field, denominator, r, d, x)
+    textbook.a_remainder_without_a_factor(field, q, b, scaled(field, denominator, r), d, x)
   }
 }
