@@ -175,10 +175,13 @@ fn root_bound<F: OrderedField>(p: Polynomial<F>, range: Range<F>) -> F.Element {
 fn leading_excess<F: OrderedField>(p: Polynomial<F>) -> Polynomial<F> {
   field = p.ring
   Polynomial.new(field, List.filled_by(p.coefficients.size, k => {
-    c = p.coefficients[k]
-    size = if field.is_negative(c) { field.neg(c) } else { c }
+    size = size_of(field, p.coefficients[k])
     if k == p.degree() { size } else { field.neg(size) }
   }))
+}
+
+fn size_of<F: OrderedField>(field: F, a: F.Element) -> F.Element {
+  if field.is_negative(a) { field.neg(a) } else { a }
 }
 
 fn midpoint<F: OrderedField>(field: F, a: F.Element, b: F.Element) -> F.Element {

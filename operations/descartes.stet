@@ -11,12 +11,22 @@ fn for_descartes_rule<F: OrderedField>(p: Polynomial<F>, range: Range<F>) -> Pol
   lowest = try p.coefficients.find_where(c => c != zero)
   if lowest > 0 and range.has(field, zero) { return none }
 
-  // Many terms may hide a high power of some factor. The chain divides that out, which makes
-  // narrowing much cheaper.
-  if term_count(p) * 10 > p.coefficients.size - lowest { return none }
-
-  lowered = without_content(Polynomial.new(field, p.coefficients[lowest..]))
+  moved = Polynomial.new(field, p.coefficients[lowest..])
+  if may_hide_a_high_power(moved) { return none }
+  lowered = without_content(moved)
   if changes_sign_at_most_once(lowered) { lowered } else { none }
+}
+
+// A chain would divide out a high power of some factor, which makes narrowing much cheaper. Such a
+// power either fills in the gaps, or has many terms whose middle ones dwarf both ends, as binomial
+// coefficients do. Only speed depends on this guess.
+fn may_hide_a_high_power<F: OrderedField>(p: Polynomial<F>) -> Bool {
+  (field, terms) = (p.ring, term_count(p))
+  if terms * 10 > p.coefficients.size { return true }
+  if terms <= 16 { return false }
+  ends = field.add(size_of(field, p.coefficient(0)), size_of(field, p.leading()))
+  huge = field.mul(field.from_int(10_000), ends)
+  p.coefficients.any(c => order(field, size_of(field, c), huge) > 0)
 }
 
 // The constant term can't be zero.

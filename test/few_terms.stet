@@ -91,9 +91,13 @@ fn main() {
   })
 
   // The signs change just once here too, but narrowing shouldn't pay for the repeated factor.
-  for factor in [with_terms([(1, 1)]), with_terms([(1, 1), (1, 0)])] {
-    timed_alike("narrow a root above zero, beside ({factor})^1000", 8, 600, bits => {
-      p = factor.pow(1000).mul(with_terms([(1, 2), (-2, 0)]))
+  for (factor, power, spacing) in [
+    (with_terms([(1, 1)]), 1000, 2),
+    (with_terms([(1, 1), (1, 0)]), 1000, 2),
+    (with_terms([(1, 30), (1, 0)]), 60, 30),
+  ] {
+    timed_alike("narrow a root above zero, beside ({factor})^{power}", 8, 600, bits => {
+      p = factor.pow(power).mul(with_terms([(1, spacing), (-2, 0)]))
       width = Rational.from_float(0.5.powi(bits)) else panic("it's finite")
       root = isolate_roots_in(p, :excluded(Rational(0)), :absent)[0].narrowed(width)
       root.high.sub(root.low) == width
