@@ -88,6 +88,11 @@ pub fn Polynomial.leading(self) -> R.Element {
   if @is_zero() { @ring.zero() } else { @coefficients[@coefficients.size - 1] }
 }
 
+internal fn term_count<R: Ring>(p: Polynomial<R>) -> Int {
+  zero = p.ring.zero()
+  p.coefficients.count(c => c != zero)
+}
+
 pub fn Polynomial.add(self, other: Polynomial<R>) -> Polynomial<R> {
   require @ring == other.ring
 

@@ -8,8 +8,8 @@ part proofs/floor, proofs/grid, proofs/descartes
 
 import ./laws { Extension, is_at_most, is_below, is_element }
 import ./operations/sturm { SturmChain }
-import ./operations/subresultants { term_count, without_content }
-import ./polynomial { Polynomial }
+import ./operations/subresultants { without_content }
+import ./polynomial { Polynomial, term_count }
 import ./rings { OrderedField }
 import ./textbook { are_reals_for, is_root, is_whole }
 

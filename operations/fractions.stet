@@ -38,11 +38,12 @@ fn Polynomial.pow_in_whole_numbers(self, exponent: Size) -> Polynomial<R> {
   unit.mul(@scale(below.value).pow_by_squaring(exponent))
 }
 
-// If the outer polynomial is a line, or the inner one a constant, clearing them doesn't pay.
+// If the outer polynomial is a line, or the inner one a constant, clearing them doesn't pay. Nor
+// does it if the inner one is a single whole term, such as -x, since then no fractions are added.
 fn Polynomial.is_composition_of_fractions(self, inner: Polynomial<R>) -> Bool {
   @coefficients.size > 2
     and inner.coefficients.size > 1
-    and (@has_fractions() or inner.has_fractions())
+    and (inner.has_fractions() or (@has_fractions() and term_count(inner) > 1))
 }
 
 fn Polynomial.compose_in_whole_numbers(self, inner: Polynomial<R>) -> Polynomial<R> {
@@ -61,7 +62,7 @@ fn Polynomial.compose_in_whole_numbers(self, inner: Polynomial<R>) -> Polynomial
 
 // Whether a division adds up enough products for each coefficient to make clearing them pay.
 fn Polynomial.is_long_division(self, divisor: Polynomial<R>) -> Bool {
-  min(@coefficients.size - divisor.coefficients.size, divisor.coefficients.size) >= 16
+  @coefficients.size - divisor.coefficients.size >= 16 and term_count(divisor) >= 16
 }
 
 // inverse is that of the divisor's leading coefficient.

@@ -4,12 +4,12 @@
 part proofs/signed_remainders, proofs/chains, proofs/divided_chains, proofs/relative_signs
 
 import ../laws { Extension, is_element, is_nonzero }
-import ../polynomial { Polynomial }
+import ../polynomial { Polynomial, term_count }
 import ../rings { OrderedField }
 import ../textbook {
   are_reals_for, derivative, divides, is_factor, is_root, scaled, sign_at, sign_without,
 }
-import ./subresultants { Subresultants, term_count, without_content }
+import ./subresultants { Subresultants, without_content }
 
 pub type SturmChain<F: OrderedField> {
   members: List<Polynomial<F>>,

@@ -12,7 +12,7 @@
 part proofs/subresultants, proofs/pseudo_remainders
 
 import ../laws { Extension, are_elements, is_element, is_nonzero }
-import ../polynomial { Polynomial }
+import ../polynomial { Polynomial, term_count }
 import ../rings { IntegralDomain, OrderedField }
 import ../textbook {
   at, constant, divides, embedded, is_polynomial, plus, scaled, shifted, times, trim,
@@ -83,11 +83,6 @@ fn Subresultants.inverse_for_few_terms(self) -> R.Element? {
   // The powers of these don't grow.
   if lead == ring.one() or lead == ring.neg(ring.one()) { return none }
   inverse_of(ring, lead)
-}
-
-pub fn term_count<R: IntegralDomain>(p: Polynomial<R>) -> Int {
-  zero = p.ring.zero()
-  p.coefficients.count(c => c != zero)
 }
 
 // Returns the multiplier and the remainder that pseudo_div_rem would. It keeps no quotient, whose

@@ -54,8 +54,29 @@ fn try_a_drawn_denominator(seed: Int) {
   })
 }
 
+// Unrelated denominators have a huge common one, which shouldn't be used if few are ever added.
+fn try_unrelated_denominators() {
+  (same, unrelated) = (with_denominators(0), with_denominators(2))
+  minus_x = line(Rational(-1), Rational(0))
+  timed_alike("put -x into unrelated fractions", same, unrelated, p => {
+    p.compose(minus_x).coefficient(999) == p.coefficient(999).neg()
+  })
+
+  cycle = Polynomial.from_ints(Rationals {}, [-1] + List.filled(499, 0) + [1])
+  timed_alike("divide unrelated fractions by x^500 - 1", same, unrelated, p => {
+    p.div_rem(cycle).remainder.coefficient(1) == p.coefficient(1).add(p.coefficient(501))
+  })
+}
+
+fn with_denominators(spacing: Int) -> Polynomial<Rationals> {
+  Polynomial.new(Rationals {}, List.filled_by(1000, k => {
+    Rational(1).div(to_the(1_000_000_001 + spacing * k, 20)) else panic("it isn't 0")
+  }))
+}
+
 fn main() {
   for seed in 0..2 { try_a_drawn_denominator(seed) }
+  try_unrelated_denominators()
 
   (one, tenth) = (Rational(1), Rational(1, 10))
   p = Polynomial.from_ints(Rationals {}, List.filled_by(1001, k => k * k % 201 - 100))

@@ -28,7 +28,7 @@ test "and each kind of division, whether the quotient is longer or shorter than 
   dividend: Fractions,
   divisor: Fractions,
 ) {
-  (high, low) = each((31, 15), (45, 16), (42, 25))
+  (high, low) = each((31, 15), (45, 16), (42, 25), (56, 40), (70, 30))
   a = repeating(dividend, high, Rational(5))
   b = repeating(divisor, low, each(Rational(1), Rational(-6), Rational(7, 10)))
 
