@@ -98,7 +98,7 @@ A ring is a value whose methods do the arithmetic, so it can hold a modulus that
 | `RingWithInverses` | `inverse` | `div_rem` and `monic`, which fail if the leading coefficient has no inverse |
 | `CommutativeRing` | your word for it | `pseudo_div_rem`, by any nonzero polynomial |
 | `IntegralDomain` | `exact_quotient` | `gcd`, by subresultants, up to a constant factor |
-| `OrderedField` | `is_negative` | `roots.isolate_roots` and `isolate_roots_in`, by Sturm's theorem, and `narrowed`, `narrowed_to_grid` and the questions above on each root |
+| `OrderedField` | `is_negative` | `roots.isolate_roots` and `isolate_roots_in`, by Sturm's theorem or Descartes' rule of signs, and `narrowed`, `narrowed_to_grid` and the questions above on each root |
 
 These rings come with the package.
 
@@ -137,22 +137,41 @@ test "x^3 leaves x + 1 when it's divided by x^3 + x + 1" {
 }
 ```
 
-If your elements can grow long, as whole numbers and fractions do, give `IntegralDomain`'s optional `content` too. It changes an answer by no more than a constant factor, but can save a gcd or an isolation minutes.
+If your elements can grow long, as whole numbers and fractions do, give `IntegralDomain`'s optional `content` too. It changes an answer by no more than a constant factor, but can save a gcd or an isolation minutes. If they're fractions, give `Ring`'s optional `fraction_denominator` and `fraction_inverse` as well, as `Rationals` does. Powers, compositions and division are then worked out in whole numbers, which can be a hundred times faster.
+
+Your `exact_quotient` only has to be right when the division comes out even. Otherwise it may return none or any value, so `a / b` will do for Ints.
 
 Your ring's arithmetic must never round or overflow, so floats won't do, and a plain Int only will while it stays small. Nothing checks that your ring obeys its laws. Combining polynomials over two different rings, such as modulo 5 and modulo 7, panics, and so does asking a root about a polynomial or a root over a different field.
 
 ## Speed
 Multiplying and dividing take time in proportion to the product of the degrees, and there's no fast multiplication. In test/large.stet, each of these takes two seconds or less once it's optimized: a product of degree 10,000 modulo a prime, a gcd of degree 200 over the integers or 80 with fractions, isolating 100 roots, and narrowing √2 to 10,000 bits. Finding the roots from 0 to 1 of 2,000 cubics from floats, with a multiplicity and a sign at each, takes about a quarter of a second.
 
-A grid usually costs little more than a width of the same size. For √2, a step of 10^-300 takes a hundredth of a second, and 10^-3000 a second or so.
+A grid usually costs little more than a width of the same size. For √2, a step of 10^-300 takes a hundredth of a second, and 10^-3000 half a second.
+
+Over `Rationals`, a decimal step, end or number costs about what a binary fraction does, even at a high degree. For the higher root of x^10950 - 237/100, comparing with 10001/10000 takes a quarter of a second, and a grid of 10^-6 three seconds. Decimal coefficients cost about what whole ones do in a power, a composition or a division, so (7/10 x + 3/10)^2000 takes two seconds.
 
 A sign costs about as much as a gcd of the two polynomials, however near the tie, and so does comparing two roots if one is inside the other's interval. At degree 100 that's a tenth of a second or so. Narrowing first doesn't help a sign.
 
 These are slow:
 - Zero coefficients cost as much as others, so make a high power of x with `new`. With `pow`, x^100,000 takes minutes.
 - Isolation and narrowing gain one bit at a time. At degree 60, a leading coefficient of 10^-300 takes 40 seconds, and at degree 100, narrowing the roots to 1,000 digits takes over a minute. Moving an interval into a range is the same, so a root that's 10^-3000 from an end takes a second.
-- Long fractions have to be reduced at each bit. So it's a few times slower to narrow a cell again than to start from the root that isolation gave, and up to ten times slower if a step's numerator is as long as its denominator.
+- Long fractions have to be reduced at each bit. So at hundreds of digits, it's a few times slower to narrow a cell again than to start from the root that isolation gave.
+- `mul` reduces a fraction for each product that it adds up. If the fractions are long, use `pow` where you can, or `scale` them to whole numbers first.
 - A multiplicity takes a derivative for each repeat, so that of x^3000 takes 6 seconds.
+
+### A few terms of a high degree
+An investment's daily rate is a root of such a polynomial, in which each power is a number of days.
+
+| The polynomial has | Where you ask for roots | For example |
+|-|-|-|
+| Two or three terms, at any powers | Anywhere | -1000x^3650 + 600x^1217 + 700 takes under a second |
+| More terms, whose signs change at most once, as outlays and then returns do | A range above zero | -1000x^1095 + 300x^821 + 150x^550 + 100x^220 + 700 takes a few milliseconds |
+| Four or more terms | The whole line, or a range that reaches below zero | **Slow.** Those five take over a minute |
+| Four or more terms, whose signs change more than once | Anywhere | **Slow** in the same way, however narrow the range |
+
+The slow ones can cost as much as if no coefficient were zero. **So for a rate, ask just for the roots above zero,** with `isolate_roots_in(p, :excluded(Rational(0)), :absent)`. For those below zero, ask the same of p(-x), which is quick if its own signs change at most once.
+
+The second row is for polynomials in which at least nine coefficients in ten are zero, from the lowest term up. If there are more than 16 terms, none may be over 10,000 times the size of the first and last together. The range may include zero itself, unless that's a root.
 
 ## What's proved
 The proofs say that a call's answer is right if it gives one. They don't rule out a panic, and only the four questions about a root are proved to finish.
@@ -170,7 +189,8 @@ The proofs say that a call's answer is right if it gives one. They don't rule ou
 | Sums, differences, negatives, multiples, products, powers, values, compositions, derivatives and `from_ints` are the textbook's, even if the ring doesn't commute. | arithmetic, composition, counting |
 | Quotient times divisor plus remainder is the dividend, even if the ring doesn't commute. If it does, pseudo-division gives back the dividend times its multiplier. | theorems |
 | `monic` multiplies by the inverse on the left, and leaves a leading one. | theorems |
-| The gcd is a nonzero constant times the one that Euclid's algorithm finds over fractions. There it divides both polynomials, and whatever divides both divides it. | gcd |
+| The gcd is a nonzero constant times the one that Euclid's algorithm finds over fractions. There it divides both polynomials, and whatever divides both divides it. That's for a ring whose `exact_quotient` returns none if there's a remainder. | gcd |
+| If `exact_quotient` returns something else there, dividing out a constant that really divides each coefficient still gives the right answer. That a gcd only divides out such constants is only tested. | ../operations/proofs/subresultants |
 | Isolation's intervals are in order and don't touch. Each holds exactly one distinct real root, and every real root is in one, irrational or not. An interval is just its root, or has no root at either end. | isolation, narrowing |
 | A narrowed interval is inside the old one, holds the same root and no other, and is no wider than you asked. That stays true however often you narrow it. | narrowing |
 | On a grid, no line is strictly between the two ends. You get a line as a single point exactly when the root is on it. Otherwise you get just the part of the root's cell that's in the old interval. Either way it holds the same root and no other, and is no wider than the step. | grid |
@@ -193,10 +213,12 @@ Those theorems need each coefficient to be in the ring's standard form, such as 
 
 ## What's checked on every call
 - That two polynomials or roots are over the same ring before they're combined.
-- That the ring finds a quotient for each division inside a gcd, an isolation, a narrowing, a question about a root or `primitive_part`, and that its `content` isn't zero. Otherwise the call panics. The quotient itself isn't checked, so your `exact_quotient` has to return none if there's a remainder. If it rounds, as `a / b` does for Ints, you get wrong answers with no warning.
+- That the ring finds a quotient for each division inside a gcd, an isolation, a narrowing, a question about a root or `primitive_part`, and that its `content` isn't zero. Otherwise the call panics. Those divisions come out even, and their quotients aren't checked.
+- That what the ring gives for one divided by a constant really is its inverse, before it's used as one. If it isn't, each coefficient is divided instead.
 
 ## What's only tested
 - That gcds, isolation with or without a range, and narrowing to a width or a grid finish, and that no call panics when it's used as described here. A gcd's steps are compared with the minors of Sylvester's matrix, which also shows that their coefficients are as small as they should be.
+- That a whole gcd is right in a ring whose uneven divisions round, or return any other value.
 - That `content` leaves whole numbers with no common factor, over `Integers` and `Rationals`. Only speed and `primitive_part` depend on that.
 - How much time and memory a call takes.
 - That the check for different rings is there in each operation.
