@@ -146,7 +146,6 @@ pub fn Rational.div(self, divisor: Rational) -> Rational? {
   }
 
   if divisor.numerator.is_zero() { return none }
-  proof factors.order_doesnt_affect_factors(divisor.top(), divisor.bottom())
   @mul(Rational {
     numerator: if divisor.numerator.negative {
       divisor.denominator.neg()

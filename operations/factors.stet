@@ -184,12 +184,6 @@ pub proof fn signs_dont_affect_factors(a: Int, b: Int) {
 
 pub proof fn order_doesnt_affect_factors(a: Int, b: Int) {
   claim if are_coprime(a, b) { are_coprime(b, a) and are_coprime(-b, -a) }
-
-  if are_coprime(a, b) {
-    (u, v) = making_one(a, b)
-    numbers_that_make_one_are_coprime(b, a, v, u)
-    numbers_that_make_one_are_coprime(-b, -a, -v, -u)
-  }
 }
 
 pub proof fn factors_stay_coprime(a: Int, with_a: Int, b: Int, with_b: Int) {
@@ -205,9 +199,7 @@ pub proof fn products_stay_coprime(a: Int, b: Int, c: Int) {
   claim are_coprime(a, b * c) and are_coprime(b * c, a)
 
   ((u, v), (w, x)) = (making_one(a, b), making_one(a, c))
-  big.multiply_both_sides(v * b, w * a + x * c, 1)
   numbers_that_make_one_are_coprime(a, b * c, u + v * b * w, v * x)
-  order_doesnt_affect_factors(a, b * c)
 }
 
 // No factor of the numerator of p / (q * shared) + r / (s * shared) is also one of q.
@@ -224,18 +216,13 @@ pub proof fn a_cross_sum_stays_coprime(
   claim are_coprime(factor, q)
 
   factors_stay_coprime(p, 1, q, shared)
-  order_doesnt_affect_factors(p, q)
   products_stay_coprime(q, p, s)
   (u, v) = making_one(p * s, q)
-  big.multiply_both_sides(u, factor * other, p * s + r * q)
   numbers_that_make_one_are_coprime(factor, q, u * other, v - u * r)
 }
 
 pub proof fn the_factor_of_one(a: Int, b: Int) {
   claim if a >= 0 and b >= 0 and (a == 1 or b == 1) { is_greatest_factor(1, a, b) }
-
-  if a == 1 { numbers_that_make_one_are_coprime(a, b, 1, 0) }
-  if b == 1 { numbers_that_make_one_are_coprime(a, b, 0, 1) }
 }
 
 pub proof fn the_factor_of_zero(n: Int) {

@@ -53,11 +53,6 @@ proof fn lowering_keeps_other_roots<F: OrderedField, K: Extension<F> + OrderedFi
     polynomial.new_polynomials_are_well_formed(field, p.coefficients[lowest..])
     prove every k in 0..p.coefficients.size {
       textbook.at(field, p.coefficients, k) == textbook.at(field, moved.coefficients, k - lowest)
-    } by {
-      if k >= lowest {
-        prove polynomial.term(field, moved.coefficients, k - lowest)
-          == field.reduce(p.coefficients[lowest..][k - lowest])
-      }
     }
 
     prove textbook.at(field, moved.coefficients, 0) == textbook.at(field, p.coefficients, lowest)
@@ -82,13 +77,6 @@ proof fn the_signs_are_read_rightly<F: OrderedField, K: Extension<F> + OrderedFi
   require textbook.at(field, p.coefficients, 0) != field.zero(), changes_sign_at_most_once(p)
 
   claim textbook.turns_at(reals, p.over(reals), first_with_sign(p, -first))
-
-  turn = first_with_sign(p, -first)
-  prove every k in 0..p.coefficients.size {
-    field.sign(textbook.at(field, p.coefficients, k)) != if k < turn { -first } else { first }
-  }
-
-  unfold textbook.turns_at(reals, p.over(reals), turn)
 }
 
 // A positive root is a simple root of both polynomials, and lowered changes sign just there.
@@ -128,16 +116,6 @@ proof fn the_roots_are_the_same<F: OrderedField, K: Extension<F> + OrderedField>
 
   claim first != 0 and reals.sign(textbook.at(reals, simple, 0)) == first
   claim is_root(reals, simple, x) == (x != reals.zero() and is_root(reals, p.over(reals), x))
-
-  prove textbook.at(reals, simple, 0) != reals.zero() by {
-    unfold textbook.turns_at(reals, simple, turn)
-  }
-
-  if x == reals.zero() {
-    textbook.expand_value(reals, simple, x)
-  } else {
-    prove textbook.multiplicity(reals, simple, x) == textbook.multiplicity(reals, p.over(reals), x)
-  }
 }
 
 proof fn a_positive_root_gives_a_true_record<F: OrderedField, K: Extension<F> + OrderedField>(
@@ -181,8 +159,6 @@ proof fn a_positive_root_gives_a_true_record<F: OrderedField, K: Extension<F> + 
   } by {
     about_a_positive_root(reals, lowered, p, turn, root, x)
   }
-
-  unfold interval.closes_in_on(reals, p, root)
 }
 
 proof fn the_root_above_zero_is_right<F: OrderedField, K: Extension<F> + OrderedField>(

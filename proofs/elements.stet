@@ -158,10 +158,6 @@ internal proof fn use_a_fraction_inverse<R: Ring>(ring: R, a: R.Element) {
   claim if ring.fraction_inverse(a) is some(b) {
     commutes(ring) and is_element(ring, b) and ring.mul(b, a) == ring.one()
   }
-
-  prove has_true_fraction_inverses(ring)
-
-  unfold has_true_fraction_inverses(ring)
 }
 
 internal proof fn swap_middle_factors<R: Ring>(

@@ -9,28 +9,14 @@ spec fn Denominator.is_true(self, ring: R) -> Bool {
     and ring.mul(@inverse, @value) == ring.one()
 }
 
-proof fn a_new_denominator_is_true<R: Ring>(ring: R, number: R.Element) {
-  require laws.is_ring(ring)
-  claim if Denominator<R>.new(ring, number) returns below {
-    below.is_true(ring) and below.value == ring.reduce(number)
-  }
-
-  laws.use_a_fraction_inverse(ring, ring.reduce(number))
-}
-
 proof fn the_denominator_is_true<R: Ring>(p: Polynomial<R>) {
   require p.is_well_formed()
   claim if p.denominator() returns below { below.is_true(p.ring) }
-
-  if p.denominator() returns below { laws.use_a_fraction_inverse(p.ring, below.value) }
 }
 
 proof fn a_new_constant<R: Ring>(ring: R, c: R.Element) {
   require laws.is_ring(ring), laws.is_element(ring, c)
   claim if Polynomial.new(ring, [c]) returns p { p.is_exactly(ring, constant(ring, c)) }
-
-  if Polynomial.new(ring, [c]) returns p { has_these_terms(p, [c]) }
-  unfold constant(ring, c)
 }
 
 proof fn pow_in_whole_numbers_is_right<R: Ring>(p: Polynomial<R>, exponent: Size) {
@@ -46,7 +32,6 @@ proof fn pow_in_whole_numbers_is_right<R: Ring>(p: Polynomial<R>, exponent: Size
     below = p.denominator()
     the_denominator_is_true(p)
     (unit, whole) = (Polynomial.new(ring, [below.inverse]), p.scale(below.value))
-    a_new_constant(ring, below.inverse)
     scale_is_right(p, below.value)
     squaring_is_right(unit, exponent)
     squaring_is_right(whole, exponent)
@@ -143,7 +128,6 @@ proof fn a_weighted_step<R: Ring>(
   textbook.first_powers(ring, b)
   textbook.powers_multiply(ring, b, 1, first)
   textbook.scaling_twice(ring, more, factor, higher)
-  prove times(ring, product, lacking) == scaled(ring, both, higher)
 
   textbook.sum_times(ring, product, lowest, lacking)
   textbook.constant_times(ring, ring.mul(both, c), lacking)
@@ -177,7 +161,6 @@ proof fn new_products_are_true<R: Ring>(divisor: Polynomial<R>, q: [R.Element]) 
   claim if Products.new(divisor) returns products { products.is_of(ring, q, q.size, b) }
 
   the_denominator_is_true(divisor)
-  a_new_denominator_is_true(ring, ring.one())
   if Products.new(divisor) returns products {
     below = divisor.denominator()
     prove every k, c in products.divisor {
@@ -238,11 +221,9 @@ proof fn bringing_down_keeps_it_true<R: Ring>(
   if products.brought_down(ring, q[i]) returns next
       and ring.fraction_denominator(ring.mul(below, q[i])) is some(found) {
     more = ring.reduce(found)
-    a_new_denominator_is_true(ring, ring.mul(more, below))
     prove every j in 1..next.quotient.size {
       next.quotient[j] == ring.mul(ring.mul(more, below), q[i + j])
     } by {
-      prove next.quotient[j] == ring.mul(more, products.quotient[j - 1])
       laws.use_laws(ring, more, below, q[i + j])
     }
   }
@@ -287,9 +268,7 @@ proof fn whole_division_passes<R: Ring>(
       column_ignores_lower(ring, old_q, q, b, j + degree, j + 1)
     }
 
-    prove before.is_of(ring, q, i + 1, b)
     bringing_down_keeps_it_true(ring, before, q, i, b)
-    prove before.brought_down(ring, q[i]) returns _
   }
 }
 

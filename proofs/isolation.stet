@@ -281,9 +281,7 @@ proof fn one_fall_gives_a_true_record<F: OrderedField, K: Extension<F> + Ordered
   } by {
     textbook.the_only_root_is_a_crossing(reals, chain.over(reals), low, root, high)
     sturm.open_the_chain(reals, p, chain, root)
-    prove has_root_once_less(reals, chain.repeats, p, root) by {
-      unfold sturm.has_each_root_once_less(reals, chain.repeats, p)
-    }
+    prove has_root_once_less(reals, chain.repeats, p, root)
 
     unfold interval.closes_in_on(reals, p, root)
   }

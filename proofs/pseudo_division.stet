@@ -106,7 +106,6 @@ proof fn pseudo_quotient_cancels<R: Ring>(
     )
     raised_is_element(ring, lead, steps - 1 - first)
     wanted = ring.mul(early, a[power])
-    laws.results_are_elements(ring, wanted, supplied)
     laws.use_laws(ring, numerators[first], scale, lead)
     laws.use_laws(ring, supplied, numerators[first], late)
     laws.adding_undoes_subtracting(ring, wanted, supplied)

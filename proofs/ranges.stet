@@ -212,10 +212,7 @@ proof fn a_number_outside_the_range<F: OrderedField, K: Extension<F> + OrderedFi
     is_below(reals, x, reals.embed(number))
   }
 
-  if range.low.number() is some(low) {
-    order_is_right(field, number, low)
-    textbook.order_of_images(reals, field, number, low)
-  }
+  if range.low.number() is some(low) { order_is_right(field, number, low) }
 
   // The other end goes the same way.
   if range.high.number() is some(high) {
@@ -290,9 +287,7 @@ proof fn a_point_is_right<F: OrderedField, K: Extension<F> + OrderedField>(
     not range.holds(reals, root)
   }
 
-  unfold interval.closes_in_on(reals, p, root)
   a_number_in_the_range(reals, field, range, number)
-  if interval.point_within(range, number) is some(kept) { unfold kept.closes_in_on(reals, p, root) }
 }
 
 proof fn fitting_passes<F: OrderedField, K: Extension<F> + OrderedField>(

@@ -323,8 +323,6 @@ proof fn a_product_is_in_its_lowest_terms(
   factors.factors_stay_coprime(p, ours.common.value(), q, theirs.common.value())
   factors.factors_stay_coprime(r, theirs.common.value(), s, ours.common.value())
   factors.products_stay_coprime(p, s, q)
-  factors.products_stay_coprime(r, s, q)
-  factors.products_stay_coprime(s * q, p, r)
 }
 
 proof fn a_sum_is_in_its_lowest_terms(a: Rational, b: Rational, below: Cancelled, sum: Cancelled) {
@@ -342,5 +340,4 @@ proof fn a_sum_is_in_its_lowest_terms(a: Rational, b: Rational, below: Cancelled
   factors.order_doesnt_affect_factors(q, s)
   factors.a_cross_sum_stays_coprime(b.top(), s, shared, a.top(), q, top, sum.common.value())
   factors.products_stay_coprime(top, q, s)
-  factors.products_stay_coprime(top, q * s, left)
 }

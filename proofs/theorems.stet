@@ -107,7 +107,6 @@ pub proof fn monic_is_right<R: RingWithInverses>(p: Polynomial<R>) {
 
   if p.monic() returns found and not p.is_zero() and ring.inverse(p.leading()) is some(inverse) {
     lead = at(ring, p.coefficients, p.coefficients.size - 1)
-    scale_is_right(p, inverse)
     prove at(ring, found.coefficients, p.coefficients.size - 1) == ring.one()
     prove ring.mul(lead, ring.one()) != ring.zero()
   }

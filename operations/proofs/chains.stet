@@ -103,7 +103,6 @@ proof fn without_repeats_is_exact<F: OrderedField, K: Extension<F> + OrderedFiel
   if repeated.monic() returns divisor
       and p.div_rem(divisor) returns division
       and field.inverse(repeated.leading()) is some(inverse) {
-    unfold laws.reciprocal(field, repeated.leading())
     (q, r) = (division.quotient.over(reals), division.remainder.over(reals))
     polynomial.division_gives_back_the_dividend(p, divisor)
     textbook.embedded_multiple(reals, field, inverse, repeated.coefficients)
@@ -111,7 +110,6 @@ proof fn without_repeats_is_exact<F: OrderedField, K: Extension<F> + OrderedFiel
     product = textbook.times(field, division.quotient.coefficients, divisor.coefficients)
     textbook.embedded_sum(reals, field, product, division.remainder.coefficients)
     textbook.no_remainder_from_a_divisor(reals, q, reals.embed(inverse), g, r)
-    prove p.over(reals) == textbook.times(reals, q, divisor.over(reals))
   }
 }
 

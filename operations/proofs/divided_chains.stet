@@ -85,8 +85,6 @@ proof fn divided_members_have_sturm_signs<F: OrderedField, K: Extension<F> + Ord
   } by {
     textbook.a_product_without_its_factor(reals, divided[i].over(reals), d, x)
   }
-
-  prove signs_without(reals, members, d, x) == textbook.signs_at(reals, chain, x)
 }
 
 proof fn a_divided_chain_is_right<F: OrderedField, K: Extension<F> + OrderedField>(
@@ -122,6 +120,4 @@ proof fn a_divided_chain_is_right<F: OrderedField, K: Extension<F> + OrderedFiel
     clearing_keeps_roots(reals, p, x)
     divided_members_have_sturm_signs(reals, cleared, chain.members, scaled(reals, undo, g), x)
   }
-
-  unfold textbook.is_sturm_chain(reals, chain.over(reals))
 }

@@ -349,8 +349,6 @@ proof fn the_signs_are_a_sturm_chains<F: OrderedField, K: Extension<F> + Ordered
     } by {
       textbook.one_is_a_factor(reals, members[i].over(reals), x)
     }
-
-    prove signs_without(reals, members, one, x) == textbook.signs_at(reals, chain, x)
   }
 }
 

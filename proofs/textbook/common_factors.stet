@@ -47,7 +47,6 @@ internal proof fn one_is_a_factor<F: OrderedField>(field: F, a: [F.Element], x: 
 
   claim is_factor(field, one, a) and sign_without(field, a, one, x) == sign_at(field, a, x)
 
-  prove at(field, one, 0) == field.one()
   times_one(field, a)
   a_product_without_its_factor(field, a, one, x)
 }
@@ -122,8 +121,10 @@ internal proof fn a_slope_without_a_factor<F: OrderedField>(
   a_product_without_its_factor(field, of_slope, d, x)
   a_root_gives_a_factor(field, simple, x)
 
-  // Here are two ways to write p without one line.
+  // Without one line, p is other times d.
   swap_last_polynomials(field, other, line, d)
+
+  // It's also what root_parts leaves of it, times the repeats.
   swap_last_polynomials(field, parts.of_p, line, parts.repeats)
   cancel_a_factor(field, times(field, other, d), times(field, parts.of_p, parts.repeats), line)
 

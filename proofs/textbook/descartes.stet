@@ -71,7 +71,6 @@ proof fn terms_of_one_sign_add_up<F: OrderedField>(
 
   claim sign_at(field, p, x) == sign
 
-  expand_value(field, p, x)
   if p.size > 1 { terms_of_one_sign_add_up(field, rest(field, p), sign, x) }
 }
 
@@ -94,17 +93,14 @@ internal proof fn descartes_rule<F: OrderedField>(
   claim sign_at(field, p, x) == if first == 1 { -side } else { side }
 
   other = deflated(field, p, root)
-  prove first != 0 by { unfold turns_at(field, p, turn) }
+  prove first != 0
   a_root_gives_a_factor(field, p, root)
   prove every k in 0..other.size { field.sign(at(field, other, k)) != first } by {
     the_other_factor_never_turns(field, p, turn, root, k)
   }
 
   terms_of_one_sign_add_up(field, other, -first, root)
-  if x == field.zero() {
-    expand_value(field, p, x)
-    prove compare(field, root, x) == 1
-  } else {
+  if x != field.zero() {
     terms_of_one_sign_add_up(field, other, -first, x)
     value_with_a_line(field, other, root, x)
     unfold compare(field, x, root)
@@ -125,8 +121,6 @@ internal proof fn a_root_comes_before_another_sign<F: OrderedField>(
     is_in_span(field, field.zero(), root, end) and is_root(field, p, root)
   }
 
-  expand_value(field, p, field.zero())
-  prove is_in_span(field, field.zero(), end, end)
   if has_no_root_between(field, p, field.zero(), end) {
     signs_agree_without_a_root(field, p, field.zero(), end)
   }
@@ -154,7 +148,6 @@ internal proof fn a_power_of_x_only_affects_zero<F: OrderedField>(
     a_power_of_x_only_affects_zero(field, higher, lower, places - 1, x)
     times_a_line(field, higher, field.zero())
     term_by_term(field, p, shifted(field, higher))
-    prove p == times(field, higher, line)
     expand_value(field, line, x)
     multiplicities_add(field, higher, line, x)
   }

@@ -41,7 +41,6 @@ internal proof fn multiplicities_add<F: RingWithInverses>(
     == multiplicity(field, a, x) + multiplicity(field, b, x)
 
   line = linear(field, x)
-  degrees_add(field, a, b)
   if is_root(field, a, x) or is_root(field, b, x) {
     (other, rooted) = if is_root(field, b, x) { (a, b) } else { (b, a) }
     lower = deflated(field, rooted, x)
@@ -51,8 +50,9 @@ internal proof fn multiplicities_add<F: RingWithInverses>(
     times_associates(field, other, lower, line)
     a_line_adds_one(field, lower, x)
 
-    // The product gains the same line.
     degrees_add(field, other, lower)
+
+    // The product gains the same line.
     a_line_adds_one(field, times(field, other, lower), x)
   } else {
     value_of_a_product(field, a, b, x)

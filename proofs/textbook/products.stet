@@ -96,7 +96,6 @@ internal proof fn times_one<R: Ring>(ring: R, a: [R.Element]) {
 
   if a.size > 0 {
     times_one(ring, rest(ring, a))
-    expand_times(ring, a, one)
     split_off_the_constant(ring, a)
   }
 }
@@ -161,9 +160,7 @@ internal proof fn power_of_a_product<R: Ring>(ring: R, a: [R.Element], b: [R.Ele
   decreases n
   claim power(ring, times(ring, a, b), n) == times(ring, power(ring, a, n), power(ring, b, n))
 
-  if n == 0 {
-    times_one(ring, constant(ring, ring.one()))
-  } else {
+  if n > 0 {
     (of_a, of_b) = (power(ring, a, n - 1), power(ring, b, n - 1))
     power_of_a_product(ring, a, b, n - 1)
     times_associates(ring, of_a, of_b, times(ring, a, b))

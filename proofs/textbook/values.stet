@@ -142,7 +142,6 @@ proof fn times_a_line<R: Ring>(ring: R, a: [R.Element], root: R.Element) {
 
   times_commutes(ring, a, line)
   expand_times(ring, line, a)
-  times_one(ring, a)
 }
 
 // a divided by x - root.
