@@ -31,6 +31,13 @@ test "a float is converted exactly" {
   expect Rational.from_integer(Integer.from_int(1).shl(1024)).to_float() is none
 }
 
+test "a fraction becomes the nearest float, and a tie goes to the even one" {
+  expect Rational((1 << 53) + 1).to_float() == 9007199254740992.0
+  expect Rational((1 << 53) + 3).to_float() == 9007199254740996.0
+  expect Rational(-(1 << 53) - 1).to_float() == -9007199254740992.0
+  expect Rational(1, 10).to_float() == 0.1
+}
+
 test "any finite float comes back the same" (bits: u64) {
   x = F64.from_bits(bits)
   if x.is_finite() { expect Rational.from_float(x)?.to_float() == x }

@@ -1,5 +1,5 @@
 import ../integers { Integers }
-import ../modular { Modular }
+import ../modular { Modular, PrimeField }
 import ../polynomial { Polynomial }
 import ../rings { Ring }
 import ./helpers { SmallModulus, Smalls, modulo, over_integers, whole }
@@ -75,6 +75,13 @@ test "coefficients are reduced as they come in" {
   expect modulo(7, [9, -1, 14]).coefficients == [2, 6]
   expect modulo(7, [9, -1, 14]) == Polynomial.from_ints(Modular { modulus: 7 }, [9, -1, 14])
   expect modulo(7, [1, 2]).scale(-1).coefficients == [6, 5]
+}
+
+test "a prime field reduces negative coefficients, points and factors" {
+  p = Polynomial.new(PrimeField.new(7), [-1, -8, 9])
+  expect "{p}" == "2x^2 + 6x + 6"
+  expect p.evaluate(-2) == 2
+  expect "{p.scale(-1)}" == "5x^2 + x + 1"
 }
 
 test "a product's degree drops when the leading coefficients multiply to zero" {

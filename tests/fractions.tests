@@ -1,6 +1,9 @@
 // The rationals give their denominators, and the awkward field doesn't, so it goes the plain way.
+import sim
+import tasks
 import ../polynomial { Polynomial }
 import ../rationals { Rational, Rationals }
+import ../rings { Ring }
 import ./awkward { awkward }
 import ./helpers { Fractions, Small, SmallModulus, as_rationals, over_rationals }
 
@@ -39,4 +42,25 @@ test "and each kind of division, whether the quotient is longer or shorter than 
   expect pseudo.multiplier == plain_pseudo.multiplier.value
   expect awkward(pseudo.quotient) == plain_pseudo.quotient
   expect awkward(pseudo.remainder) == plain_pseudo.remainder
+}
+
+// The rationals, with fraction_denominator but not fraction_inverse.
+data OnlyDenominators {}
+
+OnlyDenominators is Ring {
+  Element = Rational
+
+  fn zero(self) -> Rational { Rational(0) }
+  fn one(self) -> Rational { Rational(1) }
+  fn add(self, a: Rational, b: Rational) -> Rational { a.add(b) }
+  fn neg(self, a: Rational) -> Rational { a.neg() }
+  fn mul(self, a: Rational, b: Rational) -> Rational { a.mul(b) }
+  fn fraction_denominator(self, a: Rational) -> Rational? { Rationals {}.fraction_denominator(a) }
+}
+
+test "a ring that gives denominators without inverses panics once it has a fraction to clear" {
+  sim.allow_panics(1)
+  ring = OnlyDenominators {}
+  expect Polynomial.from_ints(ring, [1, 2]).pow(2) == Polynomial.from_ints(ring, [1, 4, 4])
+  expect tasks.isolated(() => Polynomial.new(ring, [Rational(1, 2), Rational(1)]).pow(2)) fails
 }

@@ -5,7 +5,9 @@ import ../modular { PrimeField }
 import ../polynomial { Polynomial }
 import ../rationals { Rational, Rationals }
 import ../rings { CommutativeRing, IntegralDomain, Ring, RingWithInverses }
-import ./helpers { Fractions, Positive, Small, Smalls, over_integers, over_rationals, whole }
+import ./helpers {
+  Fractions, Positive, Small, Smalls, over_integers, over_rationals, whole, with_ints,
+}
 import ./quadratic { Quadratic, Surd }
 
 type Surds = List<(Small, Small)> where it.size <= 4
@@ -170,4 +172,41 @@ fn as_surd_fractions(p: Polynomial<Quadratic<Integers>>) -> Polynomial<Quadratic
 test "and over a domain without unique factors" (a: Surds, b: Surds, common: Surds) {
   (p, q) = (over_surds(a).mul(over_surds(common)), over_surds(b).mul(over_surds(common)))
   expect as_surd_fractions(p.gcd(q)).monic() == euclid(as_surd_fractions(p), as_surd_fractions(q))
+}
+
+// The package's own polynomials in y over the rationals, as coefficients.
+data PolynomialsInY {}
+
+PolynomialsInY is Ring, CommutativeRing, IntegralDomain {
+  Element = Polynomial<Rationals>
+
+  fn zero(self) -> Polynomial<Rationals> { with_ints([]) }
+  fn one(self) -> Polynomial<Rationals> { with_ints([1]) }
+
+  fn add(self, a: Polynomial<Rationals>, b: Polynomial<Rationals>) -> Polynomial<Rationals> {
+    a.add(b)
+  }
+
+  fn neg(self, a: Polynomial<Rationals>) -> Polynomial<Rationals> { a.neg() }
+
+  fn mul(self, a: Polynomial<Rationals>, b: Polynomial<Rationals>) -> Polynomial<Rationals> {
+    a.mul(b)
+  }
+
+  fn exact_quotient(
+    self,
+    a: Polynomial<Rationals>,
+    b: Polynomial<Rationals>,
+  ) -> Polynomial<Rationals>? {
+    division = a.div_rem(b) catch _ { panic("nothing is divided by zero") }
+    division.quotient
+  }
+}
+
+test "with polynomials in y as coefficients, x^2 - y^2 and (x + y)^2 share x + y" {
+  (ring, y) = (PolynomialsInY {}, with_ints([0, 1]))
+  a = Polynomial.new(ring, [y.pow(2).neg(), ring.zero(), ring.one()])
+  b = Polynomial.new(ring, [y.pow(2), y.add(y), ring.one()])
+  found = a.gcd(b)
+  expect found.degree() == 1 and found.coefficient(0) == y.mul(found.leading())
 }

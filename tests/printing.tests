@@ -1,6 +1,8 @@
 import ../integers { Integers }
-import ../polynomial { Polynomial }
+import ../modular { NotPrime }
+import ../polynomial { DivisionByZero, NotInvertible, Polynomial }
 import ../rings { Ring }
+import ../roots { ReversedRange, WidthNotPositive, ZeroPolynomial }
 import ./helpers { Small, Smalls, modulo, over_integers, over_rationals }
 import ./logarithms { FourLogarithms }
 import ./quadratic { Quadratic }
@@ -25,6 +27,19 @@ test "a coefficient that only prints as 1 is kept" {
   expect "{Polynomial.new(field, [2, 0, 1])}" == "1x^2 + 0x + 2"
   expect "{Polynomial.new(field, [1, 0])}" == "0x + 1"
   expect "{over_integers([-1, 1, -1])}" == "-x^2 + x - 1"
+}
+
+test "the zero polynomial prints as 0, however the ring's zero prints" {
+  expect "{Polynomial.zero(FourLogarithms {})}" == "0"
+}
+
+test "each refusal prints its reason" {
+  expect "{DivisionByZero {}}" == "can't divide by the zero polynomial"
+  expect "{NotInvertible {}}" == "the leading coefficient has no inverse"
+  expect "{ZeroPolynomial {}}" == "every number is a root of the zero polynomial"
+  expect "{ReversedRange {}}" == "the range's lower end is above its upper end"
+  expect "{WidthNotPositive {}}" == "an interval can only be narrowed to a width above zero"
+  expect "{NotPrime { modulus: 9 }}" == "9 isn't prime"
 }
 
 // The integers under other names: n is kept and printed as n + offset.

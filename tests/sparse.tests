@@ -115,3 +115,15 @@ test "an outlay and its returns have one root above zero, in a field of my own" 
   expect roots.size == 1 and roots[0].multiplicity() == 1 and roots[0].sign_of(p) == 0
   expect roots[0].sign_of(p.derivative()) == -1
 }
+
+// The dwarfing term makes the polynomial look like a high power, so it takes the other path.
+test "eighteen terms have one root above zero, whether or not a middle one dwarfs the ends" {
+  (middle, cell_start) = each((-1, 10352), (-100_000, 10769))
+  var coefficients = List.filled_by(340, k => if k % 20 == 0 { -1 } else { 0 }) + [1]
+  coefficients[180] = middle
+  roots = isolate_roots_in(with_ints(coefficients), :excluded(Rational(0)), :absent)
+  expect roots.size == 1 and roots[0].multiplicity() == 1
+
+  cell = roots[0].narrowed_to_grid(Rational(1, 10_000))
+  expect cell.low == Rational(cell_start, 10_000) and cell.high == Rational(cell_start + 1, 10_000)
+}
