@@ -1,5 +1,5 @@
 import ../rationals { Rational, Rationals }
-import ../tests/helpers { Fractions, Positive, over_rationals }
+import ../test/support/helpers { Fractions, Positive, over_rationals }
 
 test "each member is a positive multiple of the textbook's" (coefficients: Fractions) {
   spread = Polynomial.from_ints(Rationals {}, [0, 1]).pow(each(1, 2, 3))

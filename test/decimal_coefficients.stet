@@ -3,7 +3,7 @@ import big { Integer }
 import random
 import ../polynomial { Polynomial }
 import ../rationals { Rational, Rationals }
-import ./timing { timed, timed_alike }
+import ./support/timing { timed, timed_alike }
 
 fn line(slope: Rational, constant: Rational) -> Polynomial<Rationals> {
   Polynomial.new(Rationals {}, [constant, slope])

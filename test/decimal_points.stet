@@ -3,7 +3,7 @@ import random
 import ../polynomial { Polynomial }
 import ../rationals { Rational, Rationals }
 import ../roots { Root, isolate_roots, isolate_roots_in }
-import ./timing { timed, timed_alike }
+import ./support/timing { timed, timed_alike }
 
 // Its highest root is the daily rate that multiplies a sum by 2.37.
 fn growth_in(days: Size) -> Polynomial<Rationals> {

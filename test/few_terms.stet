@@ -4,7 +4,7 @@ import random
 import ../polynomial { Polynomial }
 import ../rationals { Rational, Rationals }
 import ../roots { End, Root, isolate_roots, isolate_roots_in }
-import ./timing { timed, timed_alike }
+import ./support/timing { timed, timed_alike }
 
 // Each payment is an amount and its power.
 fn with_terms(payments: [(Int, Int)]) -> Polynomial<Rationals> {

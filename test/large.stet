@@ -8,7 +8,7 @@ import ../polynomial { Polynomial }
 import ../rationals { Rational, Rationals }
 import ../rings { Ring }
 import ../roots { isolate_roots, isolate_roots_in }
-import ./timing { timed }
+import ./support/timing { timed }
 
 // Returns a polynomial with random 32-bit coefficients, none of which is zero.
 fn sample<R: Ring>(ring: R, degree: Size, seed: Int) -> Polynomial<R> {

@@ -1,10 +1,12 @@
-import ../polynomial { Polynomial }
-import ../rationals { Rational, Rationals }
-import ../roots { isolate_roots, isolate_roots_in }
-import ./awkward { awkward }
-import ./descartes { has_root_in }
-import ./helpers { Fractions, Small, as_rationals, in_order, tenth_to_the, with_ints, with_roots }
-import ./quadratic { Quadratic }
+import ../../polynomial { Polynomial }
+import ../../rationals { Rational, Rationals }
+import ../../roots { isolate_roots, isolate_roots_in }
+import ../rings/awkward { awkward }
+import ../rings/quadratic { Quadratic }
+import ../support/helpers {
+  Fractions, Small, as_rationals, in_order, tenth_to_the, with_ints, with_roots,
+}
+import ../support/root_checks { has_root_in }
 
 test "multiplicities are the same after narrowing, and within a range" {
   p = with_ints([3, 1]).mul(with_ints([-1, 1]).pow(2)).mul(with_ints([-2, 0, 1]).pow(3))

@@ -1,8 +1,8 @@
 // The rationals again, as a field that takes every liberty that the traits allow: a number has
 // several forms, and a content is negative.
-import ../polynomial { Polynomial }
-import ../rationals { Rational, Rationals }
-import ../rings { CommutativeRing, IntegralDomain, OrderedField, Ring, RingWithInverses }
+import ../../polynomial { Polynomial }
+import ../../rationals { Rational, Rationals }
+import ../../rings { CommutativeRing, IntegralDomain, OrderedField, Ring, RingWithInverses }
 
 // This stands for value + extra. The arithmetic only reads value, so it needs reduced elements.
 pub data Split { value: Rational, extra: Int = 0 }

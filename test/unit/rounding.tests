@@ -1,10 +1,10 @@
 // Rings whose division doesn't say when it's inexact.
 import big { Integer }
-import ../integers { Integers, primitive_part }
-import ../polynomial { Polynomial }
-import ../rings { CommutativeRing, IntegralDomain, OrderedField, Ring, RingWithInverses }
-import ../roots { isolate_roots }
-import ./helpers { Smalls, over_integers, whole }
+import ../../integers { Integers, primitive_part }
+import ../../polynomial { Polynomial }
+import ../../rings { CommutativeRing, IntegralDomain, OrderedField, Ring, RingWithInverses }
+import ../../roots { isolate_roots }
+import ../support/helpers { Smalls, over_integers, whole }
 
 // Small whole numbers, with a division that drops any remainder, or else gives this answer instead.
 data Truncating { instead: Int? = none }

@@ -1,9 +1,9 @@
 import sim
 import tasks
-import ../modular { PrimeField }
-import ../polynomial { Polynomial }
-import ../roots { Root, isolate_roots }
-import ./awkward { Awkward }
+import ../../modular { PrimeField }
+import ../../polynomial { Polynomial }
+import ../../roots { Root, isolate_roots }
+import ../rings/awkward { Awkward }
 
 type Operation = add | sub | mul | compose | div_rem | pseudo_div_rem | gcd
 

@@ -1,11 +1,11 @@
 // Polynomials of a few terms take paths of their own.
-import ../polynomial { Polynomial }
-import ../rationals { Rational, Rationals }
-import ../roots { End, isolate_roots, isolate_roots_in }
-import ./awkward { awkward, unreduced }
-import ./descartes { expect_isolated, expect_one_root_each }
-import ./helpers { Small, SmallModulus, with_ints }
-import ./quadratic { Quadratic }
+import ../../polynomial { Polynomial }
+import ../../rationals { Rational, Rationals }
+import ../../roots { End, isolate_roots, isolate_roots_in }
+import ../rings/awkward { awkward, unreduced }
+import ../rings/quadratic { Quadratic }
+import ../support/helpers { Small, SmallModulus, with_ints }
+import ../support/root_checks { expect_isolated, expect_one_root_each }
 
 type Gap = Int where 0 <= it <= 9
 

@@ -1,13 +1,13 @@
-import ../polynomial { Polynomial }
-import ../rationals { Rational, Rationals }
-import ../roots { End, ReversedRange, Root, ZeroPolynomial, isolate_roots, isolate_roots_in }
-import ./awkward { awkward, unreduced }
-import ./descartes { expect_isolated, expect_one_root_each }
-import ./helpers {
+import ../../polynomial { Polynomial }
+import ../../rationals { Rational, Rationals }
+import ../../roots { End, ReversedRange, Root, ZeroPolynomial, isolate_roots, isolate_roots_in }
+import ../rings/awkward { awkward, unreduced }
+import ../rings/quadratic { Quadratic }
+import ../support/helpers {
   Fractions, Small, SmallModulus, Smalls, as_rationals, in_order, tenth_to_the, with_ints,
   with_roots,
 }
-import ./quadratic { Quadratic }
+import ../support/root_checks { expect_isolated, expect_one_root_each }
 
 fn any_end(at: Rational) -> End<Rationals> {
   each(End<Rationals>.included(at), End<Rationals>.excluded(at), End<Rationals>.absent)

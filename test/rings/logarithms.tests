@@ -1,6 +1,6 @@
 // A field that a codec might bring, whose elements are kept and printed as logarithms. So -1 stands
 // for zero, 0 for one, 1 for α and 2 for α^2.
-import ../rings { Ring }
+import ../../rings { Ring }
 
 pub data FourLogarithms {}
 

@@ -1,9 +1,9 @@
 // Short ways to write the polynomials that tests use.
 import big { Integer }
-import ../integers { Integers }
-import ../modular { Modular }
-import ../polynomial { Polynomial }
-import ../rationals { Rational, Rationals }
+import ../../integers { Integers }
+import ../../modular { Modular }
+import ../../polynomial { Polynomial }
+import ../../rationals { Rational, Rationals }
 
 // Small numbers make zeros, ties and cancellations common.
 pub type Small = Int where -4 <= it <= 4

@@ -1,9 +1,9 @@
-import ../integers { Integers }
-import ../modular { Modular, PrimeField }
-import ../polynomial { Polynomial }
-import ../rings { Ring }
-import ./helpers { SmallModulus, Smalls, modulo, over_integers, whole }
-import ./matrices { Matrix, matrix, over_matrices }
+import ../../integers { Integers }
+import ../../modular { Modular, PrimeField }
+import ../../polynomial { Polynomial }
+import ../../rings { Ring }
+import ../rings/matrices { Matrix, matrix, over_matrices }
+import ../support/helpers { SmallModulus, Smalls, modulo, over_integers, whole }
 
 test "zeros at the top are dropped, and those below are kept" {
   p = Polynomial.new(Integers {}, [whole(0), whole(7), whole(0), whole(0)])

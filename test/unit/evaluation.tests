@@ -1,7 +1,7 @@
-import ../polynomial { Polynomial }
-import ../rings { Ring }
-import ./helpers { Small, SmallModulus, Smalls, modulo, over_integers, whole }
-import ./matrices { Matrix, matrix, over_matrices }
+import ../../polynomial { Polynomial }
+import ../../rings { Ring }
+import ../rings/matrices { Matrix, matrix, over_matrices }
+import ../support/helpers { Small, SmallModulus, Smalls, modulo, over_integers, whole }
 
 type FewMatrices = List<Matrix> where it.size <= 5
 

@@ -1,14 +1,14 @@
 import sim
 import tasks
-import ../integers { Integers, primitive_part }
-import ../modular { PrimeField }
-import ../polynomial { Polynomial }
-import ../rationals { Rational, Rationals }
-import ../rings { CommutativeRing, IntegralDomain, Ring, RingWithInverses }
-import ./helpers {
+import ../../integers { Integers, primitive_part }
+import ../../modular { PrimeField }
+import ../../polynomial { Polynomial }
+import ../../rationals { Rational, Rationals }
+import ../../rings { CommutativeRing, IntegralDomain, Ring, RingWithInverses }
+import ../rings/quadratic { Quadratic, Surd }
+import ../support/helpers {
   Fractions, Positive, Small, Smalls, over_integers, over_rationals, whole, with_ints,
 }
-import ./quadratic { Quadratic, Surd }
 
 type Surds = List<(Small, Small)> where it.size <= 4
 

@@ -1,14 +1,14 @@
-import ../polynomial { Polynomial }
-import ../rationals { Rational, Rationals }
-import ../rings { Ring }
-import ../roots { Root, WidthNotPositive, isolate_roots, isolate_roots_in }
-import ./awkward { awkward, unreduced }
-import ./descartes { expect_isolated }
-import ./helpers {
+import ../../polynomial { Polynomial }
+import ../../rationals { Rational, Rationals }
+import ../../rings { Ring }
+import ../../roots { Root, WidthNotPositive, isolate_roots, isolate_roots_in }
+import ../rings/awkward { awkward, unreduced }
+import ../rings/quadratic { Quadratic }
+import ../support/helpers {
   Fractions, Small, SmallModulus, Smalls, as_rationals, in_order, tenth_to_the, whole, with_ints,
   with_roots,
 }
-import ./quadratic { Quadratic }
+import ../support/root_checks { expect_isolated }
 
 fn ends(root: Root<Rationals>) -> (Rational, Rational) { (root.low, root.high) }
 

@@ -1,6 +1,6 @@
-import ../polynomial { DivisionByZero, Polynomial, PseudoDivision }
-import ../rings { CommutativeRing }
-import ./helpers { SmallModulus, Smalls, modulo, over_integers, whole }
+import ../../polynomial { DivisionByZero, Polynomial, PseudoDivision }
+import ../../rings { CommutativeRing }
+import ../support/helpers { SmallModulus, Smalls, modulo, over_integers, whole }
 
 // This is the example in Knuth's The Art of Computer Programming, section 4.6.1.
 test "a pseudo-division from a textbook" {

@@ -2,11 +2,11 @@
 // answer that's known from a formula.
 import big { Integer }
 import tasks
-import ../integers { Integers, primitive_part }
-import ../polynomial { Polynomial }
-import ../rationals { Rational }
-import ../roots { isolate_roots }
-import ./helpers { Positive, over_integers, whole, with_ints }
+import ../../integers { Integers, primitive_part }
+import ../../polynomial { Polynomial }
+import ../../rationals { Rational }
+import ../../roots { isolate_roots }
+import ../support/helpers { Positive, over_integers, whole, with_ints }
 
 const degree = 300
 

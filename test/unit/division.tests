@@ -1,7 +1,7 @@
-import ../polynomial { Division, DivisionByZero, NotInvertible, Polynomial }
-import ../rings { RingWithInverses }
-import ./helpers { Fractions, SmallModulus, Smalls, modulo, over_integers, over_rationals }
-import ./matrices { Matrices, Matrix, matrix, over_matrices }
+import ../../polynomial { Division, DivisionByZero, NotInvertible, Polynomial }
+import ../../rings { RingWithInverses }
+import ../rings/matrices { Matrices, Matrix, matrix, over_matrices }
+import ../support/helpers { Fractions, SmallModulus, Smalls, modulo, over_integers, over_rationals }
 
 test "a division that was worked by hand" {
   Division { quotient, remainder } = over_integers([-4, 0, -2, 1]).div_rem(over_integers([-3, 1]))

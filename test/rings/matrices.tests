@@ -1,6 +1,6 @@
 // A ring that a user might bring, which doesn't commute: 2 by 2 matrices modulo 3.
-import ../polynomial { Polynomial }
-import ../rings { Ring, RingWithInverses }
+import ../../polynomial { Polynomial }
+import ../../rings { Ring, RingWithInverses }
 
 pub type Entry = Int where 0 <= it < 3
 

@@ -1,7 +1,8 @@
-// Checks root intervals by Descartes' rule of signs, which owes nothing to Sturm's theorem.
-import ../polynomial { Polynomial }
-import ../rings { OrderedField }
-import ../roots { Root }
+// Checks root intervals without the package's own search. It counts roots by Descartes' rule of
+// signs, which owes nothing to Sturm's theorem, and shares no code with operations/descartes.stet.
+import ../../polynomial { Polynomial }
+import ../../rings { OrderedField }
+import ../../roots { Root }
 
 pub fn is_less<F: OrderedField>(field: F, a: F.Element, b: F.Element) -> Bool {
   field.is_negative(field.sub(a, b))

@@ -1,10 +1,10 @@
 import big { Integer }
-import ../polynomial { Polynomial }
-import ../rationals { Rational, Rationals }
-import ../roots { Root, ZeroPolynomial, isolate_roots }
-import ./descartes { expect_isolated }
-import ./helpers { Fractions, Small, Smalls, over_rationals, with_ints, with_roots }
-import ./quadratic { Quadratic }
+import ../../polynomial { Polynomial }
+import ../../rationals { Rational, Rationals }
+import ../../roots { Root, ZeroPolynomial, isolate_roots }
+import ../rings/quadratic { Quadratic }
+import ../support/helpers { Fractions, Small, Smalls, over_rationals, with_ints, with_roots }
+import ../support/root_checks { expect_isolated }
 
 fn expect_roots(found: [Root<Rationals>], rising: [Rational]) {
   expect found.size == rising.size

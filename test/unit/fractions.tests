@@ -1,11 +1,11 @@
 // The rationals give their denominators, and the awkward field doesn't, so it goes the plain way.
 import sim
 import tasks
-import ../polynomial { Polynomial }
-import ../rationals { Rational, Rationals }
-import ../rings { Ring }
-import ./awkward { awkward }
-import ./helpers { Fractions, Small, SmallModulus, as_rationals, over_rationals }
+import ../../polynomial { Polynomial }
+import ../../rationals { Rational, Rationals }
+import ../../rings { Ring }
+import ../rings/awkward { awkward }
+import ../support/helpers { Fractions, Small, SmallModulus, as_rationals, over_rationals }
 
 test "a power in whole numbers is the plain one" (coefficients: Fractions) {
   (p, exponent) = (over_rationals(coefficients), each(0, 1, 2, 7))

@@ -1,8 +1,8 @@
 import big { Integer }
-import ../rationals { Rational }
-import ../roots { WidthNotPositive, isolate_roots }
-import ./descartes { expect_isolated }
-import ./helpers { Small, Smalls, with_ints }
+import ../../rationals { Rational }
+import ../../roots { WidthNotPositive, isolate_roots }
+import ../support/helpers { Small, Smalls, with_ints }
+import ../support/root_checks { expect_isolated }
 
 test "the square root of 2 is narrowed to fifty places" {
   places = Integer.from_int(10).pow(50)

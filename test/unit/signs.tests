@@ -1,14 +1,14 @@
-import ../polynomial { Polynomial }
-import ../rationals { Rational, Rationals }
-import ../rings { OrderedField }
-import ../roots { isolate_roots, isolate_roots_in }
-import ./awkward { awkward }
-import ./descartes { has_root_in }
-import ./helpers {
+import ../../polynomial { Polynomial }
+import ../../rationals { Rational, Rationals }
+import ../../rings { OrderedField }
+import ../../roots { isolate_roots, isolate_roots_in }
+import ../rings/awkward { awkward }
+import ../rings/quadratic { Quadratic, Surd }
+import ../support/helpers {
   Fractions, Small, Smalls, as_rationals, in_order, over_rationals, tenth_to_the, with_ints,
   with_roots,
 }
-import ./quadratic { Quadratic, Surd }
+import ../support/root_checks { has_root_in }
 
 fn constant(c: Rational) -> Polynomial<Rationals> { Polynomial.new(Rationals {}, [c]) }
 

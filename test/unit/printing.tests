@@ -1,11 +1,11 @@
-import ../integers { Integers }
-import ../modular { NotPrime }
-import ../polynomial { DivisionByZero, NotInvertible, Polynomial }
-import ../rings { Ring }
-import ../roots { ReversedRange, WidthNotPositive, ZeroPolynomial }
-import ./helpers { Small, Smalls, modulo, over_integers, over_rationals }
-import ./logarithms { FourLogarithms }
-import ./quadratic { Quadratic }
+import ../../integers { Integers }
+import ../../modular { NotPrime }
+import ../../polynomial { DivisionByZero, NotInvertible, Polynomial }
+import ../../rings { Ring }
+import ../../roots { ReversedRange, WidthNotPositive, ZeroPolynomial }
+import ../rings/logarithms { FourLogarithms }
+import ../rings/quadratic { Quadratic }
+import ../support/helpers { Small, Smalls, modulo, over_integers, over_rationals }
 
 test "terms are written from the highest power down" {
   expect "{over_integers([5, -1, 0, 3])}" == "3x^3 - x + 5"

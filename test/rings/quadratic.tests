@@ -1,5 +1,5 @@
 // Rings that a user might bring: the numbers a + b√d, where a and b come from another ring.
-import ../rings { CommutativeRing, IntegralDomain, OrderedField, Ring, RingWithInverses }
+import ../../rings { CommutativeRing, IntegralDomain, OrderedField, Ring, RingWithInverses }
 
 pub data Surd<R: Ring> { a: R.Element, b: R.Element }
 

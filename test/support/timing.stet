@@ -1,4 +1,4 @@
-// Lets the scripts here check a job's answer and its cost.
+// Lets the scripts in test/ check a job's answer and its cost.
 import tasks
 
 pub data WrongAnswer { job: Text }
