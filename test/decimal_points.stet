@@ -3,6 +3,7 @@ import random
 import ../polynomial { Polynomial }
 import ../rationals { Rational, Rationals }
 import ../roots { Root, isolate_roots, isolate_roots_in }
+import ./support/known_roots { is_cell }
 import ./support/timing { timed, timed_alike }
 
 // Its highest root is the daily rate that multiplies a sum by 2.37.
@@ -15,10 +16,6 @@ fn growth_in(days: Size) -> Polynomial<Rationals> {
 
 fn daily_rate(days: Size) -> Root<Rationals> {
   isolate_roots(growth_in(days)).last() else panic("there's one above zero")
-}
-
-fn is_cell(root: Root<Rationals>, millionths: Int) -> Bool {
-  root.low == Rational(millionths, 1_000_000) and root.high == Rational(millionths + 1, 1_000_000)
 }
 
 // Tries each call that puts a number into a polynomial, on a fraction with any denominator.

@@ -3,7 +3,8 @@
 import random
 import ../polynomial { Polynomial }
 import ../rationals { Rational, Rationals }
-import ../roots { End, Root, isolate_roots, isolate_roots_in }
+import ../roots { End, isolate_roots, isolate_roots_in }
+import ./support/known_roots { changes_sign_in, is_cell }
 import ./support/timing { timed, timed_alike }
 
 // Each payment is an amount and its power.
@@ -15,15 +16,6 @@ fn with_terms(payments: [(Int, Int)]) -> Polynomial<Rationals> {
   }
 
   Polynomial.from_ints(Rationals {}, coefficients)
-}
-
-fn is_in_cell(root: Root<Rationals>, millionths: Int) -> Bool {
-  cell = root.narrowed_to_grid(Rational(1, 1_000_000))
-  cell.low == Rational(millionths, 1_000_000) and cell.high == Rational(millionths + 1, 1_000_000)
-}
-
-fn changes_sign_in(p: Polynomial<Rationals>, root: Root<Rationals>) -> Bool {
-  p.evaluate(root.low).mul(p.evaluate(root.high)).numerator.sign() <= 0
 }
 
 // Three terms, with any signs and powers, cost about what they do if the middle one is halfway.
@@ -65,9 +57,12 @@ fn main() {
     try_drawn_returns(edit rng)
   }
 
+  millionth = Rational(1, 1_000_000)
   timed("isolate and narrow -1000x^3650 + 600x^1217 + 700", () => {
     roots = isolate_roots(with_terms([(-1000, 3650), (600, 1217), (700, 0)]))
-    roots.size == 2 and is_in_cell(roots[0], -999_670) and is_in_cell(roots[1], 1_000_085)
+    roots.size == 2
+      and is_cell(roots[0].narrowed_to_grid(millionth), -999_670)
+      and is_cell(roots[1].narrowed_to_grid(millionth), 1_000_085)
   })
 
   for middle in [1000, 2251] {
@@ -87,7 +82,9 @@ fn main() {
   timed("isolate from 1 to 2, five payments in 1,095 days", () => {
     p = with_terms([(-1000, 1095), (300, 821), (150, 550), (100, 220), (700, 0)])
     roots = isolate_roots_in(p, :included(Rational(1)), :included(Rational(2)))
-    roots.size == 1 and roots[0].multiplicity() == 1 and is_in_cell(roots[0], 1_000_280)
+    roots.size == 1
+      and roots[0].multiplicity() == 1
+      and is_cell(roots[0].narrowed_to_grid(millionth), 1_000_280)
   })
 
   // The signs change just once here too, but narrowing shouldn't pay for the repeated factor.

@@ -8,6 +8,7 @@ import ../polynomial { Polynomial }
 import ../rationals { Rational, Rationals }
 import ../rings { Ring }
 import ../roots { isolate_roots, isolate_roots_in }
+import ./support/known_roots { changes_sign_in, with_roots }
 import ./support/timing { timed }
 
 // Returns a polynomial with random 32-bit coefficients, none of which is zero.
@@ -28,15 +29,6 @@ fn fractions(degree: Size, seed: Int) -> Polynomial<Rationals> {
   )
 }
 
-fn with_roots(roots: [Rational]) -> Polynomial<Rationals> {
-  var p = Polynomial.one(Rationals {})
-  for root in roots {
-    p = p.mul(Polynomial.new(Rationals {}, [root.neg(), Rational(1)]))
-  }
-
-  p
-}
-
 // The Chebyshev polynomial of degree n has n roots, which crowd toward -1 and 1.
 fn chebyshev(n: Size) -> Polynomial<Rationals> {
   two_x = Polynomial.from_ints(Rationals {}, [0, 2])
@@ -45,10 +37,10 @@ fn chebyshev(n: Size) -> Polynomial<Rationals> {
   p
 }
 
-fn changes_sign_at_each_root(p: Polynomial<Rationals>) -> Bool {
+// If no root is repeated, p changes sign at each real one, and the others come in pairs.
+fn isolates_simple_roots(p: Polynomial<Rationals>) -> Bool {
   roots = isolate_roots(p)
-  roots.size % 2 == (p.coefficients.size - 1) % 2
-    and roots.all(root => p.evaluate(root.low).mul(p.evaluate(root.high)).numerator.sign() <= 0)
+  roots.size % 2 == (p.coefficients.size - 1) % 2 and roots.all(root => changes_sign_in(p, root))
 }
 
 fn from_floats(coefficients: [F64]) -> Polynomial<Rationals> {
@@ -151,12 +143,10 @@ fn main() {
   })
 
   timed("isolate, degree 150, random whole coefficients", () => {
-    changes_sign_at_each_root(sample(Rationals {}, 150, 1))
+    isolates_simple_roots(sample(Rationals {}, 150, 1))
   })
 
-  timed("isolate, degree 60, random fractions", () => {
-    changes_sign_at_each_root(fractions(60, 1))
-  })
+  timed("isolate, degree 60, random fractions", () => { isolates_simple_roots(fractions(60, 1)) })
 
   timed("isolate the daily rate that multiplies a sum by 2.37 in 10,950 days", () => {
     growth = Rational.from_float(2.37) else panic("it's finite")

@@ -31,15 +31,6 @@ pub fn with_ints(coefficients: [Int]) -> Polynomial<Rationals> {
   Polynomial.from_ints(Rationals {}, coefficients)
 }
 
-pub fn with_roots(roots: [Rational]) -> Polynomial<Rationals> {
-  var p = with_ints([1])
-  for root in roots {
-    p = p.mul(Polynomial.new(Rationals {}, [root.neg(), Rational(1)]))
-  }
-
-  p
-}
-
 pub fn tenth_to_the(power: Size) -> Rational {
   Rational.from_integers(whole(1), whole(10).pow(power)) else panic("no power of ten is zero")
 }

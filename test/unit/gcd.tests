@@ -6,6 +6,7 @@ import ../../polynomial { Polynomial }
 import ../../rationals { Rational, Rationals }
 import ../../rings { CommutativeRing, IntegralDomain, Ring, RingWithInverses }
 import ../rings/quadratic { Quadratic, Surd }
+import ../rings/small_integers { SmallIntegers }
 import ../support/helpers {
   Fractions, Positive, Small, Smalls, over_integers, over_rationals, whole, with_ints,
 }
@@ -126,28 +127,9 @@ test "nor do fractions" (a: Fractions, b: Fractions, common: Fractions, parts: [
   )
 }
 
-// Small whole numbers, with the same guess at every polynomial's content.
-data Guessing { guess: Int }
-
-Guessing is Ring, CommutativeRing, IntegralDomain {
-  Element = Int
-
-  fn zero(self) -> Int { 0 }
-  fn one(self) -> Int { 1 }
-  fn add(self, a: Int, b: Int) -> Int { a + b }
-  fn neg(self, a: Int) -> Int { -a }
-  fn mul(self, a: Int, b: Int) -> Int { a * b }
-
-  fn exact_quotient(self, a: Int, b: Int) -> Int? {
-    if a % b == 0 { a / b } else { none }
-  }
-
-  fn content(self, _coefficients: [Int]) -> Int { @guess }
-}
-
 test "any factor will do for a content, and anything else panics" {
   sim.allow_panics(1)
-  ring = Guessing { guess: each(-7..=7) }
+  ring = SmallIntegers { guess: each(-7..=7) }
   (a, b) = (Polynomial.new(ring, [-6, 0, 6]), Polynomial.new(ring, [6, 12, 6]))
   if ring.guess != 0 and 6 % ring.guess == 0 {
     found = a.gcd(b)

@@ -6,8 +6,8 @@ import ../rings/awkward { awkward, unreduced }
 import ../rings/quadratic { Quadratic }
 import ../support/helpers {
   Fractions, Small, SmallModulus, Smalls, as_rationals, in_order, tenth_to_the, whole, with_ints,
-  with_roots,
 }
+import ../support/known_roots { with_roots }
 import ../support/root_checks { expect_isolated }
 
 fn ends(root: Root<Rationals>) -> (Rational, Rational) { (root.low, root.high) }

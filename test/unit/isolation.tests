@@ -3,7 +3,8 @@ import ../../polynomial { Polynomial }
 import ../../rationals { Rational, Rationals }
 import ../../roots { Root, ZeroPolynomial, isolate_roots }
 import ../rings/quadratic { Quadratic }
-import ../support/helpers { Fractions, Small, Smalls, over_rationals, with_ints, with_roots }
+import ../support/helpers { Fractions, Small, Smalls, over_rationals, with_ints }
+import ../support/known_roots { with_roots }
 import ../support/root_checks { expect_isolated }
 
 fn expect_roots(found: [Root<Rationals>], rising: [Rational]) {

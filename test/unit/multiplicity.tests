@@ -3,9 +3,8 @@ import ../../rationals { Rational, Rationals }
 import ../../roots { isolate_roots, isolate_roots_in }
 import ../rings/awkward { awkward }
 import ../rings/quadratic { Quadratic }
-import ../support/helpers {
-  Fractions, Small, as_rationals, in_order, tenth_to_the, with_ints, with_roots,
-}
+import ../support/helpers { Fractions, Small, as_rationals, in_order, tenth_to_the, with_ints }
+import ../support/known_roots { with_roots }
 import ../support/root_checks { has_root_in }
 
 test "multiplicities are the same after narrowing, and within a range" {

@@ -5,8 +5,8 @@ import ../rings/awkward { awkward, unreduced }
 import ../rings/quadratic { Quadratic }
 import ../support/helpers {
   Fractions, Small, SmallModulus, Smalls, as_rationals, in_order, tenth_to_the, with_ints,
-  with_roots,
 }
+import ../support/known_roots { with_roots }
 
 test "the square root of 2 is between two numbers that a float can't tell from it" {
   root = isolate_roots(with_ints([-2, 0, 1]))[1].narrowed(tenth_to_the(each(0, 3, 30)))

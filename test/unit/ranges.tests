@@ -3,29 +3,19 @@ import ../../rationals { Rational, Rationals }
 import ../../roots { End, ReversedRange, Root, ZeroPolynomial, isolate_roots, isolate_roots_in }
 import ../rings/awkward { awkward, unreduced }
 import ../rings/quadratic { Quadratic }
+import ../support/ends { any_end, is_in }
 import ../support/helpers {
   Fractions, Small, SmallModulus, Smalls, as_rationals, in_order, tenth_to_the, with_ints,
-  with_roots,
 }
+import ../support/known_roots { with_roots }
 import ../support/root_checks { expect_isolated, expect_one_root_each }
-
-fn any_end(at: Rational) -> End<Rationals> {
-  each(End<Rationals>.included(at), End<Rationals>.excluded(at), End<Rationals>.absent)
-}
-
-fn is_in(x: Rational, low: End<Rationals>, high: End<Rationals>) -> Bool {
-  not (low is :included(a) and x.compare(a) < 0)
-    and not (low is :excluded(b) and x.compare(b) <= 0)
-    and not (high is :included(c) and x.compare(c) > 0)
-    and not (high is :excluded(d) and x.compare(d) >= 0)
-}
 
 fn ends(roots: [Root<Rationals>]) -> List<(Rational, Rational)> {
   roots.map(root => (root.low, root.high))
 }
 
 fn holds(root: Root<Rationals>, x: Rational) -> Bool {
-  is_in(x, :included(root.low), :included(root.high))
+  is_in(:included(root.low), :included(root.high), end => x.compare(end))
 }
 
 // Expects just those of p's roots that are in the range, each in an interval that is too.
@@ -35,11 +25,13 @@ fn expect_range(
   low: End<Rationals>,
   high: End<Rationals>,
 ) {
-  (found, wanted) = (isolate_roots_in(p, low, high), all.filter(x => is_in(x, low, high)))
+  found = isolate_roots_in(p, low, high)
+  wanted = all.filter(x => is_in(low, high, end => x.compare(end)))
   expect found.size == wanted.size
   expect_one_root_each(p, found)
   for i, root in found {
-    expect holds(root, wanted[i]) and is_in(root.low, low, high) and is_in(root.high, low, high)
+    expect holds(root, wanted[i])
+    expect [root.low, root.high].all(x => is_in(low, high, end => x.compare(end)))
     expect holds(root.narrowed(Rational(1, 100)), wanted[i])
     if wanted[i] == low.number() or wanted[i] == high.number() { expect root.is_exact() }
   }

@@ -4,30 +4,14 @@ import ../../integers { Integers, primitive_part }
 import ../../polynomial { Polynomial }
 import ../../rings { CommutativeRing, IntegralDomain, OrderedField, Ring, RingWithInverses }
 import ../../roots { isolate_roots }
+import ../rings/small_integers { SmallIntegers }
 import ../support/helpers { Smalls, over_integers, whole }
-
-// Small whole numbers, with a division that drops any remainder, or else gives this answer instead.
-data Truncating { instead: Int? = none }
-
-Truncating is Ring, CommutativeRing, IntegralDomain {
-  Element = Int
-
-  fn zero(self) -> Int { 0 }
-  fn one(self) -> Int { 1 }
-  fn add(self, a: Int, b: Int) -> Int { a + b }
-  fn neg(self, a: Int) -> Int { -a }
-  fn mul(self, a: Int, b: Int) -> Int { a * b }
-
-  fn exact_quotient(self, a: Int, b: Int) -> Int? {
-    if a % b != 0 and @instead is some(answer) { answer } else { a / b }
-  }
-}
 
 test "a division that drops its remainder, or gives what would overflow, gives the right gcd" {
   ring = each(
-    Truncating {},
-    Truncating { instead: Int.max_value() },
-    Truncating { instead: Int.min_value() },
+    SmallIntegers { uneven: :truncated },
+    SmallIntegers { uneven: :always(Int.max_value()) },
+    SmallIntegers { uneven: :always(Int.min_value()) },
   )
   expect Polynomial.new(ring, [1, 0, 0, 1]).gcd(Polynomial.new(ring, [1, 0, 2])).coefficients == [1]
 

@@ -6,8 +6,8 @@ import ../rings/awkward { awkward }
 import ../rings/quadratic { Quadratic, Surd }
 import ../support/helpers {
   Fractions, Small, Smalls, as_rationals, in_order, over_rationals, tenth_to_the, with_ints,
-  with_roots,
 }
+import ../support/known_roots { with_roots }
 import ../support/root_checks { has_root_in }
 
 fn constant(c: Rational) -> Polynomial<Rationals> { Polynomial.new(Rationals {}, [c]) }

@@ -4,6 +4,7 @@ import ../../rationals { Rational, Rationals }
 import ../../roots { End, isolate_roots, isolate_roots_in }
 import ../rings/awkward { awkward, unreduced }
 import ../rings/quadratic { Quadratic }
+import ../support/ends { any_end, is_in }
 import ../support/helpers { Small, SmallModulus, with_ints }
 import ../support/root_checks { expect_isolated, expect_one_root_each }
 
@@ -69,13 +70,7 @@ test "a gcd of a few terms agrees with Euclid's" (
 
 // Expects a range to have the same roots as that part of the whole line, which Sturm's count finds.
 fn expect_part_of_the_line(p: Polynomial<Rationals>, low: End<Rationals>, high: End<Rationals>) {
-  wanted = isolate_roots(p).filter(root => {
-    not (low is :included(a) and root.compare_to(a) < 0)
-      and not (low is :excluded(b) and root.compare_to(b) <= 0)
-      and not (high is :included(c) and root.compare_to(c) > 0)
-      and not (high is :excluded(d) and root.compare_to(d) >= 0)
-  })
-
+  wanted = isolate_roots(p).filter(root => is_in(low, high, end => root.compare_to(end)))
   found = isolate_roots_in(p, low, high)
   expect found.size == wanted.size
   expect_one_root_each(p, found)
@@ -83,10 +78,6 @@ fn expect_part_of_the_line(p: Polynomial<Rationals>, low: End<Rationals>, high: 
     expect root.compare(wanted[i]) == 0 and root.multiplicity() == wanted[i].multiplicity()
     expect root.sign_of(p.derivative()) == wanted[i].sign_of(p.derivative())
   }
-}
-
-fn either_end(at: Rational) -> End<Rationals> {
-  each(End<Rationals>.included(at), End<Rationals>.excluded(at))
 }
 
 test "a range of a few terms has the roots that the whole line has there" (
@@ -98,7 +89,7 @@ test "a range of a few terms has the roots that the whole line has there" (
   if p.is_zero() { return }
   low = Rational(start.0, start.1)
   high = each(End<Rationals>.included(low.add(Rational(width, 6))), End<Rationals>.absent)
-  expect_part_of_the_line(p, either_end(low), high)
+  expect_part_of_the_line(p, any_end(low, may_be_absent: false), high)
 }
 
 test "and so it does if a root is at an end, at zero or repeated" {
@@ -106,7 +97,11 @@ test "and so it does if a root is at an end, at zero or repeated" {
   in_y: List<List<Int>> = [[-1, 1], [0, -1, 1], [-1, -1, 1, 1], [1, -2, 1], [2, -3, 1], [1, 1]]
   p = with_ints(in_y[each(0..6)]).compose(with_ints([0, 1]).pow(15)).scale(Rational(each(1, -1), 3))
   (low, high) = each((0, 0), (0, 1), (0, 2), (0, 4), (2, 2), (2, 3), (3, 4), (-2, 2))
-  expect_part_of_the_line(p, either_end(Rational(low, 2)), either_end(Rational(high, 2)))
+  expect_part_of_the_line(
+    p,
+    any_end(Rational(low, 2), may_be_absent: false),
+    any_end(Rational(high, 2), may_be_absent: false),
+  )
 }
 
 test "an outlay and its returns have one root above zero, in a field of my own" {
