@@ -38,7 +38,7 @@ test "the curve crosses the line x = 1 twice, but only once from (1, 0) to (1, 2
   expect meetings(curve, Segment { from: a, to: b }).map(t => t.compare(roots[1])) == [0]
 }
 
-test "it only touches the line x = -1" {
+test "the curve only touches the line x = -1" {
   found = meetings(looped_curve(), Segment { from: point(-1, -9), to: point(-1, 9) })
   expect found.map(t => (t.compare_to(Rational(0)), t.multiplicity())) == [(0, 2)]
 }

@@ -1,7 +1,9 @@
 import ../rationals { Rational, Rationals }
 import ../test/support/helpers { Fractions, Positive, over_rationals }
 
-test "each member is a positive multiple of the textbook's" (coefficients: Fractions) {
+test "each member of a Sturm chain is a positive multiple of the textbook's" (
+  coefficients: Fractions,
+) {
   spread = Polynomial.from_ints(Rationals {}, [0, 1]).pow(each(1, 2, 3))
   p = over_rationals(coefficients).compose(spread)
   if p.is_zero() { return }

@@ -5,7 +5,7 @@ import ../test/support/helpers { Small, Smalls, over_integers }
 
 // Any constant multiple would give a right gcd, so this is what shows that the coefficients are as
 // small as they should be. The example is Knuth's.
-test "the sequence is the one in the textbook" {
+test "the subresultant sequence is the one in the textbook" {
   var sequence = Subresultants.new(
     Polynomial.from_ints(Integers {}, [-5, 2, 8, -3, -3, 0, 1, 0, 1]),
     Polynomial.from_ints(Integers {}, [21, -9, -4, 0, 5, 0, 3]),

@@ -95,7 +95,7 @@ fn main() {
     quotient.degree() == 500 and quotient.leading() == Rational(-75).div(divisor.leading())
   })
 
-  timed("that quotient and remainder give back the dividend", () => {
+  timed("multiply back a division of degree 1,000 by degree 500", () => {
     division = p.div_rem(b)
     division.quotient.mul(b).add(division.remainder) == p
   })

@@ -63,11 +63,16 @@ test "polynomials over the integers form a ring" (a: Smalls, b: Smalls, c: Small
   expect_ring_laws(over_integers(a), over_integers(b), over_integers(c))
 }
 
-test "so do those modulo any number" (m: SmallModulus, a: Smalls, b: Smalls, c: Smalls) {
+test "polynomials modulo any number form a ring" (
+  m: SmallModulus,
+  a: Smalls,
+  b: Smalls,
+  c: Smalls,
+) {
   expect_ring_laws(modulo(m, a), modulo(m, b), modulo(m, c))
 }
 
-test "so do those over matrices" (a: List<Matrix>, b: List<Matrix>, c: List<Matrix>) {
+test "polynomials over matrices form a ring" (a: List<Matrix>, b: List<Matrix>, c: List<Matrix>) {
   expect_ring_laws(over_matrices(a), over_matrices(b), over_matrices(c))
 }
 

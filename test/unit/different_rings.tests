@@ -32,7 +32,7 @@ test "polynomials over different rings aren't equal, and can't be combined" {
   expect tasks.isolated(() => combine(operation, a, b)) fails
 }
 
-test "those over equal rings can, even if the rings were made separately" {
+test "polynomials over equal rings can be combined, even if the rings were made separately" {
   (a, b, operation) = (zero_constant_or_line(5), zero_constant_or_line(5), each(Operation.all))
   expect tasks.isolated(() => combine(operation, a, b)) succeeds
 }
@@ -53,7 +53,7 @@ test "a root can only be asked about a polynomial over its own field" {
   }
 }
 
-test "and only compared with a root over its own field" {
+test "a root can only be compared with a root over its own field" {
   sim.allow_panics(1)
   label = each(0, 1)
   (a, b) = (any_root(Awkward { label: 0 }), any_root(Awkward { label }))

@@ -61,14 +61,14 @@ test "division gives back the dividend over the integers" (a: List<Int>, b: Smal
   expect_division(over_integers(a), over_integers(b + [each(-1, 0, 1)]))
 }
 
-test "and modulo any number" (m: SmallModulus, a: Smalls, b: Smalls) {
+test "division gives back the dividend modulo any number" (m: SmallModulus, a: Smalls, b: Smalls) {
   expect_division(modulo(m, a), modulo(m, b))
 }
 
-test "and over matrices" (a: List<Matrix>, b: List<Matrix>) {
+test "division gives back the dividend over matrices" (a: List<Matrix>, b: List<Matrix>) {
   expect_division(over_matrices(a), over_matrices(b))
 }
 
-test "and over the rationals" (a: Fractions, b: Fractions) {
+test "division gives back the dividend over the rationals" (a: Fractions, b: Fractions) {
   expect_division(over_rationals(a), over_rationals(b))
 }

@@ -46,11 +46,20 @@ fn expect_term_by_term<R: Ring>(p: Polynomial<R>, inner: Polynomial<R>, x: R.Ele
   expect p.evaluate(x) == value and p.compose(inner) == composed
 }
 
-test "term by term, modulo any number" (m: SmallModulus, p: Smalls, inner: Smalls, x: Int) {
+test "values, powers and compositions match term-by-term ones, modulo any number" (
+  m: SmallModulus,
+  p: Smalls,
+  inner: Smalls,
+  x: Int,
+) {
   expect_term_by_term(modulo(m, p), modulo(m, inner), x)
 }
 
-test "term by term, over matrices" (p: FewMatrices, inner: FewMatrices, x: Matrix) {
+test "values, powers and compositions match term-by-term ones, over matrices" (
+  p: FewMatrices,
+  inner: FewMatrices,
+  x: Matrix,
+) {
   expect_term_by_term(over_matrices(p), over_matrices(inner), x)
 }
 

@@ -12,7 +12,7 @@ test "a power in whole numbers is the plain one" (coefficients: Fractions) {
   expect awkward(p.pow(exponent)) == awkward(p).pow(exponent)
 }
 
-test "so is a composition" (outer: Fractions, inner: Fractions) {
+test "a composition in whole numbers is the plain one" (outer: Fractions, inner: Fractions) {
   (p, q) = (over_rationals(outer), over_rationals(inner))
   expect awkward(p.compose(q)) == awkward(p).compose(awkward(q))
 }
@@ -27,7 +27,7 @@ fn repeating(
   Polynomial.new(Rationals {}, List.filled_by(degree, k => numbers[k % numbers.size]) + [lead])
 }
 
-test "and each kind of division, whether the quotient is longer or shorter than the divisor" (
+test "each kind of division in whole numbers is the plain one, for a long or a short quotient" (
   dividend: Fractions,
   divisor: Fractions,
 ) {

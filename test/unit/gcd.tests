@@ -30,7 +30,7 @@ test "a common factor is found, whichever polynomial comes first" {
   expect b.gcd(a) == a.gcd(b)
 }
 
-test "zero, constants and polynomials with no common factor" {
+test "a gcd with zero is the other polynomial, and one that's a nonzero constant is one" {
   (zero, one, p) = (over_integers([]), over_integers([1]), over_integers([2, 4]))
   expect zero.gcd(zero) == zero and zero.gcd(p) == p and p.gcd(zero) == p and p.gcd(p) == p
   expect p.gcd(over_integers([6])) == one and zero.gcd(over_integers([6])) == one
@@ -47,7 +47,7 @@ test "primitive_part removes a gcd's constant factor" {
 
 // Random polynomials seldom share a factor, so these tests give them one. Putting a power of x for
 // x makes the degrees fall by more than one at each step, which is the algorithm's harder case.
-test "over the integers, it agrees with Euclid over fractions" (
+test "a gcd over the integers agrees with Euclid's over fractions" (
   a: Smalls,
   b: Smalls,
   common: Smalls,
@@ -59,7 +59,11 @@ test "over the integers, it agrees with Euclid over fractions" (
   expect as_fractions(p.gcd(q)).monic() == euclid(as_fractions(p), as_fractions(q))
 }
 
-test "and with large coefficients" (a: [Int; 5], b: [Int; 4], common: [Int; 3]) {
+test "a gcd with large coefficients agrees with Euclid's" (
+  a: [Int; 5],
+  b: [Int; 4],
+  common: [Int; 3],
+) {
   (p, q) =
     (over_integers(a).mul(over_integers(common)), over_integers(b).mul(over_integers(common)))
   expect as_fractions(p.gcd(q)).monic() == euclid(as_fractions(p), as_fractions(q))
@@ -74,11 +78,15 @@ fn expect_euclid<R: IntegralDomain + RingWithInverses>(
   expect p.gcd(q).monic() == euclid(p, q)
 }
 
-test "and over the rationals" (a: Fractions, b: Fractions, common: Fractions) {
+test "a gcd over the rationals agrees with Euclid's" (
+  a: Fractions,
+  b: Fractions,
+  common: Fractions,
+) {
   expect_euclid(over_rationals(a), over_rationals(b), over_rationals(common))
 }
 
-test "and over a prime field" (a: List<Int>, b: List<Int>, common: Smalls) {
+test "a gcd over a prime field agrees with Euclid's" (a: List<Int>, b: List<Int>, common: Smalls) {
   field = PrimeField.new(each(2, 3, 101, (1 << 61) - 1))
   expect_euclid(Polynomial.new(field, a), Polynomial.new(field, b), Polynomial.new(field, common))
 }
@@ -119,7 +127,12 @@ test "whole constant factors leave no trace in a gcd" (
   )
 }
 
-test "nor do fractions" (a: Fractions, b: Fractions, common: Fractions, parts: [Positive; 4]) {
+test "constant factors that are fractions leave no trace in a gcd" (
+  a: Fractions,
+  b: Fractions,
+  common: Fractions,
+  parts: [Positive; 4],
+) {
   expect_no_trace_of_constants(
     over_rationals(a).mul(over_rationals(common)),
     over_rationals(b).mul(over_rationals(common)),
@@ -151,7 +164,11 @@ fn as_surd_fractions(p: Polynomial<Quadratic<Integers>>) -> Polynomial<Quadratic
 }
 
 // Numbers of the form a + b√-5 don't factor uniquely, and have no gcd of their own.
-test "and over a domain without unique factors" (a: Surds, b: Surds, common: Surds) {
+test "a gcd over a domain without unique factors agrees with Euclid's" (
+  a: Surds,
+  b: Surds,
+  common: Surds,
+) {
   (p, q) = (over_surds(a).mul(over_surds(common)), over_surds(b).mul(over_surds(common)))
   expect as_surd_fractions(p.gcd(q)).monic() == euclid(as_surd_fractions(p), as_surd_fractions(q))
 }

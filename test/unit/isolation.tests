@@ -61,18 +61,25 @@ test "Mignotte's polynomial, with two irrational roots that almost meet" {
   expect_isolated(p, roots)
 }
 
-test "Descartes' rule confirms the intervals" (a: Smalls, repeated: [Small; 3]) {
+test "Descartes' rule confirms the intervals for whole coefficients" (
+  a: Smalls,
+  repeated: [Small; 3],
+) {
   spread = with_ints([0, 1]).pow(each(1, 2))
   p = with_ints(a).compose(spread).mul(with_ints(repeated).pow(each(0, 2)))
   if not p.is_zero() { expect_isolated(p, isolate_roots(p)) }
 }
 
-test "and with fractions for coefficients" (coefficients: Fractions) {
+test "Descartes' rule confirms the intervals for coefficients that are fractions" (
+  coefficients: Fractions,
+) {
   p = over_rationals(coefficients)
   if not p.is_zero() { expect_isolated(p, isolate_roots(p)) }
 }
 
-test "and over the field of numbers a + b√2" (coefficients: [(Small, Small); 4]) {
+test "Descartes' rule confirms the intervals over the field of numbers a + b√2" (
+  coefficients: [(Small, Small); 4],
+) {
   field = Quadratic { base: Rationals {}, d: 2 }
   p = Polynomial.new(field, coefficients.map(((a, b)) => field.surd(a, b)))
   if not p.is_zero() { expect_isolated(p, isolate_roots(p)) }

@@ -37,7 +37,7 @@ test "composition keeps every term of a long polynomial, on the outside or the i
   expect over_integers([0, 1, 1]).compose(counting()) == counting().pow(2).add(counting())
 }
 
-test "so do the operations that go term by term" {
+test "the operations that go term by term keep every term of a long polynomial" {
   p = counting()
   expect p.coefficients == List.filled_by(degree + 1, k => whole(k + 1))
   expect p.neg().coefficients == List.filled_by(degree + 1, k => whole(-k - 1))
@@ -90,7 +90,11 @@ test "a gcd's memory grows in step with the gap between the degrees" (
   expect found.evaluate(whole(-1)).is_zero() and not found.is_zero()
 }
 
-test "so does an isolation's" (constant: Positive, slope: u16, top: Positive) {
+test "an isolation's memory grows in step with the gap between the powers" (
+  constant: Positive,
+  slope: u16,
+  top: Positive,
+) {
   p = with_ints([-constant, Int(slope) * each(0, 1)] + List.filled(998, 0) + [top])
   expect tasks.isolated(limits: tasks.Limits { memory: 4 << 20 }, () => isolate_roots(p).size) == 2
 }

@@ -26,7 +26,7 @@ test "a root counts as often as it was put in" (fractions: Fractions, again: Fra
   expect isolate_roots(awkward(p)).map(root => root.multiplicity()) == wanted
 }
 
-test "and as often as repeated gcds keep it" (a: [Small; 4], b: [Small; 3]) {
+test "a root counts as often as repeated gcds keep it" (a: [Small; 4], b: [Small; 3]) {
   p = with_ints(a).pow(each(1, 2)).mul(with_ints(b).pow(each(1, 3)))
   if p.is_zero() { return }
   for root in isolate_roots(p) {

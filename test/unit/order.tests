@@ -55,7 +55,7 @@ test "the square root of 2 is the same number whatever it's a root of" {
   expect root.compare(higher) == -1 and higher.compare(root) == 1
 }
 
-test "and so is 1/3, in an interval or as a single point" {
+test "1/3 is the same number in any interval, or as a single point" {
   line = with_ints([-1, 3])
   thirds = [
     isolate_roots(line)[0],

@@ -11,13 +11,13 @@ test "a pseudo-division from a textbook" {
   expect division.remainder == over_integers([-9, 0, 3, 0, -15])
 }
 
-test "a dividend of lower degree isn't scaled" {
+test "pseudo-division doesn't scale a dividend of lower degree" {
   division = over_integers([7]).pseudo_div_rem(over_integers([1, 0, 0, 5]))
   expect division.multiplier == whole(1) and division.quotient.is_zero()
   expect division.remainder == over_integers([7])
 }
 
-test "the multiplier can be zero modulo 4" {
+test "pseudo-division's multiplier can be zero modulo 4" {
   expect modulo(4, [1, 0, 1]).pseudo_div_rem(modulo(4, [1, 2])).multiplier == 0
 }
 
@@ -40,6 +40,10 @@ test "pseudo-division gives back the scaled dividend over the integers" (a: List
   expect_pseudo_division(over_integers(b), over_integers(a))
 }
 
-test "and modulo any number" (m: SmallModulus, a: Smalls, b: Smalls) {
+test "pseudo-division gives back the scaled dividend modulo any number" (
+  m: SmallModulus,
+  a: Smalls,
+  b: Smalls,
+) {
   expect_pseudo_division(modulo(m, a), modulo(m, b))
 }

@@ -37,7 +37,7 @@ fn expect_range(
   }
 }
 
-test "a segment, a ray and the whole line" {
+test "a segment, a ray and the whole line each give just their own roots" {
   (zero, half, one) = (Rational(0), Rational(1, 2), Rational(1))
   p = with_roots([zero, one]).mul(with_ints([-1, 2]).pow(2)).mul(with_ints([-2, 0, 1]))
 
@@ -95,7 +95,7 @@ test "a range has just the known roots that are in it" (
   )
 }
 
-test "ends that are very near to a root, or very far from all of them" {
+test "a range has the right roots if its ends are very near to one, or very far from all" {
   root = each(Rational(0), Rational(1, 3), Rational(-1))
   known = [root.sub(Rational(1)), root, root.add(Rational(1))]
   gap = each(tenth_to_the(40), Rational(1).div(tenth_to_the(40)) else panic("it isn't 0"))
@@ -124,7 +124,7 @@ test "an end can be irrational, in a field that has it" {
   expect roots[1].low == high and roots[1].high == high
 }
 
-test "the ends are reduced" {
+test "a range's ends are reduced" {
   (third, half) = (Rational(1, 3), Rational(1, 2))
   p = awkward(with_roots([third, half]))
   roots = isolate_roots_in(p, :included(unreduced(third)), :excluded(unreduced(half)))

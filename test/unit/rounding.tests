@@ -79,7 +79,7 @@ Floats is Ring, CommutativeRing, RingWithInverses, IntegralDomain, OrderedField 
   fn is_negative(self, a: F64) -> Bool { a < 0.0 }
 }
 
-test "other arithmetic that rounds isn't detected" {
+test "a gcd or an isolation over floats doesn't detect that they round" {
   var p = Polynomial.one(Floats {})
   for root in [0.1, 0.49, 0.7, 1.3, 4.9] { p = p.mul(Polynomial.new(Floats {}, [-root, 1.0])) }
   p = p.scale(each(1.0, 0.3, 49.0))

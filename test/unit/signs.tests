@@ -41,7 +41,7 @@ test "the sign at a known root is that of the value there" (
   expect isolate_roots(awkward(p)).map(root => root.sign_of(awkward(q))) == wanted
 }
 
-test "so is the sign at a + b√2, which a larger field can work out" (
+test "the sign at a + b√2 is that of the value that a larger field works out" (
   a: Small,
   b: Small,
   coefficients: Smalls,
@@ -88,7 +88,10 @@ test "narrowing and Descartes' rule confirm the sign at any root" (
   expect_signs(with_ints(a).compose(spread).mul(factor), with_ints(b).mul(factor))
 }
 
-test "and over the field of numbers a + b√2" (a: [(Small, Small); 3], b: [(Small, Small); 4]) {
+test "narrowing and Descartes' rule confirm signs over the field of numbers a + b√2" (
+  a: [(Small, Small); 3],
+  b: [(Small, Small); 4],
+) {
   field = Quadratic { base: Rationals {}, d: 2 }
   p = Polynomial.new(field, a.map(((whole, times)) => field.surd(whole, times)))
   q = Polynomial.new(field, b.map(((whole, times)) => field.surd(whole, times)))
@@ -96,7 +99,7 @@ test "and over the field of numbers a + b√2" (a: [(Small, Small); 3], b: [(Sma
   expect_signs(first, second)
 }
 
-test "a root from a range answers too, even if it's a single point" {
+test "a root from a range gives signs, even if it's a single point" {
   p = with_ints([-1, 3]).mul(with_ints([-2, 0, 1]))
   roots = isolate_roots_in(p, :included(Rational(1, 3)), :excluded(Rational(10, 7)))
   expect roots.map(root => root.sign_of(with_ints([-1, 3]))) == [0, 1]

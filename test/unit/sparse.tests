@@ -25,7 +25,7 @@ test "Descartes' rule confirms the intervals of three terms" (terms: [(Small, Ga
     == isolate_roots(p).map(root => root.high)
 }
 
-test "and over a field that gives no content" {
+test "three terms are isolated over a field that gives no content" {
   field = Quadratic { base: Rationals {}, d: 2 }
   var coefficients = List.filled(14, field.zero())
   (coefficients[0], coefficients[13]) = (field.surd(1, 1), field.surd(0, -1))
@@ -92,7 +92,7 @@ test "a range of a few terms has the roots that the whole line has there" (
   expect_part_of_the_line(p, any_end(low, may_be_absent: false), high)
 }
 
-test "and so it does if a root is at an end, at zero or repeated" {
+test "a range of a few terms has the right roots if one is at an end, at zero or repeated" {
   // In y, these are y - 1, y(y - 1), (y + 1)^2 (y - 1), (y - 1)^2, (y - 1)(y - 2) and y + 1.
   in_y: List<List<Int>> = [[-1, 1], [0, -1, 1], [-1, -1, 1, 1], [1, -2, 1], [2, -3, 1], [1, 1]]
   p = with_ints(in_y[each(0..6)]).compose(with_ints([0, 1]).pow(15)).scale(Rational(each(1, -1), 3))
