@@ -6,9 +6,9 @@ part proofs/integers
 
 import big { Integer, Nat }
 import ./laws
-import ./operations/subresultants { without_content }
 import ./polynomial { Polynomial }
 import ./rings { CommutativeRing, IntegralDomain, Ring, RingWithInverses }
+import ./subresultants { without_content }
 
 pub data Integers {}
 

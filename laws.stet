@@ -2,7 +2,7 @@
 
 pub module
 
-part proofs/elements, proofs/order
+part proofs/laws/elements, proofs/laws/order
 
 import ./rings { IntegralDomain, OrderedField, Ring, RingWithInverses }
 

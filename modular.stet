@@ -2,8 +2,11 @@
 
 pub module
 
+part proofs/modular
+
 import big
-import ./operations/factors { greatest_factor }
+import ./laws
+import ./proofs/factors { greatest_factor }
 import ./rings { CommutativeRing, IntegralDomain, Ring, RingWithInverses }
 
 pub type Modulus = Int where it >= 1
@@ -118,27 +121,4 @@ fn Modular.power(self, base: Int, exponent: Int) -> Int {
   }
 
   product
-}
-
-// Each row of Euclid's algorithm is a remainder and its factor.
-proof fn euclid_step(ring: Modular, unit: Int, row: (Int, Int), next: (Int, Int)) {
-  spec m = ring.modulus
-
-  require row.0 >= 0, next.0 > 0, 0 <= row.1 < m, 0 <= next.1 < m
-  require big.is_congruent(row.1 * unit, row.0, m), big.is_congruent(next.1 * unit, next.0, m)
-
-  claim big.is_congruent(
-    ring.sub(row.1, ring.mul(row.0 / next.0, next.1)) * unit,
-    row.0 % next.0,
-    m,
-  )
-
-  quotient = row.0 / next.0
-  product = ring.mul(quotient, next.1)
-  factor = ring.sub(row.1, product)
-  wraps = quotient * next.1 / m + if row.1 < product { 1 } else { 0 }
-  prove factor == row.1 - quotient * next.1 + wraps * m
-  (i, j) = ((row.1 * unit - row.0) / m, (next.1 * unit - next.0) / m)
-  prove row.1 * unit == row.0 + i * m and next.1 * unit == next.0 + j * m
-  big.congruent_by_multiple(factor * unit, row.0 % next.0, i - quotient * j + wraps * unit, m)
 }

@@ -6,13 +6,20 @@
 pub module
 
 part operations/division, operations/pseudo_division, operations/fractions, operations/printing
-part operations/meaning
-part proofs/arithmetic, proofs/composition, proofs/counting, proofs/gcd
-part proofs/theorems, proofs/division, proofs/pseudo_division, proofs/powers, proofs/fractions
+part proofs/polynomial/definitions
+part proofs/polynomial/arithmetic
+part proofs/polynomial/composition
+part proofs/polynomial/counting
+part proofs/polynomial/gcd
+part proofs/polynomial/theorems
+part proofs/polynomial/division
+part proofs/polynomial/pseudo_division
+part proofs/polynomial/powers
+part proofs/polynomial/fractions
 
 import ./laws { Extension }
-import ./operations/subresultants { Subresultants, without_content }
 import ./rings { CommutativeRing, IntegralDomain, OrderedField, Ring, RingWithInverses }
+import ./subresultants { Subresultants, without_content }
 import ./textbook { at, constant, divides, embedded, is_polynomial, plus, scaled, times }
 
 pub type Polynomial<R: Ring> { pub readonly ring: R, pub readonly coefficients: List<R.Element> }

@@ -7,7 +7,7 @@ part proofs/rationals
 import big { Integer, Nat }
 import ./integers { Integers }
 import ./laws { Extension }
-import ./operations/factors { are_coprime, big_finds_factors }
+import ./proofs/factors { are_coprime, big_finds_factors }
 import ./rings { CommutativeRing, IntegralDomain, OrderedField, Ring, RingWithInverses }
 
 // A fraction in its lowest terms, with a positive denominator, so `==` compares values.

@@ -3,14 +3,14 @@
 pub module
 
 part operations/ranges, operations/descartes, operations/questions, operations/grid
-part proofs/isolation, proofs/narrowing, proofs/root_bound, proofs/ranges, proofs/questions
-part proofs/floor, proofs/grid, proofs/descartes
+part proofs/roots/isolation, proofs/roots/root_bound, proofs/roots/ranges, proofs/roots/descartes
+part proofs/roots/narrowing, proofs/roots/grid, proofs/roots/floor, proofs/roots/questions
 
 import ./laws { Extension, is_at_most, is_below, is_element }
-import ./operations/sturm { SturmChain }
-import ./operations/subresultants { without_content }
 import ./polynomial { Polynomial, term_count }
 import ./rings { OrderedField }
+import ./sturm { SturmChain }
+import ./subresultants { without_content }
 import ./textbook { are_reals_for, is_root, is_whole }
 
 // An interval from low to high, with both ends included, that holds exactly one distinct real root.

@@ -1,4 +1,4 @@
-// The definitions that the claims are written in. They're never compiled.
+// The definitions that the claims about polynomials are written in. They're never compiled.
 
 part of polynomial
 

@@ -1,5 +1,5 @@
-import ../rationals { Rational, Rationals }
-import ../test/support/helpers { Fractions, Positive, over_rationals }
+import ./rationals { Rational, Rationals }
+import ./test/support/helpers { Fractions, Positive, over_rationals }
 
 test "each member of a Sturm chain is a positive multiple of the textbook's" (
   coefficients: Fractions,

@@ -1,15 +1,16 @@
 // Sturm chains, which count a polynomial's real roots between any two points, and find another
 // polynomial's sign at one of them.
 
-part proofs/signed_remainders, proofs/chains, proofs/divided_chains, proofs/relative_signs
+part proofs/sturm/signed_remainders, proofs/sturm/chains, proofs/sturm/divided_chains
+part proofs/sturm/relative_signs
 
-import ../laws { Extension, is_element, is_nonzero }
-import ../polynomial { Polynomial, term_count }
-import ../rings { OrderedField }
-import ../textbook {
+import ./laws { Extension, is_element, is_nonzero }
+import ./polynomial { Polynomial, term_count }
+import ./rings { OrderedField }
+import ./subresultants { Subresultants, without_content }
+import ./textbook {
   are_reals_for, derivative, divides, is_factor, is_root, scaled, sign_at, sign_without,
 }
-import ./subresultants { Subresultants, without_content }
 
 pub type SturmChain<F: OrderedField> {
   members: List<Polynomial<F>>,

@@ -9,12 +9,12 @@
 // very few terms. So for those, a step takes the ordinary remainder if the ring allows it, and the
 // sequence starts afresh from there.
 
-part proofs/subresultants, proofs/pseudo_remainders
+part proofs/subresultants/steps, proofs/subresultants/pseudo_remainders
 
-import ../laws { Extension, are_elements, is_element, is_nonzero }
-import ../polynomial { Polynomial, term_count }
-import ../rings { IntegralDomain, OrderedField }
-import ../textbook {
+import ./laws { Extension, are_elements, is_element, is_nonzero }
+import ./polynomial { Polynomial, term_count }
+import ./rings { IntegralDomain, OrderedField }
+import ./textbook {
   at, constant, divides, embedded, is_polynomial, plus, scaled, shifted, times, trim,
 }
 

@@ -1,7 +1,7 @@
 import big { Integer }
-import ../integers { Integers }
-import ../rationals { Rational }
-import ../test/support/helpers { Small, Smalls, over_integers }
+import ./integers { Integers }
+import ./rationals { Rational }
+import ./test/support/helpers { Small, Smalls, over_integers }
 
 // Any constant multiple would give a right gcd, so this is what shows that the coefficients are as
 // small as they should be. The example is Knuth's.
