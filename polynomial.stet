@@ -6,16 +6,10 @@
 pub module
 
 part operations/division, operations/pseudo_division, operations/fractions, operations/printing
-part proofs/polynomial/definitions
-part proofs/polynomial/arithmetic
-part proofs/polynomial/composition
-part proofs/polynomial/counting
-part proofs/polynomial/gcd
-part proofs/polynomial/theorems
-part proofs/polynomial/division
-part proofs/polynomial/pseudo_division
-part proofs/polynomial/powers
-part proofs/polynomial/fractions
+part proofs/polynomial/definitions, proofs/polynomial/constructors, proofs/polynomial/arithmetic
+part proofs/polynomial/powers, proofs/polynomial/evaluation, proofs/polynomial/composition
+part proofs/polynomial/derivatives, proofs/polynomial/division, proofs/polynomial/pseudo_division
+part proofs/polynomial/fractions, proofs/polynomial/gcd
 
 import ./laws { Extension }
 import ./rings { CommutativeRing, IntegralDomain, OrderedField, Ring, RingWithInverses }

@@ -1,39 +1,7 @@
-// The package's arithmetic is the textbook's, in any ring that obeys the laws.
+// Sums, differences, negatives, multiples and products are the textbook's, in any ring that obeys
+// the laws.
 
 part of polynomial
-
-pub proof fn new_polynomials_are_well_formed<R: Ring>(ring: R, coefficients: [R.Element]) {
-  require laws.is_ring(ring)
-
-  claim if Polynomial.new(ring, coefficients) returns p {
-    p.is_exactly(ring, textbook.trim(ring, coefficients.map(c => ring.reduce(c))))
-  }
-
-  reduced = coefficients.map(c => ring.reduce(c))
-  if Polynomial.new(ring, coefficients) returns p { has_these_terms(p, reduced) }
-}
-
-pub proof fn zero_and_one_are_right<R: Ring>(ring: R) {
-  require laws.is_ring(ring)
-
-  claim Polynomial.zero(ring).is_exactly(ring, [])
-  claim if Polynomial.one(ring) returns one { one.is_exactly(ring, constant(ring, ring.one())) }
-}
-
-// The degree is the highest power whose coefficient isn't zero, and that's the leading one. Other
-// claims are written in these words, and this holds whether or not the ring obeys its laws.
-pub proof fn degree_and_leading_are_right<R: Ring>(p: Polynomial<R>) {
-  spec zero = p.ring.zero()
-
-  claim p.is_zero() == every c in p.coefficients { c == zero }
-  claim if p.degree() is some(degree) {
-    p.leading() == p.coefficient(degree)
-      and p.leading() != zero
-      and every power, c in p.coefficients { power <= degree or c == zero }
-  } else {
-    p.is_zero() and p.leading() == zero
-  }
-}
 
 pub proof fn add_is_right<R: Ring>(a: Polynomial<R>, b: Polynomial<R>) {
   spec (ring, wanted) = (a.ring, plus(a.ring, a.coefficients, b.coefficients))
@@ -140,40 +108,4 @@ proof fn has_these_terms<R: Ring>(p: Polynomial<R>, terms: [R.Element]) {
   require every k, c in terms { term(p.ring, p.coefficients, k) == c }
 
   claim p.is_exactly(p.ring, wanted)
-}
-
-pub proof fn evaluate_is_right<R: Ring>(p: Polynomial<R>, x: R.Element) {
-  require p.is_well_formed()
-  claim p.evaluate(x) == textbook.value(p.ring, p.coefficients, p.ring.reduce(x))
-
-  horner_is_the_value(p.ring, p.coefficients, p.coefficients, p.ring.reduce(x), 0)
-}
-
-proof fn horner_is_the_value<R: Ring>(
-  ring: R,
-  a: [R.Element],
-  higher: [R.Element],
-  x: R.Element,
-  first: Int,
-) {
-  require 0 <= first <= a.size, higher == a[first..]
-  decreases higher.size
-  claim horner(ring, a, x, first) == textbook.value(ring, higher, x)
-
-  if higher.size > 0 {
-    horner_is_the_value(ring, a, textbook.rest(ring, higher), x, first + 1)
-  }
-}
-
-// The sign that the code finds at a point is the one that the polynomial has there in the reals.
-pub proof fn sign_is_right<F: OrderedField, K: Extension<F> + OrderedField>(
-  reals: K,
-  p: Polynomial<F>,
-  x: F.Element,
-) {
-  require textbook.are_reals_for(reals, p.ring), p.is_well_formed(), laws.is_element(p.ring, x)
-  claim p.ring.sign(p.evaluate(x)) == textbook.sign_at(reals, p.over(reals), reals.embed(x))
-
-  evaluate_is_right(p, x)
-  textbook.embedded_value(reals, p.ring, p.coefficients, x)
 }

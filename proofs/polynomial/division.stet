@@ -1,6 +1,64 @@
-// Lemmas about division.
+// div_rem and monic are right, in any ring that obeys the laws.
 
 part of polynomial
+
+// Quotient times divisor plus remainder gives back the dividend.
+pub proof fn division_gives_back_the_dividend<R: RingWithInverses>(
+  dividend: Polynomial<R>,
+  divisor: Polynomial<R>,
+) {
+  spec ring = dividend.ring
+  spec (a, b) = (dividend.coefficients, divisor.coefficients)
+
+  require dividend.is_well_formed(), divisor.is_well_formed(), divisor.ring == ring
+  require laws.has_true_inverses(ring)
+
+  claim if dividend.div_rem(divisor) returns division {
+    is_division(ring, a, b, division.quotient, division.remainder)
+  }
+
+  claim if dividend.div_rem(divisor) returns division
+      and division.quotient.mul(divisor) returns product
+      and product.add(division.remainder) returns total {
+    total == dividend
+  }
+
+  if dividend.div_rem(divisor) returns division
+      and ring.inverse(divisor.leading()) is some(inverse) {
+    if dividend.is_long_division(divisor)
+        and (dividend.has_fractions() or divisor.has_fractions() or is_fraction(ring, inverse)) {
+      div_rem_in_whole_numbers_is_right(dividend, divisor, inverse)
+    } else {
+      quotient = long_quotient(ring, a, b, inverse)
+      long_quotient_cancels(ring, a, b, inverse, quotient, 0)
+      left_over_completes(dividend, divisor, quotient, division.remainder, division.quotient)
+    }
+
+    prove is_division(ring, a, b, division.quotient, division.remainder)
+    mul_is_right(division.quotient, divisor)
+    if division.quotient.mul(divisor) returns product { add_is_right(product, division.remainder) }
+  }
+}
+
+// The inverse goes on the left of each coefficient, and makes the leading one one.
+pub proof fn monic_is_right<R: RingWithInverses>(p: Polynomial<R>) {
+  spec ring = p.ring
+
+  require p.is_well_formed(), laws.has_true_inverses(ring)
+
+  claim if p.monic() returns found { found.ring == ring and found.is_well_formed() }
+  claim if p.monic() returns found and not p.is_zero() {
+    ring.inverse(p.leading()) is some(inverse)
+      and found.coefficients == scaled(ring, inverse, p.coefficients)
+      and found.leading() == ring.one()
+  }
+
+  if p.monic() returns found and not p.is_zero() and ring.inverse(p.leading()) is some(inverse) {
+    lead = at(ring, p.coefficients, p.coefficients.size - 1)
+    prove at(ring, found.coefficients, p.coefficients.size - 1) == ring.one()
+    prove ring.mul(lead, ring.one()) != ring.zero()
+  }
+}
 
 proof fn column_ignores_lower<R: Ring>(
   ring: R,

@@ -1,6 +1,62 @@
-// Lemmas about powers and evaluation.
+// Powers are the textbook's, in any ring that obeys the laws.
 
 part of polynomial
+
+pub proof fn pow_is_right<R: Ring>(p: Polynomial<R>, exponent: Size) {
+  require p.is_well_formed()
+
+  claim if p.pow(exponent) returns found {
+    found.is_exactly(p.ring, textbook.power(p.ring, p.coefficients, exponent))
+  }
+
+  squaring_is_right(p, exponent)
+  pow_in_whole_numbers_is_right(p, exponent)
+}
+
+proof fn squaring_is_right<R: Ring>(p: Polynomial<R>, exponent: Size) {
+  require p.is_well_formed()
+
+  claim if p.pow_by_squaring(exponent) returns found {
+    found.is_exactly(p.ring, textbook.power(p.ring, p.coefficients, exponent))
+  }
+
+  if p.pow_by_squaring(exponent) returns _ {
+    squaring_passes(p, exponent, Polynomial.pow_by_squaring<R>.given(p, exponent).passes())
+  }
+}
+
+// What's been multiplied in, and what's still to come, make up the exponent. weight is the power
+// that square holds.
+proof fn squaring_passes<R: Ring>(p: Polynomial<R>, exponent: Size, n: Int) {
+  spec product = Polynomial.pow_by_squaring<R>.given(p, exponent).after(n).product
+  spec square = Polynomial.pow_by_squaring<R>.given(p, exponent).after(n).square
+  spec rest = Polynomial.pow_by_squaring<R>.given(p, exponent).after(n).rest
+  spec (ring, a) = (p.ring, p.coefficients)
+
+  require p.is_well_formed(), n >= 0, Polynomial.pow_by_squaring<R>.given(p, exponent).reaches(n)
+  decreases n
+
+  claim rest >= 0 and rest * weight(n) <= exponent
+  claim product.is_exactly(ring, textbook.power(ring, a, exponent - rest * weight(n)))
+  claim if rest > 0 { square.is_exactly(ring, textbook.power(ring, a, weight(n))) }
+
+  if n > 0 {
+    squaring_passes(p, exponent, n - 1)
+    old_product = Polynomial.pow_by_squaring<R>.given(p, exponent).after(n - 1).product
+    old_square = Polynomial.pow_by_squaring<R>.given(p, exponent).after(n - 1).square
+    old_rest = Polynomial.pow_by_squaring<R>.given(p, exponent).after(n - 1).rest
+    mul_is_right(old_product, old_square)
+    mul_is_right(old_square, old_square)
+    textbook.powers_multiply(ring, a, exponent - old_rest * weight(n - 1), weight(n - 1))
+    textbook.powers_multiply(ring, a, weight(n - 1), weight(n - 1))
+  }
+}
+
+spec fn weight(doublings: Int) -> Int {
+  claim result > 0
+
+  if doublings <= 0 { 1 } else { 2 * weight(doublings - 1) }
+}
 
 proof fn raised_is_element<R: Ring>(ring: R, base: R.Element, exponent: Int) {
   require laws.is_ring(ring), laws.is_element(ring, base)
@@ -18,32 +74,4 @@ proof fn exponents_add<R: Ring>(ring: R, base: R.Element, m: Int, n: Int) {
   raised_is_element(ring, base, m)
   laws.use_laws(ring, raised(ring, base, m), raised(ring, base, n - 1), base)
   if n > 0 { exponents_add(ring, base, m, n - 1) }
-}
-
-proof fn horner_adds_the_terms<R: Ring>(
-  ring: R,
-  coefficients: [R.Element],
-  x: R.Element,
-  first: Int,
-) {
-  spec value = horner(ring, coefficients, x, first)
-
-  require laws.is_ring(ring),
-    laws.are_elements(ring, coefficients),
-    laws.is_element(ring, x),
-    first >= 0
-  decreases max(coefficients.size - first, 0)
-
-  claim laws.is_element(ring, value)
-  claim ring.mul(value, raised(ring, x, first)) == sum_of_terms(ring, coefficients, x, first)
-
-  scale = raised(ring, x, first)
-  raised_is_element(ring, x, first)
-  if first < coefficients.size {
-    horner_adds_the_terms(ring, coefficients, x, first + 1)
-    above = horner(ring, coefficients, x, first + 1)
-    exponents_add(ring, x, 1, first)
-    laws.use_laws(ring, above, x, scale)
-    laws.use_laws(ring, ring.mul(above, x), coefficients[first], scale)
-  }
 }

@@ -1,6 +1,58 @@
-// Lemmas about pseudo-division.
+// pseudo_div_rem is right, in any commutative ring that obeys the laws.
 
 part of polynomial
+
+// Quotient times divisor plus remainder gives back the dividend times the multiplier.
+pub proof fn pseudo_division_gives_back_the_scaled_dividend<R: CommutativeRing>(
+  dividend: Polynomial<R>,
+  divisor: Polynomial<R>,
+) {
+  spec ring = dividend.ring
+  spec (a, b) = (dividend.coefficients, divisor.coefficients)
+
+  require dividend.is_well_formed(), divisor.is_well_formed(), divisor.ring == ring
+  require laws.commutes(ring)
+
+  claim if dividend.pseudo_div_rem(divisor) returns division {
+    laws.is_element(ring, division.multiplier)
+      and is_division(
+        ring,
+        scaled(ring, division.multiplier, a),
+        b,
+        division.quotient,
+        division.remainder,
+      )
+  }
+
+  claim if dividend.pseudo_div_rem(divisor) returns division
+      and division.quotient.mul(divisor) returns product
+      and product.add(division.remainder) returns total {
+    total == dividend.scale(division.multiplier)
+  }
+
+  if dividend.pseudo_div_rem(divisor) returns division {
+    steps = max(a.size - b.size + 1, 0)
+    multiple = dividend.scale(division.multiplier)
+    raised_is_element(ring, divisor.leading(), steps)
+    scale_is_right(dividend, division.multiplier)
+    if dividend.is_long_division(divisor)
+        and (dividend.has_fractions() or divisor.has_fractions()) {
+      laws.use_a_fraction_inverse(ring, at(ring, b, b.size - 1))
+      inverse = inverse_of_a_fraction(ring, divisor.leading())
+      div_rem_in_whole_numbers_is_right(multiple, divisor, inverse)
+    } else {
+      powers = powers_of(ring, divisor.leading(), steps)
+      numerators = quotient_numerators(ring, a, b, powers)
+      quotient = scaled_quotient(ring, numerators, powers)
+      pseudo_quotient_cancels(ring, a, b, powers, numerators, quotient, multiple.coefficients, 0)
+      left_over_completes(multiple, divisor, quotient, division.remainder, division.quotient)
+    }
+
+    prove is_division(ring, multiple.coefficients, b, division.quotient, division.remainder)
+    mul_is_right(division.quotient, divisor)
+    if division.quotient.mul(divisor) returns product { add_is_right(product, division.remainder) }
+  }
+}
 
 proof fn weighted_ignores_lower<R: Ring>(
   ring: R,

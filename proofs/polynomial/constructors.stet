@@ -1,6 +1,39 @@
-// Whole numbers become sums of ones, in from_ints and in derivatives.
+// Each way to make a polynomial gives the one that was asked for, and its degree is read rightly.
 
 part of polynomial
+
+pub proof fn new_polynomials_are_well_formed<R: Ring>(ring: R, coefficients: [R.Element]) {
+  require laws.is_ring(ring)
+
+  claim if Polynomial.new(ring, coefficients) returns p {
+    p.is_exactly(ring, textbook.trim(ring, coefficients.map(c => ring.reduce(c))))
+  }
+
+  reduced = coefficients.map(c => ring.reduce(c))
+  if Polynomial.new(ring, coefficients) returns p { has_these_terms(p, reduced) }
+}
+
+pub proof fn zero_and_one_are_right<R: Ring>(ring: R) {
+  require laws.is_ring(ring)
+
+  claim Polynomial.zero(ring).is_exactly(ring, [])
+  claim if Polynomial.one(ring) returns one { one.is_exactly(ring, constant(ring, ring.one())) }
+}
+
+// The degree is the highest power whose coefficient isn't zero, and that's the leading one. Other
+// claims are written in these words, and this holds whether or not the ring obeys its laws.
+pub proof fn degree_and_leading_are_right<R: Ring>(p: Polynomial<R>) {
+  spec zero = p.ring.zero()
+
+  claim p.is_zero() == every c in p.coefficients { c == zero }
+  claim if p.degree() is some(degree) {
+    p.leading() == p.coefficient(degree)
+      and p.leading() != zero
+      and every power, c in p.coefficients { power <= degree or c == zero }
+  } else {
+    p.is_zero() and p.leading() == zero
+  }
+}
 
 pub proof fn from_int_is_right<R: Ring>(ring: R, n: Int) {
   require laws.is_ring(ring)
@@ -49,33 +82,4 @@ pub proof fn from_ints_is_right<R: Ring>(ring: R, numbers: [Int]) {
 
     has_these_terms(p, coefficients)
   }
-}
-
-pub proof fn derivative_is_right<R: Ring>(p: Polynomial<R>) {
-  spec wanted = textbook.derivative(p.ring, p.coefficients)
-  spec size = max(p.coefficients.size - 1, 0)
-
-  require p.is_well_formed()
-
-  claim if p.derivative() returns found { found.is_exactly(p.ring, wanted) }
-
-  if p.derivative() returns found {
-    slope_passes(p, size)
-    agrees_below(found, wanted, size)
-  }
-}
-
-proof fn slope_passes<R: Ring>(p: Polynomial<R>, n: Int) {
-  spec slopes = Polynomial.derivative<R>.given(p).after(n).slopes
-  spec power = Polynomial.derivative<R>.given(p).after(n).power
-
-  require p.is_well_formed(), n >= 0, Polynomial.derivative<R>.given(p).reaches(n)
-  decreases n
-
-  claim slopes.size == n and power == textbook.copies(p.ring, p.ring.one(), n)
-  claim every k, slope in slopes {
-    slope == at(p.ring, textbook.derivative(p.ring, p.coefficients), k)
-  }
-
-  if n > 0 { slope_passes(p, n - 1) }
 }
