@@ -5,10 +5,10 @@ pub module
 part proofs/integers
 
 import big { Integer, Nat }
+import ./exact_division { without_content }
 import ./laws
 import ./polynomial { Polynomial }
 import ./rings { CommutativeRing, IntegralDomain, Ring, RingWithInverses }
-import ./subresultants { without_content }
 
 pub data Integers {}
 

@@ -11,9 +11,10 @@ part proofs/polynomial/powers, proofs/polynomial/evaluation, proofs/polynomial/c
 part proofs/polynomial/derivatives, proofs/polynomial/division, proofs/polynomial/pseudo_division
 part proofs/polynomial/fractions, proofs/polynomial/gcd
 
+import ./exact_division { without_content }
 import ./laws { Extension }
 import ./rings { CommutativeRing, IntegralDomain, OrderedField, Ring, RingWithInverses }
-import ./subresultants { Subresultants, without_content }
+import ./subresultants { Subresultants }
 import ./textbook { at, constant, divides, embedded, is_polynomial, plus, scaled, times }
 
 pub type Polynomial<R: Ring> { pub readonly ring: R, pub readonly coefficients: List<R.Element> }

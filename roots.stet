@@ -6,11 +6,11 @@ part operations/ranges, operations/descartes, operations/questions, operations/g
 part proofs/roots/isolation, proofs/roots/root_bound, proofs/roots/ranges, proofs/roots/descartes
 part proofs/roots/narrowing, proofs/roots/grid, proofs/roots/floor, proofs/roots/questions
 
+import ./exact_division { without_content }
 import ./laws { Extension, is_at_most, is_below, is_element }
 import ./polynomial { Polynomial, term_count }
 import ./rings { OrderedField }
 import ./sturm { SturmChain }
-import ./subresultants { without_content }
 import ./textbook { are_reals_for, is_root, is_whole }
 
 // An interval from low to high, with both ends included, that holds exactly one distinct real root.

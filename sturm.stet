@@ -4,10 +4,11 @@
 part proofs/sturm/signed_remainders, proofs/sturm/chains, proofs/sturm/divided_chains
 part proofs/sturm/relative_signs
 
+import ./exact_division { without_content }
 import ./laws { Extension, is_element, is_nonzero }
 import ./polynomial { Polynomial, term_count }
 import ./rings { OrderedField }
-import ./subresultants { Subresultants, without_content }
+import ./subresultants { Subresultants }
 import ./textbook {
   are_reals_for, derivative, divides, is_factor, is_root, scaled, sign_at, sign_without,
 }

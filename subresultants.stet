@@ -11,6 +11,7 @@
 
 part proofs/subresultants/steps, proofs/subresultants/pseudo_remainders
 
+import ./exact_division { inverse_of, nonzero_content, quotient, without_factor }
 import ./laws { Extension, are_elements, is_element, is_nonzero }
 import ./polynomial { Polynomial, term_count }
 import ./rings { IntegralDomain, OrderedField }
@@ -26,6 +27,9 @@ pub type Subresultants<R: IntegralDomain> {
   scale: R.Element,
 }
 
+// Take the content out of both polynomials first, since the last members hold a high power of any
+// constant factor in the first two. And the subresultants of whole numbers are whole, so after that
+// no fraction has to be reduced.
 pub fn Subresultants.new(
   take first: Polynomial<R>,
   take second: Polynomial<R>,
@@ -122,45 +126,6 @@ fn brought_down<R: IntegralDomain>(
     kept = if k == 0 { ring.mul(lead, next) } else { ring.mul(lead, remainder[k - 1]) }
     ring.sub(kept, ring.mul(top, divisor[k]))
   })
-}
-
-// Returns the multiple of p that the ring finds cheapest to work with. A sequence should start from
-// these, since its last members hold a high power of any constant factor in its first two. And the
-// subresultants of whole numbers are whole, so after this no fraction has to be reduced.
-pub fn without_content<R: IntegralDomain>(p: Polynomial<R>) -> Polynomial<R> {
-  if p.is_zero() { return p }
-  without_factor(p, nonzero_content(p))
-}
-
-fn nonzero_content<R: IntegralDomain>(p: Polynomial<R>) -> R.Element {
-  if p.is_zero() { return p.ring.one() }
-  content = p.ring.reduce(p.ring.content(p.coefficients))
-  if content == p.ring.zero() { panic("a nonzero polynomial's content isn't zero") }
-  content
-}
-
-fn without_factor<R: IntegralDomain>(p: Polynomial<R>, factor: R.Element) -> Polynomial<R> {
-  claim result.coefficients.size <= p.coefficients.size
-
-  // In a field, one inverse is much cheaper than a division for each coefficient.
-  if inverse_of(p.ring, factor) is some(inverse) { return p.scale(inverse) }
-  Polynomial.new(p.ring, p.coefficients.map(c => quotient(p.ring, c, factor)))
-}
-
-// These are the only divisions that may not come out even, so their answers can be anything.
-fn inverse_of<R: IntegralDomain>(ring: R, a: R.Element) -> R.Element? {
-  if a == ring.one() { return a }
-  guess = ring.reduce(try ring.exact_quotient(ring.one(), a))
-
-  // Dividing back first keeps a wild guess from overflowing a product of small numbers.
-  if guess == ring.zero() or ring.exact_quotient(ring.one(), guess) != a { return none }
-  if ring.mul(a, guess) == ring.one() { guess } else { none }
-}
-
-// A content divides each coefficient, and the subresultant theorem makes the other divisions exact.
-fn quotient<R: IntegralDomain>(ring: R, a: R.Element, b: R.Element) -> R.Element {
-  ring.exact_quotient(a, b)
-    else panic("the ring isn't an integral domain with exact division, or its content is wrong")
 }
 
 fn power<R: IntegralDomain>(ring: R, base: R.Element, exponent: Size) -> R.Element {

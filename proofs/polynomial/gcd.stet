@@ -65,8 +65,8 @@ pub proof fn gcd_is_well_formed<R: IntegralDomain>(a: Polynomial<R>, b: Polynomi
   }
 
   zero_and_one_are_right(ring)
-  subresultants.clearing_divides(a)
-  subresultants.clearing_divides(b)
+  exact_division.clearing_divides(a)
+  exact_division.clearing_divides(b)
   if a.gcd(b) returns _ { sound_passes(a, b, Polynomial.gcd<R>.given(a, b).passes()) }
 }
 
@@ -85,8 +85,8 @@ proof fn sound_passes<R: IntegralDomain>(a: Polynomial<R>, b: Polynomial<R>, n: 
     before = Polynomial.gcd<R>.given(a, b).after(n - 1).sequence
     subresultants.advance_takes_a_remainder(ring, before)
   } else {
-    subresultants.clearing_divides(a)
-    subresultants.clearing_divides(b)
+    exact_division.clearing_divides(a)
+    exact_division.clearing_divides(b)
   }
 }
 
@@ -123,8 +123,8 @@ proof fn divisors_of_the_answer<R: IntegralDomain, K: Extension<R>>(
     textbook.term_by_term(field, last.over(field), scaled(field, c, found.over(field)))
     textbook.constants_dont_affect_divisors(field, d, c, found.over(field))
   } else {
-    subresultants.clearing_keeps_the_divisors(field, a, d)
-    subresultants.clearing_keeps_the_divisors(field, b, d)
+    exact_division.clearing_keeps_the_divisors(field, a, d)
+    exact_division.clearing_keeps_the_divisors(field, b, d)
   }
 }
 
@@ -151,7 +151,7 @@ proof fn remainder_passes<R: IntegralDomain, K: Extension<R>>(
     sound_passes(a, b, n - 1)
     subresultants.advance_keeps_the_divisors(field, ring, before, d)
   } else {
-    subresultants.clearing_keeps_the_divisors(field, a, d)
-    subresultants.clearing_keeps_the_divisors(field, b, d)
+    exact_division.clearing_keeps_the_divisors(field, a, d)
+    exact_division.clearing_keeps_the_divisors(field, b, d)
   }
 }

@@ -57,10 +57,10 @@ proof fn lowering_keeps_other_roots<F: OrderedField, K: Extension<F> + OrderedFi
 
     prove textbook.at(field, moved.coefficients, 0) == textbook.at(field, p.coefficients, lowest)
     prove moved.coefficients.size == p.coefficients.size - lowest
-    subresultants.clearing_divides(moved)
-    subresultants.clearing_scales(reals, moved)
+    exact_division.clearing_divides(moved)
+    exact_division.clearing_scales(reals, moved)
     if laws.is_nonzero(reals, x) {
-      factor = subresultants.clearing_factor(reals, moved)
+      factor = exact_division.clearing_factor(reals, moved)
       textbook.a_power_of_x_only_affects_zero(reals, p.over(reals), moved.over(reals), lowest, x)
       textbook.constants_dont_affect_multiplicity(reals, factor, moved.over(reals), x)
     }

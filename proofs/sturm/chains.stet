@@ -63,8 +63,8 @@ proof fn clearing_keeps_roots<F: OrderedField, K: Extension<F> + OrderedField>(
   claim is_root(reals, cleared, x) == is_root(reals, a, x)
   claim is_root(reals, derivative(reals, cleared), x) == is_root(reals, derivative(reals, a), x)
 
-  subresultants.clearing_scales(reals, p)
-  factor = subresultants.clearing_factor(reals, p)
+  exact_division.clearing_scales(reals, p)
+  factor = exact_division.clearing_factor(reals, p)
   textbook.constants_dont_affect_roots(reals, factor, a, x)
 }
 
@@ -133,8 +133,8 @@ proof fn the_quotient_has_each_root_once<F: OrderedField, K: Extension<F> + Orde
   }
 
   if without_repeats(p, repeated) returns simple {
-    subresultants.clearing_scales(reals, p)
-    (factor, undo) = (subresultants.clearing_factor(reals, p), monic_factor(reals, repeated))
+    exact_division.clearing_scales(reals, p)
+    (factor, undo) = (exact_division.clearing_factor(reals, p), monic_factor(reals, repeated))
     q = simple.over(reals)
     textbook.constants_dont_affect_divisors(reals, g, factor, p.over(reals))
     without_repeats_is_exact(reals, p, repeated)
@@ -170,7 +170,7 @@ proof fn the_gcd_has_each_root_once_less<F: OrderedField, K: Extension<F> + Orde
 
   claim has_each_root_once_less(reals, repeated, p)
 
-  subresultants.clearing_scales(reals, p)
+  exact_division.clearing_scales(reals, p)
   prove every x: K.Element {
     if is_element(reals, x) and is_root(reals, p.over(reals), x) {
       textbook.multiplicity(reals, repeated.over(reals), x)
@@ -181,7 +181,7 @@ proof fn the_gcd_has_each_root_once_less<F: OrderedField, K: Extension<F> + Orde
     textbook.the_gcd_has_the_root_once_less(reals, cleared, repeated.over(reals), x)
     textbook.constants_dont_affect_multiplicity(
       reals,
-      subresultants.clearing_factor(reals, p),
+      exact_division.clearing_factor(reals, p),
       p.over(reals),
       x,
     )
@@ -232,7 +232,7 @@ proof fn the_chain_of_a_simple_polynomial<F: OrderedField, K: Extension<F> + Ord
 
   claim chain.is_for(reals, p)
 
-  subresultants.clearing_scales(reals, simple)
+  exact_division.clearing_scales(reals, simple)
   prove every x: K.Element {
     if is_element(reals, x) {
       textbook.has_root_once(reals, cleared.over(reals), p.over(reals), x)

@@ -105,7 +105,7 @@ proof fn a_divided_chain_is_right<F: OrderedField, K: Extension<F> + OrderedFiel
 
   claim chain.is_for(reals, p)
 
-  subresultants.clearing_scales(reals, p)
+  exact_division.clearing_scales(reals, p)
   the_slope_gives_a_gcd(reals, cleared)
   the_last_member_divides_each(reals, cleared, members, last)
   (simple, undo, g) = (chain.members[0].over(reals), monic_factor(reals, last), last.over(reals))

@@ -154,10 +154,10 @@ proof fn clearing_keeps_or_turns_signs<F: OrderedField, K: Extension<F> + Ordere
       == if field.sign(cleared.leading()) == field.sign(q.leading()) { sign } else { -sign }
   }
 
-  subresultants.clearing_scales(reals, q)
-  subresultants.clearing_divides(q)
+  exact_division.clearing_scales(reals, q)
+  exact_division.clearing_divides(q)
   if without_content(q) returns cleared and not q.is_zero() {
-    (factor, top) = (subresultants.clearing_factor(reals, q), q.coefficients.size - 1)
+    (factor, top) = (exact_division.clearing_factor(reals, q), q.coefficients.size - 1)
     textbook.value_of_a_multiple(reals, factor, q.over(reals), x)
     prove textbook.at(field, q.coefficients, top) == q.leading()
     prove textbook.at(field, cleared.coefficients, top) == cleared.leading()
@@ -190,7 +190,7 @@ pub proof fn the_relative_sign_is_right<F: OrderedField, K: Extension<F> + Order
   if relative_sign(p, q, low, high) returns _ {
     cleared = without_content(q)
     members = chain_with(p, cleared)
-    subresultants.clearing_divides(q)
+    exact_division.clearing_divides(q)
     clearing_keeps_or_turns_signs(reals, q, root)
     chain_with_is_right(reals, p, cleared, members, root)
     common = members[members.size - 1]
