@@ -43,26 +43,20 @@ pub fn Subresultants.new(
 // A step's new member is numerator / denominator times the ordinary remainder of the two before it.
 pub data Step<R: IntegralDomain> { numerator: R.Element, denominator: R.Element }
 
+// Moves on to the next member. That takes a subresultant step, unless there's a shortcut.
 pub fn Subresultants.advance(edit self) -> Step<R> {
   require not @current.is_zero()
 
   claim @current.coefficients.size < old @current.coefficients.size
 
+  if @current.degree() == 0 { return @last_step() }
+  if @inverse_for_few_terms() is some(inverse) { return @ordinary_step(inverse) }
+  @subresultant_step()
+}
+
+// Takes the pseudo-remainder, and divides out the factor that the subresultant theorem says it has.
+fn Subresultants.subresultant_step(edit self) -> Step<R> {
   ring = @current.ring
-
-  // A constant leaves no remainder, so there's no need to work out its powers.
-  if @current.degree() == 0 {
-    @previous = replace(edit @current, Polynomial.zero(ring))
-    return Step { numerator: @previous.leading(), denominator: ring.one() }
-  }
-
-  if @inverse_for_few_terms() is some(inverse) {
-    (multiplier, remainder) = pseudo_remainder(@previous, @current.scale(inverse))
-    content = nonzero_content(remainder)
-    self = Subresultants.new(@current, without_factor(remainder, content))
-    return Step { numerator: multiplier, denominator: content }
-  }
-
   gap = @previous.coefficients.size - @current.coefficients.size
   (multiplier, remainder) = pseudo_remainder(@previous, @current)
   known_factor = ring.mul(@lead, power(ring, @scale, gap))
@@ -77,7 +71,23 @@ pub fn Subresultants.advance(edit self) -> Step<R> {
   Step { numerator: multiplier, denominator: known_factor }
 }
 
-// Returns the inverse of current's leading coefficient, if the next step should divide by that.
+// current is a constant, which leaves no remainder, so there's no need to work out its powers.
+fn Subresultants.last_step(edit self) -> Step<R> {
+  ring = @current.ring
+  @previous = replace(edit @current, Polynomial.zero(ring))
+  Step { numerator: @previous.leading(), denominator: ring.one() }
+}
+
+// Takes the ordinary remainder, without its content, and starts the sequence afresh from there.
+// inverse is that of current's leading coefficient.
+fn Subresultants.ordinary_step(edit self, inverse: R.Element) -> Step<R> {
+  (multiplier, remainder) = pseudo_remainder(@previous, @current.scale(inverse))
+  content = nonzero_content(remainder)
+  self = Subresultants.new(@current, without_factor(remainder, content))
+  Step { numerator: multiplier, denominator: content }
+}
+
+// Returns the inverse of current's leading coefficient, if the next step should be an ordinary one.
 // Dividing by two terms leaves no more terms than the dividend has, so few fractions are reduced.
 fn Subresultants.inverse_for_few_terms(self) -> R.Element? {
   (ring, lead) = (@current.ring, @current.leading())
@@ -104,7 +114,7 @@ fn pseudo_remainder<R: IntegralDomain>(
   var multiplier = ring.one(), remainder = copy dividend.coefficients[steps..]
   for power in reverse 0..steps {
     next = ring.mul(multiplier, dividend.coefficients[power])
-    remainder = brought_down(ring, remainder, next, divisor.coefficients)
+    remainder = cancel_top_term(ring, remainder, next, divisor.coefficients)
     multiplier = ring.mul(multiplier, divisor.leading())
   }
 
@@ -113,7 +123,7 @@ fn pseudo_remainder<R: IntegralDomain>(
 
 // Takes x * remainder + next, times the divisor's leading coefficient, and cancels its top term
 // with a multiple of the divisor.
-fn brought_down<R: IntegralDomain>(
+fn cancel_top_term<R: IntegralDomain>(
   ring: R,
   remainder: [R.Element],
   next: R.Element,

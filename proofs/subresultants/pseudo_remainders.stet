@@ -121,7 +121,7 @@ proof fn dividing_passes<R: IntegralDomain>(a: Polynomial<R>, b: Polynomial<R>, 
   if n > 0 {
     dividing_passes(a, b, n - 1)
     prove textbook.rest(ring, done) == a.coefficients[steps - (n - 1)..]
-    bringing_down(
+    canceling_the_top_term(
       ring,
       pseudo_remainder<R>.given(a, b).after(n - 1).multiplier,
       done,
@@ -133,7 +133,7 @@ proof fn dividing_passes<R: IntegralDomain>(a: Polynomial<R>, b: Polynomial<R>, 
   }
 }
 
-// The coefficient of x^k in what brought_down returns.
+// The coefficient of x^k in what cancel_top_term returns.
 spec fn canceled_term<R: IntegralDomain>(
   ring: R,
   r: [R.Element],
@@ -148,7 +148,7 @@ spec fn canceled_term<R: IntegralDomain>(
   )
 }
 
-proof fn bringing_down<R: IntegralDomain>(
+proof fn canceling_the_top_term<R: IntegralDomain>(
   ring: R,
   multiplier: R.Element,
   a: [R.Element],
