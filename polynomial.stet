@@ -177,11 +177,12 @@ fn column<R: Ring>(ring: R, a: [R.Element], b: [R.Element], power: Size, first: 
 
 // Anything to the power 0 is one, even the zero polynomial.
 pub fn Polynomial.pow(self, exponent: Size) -> Polynomial<R> {
-  if exponent > 1 and @has_fractions() { return @pow_in_whole_numbers(exponent) }
-  @pow_by_squaring(exponent)
+  if @pow_should_clear(exponent) { return @pow_in_whole_numbers(exponent) }
+  @plain_pow(exponent)
 }
 
-fn Polynomial.pow_by_squaring(self, exponent: Size) -> Polynomial<R> {
+// This is repeated squaring.
+fn Polynomial.plain_pow(self, exponent: Size) -> Polynomial<R> {
   var product = Polynomial.one(@ring), square = self, rest = exponent
   while rest > 0 {
     if rest % 2 == 1 { product = product.mul(square) }
@@ -211,7 +212,12 @@ pub fn Polynomial.evaluate(self, x: R.Element) -> R.Element {
 pub fn Polynomial.compose(self, inner: Polynomial<R>) -> Polynomial<R> {
   require @ring == inner.ring
 
-  if @is_composition_of_fractions(inner) { return @compose_in_whole_numbers(inner) }
+  if @compose_should_clear(inner) { return @compose_in_whole_numbers(inner) }
+  @plain_compose(inner)
+}
+
+// This is Horner's rule.
+fn Polynomial.plain_compose(self, inner: Polynomial<R>) -> Polynomial<R> {
   var value = Polynomial.zero(@ring)
   for c in reverse @coefficients { value = value.mul(inner).add(trimmed(@ring, [c])) }
   value

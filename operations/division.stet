@@ -34,11 +34,12 @@ pub fn Polynomial.div_rem<R: RingWithInverses>(self, divisor: Polynomial<R>) -> 
 
   if divisor.is_zero() { fail DivisionByZero {} }
   inverse = @ring.inverse(divisor.leading()) else fail NotInvertible {}
-  if @is_long_division(divisor)
-      and (@has_fractions() or divisor.has_fractions() or is_fraction(@ring, inverse)) {
-    return @div_rem_in_whole_numbers(divisor, inverse)
-  }
+  if @div_rem_should_clear(divisor, inverse) { return @div_rem_in_whole_numbers(divisor, inverse) }
+  @plain_div_rem(divisor, inverse)
+}
 
+// This is long division. inverse is that of the divisor's leading coefficient.
+fn Polynomial.plain_div_rem(self, divisor: Polynomial<R>, inverse: R.Element) -> Division<R> {
   quotient = long_quotient(@ring, @coefficients, divisor.coefficients, inverse)
   Division { quotient: trimmed(@ring, quotient), remainder: @left_over(quotient, divisor) }
 }

@@ -32,13 +32,20 @@ pub fn Polynomial.pseudo_div_rem<R: CommutativeRing>(
   if divisor.is_zero() { fail DivisionByZero {} }
   steps = max(@coefficients.size - divisor.coefficients.size + 1, 0)
   powers = powers_of(@ring, divisor.leading(), steps)
-  multiplier = powers[steps]
-  if @is_long_division(divisor) and (@has_fractions() or divisor.has_fractions()) {
-    inverse = inverse_of_a_fraction(@ring, divisor.leading())
-    division = @scale(multiplier).div_rem_in_whole_numbers(divisor, inverse)
-    return PseudoDivision { multiplier, quotient: division.quotient, remainder: division.remainder }
+  if @pseudo_div_rem_should_clear(divisor) {
+    return @pseudo_div_rem_in_whole_numbers(divisor, powers[steps])
   }
 
+  @plain_pseudo_div_rem(divisor, powers)
+}
+
+// powers are those of the divisor's leading coefficient, from one up to the multiplier.
+fn Polynomial.plain_pseudo_div_rem(
+  self,
+  divisor: Polynomial<R>,
+  powers: [R.Element],
+) -> PseudoDivision<R> {
+  multiplier = powers[powers.size - 1]
   numerators = quotient_numerators(@ring, @coefficients, divisor.coefficients, powers)
   quotient = scaled_quotient(@ring, numerators, powers)
   PseudoDivision {

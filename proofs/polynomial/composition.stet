@@ -10,9 +10,18 @@ pub proof fn compose_is_right<R: Ring>(p: Polynomial<R>, inner: Polynomial<R>) {
     found.is_exactly(p.ring, textbook.composed(p.ring, p.coefficients, inner.coefficients, 0))
   }
 
-  if p.is_composition_of_fractions(inner) {
-    compose_in_whole_numbers_is_right(p, inner)
-  } else if p.compose(inner) returns found {
+  compose_in_whole_numbers_is_right(p, inner)
+  plain_compose_is_right(p, inner)
+}
+
+proof fn plain_compose_is_right<R: Ring>(p: Polynomial<R>, inner: Polynomial<R>) {
+  require p.is_well_formed(), inner.is_well_formed(), p.ring == inner.ring
+
+  claim if p.plain_compose(inner) returns found {
+    found.is_exactly(p.ring, textbook.composed(p.ring, p.coefficients, inner.coefficients, 0))
+  }
+
+  if p.plain_compose(inner) returns found {
     composing_passes(p, inner, p.coefficients.size)
     textbook.times_one(p.ring, found.coefficients)
   }
@@ -20,11 +29,11 @@ pub proof fn compose_is_right<R: Ring>(p: Polynomial<R>, inner: Polynomial<R>) {
 
 // The value so far only lacks the power of inner that the remaining passes multiply it by.
 proof fn composing_passes<R: Ring>(p: Polynomial<R>, inner: Polynomial<R>, n: Int) {
-  spec value = Polynomial.compose<R>.given(p, inner).after(n).value
+  spec value = Polynomial.plain_compose<R>.given(p, inner).after(n).value
   spec (ring, b, first) = (p.ring, inner.coefficients, p.coefficients.size - n)
 
   require p.is_well_formed(), inner.is_well_formed(), p.ring == inner.ring
-  require 0 <= n <= p.coefficients.size, Polynomial.compose<R>.given(p, inner).reaches(n)
+  require 0 <= n <= p.coefficients.size, Polynomial.plain_compose<R>.given(p, inner).reaches(n)
   decreases n
 
   claim value.ring == ring and value.is_well_formed()
@@ -34,7 +43,7 @@ proof fn composing_passes<R: Ring>(p: Polynomial<R>, inner: Polynomial<R>, n: In
   zero_and_one_are_right(ring)
   if n > 0 {
     composing_passes(p, inner, n - 1)
-    before = Polynomial.compose<R>.given(p, inner).after(n - 1).value
+    before = Polynomial.plain_compose<R>.given(p, inner).after(n - 1).value
     c = at(ring, p.coefficients, first)
     (product, lowest) = (before.mul(inner), trimmed(ring, [c]))
     prove value == product.add(lowest)

@@ -25,8 +25,7 @@ pub proof fn division_gives_back_the_dividend<R: RingWithInverses>(
 
   if dividend.div_rem(divisor) returns division
       and ring.inverse(divisor.leading()) is some(inverse) {
-    if dividend.is_long_division(divisor)
-        and (dividend.has_fractions() or divisor.has_fractions() or is_fraction(ring, inverse)) {
+    if dividend.div_rem_should_clear(divisor, inverse) {
       div_rem_in_whole_numbers_is_right(dividend, divisor, inverse)
     } else {
       quotient = long_quotient(ring, a, b, inverse)

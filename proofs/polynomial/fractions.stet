@@ -33,9 +33,9 @@ proof fn pow_in_whole_numbers_is_right<R: Ring>(p: Polynomial<R>, exponent: Size
     the_denominator_is_true(p)
     (unit, whole) = (Polynomial.new(ring, [below.inverse]), p.scale(below.value))
     scale_is_right(p, below.value)
-    squaring_is_right(unit, exponent)
-    squaring_is_right(whole, exponent)
-    mul_is_right(unit.pow_by_squaring(exponent), whole.pow_by_squaring(exponent))
+    plain_pow_is_right(unit, exponent)
+    plain_pow_is_right(whole, exponent)
+    mul_is_right(unit.plain_pow(exponent), whole.plain_pow(exponent))
     textbook.constant_times(ring, below.inverse, whole.coefficients)
     textbook.scaling_twice(ring, below.inverse, below.value, a)
     textbook.power_of_a_product(ring, unit.coefficients, whole.coefficients, exponent)
@@ -136,7 +136,13 @@ proof fn a_weighted_step<R: Ring>(
 }
 
 // The record is true of this divisor, and of this quotient's terms from first up.
-spec fn Products.is_of(self, ring: R, q: [R.Element], first: Int, b: [R.Element]) -> Bool {
+spec fn QuotientTimesDivisor.is_of(
+  self,
+  ring: R,
+  q: [R.Element],
+  first: Int,
+  b: [R.Element],
+) -> Bool {
   laws.is_ring(ring)
     and @quotient_denominator.is_true(ring)
     and laws.is_element(ring, @divisor_unit)
@@ -153,17 +159,17 @@ spec fn Products.is_of(self, ring: R, q: [R.Element], first: Int, b: [R.Element]
     }
 }
 
-proof fn new_products_are_true<R: Ring>(divisor: Polynomial<R>, q: [R.Element]) {
+proof fn a_new_product_is_true<R: Ring>(divisor: Polynomial<R>, q: [R.Element]) {
   spec (ring, b) = (divisor.ring, divisor.coefficients)
 
   require divisor.is_well_formed(), b.size > 1
 
-  claim if Products.new(divisor) returns products { products.is_of(ring, q, q.size, b) }
+  claim if QuotientTimesDivisor.new(divisor) returns product { product.is_of(ring, q, q.size, b) }
 
   the_denominator_is_true(divisor)
-  if Products.new(divisor) returns products {
+  if QuotientTimesDivisor.new(divisor) returns product {
     below = divisor.denominator()
-    prove every k, c in products.divisor {
+    prove every k, c in product.divisor {
       laws.is_element(ring, c) and ring.mul(below.inverse, c) == b[k]
     } by {
       laws.use_laws(ring, below.inverse, below.value, at(ring, b, k))
@@ -173,52 +179,56 @@ proof fn new_products_are_true<R: Ring>(divisor: Polynomial<R>, q: [R.Element]) 
 
 proof fn a_whole_column_is_right<R: Ring>(
   ring: R,
-  products: Products<R>,
+  product: QuotientTimesDivisor<R>,
   q: [R.Element],
   first: Int,
   b: [R.Element],
   power: Int,
   j: Int,
 ) {
-  spec below = products.quotient_denominator
-  spec unit = ring.mul(below.inverse, products.divisor_unit)
-  spec sum = column_sum(ring, products.quotient, products.divisor, power, j)
+  spec below = product.quotient_denominator
+  spec unit = ring.mul(below.inverse, product.divisor_unit)
+  spec sum = column_sum(ring, product.quotient, product.divisor, power, j)
 
-  require products.is_of(ring, q, first, b), 0 <= power < b.size - 1, j >= 0
+  require product.is_of(ring, q, first, b), 0 <= power < b.size - 1, j >= 0
   decreases max(b.size - j, 0)
 
   claim laws.is_element(ring, sum)
   claim ring.mul(unit, sum) == column_sum(ring, q, b, first + power, first + j)
 
-  if j < products.quotient.size and j <= power {
-    a_whole_column_is_right(ring, products, q, first, b, power, j + 1)
-    (left, right) = (products.quotient[j], products.divisor[power - j])
-    higher = column_sum(ring, products.quotient, products.divisor, power, j + 1)
+  if j < product.quotient.size and j <= power {
+    a_whole_column_is_right(ring, product, q, first, b, power, j + 1)
+    (left, right) = (product.quotient[j], product.divisor[power - j])
+    higher = column_sum(ring, product.quotient, product.divisor, power, j + 1)
     laws.use_laws(ring, below.inverse, below.value, q[first + j])
-    laws.swap_middle_factors(ring, below.inverse, products.divisor_unit, left, right)
+    laws.swap_middle_factors(ring, below.inverse, product.divisor_unit, left, right)
     laws.use_laws(ring, unit, higher, ring.mul(left, right))
   }
 }
 
-// A proof can't make a call that edits, so it calls this instead of bring_down.
-fn Products.brought_down(self, ring: R, next: R.Element) -> Products<R> {
-  var products = self
-  products.bring_down(ring, next)
-  products
+// A proof can't make a call that edits, so it calls this instead of extend_quotient.
+fn QuotientTimesDivisor.with_quotient_extended(
+  self,
+  ring: R,
+  next: R.Element,
+) -> QuotientTimesDivisor<R> {
+  var product = self
+  product.extend_quotient(ring, next)
+  product
 }
 
-proof fn bringing_down_keeps_it_true<R: Ring>(
+proof fn extending_keeps_it_true<R: Ring>(
   ring: R,
-  products: Products<R>,
+  product: QuotientTimesDivisor<R>,
   q: [R.Element],
   i: Int,
   b: [R.Element],
 ) {
-  require 0 <= i < q.size, products.is_of(ring, q, i + 1, b), laws.is_element(ring, q[i])
-  claim if products.brought_down(ring, q[i]) returns next { next.is_of(ring, q, i, b) }
+  require 0 <= i < q.size, product.is_of(ring, q, i + 1, b), laws.is_element(ring, q[i])
+  claim if product.with_quotient_extended(ring, q[i]) returns next { next.is_of(ring, q, i, b) }
 
-  below = products.quotient_denominator.value
-  if products.brought_down(ring, q[i]) returns next
+  below = product.quotient_denominator.value
+  if product.with_quotient_extended(ring, q[i]) returns next
       and ring.fraction_denominator(ring.mul(below, q[i])) is some(found) {
     more = ring.reduce(found)
     prove every j in 1..next.quotient.size {
@@ -240,25 +250,25 @@ proof fn whole_division_passes<R: Ring>(
   spec size = max(a.size - b.size + 1, 0)
   spec q =
     Polynomial.div_rem_in_whole_numbers<R>.given(dividend, divisor, inverse).after(n).quotient
-  spec products =
-    Polynomial.div_rem_in_whole_numbers<R>.given(dividend, divisor, inverse).after(n).products
+  spec product =
+    Polynomial.div_rem_in_whole_numbers<R>.given(dividend, divisor, inverse).after(n).product
 
   require dividend.is_well_formed(), divisor.is_well_formed(), divisor.ring == ring, b.size > 1
   require laws.is_element(ring, inverse), 0 <= n <= size
   require Polynomial.div_rem_in_whole_numbers<R>.given(dividend, divisor, inverse).reaches(n)
   decreases n
 
-  claim q.size == size and products.is_of(ring, q, size - n, b)
+  claim q.size == size and product.is_of(ring, q, size - n, b)
   claim every j in size - n..size { q[j] == quotient_term(ring, a, b, inverse, q, j) }
 
   if n == 0 {
-    new_products_are_true(divisor, q)
+    a_new_product_is_true(divisor, q)
   } else {
     whole_division_passes(dividend, divisor, inverse, n - 1)
     old_q =
       Polynomial.div_rem_in_whole_numbers<R>.given(dividend, divisor, inverse).after(n - 1).quotient
     before =
-      Polynomial.div_rem_in_whole_numbers<R>.given(dividend, divisor, inverse).after(n - 1).products
+      Polynomial.div_rem_in_whole_numbers<R>.given(dividend, divisor, inverse).after(n - 1).product
     (i, degree) = (size - n, b.size - 1)
     a_whole_column_is_right(ring, before, old_q, i + 1, b, degree - 1, 0)
     prove q[i] == quotient_term(ring, a, b, inverse, old_q, i) and laws.is_element(ring, q[i])
@@ -268,7 +278,7 @@ proof fn whole_division_passes<R: Ring>(
       column_ignores_lower(ring, old_q, q, b, j + degree, j + 1)
     }
 
-    bringing_down_keeps_it_true(ring, before, q, i, b)
+    extending_keeps_it_true(ring, before, q, i, b)
   }
 }
 
@@ -290,8 +300,8 @@ proof fn div_rem_in_whole_numbers_is_right<R: Ring>(
   if dividend.div_rem_in_whole_numbers(divisor, inverse) returns division {
     q = Polynomial.div_rem_in_whole_numbers<R>.given(dividend, divisor, inverse)
       .after(size).quotient
-    products =
-      Polynomial.div_rem_in_whole_numbers<R>.given(dividend, divisor, inverse).after(size).products
+    product =
+      Polynomial.div_rem_in_whole_numbers<R>.given(dividend, divisor, inverse).after(size).product
     whole_division_passes(dividend, divisor, inverse, size)
     unfold is_polynomial(ring, a)
     unfold is_polynomial(ring, b)
@@ -300,7 +310,7 @@ proof fn div_rem_in_whole_numbers_is_right<R: Ring>(
       term(ring, division.remainder.coefficients, k)
         == ring.sub(term(ring, a, k), column_sum(ring, q, b, k, 0))
     } by {
-      a_whole_column_is_right(ring, products, q, 0, b, k, 0)
+      a_whole_column_is_right(ring, product, q, 0, b, k, 0)
       prove laws.is_element(ring, at(ring, a, k))
     }
 

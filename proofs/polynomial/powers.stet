@@ -9,31 +9,31 @@ pub proof fn pow_is_right<R: Ring>(p: Polynomial<R>, exponent: Size) {
     found.is_exactly(p.ring, textbook.power(p.ring, p.coefficients, exponent))
   }
 
-  squaring_is_right(p, exponent)
+  plain_pow_is_right(p, exponent)
   pow_in_whole_numbers_is_right(p, exponent)
 }
 
-proof fn squaring_is_right<R: Ring>(p: Polynomial<R>, exponent: Size) {
+proof fn plain_pow_is_right<R: Ring>(p: Polynomial<R>, exponent: Size) {
   require p.is_well_formed()
 
-  claim if p.pow_by_squaring(exponent) returns found {
+  claim if p.plain_pow(exponent) returns found {
     found.is_exactly(p.ring, textbook.power(p.ring, p.coefficients, exponent))
   }
 
-  if p.pow_by_squaring(exponent) returns _ {
-    squaring_passes(p, exponent, Polynomial.pow_by_squaring<R>.given(p, exponent).passes())
+  if p.plain_pow(exponent) returns _ {
+    squaring_passes(p, exponent, Polynomial.plain_pow<R>.given(p, exponent).passes())
   }
 }
 
 // What's been multiplied in, and what's still to come, make up the exponent. weight is the power
 // that square holds.
 proof fn squaring_passes<R: Ring>(p: Polynomial<R>, exponent: Size, n: Int) {
-  spec product = Polynomial.pow_by_squaring<R>.given(p, exponent).after(n).product
-  spec square = Polynomial.pow_by_squaring<R>.given(p, exponent).after(n).square
-  spec rest = Polynomial.pow_by_squaring<R>.given(p, exponent).after(n).rest
+  spec product = Polynomial.plain_pow<R>.given(p, exponent).after(n).product
+  spec square = Polynomial.plain_pow<R>.given(p, exponent).after(n).square
+  spec rest = Polynomial.plain_pow<R>.given(p, exponent).after(n).rest
   spec (ring, a) = (p.ring, p.coefficients)
 
-  require p.is_well_formed(), n >= 0, Polynomial.pow_by_squaring<R>.given(p, exponent).reaches(n)
+  require p.is_well_formed(), n >= 0, Polynomial.plain_pow<R>.given(p, exponent).reaches(n)
   decreases n
 
   claim rest >= 0 and rest * weight(n) <= exponent
@@ -42,9 +42,9 @@ proof fn squaring_passes<R: Ring>(p: Polynomial<R>, exponent: Size, n: Int) {
 
   if n > 0 {
     squaring_passes(p, exponent, n - 1)
-    old_product = Polynomial.pow_by_squaring<R>.given(p, exponent).after(n - 1).product
-    old_square = Polynomial.pow_by_squaring<R>.given(p, exponent).after(n - 1).square
-    old_rest = Polynomial.pow_by_squaring<R>.given(p, exponent).after(n - 1).rest
+    old_product = Polynomial.plain_pow<R>.given(p, exponent).after(n - 1).product
+    old_square = Polynomial.plain_pow<R>.given(p, exponent).after(n - 1).square
+    old_rest = Polynomial.plain_pow<R>.given(p, exponent).after(n - 1).rest
     mul_is_right(old_product, old_square)
     mul_is_right(old_square, old_square)
     textbook.powers_multiply(ring, a, exponent - old_rest * weight(n - 1), weight(n - 1))

@@ -35,8 +35,7 @@ pub proof fn pseudo_division_gives_back_the_scaled_dividend<R: CommutativeRing>(
     multiple = dividend.scale(division.multiplier)
     raised_is_element(ring, divisor.leading(), steps)
     scale_is_right(dividend, division.multiplier)
-    if dividend.is_long_division(divisor)
-        and (dividend.has_fractions() or divisor.has_fractions()) {
+    if dividend.pseudo_div_rem_should_clear(divisor) {
       laws.use_a_fraction_inverse(ring, at(ring, b, b.size - 1))
       inverse = inverse_of_a_fraction(ring, divisor.leading())
       div_rem_in_whole_numbers_is_right(multiple, divisor, inverse)
