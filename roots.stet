@@ -14,12 +14,14 @@ import ./sturm { SturmChain }
 import ./textbook { are_reals_for, is_root, is_whole }
 
 // An interval from low to high, with both ends included, that holds exactly one distinct real root.
-// Either low and high are both the root, or neither is a root.
+// In any that a caller gets, either low and high are both the root, or neither is a root. Inside
+// this module, one that's fresh from rough_root may still have another root at its low end.
 pub type Root<F: OrderedField> {
   pub readonly low: F.Element,
   pub readonly high: F.Element,
   // This has the root only once, so its sign changes there, even where the original only touches 0.
-  square_free: Frozen<Polynomial<F>>,
+  // Above low, it has no other root in the interval. Elsewhere it may have repeated ones.
+  crossing: Frozen<Polynomial<F>>,
   sign_at_high: Int,
   // This has the root one time fewer than the original does.
   repeats: Frozen<Polynomial<F>>,
@@ -56,8 +58,8 @@ fn search<F: OrderedField>(p: Polynomial<F>, range: Range<F>) -> List<Root<F>> {
 
   field = p.ring
   chain = SturmChain.new(p)
-  (square_free, repeats) = (Frozen.of(chain.square_free()), Frozen.of(chain.repeats))
-  bound = root_bound(square_free, range)
+  (crossing, repeats) = (Frozen.of(chain.square_free()), Frozen.of(chain.repeats))
+  bound = root_bound(crossing, range)
 
   var roots = List<Root<F>>()
   var pending = List<Span<F>>()
@@ -66,8 +68,7 @@ fn search<F: OrderedField>(p: Polynomial<F>, range: Range<F>) -> List<Root<F>> {
     is_outside = range.starts_after(field, span.high.at) or range.ends_before(field, span.low.at)
     count = if is_outside { 0 } else { span.low.sign_changes - span.high.sign_changes }
     if count == 1
-        and only_root(square_free, repeats, span.low.at, span.high.at).within(range)
-          is some(found) {
+        and rough_root(crossing, repeats, span.low.at, span.high.at).within(range) is some(found) {
       var root = found
 
       // Neighboring spans share an end. This root is above it, so halving soon leaves it behind.
@@ -94,7 +95,7 @@ pub fn Root.is_exact(self) -> Bool { @low == @high }
 // Returns a part of the interval that holds the same root, in which high - low is at most width.
 // Each bit of precision costs one evaluation of the polynomial.
 pub fn Root.narrowed(self, width: F.Element) -> Root<F> fails WidthNotPositive {
-  spec ring = @square_free.ring
+  spec ring = @crossing.ring
 
   claim fails == (ring.reduce(width) == ring.zero() or ring.is_negative(ring.reduce(width)))
   claim if succeeds {
@@ -102,10 +103,12 @@ pub fn Root.narrowed(self, width: F.Element) -> Root<F> fails WidthNotPositive {
       or not ring.is_negative(ring.sub(ring.reduce(width), ring.sub(result.high, result.low)))
   }
 
-  claim if succeeds { identical(result.square_free, @square_free) }
+  // Unlike narrowing_keeps_the_root, these assume no laws, so they hold over any field as it's
+  // written. They only say that a change of sign is kept, and not that it's at the same root.
+  claim if succeeds { identical(result.crossing, @crossing) }
   claim if succeeds and @brackets_a_root() { result.brackets_a_root() }
 
-  field = @square_free.ring
+  field = @crossing.ring
   limit = field.reduce(width)
   if field.sign(limit) <= 0 { fail WidthNotPositive {} }
   var root = self
@@ -119,12 +122,13 @@ pub fn Root.narrowed(self, width: F.Element) -> Root<F> fails WidthNotPositive {
 
 // Keeps the half of the interval that has the root, or just the middle if that's the root.
 fn Root.halve(edit self) {
-  claim identical(@square_free, old @square_free)
+  // The same claims on narrowed follow from these, which also assume no laws.
+  claim identical(@crossing, old @crossing)
   claim if (old self).brackets_a_root() and old @low != old @high { @brackets_a_root() }
 
-  field = @square_free.ring
+  field = @crossing.ring
   middle = midpoint(field, @low, @high)
-  sign = field.sign(@square_free.evaluate(middle))
+  sign = field.sign(@crossing.evaluate(middle))
   if sign == 0 {
     (@low, @high) = (middle, middle)
   } else if sign == @sign_at_high {
@@ -136,22 +140,23 @@ fn Root.halve(edit self) {
 
 // The polynomial is zero at the interval's one point, or has opposite signs at its two ends.
 pub spec fn Root.brackets_a_root(self) -> Bool {
-  field = @square_free.ring
-  (at_low, at_high) =
-    (field.sign(@square_free.evaluate(@low)), field.sign(@square_free.evaluate(@high)))
+  field = @crossing.ring
+  (at_low, at_high) = (field.sign(@crossing.evaluate(@low)), field.sign(@crossing.evaluate(@high)))
   (@low == @high and at_low == 0) or (at_low * at_high == -1 and at_high == @sign_at_high)
 }
 
-// There has to be just one root that's above start and at most high.
-fn only_root<F: OrderedField>(
-  square_free: Frozen<Polynomial<F>>,
+// There has to be just one root that's above start and at most high. start itself may be another
+// root, so the result can be halved and compared with a number, but isn't yet fit for a caller.
+// Root.within moves it off a root that's outside the range, and search off one that's inside.
+fn rough_root<F: OrderedField>(
+  crossing: Frozen<Polynomial<F>>,
   repeats: Frozen<Polynomial<F>>,
   start: F.Element,
   high: F.Element,
 ) -> Root<F> {
-  sign_at_high = square_free.ring.sign(square_free.evaluate(high))
+  sign_at_high = crossing.ring.sign(crossing.evaluate(high))
   low = if sign_at_high == 0 { high } else { start }
-  Root { low, high, square_free, sign_at_high, repeats }
+  Root { low, high, crossing, sign_at_high, repeats }
 }
 
 fn probe<F: OrderedField>(chain: SturmChain<F>, at: F.Element) -> Probe<F> {

@@ -44,5 +44,5 @@ fn first_with_sign<F: OrderedField>(p: Polynomial<F>, sign: Int) -> Size {
 fn root_above_zero<F: OrderedField>(p: Polynomial<F>, range: Range<F>) -> Root<F>? {
   (field, bound) = (p.ring, root_bound(p, range))
   if field.sign(p.evaluate(bound)) == field.sign(p.coefficient(0)) { return none }
-  only_root(Frozen.of(p), Frozen.of(Polynomial.one(field)), field.zero(), bound).within(range)
+  rough_root(Frozen.of(p), Frozen.of(Polynomial.one(field)), field.zero(), bound).within(range)
 }

@@ -6,13 +6,13 @@ part of roots
 // just below it to the one just above. Like any narrowing, this never leaves the interval, where
 // there may be other roots. So if the cell reaches outside, you get just the part that's inside.
 pub fn Root.narrowed_to_grid(self, step: F.Element) -> Root<F> fails WidthNotPositive {
-  spec ring = @square_free.ring
+  spec ring = @crossing.ring
 
   claim fails == (ring.reduce(step) == ring.zero() or ring.is_negative(ring.reduce(step)))
 
   // Halving is much cheaper than a search among the lines, which are usually long fractions.
   close = @narrowed(step)
-  field = @square_free.ring
+  field = @crossing.ring
   spacing = field.reduce(step)
   below = close.last_line(spacing)
   above = if close.compare_to(below) == 0 { below } else { field.add(below, spacing) }
@@ -22,7 +22,7 @@ pub fn Root.narrowed_to_grid(self, step: F.Element) -> Root<F> fails WidthNotPos
 // Returns the highest grid line that's at most the root. The interval can't be wider than the step,
 // so there are just two that it can be.
 fn Root.last_line(self, step: F.Element) -> F.Element {
-  field = @square_free.ring
+  field = @crossing.ring
   steps = field.exact_quotient(@low, step) else panic("the step isn't zero")
   first = field.mul(floor(field, steps), step)
   second = field.add(first, step)
@@ -31,7 +31,7 @@ fn Root.last_line(self, step: F.Element) -> F.Element {
 
 // Returns the part of the interval that's from low to high. The root has to be in that part.
 fn Root.cut_to(self, low: F.Element, high: F.Element) -> Root<F> {
-  field = @square_free.ring
+  field = @crossing.ring
   Root {
     ..self,
     low: if order(field, low, @low) > 0 { low } else { @low },

@@ -23,32 +23,32 @@ pub fn Root.multiplicity(self) -> Int {
 // Returns -1, 0 or 1, as q is negative, zero or positive at the root. It costs about as much as a
 // gcd of the two polynomials.
 pub fn Root.sign_of(self, q: Polynomial<F>) -> Int {
-  require q.ring == @square_free.ring
+  require q.ring == @crossing.ring
 
   claim terminates
 
   if @is_exact() or q.coefficients.size <= 1 { return q.ring.sign(q.evaluate(@low)) }
-  sturm.relative_sign(@square_free, q, @low, @high) * @sign_at_high
+  sturm.relative_sign(@crossing, q, @low, @high) * @sign_at_high
 }
 
 // Returns -1, 0 or 1, as the root is below, equal to or above the number.
 pub fn Root.compare_to(self, number: F.Element) -> Int {
   claim terminates
 
-  field = @square_free.ring
+  field = @crossing.ring
   x = field.reduce(number)
   if @is_exact() { return order(field, @low, x) }
   if order(field, x, @low) <= 0 { return 1 }
   if order(field, x, @high) >= 0 { return -1 }
 
   // Inside the interval, the polynomial has one sign above the root, and the other below it.
-  -field.sign(@square_free.evaluate(x)) * @sign_at_high
+  -field.sign(@crossing.evaluate(x)) * @sign_at_high
 }
 
 // Returns -1, 0 or 1, as this root is below, equal to or above other, which may be a root of a
 // different polynomial. To sort roots, use roots.sort_with((a, b) => a.compare(b) < 0).
 pub fn Root.compare(self, other: Root<F>) -> Int {
-  require @square_free.ring == other.square_free.ring
+  require @crossing.ring == other.crossing.ring
 
   claim terminates
 
@@ -57,7 +57,7 @@ pub fn Root.compare(self, other: Root<F>) -> Int {
   if @compare_to(other.high) >= 0 { return 1 }
 
   // This root is inside the other's interval, where a sign says which side it's on.
-  @sign_of(other.square_free) * other.sign_at_high
+  @sign_of(other.crossing) * other.sign_at_high
 }
 
 // Returns -1, 0 or 1, as a is below, equal to or above b.

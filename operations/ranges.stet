@@ -92,7 +92,7 @@ fn Range.is_nearer_than(self, field: F, distance: F.Element) -> Bool {
 // Returns a part of the interval that holds the root and lies within the range, or none if the root
 // isn't in the range.
 fn Root.within(take self, range: Range<F>) -> Root<F>? {
-  field = @square_free.ring
+  field = @crossing.ring
   if range.low.number() is some(low) {
     side = @compare_to(low)
     if side < 0 { return none }
@@ -113,5 +113,5 @@ fn Root.within(take self, range: Range<F>) -> Root<F>? {
 
 // The same, once the root is known to be x.
 fn Root.point_within(self, range: Range<F>, x: F.Element) -> Root<F>? {
-  if range.has(@square_free.ring, x) { Root { ..self, low: x, high: x } } else { none }
+  if range.has(@crossing.ring, x) { Root { ..self, low: x, high: x } } else { none }
 }

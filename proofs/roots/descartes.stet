@@ -133,7 +133,7 @@ proof fn a_positive_root_gives_a_true_record<F: OrderedField, K: Extension<F> + 
   require textbook.is_in_span(reals, reals.zero(), root, reals.embed(bound))
   require is_root(reals, simple, root), Polynomial.one(field) returns _
   require interval
-    == only_root(Frozen.of(lowered), Frozen.of(Polynomial.one(field)), field.zero(), bound)
+    == rough_root(Frozen.of(lowered), Frozen.of(Polynomial.one(field)), field.zero(), bound)
 
   claim interval.closes_in_on(reals, p, root)
 
@@ -192,7 +192,7 @@ proof fn the_root_above_zero_is_right<F: OrderedField, K: Extension<F> + Ordered
   if field.sign(lowered.evaluate(bound)) == first {
     if is_wanted { about_a_positive_root(reals, lowered, p, turn, x, far) }
   } else {
-    whole = only_root(Frozen.of(lowered), Frozen.of(Polynomial.one(field)), field.zero(), bound)
+    whole = rough_root(Frozen.of(lowered), Frozen.of(Polynomial.one(field)), field.zero(), bound)
     prove whole.within(range) returns _ and whole.within(range) == root_above_zero(lowered, range)
     textbook.a_root_comes_before_another_sign(reals, simple, far)
     prove every root: K.Element {

@@ -226,7 +226,7 @@ proof fn cutting_keeps_the_root<F: OrderedField, K: Extension<F> + OrderedField>
     order_is_right(field, high, interval.high)
     prove textbook.crosses_at(
       reals,
-      cut.square_free.over(reals),
+      cut.crossing.over(reals),
       reals.embed(cut.low),
       root,
       reals.embed(cut.high),

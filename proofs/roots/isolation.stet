@@ -255,7 +255,7 @@ proof fn one_fall_gives_a_true_record<F: OrderedField, K: Extension<F> + Ordered
   require chain.is_for(reals, p), p.is_well_formed(), span.is_true(reals, field, chain)
   require span.low.sign_changes - span.high.sign_changes == 1
   require interval
-    == only_root(Frozen.of(simple), Frozen.of(chain.repeats), span.low.at, span.high.at)
+    == rough_root(Frozen.of(simple), Frozen.of(chain.repeats), span.low.at, span.high.at)
 
   claim interval.is_in(field, span)
   claim any root: K.Element {
@@ -370,7 +370,7 @@ proof fn a_pass_with_one_root<F: OrderedField, K: Extension<F> + OrderedField>(
 
   sturm.open_the_chain(reals, p, chain, reals.zero())
   first =
-    only_root(Frozen.of(chain.square_free()), Frozen.of(chain.repeats), span.low.at, span.high.at)
+    rough_root(Frozen.of(chain.square_free()), Frozen.of(chain.repeats), span.low.at, span.high.at)
   one_fall_gives_a_true_record(reals, p, chain, span, first)
   prove first.within(range) returns _
   prove every root: K.Element {

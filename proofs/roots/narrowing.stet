@@ -47,8 +47,8 @@ pub proof fn an_interval_holds_one_root<F: OrderedField, K: Extension<F> + Order
   prove laws.compare(field, interval.low, interval.high) <= 0
   polynomial.sign_is_right(reals, p, interval.low)
   polynomial.sign_is_right(reals, p, interval.high)
-  polynomial.sign_is_right(reals, interval.square_free, interval.low)
-  polynomial.sign_is_right(reals, interval.square_free, interval.high)
+  polynomial.sign_is_right(reals, interval.crossing, interval.low)
+  polynomial.sign_is_right(reals, interval.crossing, interval.high)
 }
 
 // A narrowed interval is inside the old one, and isolates the same root.
@@ -88,7 +88,8 @@ pub inline spec fn Root.is_inside(self, field: F, other: Root<F>) -> Bool {
   is_at_most(field, other.low, @low) and is_at_most(field, @high, other.high)
 }
 
-// The same as isolates, except that the low end may still be a neighboring root.
+// The same as isolates, except that the low end may still be a neighboring root, as in what
+// rough_root returns.
 spec fn Root.closes_in_on<F: OrderedField, K: Extension<F> + OrderedField>(
   self,
   reals: K,
@@ -97,11 +98,11 @@ spec fn Root.closes_in_on<F: OrderedField, K: Extension<F> + OrderedField>(
 ) -> Bool {
   opaque
 
-  simple = @square_free.over(reals)
+  simple = @crossing.over(reals)
   are_reals_for(reals, p.ring)
     and p.is_well_formed()
-    and @square_free.ring == p.ring
-    and @square_free.is_well_formed()
+    and @crossing.ring == p.ring
+    and @crossing.is_well_formed()
     and is_element(p.ring, @low)
     and is_element(p.ring, @high)
     and (every x: K.Element {
@@ -148,7 +149,7 @@ proof fn about_closing_in<F: OrderedField, K: Extension<F> + OrderedField>(
   require interval.closes_in_on(reals, p, root)
 
   about interval.closes_in_on(reals, p, root)
-  claim are_reals_for(reals, field) and p.is_well_formed() and interval.square_free.ring == field
+  claim are_reals_for(reals, field) and p.is_well_formed() and interval.crossing.ring == field
   claim is_element(field, interval.low)
     and is_element(field, interval.high)
     and is_at_most(field, interval.low, interval.high)
@@ -198,13 +199,13 @@ proof fn halving_keeps_the_root<F: OrderedField, K: Extension<F> + OrderedField>
   if interval.halved() returns half {
     middle = midpoint(field, interval.low, interval.high)
     the_midpoint_is_between(field, interval.low, interval.high)
-    polynomial.sign_is_right(reals, interval.square_free, middle)
+    polynomial.sign_is_right(reals, interval.crossing, middle)
     side = laws.compare(reals, reals.embed(middle), root)
     prove half.low == if side <= 0 { middle } else { interval.low }
     prove half.high == if side >= 0 { middle } else { interval.high }
     prove textbook.crosses_at(
       reals,
-      half.square_free.over(reals),
+      half.crossing.over(reals),
       reals.embed(half.low),
       root,
       reals.embed(half.high),

@@ -70,10 +70,10 @@ pub proof fn a_sign_is_true<F: OrderedField, K: Extension<F> + OrderedField>(
       polynomial.sign_is_right(reals, q, interval.low)
     } else {
       (low, high) = (reals.embed(interval.low), reals.embed(interval.high))
-      prove textbook.has_one_simple_root(reals, interval.square_free.over(reals), low, root, high)
-      prove textbook.sign_at(reals, interval.square_free.over(reals), high) == interval.sign_at_high
+      prove textbook.has_one_simple_root(reals, interval.crossing.over(reals), low, root, high)
+      prove textbook.sign_at(reals, interval.crossing.over(reals), high) == interval.sign_at_high
       sturm.the_relative_sign_is_right(
-        reals, interval.square_free, q, interval.low, root, interval.high,
+        reals, interval.crossing, q, interval.low, root, interval.high,
       )
     }
   }
@@ -96,7 +96,7 @@ pub proof fn two_roots_compare_truly<F: OrderedField, K: Extension<F> + OrderedF
   if interval.compare(other) returns _ {
     compare_to_is_right(reals, p, interval, root, other.low)
     compare_to_is_right(reals, p, interval, root, other.high)
-    a_sign_is_true(reals, p, interval, root, other.square_free)
+    a_sign_is_true(reals, p, interval, root, other.crossing)
   }
 }
 
@@ -137,7 +137,7 @@ proof fn compare_to_is_right<F: OrderedField, K: Extension<F> + OrderedField>(
     order_is_right(field, interval.low, x)
     order_is_right(field, x, interval.low)
     order_is_right(field, x, interval.high)
-    polynomial.sign_is_right(reals, interval.square_free, x)
+    polynomial.sign_is_right(reals, interval.crossing, x)
   }
 }
 
