@@ -3,8 +3,9 @@
 pub module
 
 part operations/ranges, operations/descartes, operations/questions, operations/grid
-part proofs/roots/isolation, proofs/roots/root_bound, proofs/roots/ranges, proofs/roots/descartes
-part proofs/roots/narrowing, proofs/roots/grid, proofs/roots/floor, proofs/roots/questions
+part proofs/roots/isolation, proofs/roots/spans, proofs/roots/root_bound, proofs/roots/ranges
+part proofs/roots/descartes, proofs/roots/narrowing, proofs/roots/grid, proofs/roots/floor
+part proofs/roots/questions
 
 import ./exact_division { without_content }
 import ./laws { Extension, is_at_most, is_below, is_element }
@@ -39,7 +40,8 @@ WidthNotPositive is Shown {
   fn text(self) -> LogLine { "an interval can only be narrowed to a width above zero" }
 }
 
-// The numbers above low.at, up to and including high.at.
+// The numbers above low.at, up to and including high.at. The fall in sign_changes from one to the
+// other is how many distinct roots are among them.
 type Span<F: OrderedField> { low: Probe<F>, high: Probe<F> }
 type Probe<F: OrderedField> { at: F.Element, sign_changes: Int }
 
@@ -51,41 +53,62 @@ pub fn isolate_roots<F: OrderedField>(p: Polynomial<F>) -> List<Root<F>> fails Z
   search(p, Range { low: :absent, high: :absent })
 }
 
-// This only splits at multiples of powers of two, wherever the range's ends are. Splitting between
-// ends such as 1/3 would make every value along the chain a long fraction that has to be reduced.
+// Finds the roots in the range by Sturm's theorem, lowest first.
 fn search<F: OrderedField>(p: Polynomial<F>, range: Range<F>) -> List<Root<F>> {
   require not p.is_zero()
 
-  field = p.ring
   chain = SturmChain.new(p)
   (crossing, repeats) = (Frozen.of(chain.square_free()), Frozen.of(chain.repeats))
-  bound = root_bound(crossing, range)
-
   var roots = List<Root<F>>()
-  var pending = List<Span<F>>()
+  for span in spans_with_one_root(p.ring, chain, range, root_bound(crossing, range)) {
+    // If a span reaches past an end of the range, its root may be outside, and is left out.
+    root = rough_root(crossing, repeats, span.low.at, span.high.at).within(range) else continue
+    roots.push(root.apart_from(roots))
+  }
+
+  roots
+}
+
+// Splits the numbers from -bound to bound, and returns each span that has just one root and meets
+// the range, lowest first.
+//
+// This only splits at multiples of powers of two, wherever the range's ends are. Splitting between
+// ends such as 1/3 would make every value along the chain a long fraction that has to be reduced.
+fn spans_with_one_root<F: OrderedField>(
+  field: F,
+  chain: SturmChain<F>,
+  range: Range<F>,
+  bound: F.Element,
+) -> List<Span<F>> {
+  var found = List<Span<F>>(), pending = List<Span<F>>()
   pending.push(Span { low: probe(chain, field.neg(bound)), high: probe(chain, bound) })
   while pending.pop() is some(span) {
-    is_outside = range.starts_after(field, span.high.at) or range.ends_before(field, span.low.at)
-    count = if is_outside { 0 } else { span.low.sign_changes - span.high.sign_changes }
-    if count == 1
-        and rough_root(crossing, repeats, span.low.at, span.high.at).within(range) is some(found) {
-      var root = found
-
-      // Neighboring spans share an end. This root is above it, so halving soon leaves it behind.
-      if roots.last() is some(previous) {
-        while root.low == previous.high { root.halve() }
-      }
-
-      roots.push(root)
+    if span.is_outside(field, range) { continue }
+    count = span.low.sign_changes - span.high.sign_changes
+    if count == 1 {
+      found.push(span)
     } else if count > 1 {
-      // The lower half goes on last, so that the roots come out in order.
+      // The lower half goes on last, so that the spans come out in order.
       middle = probe(chain, midpoint(field, span.low.at, span.high.at))
       pending.push(Span { low: middle, high: span.high })
       pending.push(Span { low: span.low, high: middle })
     }
   }
 
-  roots
+  found
+}
+
+fn Span.is_outside(self, field: F, range: Range<F>) -> Bool {
+  range.starts_after(field, @high.at) or range.ends_before(field, @low.at)
+}
+
+// Returns a part of the interval that holds the root, and doesn't touch the lower ones. Neighboring
+// spans share an end, but this root is above it, so halving soon leaves it behind.
+fn Root.apart_from(take self, lower: [Root<F>]) -> Root<F> {
+  previous = lower.last() else return self
+  var root = self
+  while root.low == previous.high { root.halve() }
+  root
 }
 
 // Whether the interval is a single point, which is then the root itself. A root can be in the field
@@ -147,7 +170,7 @@ pub spec fn Root.brackets_a_root(self) -> Bool {
 
 // There has to be just one root that's above start and at most high. start itself may be another
 // root, so the result can be halved and compared with a number, but isn't yet fit for a caller.
-// Root.within moves it off a root that's outside the range, and search off one that's inside.
+// within moves it off a root that's outside the range, and apart_from off one that's inside.
 fn rough_root<F: OrderedField>(
   crossing: Frozen<Polynomial<F>>,
   repeats: Frozen<Polynomial<F>>,

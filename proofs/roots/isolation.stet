@@ -66,8 +66,12 @@ proof fn the_search_is_right<F: OrderedField, K: Extension<F> + OrderedField>(
     chain = SturmChain.new(p)
     sturm.a_new_chain_is_right(reals, p)
     bound = root_bound(chain.square_free(), range)
-    searching_passes(reals, p, range, chain, bound, search<F>.given(p, range).loop(1).passes())
+    spans = spans_with_one_root(p.ring, chain, range, bound)
     the_bound_covers_every_root(reals, p, range, chain, bound)
+    the_spans_are_right(reals, p, range, chain, bound)
+    passes = search<F>.given(p, range).passes()
+    prove passes == spans.size
+    searching_passes(reals, p, range, chain, bound, spans, passes)
     unfold are_found_up_to(reals, p, range, intervals, bound)
   }
 }
@@ -108,123 +112,26 @@ spec fn are_found_up_to<F: OrderedField, K: Extension<F> + OrderedField>(
     }
 }
 
-// The ends are in order, and have the chain's true counts.
-spec fn Span.is_true<F: OrderedField, K: Extension<F> + OrderedField>(
-  self,
-  reals: K,
-  field: F,
-  chain: SturmChain<F>,
-) -> Bool {
-  is_element(field, @low.at)
-    and is_element(field, @high.at)
-    and is_below(field, @low.at, @high.at)
-    and @low.sign_changes == textbook.changes_at(reals, chain.over(reals), reals.embed(@low.at))
-    and @high.sign_changes == textbook.changes_at(reals, chain.over(reals), reals.embed(@high.at))
-}
-
-inline spec fn Span.holds<F: OrderedField, K: Extension<F> + OrderedField>(
-  self,
-  reals: K,
-  x: K.Element,
-) -> Bool {
-  textbook.is_in_span(reals, reals.embed(@low.at), x, reals.embed(@high.at))
-}
-
-// The spans meet end to end, from bound downward, and this is where the first n of them stop.
-inline spec fn lowest_end<F: OrderedField>(
-  pending: [Span<F>],
-  n: Int,
-  bound: F.Element,
-) -> F.Element {
-  if 0 < n <= pending.size { pending[n - 1].low.at } else { bound }
-}
-
-spec fn are_end_to_end<F: OrderedField, K: Extension<F> + OrderedField>(
-  reals: K,
-  field: F,
-  chain: SturmChain<F>,
-  pending: [Span<F>],
-  bound: F.Element,
-) -> Bool {
-  every i, span in pending {
-    span.is_true(reals, field, chain) and span.high.at == lowest_end(pending, i, bound)
-  }
-}
-
-proof fn the_bound_covers_every_root<F: OrderedField, K: Extension<F> + OrderedField>(
-  reals: K,
-  p: Polynomial<F>,
-  range: Range<F>,
-  chain: SturmChain<F>,
-  bound: F.Element,
-) {
-  spec field = p.ring
-
-  require chain.is_for(reals, p), p.is_well_formed(), range.is_reduced(field)
-  require root_bound(chain.square_free(), range) returns _,
-    bound == root_bound(chain.square_free(), range)
-
-  claim is_element(field, bound) and is_below(field, field.neg(bound), bound)
-  claim every x: K.Element {
-    if range.holds(reals, x) and is_root(reals, p.over(reals), x) {
-      is_below(reals, reals.embed(field.neg(bound)), x) and is_below(reals, x, reals.embed(bound))
-    }
-  } by {
-    roots_are_inside_the_bound(reals, chain.square_free(), range, x)
-  }
-
-  sturm.open_the_chain(reals, p, chain, reals.zero())
-  roots_are_inside_the_bound(reals, chain.square_free(), range, reals.zero())
-}
-
-proof fn skipping_a_span<F: OrderedField, K: Extension<F> + OrderedField>(
+proof fn passing_no_root<F: OrderedField, K: Extension<F> + OrderedField>(
   reals: K,
   p: Polynomial<F>,
   range: Range<F>,
   intervals: [Root<F>],
-  span: Span<F>,
+  low: F.Element,
+  high: F.Element,
 ) {
   spec field = p.ring
 
   require are_reals_for(reals, field), p.is_well_formed()
-  require is_element(field, span.low.at),
-    is_element(field, span.high.at),
-    is_below(field, span.low.at, span.high.at)
-  require are_found_up_to(reals, p, range, intervals, span.low.at)
+  require is_element(field, low), is_element(field, high), is_at_most(field, low, high)
+  require are_found_up_to(reals, p, range, intervals, low)
   require every x: K.Element {
-    not (span.holds(reals, x) and range.holds(reals, x) and is_root(reals, p.over(reals), x))
+    not (textbook.is_in_span(reals, reals.embed(low), x, reals.embed(high))
+      and range.holds(reals, x)
+      and is_root(reals, p.over(reals), x))
   }
 
-  claim are_found_up_to(reals, p, range, intervals, span.high.at)
-}
-
-proof fn skipping_an_empty_span<F: OrderedField, K: Extension<F> + OrderedField>(
-  reals: K,
-  p: Polynomial<F>,
-  range: Range<F>,
-  chain: SturmChain<F>,
-  intervals: [Root<F>],
-  span: Span<F>,
-) {
-  require chain.is_for(reals, p), p.is_well_formed(), span.is_true(reals, p.ring, chain)
-  require span.low.sign_changes <= span.high.sign_changes,
-    are_found_up_to(reals, p, range, intervals, span.low.at)
-
-  claim are_found_up_to(reals, p, range, intervals, span.high.at)
-
-  prove every x: K.Element {
-    not (span.holds(reals, x) and is_root(reals, p.over(reals), x))
-  } by {
-    sturm.open_the_chain(reals, p, chain, x)
-    textbook.roots_are_counted(
-      reals,
-      chain.over(reals),
-      reals.embed(span.low.at),
-      x,
-      x,
-      reals.embed(span.high.at),
-    )
-  }
+  claim are_found_up_to(reals, p, range, intervals, high)
 }
 
 spec fn Span.has_just<F: OrderedField, K: Extension<F> + OrderedField>(
@@ -318,82 +225,99 @@ proof fn adding_an_interval<F: OrderedField, K: Extension<F> + OrderedField>(
   prove interval.isolates(reals, p, root)
 }
 
-// This is the inner loop, which moves an interval away from the one before it.
+proof fn apart_from_is_right<F: OrderedField, K: Extension<F> + OrderedField>(
+  reals: K,
+  p: Polynomial<F>,
+  interval: Root<F>,
+  root: K.Element,
+  lower: [Root<F>],
+) {
+  require interval.closes_in_on(reals, p, root)
+
+  claim if interval.apart_from(lower) returns moved {
+    moved.closes_in_on(reals, p, root)
+      and moved.is_inside(p.ring, interval)
+      and (lower.size == 0 or lower[lower.size - 1].high != moved.low)
+  }
+
+  if interval.apart_from(lower) returns _ and lower.size > 0 {
+    passes = Root.apart_from<F>.given(interval, lower).passes()
+    separating_passes(reals, p, interval, root, lower, passes)
+  }
+}
+
 proof fn separating_passes<F: OrderedField, K: Extension<F> + OrderedField>(
   reals: K,
   p: Polynomial<F>,
-  range: Range<F>,
+  interval: Root<F>,
   root: K.Element,
-  pass: Int,
+  lower: [Root<F>],
   n: Int,
 ) {
-  spec start = search<F>.given(p, range).after(pass, 0).root
-  spec interval = search<F>.given(p, range).after(pass, n).root
+  spec moved = Root.apart_from<F>.given(interval, lower).after(n).root
 
-  require n >= 0, search<F>.given(p, range).reaches(pass, n), start.closes_in_on(reals, p, root)
+  require interval.closes_in_on(reals, p, root)
+  require n >= 0, Root.apart_from<F>.given(interval, lower).reaches(n)
   decreases n
 
-  claim interval.closes_in_on(reals, p, root) and interval.is_inside(p.ring, start)
+  claim moved.closes_in_on(reals, p, root) and moved.is_inside(p.ring, interval)
 
   if n > 0 {
-    separating_passes(reals, p, range, root, pass, n - 1)
-    before = search<F>.given(p, range).after(pass, n - 1).root
+    separating_passes(reals, p, interval, root, lower, n - 1)
+    before = Root.apart_from<F>.given(interval, lower).after(n - 1).root
     halving_keeps_the_root(reals, p, before, root)
     prove before.halved() returns _
   }
 }
 
-// This is a pass whose span has one root, which is added if it's in the range.
-proof fn a_pass_with_one_root<F: OrderedField, K: Extension<F> + OrderedField>(
+// A span's root is added if it's in the range.
+proof fn taking_a_span<F: OrderedField, K: Extension<F> + OrderedField>(
   reals: K,
   p: Polynomial<F>,
   range: Range<F>,
   chain: SturmChain<F>,
   span: Span<F>,
-  pass: Int,
+  rough: Root<F>,
+  earlier: [Root<F>],
+  intervals: [Root<F>],
 ) {
   spec field = p.ring
-  spec earlier = search<F>.given(p, range).after(pass).roots
-  spec intervals = search<F>.given(p, range).after(pass + 1).roots
-  spec stack = search<F>.given(p, range).after(pass).pending
 
-  require p.is_well_formed(), not p.is_zero(), range.is_reduced(field)
-  require pass >= 0, search<F>.given(p, range).reaches(pass + 1)
-  require chain == SturmChain.new(p), chain.is_for(reals, p)
-  require stack.size > 0, span == stack[stack.size - 1], span.is_true(reals, field, chain)
-  require not range.starts_after(field, span.high.at), not range.ends_before(field, span.low.at)
-  require span.low.sign_changes - span.high.sign_changes == 1
+  require chain.is_for(reals, p), p.is_well_formed(), range.is_reduced(field)
+  require span.is_true(reals, field, chain), span.low.sign_changes - span.high.sign_changes == 1
   require are_found_up_to(reals, p, range, earlier, span.low.at)
+  require rough == rough_root(
+    Frozen.of(chain.square_free()),
+    Frozen.of(chain.repeats),
+    span.low.at,
+    span.high.at,
+  )
+  require rough.within(range) returns _
+  require if rough.within(range) is some(kept) {
+    kept.apart_from(earlier) returns _ and intervals == earlier + [kept.apart_from(earlier)]
+  } else {
+    intervals == earlier
+  }
 
   claim are_found_up_to(reals, p, range, intervals, span.high.at)
-  claim search<F>.given(p, range).after(pass + 1).pending == stack[..stack.size - 1]
 
   sturm.open_the_chain(reals, p, chain, reals.zero())
-  first =
-    rough_root(Frozen.of(chain.square_free()), Frozen.of(chain.repeats), span.low.at, span.high.at)
-  one_fall_gives_a_true_record(reals, p, chain, span, first)
-  prove first.within(range) returns _
+  one_fall_gives_a_true_record(reals, p, chain, span, rough)
   prove every root: K.Element {
     if span.holds(reals, root)
         and span.has_just(reals, p, root)
-        and first.closes_in_on(reals, p, root) {
+        and rough.closes_in_on(reals, p, root) {
       are_found_up_to(reals, p, range, intervals, span.high.at)
     }
   } by {
-    within_is_right(reals, p, first, root, range)
-    if first.within(range) is some(kept) {
-      added = intervals[earlier.size]
-      prove intervals == earlier + [added]
-      if earlier.size > 0 {
-        separating_passes(reals, p, range, root, pass, search<F>.given(p, range).passes(pass))
-      }
-
-      prove added.closes_in_on(reals, p, root) and added.is_inside(field, kept)
+    within_is_right(reals, p, rough, root, range)
+    if rough.within(range) is some(kept) {
+      added = kept.apart_from(earlier)
+      apart_from_is_right(reals, p, kept, root, earlier)
       prove added.is_within(field, range)
       adding_an_interval(reals, p, range, earlier, span, added, root)
     } else {
-      prove intervals == earlier
-      skipping_a_span(reals, p, range, earlier, span)
+      passing_no_root(reals, p, range, earlier, span.low.at, span.high.at)
     }
   }
 }
@@ -404,48 +328,46 @@ proof fn searching_passes<F: OrderedField, K: Extension<F> + OrderedField>(
   range: Range<F>,
   chain: SturmChain<F>,
   bound: F.Element,
+  spans: [Span<F>],
   n: Int,
 ) {
-  spec field = p.ring
+  spec (field, start) = (p.ring, start_of(spans, n, bound))
   spec intervals = search<F>.given(p, range).after(n).roots
-  spec pending = search<F>.given(p, range).after(n).pending
 
-  require p.is_well_formed(), not p.is_zero(), n >= 0, search<F>.given(p, range).reaches(n)
-  require range.is_reduced(field),
-    chain == SturmChain.new(p),
-    chain.is_for(reals, p),
-    bound == root_bound(chain.square_free(), range)
+  require p.is_well_formed(), not p.is_zero(), range.is_reduced(field)
+  require 0 <= n <= spans.size, search<F>.given(p, range).reaches(n)
+  require chain == SturmChain.new(p), chain.is_for(reals, p)
+  require bound == root_bound(chain.square_free(), range), is_element(field, bound)
+  require spans == spans_with_one_root(field, chain, range, bound)
+  require are_split_up_to(reals, p, range, chain, spans, bound)
   decreases n
 
-  claim are_end_to_end(reals, field, chain, pending, bound)
-  claim are_found_up_to(reals, p, range, intervals, lowest_end(pending, pending.size, bound))
+  claim are_found_up_to(reals, p, range, intervals, start)
 
   sturm.open_the_chain(reals, p, chain, reals.zero())
-  if n == 0 {
-    the_bound_covers_every_root(reals, p, range, chain, bound)
-    sturm.sign_changes_is_right(reals, p, chain, field.neg(bound))
-    sturm.sign_changes_is_right(reals, p, chain, bound)
-  } else {
-    searching_passes(reals, p, range, chain, bound, n - 1)
-    earlier = search<F>.given(p, range).after(n - 1).roots
-    stack = search<F>.given(p, range).after(n - 1).pending
-    span = stack[stack.size - 1]
-    count = span.low.sign_changes - span.high.sign_changes
-    prove span.is_true(reals, field, chain)
-    if range.starts_after(field, span.high.at) or range.ends_before(field, span.low.at) {
-      prove every x: K.Element { not (span.holds(reals, x) and range.holds(reals, x)) } by {
-        a_number_outside_the_range(reals, field, range, span.low.at, x)
-        a_number_outside_the_range(reals, field, range, span.high.at, x)
-      }
-
-      skipping_a_span(reals, p, range, earlier, span)
-    } else if count == 1 {
-      a_pass_with_one_root(reals, p, range, chain, span, n - 1)
-    } else if count > 1 {
-      the_midpoint_is_between(field, span.low.at, span.high.at)
-      sturm.sign_changes_is_right(reals, p, chain, midpoint(field, span.low.at, span.high.at))
-    } else {
-      skipping_an_empty_span(reals, p, range, chain, earlier, span)
+  a_gap_has_no_root(reals, p, range, chain, spans, bound, n, reals.zero())
+  prove every x: K.Element {
+    if range.holds(reals, x)
+        and is_root(reals, p.over(reals), x)
+        and is_at_most(reals, x, reals.embed(start)) {
+      n > 0 and is_at_most(reals, x, reals.embed(spans[n - 1].high.at))
     }
+  } by {
+    a_gap_has_no_root(reals, p, range, chain, spans, bound, n, x)
+  }
+
+  if n == 0 {
+    unfold are_found_up_to(reals, p, range, intervals, start)
+  } else {
+    searching_passes(reals, p, range, chain, bound, spans, n - 1)
+    (span, earlier) = (spans[n - 1], search<F>.given(p, range).after(n - 1).roots)
+    rough = rough_root(
+      Frozen.of(chain.square_free()),
+      Frozen.of(chain.repeats),
+      span.low.at,
+      span.high.at,
+    )
+    taking_a_span(reals, p, range, chain, span, rough, earlier, intervals)
+    passing_no_root(reals, p, range, intervals, span.high.at, start)
   }
 }
