@@ -1,37 +1,23 @@
 // Finds a root above zero by Descartes' rule of signs: if the coefficients change sign at most
 // once, there's at most one such root, and it isn't repeated. That spares a few terms of a high
 // degree their Sturm chain, whose members fill up with long coefficients.
+//
+// Nothing here is given the zero polynomial.
 
 part of roots
 
-// Returns a polynomial that has p's roots in the range, and none at zero, if the rule applies.
-fn for_descartes_rule<F: OrderedField>(p: Polynomial<F>, range: Range<F>) -> Polynomial<F>? {
+// Whether the rule settles the question: any root in the range is above zero, and the coefficients
+// change sign at most once.
+fn descartes_rule_applies<F: OrderedField>(p: Polynomial<F>, range: Range<F>) -> Bool {
   (field, zero) = (p.ring, p.ring.zero())
-  if field.is_negative(try range.low.number()) { return none }
-  lowest = try p.coefficients.find_where(c => c != zero)
-  if lowest > 0 and range.has(field, zero) { return none }
-
-  moved = Polynomial.new(field, p.coefficients[lowest..])
-  if may_hide_a_high_power(moved) { return none }
-  lowered = without_content(moved)
-  if changes_sign_at_most_once(lowered) { lowered } else { none }
+  low = range.low.number() else return false
+  if field.is_negative(low) { return false }
+  if p.coefficient(0) == zero and range.has(field, zero) { return false }
+  changes_sign_at_most_once(p)
 }
 
-// A chain would divide out a high power of some factor, which makes narrowing much cheaper. Such a
-// power either fills in the gaps, or has many terms whose middle ones dwarf both ends, as binomial
-// coefficients do. Only speed depends on this guess.
-fn may_hide_a_high_power<F: OrderedField>(p: Polynomial<F>) -> Bool {
-  (field, terms) = (p.ring, term_count(p))
-  if terms * 10 > p.coefficients.size { return true }
-  if terms <= 16 { return false }
-  ends = field.add(size_of(field, p.coefficient(0)), size_of(field, p.leading()))
-  huge = field.mul(field.from_int(10_000), ends)
-  p.coefficients.any(c => order(field, size_of(field, c), huge) > 0)
-}
-
-// The constant term can't be zero.
 fn changes_sign_at_most_once<F: OrderedField>(p: Polynomial<F>) -> Bool {
-  first = p.ring.sign(p.coefficient(0))
+  first = p.ring.sign(p.coefficient(lowest_power(p)))
   p.coefficients[first_with_sign(p, -first)..].all(c => p.ring.sign(c) != first)
 }
 
@@ -40,9 +26,35 @@ fn first_with_sign<F: OrderedField>(p: Polynomial<F>, sign: Int) -> Size {
   p.coefficients.find_where(c => p.ring.sign(c) == sign) else p.coefficients.size
 }
 
-// Returns the only root in the range, if there's one, of what for_descartes_rule gave.
-fn root_above_zero<F: OrderedField>(p: Polynomial<F>, range: Range<F>) -> Root<F>? {
-  (field, bound) = (p.ring, root_bound(p, range))
-  if field.sign(p.evaluate(bound)) == field.sign(p.coefficient(0)) { return none }
-  rough_root(Frozen.of(p), Frozen.of(Polynomial.one(field)), field.zero(), bound).within(range)
+// Guesses whether the rule is quicker than a chain. A chain would divide out a high power of some
+// factor, which makes narrowing much cheaper. Such a power either fills in the gaps, or has many
+// terms whose middle ones dwarf both ends, as binomial coefficients do. The intervals are right
+// whatever this guesses, though their ends may differ.
+fn descartes_rule_pays<F: OrderedField>(p: Polynomial<F>) -> Bool {
+  (field, terms, lowest) = (p.ring, term_count(p), lowest_power(p))
+  if terms * 10 > p.coefficients.size - lowest { return false }
+  if terms <= 16 { return true }
+  ends = field.add(size_of(field, p.coefficient(lowest)), size_of(field, p.leading()))
+  huge = field.mul(field.from_int(10_000), ends)
+  p.coefficients.all(c => order(field, size_of(field, c), huge) <= 0)
+}
+
+// Returns the only root in the range, if there's one. The rule has to apply.
+fn root_by_descartes_rule<F: OrderedField>(p: Polynomial<F>, range: Range<F>) -> Root<F>? {
+  (field, crossing) = (p.ring, without_content(without_root_at_zero(p)))
+  bound = root_bound(crossing, range)
+  if field.sign(crossing.evaluate(bound)) == field.sign(crossing.coefficient(0)) { return none }
+  no_repeats = Frozen.of(Polynomial.one(field))
+  rough_root(Frozen.of(crossing), no_repeats, field.zero(), bound).within(range)
+}
+
+// Divides p by x as often as it goes, which leaves its other roots as they are.
+fn without_root_at_zero<F: OrderedField>(p: Polynomial<F>) -> Polynomial<F> {
+  Polynomial.new(p.ring, p.coefficients[lowest_power(p)..])
+}
+
+// Returns the lowest power whose coefficient isn't zero.
+fn lowest_power<F: OrderedField>(p: Polynomial<F>) -> Size {
+  zero = p.ring.zero()
+  p.coefficients.find_where(c => c != zero) else panic("the polynomial isn't zero")
 }

@@ -37,8 +37,11 @@ pub fn isolate_roots_in<F: OrderedField>(
 fn roots_in<F: OrderedField>(p: Polynomial<F>, range: Range<F>) -> List<Root<F>> {
   require not p.is_zero()
 
-  lowered = for_descartes_rule(p, range) else return search(p, range)
-  if root_above_zero(lowered, range) is some(root) { [root] } else { [] }
+  if descartes_rule_applies(p, range) and descartes_rule_pays(p) {
+    return if root_by_descartes_rule(p, range) is some(root) { [root] } else { [] }
+  }
+
+  search(p, range)
 }
 
 // Returns where the end is, whether or not it's included.

@@ -12,6 +12,21 @@ internal spec fn turns_at<F: OrderedField>(field: F, p: [F.Element], turn: Int) 
   }
 }
 
+internal proof fn constants_dont_move_the_turn<F: OrderedField>(
+  field: F,
+  factor: F.Element,
+  p: [F.Element],
+  turn: Int,
+) {
+  require is_ordered_field(field), is_polynomial(field, p), is_nonzero(field, factor)
+  require turns_at(field, p, turn)
+
+  claim turns_at(field, scaled(field, factor, p), turn)
+
+  unfold turns_at(field, p, turn)
+  unfold turns_at(field, scaled(field, factor, p), turn)
+}
+
 proof fn a_term_from_the_other_factor<F: OrderedField>(
   field: F,
   p: [F.Element],
