@@ -1,8 +1,9 @@
 # polynomial
 
-Polynomials in one variable over any ring that you supply: arithmetic, evaluation, composition, division and greatest common divisors. Over an exact ordered field, such as the rationals, it also puts every real root in an interval of its own, and answers exact questions about it.
+This package does exact arithmetic on polynomials in one variable, with coefficients of any kind that you can add and multiply. It adds, multiplies, evaluates, composes and divides them, and finds their greatest common divisors. If the coefficients are exact real numbers, such as fractions, it also finds every real root. An error-correcting code might use it over a finite field, and a geometry program to find where a curve crosses a line.
 
-To use it, run `stet add DIR local/polynomial`, where DIR is this folder.
+## Getting started
+Run `stet add DIR local/polynomial` in your project, where DIR is this folder. Then make a polynomial from a *ring*, which says how its coefficients add and multiply, and a list of those coefficients.
 
 ```stet
 import local/polynomial { Polynomial }
@@ -15,23 +16,29 @@ fn main() {
   division = p.div_rem(Polynomial.from_ints(Rationals {}, [1, 2]))
   Console.print("{p} is ({division.quotient})(2x + 1) + {division.remainder}")
 
+  q = Polynomial.from_ints(Rationals {}, [-1, 0, 1])
+  Console.print("it shares the factor {p.gcd(q).monic()} with {q}")
+
   for root in isolate_roots(p) {
     close = root.narrowed(Rational(1, 100))
-    Console.print("a root from {close.low} to {close.high}")
+    Console.print("it has a root from {close.low} to {close.high}")
   }
 }
 ```
 ```
 x^3 - x^2 - 2x + 2 is ((1/2)x^2 - (3/4)x - 5/8)(2x + 1) + 21/8
-a root from -91/64 to -181/128
-a root from 1 to 1
-a root from 181/128 to 91/64
+it shares the factor x - 1 with x^2 - 1
+it has a root from -91/64 to -181/128
+it has a root from 1 to 1
+it has a root from 181/128 to 91/64
 ```
+
+A root may be irrational, so `isolate_roots` gives you an interval that holds it and no other, and `narrowed` makes that as small as you like. The roots come back from lowest to highest, and a repeated one comes back once. The zero polynomial is refused with `ZeroPolynomial`, since every number is a root of it.
 
 demo/main.stet is a longer program. It works out a QR code's Reed-Solomon bytes over a field of its own, and finds where a curve crosses a line.
 
 ## Narrowing to a grid
-`root.narrowed_to_grid(step)` puts a root on the grid whose lines are the whole multiples of the step. A root that's on a line comes back as that single point, and any other as its cell. A step that isn't positive fails with `WidthNotPositive`.
+`root.narrowed_to_grid(step)` puts a root on the grid whose lines are the whole multiples of the step. A root that's on a line comes back as that single point, and any other as its cell. A step or a width that isn't positive fails with `WidthNotPositive`.
 
 ```stet
 import local/polynomial { Polynomial }
@@ -60,7 +67,7 @@ An interval only says roughly where its root is, but these answers are about the
 | To ask | Write | You get |
 |-|-|-|
 | Which roots are in a range | `isolate_roots_in(p, low, high)`, where each end is `:included(x)`, `:excluded(x)` or `:absent` | Intervals that lie within the range, lowest first. A root at an included end is a single point. It fails with `ZeroPolynomial`, or else with `ReversedRange` if low is above high |
-| How many times it's a root | `root.multiplicity()` | An odd number where p crosses zero, and an even one where it only touches |
+| How many times it's a root of the p that you gave | `root.multiplicity()` | An odd number where p crosses zero, and an even one where it only touches |
 | Another polynomial's sign there | `root.sign_of(q)` | -1, 0 or 1 |
 | Where it is against a number | `root.compare_to(x)` | -1, 0 or 1, for below, equal or above |
 | Where it is against a root of any polynomial | `root.compare(other)` | The same, so you can sort with `roots.sort_with((a, b) => a.compare(b) < 0)` |
@@ -89,8 +96,8 @@ for a t from 1 to 2, it crosses the line, on the segment
 
 demo/segment.stet does the whole job for any segment, and sorts the meetings with several. Run it with `stet run demo/segment.stet`.
 
-## What you can do
-A ring is a value whose methods do the arithmetic, so it can hold a modulus that's only known at run time. Each trait in rings.stet that it has allows more.
+## Choosing a ring
+A ring is a value whose methods do the arithmetic, so it can hold a modulus that's only known at run time. The more of the traits in rings.stet that it has, the more you can do with its polynomials.
 
 | The ring is | By giving | And then you have |
 |-|-|-|
@@ -109,7 +116,8 @@ These rings come with the package.
 | integers | `Integers {}` | `big.Integer` | `IntegralDomain`. `primitive_part` gives a gcd's smallest form |
 | rationals | `Rationals {}` | `Rational` | `OrderedField`. `Rational.from_float` converts a float exactly |
 
-Here's a ring of your own, in which a polynomial's remainder is a CRC.
+## Bringing your own ring
+Here's a ring of bits, in which a polynomial's remainder is a CRC.
 
 ```stet
 import local/polynomial { Polynomial }
@@ -137,92 +145,49 @@ test "x^3 leaves x + 1 when it's divided by x^3 + x + 1" {
 }
 ```
 
-If your elements can grow long, as whole numbers and fractions do, give `IntegralDomain`'s optional `content` too. It changes an answer by no more than a constant factor, but can save a gcd or an isolation minutes. If they're fractions, give `Ring`'s optional `fraction_denominator` and `fraction_inverse` as well, as `Rationals` does. Powers, compositions and division are then worked out in whole numbers, which can be a hundred times faster.
+- **Its arithmetic must never round or overflow.** Nothing checks that your ring obeys its laws, so floats give wrong answers with no warning. A plain Int will do only while it stays small.
+- **Keep its tables in a `Frozen` or a `const`,** since each polynomial holds a copy of its ring. With the tables of a 65,536-element field in plain lists, 2,000 gcds took 2 s instead of 12 ms.
+- **If its elements can grow long, give `IntegralDomain`'s optional `content`.** That changes an answer by no more than a constant factor, but can save a gcd or an isolation minutes.
+- **If they're fractions, give both `fraction_denominator` and `fraction_inverse`,** as `Rationals` does. Powers, compositions and division can then be a hundred times faster. A ring that gives `fraction_denominator` without `fraction_inverse` can panic.
+- Its `exact_quotient` only has to be right when the division comes out even. Otherwise it may return none or any value, so `a / b` will do for Ints.
+- The zero polynomial prints as 0, however the ring's zero prints.
 
-Your `exact_quotient` only has to be right when the division comes out even. Otherwise it may return none or any value, so `a / b` will do for Ints.
-
-Your ring's arithmetic must never round or overflow, so floats won't do, and a plain Int only will while it stays small. Nothing checks that your ring obeys its laws. Combining polynomials over two different rings, such as modulo 5 and modulo 7, panics, and so does asking a root about a polynomial or a root over a different field.
+Combining polynomials over two different rings, such as modulo 5 and modulo 7, panics. So does asking a root about a polynomial or a root over a different field.
 
 ## Speed
-Multiplying and dividing take time in proportion to the product of the degrees, and there's no fast multiplication. In test/large.stet, each of these takes two seconds or less once it's optimized: a product of degree 10,000 modulo a prime, a gcd of degree 200 over the integers or 80 with fractions, isolating 100 roots, and narrowing √2 to 10,000 bits. Finding the roots from 0 to 1 of 2,000 cubics from floats, with a multiplicity and a sign at each, takes about a quarter of a second.
+Multiplying and dividing take time in proportion to the product of the degrees. In an optimized build, it takes about two seconds or less to make a product of degree 10,000 modulo a prime, to find a gcd of degree 200 over the integers, or to isolate 100 roots. These are the cases in which it matters how you call the package.
 
-A grid usually costs little more than a width of the same size. For √2, a step of 10^-300 takes a hundredth of a second, and 10^-3000 half a second.
+- **Ask about a root without narrowing it first.** A sign costs about as much as a gcd, however near the tie, and a narrow interval doesn't help.
+- **Narrow only as far as you need, and in one call.** Isolation and narrowing gain one bit at a time, so 1,000 digits of the roots at degree 100 take over a minute. At hundreds of digits, narrowing a grid's cell again is a few times slower than starting from the root that isolation gave.
+- **Give a range if you can.** A tiny leading coefficient puts a root far away, and at degree 60, one of 10^-300 makes the whole line take 40 seconds.
+- **Make a high power of x with `new`.** Zero coefficients cost as much as others, so x^100,000 takes minutes with `pow`.
+- **If your fractions are long, use `pow` in place of `mul`,** or `scale` them to whole numbers first, since `mul` reduces a fraction for each product that it adds up.
+- **If you know a polynomial's factors, ask about each of them.** Many different multiplicities are slow. Just isolating the product of (7x - i)^i, for i from 1 to 30, took 14 s. A high one is slow too, and that of x^3000 takes 6 seconds to count.
+- **For a few terms of a high degree, ask just for the roots above zero,** with `isolate_roots_in(p, :excluded(Rational(0)), :absent)`. For those below zero, ask the same of p(-x).
 
-Over `Rationals`, a decimal step, end or number costs about what a binary fraction does, even at a high degree. For the higher root of x^10950 - 237/100, comparing with 10001/10000 takes a quarter of a second, and a grid of 10^-6 three seconds. Decimal coefficients cost about what whole ones do in a power, a composition or a division, so (7/10 x + 3/10)^2000 takes two seconds.
+That last case is an investment's daily rate, where each power is a number of days. Two or three terms are quick in any range. More are quick only above zero, and only if their signs change at most once, as outlays and then returns do. So -1000x^1095 + 300x^821 + 150x^550 + 100x^220 + 700 takes a few milliseconds there, and over a minute on the whole line. At least nine coefficients in ten have to be zero, from the lowest term up. If there are more than 16 terms, none may be over 10,000 times the size of the first and last together.
 
-A sign costs about as much as a gcd of the two polynomials, however near the tie, and so does comparing two roots if one is inside the other's interval. At degree 100 that's a tenth of a second or so. Narrowing first doesn't help a sign.
+## What's proved, and what's only tested
+If your ring obeys the laws in laws.stet, and a call returns, these things are proved of its answer.
 
-These are slow:
-- Zero coefficients cost as much as others, so make a high power of x with `new`. With `pow`, x^100,000 takes minutes.
-- Isolation and narrowing gain one bit at a time. At degree 60, a leading coefficient of 10^-300 takes 40 seconds, and at degree 100, narrowing the roots to 1,000 digits takes over a minute. Moving an interval into a range is the same, so a root that's 10^-3000 from an end takes a second.
-- Long fractions have to be reduced at each bit. So at hundreds of digits, it's a few times slower to narrow a cell again than to start from the root that isolation gave.
-- `mul` reduces a fraction for each product that it adds up. If the fractions are long, use `pow` where you can, or `scale` them to whole numbers first.
-- A multiplicity takes a derivative for each repeat, so that of x^3000 takes 6 seconds.
+- Sums, products, powers, values, compositions and derivatives are the ones that a textbook defines.
+- Quotient times divisor plus remainder gives back the dividend. In pseudo-division, it gives back the dividend times the multiplier.
+- A gcd is a nonzero constant times the one that Euclid's algorithm finds over fractions, so long as your `exact_quotient` returns none when there's a remainder.
+- Isolation finds every real root, on the whole line or in your range, and puts each in an interval of its own.
+- Narrowing keeps the root, and is as fine as you asked. Multiplicities, signs and comparisons are those of the real root itself.
 
-### A few terms of a high degree
-An investment's daily rate is a root of such a polynomial, in which each power is a number of days.
+The rings that come with the package are proved separately to obey the laws for what they offer. That takes it that numbers fit in memory, that a `PrimeField`'s modulus is prime, and that two functions in Stet's big package are right.
 
-| The polynomial has | Where you ask for roots | For example |
-|-|-|-|
-| Two or three terms, at any powers | Anywhere | -1000x^3650 + 600x^1217 + 700 takes under a second |
-| More terms, whose signs change at most once, as outlays and then returns do | A range above zero | -1000x^1095 + 300x^821 + 150x^550 + 100x^220 + 700 takes a few milliseconds |
-| Four or more terms | The whole line, or a range that reaches below zero | **Slow.** Those five take over a minute |
-| Four or more terms, whose signs change more than once | Anywhere | **Slow** in the same way, however narrow the range |
+These things are only tested.
 
-The slow ones can cost as much as if no coefficient were zero. **So for a rate, ask just for the roots above zero,** with `isolate_roots_in(p, :excluded(Rational(0)), :absent)`. For those below zero, ask the same of p(-x), which is quick if its own signs change at most once.
+- Calls finish, and don't panic when they're used as described here. Only multiplicities, signs and comparisons are proved to finish.
+- A gcd is right in a ring whose uneven divisions return a value, as `a / b` does.
+- Printing, `primitive_part`, converting to and from floats, and `PrimeField.new`'s test for a prime are right, and so are the modular rings' remainders, such as 6 for -1 modulo 7.
+- Large inputs take a reasonable amount of time and memory.
 
-The second row is for polynomials in which at least nine coefficients in ten are zero, from the lowest term up. If there are more than 16 terms, none may be over 10,000 times the size of the first and last together. The range may include zero itself, unless that's a root.
+That two polynomials or roots are over the same ring is checked on every call. [proofs/README.md](proofs/README.md) has the exact conditions, and says where each theorem is.
 
-## What's proved
-The proofs say that a call's answer is right if it gives one. They don't rule out a panic, and only the four questions about a root are proved to finish.
+## Working on the package
+Each .stet file at the top is a module, apart from package.stet and proved.stet. Callers can't import exact_division, subresultants or sturm, which do the work behind gcds and isolation. The folder operations/ has the rest of the code of polynomial and roots, proofs/ has the proofs, and [test/README.md](test/README.md) explains the tests. NOTES.md has the rules that must always hold.
 
-**In any ring, whether or not it obeys its laws**
-- No polynomial has a zero for its top coefficient, and `degree`, `leading` and `is_zero` are right. Each coefficient from `new`, `add`, `sub`, `neg`, `scale` and `mul` is the one that the textbook formula gives.
-- `div_rem` fails exactly when the divisor is zero or the ring finds no inverse for its leading coefficient, and `pseudo_div_rem` exactly when it's zero. A remainder is zero or has a lower degree than the divisor. `monic` fails exactly when the polynomial isn't zero and the ring finds no such inverse.
-- `isolate_roots` fails exactly for the zero polynomial, and `narrowed` and `narrowed_to_grid` exactly for a width or a step that isn't positive. `isolate_roots_in` fails with `ZeroPolynomial` for the zero polynomial, and otherwise exactly when the lower end is above the upper, with `ReversedRange`.
-- `multiplicity`, `sign_of`, `compare_to` and `compare` never run forever, so long as the ring's own operations don't.
-
-**In a ring that obeys the laws in laws.stet.** These compare the code with the definitions in textbook.stet.
-
-| What | Where, in proofs/ |
-|-|-|
-| Sums, differences, negatives, multiples, products, powers, values, compositions, derivatives and `from_ints` are the textbook's, even if the ring doesn't commute. | arithmetic, composition, counting |
-| Quotient times divisor plus remainder is the dividend, even if the ring doesn't commute. If it does, pseudo-division gives back the dividend times its multiplier. | theorems |
-| `monic` multiplies by the inverse on the left, and leaves a leading one. | theorems |
-| The gcd is a nonzero constant times the one that Euclid's algorithm finds over fractions. There it divides both polynomials, and whatever divides both divides it. That's for a ring whose `exact_quotient` returns none if there's a remainder. | gcd |
-| If `exact_quotient` returns something else there, dividing out a constant that really divides each coefficient still gives the right answer. That a gcd only divides out such constants is only tested. | ../operations/proofs/subresultants |
-| Isolation's intervals are in order and don't touch. Each holds exactly one distinct real root, and every real root is in one, irrational or not. An interval is just its root, or has no root at either end. | isolation, narrowing |
-| A narrowed interval is inside the old one, holds the same root and no other, and is no wider than you asked. That stays true however often you narrow it. | narrowing |
-| On a grid, no line is strictly between the two ends. You get a line as a single point exactly when the root is on it. Otherwise you get just the part of the root's cell that's in the old interval. Either way it holds the same root and no other, and is no wider than the step. | grid |
-| A range's intervals keep isolation's rules and lie wholly within the range, and every root in it is in one of them. A root at an included end is a single point. If you cut a range in two and give the cut to one side, just one side finds each root. | ranges |
-| A multiplicity is the number of times that x minus the root divides your polynomial. A sign, and a comparison with a number or a root, is the one that the real root has. That holds for any root from isolation or a range, however it's been narrowed. | questions |
-
-Those theorems need each coefficient to be in the ring's standard form, such as 2 and not 9 modulo 7. Every constructor of `Polynomial` is proved to give that form, and every method to keep it.
-
-**Of the rings that come with the package**
-- `Modular` and `PrimeField` obey the laws of a commutative ring for every modulus. They find an inverse exactly when the number shares no factor with the modulus, and it's right. If its modulus is prime, a `PrimeField` obeys the laws of a field (proved.stet). It isn't proved that they give the right remainders, such as 6 for -1 modulo 7. That's tested for `Modular`, which `PrimeField` calls.
-- The arithmetic of `Integers` is exact, and obeys the laws of an integral domain (proofs/integers.stet).
-- A `Rational` is always in its lowest terms, and its arithmetic and `compare` are exact. `Rationals` obeys the laws of an ordered field, and has the integers in it (rationals.stet, proofs/rationals.stet).
-
-**Where the proofs stop**
-- The theorems take it that a ring's operations always return, as the spec does, and so do the laws of `Integers` and `Rationals`. For those that's an ideal, since a large enough number would fill the memory. That each of their answers is exact doesn't depend on it.
-- The theorems are proved once, for a ring of which only its laws are known. That a ring of ours obeys them is a separate proof, and the prover doesn't join the two.
-- What's proved of `Rational` assumes that `gcd` and `trailing_zeros` in Stet's big package are right. Stet only tests them, and so do we.
-- The constructors and operations are covered one by one, so one that's added later needs a theorem of its own, and the compiler won't always notice that it's missing.
-- "Over fractions" means in any field that contains your ring. A "real root" is one in any ordered field that contains yours, and in which a polynomial can't change sign without passing through zero. That the real numbers are such a field is taken as known.
-
-## What's checked on every call
-- That two polynomials or roots are over the same ring before they're combined.
-- That the ring finds a quotient for each division inside a gcd, an isolation, a narrowing, a question about a root or `primitive_part`, and that its `content` isn't zero. Otherwise the call panics. Those divisions come out even, and their quotients aren't checked.
-- That what the ring gives for one divided by a constant really is its inverse, before it's used as one. If it isn't, each coefficient is divided instead.
-
-## What's only tested
-- That gcds, isolation with or without a range, and narrowing to a width or a grid finish, and that no call panics when it's used as described here. A gcd's steps are compared with the minors of Sylvester's matrix, which also shows that their coefficients are as small as they should be.
-- That a whole gcd is right in a ring whose uneven divisions round, or return any other value.
-- That `content` leaves whole numbers with no common factor, over `Integers` and `Rationals`. Only speed and `primitive_part` depend on that.
-- How much time and memory a call takes.
-- That the check for different rings is there in each operation.
-- `primitive_part`, printing, and converting a `Rational` to or from a float.
-- That `PrimeField.new` accepts just the primes.
-
-The tests also check the proved rules on real rings, and without the proofs' definitions: gcds against Euclid's algorithm, grid cells against the division of whole numbers, and intervals, signs, comparisons and multiplicities against known roots and by Descartes' rule of signs.
+A change has to pass `stet prove --thorough`, and then `stet test --thorough --scripts`.

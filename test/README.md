@@ -10,4 +10,4 @@
 
 A module's own tests, which can see its private names, are beside it, as sturm.tests is beside sturm.stet.
 
-The checkers and slow models never call the code that they check to work out an answer, however alike the two look. Otherwise one slip would change both.
+Keep the checkers and slow models apart from the code that they check, however alike the two look. Otherwise one slip would change both.
