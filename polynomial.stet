@@ -218,6 +218,8 @@ pub fn Polynomial.compose(self, inner: Polynomial<R>) -> Polynomial<R> {
 
 // This is Horner's rule.
 fn Polynomial.plain_compose(self, inner: Polynomial<R>) -> Polynomial<R> {
+  require @ring == inner.ring
+
   var value = Polynomial.zero(@ring)
   for c in reverse @coefficients { value = value.mul(inner).add(trimmed(@ring, [c])) }
   value

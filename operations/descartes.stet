@@ -53,8 +53,10 @@ fn without_root_at_zero<F: OrderedField>(p: Polynomial<F>) -> Polynomial<F> {
   Polynomial.new(p.ring, p.coefficients[lowest_power(p)..])
 }
 
-// Returns the lowest power whose coefficient isn't zero.
+// Returns the lowest power whose coefficient isn't zero, which is how many zeros are below it.
 fn lowest_power<F: OrderedField>(p: Polynomial<F>) -> Size {
+  claim result <= p.coefficients.size
+
   zero = p.ring.zero()
-  p.coefficients.find_where(c => c != zero) else panic("the polynomial isn't zero")
+  p.coefficients.find_where(c => c != zero) else p.coefficients.size
 }

@@ -40,6 +40,8 @@ pub fn Polynomial.div_rem<R: RingWithInverses>(self, divisor: Polynomial<R>) -> 
 
 // This is long division. inverse is that of the divisor's leading coefficient.
 fn Polynomial.plain_div_rem(self, divisor: Polynomial<R>, inverse: R.Element) -> Division<R> {
+  require not divisor.is_zero()
+
   quotient = long_quotient(@ring, @coefficients, divisor.coefficients, inverse)
   Division { quotient: trimmed(@ring, quotient), remainder: @left_over(quotient, divisor) }
 }

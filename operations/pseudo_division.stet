@@ -45,6 +45,9 @@ fn Polynomial.plain_pseudo_div_rem(
   divisor: Polynomial<R>,
   powers: [R.Element],
 ) -> PseudoDivision<R> {
+  require not divisor.is_zero()
+  require powers.size == max(@coefficients.size - divisor.coefficients.size + 1, 0) + 1
+
   multiplier = powers[powers.size - 1]
   numerators = quotient_numerators(@ring, @coefficients, divisor.coefficients, powers)
   quotient = scaled_quotient(@ring, numerators, powers)
