@@ -226,17 +226,6 @@ proof fn extending_keeps_it_true<R: Ring>(
 ) {
   require 0 <= i < q.size, product.is_of(ring, q, i + 1, b), laws.is_element(ring, q[i])
   claim if product.with_quotient_extended(ring, q[i]) returns next { next.is_of(ring, q, i, b) }
-
-  below = product.quotient_denominator.value
-  if product.with_quotient_extended(ring, q[i]) returns next
-      and ring.fraction_denominator(ring.mul(below, q[i])) is some(found) {
-    more = ring.reduce(found)
-    prove every j in 1..next.quotient.size {
-      next.quotient[j] == ring.mul(ring.mul(more, below), q[i + j])
-    } by {
-      laws.use_laws(ring, more, below, q[i + j])
-    }
-  }
 }
 
 // Each pass finds the term that long division would.

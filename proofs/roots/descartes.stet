@@ -43,12 +43,9 @@ proof fn dividing_by_x_moves_the_terms<F: OrderedField>(p: Polynomial<F>) {
 
   if without_root_at_zero(p) returns divided {
     lowest = lowest_power(p)
-    polynomial.new_polynomials_are_well_formed(field, p.coefficients[lowest..])
     prove every k in 0..size {
       textbook.at(field, p.coefficients, k) == textbook.at(field, divided.coefficients, k - lowest)
     }
-
-    prove textbook.at(field, divided.coefficients, 0) == textbook.at(field, p.coefficients, lowest)
   }
 }
 
@@ -104,17 +101,11 @@ proof fn the_signs_are_read_rightly<F: OrderedField, K: Extension<F> + OrderedFi
     (lowest, turn) = (lowest_power(p), turn_of(p))
     first = field.sign(p.coefficient(lowest))
     dividing_by_x_moves_the_terms(p)
-    prove textbook.at(field, divided.coefficients, 0) == textbook.at(field, p.coefficients, lowest)
     prove every k in 0..divided.coefficients.size {
       field.sign(textbook.at(field, divided.coefficients, k))
         != if k < turn { -first } else { first }
-    } by {
-      prove textbook.at(field, divided.coefficients, k)
-        == textbook.at(field, p.coefficients, k + lowest)
-      prove textbook.at(field, p.coefficients, k + lowest) == p.coefficients[k + lowest]
     }
 
-    prove textbook.turns_at(reals, divided.over(reals), turn)
     exact_division.clearing_scales(reals, divided)
     factor = exact_division.clearing_factor(reals, divided)
     textbook.constants_dont_move_the_turn(reals, factor, divided.over(reals), turn)

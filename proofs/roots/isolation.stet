@@ -266,7 +266,6 @@ proof fn separating_passes<F: OrderedField, K: Extension<F> + OrderedField>(
     separating_passes(reals, p, interval, root, lower, n - 1)
     before = Root.apart_from<F>.given(interval, lower).after(n - 1).root
     halving_keeps_the_root(reals, p, before, root)
-    prove before.halved() returns _
   }
 }
 
@@ -356,9 +355,7 @@ proof fn searching_passes<F: OrderedField, K: Extension<F> + OrderedField>(
     a_gap_has_no_root(reals, p, range, chain, spans, bound, n, x)
   }
 
-  if n == 0 {
-    unfold are_found_up_to(reals, p, range, intervals, start)
-  } else {
+  if n > 0 {
     searching_passes(reals, p, range, chain, bound, spans, n - 1)
     (span, earlier) = (spans[n - 1], search<F>.given(p, range).after(n - 1).roots)
     rough = rough_root(

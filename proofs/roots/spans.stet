@@ -142,12 +142,10 @@ proof fn splitting_passes<F: OrderedField, K: Extension<F> + OrderedField>(
   claim are_end_to_end(reals, field, chain, pending, bound)
   claim are_split_up_to(reals, p, range, chain, found, lowest_end(pending, pending.size, bound))
 
-  sturm.open_the_chain(reals, p, chain, reals.zero())
   if n == 0 {
     the_bound_covers_every_root(reals, p, range, chain, bound)
     sturm.sign_changes_is_right(reals, p, chain, field.neg(bound))
     sturm.sign_changes_is_right(reals, p, chain, bound)
-    unfold are_split_up_to(reals, p, range, chain, found, field.neg(bound))
   } else {
     splitting_passes(reals, p, range, chain, bound, n - 1)
     earlier = spans_with_one_root<F>.given(field, chain, range, bound).after(n - 1).found
@@ -158,7 +156,6 @@ proof fn splitting_passes<F: OrderedField, K: Extension<F> + OrderedField>(
     if span.is_outside(field, range) or count < 1 {
       skipping_a_span(reals, p, range, chain, earlier, span)
     } else if count == 1 {
-      prove found == earlier + [span]
       keeping_a_span(reals, p, range, chain, earlier, span)
     } else {
       the_midpoint_is_between(field, span.low.at, span.high.at)
@@ -184,7 +181,6 @@ proof fn skipping_a_span<F: OrderedField, K: Extension<F> + OrderedField>(
 
   claim are_split_up_to(reals, p, range, chain, spans, span.high.at)
 
-  sturm.open_the_chain(reals, p, chain, reals.zero())
   prove every x: K.Element {
     not (span.holds(reals, x) and range.holds(reals, x) and is_root(reals, p.over(reals), x))
   } by {
@@ -197,9 +193,6 @@ proof fn skipping_a_span<F: OrderedField, K: Extension<F> + OrderedField>(
       textbook.roots_are_counted(reals, chain.over(reals), low, x, x, high)
     }
   }
-
-  unfold are_split_up_to(reals, p, range, chain, spans, span.low.at)
-  unfold are_split_up_to(reals, p, range, chain, spans, span.high.at)
 }
 
 proof fn keeping_a_span<F: OrderedField, K: Extension<F> + OrderedField>(
@@ -215,9 +208,6 @@ proof fn keeping_a_span<F: OrderedField, K: Extension<F> + OrderedField>(
   require are_split_up_to(reals, p, range, chain, spans, span.low.at)
 
   claim are_split_up_to(reals, p, range, chain, spans + [span], span.high.at)
-
-  unfold are_split_up_to(reals, p, range, chain, spans, span.low.at)
-  unfold are_split_up_to(reals, p, range, chain, spans + [span], span.high.at)
 }
 
 // Where span n starts, or the bound if there are no more.
@@ -261,7 +251,7 @@ proof fn a_gap_has_no_root<F: OrderedField, K: Extension<F> + OrderedField>(
       n > 0 and is_at_most(reals, x, reals.embed(spans[n - 1].high.at))
     }
   } by {
+    // x is too low for span n or a later one, and an earlier one ends no higher than span n - 1.
     prove if j >= n { is_at_most(field, start, span.low.at) }
-    prove if j < n { is_at_most(field, span.high.at, spans[n - 1].high.at) }
   }
 }

@@ -22,9 +22,6 @@ internal proof fn constants_dont_move_the_turn<F: OrderedField>(
   require turns_at(field, p, turn)
 
   claim turns_at(field, scaled(field, factor, p), turn)
-
-  unfold turns_at(field, p, turn)
-  unfold turns_at(field, scaled(field, factor, p), turn)
 }
 
 proof fn a_term_from_the_other_factor<F: OrderedField>(
